@@ -1,6 +1,6 @@
 // The chat that the whole family shares.
 import server/backend { Tx, User }
-import ./account
+import ./access
 import ./state { Message, State }
 
 pub type MessageText = state.MessageText
@@ -11,20 +11,22 @@ pub data ChatMessage { key id: Text, author: Text, text: Text, sent_at: Moment, 
 pub data Chat { messages: List<ChatMessage>, has_earlier: Bool }
 
 export query latest(user: User, db: State, count: Size) -> Chat {
-  newest_first = db.messages.all().reversed().limit(count).to_list()
+  viewer = access.viewer(db, user)
+  newest_first = access.newest_messages(db, viewer, count)
   messages = newest_first.reversed().map(((id, message)) => ChatMessage {
     id,
-    author: account.name_of(db, message.author_id),
+    author: access.name_of(db, viewer, message.author_id),
     text: message.text,
     sent_at: message.sent_at,
-    is_mine: message.author_id == user.id,
+    is_mine: message.author_id == viewer.id,
   })
 
   Chat { messages, has_earlier: db.messages.size() > count }
 }
 
 export mutation send(user: User, edit db: State, edit tx: Tx, text: MessageText) -> Text {
+  viewer = access.viewer(db, user)
   id = tx.new_id()
-  db.messages.insert(id, Message { author_id: user.id, text, sent_at: tx.now })
+  db.messages.insert(id, Message { author_id: viewer.id, text, sent_at: tx.now })
   id
 }

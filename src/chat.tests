@@ -1,11 +1,11 @@
 import test_tabs { css }
 import server/scenarios { anonymous, becomes_true, kill, start }
-import ./account { joined }
 import ./main { play }
+import ./people { invited }
 
 test "a message is saved once, even if it's sent again after the server is killed" with scenarios {
   play(() => {
-    dan = joined("Dan")
+    dan = invited("Dan", :learner)
     same_call = dan.with_header("idempotency-key", "k1")
     _ = same_call.send(Server.chat.send("E kaaro"))
     kill()
@@ -18,7 +18,7 @@ test "a message is saved once, even if it's sent again after the server is kille
 
 test "a reply shows on the other person's screen" with scenarios, test_tabs {
   play(() => {
-    (dan, bisi) = (joined("Dan").open_tab("/"), joined("Bisi").open_tab("/"))
+    (dan, bisi) = (invited("Dan", :learner).open_tab("/"), invited("Bisi", :relative).open_tab("/"))
     dan.type("Message", "E kaaro")
     dan.click("Send")
     bisi.type("Message", "Káàárọ̀ o")

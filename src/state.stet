@@ -3,7 +3,9 @@
 import server/members
 import server/saved_state
 import server/store
+import ../share/parts { Part }
 import ./roles { Role }
+import ./rules
 
 // A form shows the message that follows each `where`.
 pub type UserName = Text
@@ -12,11 +14,11 @@ pub type UserName = Text
 pub type MessageText = Text
   where not it.is_blank() and it.char_count() <= 1_000, "Write a message of up to 1,000 characters."
 
+pub data Person { name: UserName, part: Part }
 pub data Message { author_id: Text, text: MessageText, sent_at: Moment }
 
 pub type State {
-  // By user id. Show these to others, and not email addresses.
-  pub names: store.Table<Text, UserName> = store.Table(),
+  pub people: store.Table<Text, Person> = store.Table(),     // by account id
   pub messages: store.Table<Text, Message> = store.Table(),  // by id, and so oldest first
 }
 
@@ -29,34 +31,37 @@ pub const store_options: saved_state.Options = saved_state.Options {
   members: members.Options {
     token_transport: :cookie,
     names: :confirmed_emails,
-    // So that an admin who leaves can be removed by another. Any admin can then demote or disable
-    // the rest, so say that in your README.
-    top_role: Role.admin.rank(),
+    top_role: Role.organizer.rank(),  // So that an organizer who leaves can be removed by another.
   },
 }
 
 pub State is saved_state.Stored {
   keeps_members = true
   keeps_jobs = true
-  staff_role = Role.staff.rank()  // The lowest rank for an export that takes `Staff`.
+  staff_role = Role.organizer.rank()
 
-  // This runs after every change, whichever mutation, job or sign-up made it. If a rule is broken,
-  // nothing is saved. To add a rule, copy one of these, and test it in state.tests.
+  // This runs after every change, and `stet prove` shows that no mutation can break it.
   fn rules(before: State, after: State, edit tx: saved_state.Tx) {
-    // A new table won't compile until it's listed here. Give it a rule, or write `name: _`.
-    State { names, messages } = after
+    // A new table won't compile until it's listed here, which is a reminder to give it a rule.
+    State { people: _, messages: _ } = after
 
-    only_own_name = names.all_changes(before.names, (member_id, _, _) => member_id == tx.user_id)
-    tx.guard_rule(
-      "only staff can set someone else's name",
-      only_own_name or tx.role >= Role.staff.rank(),
+    kept_parts = tx.keeps_rule(
+      "only an organizer gives out parts, or changes someone else",
+      rules.only_organizers_give_parts(before, after, tx),
     )
+    proved require kept_parts
 
-    only_own_messages = messages.all_changes(before.messages, (_, old_message, new_message) => {
-      old_message is none and new_message?.author_id == tx.user_id
-    })
-
-    kept_messages = tx.keeps_rule("a message is its author's, and isn't edited", only_own_messages)
+    kept_messages = tx.keeps_rule(
+      "only the family writes, each in their own name, and a message isn't edited",
+      rules.messages_are_their_authors(before, after, tx),
+    )
     proved require kept_messages
   }
+}
+
+pub fn State.part_of(self, person_id: Str) -> Part {
+  // The rules and the mutations both call this, so only this claim would notice a mistake in it.
+  claim result == (@people.row(person_id)?.part else :waiting)
+
+  @people.get(person_id)?.part else :waiting
 }

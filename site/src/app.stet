@@ -8,6 +8,7 @@ import ./chat_screen
 import ./people_screen
 import ./reset_screens
 import ./sign_in { SignInForm }
+import ./waiting { Waiting }
 
 // The page's settings, which an ordinary app leaves as they are.
 const config = site.Config {}
@@ -18,6 +19,8 @@ view ErrorPage(error: CallError) at else in Layout {
   // If a session has just ended, the layout is already offering a sign-in.
   if error.kind is :signed_out and not Server.session_ended {
     <SignInForm/>
+  } else if error.code == "waiting" {
+    <Waiting/>
   } else {
     <h1>{error.message}</h1>
     <a href="/">"Go to the chat"</a>

@@ -1,4 +1,6 @@
 // What the screens share.
+import widgets/dialog
+import widgets/toasts
 import ./sign_in { SignInAgain }
 
 // Goes around every screen.
@@ -10,6 +12,8 @@ pub view Layout(children: view()) {
   <div class.signed-out={Server.session_ended}>
     <main class="flow narrow">children()</main>
   </div>
+  <dialog.ConfirmDialog/>
+  <toasts.ToastList/>
 
   // The last title wins, and the screen's may be private.
   if Server.session_ended { <title>"Sign in again"</title> }

@@ -1,0 +1,32 @@
+// Who may see and do what. Queries and mutations get their rows from these functions, and don't
+// test the caller themselves.
+import calls
+import server/backend { User }
+import ../share/parts { Part }
+import ./state { Message, State }
+
+// A caller who has been let in to the family. Only this module can make one.
+pub check Viewer { pub readonly id: Text, pub readonly part: Part }
+
+pub fn viewer(db: State, user: User) -> Viewer {
+  claim succeeds == (db.people.row(user.id) is some(person) and person.part != :waiting)
+  claim if succeeds { result.id == user.id and result.part == db.part_of(user.id) }
+
+  part = db.part_of(user.id)
+  if part == :waiting {
+    fail calls.forbidden("The family's organizer hasn't let you in yet.").with_code("waiting")
+  }
+
+  Viewer { id: user.id, part }
+}
+
+// ## The chat
+// Everyone in the family may read all of it.
+
+pub fn name_of(db: State, _viewer: Viewer, person_id: Str) -> Text {
+  db.people.get(person_id)?.name else panic("whoever has written a message keeps their row")
+}
+
+pub fn newest_messages(db: State, _viewer: Viewer, count: Size) -> List<(Text, Message)> {
+  db.messages.all().reversed().limit(count).to_list()
+}

@@ -1,0 +1,19 @@
+// The rules about saved data, which State.rules applies to every change. Each says whether the
+// change from `before` to `after` keeps it.
+import server/saved_state { Tx }
+import ./roles
+import ./state { State }
+
+pub fn only_organizers_give_parts(before: State, after: State, tx: Tx) -> Bool {
+  roles.is_organizer(tx.role) or after.people.all_changes(before.people, (id, _, person) => {
+    id == tx.user_id and person?.part == before.part_of(id)
+  })
+}
+
+pub fn messages_are_their_authors(before: State, after: State, tx: Tx) -> Bool {
+  after.messages.all_changes(before.messages, (_, old_message, new_message) => {
+    old_message is none
+      and new_message?.author_id == tx.user_id
+      and before.part_of(tx.user_id) != :waiting
+  })
+}

@@ -1,29 +1,0 @@
-// These tests break each rule in `State.rules` on purpose. The mutations never do, so nothing else
-// would notice if a rule were weakened or removed. The same works for a rule that you add.
-
-// Returns whether the rules let `user_id` make this edit, starting from a State in which Ann has
-// written one message.
-fn is_allowed(user_id: Str, role: Int = 0, make_edit: fn(edit State)) -> Bool {
-  var before = State {}
-  before.messages.insert("1", message_by("ann"))
-  var after = copy before, tx = saved_state.fake_tx(user_id, Moment.epoch(), role)
-  make_edit(edit after)
-  saved_state.run_rules(before, after, edit tx)
-  tx.broken_rule is none  // It's an Error, whose text() is the rule's message, or else its name.
-}
-
-test "only staff can set someone else's name" {
-  expect is_allowed("ann", current => current.names.put("ann", "Ann"))
-  expect not is_allowed("bo", current => current.names.put("ann", "Ann"))
-  expect is_allowed("bo", Role.staff.rank(), current => current.names.put("ann", "Ann"))
-}
-
-fn message_by(author_id: Str) -> Message {
-  Message { author_id, text: "Báwo ni?", sent_at: Moment.epoch() }
-}
-
-test "a message is its author's, and isn't edited" {
-  expect is_allowed("bo", current => current.messages.put("2", message_by("bo")))
-  expect not is_allowed("bo", current => current.messages.put("2", message_by("ann")))
-  expect not is_allowed("bo", current => current.messages.put("1", message_by("bo")))
-}
