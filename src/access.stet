@@ -3,7 +3,7 @@
 import calls
 import server/backend { User }
 import ../share/parts { Part }
-import ./state { Message, State }
+import ./state { Message, Person, State }
 
 // A caller who has been let in to the family. Only this module can make one.
 pub check Viewer { pub readonly id: Text, pub readonly part: Part }
@@ -29,4 +29,21 @@ pub fn name_of(db: State, _viewer: Viewer, person_id: Str) -> Text {
 
 pub fn newest_messages(db: State, _viewer: Viewer, count: Size) -> List<(Text, Message)> {
   db.messages.all().reversed().limit(count).to_list()
+}
+
+pub fn family(db: State, _viewer: Viewer) -> List<(Text, Person)> {
+  db.people.all().to_list().filter(((_, person)) => person.part != :waiting)
+}
+
+pub fn message(db: State, _viewer: Viewer, id: Str) -> Message {
+  db.messages.get(id) else fail calls.not_found("That message has been deleted.")
+}
+
+pub fn message_to_delete(db: State, viewer: Viewer, id: Str) -> Message {
+  found = message(db, viewer, id)
+  if found.author_id != viewer.id {
+    fail calls.forbidden("You can only delete your own messages.")
+  }
+
+  found
 }

@@ -1,5 +1,6 @@
 // The chat that the whole family shares.
 import server/backend { Tx, User }
+import ../share/parts { Part }
 import ./access
 import ./state { Message, State }
 
@@ -9,6 +10,13 @@ pub data ChatMessage { key id: Text, author: Text, text: Text, sent_at: Moment, 
 
 // `messages` has the oldest first.
 pub data Chat { messages: List<ChatMessage>, has_earlier: Bool }
+
+pub data Member { key id: Text, name: Text, part: Part }
+
+export query family(user: User, db: State) -> List<Member> {
+  people = access.family(db, access.viewer(db, user))
+  people.map(((id, person)) => Member { id, name: person.name, part: person.part })
+}
 
 export query latest(user: User, db: State, count: Size) -> Chat {
   viewer = access.viewer(db, user)
@@ -29,4 +37,10 @@ export mutation send(user: User, edit db: State, edit tx: Tx, text: MessageText)
   id = tx.new_id()
   db.messages.insert(id, Message { author_id: viewer.id, text, sent_at: tx.now })
   id
+}
+
+// A message is never edited, so its id is enough to say what the author saw.
+export mutation delete(user: User, edit db: State, id: Text) {
+  _ = access.message_to_delete(db, access.viewer(db, user), id)
+  db.messages.remove(id)
 }

@@ -1,5 +1,6 @@
 import test_tabs { css }
-import server/scenarios { anonymous, becomes_true, kill, start }
+import server/scenarios { anonymous, becomes_true, kill, start, wait }
+import ./account { joined }
 import ./main { play }
 import ./people { invited }
 
@@ -23,6 +24,53 @@ test "a reply shows on the other person's screen" with scenarios, test_tabs {
     dan.click("Send")
     bisi.type("Message", "Káàárọ̀ o")
     bisi.click("Send")
-    expect becomes_true(2s, () => dan.texts(css("li")) == ["Dan: E kaaro", "Bisi: Káàárọ̀ o"])
+    expect becomes_true(2s, () => dan.texts(css(".bubble")) == ["E kaaro", "Káàárọ̀ o"])
+    expect dan.texts(css(".byline b")) == ["You", "Bisi"] and dan.value("Message") == ""
+  })
+}
+
+test "only its author can delete a message" with scenarios, test_tabs {
+  play(() => {
+    (dan, mama) = (invited("Dan", :learner), invited("Mama", :elder))
+    id = dan.send(Server.chat.send("E kaaro"))
+    expect not mama.open_tab("/").is_visible("Delete E kaaro")
+    expect mama.send(Server.chat.delete(id)) fails e and e.kind is :forbidden
+
+    tab = dan.open_tab("/")
+    tab.click("Delete E kaaro")
+    tab.click("Delete")
+    expect tab.has_text(css(".empty"), "Nobody has written yet")
+    expect dan.send(Server.chat.delete(id)) fails e
+      and e.message == "That message has been deleted."
+  })
+}
+
+test "earlier messages are shown on request, under their own day" with scenarios, test_tabs {
+  play(() => {
+    dan = invited("Dan", :learner)
+    for number in 1..=52 {
+      _ = dan.send(Server.chat.send("{number}"))
+      if number == 1 { wait(24h) }
+    }
+
+    tab = dan.open_tab("/")
+    expect tab.texts(css(".bubble")) == List.filled_by(50, i => "{i + 3}")
+    tab.click("Show earlier messages")
+    expect tab.texts(css(".bubble")) == List.filled_by(52, i => "{i + 1}")
+    expect tab.texts(css(".day")) == ["Monday, March 1, 2027", "Tuesday, March 2, 2027"]
+    expect not tab.is_visible("Show earlier messages")
+  })
+}
+
+test "the family is listed by the names that they choose, without those who are waiting"
+    with scenarios, test_tabs {
+  play(() => {
+    (dan, mama, _) = (invited("Dan", :learner), invited("Mama", :elder), joined("Mal"))
+    account = mama.open_tab("/account")
+    account.type("What the family calls you", "Ìyá Àgbà")
+    account.click("Save name")
+    tab = dan.open_tab("/")
+    expect tab.texts(css(".family li > span:not(.avatar)")) == ["Dan", "Ìyá Àgbà"]
+    expect tab.texts(css(".family small")) == ["Learner", "Elder"]
   })
 }

@@ -12,8 +12,10 @@ pub fn only_organizers_give_parts(before: State, after: State, tx: Tx) -> Bool {
 
 pub fn messages_are_their_authors(before: State, after: State, tx: Tx) -> Bool {
   after.messages.all_changes(before.messages, (_, old_message, new_message) => {
-    old_message is none
-      and new_message?.author_id == tx.user_id
-      and before.part_of(tx.user_id) != :waiting
+    match (old_message, new_message) {
+      (none, some(sent)) => sent.author_id == tx.user_id and before.part_of(tx.user_id) != :waiting
+      (some(deleted), none) => deleted.author_id == tx.user_id
+      else => false
+    }
   })
 }

@@ -40,10 +40,12 @@ test "only an organizer gives out parts, or changes someone else" {
   expect not is_allowed("mama", db => db.people.put("dan", Person { name: "Ò", part: :learner }))
 }
 
-test "only the family writes, each in their own name, and a message isn't edited" {
+test "the family send and delete only their own messages, and never edit one" {
   expect is_allowed("bisi", db => db.messages.put("2", message_by("bisi")))
   expect not is_allowed("mal", db => db.messages.put("2", message_by("mal")))
   expect not is_allowed("bisi", db => db.messages.put("2", message_by("mama")))
+  expect is_allowed("dan", db => db.messages.remove("1"))
+  expect not is_allowed("mama", :organizer, db => db.messages.remove("1"))
   edited = Message { ..message_by("dan"), text: "Mo lọ" }
   expect not is_allowed("dan", db => db.messages.put("1", edited))
 }

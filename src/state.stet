@@ -52,7 +52,7 @@ pub State is saved_state.Stored {
     proved require kept_parts
 
     kept_messages = tx.keeps_rule(
-      "only the family writes, each in their own name, and a message isn't edited",
+      "the family send and delete only their own messages, and never edit one",
       rules.messages_are_their_authors(before, after, tx),
     )
     proved require kept_messages

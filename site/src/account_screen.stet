@@ -1,17 +1,41 @@
 // A user's own account.
-import ../../src/account
-import ./layout { Field, Layout }
+import editing { Draft }
+import widgets/toasts
+import ../../src/account { UserName }
+import ./layout { Field }
+import ./shell { Shell }
 
-view AccountScreen() at "/account" in Layout {
+view AccountScreen() at "/account" in Shell {
   live me = await Server.account.me()
-  var is_changed = false
 
   <title>"Your account"</title>
-  <nav class="row">
-    <a href="/">"Back"</a>
-    if @me.is_organizer { <a href="/people">"People"</a> }
-  </nav>
-  <h1>"Your account"</h1>
+  <main class="flow narrow">
+    <h1>"Your account"</h1>
+    <NameForm name={@me.name}/>
+    <PasswordForm/>
+  </main>
+}
+
+view NameForm(name: UserName) {
+  var draft = Draft.of(name)
+
+  <form
+    class="card"
+    edits={edit @draft}
+    key={1}
+    on.submit={
+      await Server.account.rename(form)
+      toasts.show("Your name has been saved.", kind: :success)
+    }
+  >
+    <Field label="What the family calls you" value={edit @draft} required/>
+    <button>"Save name"</button>
+  </form>
+}
+
+view PasswordForm() {
+  var is_changed = false
+
   <form
     class="card"
     on.submit={
@@ -35,7 +59,7 @@ view AccountScreen() at "/account" in Layout {
       required
       autocomplete="new-password"
     />
-    <button class="primary">"Change password"</button>
+    <button>"Change password"</button>
     <p role="status">
       if @is_changed { "Your password has been changed." }
     </p>

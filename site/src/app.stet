@@ -2,9 +2,9 @@
 // import that file here.
 import calls { CallError }
 import site
-import ./layout { Layout }
+import ./layout { Layout, Porch }
 import ./account_screen
-import ./chat_screen
+import ./desk
 import ./people_screen
 import ./reset_screens
 import ./sign_in { SignInForm }
@@ -16,13 +16,15 @@ const config = site.Config {}
 // This takes a screen's place if there's no such address, or if a query that the screen awaits is
 // refused.
 view ErrorPage(error: CallError) at else in Layout {
-  // If a session has just ended, the layout is already offering a sign-in.
-  if error.kind is :signed_out and not Server.session_ended {
-    <SignInForm/>
-  } else if error.code == "waiting" {
-    <Waiting/>
-  } else {
-    <h1>{error.message}</h1>
-    <a href="/">"Go to the chat"</a>
-  }
+  <Porch>
+    // If a session has just ended, the layout is already offering a sign-in.
+    if error.kind is :signed_out and not Server.session_ended {
+      <SignInForm/>
+    } else if error.code == "waiting" {
+      <Waiting/>
+    } else {
+      <h1>{error.message}</h1>
+      <a href="/">"Go to the chat"</a>
+    }
+  </Porch>
 }

@@ -6,14 +6,15 @@ import widgets/menus
 import widgets/toasts
 import ../../share/parts { family_parts }
 import ../../src/people { Account }
-import ./layout { Field, Layout }
+import ./layout { Field }
+import ./shell { Shell }
 
-view PeopleScreen() at "/people" in Layout {
+view PeopleScreen() at "/people" in Shell {
   live everyone = await Server.people.list()
   live newcomers = @everyone.filter(is_newcomer)
 
   <title>"People"</title>
-  <div class="stack">
+  <main class="flow narrow">
     <hgroup>
       <h1>"People"</h1>
       <p>"Invite the family by email, or send them this site's address and let them in here."</p>
@@ -30,7 +31,7 @@ view PeopleScreen() at "/people" in Layout {
     </ul>
     <h2>"Invite someone"</h2>
     <InvitationForm/>
-  </div>
+  </main>
 }
 
 fn is_newcomer(account: Account) -> Bool { account.part is :waiting and not account.is_removed }

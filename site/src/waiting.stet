@@ -12,7 +12,7 @@ pub view Waiting() {
   task live { await Server.follow_changes() }
 
   if @me is some(me) {
-    <div class="card stack sign-in">
+    <div class="stack">
       if me.is_organizer {
         <Introduction/>
       } else {

@@ -1,0 +1,108 @@
+// The chat that the whole family shares. Each screen inside this layout is a private pane beside
+// it.
+import avatar { Avatar }
+import calls
+import icons { Icon }
+import locale
+import widgets/dialog
+import ../../src/chat { ChatMessage }
+import ./shell { Shell }
+
+const page_size = 50
+
+pub view ChatRoom(children: view()) in Shell {
+  live first_page = await Server.chat.latest(page_size)
+  live family = await Server.chat.family()
+  var count: Size = page_size
+  var sent_count = 0
+  live requested = Server.chat.latest(@count)
+  live loaded = calls.keep_previous(@requested)
+  live shown = @loaded.value else @first_page
+
+  <main class="room">
+    <section class="chat" aria-label="Family chat">
+      <header>
+        <hgroup>
+          <h1>"Family chat"</h1>
+          <p>{locale.list(@family.map(member => member.name))}</p>
+        </hgroup>
+        <a class="button small desk-link" href="/desk"><Icon name={icons.lock}/>"For you"</a>
+      </header>
+      <div class="history" follow={@sent_count} tabindex="-1">
+        if @shown.has_earlier {
+          <button class="small" on.click={@count += page_size}>"Show earlier messages"</button>
+        }
+        <Messages messages={@shown.messages}/>
+      </div>
+      <Composer on.sent={@sent_count += 1}/>
+    </section>
+    children()
+  </main>
+}
+
+view Messages(messages: List<ChatMessage>) {
+  if messages.is_empty() {
+    <div class="empty">
+      <h2 lang="yo">"Ẹ káàbọ̀"</h2>
+      <p>"Welcome. Nobody has written yet, and a greeting is a good way to start."</p>
+    </div>
+  }
+  <ol>
+    for i, message in messages {
+      day = locale.local_date(message.sent_at)
+      is_new_day = i == 0 or locale.local_date(messages[i - 1].sent_at) != day
+      if is_new_day {
+        <li class="day">{locale.moment_date(message.sent_at, :full)}</li>
+      }
+      <MessageRow message={message}/>
+    }
+  </ol>
+}
+
+view MessageRow(message: ChatMessage) {
+  action delete() {
+    skip if running
+
+    if await dialog.confirm(
+      "Delete this for everyone?",
+      message.text,
+      "Delete",
+      is_destructive: true,
+    ) {
+      await Server.chat.delete(message.id)
+    }
+  }
+
+  <li class="message" class.mine={message.is_mine}>
+    if not message.is_mine { <Avatar name={message.author}/> }
+    <div>
+      <div class="byline">
+        <b>
+          if message.is_mine { "You" } else { {message.author} }
+        </b>
+        <span>{locale.moment_time(message.sent_at)}</span>
+        if message.is_mine {
+          <button class="plain delete" aria-label="Delete {message.text}" on.click={delete()}>
+            <Icon name={icons.trash_2}/>
+          </button>
+        }
+      </div>
+      <p class="bubble" lang="yo">{message.text}</p>
+    </div>
+  </li>
+}
+
+view Composer(on.sent) {
+  <form
+    class="composer"
+    key={1}
+    on.submit={
+      _ = await Server.chat.send(form)
+      form.reset()
+      on.sent()
+    }
+  >
+    <div><input name="text" aria-label="Message" required/></div>
+    <button class="primary"><Icon name={icons.send_horizontal}/>"Send"</button>
+  </form>
+}

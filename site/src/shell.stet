@@ -1,0 +1,50 @@
+// The frame around the screens that need an account.
+import avatar { Avatar }
+import icons { Icon }
+import router
+import widgets/menus
+import ../../src/account
+import ./layout { Layout }
+
+pub view Shell(children: view()) in Layout {
+  live me = await Server.account.me()
+  live section = router.segments().first() else ""
+
+  task live { await Server.follow_changes() }
+
+  <div class="shell">
+    <header>
+      <a class="brand" href="/">
+        <span class="logo" aria-hidden="true">"ẹ́"</span>"Correct Me a Little"
+      </a>
+      <nav>
+        <NavLink href="/" is_current={@section is "" | "messages" | "desk"}>
+          <Icon name={icons.messages_square}/>
+          "Chat"
+        </NavLink>
+        if @me.is_organizer {
+          <NavLink href="/people" is_current={@section == "people"}>
+            <Icon name={icons.users}/>
+            "People"
+          </NavLink>
+        }
+      </nav>
+      <div class="row">
+        <menus.Menu class="ghost" aria-label="Your account">
+          view label() {
+            <Avatar name={@me.name}/> <span class="wide-only">{@me.name}</span>
+          }
+          <menus.MenuLink href="/account">"Name and password"</menus.MenuLink>
+          <menus.MenuItem on.click={Server.sign_out("/")}>"Sign out"</menus.MenuItem>
+        </menus.Menu>
+      </div>
+    </header>
+    children()
+  </div>
+}
+
+view NavLink(is_current: Bool, children: view(), ...a) {
+  <a aria-current={if is_current { "page" }} ...>
+    children()
+  </a>
+}
