@@ -74,3 +74,51 @@ test "the family is listed by the names that they choose, without those who are 
     expect tab.texts(css(".family small")) == ["Learner", "Elder"]
   })
 }
+
+test "the keys mark the letter before the cursor, and Enter sends" with scenarios, test_tabs {
+  play(() => {
+    tab = invited("Dan", :learner).open_tab("/")
+    tab.type("Message", "👋 oja")
+    tab.click("Low tone")
+    tab.press_in("Message", "left")
+    tab.press_in("Message", "left")
+    tab.click("Underdot")
+    expect tab.value("Message") == "👋 ọjà"
+    tab.press_in("Message", "enter")
+    expect tab.texts(css(".bubble")) == ["👋 ọjà"] and tab.value("Message") == ""
+  })
+}
+
+test "a blank or overlong message is explained, and what was typed stays"
+    with scenarios, test_tabs {
+  play(() => {
+    (tab, text) = (invited("Dan", :learner).open_tab("/"), each(Text(" "), "a".repeat(1_001)))
+    tab.type("Message", text)
+    tab.click("Send")
+    expect tab.is_visible("Write a message of up to 1,000 characters.")
+    expect tab.value("Message") == text and tab.count(css(".bubble")) == 0
+  })
+}
+
+test "a message is sent once, whatever the network does" with scenarios, test_tabs {
+  play(() => {
+    tab = invited("Dan", :learner).open_tab("/")
+    tab.type("Message", "E kaaro")
+    tab.set_network(each(:lost_request(1), :lost_reply(1), :repeat(5s)))
+    tab.click("Send")
+    wait(45s)
+    expect tab.texts(css(".bubble")) == ["E kaaro"] and tab.value("Message") == ""
+  })
+}
+
+test "what's typed while a message is on its way isn't lost" with scenarios, test_tabs {
+  play(() => {
+    tab = invited("Dan", :learner).open_tab("/")
+    tab.set_network(:late_request(3s))
+    tab.type("Message", "E kaaro")
+    tab.press_in("Message", "enter")
+    tab.press_in("Message", "S")
+    wait(10s)
+    expect tab.value("Message") == "S" and tab.texts(css(".bubble")) == ["E kaaro"]
+  })
+}

@@ -5,8 +5,9 @@ import calls
 import icons { Icon }
 import locale
 import widgets/dialog
-import ../../src/chat { ChatMessage }
+import ../../src/chat { ChatMessage, MessageText }
 import ./shell { Shell }
+import ./yoruba_box { YorubaBox }
 
 const page_size = 50
 
@@ -93,16 +94,30 @@ view MessageRow(message: ChatMessage) {
 }
 
 view Composer(on.sent) {
-  <form
-    class="composer"
-    key={1}
-    on.submit={
-      _ = await Server.chat.send(form)
-      form.reset()
-      on.sent()
-    }
-  >
-    <div><input name="text" aria-label="Message" required/></div>
+  var text = ""
+
+  action send() {
+    skip if running
+
+    message = MessageText.of(copy @text)
+      else fail calls.invalid("Write a message of up to 1,000 characters.")
+    _ = await Server.chat.send(message)
+
+    // On a slow connection they may have begun their next message.
+    @text = Text(@text.strip_prefix(message) else @text)
+    on.sent()
+  }
+
+  <form class="composer" key={1} on.submit={send()}>
+    <YorubaBox
+      box_id="message"
+      label="Message"
+      text={@text}
+      value={edit @text}
+      placeholder="Kọ ọ̀rọ̀ rẹ… Write a message"
+      on.mark={@text = value}
+      on.keydown.enter.prevent={send()}
+    />
     <button class="primary"><Icon name={icons.send_horizontal}/>"Send"</button>
   </form>
 }

@@ -1,0 +1,41 @@
+// The marks that Yoruba puts on its letters, which most keyboards can't type.
+import unicode
+
+// `sign` is the combining character, and `letters` are those that can carry it.
+pub table Mark | sign: Char | letters: Str | label: Str  | sample: Str {
+  low_tone     | '\u{300}'  | "aeioumn"    | "Low tone"  | "à"
+  high_tone    | '\u{301}'  | "aeioumn"    | "High tone" | "á"
+  underdot     | '\u{323}'  | "eos"        | "Underdot"  | "ẹ"
+}
+
+// Puts the mark on the last letter of the last word that can carry it, or takes it off if it's
+// there already.
+pub fn toggle(text: Str, mark: Mark) -> Text {
+  var letters = List<Text>()
+  for letter in unicode.graphemes(text) { letters.push(letter) }
+
+  for at in reverse 0..letters.size {
+    signs = unicode.nfd(letters[at]).chars.list()
+    if not unicode.is_letter(signs[0]) { break }
+    if mark.letters.chars.any(letter => letter == unicode.lower_char(signs[0])) {
+      letters[at] = toggle_on_letter(signs, mark)
+      break
+    }
+  }
+
+  letters.join("")
+}
+
+fn toggle_on_letter(signs: [Char], mark: Mark) -> Text {
+  var letter = ""
+  for sign in signs {
+    // A letter has one tone, so a new one takes the place of the old.
+    is_replaced = sign == mark.sign or (is_tone(sign) and is_tone(mark.sign))
+    if not is_replaced { letter.push_char(sign) }
+  }
+
+  if not signs.has(mark.sign) { letter.push_char(mark.sign) }
+  unicode.nfc(letter)
+}
+
+pub fn is_tone(sign: Char) -> Bool { sign == Mark.low_tone.sign or sign == Mark.high_tone.sign }

@@ -1,0 +1,22 @@
+test "a mark goes on the last letter that can carry it" {
+  expect toggle("oja", :low_tone) == "ojà"
+  expect toggle("oja", :underdot) == "ọja"
+  expect toggle("Mo n", :high_tone) == "Mo ń"
+  expect toggle("S", :underdot) == "Ṣ"
+}
+
+test "a letter can have a tone and an underdot, in either order, but not two tones" {
+  expect toggle(toggle("fe", :underdot), :high_tone) == "f\u{1eb9}\u{301}"
+  expect toggle(toggle("fe", :high_tone), :underdot) == "f\u{1eb9}\u{301}"
+  expect toggle("f\u{1eb9}\u{301}", :low_tone) == "f\u{1eb9}\u{300}"
+}
+
+test "a second press takes the mark off" {
+  mark = each(Mark.all)
+  expect toggle(toggle("Mo lo", mark), mark) == "Mo lo"
+}
+
+test "a mark never reaches back into an earlier word" {
+  text = each("", "mo ", "o ti", "se?", "ose 👋🏾")
+  expect toggle(text, :underdot) == text
+}
