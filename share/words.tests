@@ -1,0 +1,46 @@
+import ./marks
+import ./marks { Mark }
+
+fn keys(text: Str) -> List<Text> { split(text).map(word => word.key) }
+
+test "words that differ only by a tone mark or an underdot are different words" {
+  // These are husband, vehicle, spear, hoe, farm and stone.
+  expect Set.of(keys("ọkọ ọkọ̀ ọ̀kọ̀ ọkọ́ oko òkò")).size == 6
+  expect Set.of(keys("se ṣe sẹ ṣẹ sé sè")).size == 6
+}
+
+test "any mark on any letter makes a different word" {
+  letter = each("a", "e", "ẹ", "i", "o", "Ọ", "u", "ń", "m", "S", "ẹ̀", "ó")
+  marked = marks.toggle(letter, each(Mark.all))
+  expect (keys("b{marked}b") == keys("b{letter}b")) == (marked == letter)
+}
+
+test "a word is the same whichever keyboard typed it" {
+  typed = each(
+    "f\u{1eb9}\u{301}",
+    "f\u{e9}\u{323}",
+    "fe\u{301}\u{323}",
+    "fe\u{323}\u{341}",
+    "f\u{e9}\u{329}",
+    "fe\u{200d}\u{323}\u{301}",
+    "F\u{1eb8}\u{301}",
+  )
+
+  expect keys(typed) == ["f\u{1eb9}\u{301}"]
+}
+
+test "punctuation and emoji aren't words" {
+  expect keys("“Báwo ni?” ❤️ 👨‍👩‍👧 — dáadáa!🙏🏾") == ["báwo", "ni", "dáadáa"]
+  expect keys(each("", " ", "?!", "\u{301}")).is_empty()
+}
+
+test "a hyphen or an apostrophe only belongs to a word if it's inside it" {
+  expect keys("n’ílé n'ílé ilé-ìwé 'ilé' a--b c- 10")
+    == ["n'ílé", "n'ílé", "ilé-ìwé", "ilé", "a", "b", "c", "10"]
+}
+
+test "each word is found where it was written" (text: Text) {
+  for word in split(text) { expect keys(text[word.start..word.end]) == [word.key] }
+}
+
+expect outline("káàárọ̀") == "karo"
