@@ -1,0 +1,150 @@
+// Compares a relative's version with the learner's message, word by word.
+//
+// An ordinary diff only lines up words that are equal, and a learner who leaves out the marks may
+// have none of those. So this looks for the cheapest way to turn one text into the other, where
+// words that look alike are cheap to pair. Each relative's "ọjà" then lands on the same "oja".
+import ./changes { Change, spot_before_word, spot_of_word }
+import ./words
+
+const respelling_cost = 2
+const respacing_cost = 4
+const swapping_cost = 5
+const adding_cost = 6      // Removing a word costs the same.
+const replacing_cost = 11  // This is just under the cost of removing one word and adding another.
+
+// `with_next` has the outlines that this word could have if it were run together with the next, and
+// `with_next_two` those for a run of three.
+data Token { key: Text, outline: Text, with_next: List<Text>, with_next_two: List<Text> }
+
+// Turns `taken` of the learner's words into `given` of the relative's. `cost` includes all the
+// steps after it.
+data Step { taken: Size, given: Size, cost: Int }
+
+// The changes are in the message's order, and no two share a spot.
+pub fn changes(message: Str, version: Str) -> List<Change> {
+  (his, theirs) = (tokens(message), tokens(version))
+  steps = cheapest_steps(his, theirs)
+  var found = List<Change>(), i = 0, j = 0
+  while i < his.size or j < theirs.size {
+    step = steps[i][j]
+    (was, now) = (spelled(his[i..i + step.taken]), spelled(theirs[j..j + step.given]))
+    if step.taken == 0 {
+      add_in_gap(edit found, spot_before_word(i), now)
+    } else if was != now {
+      found.push(Change {
+        first: spot_of_word(i),
+        last: spot_of_word(i + step.taken - 1),
+        words: now,
+      })
+    }
+
+    i += step.taken
+    j += step.given
+  }
+
+  found
+}
+
+fn spelled(run: [Token]) -> Text { run.map(token => token.key).join(" ") }
+
+// All the words that are added in one gap make one change.
+fn add_in_gap(edit found: List<Change>, gap: Size, word: Str) {
+  if found.last()?.first == gap {
+    found[found.size - 1].words.add(" {word}")
+  } else {
+    found.push(Change { first: gap, last: gap, words: word })
+  }
+}
+
+fn tokens(text: Str) -> List<Token> {
+  keys = words.split(text).map(word => word.key)
+  outlines = keys.map(key => words.outline(key))
+  List.filled_by(keys.size, at => Token {
+    key: keys[at],
+    outline: outlines[at],
+    with_next: run_together(outlines[at..min(at + 2, keys.size)], 2),
+    with_next_two: run_together(outlines[at..min(at + 3, keys.size)], 3),
+  })
+}
+
+// Yoruba often drops one of the vowels where two words meet, so "sí ọjà" is also "sọ́jà", and "ní"
+// may turn into "l".
+fn run_together(outlines: [Text], count: Size) -> List<Text> {
+  if outlines.size < count { return [] }
+
+  var joined: List<Text> = [outlines.join("")]
+  if outlines is [first, second] {
+    if first.bytes.last() is some(letter) and is_vowel(letter) {
+      joined.push(first[..first.size - 1] + second)
+    }
+
+    if second.bytes.first() is some(letter) and is_vowel(letter) {
+      joined.push(first + second[1..])
+    }
+
+    if first == "ni" { joined.push("l{second}") }
+  }
+
+  // "Káàárọ̀ o" has the outline of "káàárọ̀" alone, but its "o" is a word that has been added.
+  joined.map(letters => words.outline(letters)).filter(outline => not outlines.has(outline))
+}
+
+fn is_vowel(letter: u8) -> Bool { letter is 'a' | 'e' | 'i' | 'o' | 'u' }
+
+// `steps[i][j]` is the first step of the cheapest way from `his[i..]` to `theirs[j..]`.
+fn cheapest_steps(his: [Token], theirs: [Token]) -> List<List<Step>> {
+  row = List.filled(theirs.size + 1, Step { taken: 0, given: 0, cost: 0 })
+  var steps = List.filled(his.size + 1, row)
+  for i in reverse 0..=his.size {
+    for j in reverse 0..=theirs.size {
+      var best: Step? = none
+      for (taken, given) in step_sizes {
+        if i + taken > his.size or j + given > theirs.size { continue }
+        own_cost = cost_of(his[i..i + taken], theirs[j..j + given]) else continue
+        cost = own_cost + steps[i + taken][j + given].cost
+        if best is none or cost < (best?.cost else 0) { best = Step { taken, given, cost } }
+      }
+
+      if best is some(step) { steps[i][j] = step }
+    }
+  }
+
+  steps
+}
+
+// Of two steps that cost the same, the earlier one here is taken.
+const step_sizes: List<(Size, Size)> = [
+  (1, 1), (1, 0), (0, 1), (1, 2), (2, 1), (1, 3), (3, 1), (2, 2),
+]
+
+// Returns none if the two runs of words can't be one change. Words that are split, joined or
+// swapped are one, since half of that change would teach something wrong.
+fn cost_of(his: [Token], theirs: [Token]) -> Int? {
+  match (his, theirs) {
+    ([was], [now]) => pairing_cost(was, now)
+    ([_], []) | ([], [_]) => adding_cost
+    ([one], [first, _]) | ([first, _], [one]) if first.with_next.has(one.outline) => respacing_cost
+    ([one], [first, _, _]) | ([first, _, _], [one]) if first.with_next_two.has(one.outline) =>
+      respacing_cost
+    ([a, b], [c, d])
+      if a.outline == d.outline and b.outline == c.outline and a.outline != b.outline =>
+        swapping_cost
+    else => none
+  }
+}
+
+fn pairing_cost(was: Token, now: Token) -> Int {
+  if was.key == now.key { return 0 }
+  if was.outline == now.outline { return respelling_cost }
+
+  // Words that begin or end alike are likelier to be a pair.
+  (a, b) = (was.outline.bytes, now.outline.bytes)
+  shorter = min(a.size, b.size)
+  var at_start = 0, at_end = 0
+  while at_start < shorter and a[at_start] == b[at_start] { at_start += 1 }
+  while at_start + at_end < shorter and a[a.size - 1 - at_end] == b[b.size - 1 - at_end] {
+    at_end += 1
+  }
+
+  replacing_cost - 6 * (at_start + at_end) / max(a.size, b.size)
+}

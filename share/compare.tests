@@ -1,0 +1,74 @@
+fn change(spot: Size, words: Str) -> Change { Change { first: spot, last: spot, words } }
+
+test "each word that only gains its marks is a change of its own" {
+  expect changes("E kaaro ma", "Ẹ káàárọ̀ mà")
+    == [change(1, "ẹ"), change(3, "káàárọ̀"), change(5, "mà")]
+}
+
+test "one tone mark or one underdot is a change" {
+  expect changes("ọkọ mi", "ọkọ̀ mi") == [change(1, "ọkọ̀")]
+  expect changes("o se", "o ṣe") == [change(3, "ṣe")]
+}
+
+test "capitals, punctuation and spaces aren't changes" {
+  expect changes("mo wà dáadáa", "Mo  wà,\ndáadáa! 🙂").is_empty()
+}
+
+test "an added or a missing word doesn't shift the others" {
+  expect changes("Mo lo oja", "Mo lọ sí ọjà")
+    == [change(3, "lọ"), change(4, "sí"), change(5, "ọjà")]
+  expect changes("Mo ti lo oja", "Mo lọ ọjà") == [change(3, ""), change(5, "lọ"), change(7, "ọjà")]
+  expect changes("kaaro", "Ẹ káàárọ̀ o") == [change(0, "ẹ"), change(1, "káàárọ̀"), change(2, "o")]
+}
+
+test "a misspelled word is paired with the one that's most like it" {
+  expect changes("Mo fe jeum", "Mo fe lọ jẹun") == [change(4, "lọ"), change(5, "jẹun")]
+}
+
+test "the words that are added in one gap are one change" {
+  expect changes("Mo jeun", "Mo fẹ́ lọ jeun") == [change(2, "fẹ́ lọ")]
+}
+
+test "splitting, joining or swapping words is one change" {
+  expect changes("Ekaaro ma", "Ẹ káàárọ̀ ma") == [change(1, "ẹ káàárọ̀")]
+  expect changes("Esegan", "Ẹ ṣé gan") == [change(1, "ẹ ṣé gan")]
+  expect changes("lo si oja", "lo sọ́jà") == [Change { first: 3, last: 5, words: "sọ́jà" }]
+  expect changes("ni oja", "lọ́jà") == [Change { first: 1, last: 3, words: "lọ́jà" }]
+  expect changes("fo aso", "fọṣọ") == [Change { first: 1, last: 3, words: "fọṣọ" }]
+  expect changes("ra pupa aso", "ra aṣọ pupa") == [Change { first: 3, last: 5, words: "aṣọ pupa" }]
+}
+
+test "a word that comes twice is changed only where the relative changed it" {
+  expect changes("oko mi ati oko re", "oko mi ati ọkọ̀ re") == [change(7, "ọkọ̀")]
+}
+
+// Many of these look alike or run together, so that every kind of step is tried.
+const vocabulary: List<Text> = [
+  "mo", "lo", "lọ", "sí", "ọjà", "oja", "sọ́jà", "o", "ẹ", "ṣé", "eseo", "日本",
+]
+
+fn sentence(picks: [u8]) -> List<Text> {
+  picks.map(pick => vocabulary[Int(pick) % vocabulary.size])
+}
+
+test "making all the changes gives the relative's words" (his: List<u8>, theirs: List<u8>) {
+  (message, version) = (sentence(his), sentence(theirs))
+  found = changes(message.join(" "), version.join(" "))
+  var rebuilt = List<Text>()
+  for spot in 0..=2 * message.size {
+    match found.filter(change => change.covers(spot)) {
+      [] => if spot % 2 == 1 { rebuilt.push(message[spot / 2]) }
+      [only] => if spot == only.first and only.words != "" { rebuilt.push(only.words) }
+      else => panic("two changes share a spot")
+    }
+  }
+
+  expect rebuilt.join(" ") == version.join(" ")
+  expect found.is_empty() == (message == version)
+}
+
+test "any two texts can be compared" (message: Text, version: Text) {
+  last_gap = 2 * words.split(message).size
+  expect changes(message, version).all(change => change.last <= last_gap)
+  expect changes(message, message).is_empty()
+}
