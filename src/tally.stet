@@ -1,0 +1,44 @@
+// Counts how many relatives made each change.
+import ../share/changes { Change }
+
+pub data Tally { change: Change, votes: Size }
+
+// `versions` has one list of changes for each relative. Of the changes that tie, the one that comes
+// first in the message is ranked first.
+pub fn ranked(versions: [List<Change>]) -> List<Tally> {
+  // Each relative counts once toward a change, even if their version should list it twice.
+  claim every tally in result {
+    tally.votes == versions.count(version => version.has(tally.change))
+  }
+
+  // Every change that someone made is there once, and nothing else is.
+  claim every version in versions {
+    every change in version {
+      any tally in result { tally.change == change }
+    }
+  }
+
+  claim every tally in result {
+    any version in versions { version.has(tally.change) }
+  }
+
+  claim every j in 0..result.size {
+    every i in 0..j { result[i].change != result[j].change }
+  }
+
+  claim every j in 0..result.size {
+    every i in 0..j { result[i].votes >= result[j].votes }
+  }
+
+  var tallies = List<Tally>()
+  for version in versions {
+    for change in version {
+      if tallies.any(tally => tally.change == change) { continue }
+      tallies.push(Tally { change, votes: versions.count(other => other.has(change)) })
+    }
+  }
+
+  // The words break a last tie, so that the order doesn't tell whose version came first.
+  tallies.sort_by(tally => (-tally.votes, tally.change.first, tally.change.words[..]))
+  tallies
+}
