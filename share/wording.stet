@@ -1,0 +1,97 @@
+// Puts a change into words that a person can read.
+import unicode
+import ./changes { Change, spot_before_word, spot_of_word }
+import ./marks
+import ./marks { Mark }
+import ./words
+import ./words { Word }
+
+pub table Kind        | label: Str {
+  tones               | "Tone marks"
+  underdots           | "Underdot"
+  tones_and_underdots | "Tone marks and underdot"
+  spelling            | "Spelling"
+  other_word          | "A different word"
+  spacing             | "Where the words divide"
+  order               | "Word order"
+  added               | "A word to add"
+  removed             | "A word to leave out"
+}
+
+// `was` is empty for a word that's added, and `place` then says where it goes.
+pub data Wording { was: Text, now: Text, kind: Kind, place: Text = "" }
+
+pub fn describe(message: Str, change: Change) -> Wording {
+  all_words = words.split(message)
+  changed = all_words[change.first / 2..(change.last + 1) / 2]
+  [first, ..] = changed else {
+    place = place_of_gap(message, all_words, change.first / 2)
+    return Wording { was: "", now: change.words, kind: :added, place }
+  }
+
+  was = message[first.start..changed[changed.size - 1].end]
+  Wording { was, now: capitalized_like(was, change.words), kind: kind_of(changed, change.words) }
+}
+
+fn place_of_gap(message: Str, all_words: [Word], index: Size) -> Text {
+  if index == 0 { return "at the start" }
+  previous = all_words[index - 1]
+  "after “{message[previous.start..previous.end]}”"
+}
+
+fn capitalized_like(model: Str, text: Str) -> Text {
+  if not unicode.is_upper(model.chars.list()[0]) { return text }
+  initial = unicode.first_graphemes(text, 1)
+  unicode.upper(initial) + text[initial.size..]
+}
+
+fn kind_of(changed: [Word], now: Str) -> Kind {
+  if now.is_empty() { return :removed }
+  if changed.size > 1 {
+    return if now.has(' ') { :order } else { :spacing }
+  }
+
+  if now.has(' ') { return :spacing }
+
+  was = changed[0].key
+  if without(was, marks.is_tone) == without(now, marks.is_tone) { return :tones }
+  if without(was, is_underdot) == without(now, is_underdot) { return :underdots }
+  if without(was, is_mark) == without(now, is_mark) { return :tones_and_underdots }
+  if words.outline(was) == words.outline(now) { :spelling } else { :other_word }
+}
+
+fn is_underdot(sign: Char) -> Bool { sign == Mark.underdot.sign }
+fn is_mark(sign: Char) -> Bool { marks.is_tone(sign) or is_underdot(sign) }
+
+fn without(word: Str, is_dropped: fn(Char) -> Bool) -> List<Char> {
+  unicode.nfd(word).chars.list().filter(sign => not is_dropped(sign))
+}
+
+// A stretch of a message. One that's marked and empty is a gap where a word is added.
+pub data Piece { text: Text, is_marked: Bool }
+
+// Cuts a message up, so that the spots which the changes cover can be highlighted.
+pub fn pieces(message: Str, changes: [Change]) -> List<Piece> {
+  var cut = List<Piece>(), done = 0
+  all_words = words.split(message)
+  for index in 0..=all_words.size {
+    if changes.any(change => change.first == spot_before_word(index)) {
+      gap = if index == 0 { 0 } else { all_words[index - 1].end }
+      cut.extend([
+        Piece { text: message[done..gap], is_marked: false },
+        Piece { text: "", is_marked: true },
+      ])
+      done = gap
+    }
+
+    word = all_words.get(index) else break
+    if changes.any(change => change.covers(spot_of_word(index))) {
+      cut.push(Piece { text: message[done..word.start], is_marked: false })
+      cut.push(Piece { text: message[word.start..word.end], is_marked: true })
+      done = word.end
+    }
+  }
+
+  cut.push(Piece { text: message[done..], is_marked: false })
+  cut
+}
