@@ -2,8 +2,9 @@
 // test the caller themselves.
 import calls
 import server/backend { User }
+import server/private_rows
 import ../share/parts { Part }
-import ./state { Message, Person, State }
+import ./state { Message, Person, State, Version }
 
 // A caller who has been let in to the family. Only this module can make one.
 pub check Viewer { pub readonly id: Text, pub readonly part: Part }
@@ -46,4 +47,33 @@ pub fn message_to_delete(db: State, viewer: Viewer, id: Str) -> Message {
   }
 
   found
+}
+
+// ## Versions
+// Only its writer sees a version.
+
+// Returns why the viewer may not retype this message, or none if they may.
+pub fn refusal_to_retype(viewer: Viewer, written: Message) -> Str? {
+  claim (result is none)
+    == (written.author_id != viewer.id
+      and viewer.part is :relative | :elder
+      and written.is_practice)
+
+  if written.author_id == viewer.id { return "You can't retype your own message." }
+  if viewer.part is not :relative | :elder { return "Only relatives can retype a message." }
+  if not written.is_practice { return "Only what a learner has written can be retyped." }
+  none
+}
+
+pub fn message_to_retype(db: State, viewer: Viewer, id: Str) -> Message {
+  found = message(db, viewer, id)
+  if refusal_to_retype(viewer, found) is some(reason) { fail calls.forbidden(reason) }
+  found
+}
+
+pub fn own_version(db: State, viewer: Viewer, message_id: Str) -> Version? {
+  claim if result is not none { db.versions.row((message_id, viewer.id))?.owner == viewer.id }
+
+  stored = try db.versions.get((message_id, viewer.id))
+  stored.read(private_rows.read_as(viewer.id))
 }

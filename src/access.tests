@@ -2,9 +2,9 @@ import server/access_test { Customer }
 import server/scenarios { anonymous }
 import server/two_worlds
 import ./account { joined, signed_in }
+import ./helpers { retype, write }
 import ./main { play }
 import ./people { id_of, invited }
-import ./chat
 
 // This finds each export by itself, and fails if someone who hasn't been let in can see or change
 // anything of another's, or if anyone uses what isn't for their part.
@@ -38,11 +38,13 @@ fn set_up_users(name: Str) -> Customer {
   expect signed_out.post("/_calls/sign_out", "").status() == 204
   (learner, leaver) = (invited("learner-{name}", :learner), invited("left-{name}", :elder))
   organizer.send(Server.people.introduce_myself("Organizer", :elder))
-  _ = learner.send(Server.chat.send("Mo lo oja {name}"))
+  relative = invited("relative-{name}", :relative)
+  id = write(learner, "Mo lo oja {name}")
+  retype(relative, id, "Mo lọ ọjà {name}")
   Customer {
     people: [stranger],
-    staff: [copy organizer, copy learner],
-    staff_only: ["/_calls/people/*", "/_calls/chat/*"],
+    staff: [copy organizer, copy learner, copy relative],
+    staff_only: ["/_calls/people/*", "/_calls/chat/*", "/_calls/versions/*"],
     refused: [(signed_out, "/_calls/account/me"), (learner, "/_calls/people/*")],
     leavers: [(leaver, organizer.new_call(Server.people.remove(id_of("left-{name}"))))],
   }

@@ -1,6 +1,7 @@
 // The chat that the whole family shares.
 import server/backend { Tx, User }
 import ../share/parts { Part }
+import ../share/words
 import ./access
 import ./state { Message, State }
 
@@ -34,8 +35,9 @@ export query latest(user: User, db: State, count: Size) -> Chat {
 
 export mutation send(user: User, edit db: State, edit tx: Tx, text: MessageText) -> Text {
   viewer = access.viewer(db, user)
+  is_practice = viewer.part == :learner and not words.split(text).is_empty()
   id = tx.new_id()
-  db.messages.insert(id, Message { author_id: viewer.id, text, sent_at: tx.now })
+  db.messages.insert(id, Message { author_id: viewer.id, text, sent_at: tx.now, is_practice })
   id
 }
 
@@ -43,4 +45,5 @@ export mutation send(user: User, edit db: State, edit tx: Tx, text: MessageText)
 export mutation delete(user: User, edit db: State, id: Text) {
   _ = access.message_to_delete(db, access.viewer(db, user), id)
   db.messages.remove(id)
+  _ = db.versions.remove_range(:under(id))
 }

@@ -7,6 +7,7 @@ import ./chat
 import ./people
 import ./reset
 import ./state { database }
+import ./versions
 
 // To keep one user from filling the server, add `calls_per_tenant` (`stet doc OVERLOAD`).
 pub fn config() -> http.Config {
@@ -21,6 +22,7 @@ pub fn add(edit router: backend.Router) {
   chat.add_routes(edit router)
   people.add_routes(edit router)
   reset.add_routes(edit router)
+  versions.add_routes(edit router)
   backend.add_sign_out(edit router, database)
   router.background(() => account_mail.send_codes(database))
   router.background(() => account_mail.send_links(database))

@@ -13,9 +13,39 @@ pub fn only_organizers_give_parts(before: State, after: State, tx: Tx) -> Bool {
 pub fn messages_are_their_authors(before: State, after: State, tx: Tx) -> Bool {
   after.messages.all_changes(before.messages, (_, old_message, new_message) => {
     match (old_message, new_message) {
-      (none, some(sent)) => sent.author_id == tx.user_id and before.part_of(tx.user_id) != :waiting
+      (none, some(sent)) => {
+        part = before.part_of(tx.user_id)
+        sent.author_id == tx.user_id
+          and part != :waiting
+          and (part == :learner or not sent.is_practice)
+      }
       (some(deleted), none) => deleted.author_id == tx.user_id
       else => false
     }
   })
+}
+
+pub fn versions_are_their_relatives(before: State, after: State, tx: Tx) -> Bool {
+  after.versions.all_changes(before.versions, ((message_id, relative_id), _, new_version) => {
+    version =
+      new_version else return relative_id == tx.user_id or not after.messages.has(message_id)
+    relative_id == tx.user_id
+      and version.owner == tx.user_id
+      and before.part_of(tx.user_id) is :relative | :elder
+      and is_anothers_practice(before, message_id, tx)
+  })
+}
+
+fn is_anothers_practice(db: State, message_id: Str, tx: Tx) -> Bool {
+  db.messages.get(message_id) is some(message)
+    and message.is_practice
+    and message.author_id != tx.user_id
+}
+
+pub fn nothing_outlives_its_message(before: State, after: State) -> Bool {
+  State { messages, versions, .. } = after
+  messages.all_changes(
+    before.messages,
+    (id, _, _) => messages.has(id) or versions.count_under(id) == 0,
+  ) and versions.all_changes(before.versions, ((id, _), _, row) => row is none or messages.has(id))
 }

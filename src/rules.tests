@@ -1,11 +1,12 @@
 // These tests break each rule on purpose. The mutations never do, so nothing else would notice if
 // one were weakened.
+import server/private_rows { Private }
 import server/saved_state
 import ../share/parts { Part }
 import ./roles { Role }
-import ./state { Message, Person }
+import ./state { Message, Person, Version }
 
-// Dan is learning, and has written message 1. Mal is waiting to be let in.
+// Dan is learning, and has written message 1, which Bisi has retyped. Mal is waiting to be let in.
 fn family() -> State {
   var db = State {}
   set_part(edit db, "dan", :learner)
@@ -13,6 +14,7 @@ fn family() -> State {
   set_part(edit db, "mama", :elder)
   set_part(edit db, "mal", :waiting)
   db.messages.insert("1", message_by("dan"))
+  put_version(edit db, "1", "bisi")
   db
 }
 
@@ -21,7 +23,17 @@ fn set_part(edit db: State, id: Str, part: Part) {
 }
 
 fn message_by(author_id: Str) -> Message {
-  Message { author_id, text: "Mo lo oja", sent_at: Moment.epoch() }
+  Message { author_id, text: "Mo lo oja", sent_at: Moment.epoch(), is_practice: author_id == "dan" }
+}
+
+fn put_version(edit db: State, message_id: Str, relative_id: Str, owner: Str? = none) {
+  version = Version { text: "Mo lo oja {db.versions.size()}", changes: [] }
+  db.versions.put((message_id, relative_id), Private(owner else relative_id, version))
+}
+
+fn delete_message(edit db: State) {
+  db.messages.remove("1")
+  db.versions.clear()
 }
 
 fn is_allowed(user_id: Str, role: Role = :member, make_edit: fn(edit State)) -> Bool {
@@ -44,8 +56,28 @@ test "the family send and delete only their own messages, and never edit one" {
   expect is_allowed("bisi", db => db.messages.put("2", message_by("bisi")))
   expect not is_allowed("mal", db => db.messages.put("2", message_by("mal")))
   expect not is_allowed("bisi", db => db.messages.put("2", message_by("mama")))
-  expect is_allowed("dan", db => db.messages.remove("1"))
-  expect not is_allowed("mama", :organizer, db => db.messages.remove("1"))
+  expect is_allowed("dan", db => delete_message(edit db))
+  expect not is_allowed("mama", :organizer, db => delete_message(edit db))
+  posing = Message { ..message_by("bisi"), is_practice: true }
+  expect not is_allowed("bisi", db => db.messages.put("2", posing))
   edited = Message { ..message_by("dan"), text: "Mo lọ" }
   expect not is_allowed("dan", db => db.messages.put("1", edited))
+}
+
+test "a relative retypes a learner's message in their own name" {
+  expect is_allowed("mama", db => put_version(edit db, "1", "mama"))
+  expect is_allowed("bisi", db => db.versions.remove(("1", "bisi")))
+  for id in ["dan", "mal"] {
+    expect not is_allowed(id, db => put_version(edit db, "1", id))
+  }
+
+  expect not is_allowed("mama", db => put_version(edit db, "1", "bisi"))
+  expect not is_allowed("bisi", db => put_version(edit db, "1", "bisi again", owner: "bisi"))
+  expect not is_allowed("bisi", db => put_version(edit db, "1", "bisi", owner: "dan"))
+  expect not is_allowed(each("dan", "mama"), db => db.versions.remove(("1", "bisi")))
+  expect not is_allowed("bisi", db => put_version(edit db, "2", "bisi"))
+}
+
+test "nothing about a message outlives it" {
+  expect not is_allowed("dan", db => db.messages.remove("1"))
 }

@@ -1,8 +1,10 @@
 // What the server saves, and the rules that it follows. Rows are held in memory, and each change is
 // synced to a log on disk before the reply is sent.
 import server/members
+import server/private_rows { Private }
 import server/saved_state
 import server/store
+import ../share/changes { Change }
 import ../share/parts { Part }
 import ./roles { Role }
 import ./rules
@@ -14,12 +16,24 @@ pub type UserName = Text
 pub type MessageText = Text
   where not it.is_blank() and it.char_count() <= 1_000, "Write a message of up to 1,000 characters."
 
+// Marks and missing words can make a version longer than its message.
+pub type VersionText = Text
+  where not it.is_blank() and it.char_count() <= 2_000,
+    "Write your version in up to 2,000 characters."
+
 pub data Person { name: UserName, part: Part }
-pub data Message { author_id: Text, text: MessageText, sent_at: Moment }
+
+// A message `is_practice` if it has words, and its author was a learner when they wrote it.
+pub data Message { author_id: Text, text: MessageText, sent_at: Moment, is_practice: Bool }
+
+pub data Version { text: VersionText, changes: List<Change> }
 
 pub type State {
   pub people: store.Table<Text, Person> = store.Table(),     // by account id
   pub messages: store.Table<Text, Message> = store.Table(),  // by id, and so oldest first
+
+  // By message and relative, so that each relative has at most one. Its owner is the relative.
+  pub versions: store.Table<(Text, Text), Private<Version>> = store.Table(),
 }
 
 pub State is store.Tables
@@ -43,7 +57,7 @@ pub State is saved_state.Stored {
   // This runs after every change, and `stet prove` shows that no mutation can break it.
   fn rules(before: State, after: State, edit tx: saved_state.Tx) {
     // A new table won't compile until it's listed here, which is a reminder to give it a rule.
-    State { people: _, messages: _ } = after
+    State { people: _, messages: _, versions: _ } = after
 
     kept_parts = tx.keeps_rule(
       "only an organizer gives out parts, or changes someone else",
@@ -56,6 +70,20 @@ pub State is saved_state.Stored {
       rules.messages_are_their_authors(before, after, tx),
     )
     proved require kept_messages
+
+    kept_versions = tx.keeps_rule(
+      "a relative retypes a learner's message in their own name",
+      rules.versions_are_their_relatives(before, after, tx),
+    )
+    proved require kept_versions
+  }
+
+  fn invariants(before: State, after: State, edit checks: saved_state.Checks) {
+    kept_tidy = checks.keeps_rule(
+      "nothing about a message outlives it",
+      rules.nothing_outlives_its_message(before, after),
+    )
+    proved require kept_tidy
   }
 }
 

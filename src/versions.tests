@@ -1,0 +1,73 @@
+import server/scenarios { TestClient }
+import ./account { joined, signed_in }
+import ./helpers { Family, gather, retype, write }
+import ./main { play }
+import ./people { id_of, invited }
+import ./chat
+
+fn version_of(relative: TestClient, id: Str) -> Text? {
+  relative.send(Server.versions.retyping(id)).my_version
+}
+
+test "each relative sees only their own version, which they can replace or take back"
+    with scenarios {
+  play(() => {
+    Family { dan, bisi, mama, .. } = gather()
+    id = write(dan, "Mo lo oja")
+    retype(bisi, id, "Mo lọ oja")
+    retype(bisi, id, "Mo lọ sí ọjà")
+    expect version_of(bisi, id) == "Mo lọ sí ọjà" and version_of(mama, id) is none
+
+    mama.send(Server.versions.take_back(id, Seen.of(some("Mo lọ sí ọjà"))))
+    expect bisi.send(Server.versions.take_back(id, Seen.of(some("Mo lọ oja")))) fails e
+      and e.code == "changed_elsewhere"
+    bisi.send(Server.versions.take_back(id, Seen.of(some("Mo lọ sí ọjà"))))
+    expect version_of(bisi, id) is none
+  })
+}
+
+test "only a relative retypes, and only a learner's message" with scenarios {
+  play(() => {
+    Family { dan, bisi, mama, .. } = gather()
+    (practice, reply, wave) = (write(dan, "oja"), write(bisi, "oja"), write(dan, "👋"))
+    refusals = [
+      (copy dan, practice, "You can't retype your own message."),
+      (copy mama, reply, "Only what a learner has written can be retyped."),
+      (copy mama, wave, "Only what a learner has written can be retyped."),
+      (invited("Eve", :learner), practice, "Only relatives can retype a message."),
+      (joined("Mal"), practice, "The family's organizer hasn't let you in yet."),
+    ]
+
+    for (caller, id, reason) in refusals {
+      expect caller.send(Server.versions.save(id, Edit.of("oja", "ọjà"))) fails e
+        and e.message == reason
+    }
+  })
+}
+
+test "a learner who is made a relative still can't retype what he wrote" with scenarios {
+  play(() => {
+    dan = gather().dan
+    id = write(dan, "oja")
+    signed_in("admin").send(Server.people.set_part(id_of("Dan"), :relative))
+    expect retype(dan, id, "ọjà") fails e and e.message == "You can't retype your own message."
+  })
+}
+
+test "a version with no words isn't taken to remove all of his" with scenarios {
+  play(() => {
+    Family { dan, bisi, .. } = gather()
+    expect retype(bisi, write(dan, "oja"), "👍") fails e and e.message.contains("the whole message")
+  })
+}
+
+test "a message can be deleted with its versions, and a late one is refused" with scenarios {
+  play(() => {
+    Family { dan, bisi, tunde, .. } = gather()
+    id = write(dan, "oja")
+    retype(bisi, id, "ọjà")
+    dan.send(Server.chat.delete(id))
+    expect tunde.send(Server.versions.save(id, Edit.of("oja", "ọjà"))) fails e
+      and e.message == "That message has been deleted."
+  })
+}
