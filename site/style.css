@@ -22,6 +22,7 @@
 
 [lang=yo] { line-height: 1.6; overflow-wrap: anywhere }
 h1 { font-size: 1.9rem }
+.note { margin: 0; font-size: .875rem }
 
 .brand { font-family: var(--font-heading); font-size: 1.25rem; white-space: nowrap }
 .logo {
@@ -37,6 +38,9 @@ h1 { font-size: 1.9rem }
 .porch > header { padding: 1rem; background: var(--indigo); color: var(--cream); text-align: center; border-radius: var(--radius) }
 .porch > header p:first-child { font: 700 2.2rem/1.2 var(--font-heading); margin-bottom: .5rem }
 .porch h1 { font-size: 1.5rem }
+.shell:has(.porch) > header { display: none }
+.refusal { display: grid; place-content: center; justify-items: center; gap: 1rem; min-height: 50dvh; padding: 2rem; text-align: center }
+.refusal h1 { font-size: 1.5rem }
 .emblem { width: 2.5rem; height: 2.5rem; color: var(--primary-text) }
 .signed-out { visibility: hidden }
 .sign-in-again { width: 26rem }

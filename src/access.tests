@@ -44,7 +44,7 @@ fn set_up_users(name: Str) -> Customer {
   Customer {
     people: [stranger],
     staff: [copy organizer, copy learner, copy relative],
-    staff_only: ["/_calls/people/*", "/_calls/chat/*", "/_calls/versions/*"],
+    staff_only: ["/_calls/people/*", "/_calls/chat/*", "/_calls/prompts/*", "/_calls/versions/*"],
     refused: [(signed_out, "/_calls/account/me"), (learner, "/_calls/people/*")],
     leavers: [(leaver, organizer.new_call(Server.people.remove(id_of("left-{name}"))))],
   }

@@ -5,6 +5,7 @@ import ./account
 import ./account_mail
 import ./chat
 import ./people
+import ./prompts
 import ./reset
 import ./state { database }
 import ./versions
@@ -21,6 +22,7 @@ pub fn add(edit router: backend.Router) {
   account.add_routes(edit router)
   chat.add_routes(edit router)
   people.add_routes(edit router)
+  prompts.add_routes(edit router)
   reset.add_routes(edit router)
   versions.add_routes(edit router)
   backend.add_sign_out(edit router, database)

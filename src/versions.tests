@@ -1,4 +1,5 @@
-import server/scenarios { TestClient }
+import test_tabs { css }
+import server/scenarios { TestClient, becomes_true }
 import ./account { joined, signed_in }
 import ./helpers { Family, gather, retype, write }
 import ./main { play }
@@ -69,5 +70,68 @@ test "a message can be deleted with its versions, and a late one is refused" wit
     dan.send(Server.chat.delete(id))
     expect tunde.send(Server.versions.save(id, Edit.of("oja", "ọjà"))) fails e
       and e.message == "That message has been deleted."
+  })
+}
+
+// ## Through the page
+
+test "a relative sees their changes as they type, and sends them" with scenarios, test_tabs {
+  play(() => {
+    Family { dan, bisi, mama, .. } = gather()
+    (_, _, id) = (write(dan, "E kaaro"), write(mama, "Káàárọ̀"), write(dan, "Mo ti lo oja"))
+    tab = bisi.open_tab("/")
+    expect tab.texts(css(".errands a")) == ["Mo ti lo oja", "E kaaro"]
+    expect tab.count(css(".prompt")) == 2
+
+    tab.click("Say it your way: Mo ti lo oja")
+    tab.type("Your version", "mo lo sí ọja")
+    tab.click(css(".pane [aria-label='Low tone']"))
+    expect tab.texts(css(".changes li")) == ["Leave out ti", "Add sí after “lo”", "oja becomes ọjà"]
+    expect tab.texts(css("mark")) == ["ti", "‸", "oja"]
+
+    tab.click("Send my version")
+    expect version_of(bisi, id) == "mo lo sí ọjà"
+    expect tab.is_visible("Your version is in: Mo ti lo oja")
+    expect tab.texts(css(".errands a")) == ["E kaaro"]
+    expect not tab.has_text(css("body"), "ọjà")
+  })
+}
+
+test "a relative says that a message is right, and then takes that back" with scenarios, test_tabs {
+  play(() => {
+    Family { dan, bisi, .. } = gather()
+    id = write(dan, "Mo dé")
+    tab = bisi.open_tab("/messages/{id}/version")
+    tab.click("It's right as it is")
+    expect version_of(bisi, id) == "Mo dé"
+    tab.click("Your version is in: Mo dé")
+    tab.click("Take mine back")
+    expect version_of(bisi, id) is none
+  })
+}
+
+test "a version doesn't replace one from another device until they say so"
+    with scenarios, test_tabs {
+  play(() => {
+    Family { dan, bisi, .. } = gather()
+    id = write(dan, "oko")
+    tab = bisi.open_tab("/messages/{id}/version")
+    tab.type("Your version", "ọkọ")
+    retype(bisi, id, "ọkọ̀")
+    tab.click("Send my version")
+    expect version_of(bisi, id) == "ọkọ̀"
+    tab.click("Keep mine")
+    tab.click("Send my version")
+    expect version_of(bisi, id) == "ọkọ"
+  })
+}
+
+test "a relative is told if the message is deleted while they retype it" with scenarios, test_tabs {
+  play(() => {
+    Family { dan, bisi, .. } = gather()
+    id = write(dan, "oko")
+    tab = bisi.open_tab("/messages/{id}/version")
+    dan.send(Server.chat.delete(id))
+    expect becomes_true(5s, () => tab.is_visible("That message has been deleted."))
   })
 }

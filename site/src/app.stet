@@ -8,6 +8,7 @@ import ./desk
 import ./people_screen
 import ./reset_screens
 import ./sign_in { SignInForm }
+import ./version_pane
 import ./waiting { Waiting }
 
 // The page's settings, which an ordinary app leaves as they are.
@@ -16,15 +17,16 @@ const config = site.Config {}
 // This takes a screen's place if there's no such address, or if a query that the screen awaits is
 // refused.
 view ErrorPage(error: CallError) at else in Layout {
-  <Porch>
-    // If a session has just ended, the layout is already offering a sign-in.
-    if error.kind is :signed_out and not Server.session_ended {
-      <SignInForm/>
-    } else if error.code == "waiting" {
-      <Waiting/>
-    } else {
+  // If a session has just ended, the layout is already offering a sign-in.
+  if error.kind is :signed_out and not Server.session_ended {
+    <Porch><SignInForm/></Porch>
+  } else if error.code == "waiting" {
+    <Porch><Waiting/></Porch>
+  } else {
+    // This may be in place of a pane, which a narrow screen only shows if it's `open`.
+    <div class="refusal open">
       <h1>{error.message}</h1>
-      <a href="/">"Go to the chat"</a>
-    }
-  </Porch>
+      <a class="button" href="/">"Go to the chat"</a>
+    </div>
+  }
 }

@@ -6,10 +6,12 @@ import icons { Icon }
 import locale
 import widgets/dialog
 import ../../src/chat { ChatMessage, MessageText }
+import ../../src/prompts { Prompt }
+import ./prompt_link { PromptLink }
 import ./shell { Shell }
 import ./yoruba_box { YorubaBox }
 
-const page_size = 50
+pub const page_size = 50
 
 pub view ChatRoom(children: view()) in Shell {
   live first_page = await Server.chat.latest(page_size)
@@ -19,6 +21,8 @@ pub view ChatRoom(children: view()) in Shell {
   live requested = Server.chat.latest(@count)
   live loaded = calls.keep_previous(@requested)
   live shown = @loaded.value else @first_page
+  live requested_prompts = Server.prompts.latest(@count)
+  live loaded_prompts = calls.keep_previous(@requested_prompts)
 
   <main class="room">
     <section class="chat" aria-label="Family chat">
@@ -33,7 +37,7 @@ pub view ChatRoom(children: view()) in Shell {
         if @shown.has_earlier {
           <button class="small" on.click={@count += page_size}>"Show earlier messages"</button>
         }
-        <Messages messages={@shown.messages}/>
+        <Messages messages={@shown.messages} prompts={@loaded_prompts.value else []}/>
       </div>
       <Composer on.sent={@sent_count += 1}/>
     </section>
@@ -41,7 +45,7 @@ pub view ChatRoom(children: view()) in Shell {
   </main>
 }
 
-view Messages(messages: List<ChatMessage>) {
+view Messages(messages: List<ChatMessage>, prompts: List<Prompt>) {
   if messages.is_empty() {
     <div class="empty">
       <h2 lang="yo">"Ẹ káàbọ̀"</h2>
@@ -55,12 +59,12 @@ view Messages(messages: List<ChatMessage>) {
       if is_new_day {
         <li class="day">{locale.moment_date(message.sent_at, :full)}</li>
       }
-      <MessageRow message={message}/>
+      <MessageRow message={message} prompt={prompts.first_where(prompt => prompt.message_id == message.id)}/>
     }
   </ol>
 }
 
-view MessageRow(message: ChatMessage) {
+view MessageRow(message: ChatMessage, prompt: Prompt?) {
   action delete() {
     skip if running
 
@@ -89,6 +93,7 @@ view MessageRow(message: ChatMessage) {
         }
       </div>
       <p class="bubble" lang="yo">{message.text}</p>
+      if prompt is some(own) { <PromptLink prompt={own}/> }
     </div>
   </li>
 }

@@ -1,8 +1,11 @@
 // What the pane shows while no message is open.
 import avatar { Avatar }
+import icons { Icon }
 import ../../src/chat
-import ./chat_room { ChatRoom }
+import ../../src/prompts { Prompt }
+import ./chat_room { ChatRoom, page_size }
 import ./pane { Pane }
+import ./prompt_link { address_of }
 
 view Home() at "/" in ChatRoom { <Desk is_open={false}/> }
 
@@ -10,7 +13,33 @@ view Home() at "/" in ChatRoom { <Desk is_open={false}/> }
 view OpenDesk() at "/desk" in ChatRoom { <Desk is_open={true}/> }
 
 view Desk(is_open: Bool) {
-  <Pane title="For you" is_open={is_open}><Family/></Pane>
+  live recent = Server.prompts.latest(page_size)
+
+  <Pane title="For you" is_open={is_open}>
+    if @recent is some(all) {
+      <Errands title="Would you say these the same way?" prompts={all.filter(prompt => prompt.kind is :retype)}/>
+    }
+    <Family/>
+  </Pane>
+}
+
+// This lists only the newest few, since nobody is expected to answer them all.
+view Errands(title: Str, prompts: List<Prompt>) {
+  if not prompts.is_empty() {
+    <section class="stack">
+      <h3>{title}</h3>
+      <ul class="errands">
+        for prompt in prompts[..min(prompts.size, 4)] {
+          <li>
+            <a href={address_of(prompt)}>
+              <span lang="yo">{prompt.message}</span>
+              <Icon name={icons.chevron_right}/>
+            </a>
+          </li>
+        }
+      </ul>
+    </section>
+  }
 }
 
 view Family() {

@@ -1,0 +1,42 @@
+// How a change is drawn, for the relative who makes it, the elder and the learner.
+import icons { Icon }
+import ../../share/changes { Change }
+import ../../share/wording
+import ../../share/wording { Wording }
+
+// A message as it was written, with the spots that these changes cover highlighted.
+pub view Quoted(message: Str, changes: List<Change>) {
+  <blockquote lang="yo">
+    for i, piece in wording.pieces(message, changes) key i {
+      if not piece.is_marked {
+        {piece.text}
+      } else if piece.text.is_empty() {
+        <mark class="gap">"‸"</mark>
+      } else {
+        <mark>{piece.text}</mark>
+      }
+    }
+  </blockquote>
+}
+
+pub view Rewording(change: Wording) {
+  <span class="rewording">
+    match change.kind {
+      :added => {
+        <small>"Add "</small>
+        <b lang="yo">{change.now}</b>
+        <small>" {change.place}"</small>
+      }
+      :removed => {
+        <small>"Leave out "</small>
+        <b lang="yo">{change.was}</b>
+      }
+      else => {
+        <span class="was" lang="yo">{change.was}</span>
+        <span class="sr-only">" becomes "</span>
+        <Icon name={icons.arrow_right}/>
+        <b lang="yo">{change.now}</b>
+      }
+    }
+  </span>
+}

@@ -1,0 +1,86 @@
+// Where a relative retypes one of the learner's messages.
+import calls
+import editing { Draft }
+import router
+import widgets/toasts
+import ../../share/changes { Change }
+import ../../share/compare
+import ../../share/wording
+import ../../src/versions { Retyping, VersionText }
+import ./change_views { Quoted, Rewording }
+import ./chat_room { ChatRoom }
+import ./pane { Pane }
+import ./yoruba_box { YorubaBox }
+
+view VersionPane(id: Text) at "/messages/{id}/version" in ChatRoom {
+  live retyping = await Server.versions.retyping(id)
+
+  <title>"Say it your way"</title>
+  <Pane title="Say it your way"><VersionForm key={@retyping.id} retyping={@retyping}/></Pane>
+}
+
+view VersionForm(retyping: Retyping) {
+  var draft = Draft<VersionText>.of(retyping.my_version else retyping.message)
+  live changes = compare.changes(retyping.message, @draft.text())
+  live decision = calls.deciding_on(retyping.my_version)
+
+  fn finish(notice: Str) {
+    toasts.show(notice, kind: :success, duration: 3s)
+    router.push("/")
+  }
+
+  <section class="stack">
+    <h3>"{retyping.learner} wrote"</h3>
+    <Quoted message={retyping.message} changes={@changes}/>
+  </section>
+  <form
+    edits={edit @draft}
+    key={retyping.id}
+    on.submit={
+      await Server.versions.save(retyping.id, form)
+      finish("Ẹ ṣé! Your version is in.")
+    }
+  >
+    <h3>"You would say"</h3>
+    <YorubaBox
+      box_id="version"
+      label="Your version"
+      text={@draft.text()}
+      value={edit @draft}
+      on.mark={editing.enter(edit @draft, value)}
+    />
+    <ChangeList message={retyping.message} changes={@changes}/>
+    <div class="row">
+      <button class="primary">
+        if @changes.is_empty() { "It's right as it is" } else { "Send my version" }
+      </button>
+      if retyping.my_version is not none {
+        <button
+          type="button"
+          class="ghost"
+          on.click={
+            await Server.versions.take_back(retyping.id, @decision.seen)
+            finish("Your version has been taken back.")
+          }
+        >
+          "Take mine back"
+        </button>
+      }
+    </div>
+  </form>
+  <p class="muted note">
+    "Change as much as you like. {retyping.learner} sees only the few changes that the most relatives made, with no names."
+  </p>
+}
+
+view ChangeList(message: Str, changes: List<Change>) {
+  if changes.is_empty() {
+    <p class="muted note">"No words changed yet. Capitals and punctuation don't count."</p>
+  } else {
+    <ul class="changes" aria-label="Your changes">
+      for change in changes key change.first {
+        <li><Rewording change={wording.describe(message, change)}/></li>
+      }
+    </ul>
+  }
+}
