@@ -111,3 +111,26 @@ spec fn Review.is_unopposed(self, change: Change) -> Bool {
       rival.change == change or rival.change.last < change.first or change.last < rival.change.first
     }
 }
+
+pub fn Review.votes_for(self, change: Change) -> Size {
+  @tallies.first_where(tally => tally.change == change)?.votes else 0
+}
+
+// What has become of a change. One that's `agreed` or `chosen` stands as a correction.
+pub type Standing = agreed | chosen | disputed | overruled | withdrawn
+
+pub fn Review.standing_of(self, change: Change) -> Standing {
+  if @votes_for(change) == 0 { return :withdrawn }
+
+  var standing = Standing.agreed
+  for spot in change.first..=change.last {
+    match (@wins_at(change, spot), @ruling_at(spot) is not none) {
+      (false, true) => return :overruled
+      (false, false) => standing = :disputed
+      (true, true) if standing is :agreed => standing = :chosen
+      else => {}
+    }
+  }
+
+  standing
+}

@@ -1,0 +1,41 @@
+// All that the learner is told about one of his messages.
+import ../share/changes { Change }
+import ./lesson { Lesson }
+import ./review { Review, Standing }
+
+pub data Correction { change: Change, votes: Size, standing: Standing }
+
+pub data Feedback {
+  corrections: List<Correction>,
+  usual: Size,
+  allowance: Size,
+  version_count: Size,
+  unchanged_count: Size,
+  has_more: Bool,      // He isn't told how many, since that would only discourage him.
+  is_overtaken: Bool,  // More relatives made a change that he hasn't opened than one that he has.
+  waits_for_elder: Bool,
+}
+
+pub fn Feedback.new(review: Review, lesson: Lesson, usual: Size) -> Feedback {
+  claim result.corrections.size <= max(usual, lesson.asked)
+  claim every correction in result.corrections { lesson.opened.has(correction.change) }
+
+  corrections = lesson.visible(usual).map(change => Correction {
+    change,
+    votes: review.votes_for(change),
+    standing: review.standing_of(change),
+  })
+
+  unopened = review.corrections().filter(tally => not lesson.opened.has(tally.change))
+  Feedback {
+    usual,
+    allowance: lesson.allowance(usual),
+    version_count: review.version_count,
+    unchanged_count: review.unchanged_count,
+    has_more: lesson.opened.size > corrections.size or not unopened.is_empty(),
+    is_overtaken: unopened.first() is some(best)
+      and corrections.any(shown => shown.votes < best.votes),
+    waits_for_elder: review.tallies.any(tally => review.standing_of(tally.change) is :disputed),
+    corrections,
+  }
+}

@@ -1,0 +1,51 @@
+// The corrections that the learner has opened on one message.
+//
+// The ranking changes as relatives answer. If his screen followed it, he would in time see more
+// corrections than he asked for. So each one that he opens is recorded, and uses up its place.
+import ../share/changes { Change }
+import ./tally { Tally }
+
+// `asked` is the number that he has asked for on this message, if that's more than his usual one.
+pub data Lesson { asked: Size = 0, opened: List<Change> = [] }
+
+pub fn Lesson.allowance(self, usual: Size) -> Size { max(usual, @asked) }
+
+// If he has lowered his number, this leaves out those that he opened last.
+pub fn Lesson.visible(self, usual: Size) -> [Change] {
+  claim result.size <= usual or result.size <= @asked
+  claim result == @opened[..min(@opened.size, max(usual, @asked))]
+
+  @opened[..min(@opened.size, @allowance(usual))]
+}
+
+// Opens the best of `ranked`, until he has `count` in all.
+pub fn Lesson.open(edit self, usual: Size, count: Size, ranked: [Tally]) {
+  proved require every j in 0..ranked.size {
+    every i in 0..j { ranked[i].votes >= ranked[j].votes }
+  }
+
+  spec earlier = old @opened
+
+  claim @allowance(usual) == max(usual, count)
+
+  // What he has seen is never forgotten, and he gets nothing new beyond his count.
+  claim @opened.size >= earlier.size and @opened[..earlier.size] == earlier
+  claim @opened.size <= max(earlier.size, count)
+
+  // He gets all that he asked for, if there are that many.
+  claim @opened.size >= count or every tally in ranked { @opened.has(tally.change) }
+
+  // Each new one is a correction, and none that's passed over was made by more relatives.
+  claim every change in @opened {
+    earlier.has(change) or any given in ranked {
+      given.change == change
+        and every other in ranked { @opened.has(other.change) or other.votes <= given.votes }
+    }
+  }
+
+  @asked = if count > usual { count } else { 0 }
+  for tally in ranked {
+    if @opened.size >= count { break }
+    if not @opened.has(tally.change) { @opened.push(tally.change) }
+  }
+}
