@@ -2,8 +2,11 @@
 // test the caller themselves.
 import calls
 import server/backend { User }
-import server/private_rows
+import server/private_rows { Private }
 import ../share/parts { Part }
+import ./feedback { Feedback }
+import ./lesson { Lesson }
+import ./review { Review }
 import ./state { Message, Person, State, Version }
 
 // A caller who has been let in to the family. Only this module can make one.
@@ -76,4 +79,52 @@ pub fn own_version(db: State, viewer: Viewer, message_id: Str) -> Version? {
 
   stored = try db.versions.get((message_id, viewer.id))
   stored.read(private_rows.read_as(viewer.id))
+}
+
+// ## Corrections
+// A Review has every change that was made to a message, so it never leaves this file.
+
+fn review_of(db: State, message_id: Str) -> Review {
+  versions = db.versions.all().under(message_id).values()
+  Review(versions.map(stored => unlocked(stored).changes), [])
+}
+
+fn unlocked<T>(stored: Private<T>) -> read T {
+  from stored
+
+  stored.read(private_rows.read_as(stored.owner)) else panic("its owner can read it")
+}
+
+// This goes by who wrote the message and not by their part, which an organizer can change.
+fn own_lesson(db: State, viewer: Viewer, message_id: Str) -> Lesson {
+  written = message(db, viewer, message_id)
+  if written.author_id != viewer.id or not written.is_practice {
+    fail calls.forbidden("Corrections are only for the learner who wrote the message.")
+  }
+
+  stored = db.lessons.get(message_id) else return Lesson {}
+  unlocked(stored)
+}
+
+pub fn feedback(db: State, viewer: Viewer, message_id: Str) -> Feedback {
+  // He's only shown corrections that the saved lesson says he has opened, up to his number.
+  claim if succeeds {
+    db.messages.row(message_id)?.author_id == viewer.id and match db.lessons.row(message_id) {
+      none => result.corrections.is_empty()
+      some(stored) => result.corrections.size <= max(db.usual_of(viewer.id), unlocked(stored).asked)
+        and every shown in result.corrections { unlocked(stored).opened.has(shown.change) }
+    }
+  }
+
+  lesson = own_lesson(db, viewer, message_id)
+  Feedback(review_of(db, message_id), lesson, db.usual_of(viewer.id))
+}
+
+// Returns his lesson as it will be once he has opened up to `count` corrections.
+pub fn next_lesson(db: State, viewer: Viewer, message_id: Str, count: Size) -> Lesson {
+  claim if succeeds { db.messages.row(message_id)?.author_id == viewer.id }
+
+  var lesson = own_lesson(db, viewer, message_id)
+  lesson.open(db.usual_of(viewer.id), count, review_of(db, message_id).corrections())
+  lesson
 }

@@ -5,6 +5,7 @@ import ./account { joined, signed_in }
 import ./helpers { retype, write }
 import ./main { play }
 import ./people { id_of, invited }
+import ./corrections
 
 // This finds each export by itself, and fails if someone who hasn't been let in can see or change
 // anything of another's, or if anyone uses what isn't for their part.
@@ -41,10 +42,14 @@ fn set_up_users(name: Str) -> Customer {
   relative = invited("relative-{name}", :relative)
   id = write(learner, "Mo lo oja {name}")
   retype(relative, id, "Mo lọ ọjà {name}")
+  learner.send(Server.corrections.open(id, 1))
   Customer {
     people: [stranger],
     staff: [copy organizer, copy learner, copy relative],
-    staff_only: ["/_calls/people/*", "/_calls/chat/*", "/_calls/prompts/*", "/_calls/versions/*"],
+    staff_only: [
+      "/_calls/people/*", "/_calls/chat/*", "/_calls/corrections/*", "/_calls/prompts/*",
+      "/_calls/versions/*",
+    ],
     refused: [(signed_out, "/_calls/account/me"), (learner, "/_calls/people/*")],
     leavers: [(leaver, organizer.new_call(Server.people.remove(id_of("left-{name}"))))],
   }

@@ -45,5 +45,6 @@ export mutation send(user: User, edit db: State, edit tx: Tx, text: MessageText)
 export mutation delete(user: User, edit db: State, id: Text) {
   _ = access.message_to_delete(db, access.viewer(db, user), id)
   db.messages.remove(id)
+  db.lessons.remove(id)
   _ = db.versions.remove_range(:under(id))
 }

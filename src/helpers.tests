@@ -6,6 +6,7 @@ import ./chat { MessageText }
 import ./people { invited }
 import ./versions
 import ./versions { VersionText }
+import ./corrections
 
 // Dan is learning, and Mama is the elder.
 pub data Family { dan: TestClient, bisi: TestClient, tunde: TestClient, mama: TestClient }
@@ -25,4 +26,25 @@ pub fn write(author: TestClient, text: MessageText) -> Text { author.send(Server
 pub fn retype(relative: TestClient, id: Str, text: VersionText) {
   shown = relative.send(Server.versions.retyping(id))
   _ = relative.send(Server.versions.save(id, Edit.of(shown.my_version else shown.message, text)))
+}
+
+// He asks for `count` corrections, and this returns the words and the votes of those that he gets.
+pub fn opened(learner: TestClient, id: Str, count: Size) -> List<(Text, Int)> {
+  learner.send(Server.corrections.open(id, count))
+  shown(learner, id)
+}
+
+pub fn shown(learner: TestClient, id: Str) -> List<(Text, Int)> {
+  corrections = learner.send(Server.corrections.of_message(id)).feedback.corrections
+  corrections.map(correction => (correction.change.words, Int(correction.votes)))
+}
+
+// Dan writes a message, and the three relatives change "lana", two change "oja" and one changes
+// "lo".
+pub fn market_trip(family: Family) -> Text {
+  id = write(family.dan, "Mo lo oja lana")
+  retype(family.bisi, id, "Mo lọ ọjà lánàá")
+  retype(family.tunde, id, "mo lo ọjà lánàá!")
+  retype(family.mama, id, "Mo lo oja lánàá")
+  id
 }

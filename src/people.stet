@@ -29,7 +29,7 @@ pub fn add_first_organizer() {
 }
 
 export mutation introduce_myself(staff: Staff, edit db: State, name: UserName, part: Part) {
-  db.people.put(staff.id, Person { name, part })
+  db.people.put(staff.id, Person { name, part, usual: db.usual_of(staff.id) })
 }
 
 pub data Account {
@@ -72,7 +72,7 @@ data Invitation { name: UserName, email: Text, part: Part }
 Invitation is backend.Change {
   fn save(self, staff: Staff, edit db: State, edit tx: Tx) {
     member = password_reset.invite(edit tx, @email, members.as_staff(staff), database)
-    db.people.put(member.id, Person { name: @name, part: @part })
+    db.people.put(member.id, Person { name: @name, part: @part, usual: db.usual_of(member.id) })
   }
 }
 

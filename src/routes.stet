@@ -4,6 +4,7 @@ import server/http
 import ./account
 import ./account_mail
 import ./chat
+import ./corrections
 import ./people
 import ./prompts
 import ./reset
@@ -21,6 +22,7 @@ pub fn config() -> http.Config {
 pub fn add(edit router: backend.Router) {
   account.add_routes(edit router)
   chat.add_routes(edit router)
+  corrections.add_routes(edit router)
   people.add_routes(edit router)
   prompts.add_routes(edit router)
   reset.add_routes(edit router)

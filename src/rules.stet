@@ -1,6 +1,8 @@
 // The rules about saved data, which State.rules applies to every change. Each says whether the
 // change from `before` to `after` keeps it.
+import server/private_rows { Private }
 import server/saved_state { Tx }
+import ./lesson { Lesson }
 import ./roles
 import ./state { State }
 
@@ -42,10 +44,38 @@ fn is_anothers_practice(db: State, message_id: Str, tx: Tx) -> Bool {
     and message.author_id != tx.user_id
 }
 
+pub fn only_he_chooses_his_number(before: State, after: State, tx: Tx) -> Bool {
+  after.people.all_changes(before.people, (id, _, new_person) => {
+    person = new_person else return true
+    id == tx.user_id or person.usual == before.usual_of(id)
+  })
+}
+
+pub fn lessons_stay_within_his_number(before: State, after: State, tx: Tx) -> Bool {
+  after.lessons.all_changes(before.lessons, (message_id, old_row, new_row) => {
+    // Removing a lesson would let him start again, so it only goes with its message.
+    row = new_row else return not after.messages.has(message_id)
+    (earlier, lesson) = (lesson_in(old_row).opened, lesson_in(row))
+    before.messages.get(message_id)?.author_id == tx.user_id
+      and row.owner == tx.user_id
+      and lesson.opened.size >= earlier.size
+      and lesson.opened[..earlier.size] == earlier
+      and lesson.opened.size <= max(earlier.size, max(after.usual_of(tx.user_id), lesson.asked))
+  })
+}
+
+fn lesson_in(row: Private<Lesson>?) -> Lesson {
+  stored = row else return Lesson {}
+  stored.read(private_rows.read_as(stored.owner)) else panic("its owner can read it")
+}
+
 pub fn nothing_outlives_its_message(before: State, after: State) -> Bool {
-  State { messages, versions, .. } = after
-  messages.all_changes(
-    before.messages,
-    (id, _, _) => messages.has(id) or versions.count_under(id) == 0,
-  ) and versions.all_changes(before.versions, ((id, _), _, row) => row is none or messages.has(id))
+  State { messages, versions, lessons, .. } = after
+  leaves_nothing = messages.all_changes(before.messages, (id, _, _) => {
+    messages.has(id) or (versions.count_under(id) == 0 and not lessons.has(id))
+  })
+
+  leaves_nothing
+    and versions.all_changes(before.versions, ((id, _), _, row) => row is none or messages.has(id))
+    and lessons.all_changes(before.lessons, (id, _, row) => row is none or messages.has(id))
 }

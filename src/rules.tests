@@ -2,11 +2,13 @@
 // one were weakened.
 import server/private_rows { Private }
 import server/saved_state
+import ../share/changes { Change }
 import ../share/parts { Part }
 import ./roles { Role }
 import ./state { Message, Person, Version }
 
-// Dan is learning, and has written message 1, which Bisi has retyped. Mal is waiting to be let in.
+// Dan is learning, and has written message 1, which Bisi has retyped. He has opened one correction
+// on it. Mal is waiting to be let in.
 fn family() -> State {
   var db = State {}
   set_part(edit db, "dan", :learner)
@@ -15,6 +17,7 @@ fn family() -> State {
   set_part(edit db, "mal", :waiting)
   db.messages.insert("1", message_by("dan"))
   put_version(edit db, "1", "bisi")
+  put_lesson(edit db, ["lọ"])
   db
 }
 
@@ -31,9 +34,15 @@ fn put_version(edit db: State, message_id: Str, relative_id: Str, owner: Str? = 
   db.versions.put((message_id, relative_id), Private(owner else relative_id, version))
 }
 
+fn put_lesson(edit db: State, opened: [Str], asked: Size = 0, owner: Str = "dan") {
+  changes = opened.map(words => Change { first: 1, last: 1, words })
+  db.lessons.put("1", Private(owner, Lesson { asked, opened: changes }))
+}
+
 fn delete_message(edit db: State) {
   db.messages.remove("1")
   db.versions.clear()
+  db.lessons.clear()
 }
 
 fn is_allowed(user_id: Str, role: Role = :member, make_edit: fn(edit State)) -> Bool {
@@ -78,6 +87,26 @@ test "a relative retypes a learner's message in their own name" {
   expect not is_allowed("bisi", db => put_version(edit db, "2", "bisi"))
 }
 
+test "only the learner chooses how many corrections he wants" {
+  eager = Person { name: "Someone", part: :learner, usual: 5 }
+  expect is_allowed("dan", db => db.people.put("dan", eager))
+  expect not is_allowed("mama", :organizer, db => db.people.put("dan", eager))
+}
+
+test "only the learner opens corrections, and never more than he asked for" {
+  expect is_allowed("dan", db => put_lesson(edit db, ["lọ", "sí"]))
+  expect is_allowed("dan", db => put_lesson(edit db, ["lọ", "sí", "ọjà"], asked: 3))
+  expect not is_allowed("dan", db => put_lesson(edit db, ["lọ", "sí", "ọjà"]))
+  expect not is_allowed("dan", db => put_lesson(edit db, ["sí"]))
+  expect not is_allowed("dan", db => put_lesson(edit db, []))
+  expect not is_allowed("dan", db => db.lessons.remove("1"))
+  expect not is_allowed("dan", db => put_lesson(edit db, ["lọ"], owner: "mama"))
+  expect not is_allowed("mama", db => put_lesson(edit db, ["lọ", "sí"], owner: each("dan", "mama")))
+}
+
 test "nothing about a message outlives it" {
-  expect not is_allowed("dan", db => db.messages.remove("1"))
+  expect not is_allowed("dan", db => {
+    delete_message(edit db)
+    if each(true, false) { db.versions = family().versions } else { db.lessons = family().lessons }
+  })
 }

@@ -6,6 +6,7 @@ import server/saved_state
 import server/store
 import ../share/changes { Change }
 import ../share/parts { Part }
+import ./lesson { Lesson }
 import ./roles { Role }
 import ./rules
 
@@ -21,7 +22,12 @@ pub type VersionText = Text
   where not it.is_blank() and it.char_count() <= 2_000,
     "Write your version in up to 2,000 characters."
 
-pub data Person { name: UserName, part: Part }
+// How many corrections someone wants on each message. He can ask for more on any one of them.
+pub type Usual = Int where 0 <= it <= 5, "Choose a number from 0 to 5."
+
+pub const first_usual = 2
+
+pub data Person { name: UserName, part: Part, usual: Usual = first_usual }
 
 // A message `is_practice` if it has words, and its author was a learner when they wrote it.
 pub data Message { author_id: Text, text: MessageText, sent_at: Moment, is_practice: Bool }
@@ -34,6 +40,9 @@ pub type State {
 
   // By message and relative, so that each relative has at most one. Its owner is the relative.
   pub versions: store.Table<(Text, Text), Private<Version>> = store.Table(),
+
+  // By message. Its owner is the learner who wrote that.
+  pub lessons: store.Table<Text, Private<Lesson>> = store.Table(),
 }
 
 pub State is store.Tables
@@ -57,7 +66,7 @@ pub State is saved_state.Stored {
   // This runs after every change, and `stet prove` shows that no mutation can break it.
   fn rules(before: State, after: State, edit tx: saved_state.Tx) {
     // A new table won't compile until it's listed here, which is a reminder to give it a rule.
-    State { people: _, messages: _, versions: _ } = after
+    State { people: _, messages: _, versions: _, lessons: _ } = after
 
     kept_parts = tx.keeps_rule(
       "only an organizer gives out parts, or changes someone else",
@@ -76,6 +85,18 @@ pub State is saved_state.Stored {
       rules.versions_are_their_relatives(before, after, tx),
     )
     proved require kept_versions
+
+    kept_usual = tx.keeps_rule(
+      "only the learner chooses how many corrections he wants",
+      rules.only_he_chooses_his_number(before, after, tx),
+    )
+    proved require kept_usual
+
+    kept_lessons = tx.keeps_rule(
+      "only the learner opens corrections, and never more than he asked for",
+      rules.lessons_stay_within_his_number(before, after, tx),
+    )
+    proved require kept_lessons
   }
 
   fn invariants(before: State, after: State, edit checks: saved_state.Checks) {
@@ -92,4 +113,10 @@ pub fn State.part_of(self, person_id: Str) -> Part {
   claim result == (@people.row(person_id)?.part else :waiting)
 
   @people.get(person_id)?.part else :waiting
+}
+
+pub fn State.usual_of(self, person_id: Str) -> Usual {
+  claim if @people.row(person_id) is some(person) { result == person.usual }
+
+  @people.get(person_id)?.usual else first_usual
 }

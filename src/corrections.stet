@@ -1,0 +1,36 @@
+// The learner's side: how many corrections he wants, and the ones that he opens.
+import server/backend { User }
+import server/private_rows { Private }
+import ./access
+import ./feedback { Feedback }
+import ./state { State }
+
+pub type Usual = state.Usual
+
+pub data Practice { key id: Text, message: Text, feedback: Feedback }
+
+export query of_message(user: User, db: State, id: Text) -> Practice {
+  claim if succeeds {
+    db.messages.row(id)?.author_id == user.id
+      and result.feedback.corrections.size <= result.feedback.allowance
+  }
+
+  viewer = access.viewer(db, user)
+  Practice {
+    id,
+    message: access.message(db, viewer, id).text,
+    feedback: access.feedback(db, viewer, id),
+  }
+}
+
+// He asks to see up to `count` corrections on this message. That's the number in all, so sending
+// it twice, or from two devices, opens no more.
+export mutation open(user: User, edit db: State, id: Text, count: Size) {
+  viewer = access.viewer(db, user)
+  db.lessons.put(id, Private(viewer.id, access.next_lesson(db, viewer, id, count)))
+}
+
+export mutation set_usual(user: User, edit db: State, usual: Usual) {
+  viewer = access.viewer(db, user)
+  _ = db.people.update(viewer.id, person => { person.usual = usual })
+}
