@@ -96,9 +96,12 @@ fn unlocked<T>(stored: Private<T>) -> read T {
 }
 
 // This goes by who wrote the message and not by their part, which an organizer can change.
+pub fn is_own_practice(viewer: Viewer, written: Message) -> Bool {
+  written.author_id == viewer.id and written.is_practice
+}
+
 fn own_lesson(db: State, viewer: Viewer, message_id: Str) -> Lesson {
-  written = message(db, viewer, message_id)
-  if written.author_id != viewer.id or not written.is_practice {
+  if not is_own_practice(viewer, message(db, viewer, message_id)) {
     fail calls.forbidden("Corrections are only for the learner who wrote the message.")
   }
 

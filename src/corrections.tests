@@ -1,5 +1,6 @@
 import tasks
-import server/scenarios { kill, start }
+import test_tabs { BrowserTab, css }
+import server/scenarios { becomes_true, kill, start, wait }
 import ./account { signed_in }
 import ./helpers { Family, gather, market_trip, opened, retype, shown, write }
 import ./main { play }
@@ -74,5 +75,74 @@ test "he gets one correction when two devices ask as the relatives answer" with 
 
       expect seen[0].size == 1 and seen.all(words => words == seen[0])
     })
+  })
+}
+
+// ## Through the page
+
+fn cards(tab: BrowserTab) -> List<Text> { tab.texts(css(".corrections .rewording")) }
+
+test "he opens two corrections, asks for a third, and goes back to two" with scenarios, test_tabs {
+  play(() => {
+    family = gather()
+    _ = market_trip(family)
+    tab = family.dan.open_tab("/")
+    tab.click("Ready when you are: Mo lo oja lana")
+    expect tab.is_visible("3 relatives have answered.") and tab.count(css("mark")) == 0
+
+    tab.click("Show me up to 2 corrections")
+    expect cards(tab) == ["lana becomes lánàá", "oja becomes ọjà"]
+    expect tab.texts(css(".votes")) == ["3 of 3 relatives", "2 of 3 relatives"]
+    expect tab.count(css(".dots i")) == 6 and tab.count(css(".dots .filled")) == 5
+    expect tab.texts(css(".corrections .badge")) == ["Spelling", "Tone marks and underdot"]
+    expect tab.texts(css("mark")) == ["oja", "lana"]
+    expect not tab.has_text(css("body"), "lọ") and not tab.has_text(css(".chat"), "ọjà")
+
+    tab.click("One more on this message")
+    expect cards(tab).last() == "lo becomes lọ" and not tab.is_visible("One more on this message")
+    tab.click("Go back to my usual 2")
+    expect cards(tab).size == 2 and tab.is_visible("Look again: Mo lo oja lana")
+  })
+}
+
+test "he chooses no corrections, and later one" with scenarios, test_tabs {
+  play(() => {
+    family = gather()
+    _ = market_trip(family)
+    tab = family.dan.open_tab("/")
+    expect tab.attribute("2 per message", "aria-pressed") == "true"
+    tab.click("0 per message")
+    expect tab.count(css(".errands a")) == 0
+    tab.click("Answered: Mo lo oja lana")
+    expect tab.is_visible("You asked for no corrections.") and cards(tab).is_empty()
+
+    tab.click("Back to the chat")
+    tab.click("1 per message")
+    tab.click(css(".errands a"))
+    tab.set_network(:lost_reply(1))
+    tab.click("Show me the top correction")
+    wait(45s)
+    expect cards(tab) == ["lana becomes lánàá"]
+  })
+}
+
+test "he's told that he was right, and that a correction was taken back" with scenarios, test_tabs {
+  play(() => {
+    Family { dan, bisi, tunde, .. } = gather()
+    id = write(dan, "Mo dé")
+    tab = dan.open_tab("/messages/{id}/corrections")
+    expect tab.is_visible("Nobody has answered yet.") and tab.count(css(".prompt")) == 0
+    retype(bisi, id, "mo dé!")
+    expect becomes_true(5s, () => tab.is_visible("Well said: Mo dé"))
+    expect tab.has_text(css(".pane"), "There's nothing to correct.")
+
+    retype(tunde, id, "Mo ti dé")
+    wait(5s)
+    expect tab.is_visible("2 relatives have answered, and 1 would say it just as you did.")
+    tab.click("Show me up to 2 corrections")
+    expect cards(tab) == ["Add ti after “Mo”"]
+    retype(tunde, id, "Mo dé")
+    expect becomes_true(5s, () => tab.is_visible("Forget this one. It has been taken back."))
+    expect tab.count(css("mark")) == 0
   })
 }

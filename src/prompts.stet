@@ -3,9 +3,16 @@
 import server/backend { User }
 import ./access
 import ./access { Viewer }
+import ./feedback { Feedback }
 import ./state { Message, State }
 
-pub type PromptKind = retype | retyped
+pub type PromptKind =
+  | retype  // The viewer is a relative who hasn't answered.
+  | retyped
+  | ready  // The viewer is the learner, and has room for a correction that he hasn't opened.
+  | opened
+  | praised  // Everyone who answered would say it as he did.
+  | answered
 
 pub data Prompt { key message_id: Text, message: Text, kind: PromptKind }
 
@@ -18,6 +25,14 @@ export query latest(user: User, db: State, count: Size) -> List<Prompt> {
 }
 
 fn kind_for(db: State, viewer: Viewer, id: Str, message: Message) -> PromptKind? {
+  if access.is_own_practice(viewer, message) { return learners_kind(access.feedback(db, viewer, id)) }
   if access.refusal_to_retype(viewer, message) is not none { return none }
   if access.own_version(db, viewer, id) is none { :retype } else { :retyped }
+}
+
+fn learners_kind(feedback: Feedback) -> PromptKind? {
+  if feedback.has_more and feedback.corrections.size < feedback.allowance { return :ready }
+  if not feedback.corrections.is_empty() { return :opened }
+  if feedback.version_count == 0 { return none }
+  if feedback.unchanged_count == feedback.version_count { :praised } else { :answered }
 }

@@ -4,6 +4,7 @@ import calls { CallError }
 import site
 import ./layout { Layout, Porch }
 import ./account_screen
+import ./corrections_pane
 import ./desk
 import ./people_screen
 import ./reset_screens

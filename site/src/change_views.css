@@ -10,3 +10,8 @@ mark { padding: .1em .2em; border-radius: 5px; background: var(--gold-wash); col
 .was, small, .rewording > :global(svg) { color: var(--muted-foreground) }
 small { font-size: .9rem }
 b { color: var(--primary-text); font-weight: 600 }
+
+.votes { display: inline-flex; align-items: center; gap: .45rem; color: var(--muted-foreground); font-size: .85rem }
+.dots { display: inline-flex; flex-wrap: wrap; gap: 3px }
+.dots i { width: .6rem; height: .6rem; border: 1.5px solid var(--primary-text); border-radius: 50% }
+.dots .filled { background: var(--primary-text) }

@@ -40,3 +40,13 @@ pub view Rewording(change: Wording) {
     }
   </span>
 }
+
+// A dot for each relative who answered, which is filled if they made the change.
+pub view Votes(votes: Int, out_of: Int) {
+  <span class="votes">
+    <span class="dots" aria-hidden="true">
+      for dot in 0..out_of { <i class.filled={dot < votes}></i> }
+    </span>
+    "{votes} of {out_of.with_noun("relative", "relatives")}"
+  </span>
+}

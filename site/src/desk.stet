@@ -1,11 +1,13 @@
 // What the pane shows while no message is open.
 import avatar { Avatar }
 import icons { Icon }
+import ../../src/account
 import ../../src/chat
 import ../../src/prompts { Prompt }
 import ./chat_room { ChatRoom, page_size }
 import ./pane { Pane }
 import ./prompt_link { address_of }
+import ./usual_picker { UsualPicker }
 
 view Home() at "/" in ChatRoom { <Desk is_open={false}/> }
 
@@ -13,11 +15,17 @@ view Home() at "/" in ChatRoom { <Desk is_open={false}/> }
 view OpenDesk() at "/desk" in ChatRoom { <Desk is_open={true}/> }
 
 view Desk(is_open: Bool) {
+  live me = Server.account.me()
   live recent = Server.prompts.latest(page_size)
 
   <Pane title="For you" is_open={is_open}>
+    if @me is some(me) and me.part is :learner { <UsualPicker usual={me.usual}/> }
     if @recent is some(all) {
-      <Errands title="Would you say these the same way?" prompts={all.filter(prompt => prompt.kind is :retype)}/>
+      <Errands title="Ready when you are" prompts={all.filter(prompt => prompt.kind is :ready)}/>
+      <Errands
+        title="Would you say it this way?"
+        prompts={all.filter(prompt => prompt.kind is :retype)}
+      />
     }
     <Family/>
   </Pane>

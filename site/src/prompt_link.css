@@ -4,4 +4,4 @@
   font-size: .82rem; text-decoration: none;
 }
 .prompt:hover, .prompt[aria-current] { border-color: var(--gold); background: var(--private) }
-.retype { border-color: var(--private-edge); background: var(--private); color: var(--gold); font-weight: 600 }
+.retype, .ready { border-color: var(--private-edge); background: var(--private); color: var(--gold); font-weight: 600 }

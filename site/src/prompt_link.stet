@@ -6,9 +6,19 @@ import ../../src/prompts { Prompt, PromptKind }
 table label_of(kind: PromptKind) -> Str {
   :retype => "Say it your way"
   :retyped => "Your version is in"
+  :ready => "Ready when you are"
+  :opened => "Look again"
+  :praised => "Well said"
+  :answered => "Answered"
 }
 
-pub fn address_of(prompt: Prompt) -> Href { "/messages/{prompt.message_id}/version" }
+pub fn address_of(prompt: Prompt) -> Href {
+  if prompt.kind is :retype | :retyped {
+    "/messages/{prompt.message_id}/version"
+  } else {
+    "/messages/{prompt.message_id}/corrections"
+  }
+}
 
 pub view PromptLink(prompt: Prompt) {
   <a
@@ -17,7 +27,7 @@ pub view PromptLink(prompt: Prompt) {
     aria-label="{label_of(prompt.kind)}: {prompt.message}"
     aria-current={if router.segments().has(prompt.message_id) { "true" }}
   >
-    <Icon name={if prompt.kind is :retyped { icons.check } else { icons.lock }}/>
+    <Icon name={if prompt.kind is :retyped | :praised { icons.check } else { icons.lock }}/>
     {label_of(prompt.kind)}
   </a>
 }

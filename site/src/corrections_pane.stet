@@ -1,0 +1,117 @@
+// Where the learner opens the corrections to one of his messages.
+import icons { Icon }
+import ../../share/wording
+import ../../src/corrections
+import ../../src/feedback { Correction, Feedback }
+import ../../src/review { Standing }
+import ./change_views { Quoted, Rewording, Votes }
+import ./chat_room { ChatRoom }
+import ./pane { Pane }
+
+view CorrectionsPane(id: Text) at "/messages/{id}/corrections" in ChatRoom {
+  live practice = await Server.corrections.of_message(id)
+  live feedback = @practice.feedback
+  live standing = @feedback.corrections.filter(shown => shown.standing is :agreed | :chosen)
+
+  <title>"Your corrections"</title>
+  <Pane title="Your corrections">
+    <section class="stack">
+      <h3>"You wrote"</h3>
+      <Quoted message={@practice.message} changes={@standing.map(shown => shown.change)}/>
+      <p class="muted note answers">{answers_so_far(@feedback)}</p>
+    </section>
+    if not @feedback.corrections.is_empty() {
+      <ol class="corrections">
+        for i, correction in @feedback.corrections key i {
+          <CorrectionCard
+            message={@practice.message}
+            correction={correction}
+            version_count={@feedback.version_count}
+          />
+        }
+      </ol>
+    }
+    <section class="stack next" tabindex="-1">
+      <NextStep feedback={@feedback} on.ask={await Server.corrections.open(id, value)}/>
+    </section>
+  </Pane>
+}
+
+fn answers_so_far(feedback: Feedback) -> Text {
+  if feedback.version_count == 0 { return "Nobody has answered yet." }
+  answered = "{feedback.version_count.with_noun("relative has", "relatives have")} answered"
+  if feedback.unchanged_count == 0 { return "{answered}." }
+  "{answered}, and {feedback.unchanged_count} would say it just as you did."
+}
+
+table remark_on(standing: Standing) -> Str? {
+  :agreed => none
+  :chosen => "Relatives differed on this, and an elder chose it."
+  :disputed => "Relatives now differ on this. Wait for an elder to settle it."
+  :overruled => "Forget this one. An elder has since settled it another way."
+  :withdrawn => "Forget this one. It has been taken back."
+}
+
+view CorrectionCard(message: Str, correction: Correction, version_count: Int) {
+  live change = wording.describe(message, correction.change)
+  live stands = correction.standing is :agreed | :chosen
+
+  <li class="card" class.lapsed={not @stands}>
+    <p class="words"><Rewording change={@change}/></p>
+    if @stands {
+      <div class="facts">
+        <span class="badge">{@change.kind.label}</span>
+        <Votes votes={correction.votes} out_of={version_count}/>
+      </div>
+    }
+    if remark_on(correction.standing) is some(remark) { <p class="note remark">{remark}</p> }
+  </li>
+}
+
+// `on.ask` is given the number of corrections that he wants in all.
+view NextStep(feedback: Feedback, on.ask: Size) {
+  live count = feedback.corrections.size
+  live room = feedback.allowance - @count
+
+  if not feedback.has_more {
+    <NothingMore feedback={feedback}/>
+  } else if @room > 0 {
+    <button class="primary" on.click={await on.ask(feedback.allowance)}>
+      <Icon name={icons.eye}/>
+      if @count > 0 {
+        "Show me what's new"
+      } else if @room == 1 {
+        "Show me the top correction"
+      } else {
+        "Show me up to {@room} corrections"
+      }
+    </button>
+    <p class="muted note">
+      "You'll get the ones that the most relatives agree on now. Once opened, they stay yours, so it can pay to wait for more answers."
+    </p>
+  } else {
+    <p>
+      if @count == 0 { "You asked for no corrections." } else { "That's the {@count} that you asked for." }
+      if feedback.is_overtaken { " More relatives have since agreed on another." }
+    </p>
+    <button on.click={await on.ask(@count + 1)}>
+      <Icon name={icons.plus}/>
+      "One more on this message"
+    </button>
+  }
+  if feedback.allowance > feedback.usual {
+    <button class="link" on.click={await on.ask(feedback.usual)}>
+      "Go back to my usual {feedback.usual}"
+    </button>
+  }
+}
+
+view NothingMore(feedback: Feedback) {
+  if feedback.waits_for_elder {
+    <p>"Relatives put a word in different ways, so it's waiting for an elder."</p>
+  } else if feedback.version_count > 0 and feedback.unchanged_count == feedback.version_count {
+    <p class="praise"><b lang="yo">"O káre!"</b> " Well done. There's nothing to correct."</p>
+  } else {
+    <p class="muted">"There's nothing else to see for now."</p>
+  }
+}
