@@ -4,6 +4,8 @@ import calls
 import server/backend { User }
 import server/private_rows { Private }
 import ../share/parts { Part }
+import ./dispute
+import ./dispute { Hearing }
 import ./feedback { Feedback }
 import ./lesson { Lesson }
 import ./review { Review }
@@ -86,7 +88,8 @@ pub fn own_version(db: State, viewer: Viewer, message_id: Str) -> Version? {
 
 fn review_of(db: State, message_id: Str) -> Review {
   versions = db.versions.all().under(message_id).values()
-  Review(versions.map(stored => unlocked(stored).changes), [])
+  rulings = db.rulings.all().under(message_id).values()
+  Review(versions.map(stored => unlocked(stored).changes), rulings.map(stored => unlocked(stored)))
 }
 
 fn unlocked<T>(stored: Private<T>) -> read T {
@@ -130,4 +133,35 @@ pub fn next_lesson(db: State, viewer: Viewer, message_id: Str, count: Size) -> L
   var lesson = own_lesson(db, viewer, message_id)
   lesson.open(db.usual_of(viewer.id), count, review_of(db, message_id).corrections())
   lesson
+}
+
+// ## Disputes
+// An elder sees the changes to a disputed word and their votes, but not whose they are.
+
+const only_elders = "Only an elder settles words."
+
+pub fn check_is_elder(viewer: Viewer) {
+  if viewer.part != :elder { fail calls.forbidden(only_elders) }
+}
+
+pub fn refusal_to_settle(viewer: Viewer, written: Message) -> Str? {
+  if viewer.part != :elder { return only_elders }
+  if written.author_id == viewer.id { return "You can't settle your own message." }
+  if not written.is_practice { return "There's nothing to settle in that message." }
+  none
+}
+
+pub fn hearings(db: State, viewer: Viewer, message_id: Str) -> List<Hearing> {
+  claim if succeeds {
+    viewer.part == :elder
+      and db.messages.row(message_id) is some(written)
+      and written.is_practice
+      and written.author_id != viewer.id
+  }
+
+  if refusal_to_settle(viewer, message(db, viewer, message_id)) is some(reason) {
+    fail calls.forbidden(reason)
+  }
+
+  dispute.hearings(review_of(db, message_id))
 }

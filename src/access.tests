@@ -2,7 +2,7 @@ import server/access_test { Customer }
 import server/scenarios { anonymous }
 import server/two_worlds
 import ./account { joined, signed_in }
-import ./helpers { retype, write }
+import ./helpers { retype, settle, write }
 import ./main { play }
 import ./people { id_of, invited }
 import ./corrections
@@ -42,15 +42,22 @@ fn set_up_users(name: Str) -> Customer {
   relative = invited("relative-{name}", :relative)
   id = write(learner, "Mo lo oja {name}")
   retype(relative, id, "Mo lọ ọjà {name}")
+  retype(organizer, id, "Mo lò òjà {name}")
   learner.send(Server.corrections.open(id, 1))
+  removing = organizer.new_call(Server.people.remove(id_of("left-{name}")))
+  settle(organizer, "lọ")
   Customer {
     people: [stranger],
     staff: [copy organizer, copy learner, copy relative],
     staff_only: [
       "/_calls/people/*", "/_calls/chat/*", "/_calls/corrections/*", "/_calls/prompts/*",
-      "/_calls/versions/*",
+      "/_calls/settling/*", "/_calls/versions/*",
     ],
-    refused: [(signed_out, "/_calls/account/me"), (learner, "/_calls/people/*")],
-    leavers: [(leaver, organizer.new_call(Server.people.remove(id_of("left-{name}"))))],
+    refused: [
+      (signed_out, "/_calls/account/me"),
+      (learner, "/_calls/people/* /_calls/settling/*"),
+      (relative, "/_calls/people/* /_calls/settling/*"),
+    ],
+    leavers: [(leaver, removing)],
   }
 }

@@ -46,5 +46,6 @@ export mutation delete(user: User, edit db: State, id: Text) {
   _ = access.message_to_delete(db, access.viewer(db, user), id)
   db.messages.remove(id)
   db.lessons.remove(id)
+  _ = db.rulings.remove_range(:under(id))
   _ = db.versions.remove_range(:under(id))
 }

@@ -1,12 +1,14 @@
 // A family for the scenes to share.
-import calls { Edit }
+import calls { Edit, Seen }
 import server/scenarios { TestClient }
 import ./chat
 import ./chat { MessageText }
+import ./dispute { Decision }
 import ./people { invited }
 import ./versions
 import ./versions { VersionText }
 import ./corrections
+import ./settling
 
 // Dan is learning, and Mama is the elder.
 pub data Family { dan: TestClient, bisi: TestClient, tunde: TestClient, mama: TestClient }
@@ -47,4 +49,20 @@ pub fn market_trip(family: Family) -> Text {
   retype(family.tunde, id, "mo lo ọjà lánàá!")
   retype(family.mama, id, "Mo lo oja lánàá")
   id
+}
+
+// Dan means that his car has come. Bisi and Tunde agree on "dé", but Tunde makes it "husband".
+pub fn car_or_husband(family: Family) -> Text {
+  id = write(family.dan, "Oko mi ti de")
+  retype(family.bisi, id, "Ọkọ̀ mi ti dé")
+  retype(family.tunde, id, "Ọkọ mi ti dé")
+  id
+}
+
+// The elder settles the first open word, and keeps the learner's own if `words` is none.
+pub fn settle(elder: TestClient, words: Str?) {
+  case = copy elder.send(Server.settling.cases(0)).open[0]
+  choice = case.hearing.dispute.options.first_where(option => option.words == words)
+  decision: Decision = if choice is some(change) { :choose(change) } else { :keep_his }
+  elder.send(Server.settling.decide(case.message_id, Seen.of(case.hearing.dispute), decision))
 }

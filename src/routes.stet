@@ -8,6 +8,7 @@ import ./corrections
 import ./people
 import ./prompts
 import ./reset
+import ./settling
 import ./state { database }
 import ./versions
 
@@ -26,6 +27,7 @@ pub fn add(edit router: backend.Router) {
   people.add_routes(edit router)
   prompts.add_routes(edit router)
   reset.add_routes(edit router)
+  settling.add_routes(edit router)
   versions.add_routes(edit router)
   backend.add_sign_out(edit router, database)
   router.background(() => account_mail.send_codes(database))

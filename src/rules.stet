@@ -38,6 +38,13 @@ pub fn versions_are_their_relatives(before: State, after: State, tx: Tx) -> Bool
   })
 }
 
+pub fn only_elders_settle(before: State, after: State, tx: Tx) -> Bool {
+  after.rulings.all_changes(before.rulings, ((message_id, _), _, new_ruling) => {
+    (before.part_of(tx.user_id) == :elder and is_anothers_practice(before, message_id, tx))
+      or (new_ruling is none and not after.messages.has(message_id))
+  })
+}
+
 fn is_anothers_practice(db: State, message_id: Str, tx: Tx) -> Bool {
   db.messages.get(message_id) is some(message)
     and message.is_practice
@@ -70,12 +77,14 @@ fn lesson_in(row: Private<Lesson>?) -> Lesson {
 }
 
 pub fn nothing_outlives_its_message(before: State, after: State) -> Bool {
-  State { messages, versions, lessons, .. } = after
+  State { messages, versions, rulings, lessons, .. } = after
   leaves_nothing = messages.all_changes(before.messages, (id, _, _) => {
-    messages.has(id) or (versions.count_under(id) == 0 and not lessons.has(id))
+    messages.has(id)
+      or (versions.count_under(id) == 0 and rulings.count_under(id) == 0 and not lessons.has(id))
   })
 
   leaves_nothing
     and versions.all_changes(before.versions, ((id, _), _, row) => row is none or messages.has(id))
+    and rulings.all_changes(before.rulings, ((id, _), _, row) => row is none or messages.has(id))
     and lessons.all_changes(before.lessons, (id, _, row) => row is none or messages.has(id))
 }

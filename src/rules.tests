@@ -4,11 +4,12 @@ import server/private_rows { Private }
 import server/saved_state
 import ../share/changes { Change }
 import ../share/parts { Part }
+import ./review { Ruling }
 import ./roles { Role }
 import ./state { Message, Person, Version }
 
-// Dan is learning, and has written message 1, which Bisi has retyped. He has opened one correction
-// on it. Mal is waiting to be let in.
+// Dan is learning, and his message 1 has a version from Bisi, a ruling from Mama and one opened
+// correction. Mal is waiting to be let in.
 fn family() -> State {
   var db = State {}
   set_part(edit db, "dan", :learner)
@@ -17,6 +18,7 @@ fn family() -> State {
   set_part(edit db, "mal", :waiting)
   db.messages.insert("1", message_by("dan"))
   put_version(edit db, "1", "bisi")
+  put_ruling(edit db, 3)
   put_lesson(edit db, ["lọ"])
   db
 }
@@ -34,6 +36,10 @@ fn put_version(edit db: State, message_id: Str, relative_id: Str, owner: Str? = 
   db.versions.put((message_id, relative_id), Private(owner else relative_id, version))
 }
 
+fn put_ruling(edit db: State, spot: Size) {
+  db.rulings.put(("1", spot), Private("mama", Ruling { spot, options: [], choice: none }))
+}
+
 fn put_lesson(edit db: State, opened: [Str], asked: Size = 0, owner: Str = "dan") {
   changes = opened.map(words => Change { first: 1, last: 1, words })
   db.lessons.put("1", Private(owner, Lesson { asked, opened: changes }))
@@ -42,6 +48,7 @@ fn put_lesson(edit db: State, opened: [Str], asked: Size = 0, owner: Str = "dan"
 fn delete_message(edit db: State) {
   db.messages.remove("1")
   db.versions.clear()
+  db.rulings.clear()
   db.lessons.clear()
 }
 
@@ -87,6 +94,18 @@ test "a relative retypes a learner's message in their own name" {
   expect not is_allowed("bisi", db => put_version(edit db, "2", "bisi"))
 }
 
+test "only an elder settles a word, and not in their own message" {
+  expect is_allowed("mama", db => put_ruling(edit db, 5))
+  expect not is_allowed(each("bisi", "dan"), :organizer, db => put_ruling(edit db, 5))
+  expect not is_allowed(each("bisi", "dan"), db => db.rulings.clear())
+
+  var before = family()
+  set_part(edit before, "dan", :elder)
+  var after = copy before
+  put_ruling(edit after, 5)
+  expect not only_elders_settle(before, after, saved_state.fake_tx("dan", Moment.epoch()))
+}
+
 test "only the learner chooses how many corrections he wants" {
   eager = Person { name: "Someone", part: :learner, usual: 5 }
   expect is_allowed("dan", db => db.people.put("dan", eager))
@@ -107,6 +126,10 @@ test "only the learner opens corrections, and never more than he asked for" {
 test "nothing about a message outlives it" {
   expect not is_allowed("dan", db => {
     delete_message(edit db)
-    if each(true, false) { db.versions = family().versions } else { db.lessons = family().lessons }
+    match each(1, 2, 3) {
+      1 => db.versions = family().versions
+      2 => db.rulings = family().rulings
+      else => db.lessons = family().lessons
+    }
   })
 }

@@ -7,6 +7,7 @@ import server/store
 import ../share/changes { Change }
 import ../share/parts { Part }
 import ./lesson { Lesson }
+import ./review { Ruling }
 import ./roles { Role }
 import ./rules
 
@@ -41,6 +42,9 @@ pub type State {
   // By message and relative, so that each relative has at most one. Its owner is the relative.
   pub versions: store.Table<(Text, Text), Private<Version>> = store.Table(),
 
+  // By message and spot. Its owner is the elder who made it.
+  pub rulings: store.Table<(Text, Int), Private<Ruling>> = store.Table(),
+
   // By message. Its owner is the learner who wrote that.
   pub lessons: store.Table<Text, Private<Lesson>> = store.Table(),
 }
@@ -66,7 +70,7 @@ pub State is saved_state.Stored {
   // This runs after every change, and `stet prove` shows that no mutation can break it.
   fn rules(before: State, after: State, edit tx: saved_state.Tx) {
     // A new table won't compile until it's listed here, which is a reminder to give it a rule.
-    State { people: _, messages: _, versions: _, lessons: _ } = after
+    State { people: _, messages: _, versions: _, rulings: _, lessons: _ } = after
 
     kept_parts = tx.keeps_rule(
       "only an organizer gives out parts, or changes someone else",
@@ -85,6 +89,12 @@ pub State is saved_state.Stored {
       rules.versions_are_their_relatives(before, after, tx),
     )
     proved require kept_versions
+
+    kept_rulings = tx.keeps_rule(
+      "only an elder settles a word, and not in their own message",
+      rules.only_elders_settle(before, after, tx),
+    )
+    proved require kept_rulings
 
     kept_usual = tx.keeps_rule(
       "only the learner chooses how many corrections he wants",

@@ -1,0 +1,91 @@
+// The elder's side: settling the words that relatives changed differently.
+import calls { Seen }
+import server/backend { User }
+import server/private_rows { Private }
+import ../share/changes { Change }
+import ./access
+import ./access { Viewer }
+import ./dispute { Decision, Dispute, Hearing }
+import ./review { Ruling }
+import ./state { State }
+
+pub data Case {
+  key id: Text,
+  message_id: Text,
+  learner: Text,
+  message: Text,
+  sent_at: Moment,
+  hearing: Hearing,
+}
+
+pub data Cases { open: List<Case>, settled: List<Case>, settled_count: Size }
+
+// Each list has the newest message first, and `settled` stops at `settled_limit`.
+export query cases(user: User, db: State, settled_limit: Size) -> Cases {
+  viewer = access.viewer(db, user)
+  access.check_is_elder(viewer)
+  all = all_cases(db, viewer)
+  settled = all.filter(case => case.hearing.dispute.decision is not :undecided)
+  Cases {
+    open: all.filter(case => case.hearing.dispute.decision is :undecided),
+    settled: settled[..min(settled.size, settled_limit)],
+    settled_count: settled.size,
+  }
+}
+
+fn all_cases(db: State, viewer: Viewer) -> List<Case> {
+  var found = List<Case>()
+  for (message_id, message) in access.newest_messages(db, viewer, db.messages.size()) {
+    if access.refusal_to_settle(viewer, message) is not none { continue }
+    for hearing in access.hearings(db, viewer, message_id) {
+      found.push(Case {
+        id: "{message_id}/{hearing.dispute.first}",
+        message_id,
+        learner: access.name_of(db, viewer, message.author_id),
+        message: message.text,
+        sent_at: message.sent_at,
+        hearing,
+      })
+    }
+  }
+
+  found
+}
+
+// Deciding `:undecided` reopens a word.
+export mutation decide(
+  user: User,
+  edit db: State,
+  message_id: Text,
+  seen: Seen<Dispute>,
+  decision: Decision,
+) {
+  viewer = access.viewer(db, user)
+  hearings = access.hearings(db, viewer, message_id)
+  Dispute { first, last, options, .. } = current_dispute(hearings, seen)
+  choice: Change? = if decision is :choose(change) { change } else { none }
+  if choice is some(change) and not options.has(change) {
+    fail calls.invalid("Choose one of the ways that relatives have put it.")
+  }
+
+  spec earlier = db.rulings
+  for spot in first..=last {
+    invariant every key: (Text, Int) {
+      key.0 == message_id or identical(db.rulings.row(key), earlier.row(key))
+    }
+
+    if decision is :undecided {
+      db.rulings.remove((message_id, spot))
+    } else {
+      db.rulings.put((message_id, spot), Private(viewer.id, Ruling { spot, options, choice }))
+    }
+  }
+}
+
+fn current_dispute(hearings: [Hearing], seen: Seen<Dispute>) -> Dispute {
+  hearing = hearings.first_where(it => it.dispute.first <= seen.value.first <= it.dispute.last)
+    else fail calls.invalid("Relatives no longer differ on that word.")
+
+  seen.check_unchanged(hearing.dispute)
+  hearing.dispute
+}

@@ -1,0 +1,86 @@
+import tasks
+import server/scenarios { TestClient }
+import ./account { signed_in }
+import ./helpers { Family, car_or_husband, gather, opened, retype, settle }
+import ./main { play }
+import ./people { id_of, invited }
+import ./chat
+
+fn first_dispute(elder: TestClient) -> Seen<Dispute> {
+  Seen.of(elder.send(Server.settling.cases(0)).open[0].hearing.dispute)
+}
+
+test "he gets a disputed word only once the elder has settled it" with scenarios {
+  play(() => {
+    family = gather()
+    id = car_or_husband(family)
+    expect opened(family.dan, id, 2) == [("dé", 2)]
+    settle(family.mama, "ọkọ̀")
+    expect opened(family.dan, id, 5) == [("dé", 2), ("ọkọ̀", 1)]
+    family.dan.send(Server.chat.delete(id))
+    expect family.mama.send(Server.settling.cases(9)).settled.is_empty()
+  })
+}
+
+test "only an elder sees or settles a dispute, and not in their own message" with scenarios {
+  play(() => {
+    family = gather()
+    id = car_or_husband(family)
+    deciding = Server.settling.decide(id, first_dispute(family.mama), :keep_his)
+    for other in [copy family.dan, copy family.bisi] {
+      expect other.send(Server.settling.cases(9)) fails e and e.kind is :forbidden
+      expect other.send(deciding) fails e and e.message == "Only an elder settles words."
+    }
+
+    signed_in("admin").send(Server.people.set_part(id_of("Dan"), :elder))
+    expect family.dan.send(Server.settling.cases(9)).open.is_empty()
+    expect family.dan.send(deciding) fails e and e.message == "You can't settle your own message."
+  })
+}
+
+test "an elder can't choose what no relative wrote" with scenarios {
+  play(() => {
+    family = gather()
+    id = car_or_husband(family)
+    invented = Decision.choose(Change { first: 1, last: 1, words: "ọkọ́" })
+    expect family.mama.send(
+      Server.settling.decide(id, first_dispute(family.mama), invented)
+    ) fails e and e.message.contains("Choose one of")
+  })
+}
+
+test "a screen that's behind can settle after more votes, but not after a new option"
+    with scenarios {
+  play(() => {
+    family = gather()
+    id = car_or_husband(family)
+    deciding = Server.settling.decide(id, first_dispute(family.mama), :keep_his)
+    retype(family.mama, id, "Ọkọ́ mi ti dé")
+    expect family.mama.send(deciding) fails e and e.code == "changed_elsewhere"
+
+    retype(family.mama, id, "Ọkọ̀ mi ti dé")
+    retype(family.tunde, id, "Ọkọ̀ mi ti dé")
+    expect family.mama.send(deciding) fails e and e.message.contains("no longer differ")
+
+    retype(family.tunde, id, "Ọkọ mi ti dé")
+    family.mama.send(deciding)
+    expect opened(family.dan, id, 5) == [("dé", 3)]
+  })
+}
+
+test "of two elders who settle a word at once, one is told that it has changed" with scenarios {
+  play(() => {
+    simulate(only: [], () => {
+      family = gather()
+      elders = [copy family.mama, invited("Baba", :elder)]
+      (id, seen) = (car_or_husband(family), first_dispute(family.mama))
+      replies = tasks.map_index(2, i => {
+        elders[i].post_call(Server.settling.decide(id, seen, :choose(seen.value.options[i])))
+      })
+
+      expect replies.count(reply => reply.contains("changed_elsewhere")) == 1
+      winner = replies.find_where(reply => reply.status() < 300) else panic("neither was saved")
+      expect opened(family.dan, id, 5) == [("dé", 2), (seen.value.options[winner].words, 1)]
+    })
+  })
+}
