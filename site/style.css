@@ -25,6 +25,10 @@ h1 { font-size: 1.9rem }
 .note { margin: 0; font-size: .875rem }
 
 .brand { font-family: var(--font-heading); font-size: 1.25rem; white-space: nowrap }
+.count {
+  min-width: 1.25rem; padding-inline: .3rem; border-radius: 1rem; background: var(--gold); color: var(--background);
+  font-size: .75rem; font-weight: 700; line-height: 1.25rem; text-align: center;
+}
 .logo {
   display: grid; place-items: center; width: 2.1rem; height: 2.1rem; border-radius: 50% 50% 50% 15%;
   background: var(--indigo); color: var(--cream); font: 700 1.35rem/1 var(--font-heading);

@@ -25,13 +25,21 @@ export query cases(user: User, db: State, settled_limit: Size) -> Cases {
   viewer = access.viewer(db, user)
   access.check_is_elder(viewer)
   all = all_cases(db, viewer)
-  settled = all.filter(case => case.hearing.dispute.decision is not :undecided)
+  settled = all.filter(case => not is_open(case))
   Cases {
-    open: all.filter(case => case.hearing.dispute.decision is :undecided),
+    open: all.filter(is_open),
     settled: settled[..min(settled.size, settled_limit)],
     settled_count: settled.size,
   }
 }
+
+export query open_count(user: User, db: State) -> Size {
+  viewer = access.viewer(db, user)
+  access.check_is_elder(viewer)
+  all_cases(db, viewer).count(is_open)
+}
+
+fn is_open(case: Case) -> Bool { case.hearing.dispute.decision is :undecided }
 
 fn all_cases(db: State, viewer: Viewer) -> List<Case> {
   var found = List<Case>()

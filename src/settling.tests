@@ -1,7 +1,8 @@
 import tasks
-import server/scenarios { TestClient }
+import test_tabs { css }
+import server/scenarios { TestClient, becomes_true, wait }
 import ./account { signed_in }
-import ./helpers { Family, car_or_husband, gather, opened, retype, settle }
+import ./helpers { Family, car_or_husband, gather, opened, retype, settle, write }
 import ./main { play }
 import ./people { id_of, invited }
 import ./chat
@@ -82,5 +83,69 @@ test "of two elders who settle a word at once, one is told that it has changed" 
       winner = replies.find_where(reply => reply.status() < 300) else panic("neither was saved")
       expect opened(family.dan, id, 5) == [("dé", 2), (seen.value.options[winner].words, 1)]
     })
+  })
+}
+
+// ## Through the page
+
+test "the elder sees the options and their votes, and chooses one" with scenarios, test_tabs {
+  play(() => {
+    family = gather()
+    id = car_or_husband(family)
+    retype(family.mama, id, "Ọkọ̀ mi ti de")
+    dan = family.dan.open_tab("/messages/{id}/corrections")
+    dan.click("Show me up to 2 corrections")
+    expect dan.has_text(css(".pane"), "waiting for an elder") and not dan.is_visible("Settle")
+
+    mama = family.mama.open_tab("/settle")
+    expect mama.texts(css("nav .count")) == ["1"] and mama.texts(css("mark")) == ["Oko"]
+    expect mama.texts(css(".option .rewording")) == ["Oko becomes Ọkọ̀", "Oko becomes Ọkọ"]
+    expect mama.texts(css(".votes")) == ["2 of 3 relatives", "1 of 3 relatives"]
+    expect not mama.has_text(css("main"), "Bisi")
+
+    mama.click(css(".option", showing: "1 of 3"))
+    expect mama.texts(css("[role=tab]")) == ["Waiting (0)", "Settled (1)"]
+    expect mama.count(css("nav .count")) == 0
+    wait(5s)
+    dan.click("Show me what's new")
+    expect dan.texts(css(".rewording")) == ["de becomes dé", "Oko becomes Ọkọ"]
+    expect dan.is_visible("Relatives differed on this, and an elder chose it.")
+  })
+}
+
+test "the elder changes their mind, and then reopens the word" with scenarios, test_tabs {
+  play(() => {
+    family = gather()
+    id = car_or_husband(family)
+    settle(family.mama, "ọkọ̀")
+    _ = opened(family.dan, id, 2)
+    (dan, mama) =
+      (family.dan.open_tab("/messages/{id}/corrections"), family.mama.open_tab("/settle"))
+    expect mama.has_text(css(".empty"), "Nothing is waiting")
+    mama.click("Settled (1)")
+    expect mama.texts(css("[aria-pressed=true] .rewording")) == ["Oko becomes Ọkọ̀"]
+
+    mama.click(css(".option", showing: "Keep “Oko”"))
+    expect becomes_true(5s, () => dan.has_text(css(".lapsed"), "settled it another way"))
+    mama.click("Reopen")
+    expect becomes_true(5s, () => dan.has_text(css(".lapsed"), "Wait for an elder"))
+    expect mama.texts(css("[role=tab]")) == ["Waiting (1)", "Settled (0)"]
+  })
+}
+
+test "earlier settled words are shown on request, newest first" with scenarios, test_tabs {
+  play(() => {
+    family = gather()
+    for number in 1..=11 {
+      id = write(family.dan, "oko {number}")
+      retype(family.bisi, id, "ọkọ {number}")
+      retype(family.tunde, id, "ọkọ̀ {number}")
+      settle(family.mama, none)
+    }
+
+    tab = family.mama.open_tab("/settle?pile=settled")
+    expect tab.texts(css("blockquote")) == List.filled_by(10, i => "oko {11 - i}")
+    tab.click("Show earlier ones")
+    expect tab.count(css("blockquote")) == 11 and not tab.is_visible("Show earlier ones")
   })
 }

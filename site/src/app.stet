@@ -8,6 +8,7 @@ import ./corrections_pane
 import ./desk
 import ./people_screen
 import ./reset_screens
+import ./settle_screen
 import ./sign_in { SignInForm }
 import ./version_pane
 import ./waiting { Waiting }

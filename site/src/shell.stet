@@ -4,6 +4,7 @@ import icons { Icon }
 import router
 import widgets/menus
 import ../../src/account
+import ../../src/settling
 import ./layout { Layout }
 
 pub view Shell(children: view()) in Layout {
@@ -22,6 +23,13 @@ pub view Shell(children: view()) in Layout {
           <Icon name={icons.messages_square}/>
           "Chat"
         </NavLink>
+        if @me.part is :elder {
+          <NavLink href="/settle" is_current={@section == "settle"}>
+            <Icon name={icons.scale}/>
+            "Settle"
+            <WordsWaiting/>
+          </NavLink>
+        }
         if @me.is_organizer {
           <NavLink href="/people" is_current={@section == "people"}>
             <Icon name={icons.users}/>
@@ -47,4 +55,14 @@ view NavLink(is_current: Bool, children: view(), ...a) {
   <a aria-current={if is_current { "page" }} ...>
     children()
   </a>
+}
+
+view WordsWaiting() {
+  live count = Server.settling.open_count()
+
+  <Count count={@count else 0}/>
+}
+
+view Count(count: Int) {
+  if count > 0 { <span class="count">"{count}"</span> }
 }

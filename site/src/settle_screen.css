@@ -1,0 +1,12 @@
+.card { border-color: var(--private-edge); background: var(--private) }
+.card > .link { align-self: start; justify-self: start }
+.options { display: grid; gap: .5rem }
+.option {
+  display: flex; flex-wrap: wrap; align-items: center; gap: .1rem .75rem; min-height: 3.5rem; padding: .4rem 1rem;
+  border: 1px solid var(--private-edge); border-radius: var(--radius); background: var(--card); font-size: 1.4rem;
+}
+.option:hover, .option[aria-pressed=true] { border-color: var(--primary-text); box-shadow: 0 0 0 1px var(--primary-text) }
+.option > :global(svg) { width: 1.3rem; height: 1.3rem; color: var(--primary-text) }
+.option > :global(:last-child) { margin-inline-start: auto }
+.option small { font-size: .85rem }
+.keep { font-size: 1.1rem }

@@ -1,0 +1,95 @@
+// Where an elder settles the words that relatives changed differently.
+import calls
+import icons { Icon }
+import widgets/relative_time { RelativeTime }
+import widgets/tabs
+import widgets/toasts
+import ../../share/changes { Change }
+import ../../share/wording
+import ../../src/dispute { Decision }
+import ../../src/settling { Case }
+import ./change_views { Quoted, Rewording, Votes }
+import ./shell { Shell }
+
+type Pile = open | settled
+
+const batch_size = 10
+
+view SettleScreen(edit pile: Pile = :open, edit limit: Size = batch_size) at "/settle" in Shell {
+  live cases = await Server.settling.cases(@limit)
+  live listed = if @pile is :open { @cases.open } else { @cases.settled }
+
+  <title>"Words to settle"</title>
+  <main class="flow narrow">
+    <hgroup>
+      <h1>"Words to settle"</h1>
+      <p>"Relatives put these words in different ways. The learner gets none of them until you choose."</p>
+    </hgroup>
+    <tabs.Tabs id="piles" aria-label="Words" items={Pile.all} selected={@pile} on.select={@pile = value}>
+      view label(tab) {
+        match tab {
+          :open => "Waiting ({@cases.open.size})"
+          :settled => "Settled ({@cases.settled_count})"
+        }
+      }
+    </tabs.Tabs>
+    <tabs.Panel id="piles" class="stack">
+      if @listed.is_empty() { <EmptyPile pile={@pile}/> }
+      for case in @listed { <CaseCard case={case}/> }
+      if @pile is :settled and @listed.size < @cases.settled_count {
+        <button on.click={@limit += batch_size}>"Show earlier ones"</button>
+      }
+    </tabs.Panel>
+  </main>
+}
+
+view EmptyPile(pile: Pile) {
+  <div class="empty">
+    <Icon name={icons.scale}/>
+    match pile {
+      :open => <p>"Nothing is waiting for you. The family agrees, for now."</p>
+      :settled => <p>"The words that you settle will be kept here, in case you change your mind."</p>
+    }
+  </div>
+}
+
+view CaseCard(case: Case) {
+  live dispute = case.hearing.dispute
+  live decision = calls.deciding_on(@dispute)
+  live spots = Change { first: @dispute.first, last: @dispute.last, words: "" }
+  live his_words = wording.describe(case.message, @spots).was
+
+  fn decide(chosen: Decision) {
+    await Server.settling.decide(case.message_id, @decision.seen, chosen)
+    toasts.show(if chosen is :undecided { "Reopened." } else { "Settled." }, kind: :success)
+  }
+
+  <article class="card stack">
+    <p class="muted note">"{case.learner} wrote, " <RelativeTime at={case.sent_at} is_past={true}/></p>
+    <Quoted message={case.message} changes={[@spots]}/>
+    <div class="options" role="group" aria-label="Which is right?">
+      for option in case.hearing.options key (option.change.first, option.change.last, option.change.words) {
+        <Option is_chosen={@dispute.decision == :choose(option.change)} on.choose={await decide(:choose(option.change))}>
+          <Rewording change={wording.describe(case.message, option.change)}/>
+          <Votes votes={option.votes} out_of={case.hearing.version_count}/>
+        </Option>
+      }
+      <Option is_chosen={@dispute.decision is :keep_his} on.choose={await decide(:keep_his)}>
+        <span class="keep">
+          if @his_words.is_empty() { "Add nothing" } else { "Keep “{@his_words}”" }
+        </span>
+        <small class="muted">"It's right as {case.learner} wrote it"</small>
+      </Option>
+    </div>
+    if @dispute.decision is not :undecided {
+      <button class="link" on.click={await decide(:undecided)}>"Reopen"</button>
+    }
+  </article>
+}
+
+view Option(is_chosen: Bool, on.choose, children: view()) {
+  <button class="plain option" aria-pressed={is_chosen} on.click={await on.choose()}>
+    <Icon name={if is_chosen { icons.circle_check } else { icons.circle }}/>
+    children()
+  </button>
+}
