@@ -96,6 +96,8 @@ test "he opens two corrections, asks for a third, and goes back to two" with sce
     expect tab.count(css(".dots i")) == 6 and tab.count(css(".dots .filled")) == 5
     expect tab.texts(css(".corrections .badge")) == ["Spelling", "Tone marks and underdot"]
     expect tab.texts(css("mark")) == ["oja", "lana"]
+    expect tab.texts(css(".tune small")) == ["mi", "do", "mi", "re", "do"]
+    expect tab.texts(css(".tune .low b")) == ["nà", "jà"]
     expect not tab.has_text(css("body"), "lọ") and not tab.has_text(css(".chat"), "ọjà")
 
     tab.click("One more on this message")
@@ -140,7 +142,7 @@ test "he's told that he was right, and that a correction was taken back" with sc
     wait(5s)
     expect tab.is_visible("2 relatives have answered, and 1 would say it just as you did.")
     tab.click("Show me up to 2 corrections")
-    expect cards(tab) == ["Add ti after “Mo”"]
+    expect cards(tab) == ["Add ti after “Mo”"] and tab.count(css(".tune")) == 0
     retype(tunde, id, "Mo dé")
     expect becomes_true(5s, () => tab.is_visible("Forget this one. It has been taken back."))
     expect tab.count(css("mark")) == 0

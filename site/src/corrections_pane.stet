@@ -7,6 +7,7 @@ import ../../src/review { Standing }
 import ./change_views { Quoted, Rewording, Votes }
 import ./chat_room { ChatRoom }
 import ./pane { Pane }
+import ./tune { Tune }
 
 view CorrectionsPane(id: Text) at "/messages/{id}/corrections" in ChatRoom {
   live practice = await Server.corrections.of_message(id)
@@ -59,6 +60,7 @@ view CorrectionCard(message: Str, correction: Correction, version_count: Int) {
   <li class="card" class.lapsed={not @stands}>
     <p class="words"><Rewording change={@change}/></p>
     if @stands {
+      <Tune words={@change.now}/>
       <div class="facts">
         <span class="badge">{@change.kind.label}</span>
         <Votes votes={correction.votes} out_of={version_count}/>
