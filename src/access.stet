@@ -112,6 +112,12 @@ fn own_lesson(db: State, viewer: Viewer, message_id: Str) -> Lesson {
   unlocked(stored)
 }
 
+// These are the viewer's own, newest first.
+pub fn messages_with_lessons(db: State, viewer: Viewer) -> List<(Text, Message)> {
+  ids = db.lessons.all().reversed().keys()
+  db.messages.get_all(ids).filter(((_, written)) => is_own_practice(viewer, written))
+}
+
 pub fn feedback(db: State, viewer: Viewer, message_id: Str) -> Feedback {
   // He's only shown corrections that the saved lesson says he has opened, up to his number.
   claim if succeeds {

@@ -50,8 +50,8 @@ fn set_up_users(name: Str) -> Customer {
     people: [stranger],
     staff: [copy organizer, copy learner, copy relative],
     staff_only: [
-      "/_calls/people/*", "/_calls/chat/*", "/_calls/corrections/*", "/_calls/prompts/*",
-      "/_calls/settling/*", "/_calls/versions/*",
+      "/_calls/people/*", "/_calls/chat/*", "/_calls/corrections/*", "/_calls/notebook/*",
+      "/_calls/prompts/*", "/_calls/settling/*", "/_calls/versions/*",
     ],
     refused: [
       (signed_out, "/_calls/account/me"),

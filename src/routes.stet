@@ -5,6 +5,7 @@ import ./account
 import ./account_mail
 import ./chat
 import ./corrections
+import ./notebook
 import ./people
 import ./prompts
 import ./reset
@@ -24,6 +25,7 @@ pub fn add(edit router: backend.Router) {
   account.add_routes(edit router)
   chat.add_routes(edit router)
   corrections.add_routes(edit router)
+  notebook.add_routes(edit router)
   people.add_routes(edit router)
   prompts.add_routes(edit router)
   reset.add_routes(edit router)

@@ -6,6 +6,7 @@ import ./layout { Layout, Porch }
 import ./account_screen
 import ./corrections_pane
 import ./desk
+import ./notebook_screen
 import ./people_screen
 import ./reset_screens
 import ./settle_screen

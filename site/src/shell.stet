@@ -23,6 +23,12 @@ pub view Shell(children: view()) in Layout {
           <Icon name={icons.messages_square}/>
           "Chat"
         </NavLink>
+        if @me.part is :learner {
+          <NavLink href="/notebook" is_current={@section == "notebook"}>
+            <Icon name={icons.notebook_pen}/>
+            "Notebook"
+          </NavLink>
+        }
         if @me.part is :elder {
           <NavLink href="/settle" is_current={@section == "settle"}>
             <Icon name={icons.scale}/>

@@ -1,0 +1,51 @@
+// The corrections that the learner has opened, gathered from all his messages.
+import fields
+import server/backend { User }
+import ../share/changes { Change }
+import ../share/wording
+import ../share/words
+import ./access
+import ./state { State }
+
+// `message` is the latest one in which he was given this correction, and `times` is how often.
+pub data Entry {
+  id: Text,
+  was: Text,
+  now: Text,
+  kind: Text,
+  times: Int,
+  message_id: Text,
+  message: Text,
+}
+
+pub Entry is fields.Fields
+
+// These come from what each message's pane shows him, so they're within his number too. Those that
+// he was given most often are first, and then the newest.
+export query entries(user: User, db: State) -> List<Entry> {
+  viewer = access.viewer(db, user)
+  var by_id = Map<Text, Entry>()
+  for (message_id, message) in access.messages_with_lessons(db, viewer) {
+    for correction in access.feedback(db, viewer, message_id).corrections {
+      if correction.standing is not :agreed | :chosen { continue }
+      entry = Entry(message_id, message.text, correction.change)
+      by_id.get_or_insert(entry.id, entry).times += 1
+    }
+  }
+
+  by_id.values().sorted_by(entry => -entry.times)
+}
+
+fn Entry.new(message_id: Str, message: Str, change: Change) -> Entry {
+  described = wording.describe(message, change)
+  was = words.split(described.was).map(word => word.key).join(" ")
+  Entry {
+    id: "{was}/{change.words}",
+    was,
+    now: change.words,
+    kind: described.kind.label,
+    times: 0,
+    message_id,
+    message,
+  }
+}
