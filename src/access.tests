@@ -1,4 +1,5 @@
 import server/access_test { Customer }
+import server/request_search
 import server/scenarios { anonymous }
 import server/two_worlds
 import ./account { joined, signed_in }
@@ -6,6 +7,7 @@ import ./helpers { retype, settle, write }
 import ./main { play }
 import ./people { id_of, invited }
 import ./corrections
+import ./chat
 
 // This finds each export by itself, and fails if someone who hasn't been let in can see or change
 // anything of another's, or if anyone uses what isn't for their part.
@@ -32,7 +34,12 @@ test "only an organizer can tell what someone's email address is" with scenarios
   })
 }
 
-// To this test, each customer is a stranger who has joined and is waiting, and the family are the
+test "no request breaks a rule or panics" (seed: request_search.Seed) with scenarios {
+  set_time_limit(10m)
+  request_search.run(play, seed, set_up_users)
+}
+
+// To these tests, each customer is a stranger who has joined and is waiting, and the family are the
 // staff, who share the chat.
 fn set_up_users(name: Str) -> Customer {
   (stranger, signed_out, organizer) = (joined(name), joined("old-{name}"), signed_in("admin"))
@@ -40,10 +47,14 @@ fn set_up_users(name: Str) -> Customer {
   (learner, leaver) = (invited("learner-{name}", :learner), invited("left-{name}", :elder))
   organizer.send(Server.people.introduce_myself("Organizer", :elder))
   relative = invited("relative-{name}", :relative)
+  learner.send(Server.chat.delete(write(learner, "E kaaro {name}")))
   id = write(learner, "Mo lo oja {name}")
   retype(relative, id, "Mo lọ ọjà {name}")
   retype(organizer, id, "Mo lò òjà {name}")
   learner.send(Server.corrections.open(id, 1))
+  organizer.send(Server.people.set_role(id_of("old-{name}"), :organizer))
+  organizer.send(Server.people.invite("late-{name}", "late-{name}@example.com", :relative))
+  organizer.send(Server.people.withdraw(id_of("late-{name}")))
   removing = organizer.new_call(Server.people.remove(id_of("left-{name}")))
   settle(organizer, "lọ")
   Customer {

@@ -27,6 +27,15 @@ pub fn messages_are_their_authors(before: State, after: State, tx: Tx) -> Bool {
   })
 }
 
+pub fn correcting_never_posts(before: State, after: State) -> Bool {
+  corrects_nothing = after.versions.all_changes(before.versions, (_, _, _) => false)
+    and after.rulings.all_changes(before.rulings, (_, _, _) => false)
+    and after.lessons.all_changes(before.lessons, (_, _, _) => false)
+
+  corrects_nothing
+    or after.messages.all_changes(before.messages, (_, _, message) => message is none)
+}
+
 pub fn versions_are_their_relatives(before: State, after: State, tx: Tx) -> Bool {
   after.versions.all_changes(before.versions, ((message_id, relative_id), _, new_version) => {
     version =

@@ -80,6 +80,18 @@ test "the family send and delete only their own messages, and never edit one" {
   expect not is_allowed("dan", db => db.messages.put("1", edited))
 }
 
+test "correcting never posts to the chat" {
+  author = each("bisi", "mama", "dan")
+  expect not is_allowed(author, db => {
+    db.messages.put("2", message_by(author))
+    match author {
+      "bisi" => put_version(edit db, "1", "bisi")
+      "mama" => put_ruling(edit db, 5)
+      else => put_lesson(edit db, ["lọ", "sí"])
+    }
+  })
+}
+
 test "a relative retypes a learner's message in their own name" {
   expect is_allowed("mama", db => put_version(edit db, "1", "mama"))
   expect is_allowed("bisi", db => db.versions.remove(("1", "bisi")))

@@ -84,6 +84,12 @@ pub State is saved_state.Stored {
     )
     proved require kept_messages
 
+    kept_chat = tx.keeps_rule(
+      "correcting never posts to the chat",
+      rules.correcting_never_posts(before, after),
+    )
+    proved require kept_chat
+
     kept_versions = tx.keeps_rule(
       "a relative retypes a learner's message in their own name",
       rules.versions_are_their_relatives(before, after, tx),
