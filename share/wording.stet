@@ -9,7 +9,7 @@ import ./words { Word }
 pub table Kind        | label: Str {
   tones               | "Tone marks"
   underdots           | "Underdot"
-  tones_and_underdots | "Tone marks and underdot"
+  tones_and_underdots | "Tones and underdot"
   spelling            | "Spelling"
   other_word          | "A different word"
   spacing             | "Where the words divide"

@@ -87,14 +87,14 @@ test "he opens two corrections, asks for a third, and goes back to two" with sce
     family = gather()
     _ = market_trip(family)
     tab = family.dan.open_tab("/")
-    tab.click("Ready when you are: Mo lo oja lana")
+    tab.click("Corrections are ready: Mo lo oja lana")
     expect tab.is_visible("3 relatives have answered.") and tab.count(css("mark")) == 0
 
     tab.click("Show me up to 2 corrections")
     expect cards(tab) == ["lana becomes lánàá", "oja becomes ọjà"]
     expect tab.texts(css(".votes")) == ["3 of 3 relatives", "2 of 3 relatives"]
     expect tab.count(css(".dots i")) == 6 and tab.count(css(".dots .filled")) == 5
-    expect tab.texts(css(".corrections .badge")) == ["Spelling", "Tone marks and underdot"]
+    expect tab.texts(css(".corrections .badge")) == ["Spelling", "Tones and underdot"]
     expect tab.texts(css("mark")) == ["oja", "lana"]
     expect tab.texts(css(".tune small")) == ["mi", "do", "mi", "re", "do"]
     expect tab.texts(css(".tune .low b")) == ["nà", "jà"]

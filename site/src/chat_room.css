@@ -3,14 +3,10 @@
   height: calc(100dvh - var(--look-bars));
 }
 .chat { display: grid; grid-template: auto minmax(0, 1fr) auto / minmax(0, 1fr) }
-.chat > header {
-  display: flex; align-items: center; justify-content: space-between; gap: 1rem;
-  padding: .6rem 1.5rem; border-bottom: 1px solid var(--border);
-}
+.chat > header { padding: .6rem 1.5rem; border-bottom: 1px solid var(--border) }
 .chat > header hgroup { min-width: 0; gap: 0 }
 .chat > header h1 { font-size: 1.25rem }
 .chat > header p { margin: 0; font-size: .85rem; overflow: hidden; text-overflow: ellipsis; white-space: nowrap }
-.desk-link { display: none; flex: none }
 
 .history { overflow-y: auto; padding: 1rem 1.5rem; outline: 0 }
 .history > button { display: flex; margin: 0 auto 1rem }
@@ -39,10 +35,11 @@ li { margin: 0 }
   max-width: none; padding: .75rem 1.5rem; border-top: 1px solid var(--border);
 }
 
+.composer > button { min-height: 2.8rem }
+
 @media (width < 56rem) {
   .room { grid-template-columns: minmax(0, 1fr) }
   .room > :global(*) { grid-area: 1 / 1 }
   .room:has(> :global(.open)) .chat { visibility: hidden }
   .chat > header, .history, .composer { padding-inline: .85rem }
-  .desk-link { display: inline-flex }
 }

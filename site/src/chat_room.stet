@@ -31,7 +31,6 @@ pub view ChatRoom(children: view()) in Shell {
           <h1>"Family chat"</h1>
           <p>{locale.list(@family.map(member => member.name))}</p>
         </hgroup>
-        <a class="button small desk-link" href="/desk"><Icon name={icons.lock}/>"For you"</a>
       </header>
       <div class="history" follow={@sent_count} tabindex="-1">
         if @shown.has_earlier {
@@ -119,9 +118,9 @@ view Composer(on.sent) {
       label="Message"
       text={@text}
       value={edit @text}
-      placeholder="Kọ ọ̀rọ̀ rẹ… Write a message"
+      placeholder="Write a message"
       on.mark={@text = value}
-      on.keydown.enter.prevent={send()}
+      on.keydown.enter.prevent={if not @text.is_empty() { send() }}
     />
     <button class="primary"><Icon name={icons.send_horizontal}/>"Send"</button>
   </form>

@@ -89,7 +89,7 @@ view NextStep(feedback: Feedback, on.ask: Size) {
       }
     </button>
     <p class="muted note">
-      "You'll get the ones that the most relatives agree on now. Once opened, they stay yours, so it can pay to wait for more answers."
+      "You'll get the ones that the most relatives agree on now. They won't be swapped for others later, so it can pay to wait for more answers."
     </p>
   } else {
     <p>

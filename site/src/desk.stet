@@ -21,7 +21,7 @@ view Desk(is_open: Bool) {
   <Pane title="For you" is_open={is_open}>
     if @me is some(me) and me.part is :learner { <UsualPicker usual={me.usual}/> }
     if @recent is some(all) {
-      <Errands title="Ready when you are" prompts={all.filter(prompt => prompt.kind is :ready)}/>
+      <Errands title="Corrections are ready" prompts={all.filter(prompt => prompt.kind is :ready)}/>
       <Errands
         title="Would you say it this way?"
         prompts={all.filter(prompt => prompt.kind is :retype)}

@@ -3,7 +3,8 @@
   border-inline-start: 1px solid var(--private-edge); background: var(--private);
 }
 .pane > header { display: flex; align-items: start; justify-content: space-between; gap: 1rem }
-h2 { font-size: 1.5rem }
+.pane :global(section) { --gap: .6rem }
+h2 { font: 700 1.6rem/1.25 var(--font-heading) }
 hgroup p { display: flex; align-items: center; gap: .35rem; color: var(--gold); font-size: .85rem }
 .pane :global(h3) {
   color: var(--muted-foreground); font: 600 .78rem/1.4 var(--font-sans);

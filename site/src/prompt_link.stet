@@ -6,7 +6,7 @@ import ../../src/prompts { Prompt, PromptKind }
 table label_of(kind: PromptKind) -> Str {
   :retype => "Say it your way"
   :retyped => "Your version is in"
-  :ready => "Ready when you are"
+  :ready => "Corrections are ready"
   :opened => "Look again"
   :praised => "Well said"
   :answered => "Answered"

@@ -2,7 +2,7 @@
 .card > .link { align-self: start; justify-self: start }
 .options { display: grid; gap: .5rem }
 .option {
-  display: flex; flex-wrap: wrap; align-items: center; gap: .1rem .75rem; min-height: 3.5rem; padding: .4rem 1rem;
+  display: flex; flex-wrap: wrap; align-items: center; justify-content: start; gap: .1rem .75rem; min-height: 3.5rem; padding: .4rem 1rem;
   border: 1px solid var(--private-edge); border-radius: var(--radius); background: var(--card); font-size: 1.4rem;
 }
 .option:hover, .option[aria-pressed=true] { border-color: var(--primary-text); box-shadow: 0 0 0 1px var(--primary-text) }

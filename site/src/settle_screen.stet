@@ -65,7 +65,7 @@ view CaseCard(case: Case) {
   }
 
   <article class="card stack">
-    <p class="muted note">"{case.learner} wrote, " <RelativeTime at={case.sent_at} is_past={true}/></p>
+    <p class="muted note">"{case.learner} · " <RelativeTime at={case.sent_at} is_past={true}/></p>
     <Quoted message={case.message} changes={[@spots]}/>
     <div class="options" role="group" aria-label="Which is right?">
       for option in case.hearing.options key (option.change.first, option.change.last, option.change.words) {

@@ -14,14 +14,18 @@ pub view Shell(children: view()) in Layout {
   task live { await Server.follow_changes() }
 
   <div class="shell">
-    <header>
+    <header class="dark">
       <a class="brand" href="/">
         <span class="logo" aria-hidden="true">"ẹ́"</span>"Correct Me a Little"
       </a>
       <nav>
-        <NavLink href="/" is_current={@section is "" | "messages" | "desk"}>
+        <NavLink href="/" is_current={@section is "" | "messages"}>
           <Icon name={icons.messages_square}/>
           "Chat"
+        </NavLink>
+        <NavLink href="/desk" class="desk-link" is_current={@section == "desk"}>
+          <Icon name={icons.lock}/>
+          "For you"
         </NavLink>
         if @me.part is :learner {
           <NavLink href="/notebook" is_current={@section == "notebook"}>
