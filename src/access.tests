@@ -54,7 +54,6 @@ fn set_up_users(name: Str) -> Customer {
   learner.send(Server.corrections.open(id, 1))
   organizer.send(Server.people.set_role(id_of("old-{name}"), :organizer))
   organizer.send(Server.people.invite("late-{name}", "late-{name}@example.com", :relative))
-  organizer.send(Server.people.withdraw(id_of("late-{name}")))
   removing = organizer.new_call(Server.people.remove(id_of("left-{name}")))
   settle(organizer, "lọ")
   Customer {

@@ -1,5 +1,5 @@
 import test_tabs { css, open_tab }
-import server/scenarios { TestClient, anonymous, becomes_true, checkpoint }
+import server/scenarios { TestClient, anonymous, becomes_true, checkpoint, wait }
 import ./account { join_by_form, joined, mailed_code, signed_in }
 import ./main { play }
 import ./reset
@@ -95,5 +95,36 @@ test "an organizer can remove another, even the first, but not themselves" with 
     dan.send(Server.people.remove(id_of("Organizer")))
     expect first.send(Server.people.list()) fails e and e.kind is :signed_out
     expect dan.send(Server.people.remove(dan_id)) fails e and e.kind is :forbidden
+  })
+}
+
+test "the organizer is told who is missing, and who is waiting" with scenarios, test_tabs {
+  play(() => {
+    organizer = signed_in("admin")
+    organizer.send(Server.people.introduce_myself("Fola", :relative))
+    (_, _) = (joined("Dan"), joined("Mal"))
+    tab = organizer.open_tab("/")
+    expect tab.has_text(css(".pane"), "no learner here yet")
+      and tab.texts(css("nav .count")) == ["2"]
+
+    tab.click("Invite them")
+    tab.click("Turn Mal away")
+    wait(1s)
+    tab.click("Let Dan in as learner")
+    tab.click("Chat")
+    expect tab.has_text(css(".pane"), "no elder here yet") and tab.count(css("nav .count")) == 0
+  })
+}
+
+test "a withdrawn invitation no longer works" with scenarios, test_tabs {
+  play(() => {
+    (organizer, since) = (signed_in("admin"), checkpoint())
+    organizer.send(Server.people.invite("Bisi", "bisi@example.com", :elder))
+    code = mailed_code("bisi", since)
+    tab = organizer.open_tab("/people")
+    tab.click("Change Bisi")
+    tab.click("Withdraw the invitation")
+    expect not tab.has_text(css("main"), "Bisi")
+    expect anonymous().send(Server.reset.set_password(code, "a-password")) fails _
   })
 }

@@ -2,7 +2,7 @@
 import avatar { Avatar }
 import icons { Icon }
 import ../../src/account
-import ../../src/chat
+import ../../src/chat { Member }
 import ../../src/prompts { Prompt }
 import ./chat_room { ChatRoom, page_size }
 import ./pane { Pane }
@@ -19,7 +19,15 @@ view Desk(is_open: Bool) {
   live recent = Server.prompts.latest(page_size)
 
   <Pane title="For you" is_open={is_open}>
-    if @me is some(me) and me.part is :learner { <UsualPicker usual={me.usual}/> }
+    if @me is some(me) {
+      if me.part is :learner {
+        <UsualPicker usual={me.usual}/>
+      } else {
+        <p class="note">
+          "Answer in the chat as you always would. To help, press “Say it your way” under a learner's message. Your version stays out of the chat."
+        </p>
+      }
+    }
     if @recent is some(all) {
       <Errands title="Corrections are ready" prompts={all.filter(prompt => prompt.kind is :ready)}/>
       <Errands
@@ -27,7 +35,7 @@ view Desk(is_open: Bool) {
         prompts={all.filter(prompt => prompt.kind is :retype)}
       />
     }
-    <Family/>
+    <Family is_organizer={@me?.is_organizer == true}/>
   </Pane>
 }
 
@@ -50,7 +58,7 @@ view Errands(title: Str, prompts: List<Prompt>) {
   }
 }
 
-view Family() {
+view Family(is_organizer: Bool) {
   live family = Server.chat.family()
 
   <section class="stack">
@@ -62,5 +70,17 @@ view Family() {
         </li>
       }
     </ul>
+    if @family is some(members) and gap_in(members) is some(gap) {
+      <p class="alert note">
+        <span>{gap} if is_organizer { " " <a href="/people">"Invite them"</a> }</span>
+      </p>
+    }
   </section>
+}
+
+// Says who is missing, if the app can't do its job without them.
+fn gap_in(members: [Member]) -> Str? {
+  if not members.any(member => member.part is :learner) { return "There's no learner here yet." }
+  if members.any(member => member.part is :elder) { return none }
+  "There's no elder here yet, so any word that relatives differ on will wait."
 }

@@ -34,7 +34,7 @@ view PeopleScreen() at "/people" in Shell {
   </main>
 }
 
-fn is_newcomer(account: Account) -> Bool { account.part is :waiting and not account.is_removed }
+pub fn is_newcomer(account: Account) -> Bool { account.part is :waiting and not account.is_removed }
 
 view Who(account: Account) {
   <Avatar name={account.name}/>

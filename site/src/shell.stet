@@ -4,8 +4,10 @@ import icons { Icon }
 import router
 import widgets/menus
 import ../../src/account
+import ../../src/people
 import ../../src/settling
 import ./layout { Layout }
+import ./people_screen { is_newcomer }
 
 pub view Shell(children: view()) in Layout {
   live me = await Server.account.me()
@@ -44,6 +46,7 @@ pub view Shell(children: view()) in Layout {
           <NavLink href="/people" is_current={@section == "people"}>
             <Icon name={icons.users}/>
             "People"
+            <NewcomersWaiting/>
           </NavLink>
         }
       </nav>
@@ -71,6 +74,12 @@ view WordsWaiting() {
   live count = Server.settling.open_count()
 
   <Count count={@count else 0}/>
+}
+
+view NewcomersWaiting() {
+  live everyone = Server.people.list()
+
+  <Count count={(@everyone else []).count(is_newcomer)}/>
 }
 
 view Count(count: Int) {
