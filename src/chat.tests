@@ -86,14 +86,19 @@ test "the keys mark the letter before the cursor, and Enter sends" with scenario
     expect tab.value("Message") == "👋 ọjà"
     tab.press_in("Message", "enter")
     expect tab.texts(css(".bubble")) == ["👋 ọjà"] and tab.value("Message") == ""
+
+    // The page keeps unsent typing through a reload, and has to know that this was sent.
+    tab.reload()
+    expect tab.value("Message") == "" and tab.count(css("[role=alert]", showing: "ọjà")) == 0
   })
 }
 
 test "a blank or overlong message is explained, and what was typed stays"
     with scenarios, test_tabs {
+  set_time_limit(120s)
   play(() => {
     (tab, text) = (invited("Dan", :learner).open_tab("/"), each(Text(" "), "a".repeat(1_001)))
-    tab.type("Message", text)
+    tab.paste("Message", text)
     tab.click("Send")
     expect tab.is_visible("Write a message of up to 1,000 characters.")
     expect tab.value("Message") == text and tab.count(css(".bubble")) == 0

@@ -2,10 +2,11 @@ import tasks
 import test_tabs { BrowserTab, css }
 import server/scenarios { becomes_true, kill, start, wait }
 import ./account { signed_in }
-import ./helpers { Family, gather, market_trip, opened, retype, shown, write }
+import ./helpers { Family, car_or_husband, gather, market_trip, opened, retype, shown, write }
 import ./main { play }
 import ./people { id_of }
 import ./chat
+import ./prompts
 
 test "he sees nothing until he asks, and then the most agreed, even after a restart"
     with scenarios {
@@ -146,5 +147,31 @@ test "he's told that he was right, and that a correction was taken back" with sc
     retype(tunde, id, "Mo dé")
     expect becomes_true(5s, () => tab.is_visible("Forget this one. It has been taken back."))
     expect tab.count(css("mark")) == 0
+  })
+}
+
+test "he's told when he has been overtaken, and one more is just one" with scenarios, test_tabs {
+  play(() => {
+    Family { dan, bisi, tunde, mama } = gather()
+    dan.send(Server.corrections.set_usual(1))
+    id = write(dan, "Mo lo oja lana")
+    retype(bisi, id, "Mo lọ oja lana")
+    _ = opened(dan, id, 1)
+    for relative in [tunde, mama] { retype(relative, id, "Mo lo ọjà lánàá") }
+
+    tab = dan.open_tab("/messages/{id}/corrections")
+    expect tab.has_text(css(".next"), "More relatives have since agreed on another.")
+    tab.click("One more on this message")
+    expect cards(tab) == ["lo becomes lọ", "oja becomes ọjà"]
+  })
+}
+
+test "a message isn't called well said while any relative would change it" with scenarios {
+  play(() => {
+    family = gather()
+    id = car_or_husband(family)
+    retype(family.mama, id, "Oko mi ti de")
+    family.dan.send(Server.corrections.set_usual(0))
+    expect family.dan.send(Server.prompts.latest(1))[0].kind is :answered
   })
 }

@@ -23,6 +23,18 @@ test "he gets a disputed word only once the elder has settled it" with scenarios
   })
 }
 
+test "one decision settles two ways of joining the same words" with scenarios {
+  play(() => {
+    Family { dan, bisi, tunde, mama } = gather()
+    id = write(dan, "si oja")
+    retype(bisi, id, "sọ́jà")
+    retype(tunde, id, "sójà")
+    settle(mama, "sọ́jà")
+    expect opened(dan, id, 2) == [("sọ́jà", 1)]
+    expect mama.send(Server.settling.open_count()) == 0
+  })
+}
+
 test "only an elder sees or settles a dispute, and not in their own message" with scenarios {
   play(() => {
     family = gather()

@@ -135,3 +135,11 @@ test "a relative is told if the message is deleted while they retype it" with sc
     expect becomes_true(5s, () => tab.is_visible("That message has been deleted."))
   })
 }
+
+test "a relative is asked about only the newest four messages" with scenarios, test_tabs {
+  play(() => {
+    Family { dan, bisi, .. } = gather()
+    for number in 1..=5 { _ = write(dan, "oko {number}") }
+    expect bisi.open_tab("/").texts(css(".errands a")) == ["oko 5", "oko 4", "oko 3", "oko 2"]
+  })
+}
