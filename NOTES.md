@@ -29,3 +29,32 @@ One server holds one family. Each person in it has a part: learner, relative or 
 10. Only a relative retypes a message, in their own name, and it has to be a learner's.
 11. Nobody writes in another's name. A message is never edited, and only its author deletes it.
 12. Only an organizer lets someone in or changes their part.
+
+## Other rules
+**Words**
+- Capitals, punctuation and emoji aren't changes. A hyphen or an apostrophe inside a word is part of it.
+- A letter is the same however a keyboard encodes it, and a short line under it counts as an underdot.
+- Splitting a word, joining up to three, or swapping two neighbors is one change. So is all that's added between two words.
+- Leaving a word out is a change to that word. Adding one beside it isn't.
+- A correction is shown in small letters, unless his own word began with a capital.
+
+**Versions**
+- A message has up to 1,000 characters, and a version up to 2,000. A version needs at least one word.
+- A message can be retyped if it has words and its author was a learner when he wrote it. There may be several learners, and several elders.
+- A new version takes the place of that relative's last. One with no changes tells him that they'd say it as he did.
+- A version still counts after its writer is removed or given another part.
+
+**Corrections**
+- His usual number is from 0 to 5, and starts at 2. He can ask for more on one message, which lasts until he goes back to his usual number there.
+- Lowering his number hides the corrections that he opened last, and raising it brings the same ones back.
+- Of two changes that tie, the one that's earlier in the message comes first.
+- A correction that's taken back, disputed or overruled after he opened it says so, and leaves his notebook. It still uses up its place.
+- He's told whether there are more corrections, but not how many.
+
+**Settling**
+- An elder chooses one of the relatives' changes, or keeps his own word, and any elder can change or reopen that. A chosen change is ranked by how many relatives made it.
+- A ruling lapses if a relative changes that word in a new way, or if everyone takes back the change that was chosen.
+- A change to several words has to win at each of them.
+
+**People**
+- Someone who is removed is signed out, and their messages stay. If they're restored, they wait for a part again.
