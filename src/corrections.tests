@@ -64,10 +64,10 @@ test "his corrections are refused to everyone else, whatever their part" with sc
 
 test "he gets one correction when two devices ask as the relatives answer" with scenarios {
   play(() => {
+    Family { dan, bisi, tunde, mama } = gather()
+    id = write(dan, "Mo lo oja lana")
+    retype(bisi, id, "Mo lo oja lánàá")
     simulate(only: [], () => {
-      Family { dan, bisi, tunde, mama } = gather()
-      id = write(dan, "Mo lo oja lana")
-      retype(bisi, id, "Mo lo oja lánàá")
       seen = tasks.map_index(4, turn => {
         if turn == 0 { retype(tunde, id, "Mo lọ oja lana") }
         if turn == 2 { retype(mama, id, "Mo lọ ọjà lana") }

@@ -83,10 +83,10 @@ test "a screen that's behind can settle after more votes, but not after a new op
 
 test "of two elders who settle a word at once, one is told that it has changed" with scenarios {
   play(() => {
+    family = gather()
+    elders = [copy family.mama, invited("Baba", :elder)]
+    (id, seen) = (car_or_husband(family), first_dispute(family.mama))
     simulate(only: [], () => {
-      family = gather()
-      elders = [copy family.mama, invited("Baba", :elder)]
-      (id, seen) = (car_or_husband(family), first_dispute(family.mama))
       replies = tasks.map_index(2, i => {
         elders[i].post_call(Server.settling.decide(id, seen, :choose(seen.value.options[i])))
       })
