@@ -14,7 +14,12 @@ pub data Me { name: UserName, part: Part, usual: Int, is_organizer: Bool }
 // This is all that someone may see while they wait to be let in.
 export query me(user: User, db: State) -> Me {
   person = own_row(db, user)
-  Me { name: person.name, part: person.part, usual: person.usual, is_organizer: roles.is_organizer(user.role) }
+  Me {
+    name: person.name,
+    part: person.part,
+    usual: person.usual,
+    is_organizer: roles.is_organizer(user.role),
+  }
 }
 
 export mutation rename(user: User, edit db: State, name: Edit<UserName>) -> UserName {

@@ -18,9 +18,15 @@ import ./privacy
 import ./routes
 import ./state { database }
 
-// Only the rules and these functions can look inside a private row. Each of the functions has a claim
-// about whom it reads for.
-claim never uses private_rows.read_as except [access.own_version, access.feedback, access.next_lesson, access.hearings, state.State.rules]
+// Only the rules and these functions can look inside a private row. Each of the functions has a
+// claim about whom it reads for.
+claim never uses private_rows.read_as except [
+  access.own_version,
+  access.feedback,
+  access.next_lesson,
+  access.hearings,
+  state.State.rules,
+]
 
 fn main() {
   system.private_file_modes()  // so that this machine's other users can't read what it saves

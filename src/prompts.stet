@@ -25,7 +25,10 @@ export query latest(user: User, db: State, count: Size) -> List<Prompt> {
 }
 
 fn kind_for(db: State, viewer: Viewer, id: Str, message: Message) -> PromptKind? {
-  if access.is_own_practice(viewer, message) { return learners_kind(access.feedback(db, viewer, id)) }
+  if access.is_own_practice(viewer, message) {
+    return learners_kind(access.feedback(db, viewer, id))
+  }
+
   if access.refusal_to_retype(viewer, message) is not none { return none }
   if access.own_version(db, viewer, id) is none { :retype } else { :retyped }
 }

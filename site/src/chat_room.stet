@@ -58,7 +58,10 @@ view Messages(messages: List<ChatMessage>, prompts: List<Prompt>) {
       if is_new_day {
         <li class="day">{locale.moment_date(message.sent_at, :full)}</li>
       }
-      <MessageRow message={message} prompt={prompts.first_where(prompt => prompt.message_id == message.id)}/>
+      <MessageRow
+        message={message}
+        prompt={prompts.first_where(prompt => prompt.message_id == message.id)}
+      />
     }
   </ol>
 }

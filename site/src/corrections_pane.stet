@@ -46,9 +46,9 @@ fn answers_so_far(feedback: Feedback) -> Text {
 }
 
 table remark_on(standing: Standing) -> Str? {
-  :agreed => none
-  :chosen => "Relatives differed on this, and an elder chose it."
-  :disputed => "Relatives now differ on this. Wait for an elder to settle it."
+  :agreed    => none
+  :chosen    => "Relatives differed on this, and an elder chose it."
+  :disputed  => "Relatives now differ on this. Wait for an elder to settle it."
   :overruled => "Forget this one. An elder has since settled it another way."
   :withdrawn => "Forget this one. It has been taken back."
 }
@@ -93,7 +93,11 @@ view NextStep(feedback: Feedback, on.ask: Size) {
     </p>
   } else {
     <p>
-      if @count == 0 { "You asked for no corrections." } else { "That's the {@count} that you asked for." }
+      if @count == 0 {
+        "You asked for no corrections."
+      } else {
+        "That's the {@count} that you asked for."
+      }
       if feedback.is_overtaken { " More relatives have since agreed on another." }
     </p>
     <button on.click={await on.ask(@count + 1)}>

@@ -72,7 +72,9 @@ view Family(is_organizer: Bool) {
     </ul>
     if @family is some(members) and gap_in(members) is some(gap) {
       <p class="alert note">
-        <span>{gap} if is_organizer { " " <a href="/people">"Invite them"</a> }</span>
+        <span>
+          {gap} if is_organizer { " " <a href="/people">"Invite them"</a> }
+        </span>
       </p>
     }
   </section>

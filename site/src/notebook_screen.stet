@@ -1,7 +1,7 @@
 // The learner's notebook, which has every correction that he has opened.
+import icons { Icon }
 import extra/data_table
 import extra/data_table { DataTable }
-import icons { Icon }
 import ../../src/notebook { Entry }
 import ./shell { Shell }
 
@@ -48,4 +48,6 @@ view EntryTable(entries: List<Entry>) {
   </DataTable>
 }
 
-fn or_dash(words: Str) -> Text { if words.is_empty() { "—" } else { words } }
+fn or_dash(words: Str) -> Text {
+  if words.is_empty() { "—" } else { words }
+}

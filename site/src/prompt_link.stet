@@ -4,11 +4,11 @@ import router
 import ../../src/prompts { Prompt, PromptKind }
 
 table label_of(kind: PromptKind) -> Str {
-  :retype => "Say it your way"
-  :retyped => "Your version is in"
-  :ready => "Corrections are ready"
-  :opened => "Look again"
-  :praised => "Well said"
+  :retype   => "Say it your way"
+  :retyped  => "Your version is in"
+  :ready    => "Corrections are ready"
+  :opened   => "Look again"
+  :praised  => "Well said"
   :answered => "Answered"
 }
 

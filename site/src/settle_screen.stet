@@ -23,9 +23,17 @@ view SettleScreen(edit pile: Pile = :open, edit limit: Size = batch_size) at "/s
   <main class="flow narrow">
     <hgroup>
       <h1>"Words to settle"</h1>
-      <p>"Relatives put these words in different ways. The learner gets none of them until you choose."</p>
+      <p>
+        "Relatives put these words in different ways. The learner gets none of them until you choose."
+      </p>
     </hgroup>
-    <tabs.Tabs id="piles" aria-label="Words" items={Pile.all} selected={@pile} on.select={@pile = value}>
+    <tabs.Tabs
+      id="piles"
+      aria-label="Words"
+      items={Pile.all}
+      selected={@pile}
+      on.select={@pile = value}
+    >
       view label(tab) {
         match tab {
           :open => "Waiting ({@cases.open.size})"
@@ -48,7 +56,9 @@ view EmptyPile(pile: Pile) {
     <Icon name={icons.scale}/>
     match pile {
       :open => <p>"Nothing is waiting for you. The family agrees, for now."</p>
-      :settled => <p>"The words that you settle will be kept here, in case you change your mind."</p>
+      :settled => <p>
+        "The words that you settle will be kept here, in case you change your mind."
+      </p>
     }
   </div>
 }
@@ -68,8 +78,12 @@ view CaseCard(case: Case) {
     <p class="muted note">"{case.learner} · " <RelativeTime at={case.sent_at} is_past={true}/></p>
     <Quoted message={case.message} changes={[@spots]}/>
     <div class="options" role="group" aria-label="Which is right?">
-      for option in case.hearing.options key (option.change.first, option.change.last, option.change.words) {
-        <Option is_chosen={@dispute.decision == :choose(option.change)} on.choose={await decide(:choose(option.change))}>
+      for option in case.hearing.options
+          key (option.change.first, option.change.last, option.change.words) {
+        <Option
+          is_chosen={@dispute.decision == :choose(option.change)}
+          on.choose={await decide(:choose(option.change))}
+        >
           <Rewording change={wording.describe(case.message, option.change)}/>
           <Votes votes={option.votes} out_of={case.hearing.version_count}/>
         </Option>
