@@ -31,7 +31,7 @@ And these hold for every call:
 
 ## What's only tested
 - Finding the words and lining two versions up, and so that a tone mark or an underdot makes a different word.
-- That those proved steps are joined up rightly: that a message's own versions are counted, that he opens from the changes which stand, and that the elder's choice is the one that's saved.
+- That those proved steps are joined up rightly: that a message's own versions are counted, that he opens from the changes which stand, and that his number and the elder's choice are saved as they were sent.
 - That no other query shows a version, an unopened correction or who made a change. Those tables are private, and tests compare the replies with and without each secret.
 - Accounts, the notebook, and everything on the page.
 
