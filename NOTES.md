@@ -1,9 +1,7 @@
 # Notes
 
 ## Open questions
-- **Does "never sees more per message" mean at one time, or ever?** We took it to mean ever. If his screen simply followed the ranking, he'd see new corrections each time that it changed. So he opens a message's corrections when he's ready, and those that he has opened use up his number for good. The price is that one which he opens early may later be overtaken. He's told so, and can ask for one more.
-- **Does "most of them agree" need a majority?** We took it to mean the changes that the most relatives made. One relative is enough if nobody changed that word differently, and he sees how many agreed.
-- **Does a clear majority still need the elder?** We took it that it does. Even at three to one, the word is held back until an elder settles it.
+There are none.
 
 ## Rules that must always hold
 One server holds one family. Each person in it has a part: learner, relative or elder. An elder is a relative too. An organizer looks after the accounts, and may have any part.
@@ -18,12 +16,12 @@ One server holds one family. Each person in it has a part: learner, relative or 
 | An organizer | Email addresses, and who is waiting | Invites people, lets them in, gives out parts and removes people |
 
 1. Corrections never appear in the shared chat.
-2. The learner never sees more corrections on a message than he asked for, even over time, and even if he's given another part.
+2. The learner never sees more corrections on a message than he asked for, even if he's given another part. That means ever, and not just at one time.
 3. Only he chooses how many he sees.
-4. He's given the corrections that the most relatives made first.
+4. He's given the corrections that the most relatives made first. A correction needs no majority, and he sees how many made it.
 5. Words that differ only by a tone mark or an underdot are different words.
 6. Each relative counts once toward any change.
-7. When relatives changed the same word differently, he's given none of those changes until an elder settles it.
+7. When relatives changed the same word differently, he's given none of those changes until an elder settles it, even at three to one.
 8. Only an elder settles a word, and never in their own message.
 9. Nobody is shown another person's version, or who made a change.
 10. Only a relative retypes a message, in their own name, and it has to be a learner's.
@@ -46,6 +44,7 @@ One server holds one family. Each person in it has a part: learner, relative or 
 
 **Corrections**
 - His usual number is from 0 to 5, and starts at 2. He can ask for more on one message, which lasts until he goes back to his usual number there.
+- He opens a message's corrections when he's ready, and they aren't swapped for others later. If one is overtaken, he's told so, and can ask for one more.
 - Lowering his number hides the corrections that he opened last, and raising it brings the same ones back.
 - Of two changes that tie, the one that's earlier in the message comes first.
 - A correction that's taken back, disputed or overruled after he opened it says so, and leaves his notebook. It still uses up its place.

@@ -2,7 +2,7 @@
 
 A family chat for someone who is learning Yoruba. His relatives answer him as they always would, and can also retype one of his messages in private. He sees only the few changes that the most of them made, and no more than he asked for. An elder settles the words that they changed differently.
 
-There are keys for tone marks and underdots, each correction is drawn as do, re and mi, and a notebook gathers the ones that keep coming up. NOTES.md has the rules, and the questions that the brief left open.
+There are keys for tone marks and underdots, each correction is drawn as do, re and mi, and a notebook gathers the ones that keep coming up. NOTES.md has the rules.
 
 ## Starting it
 
