@@ -38,6 +38,32 @@ test "splitting, joining or swapping words is one change" {
   expect changes("ra pupa aso", "ra aṣọ pupa") == [Change { first: 3, last: 5, words: "aṣọ pupa" }]
 }
 
+test "a split or a join is one change when it falls inside a doubled letter" {
+  expect changes("Mo rii", "Mo rí i") == [change(3, "rí i")]
+  expect changes("Mo ma a lo", "Mo máa lo") == [Change { first: 3, last: 5, words: "máa" }]
+}
+
+test "a split keeps its last word when the next change could take it" {
+  expect changes("Mo jee, ese", "Mo jẹ ẹ́, ẹ ṣé") == [change(3, "jẹ ẹ́"), change(5, "ẹ ṣé")]
+  expect changes("Mo jee, ekaaro", "Mo jẹ ẹ́, ẹ káàárọ̀")
+    == [change(3, "jẹ ẹ́"), change(5, "ẹ káàárọ̀")]
+  expect changes("Osee, ese", "O ṣé ẹ, ẹ ṣé") == [change(1, "o ṣé ẹ"), change(3, "ẹ ṣé")]
+  expect changes("gboo, o o", "gbọ́ ọ, oò")
+    == [change(1, "gbọ́ ọ"), Change { first: 3, last: 5, words: "oò" }]
+  expect changes("Mo rii ni", "Mo rí i") == [change(3, "rí i"), change(5, "")]
+}
+
+test "a split that mends a doubled letter doesn't lose a word to the one before it" {
+  expect changes("Osee, ekurole", "O ṣé, ẹ kúùrọ̀lẹ́") == [change(1, "o ṣé"), change(3, "ẹ kúùrọ̀lẹ́")]
+}
+
+test "a word that's really added or left out isn't part of a split or a join" {
+  expect changes("Mo ri", "Mo rí i") == [change(3, "rí"), change(4, "i")]
+  expect changes("kaaro", "káàárọ̀ o") == [change(1, "káàárọ̀"), change(2, "o")]
+  expect changes("Mo ri i", "Mo rí") == [change(3, "rí"), change(5, "")]
+  expect changes("Mo rii", "Mo rí i o") == [change(3, "rí i"), change(4, "o")]
+}
+
 test "a word that comes twice is changed only where the relative changed it" {
   expect changes("oko mi ati oko re", "oko mi ati ọkọ̀ re") == [change(7, "ọkọ̀")]
 }

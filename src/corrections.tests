@@ -175,3 +175,32 @@ test "a message isn't called well said while any relative would change it" with 
     expect family.dan.send(Server.prompts.latest(1))[0].kind is :answered
   })
 }
+
+test "a split word is one correction, in his pane and his notebook" with scenarios, test_tabs {
+  play(() => {
+    Family { dan, bisi, tunde, .. } = gather()
+    id = write(dan, "Mo lo si oja, mo rii")
+    for relative in [bisi, tunde] { retype(relative, id, "Mo lọ si oja, mo rí i") }
+    tab = dan.open_tab("/messages/{id}/corrections")
+    tab.click("Show me up to 2 corrections")
+    expect cards(tab) == ["lo becomes lọ", "rii becomes rí i"]
+    expect tab.texts(css(".votes")) == ["2 of 2 relatives", "2 of 2 relatives"]
+    expect not tab.is_visible("One more on this message")
+
+    tab.visit("/notebook")
+    expect tab.texts(css(".was")) == ["lo", "rii"] and tab.texts(css(".now")) == ["lọ", "rí i"]
+    expect tab.texts(css("td .badge")) == ["Underdot", "Where the words divide"]
+  })
+}
+
+test "two words that are joined are one correction" with scenarios, test_tabs {
+  play(() => {
+    Family { dan, bisi, tunde, .. } = gather()
+    id = write(dan, "Mo ma a lo")
+    for relative in [bisi, tunde] { retype(relative, id, "Mo máa lo") }
+    tab = dan.open_tab("/messages/{id}/corrections")
+    tab.click("Show me up to 2 corrections")
+    expect cards(tab) == ["ma a becomes máa"] and tab.texts(css(".votes")) == ["2 of 2 relatives"]
+    expect tab.is_visible("There's nothing else to see for now.")
+  })
+}

@@ -125,6 +125,27 @@ test "the elder sees the options and their votes, and chooses one" with scenario
   })
 }
 
+test "the elder settles a split word whole" with scenarios, test_tabs {
+  play(() => {
+    family = gather()
+    id = write(family.dan, "Mo rii")
+    retype(family.bisi, id, "Mo rí i")
+    retype(family.tunde, id, "Mo rí")
+    dan = family.dan.open_tab("/messages/{id}/corrections")
+    expect dan.has_text(css(".pane"), "waiting for an elder")
+    expect not dan.is_visible("Show me up to 2 corrections")
+
+    mama = family.mama.open_tab("/settle")
+    expect mama.texts(css("mark")) == ["rii"]
+    expect mama.texts(css(".option .rewording")) == ["rii becomes rí", "rii becomes rí i"]
+    expect mama.texts(css(".votes")) == ["1 of 2 relatives", "1 of 2 relatives"]
+    mama.click(css(".option", showing: "rí i"))
+    wait(5s)
+    dan.click("Show me up to 2 corrections")
+    expect dan.texts(css(".rewording")) == ["rii becomes rí i"]
+  })
+}
+
 test "the elder changes their mind, and then reopens the word" with scenarios, test_tabs {
   play(() => {
     family = gather()

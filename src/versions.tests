@@ -97,6 +97,23 @@ test "a relative sees their changes as they type, and sends them" with scenarios
   })
 }
 
+test "a relative's list has one change for a split or a join" with scenarios, test_tabs {
+  play(() => {
+    Family { dan, bisi, .. } = gather()
+    tab = bisi.open_tab("/")
+    for (message, version, listed) in [
+      ("Mo jee", "Mo jẹ ẹ́", "jee becomes jẹ ẹ́"),
+      ("Mo gboo", "Mo gbọ́ ọ", "gboo becomes gbọ́ ọ"),
+      ("Iwe yi i", "Iwe yìí", "yi i becomes yìí"),
+      ("Oo ni lo", "O ò ni lo", "Oo becomes O ò"),
+    ] {
+      tab.visit("/messages/{write(dan, message)}/version")
+      tab.type("Your version", version)
+      expect tab.texts(css(".changes li")) == [listed]
+    }
+  })
+}
+
 test "a relative says that a message is right, and then takes that back" with scenarios, test_tabs {
   play(() => {
     Family { dan, bisi, .. } = gather()
