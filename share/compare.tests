@@ -98,3 +98,61 @@ test "any two texts can be compared" (message: Text, version: Text) {
   expect changes(message, version).all(change => change.last <= last_gap)
   expect changes(message, message).is_empty()
 }
+
+// ## Words that are only split, joined or marked
+
+// These begin and end with the same few letters, so that they often double one where they meet.
+table Syllable | bare: Text | marked: Text {
+  o            | "o"        | "ò"
+  dotted_o     | "o"        | "ọ"
+  e            | "e"        | "ẹ́"
+  i            | "i"        | "i"
+  se           | "se"       | "ṣé"
+  lo           | "lo"       | "lọ"
+  ni           | "ni"       | "ní"
+  ile          | "ile"      | "ilé"
+  oo           | "oo"       | "óò"
+}
+
+// What a relative does with a few of his syllables. None of these adds or drops a letter.
+type Treatment = keep | mark | split | join
+type Syllables = List<Syllable> where 1 <= it.size <= 3
+data Phrase { syllables: Syllables, treatment: Treatment }
+type Phrases = List<Phrase> where it.size <= 3
+
+// Returns his words and the relative's.
+fn Phrase.written(self) -> (List<Text>, List<Text>) {
+  (bare, marked) = (@syllables.map(it => it.bare), @syllables.map(it => it.marked))
+  match @treatment {
+    :keep => (bare, bare)
+    :mark => ([bare.join("")], [marked.join("")])
+    :split => ([bare.join("")], marked)
+    :join => (bare, [marked.join("")])
+  }
+}
+
+test "each word that's split and each run that's joined is one whole change" (phrases: Phrases) {
+  var message = List<Text>(), version = List<Text>(), expected = List<Change>()
+  for phrase in phrases {
+    (his, theirs) = phrase.written()
+    if his != theirs {
+      expected.push(Change {
+        first: spot_of_word(message.size),
+        last: spot_of_word(message.size + his.size - 1),
+        words: theirs.join(" "),
+      })
+    }
+
+    message.extend(his)
+    version.extend(theirs)
+  }
+
+  expect changes(message.join(" "), version.join(" ")) == expected
+}
+
+test "a word that's added or left out is its own change, whichever word it follows" {
+  (first, second) = (each(Syllable.all), each(Syllable.all))
+  both = "{first.marked} {second.marked}"
+  expect changes(first.bare, both).any(change => change.first % 2 == 0)
+  expect changes(both, first.bare).any(change => change.words == "")
+}
