@@ -14,7 +14,13 @@ const replacing_cost = 11  // This is just under the cost of removing one word a
 
 // `with_next` has the outlines that this word could have if it were run together with the next, and
 // `with_next_two` those for a run of three.
-data Token { key: Text, outline: Text, with_next: List<Text>, with_next_two: List<Text> }
+data Token {
+  key: Text,
+  letters: Text,
+  outline: Text,
+  with_next: List<Text>,
+  with_next_two: List<Text>,
+}
 
 // Turns `taken` of the learner's words into `given` of the relative's. `cost` includes all the
 // steps after it.
@@ -61,6 +67,7 @@ fn tokens(text: Str) -> List<Token> {
   outlines = keys.map(key => words.outline(key))
   List.filled_by(keys.size, at => Token {
     key: keys[at],
+    letters: words.bare_letters(keys[at]),
     outline: outlines[at],
     with_next: run_together(outlines[at..min(at + 2, keys.size)], 2),
     with_next_two: run_together(outlines[at..min(at + 3, keys.size)], 3),
@@ -123,14 +130,31 @@ fn cost_of(his: [Token], theirs: [Token]) -> Int? {
   match (his, theirs) {
     ([was], [now]) => pairing_cost(was, now)
     ([_], []) | ([], [_]) => adding_cost
-    ([one], [first, _]) | ([first, _], [one]) if first.with_next.has(one.outline) => respacing_cost
-    ([one], [first, _, _]) | ([first, _, _], [one]) if first.with_next_two.has(one.outline) =>
-      respacing_cost
+    ([one], run) | (run, [one]) => splitting_cost(one, run)
     ([a, b], [c, d])
       if a.outline == d.outline and b.outline == c.outline and a.outline != b.outline =>
         swapping_cost
     else => none
   }
+}
+
+// The cost of splitting `one` into the two or three words of `run`, or of joining them into it.
+fn splitting_cost(one: Token, run: [Token]) -> Int? {
+  // A split that keeps every letter has to cost less than anything that half of it could pass for.
+  // The "rí" of "rí i" looks like a respelling of "rii", and its "i" could go to the next word.
+  if has_same_letters(one, run) {
+    looks_respelled = run.any(part => part.outline == one.outline)
+    return if looks_respelled { respelling_cost - 1 } else { respacing_cost - 1 }
+  }
+
+  outlines = if run.size == 2 { run[0].with_next } else { run[0].with_next_two }
+  if outlines.has(one.outline) { respacing_cost } else { none }
+}
+
+fn has_same_letters(one: Token, run: [Token]) -> Bool {
+  var rest: Str = one.letters
+  for part in run { rest = rest.strip_prefix(part.letters) else return false }
+  rest.is_empty()
 }
 
 fn pairing_cost(was: Token, now: Token) -> Int {

@@ -43,13 +43,22 @@ pub fn key_of(word: Str) -> Text {
   unicode.nfc(key)
 }
 
-// A word's letters without their marks, and with doubled ones written once. This only helps to line
-// two versions up, and never decides that two words are the same.
-pub fn outline(key: Str) -> Text {
+// A word's letters without their marks. Like an outline, this only helps to line two versions up,
+// and never decides that two words are the same.
+pub fn bare_letters(key: Str) -> Text {
   var letters = ""
   for sign in unicode.nfd(key).chars {
-    is_letter = unicode.is_letter(sign) or unicode.is_digit(sign)
-    if is_letter and not letters.ends_with("{sign}") { letters.push_char(sign) }
+    if unicode.is_letter(sign) or unicode.is_digit(sign) { letters.push_char(sign) }
+  }
+
+  letters
+}
+
+// A word's bare letters, with doubled ones written once.
+pub fn outline(key: Str) -> Text {
+  var letters = ""
+  for sign in bare_letters(key).chars {
+    if not letters.ends_with("{sign}") { letters.push_char(sign) }
   }
 
   letters

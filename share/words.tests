@@ -43,4 +43,5 @@ test "each word is found where it was written" (text: Text) {
   for word in split(text) { expect keys(text[word.start..word.end]) == [word.key] }
 }
 
+expect bare_letters("káàárọ̀") == "kaaaro" and bare_letters("ilé-ìwé") == "ileiwe"
 expect outline("káàárọ̀") == "karo"
