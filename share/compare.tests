@@ -118,7 +118,7 @@ table Syllable | bare: Text | marked: Text {
 type Treatment = keep | mark | split | join
 type Syllables = List<Syllable> where 1 <= it.size <= 3
 data Phrase { syllables: Syllables, treatment: Treatment }
-type Phrases = List<Phrase> where it.size <= 3
+type Phrases = List<Phrase> where it.size <= 30
 
 // Returns his words and the relative's.
 fn Phrase.written(self) -> (List<Text>, List<Text>) {
@@ -131,7 +131,10 @@ fn Phrase.written(self) -> (List<Text>, List<Text>) {
   }
 }
 
-test "each word that's split and each run that's joined is one whole change" (phrases: Phrases) {
+// A message, a version of it, and the changes that made one from the other.
+data Retyping { message: Text, version: Text, expected: List<Change> }
+
+fn Retyping.new(phrases: [Phrase]) -> Retyping {
   var message = List<Text>(), version = List<Text>(), expected = List<Change>()
   for phrase in phrases {
     (his, theirs) = phrase.written()
@@ -147,7 +150,31 @@ test "each word that's split and each run that's joined is one whole change" (ph
     version.extend(theirs)
   }
 
-  expect changes(message.join(" "), version.join(" ")) == expected
+  Retyping { message: message.join(" "), version: version.join(" "), expected }
+}
+
+test "each word that's split and each run that's joined is one whole change" (phrases: Phrases) {
+  Retyping { message, version, expected } = Retyping(phrases)
+  expect changes(message, version) == expected
+}
+
+test "splits and joins stay whole when the relative changes something else too" (
+  first: Phrase,
+  second: Phrase,
+  third: Phrase,
+) {
+  Retyping { message, version, expected } = Retyping([first, second, third])
+  last_spot = spot_of_word(words.split(message).size + 1)
+  expect changes("{message} mà pupa", "{version} mà dúdú") == expected + [change(last_spot, "dúdú")]
+}
+
+test "splits and joins stay whole in a long run of one vowel" {
+  expect changes("ooo o o oo o", "ò óò ọ ọ óòọ") == [
+    change(1, "ò óò"),
+    change(3, "ọ"),
+    change(5, "ọ"),
+    Change { first: 7, last: 9, words: "óòọ" },
+  ]
 }
 
 test "a word that's added or left out is its own change, whichever word it follows" {
