@@ -22,14 +22,19 @@ data Token {
   with_next_two: List<Text>,
 }
 
-// Turns `taken` of the learner's words into `given` of the relative's. `cost` includes all the
-// steps after it.
-data Step { taken: Size, given: Size, cost: Int }
+// Turns `taken` of the learner's words into `given` of the relative's. `cost` and `keeps_letters`
+// include all the steps after it.
+data Step { taken: Size, given: Size, cost: Int, keeps_letters: Bool }
+
+// If the relative only marked, split and joined his words, no other reading wins by being cheaper.
+fn Step.beats(self, other: Step) -> Bool {
+  if @keeps_letters == other.keeps_letters { @cost < other.cost } else { @keeps_letters }
+}
 
 // The changes are in the message's order, and no two share a spot.
 pub fn changes(message: Str, version: Str) -> List<Change> {
   (his, theirs) = (tokens(message), tokens(version))
-  steps = cheapest_steps(his, theirs)
+  steps = best_steps(his, theirs)
   var found = List<Change>(), i = 0, j = 0
   while i < his.size or j < theirs.size {
     step = steps[i][j]
@@ -98,18 +103,21 @@ fn run_together(outlines: [Text], count: Size) -> List<Text> {
 
 fn is_vowel(letter: u8) -> Bool { letter is 'a' | 'e' | 'i' | 'o' | 'u' }
 
-// `steps[i][j]` is the first step of the cheapest way from `his[i..]` to `theirs[j..]`.
-fn cheapest_steps(his: [Token], theirs: [Token]) -> List<List<Step>> {
-  row = List.filled(theirs.size + 1, Step { taken: 0, given: 0, cost: 0 })
+// `steps[i][j]` is the first step of the best way from `his[i..]` to `theirs[j..]`.
+fn best_steps(his: [Token], theirs: [Token]) -> List<List<Step>> {
+  row = List.filled(theirs.size + 1, Step { taken: 0, given: 0, cost: 0, keeps_letters: true })
   var steps = List.filled(his.size + 1, row)
   for i in reverse 0..=his.size {
     for j in reverse 0..=theirs.size {
       var best: Step? = none
       for (taken, given) in step_sizes {
         if i + taken > his.size or j + given > theirs.size { continue }
-        own_cost = cost_of(his[i..i + taken], theirs[j..j + given]) else continue
-        cost = own_cost + steps[i + taken][j + given].cost
-        if best is none or cost < (best?.cost else 0) { best = Step { taken, given, cost } }
+        (was, now) = (his[i..i + taken], theirs[j..j + given])
+        own_cost = cost_of(was, now) else continue
+        next = steps[i + taken][j + given]
+        keeps_letters = next.keeps_letters and only_marks_or_respaces(was, now)
+        step = Step { taken, given, cost: own_cost + next.cost, keeps_letters }
+        if best is none or (best is some(rival) and step.beats(rival)) { best = step }
       }
 
       if best is some(step) { steps[i][j] = step }
@@ -149,6 +157,13 @@ fn splitting_cost(one: Token, run: [Token]) -> Int? {
 
   outlines = if run.size == 2 { run[0].with_next } else { run[0].with_next_two }
   if outlines.has(one.outline) { respacing_cost } else { none }
+}
+
+fn only_marks_or_respaces(his: [Token], theirs: [Token]) -> Bool {
+  match (his, theirs) {
+    ([one], run) | (run, [one]) => has_same_letters(one, run)
+    else => false
+  }
 }
 
 fn has_same_letters(one: Token, run: [Token]) -> Bool {
