@@ -88,6 +88,14 @@ def play(log_path):
     assert dan.timed("corrections/of_message", id=message_id)["feedback"]["corrections"] == []
     assert len(mama.timed("settling/cases", settled_limit=10)["open"]) == HISTORY + 501
 
+    print("a message of 250 words, with a version that splits every one in three")
+    message = "aaa " * 250
+    message_id = dan.call("chat/send", text=message)
+    bisi.timed("versions/save", id=message_id, typed={"was": message, "now": "à á a " * 250})
+    dan.timed("corrections/open", id=message_id, count=1000)
+    corrections = dan.timed("corrections/of_message", id=message_id)["feedback"]["corrections"]
+    assert [correction["change"]["words"] for correction in corrections] == ["à á a"] * 250
+
 
 with tempfile.TemporaryDirectory() as folder:
     log_path = f"{folder}/log"
