@@ -27,12 +27,15 @@ One server holds one family. Each person in it has a part: learner, relative or 
 10. Only a relative retypes a message, in their own name, and it has to be a learner's.
 11. Nobody writes in another's name. A message is never edited, and only its author deletes it.
 12. Only an organizer lets someone in or changes their part.
+13. When a relative only splits a word into two or three, or joins two or three, and marks them, he gets that whole or not at all, and it uses one of his places.
 
 ## Other rules
 **Words**
 - Capitals, punctuation and emoji aren't changes. A hyphen or an apostrophe inside a word is part of it.
 - A letter is the same however a keyboard encodes it, and a short line under it counts as an underdot.
-- Splitting a word, joining up to three, or swapping two neighbors is one change. So is all that's added between two words.
+- When one word becomes two or three, or two or three become one, and the letters are the same and in the same order once marks are set aside, that's one change, as in "rii → rí i".
+- A split or a join is also one change if it doubles a letter or undoes that, as in "ekaaro → ẹ káàárọ̀", or if two words lose a vowel where they meet, as in "si oja → sọ́jà". But a word that's really added or left out is a change of its own, so "ri" as "rí i" is two.
+- Swapping two neighbors is one change. So is all that's added between two words.
 - Leaving a word out is a change to that word. Adding one beside it isn't.
 - A correction is shown in small letters, unless his own word began with a capital.
 
@@ -40,6 +43,7 @@ One server holds one family. Each person in it has a part: learner, relative or 
 - A message has up to 1,000 characters, and a version up to 2,000. A version needs at least one word.
 - A message can be retyped if it has words and its author was a learner when he wrote it. There may be several learners, and several elders.
 - A new version takes the place of that relative's last. One with no changes tells him that they'd say it as he did.
+- A version's changes are found when it's sent, and stay as they are until it's sent again.
 - A version still counts after its writer is removed or given another part.
 
 **Corrections**

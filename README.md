@@ -4,6 +4,8 @@ A family chat for someone who is learning Yoruba. His relatives answer him as th
 
 There are keys for tone marks and underdots, each correction is drawn as do, re and mi, and a notebook gathers the ones that keep coming up. NOTES.md has the rules.
 
+Splitting a word into two or three, or joining two or three, is one change. A split into four or more words, or a join of that many, may come as several changes, so he could be given just part of it.
+
 ## Starting it
 
     stet build
@@ -30,7 +32,7 @@ And these hold for every call:
 - Opening corrections fills his number if there are enough, and passes over none with a higher count (src/lesson.stet).
 
 ## What's only tested
-- Finding the words and lining two versions up, and so that a tone mark or an underdot makes a different word.
+- Finding the words and lining two versions up, and so that a tone mark or an underdot makes a different word, and that a split or a join is one change. Tests draw messages whose words are marked, split and joined, and check the exact changes.
 - That those proved steps are joined up rightly: that a message's own versions are counted, that he opens from the changes which stand, and that his number and the elder's choice are saved as they were sent.
 - That no other query shows a version, an unopened correction or who made a change. Those tables are private, and tests compare the replies with and without each secret.
 - Accounts, the notebook, and everything on the page.
