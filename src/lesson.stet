@@ -3,6 +3,7 @@
 // The ranking changes as relatives answer. If his screen followed it, he would in time see more
 // corrections than he asked for. So each one that he opens is recorded, and uses up its place.
 import ../share/changes { Change }
+import ./tally
 import ./tally { Tally }
 
 // `asked` is the number that he has asked for on this message, if that's more than his usual one.
@@ -20,9 +21,7 @@ pub fn Lesson.visible(self, usual: Size) -> [Change] {
 
 // Opens the best of `ranked`, until he has `count` in all.
 pub fn Lesson.open(edit self, usual: Size, count: Size, ranked: [Tally]) {
-  proved require every j in 0..ranked.size {
-    every i in 0..j { ranked[i].votes >= ranked[j].votes }
-  }
+  proved require tally.is_ranked(ranked)
 
   spec earlier = old @opened
 
@@ -35,17 +34,21 @@ pub fn Lesson.open(edit self, usual: Size, count: Size, ranked: [Tally]) {
   // He gets all that he asked for, if there are that many.
   claim @opened.size >= count or every tally in ranked { @opened.has(tally.change) }
 
-  // Each new one is a correction, and none that's passed over was made by more relatives.
-  claim every change in @opened {
-    earlier.has(change) or any given in ranked {
-      given.change == change
-        and every other in ranked { @opened.has(other.change) or other.votes <= given.votes }
-    }
-  }
+  // Each new one is the best that he didn't have yet.
+  claim every at in earlier.size..@opened.size { is_best_left(@opened[at], @opened[..at], ranked) }
 
   @asked = if count > usual { count } else { 0 }
   for tally in ranked {
     if @opened.size >= count { break }
     if not @opened.has(tally.change) { @opened.push(tally.change) }
+  }
+}
+
+// It's a correction that he doesn't have, and no other such was made by more relatives, or by as
+// many at an earlier word.
+pub spec fn is_best_left(change: Change, had: [Change], corrections: [Tally]) -> Bool {
+  not had.has(change) and any given in corrections {
+    given.change == change
+      and every other in corrections { had.has(other.change) or given.may_precede(other) }
   }
 }

@@ -13,9 +13,7 @@ pub type Review {
   pub readonly version_count: Size,
   pub readonly unchanged_count: Size,  // how many relatives would say it just as he did
 }
-  claim every j in 0..@tallies.size {
-    every i in 0..j { @tallies[i].votes >= @tallies[j].votes }
-  }
+  claim tally.is_ranked(@tallies)
 
 pub fn Review.new(versions: [List<Change>], take rulings: List<Ruling>) -> Review {
   claim result.tallies == tally.ranked(versions) and result.rulings == rulings
@@ -69,9 +67,7 @@ fn Review.wins(self, change: Change) -> Bool {
 // The changes that the learner may be given, with the most agreed first.
 pub fn Review.corrections(self) -> List<Tally> {
   claim every correction in result { @tallies.has(correction) }
-  claim every j in 0..result.size {
-    every i in 0..j { result[i].votes >= result[j].votes }
-  }
+  claim tally.is_ranked(result)
 
   // If relatives changed a word differently, a change to it stands only if an elder chose it.
   claim every correction in result {

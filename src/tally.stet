@@ -3,8 +3,18 @@ import ../share/changes { Change }
 
 pub data Tally { change: Change, votes: Size }
 
-// `versions` has one list of changes for each relative. Of the changes that tie, the one that comes
-// first in the message is ranked first.
+// More relatives made it, or as many did and it's no later in the message.
+pub spec fn Tally.may_precede(self, other: Tally) -> Bool {
+  @votes > other.votes or (@votes == other.votes and @change.first <= other.change.first)
+}
+
+pub spec fn is_ranked(tallies: [Tally]) -> Bool {
+  every j in 0..tallies.size {
+    every i in 0..j { tallies[i].may_precede(tallies[j]) }
+  }
+}
+
+// `versions` has one list of changes for each relative.
 pub fn ranked(versions: [List<Change>]) -> List<Tally> {
   // Each relative counts once toward a change, even if their version should list it twice.
   claim every tally in result {
@@ -26,9 +36,7 @@ pub fn ranked(versions: [List<Change>]) -> List<Tally> {
     every i in 0..j { result[i].change != result[j].change }
   }
 
-  claim every j in 0..result.size {
-    every i in 0..j { result[i].votes >= result[j].votes }
-  }
+  claim is_ranked(result)
 
   var tallies = List<Tally>()
   for version in versions {
