@@ -88,8 +88,12 @@ pub fn own_version(db: State, viewer: Viewer, message_id: Str) -> Version? {
 
 fn review_of(db: State, message_id: Str) -> Review {
   versions = db.versions.all().under(message_id).values()
-  rulings = db.rulings.all().under(message_id).values()
-  Review(versions.map(stored => unlocked(stored).changes), rulings.map(stored => unlocked(stored)))
+  rulings = db.rulings.all().under(message_id).to_list().map((((_, spot), stored)) => {
+    if unlocked(stored).spot != spot { panic("a ruling is saved under its own spot") }
+    copy unlocked(stored)
+  })
+
+  Review(versions.map(stored => unlocked(stored).changes), rulings)
 }
 
 fn unlocked<T>(stored: Private<T>) -> read T {

@@ -14,8 +14,18 @@ pub type Review {
   pub readonly unchanged_count: Size,  // how many relatives would say it just as he did
 }
   claim tally.is_ranked(@tallies)
+  claim every tally in @tallies { tally.votes > 0 }
+  claim has_one_for_each_spot(@rulings)
+
+pub spec fn has_one_for_each_spot(rulings: [Ruling]) -> Bool {
+  every one in rulings {
+    every other in rulings { one.spot != other.spot or one == other }
+  }
+}
 
 pub fn Review.new(versions: [List<Change>], take rulings: List<Ruling>) -> Review {
+  proved require has_one_for_each_spot(rulings)
+
   claim result.tallies == tally.ranked(versions) and result.rulings == rulings
 
   Review {
@@ -31,13 +41,26 @@ pub fn Review.options_at(self, spot: Spot) -> List<Tally> {
   @tallies.filter(tally => tally.change.covers(spot))
 }
 
-// A ruling lapses if a relative offers something that the elder hasn't seen, or if nobody offers
-// the elder's choice any longer.
-pub fn Review.ruling_at(self, spot: Spot) -> Ruling? {
-  claim if result is some(found) {
-    @rulings.has(found) and found.spot == spot and every tally in @tallies {
-      if tally.change.first <= spot <= tally.change.last { found.options.has(tally.change) }
+// Some relative has made this change.
+pub spec fn Review.offers(self, change: Change) -> Bool {
+  any tally in @tallies { tally.change == change }
+}
+
+// A ruling lapses while a relative offers something that the elder hasn't seen, or while nobody
+// offers the elder's choice. That goes by today's versions alone, so a lapsed ruling can come back.
+pub spec fn Review.is_in_force(self, ruling: Ruling) -> Bool {
+  @rulings.has(ruling)
+    and (if ruling.choice is some(chosen) { @offers(chosen) })
+    and every tally in @tallies {
+      if tally.change.first <= ruling.spot <= tally.change.last { ruling.options.has(tally.change) }
     }
+}
+
+// The ruling that's in force in this spot.
+pub fn Review.ruling_at(self, spot: Spot) -> Ruling? {
+  claim if result is some(found) { found.spot == spot and @is_in_force(found) }
+  claim every ruling in @rulings {
+    if ruling.spot == spot and @is_in_force(ruling) { result == ruling }
   }
 
   ruling = try @rulings.first_where(ruling => ruling.spot == spot)
@@ -67,6 +90,7 @@ fn Review.wins(self, change: Change) -> Bool {
 // The changes that the learner may be given, with the most agreed first.
 pub fn Review.corrections(self) -> List<Tally> {
   claim every correction in result { @tallies.has(correction) }
+  claim every tally in @tallies { result.has(tally) == @wins(tally.change) }
   claim tally.is_ranked(result)
 
   // If relatives changed a word differently, a change to it stands only if an elder chose it.
@@ -76,6 +100,7 @@ pub fn Review.corrections(self) -> List<Tally> {
         if rival.change != correction.change and rival.change.first <= spot <= rival.change.last {
           any ruling in @rulings {
             ruling.spot == spot
+              and @is_in_force(ruling)
               and ruling.choice == correction.change
               and ruling.options.has(rival.change)
           }
@@ -98,7 +123,84 @@ pub fn Review.corrections(self) -> List<Tally> {
     if @is_unopposed(tally.change) { result.has(tally) }
   }
 
-  @tallies.filter(tally => @wins(tally.change))
+  // The change that an elder chose does stand, if it wins at its other words too. A ruling that has
+  // lapsed holds nothing back.
+  claim every tally in @tallies {
+    if every spot in tally.change.first..=tally.change.last {
+      @is_chosen_at(tally.change, spot) or @is_alone_at(tally.change, spot)
+    } {
+      result.has(tally)
+    }
+  }
+
+  // Nothing else stands where an elder has ruled. So if they kept his own word, no change to it
+  // stands, even one that nobody opposes any longer.
+  claim every ruling in @rulings {
+    every correction in result {
+      if @is_in_force(ruling) and correction.change.first <= ruling.spot <= correction.change.last {
+        ruling.choice == correction.change
+      }
+    }
+  }
+
+  winners = @tallies.filter(tally => @wins(tally.change))
+  prove every winner in winners {
+    every ruling in @rulings {
+      if @is_in_force(ruling) and winner.change.covers(ruling.spot) {
+        ruling.choice == winner.change
+      }
+    }
+  } by {
+    @winner_obeys(winner.change)
+  }
+
+  prove every one in winners {
+    every other in winners {
+      one.change == other.change
+        or one.change.last < other.change.first
+        or other.change.last < one.change.first
+    }
+  } by {
+    @one_winner(one, other, max(one.change.first, other.change.first))
+  }
+
+  winners
+}
+
+proof fn Review.winner_obeys(self, change: Change) {
+  require @wins(change)
+
+  claim every ruling in @rulings {
+    if @is_in_force(ruling) and change.covers(ruling.spot) { ruling.choice == change }
+  } by {
+    prove @wins_at(change, ruling.spot)
+  }
+}
+
+proof fn Review.one_winner(self, one: Tally, other: Tally, spot: Spot) {
+  require @tallies.has(one), @tallies.has(other), @wins(one.change), @wins(other.change)
+
+  claim if one.change.covers(spot) and other.change.covers(spot) { one.change == other.change } by {
+    prove @wins_at(one.change, spot) and @wins_at(other.change, spot)
+  }
+}
+
+pub spec fn Review.is_chosen_at(self, change: Change, spot: Spot) -> Bool {
+  any ruling in @rulings {
+    ruling.spot == spot and @is_in_force(ruling) and ruling.choice == change
+  }
+}
+
+// No other change covers this spot, and no ruling is in force there.
+pub spec fn Review.is_alone_at(self, change: Change, spot: Spot) -> Bool {
+  (every ruling in @rulings { ruling.spot != spot or not @is_in_force(ruling) })
+    and every rival in @tallies {
+      rival.change == change or spot < rival.change.first or rival.change.last < spot
+    }
+}
+
+pub spec fn Review.stands(self, change: Change) -> Bool {
+  any correction in @corrections() { correction.change == change }
 }
 
 spec fn Review.is_unopposed(self, change: Change) -> Bool {
@@ -109,6 +211,8 @@ spec fn Review.is_unopposed(self, change: Change) -> Bool {
 }
 
 pub fn Review.votes_for(self, change: Change) -> Size {
+  claim if @offers(change) { @tallies.has(Tally { change, votes: result }) } else { result == 0 }
+
   @tallies.first_where(tally => tally.change == change)?.votes else 0
 }
 
@@ -116,10 +220,18 @@ pub fn Review.votes_for(self, change: Change) -> Size {
 pub type Standing = agreed | chosen | disputed | overruled | withdrawn
 
 pub fn Review.standing_of(self, change: Change) -> Standing {
+  // He's told to rely on a correction just when it still stands.
+  claim (result is :agreed | :chosen) == @stands(change)
+  claim (result is :withdrawn) == not @offers(change)
+
   if @votes_for(change) == 0 { return :withdrawn }
 
   var standing = Standing.agreed
-  for spot in change.first..=change.last {
+  for spot in change.first..change.last + 1 {
+    invariant standing is :agreed | :chosen | :disputed
+    invariant (standing is not :disputed)
+      == every done in change.first..spot { @wins_at(change, done) }
+
     match (@wins_at(change, spot), @ruling_at(spot) is not none) {
       (false, true) => return :overruled
       (false, false) => standing = :disputed
