@@ -3,12 +3,14 @@
 import calls
 import server/backend { User }
 import server/private_rows { Private }
+import ../share/changes { Change, Spot }
 import ../share/parts { Part }
 import ./dispute
 import ./dispute { Hearing }
 import ./feedback { Feedback }
+import ./lesson
 import ./lesson { Lesson }
-import ./review { Review }
+import ./review { Review, Ruling }
 import ./state { Message, Person, State, Version }
 
 // A caller who has been let in to the family. Only this module can make one.
@@ -87,13 +89,65 @@ pub fn own_version(db: State, viewer: Viewer, message_id: Str) -> Version? {
 // A Review has every change that was made to a message, so it never leaves this file.
 
 fn review_of(db: State, message_id: Str) -> Review {
-  versions = db.versions.all().under(message_id).values()
-  rulings = db.rulings.all().under(message_id).to_list().map((((_, spot), stored)) => {
-    if unlocked(stored).spot != spot { panic("a ruling is saved under its own spot") }
-    copy unlocked(stored)
-  })
+  claim every tally in result.tallies { tally.votes == makers(db, message_id, tally.change) }
+  claim every change: Change {
+    result.offers(change) == (makers(db, message_id, change) > 0)
+  }
 
-  Review(versions.map(stored => unlocked(stored).changes), rulings)
+  claim result.version_count == versions_of(db, message_id).size
+  claim result.rulings == rulings_on(db, message_id)
+
+  versions = versions_of(db, message_id).map(((_, stored)) => unlocked(stored).changes)
+  Review(versions, rulings_on(db, message_id))
+}
+
+// For other files' claims. Code can't call a spec function.
+pub spec fn saved_review(db: State, message_id: Str) -> Review { review_of(db, message_id) }
+
+pub spec fn saved_lesson(db: State, message_id: Str) -> Lesson {
+  stored = db.lessons.row(message_id) else return Lesson {}
+  unlocked(stored)
+}
+
+// How many relatives made this change to this message.
+pub spec fn makers(db: State, message_id: Str, change: Change) -> Int {
+  versions_of(db, message_id).count(((_, stored)) => unlocked(stored).changes.has(change))
+}
+
+fn versions_of(db: State, message_id: Str) -> List<((Text, Text), Private<Version>)> {
+  // These are all of this message's versions and no others, and no relative is there twice.
+  claim every (key, stored) in result { key.0 == message_id and db.versions.row(key) == stored }
+  claim every relative_id: Text {
+    if db.versions.row((message_id, relative_id)) is some(stored) {
+      result.has(((message_id, relative_id), stored))
+    }
+  }
+
+  claim every j in 0..result.size {
+    every i in 0..j { result[i].0.1 != result[j].0.1 }
+  }
+
+  db.versions.all().under(message_id).to_list()
+}
+
+fn rulings_on(db: State, message_id: Str) -> List<Ruling> {
+  claim every ruling in result { saved_ruling(db, message_id, ruling.spot) == ruling }
+  claim every spot: Spot {
+    if saved_ruling(db, message_id, spot) is some(ruling) {
+      ruling.spot == spot and result.has(ruling)
+    }
+  }
+
+  rows = db.rulings.all().under(message_id).to_list()
+  if rows.any((((_, spot), stored)) => unlocked(stored).spot != spot) {
+    panic("a ruling is saved under its own spot")
+  }
+
+  rows.map(((_, stored)) => unlocked(stored))
+}
+
+pub spec fn saved_ruling(db: State, message_id: Str, spot: Spot) -> Ruling? {
+  unlocked(try db.rulings.row((message_id, spot)))
 }
 
 fn unlocked<T>(stored: Private<T>) -> read T {
@@ -132,17 +186,35 @@ pub fn feedback(db: State, viewer: Viewer, message_id: Str) -> Feedback {
     }
   }
 
-  lesson = own_lesson(db, viewer, message_id)
-  Feedback(review_of(db, message_id), lesson, db.usual_of(viewer.id))
+  his_lesson = own_lesson(db, viewer, message_id)
+  Feedback(review_of(db, message_id), his_lesson, db.usual_of(viewer.id))
 }
 
 // Returns his lesson as it will be once he has opened up to `count` corrections.
 pub fn next_lesson(db: State, viewer: Viewer, message_id: Str, count: Size) -> Lesson {
-  claim if succeeds { db.messages.row(message_id)?.author_id == viewer.id }
+  claim succeeds
+    == (db.messages.row(message_id) is some(written)
+      and written.author_id == viewer.id
+      and written.is_practice)
+  claim if succeeds { is_next_lesson(result, db, viewer.id, message_id, count) }
 
-  var lesson = own_lesson(db, viewer, message_id)
-  lesson.open(db.usual_of(viewer.id), count, review_of(db, message_id).corrections())
-  lesson
+  var next = own_lesson(db, viewer, message_id)
+  next.open(db.usual_of(viewer.id), count, review_of(db, message_id).corrections())
+  next
+}
+
+// It has the number that he sent, and adds only the best of the changes that stand on this message.
+pub spec fn is_next_lesson(
+  next: Lesson,
+  db: State,
+  learner_id: Str,
+  message_id: Str,
+  count: Size,
+) -> Bool {
+  (earlier, standing) =
+    (saved_lesson(db, message_id).opened, saved_review(db, message_id).corrections())
+  next.asked == (if count > db.usual_of(learner_id) { count } else { 0 })
+    and lesson.is_opened_from(next.opened, earlier, count, standing)
 }
 
 // ## Disputes

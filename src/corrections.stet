@@ -26,11 +26,26 @@ export query of_message(user: User, db: State, id: Text) -> Practice {
 // He asks to see up to `count` corrections on this message. That's the number in all, so sending
 // it twice, or from two devices, opens no more.
 export mutation open(user: User, edit db: State, id: Text, count: Size) {
+  claim succeeds
+    == (old db.part_of(user.id) != :waiting
+      and (old db).messages.row(id) is some(written)
+      and written.author_id == user.id
+      and written.is_practice)
+  claim if succeeds {
+    access.is_next_lesson(access.saved_lesson(db, id), old db, user.id, id, count)
+  }
+
+  claim db.lessons.differs_only_at(old db.lessons, id) and identical(db.people, old db.people)
+
   viewer = access.viewer(db, user)
   db.lessons.put(id, Private(viewer.id, access.next_lesson(db, viewer, id, count)))
 }
 
 export mutation set_usual(user: User, edit db: State, usual: Usual) {
+  claim succeeds == (old db.part_of(user.id) != :waiting)
+  claim if succeeds { db.usual_of(user.id) == usual }
+  claim identical(db.lessons, old db.lessons)
+
   viewer = access.viewer(db, user)
   _ = db.people.update(viewer.id, person => { person.usual = usual })
 }

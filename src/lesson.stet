@@ -23,25 +23,32 @@ pub fn Lesson.visible(self, usual: Size) -> [Change] {
 pub fn Lesson.open(edit self, usual: Size, count: Size, ranked: [Tally]) {
   proved require tally.is_ranked(ranked)
 
-  spec earlier = old @opened
-
   claim @allowance(usual) == max(usual, count)
-
-  // What he has seen is never forgotten, and he gets nothing new beyond his count.
-  claim @opened.size >= earlier.size and @opened[..earlier.size] == earlier
-  claim @opened.size <= max(earlier.size, count)
-
-  // He gets all that he asked for, if there are that many.
-  claim @opened.size >= count or every tally in ranked { @opened.has(tally.change) }
-
-  // Each new one is the best that he didn't have yet.
-  claim every at in earlier.size..@opened.size { is_best_left(@opened[at], @opened[..at], ranked) }
+  claim @asked == if count > usual { count } else { 0 }
+  claim is_opened_from(@opened, old @opened, count, ranked)
 
   @asked = if count > usual { count } else { 0 }
   for tally in ranked {
     if @opened.size >= count { break }
     if not @opened.has(tally.change) { @opened.push(tally.change) }
   }
+}
+
+// He had `earlier`, asked for `count` of these corrections in all, and now has `opened`.
+pub spec fn is_opened_from(
+  opened: [Change],
+  earlier: [Change],
+  count: Size,
+  corrections: [Tally],
+) -> Bool {
+  // What he has seen is never forgotten, and he gets nothing new beyond his count.
+  (opened.size >= earlier.size and opened[..earlier.size] == earlier)
+    and opened.size <= max(earlier.size, count)
+    // He gets all that he asked for, if there are that many.
+    and (opened.size >= count or every tally in corrections { opened.has(tally.change) })
+    and every at in earlier.size..opened.size {
+      is_best_left(opened[at], opened[..at], corrections)
+    }
 }
 
 // It's a correction that he doesn't have, and no other such was made by more relatives, or by as
