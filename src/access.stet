@@ -161,6 +161,12 @@ pub fn is_own_practice(viewer: Viewer, written: Message) -> Bool {
   written.author_id == viewer.id and written.is_practice
 }
 
+pub spec fn is_his_practice(db: State, learner_id: Str, message_id: Str) -> Bool {
+  db.messages.row(message_id) is some(written)
+    and written.author_id == learner_id
+    and written.is_practice
+}
+
 fn own_lesson(db: State, viewer: Viewer, message_id: Str) -> Lesson {
   if not is_own_practice(viewer, message(db, viewer, message_id)) {
     fail calls.forbidden("Corrections are only for the learner who wrote the message.")
@@ -172,6 +178,8 @@ fn own_lesson(db: State, viewer: Viewer, message_id: Str) -> Lesson {
 
 // These are the viewer's own, newest first.
 pub fn messages_with_lessons(db: State, viewer: Viewer) -> List<(Text, Message)> {
+  claim every (id, written) in result { db.messages.row(id) == written }
+
   ids = db.lessons.all().reversed().keys()
   db.messages.get_all(ids).filter(((_, written)) => is_own_practice(viewer, written))
 }
@@ -186,16 +194,38 @@ pub fn feedback(db: State, viewer: Viewer, message_id: Str) -> Feedback {
     }
   }
 
+  claim succeeds == is_his_practice(db, viewer.id, message_id)
+  claim if succeeds { is_true_feedback(result, db, viewer.id, message_id) }
+
   his_lesson = own_lesson(db, viewer, message_id)
   Feedback(review_of(db, message_id), his_lesson, db.usual_of(viewer.id))
 }
 
+// It has just what he may see, each with how many relatives made it and whether it still stands.
+pub spec fn is_true_feedback(told: Feedback, db: State, learner_id: Str, message_id: Str) -> Bool {
+  review = saved_review(db, message_id)
+  told.allowance == number_on(db, learner_id, message_id)
+    and told.corrections.map(shown => shown.change) == within_number(db, learner_id, message_id)
+    and every shown in told.corrections {
+      shown.votes == makers(db, message_id, shown.change)
+        and (shown.standing is :agreed | :chosen) == review.stands(shown.change)
+    }
+}
+
+// How many corrections he has asked for on this message.
+pub spec fn number_on(db: State, learner_id: Str, message_id: Str) -> Int {
+  max(db.usual_of(learner_id), saved_lesson(db, message_id).asked)
+}
+
+// The corrections that he has opened on this message, up to his number.
+pub spec fn within_number(db: State, learner_id: Str, message_id: Str) -> [Change] {
+  opened = saved_lesson(db, message_id).opened
+  opened[..min(opened.size, number_on(db, learner_id, message_id))]
+}
+
 // Returns his lesson as it will be once he has opened up to `count` corrections.
 pub fn next_lesson(db: State, viewer: Viewer, message_id: Str, count: Size) -> Lesson {
-  claim succeeds
-    == (db.messages.row(message_id) is some(written)
-      and written.author_id == viewer.id
-      and written.is_practice)
+  claim succeeds == is_his_practice(db, viewer.id, message_id)
   claim if succeeds { is_next_lesson(result, db, viewer.id, message_id, count) }
 
   var next = own_lesson(db, viewer, message_id)

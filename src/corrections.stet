@@ -15,6 +15,9 @@ export query of_message(user: User, db: State, id: Text) -> Practice {
       and result.feedback.corrections.size <= result.feedback.allowance
   }
 
+  claim succeeds == (db.part_of(user.id) != :waiting and access.is_his_practice(db, user.id, id))
+  claim if succeeds { access.is_true_feedback(result.feedback, db, user.id, id) }
+
   viewer = access.viewer(db, user)
   Practice {
     id,
@@ -27,10 +30,7 @@ export query of_message(user: User, db: State, id: Text) -> Practice {
 // it twice, or from two devices, opens no more.
 export mutation open(user: User, edit db: State, id: Text, count: Size) {
   claim succeeds
-    == (old db.part_of(user.id) != :waiting
-      and (old db).messages.row(id) is some(written)
-      and written.author_id == user.id
-      and written.is_practice)
+    == (old db.part_of(user.id) != :waiting and access.is_his_practice(old db, user.id, id))
   claim if succeeds {
     access.is_next_lesson(access.saved_lesson(db, id), old db, user.id, id, count)
   }

@@ -19,6 +19,19 @@ pub data Feedback {
 pub fn Feedback.new(review: Review, lesson: Lesson, usual: Size) -> Feedback {
   claim result.corrections.size <= max(usual, lesson.asked)
   claim every correction in result.corrections { lesson.opened.has(correction.change) }
+  claim result.corrections.map(shown => shown.change) == lesson.visible(usual)
+  claim every shown in result.corrections {
+    shown.votes == review.votes_for(shown.change)
+      and (shown.standing is :agreed | :chosen) == review.stands(shown.change)
+  }
+
+  claim result.usual == usual and result.allowance == max(usual, lesson.asked)
+  claim result.version_count == review.version_count
+
+  // He's told that there's more just when he has hidden one, or hasn't opened one that stands.
+  claim result.has_more
+    == (lesson.opened.size > result.allowance
+      or any tally in review.corrections() { not lesson.opened.has(tally.change) })
 
   corrections = lesson.visible(usual).map(change => Correction {
     change,

@@ -23,10 +23,18 @@ pub Entry is fields.Fields
 // These come from what each message's pane shows him, so they're within his number too. Those that
 // he was given most often are first, and then the newest.
 export query entries(user: User, db: State) -> List<Entry> {
+  claim if succeeds {
+    every entry in result { is_his_to_see(entry, db, user.id) }
+  }
+
   viewer = access.viewer(db, user)
   var by_id = Map<Text, Entry>()
   for (message_id, message) in access.messages_with_lessons(db, viewer) {
+    invariant every _, entry in by_id { is_his_to_see(entry, db, user.id) }
+
     for correction in access.feedback(db, viewer, message_id).corrections {
+      invariant every _, entry in by_id { is_his_to_see(entry, db, user.id) }
+
       if correction.standing is not :agreed | :chosen { continue }
       entry = Entry(message_id, message.text, correction.change)
       by_id.get_or_insert(entry.id, entry).times += 1
@@ -36,7 +44,21 @@ export query entries(user: User, db: State) -> List<Entry> {
   by_id.values().sorted_by(entry => -entry.times)
 }
 
+// It's from a message of his own, and is a correction there that he has opened, that's within his
+// number and that still stands.
+spec fn is_his_to_see(entry: Entry, db: State, learner_id: Str) -> Bool {
+  id = entry.message_id
+  access.is_his_practice(db, learner_id, id)
+    and db.messages.row(id)?.text == entry.message
+    and any change in access.within_number(db, learner_id, id) {
+      access.saved_review(db, id).stands(change)
+        and entry == Entry { ..Entry(id, entry.message, change), times: entry.times }
+    }
+}
+
 fn Entry.new(message_id: Str, message: Str, change: Change) -> Entry {
+  claim result.now == change.words and result.message_id == message_id and result.message == message
+
   described = wording.describe(message, change)
   was = words.split(described.was).map(word => word.key).join(" ")
   Entry {

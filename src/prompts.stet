@@ -18,10 +18,30 @@ pub data Prompt { key message_id: Text, message: Text, kind: PromptKind }
 
 // These are for the latest `count` messages, newest first.
 export query latest(user: User, db: State, count: Size) -> List<Prompt> {
+  // A prompt's only words are those of a message in the chat.
+  claim if succeeds {
+    every prompt in result {
+      db.messages.row(prompt.message_id)?.text == prompt.message
+        and is_true(prompt.kind, db, user.id, prompt.message_id)
+    }
+  }
+
   viewer = access.viewer(db, user)
   access.newest_messages(db, viewer, count).filter_map(((id, message)) => {
     Prompt { message_id: id, message: message.text, kind: try kind_for(db, viewer, id, message) }
   })
+}
+
+spec fn is_true(kind: PromptKind, db: State, viewer_id: Str, id: Str) -> Bool {
+  is_his = access.is_his_practice(db, viewer_id, id)
+  seen = access.within_number(db, viewer_id, id).size
+  match kind {
+    :retype => not is_his and db.versions.row((id, viewer_id))?.owner != viewer_id
+    :retyped => not is_his and db.versions.row((id, viewer_id))?.owner == viewer_id
+    :ready => is_his and seen < access.number_on(db, viewer_id, id)
+    :opened => is_his and seen > 0
+    :praised | :answered => is_his and seen == 0
+  }
 }
 
 fn kind_for(db: State, viewer: Viewer, id: Str, message: Message) -> PromptKind? {
