@@ -39,6 +39,7 @@ export mutation open(user: User, edit db: State, id: Text, count: Size) {
 
   viewer = access.viewer(db, user)
   db.lessons.put(id, Private(viewer.id, access.next_lesson(db, viewer, id, count)))
+  db.note_request(viewer.id, :on_message(id, count))
 }
 
 export mutation set_usual(user: User, edit db: State, usual: Usual) {
@@ -48,4 +49,5 @@ export mutation set_usual(user: User, edit db: State, usual: Usual) {
 
   viewer = access.viewer(db, user)
   _ = db.people.update(viewer.id, person => { person.usual = usual })
+  db.note_request(viewer.id, :usual(usual))
 }

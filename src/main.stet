@@ -13,6 +13,7 @@ import server/http
 import server/private_rows
 import server/saved_state
 import ./access
+import ./corrections
 import ./people
 import ./privacy
 import ./routes
@@ -27,6 +28,10 @@ claim never uses private_rows.read_as except [
   access.hearings,
   state.State.rules,
 ]
+
+// The rules let his number or his lessons change only by what he has asked for, and only these two
+// can say what that is. Each claims that it's the number which it was sent.
+claim never uses state.State.note_request except [corrections.open, corrections.set_usual]
 
 fn main() {
   system.private_file_modes()  // so that this machine's other users can't read what it saves

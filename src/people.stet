@@ -12,7 +12,7 @@ import ./account { UserName }
 import ./account_mail
 import ./roles
 import ./roles { Role }
-import ./state { database, Person, State }
+import ./state { database, first_usual, Person, State }
 
 // If the role went to whoever joined first, a stranger could take over a new server. If no
 // organizer can sign in, a new ADMIN_EMAIL adds another, who can then remove the old ones.
@@ -79,6 +79,7 @@ Invitation is backend.Change {
 // Removes someone who hasn't accepted, which ends their link and frees their address.
 export mutation withdraw(staff: Staff, edit db: State, edit tx: Tx, id: Text) {
   members.withdraw_invitation(edit tx, id, members.as_staff(staff), database)
+  if db.usual_of(id) != first_usual { panic("nobody chooses a number before they accept") }
   db.people.remove(id)
 }
 

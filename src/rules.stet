@@ -67,6 +67,20 @@ pub fn only_he_chooses_his_number(before: State, after: State, tx: Tx) -> Bool {
   })
 }
 
+pub fn numbers_are_those_he_sent(before: State, after: State) -> Bool {
+  usual_was_sent = after.people.all_changes(before.people, (id, _, _) => {
+    usual = after.usual_of(id)
+    usual == before.usual_of(id) or after.last_request(id) == :usual(usual)
+  })
+
+  usual_was_sent and after.lessons.all_changes(before.lessons, (message_id, old_row, new_row) => {
+    row = new_row else return true
+    some(:on_message(id, count)) = after.last_request(row.owner) else return false
+    (earlier, lesson) = (lesson_in(old_row).opened, lesson_in(row))
+    id == message_id and lesson.asked <= count and lesson.opened.size <= max(earlier.size, count)
+  })
+}
+
 pub fn lessons_stay_within_his_number(before: State, after: State, tx: Tx) -> Bool {
   after.lessons.all_changes(before.lessons, (message_id, old_row, new_row) => {
     // Removing a lesson would let him start again, so it only goes with its message.

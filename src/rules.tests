@@ -6,12 +6,12 @@ import ../share/changes { Change }
 import ../share/parts { Part }
 import ./review { Ruling }
 import ./roles { Role }
-import ./state { Message, Person, Version }
+import ./state { Message, Person, Request, Usual, Version, empty_state }
 
 // Dan is learning, and his message 1 has a version from Bisi, a ruling from Mama and one opened
 // correction. Mal is waiting to be let in.
 fn family() -> State {
-  var db = State {}
+  var db = empty_state()
   set_part(edit db, "dan", :learner)
   set_part(edit db, "bisi", :relative)
   set_part(edit db, "mama", :elder)
@@ -40,9 +40,17 @@ fn put_ruling(edit db: State, spot: Size) {
   db.rulings.put(("1", spot), Private("mama", Ruling { spot, options: [], choice: none }))
 }
 
+// He asks for just what this saves.
 fn put_lesson(edit db: State, opened: [Str], asked: Size = 0, owner: Str = "dan") {
+  db.note_request(owner, :on_message("1", max(opened.size, asked)))
   changes = opened.map(words => Change { first: 1, last: 1, words })
   db.lessons.put("1", Private(owner, Lesson { asked, opened: changes }))
+}
+
+// He asks for this number too.
+fn put_usual(edit db: State, usual: Usual) {
+  db.note_request("dan", :usual(usual))
+  db.people.put("dan", Person { name: "Someone", part: :learner, usual })
 }
 
 fn delete_message(edit db: State) {
@@ -119,9 +127,37 @@ test "only an elder settles a word, and not in their own message" {
 }
 
 test "only the learner chooses how many corrections he wants" {
+  expect is_allowed("dan", db => put_usual(edit db, 5))
+  expect not is_allowed("mama", :organizer, db => put_usual(edit db, 5))
+}
+
+test "his usual number changes only to the one that he sent" {
+  sent: Request = each(Request.usual(4), :on_message("1", 5))
+  expect not is_allowed("dan", db => {
+    put_usual(edit db, 5)
+    db.note_request("dan", sent)
+  })
+
   eager = Person { name: "Someone", part: :learner, usual: 5 }
-  expect is_allowed("dan", db => db.people.put("dan", eager))
-  expect not is_allowed("mama", :organizer, db => db.people.put("dan", eager))
+  expect not is_allowed("dan", db => db.people.put("dan", eager))
+}
+
+test "removing someone doesn't put their number back to the first one" {
+  var before = family()
+  put_usual(edit before, 0)
+  var after = copy before
+  after.people.remove("dan")
+  expect not numbers_are_those_he_sent(before, after)
+}
+
+test "a lesson changes only within the number that he sent for that message" {
+  // Each of these is within the number that's saved with it.
+  sent: Request = each(Request.usual(2), :on_message("2", 3), :on_message("1", 1))
+  (opened, asked): (List<Str>, Size) = each((["lọ"], 3), (["lọ", "sí"], 0))
+  expect not is_allowed("dan", db => {
+    put_lesson(edit db, opened, asked: asked)
+    db.note_request("dan", sent)
+  })
 }
 
 test "only the learner opens corrections, and never more than he asked for" {

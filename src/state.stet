@@ -35,6 +35,9 @@ pub data Message { author_id: Text, text: MessageText, sent_at: Moment, is_pract
 
 pub data Version { text: VersionText, changes: List<Change> }
 
+// A number that someone has sent, as their usual one or for one message.
+pub type Request = usual(Usual) | on_message(id: Text, count: Size)
+
 pub type State {
   pub people: store.Table<Text, Person> = store.Table(),     // by account id
   pub messages: store.Table<Text, Message> = store.Table(),  // by id, and so oldest first
@@ -47,6 +50,10 @@ pub type State {
 
   // By message. Its owner is the learner who wrote that.
   pub lessons: store.Table<Text, Private<Lesson>> = store.Table(),
+
+  // The last that each person sent. The rules can't see a call, so this tells them what he asked
+  // for.
+  requests: store.Table<Text, Request, store.Unsaved> = store.Table(),
 }
 
 pub State is store.Tables
@@ -70,7 +77,7 @@ pub State is saved_state.Stored {
   // This runs after every change, and `stet prove` shows that no mutation can break it.
   fn rules(before: State, after: State, edit tx: saved_state.Tx) {
     // A new table won't compile until it's listed here, which is a reminder to give it a rule.
-    State { people: _, messages: _, versions: _, rulings: _, lessons: _ } = after
+    State { people: _, messages: _, versions: _, rulings: _, lessons: _, requests: _ } = after
 
     kept_parts = tx.keeps_rule(
       "only an organizer gives out parts, or changes someone else",
@@ -108,6 +115,12 @@ pub State is saved_state.Stored {
     )
     proved require kept_usual
 
+    kept_numbers = tx.keeps_rule(
+      "a number or a lesson changes only as he has asked",
+      rules.numbers_are_those_he_sent(before, after),
+    )
+    proved require kept_numbers
+
     kept_lessons = tx.keeps_rule(
       "only the learner opens corrections, and never more than he asked for",
       rules.lessons_stay_within_his_number(before, after, tx),
@@ -136,3 +149,10 @@ pub fn State.usual_of(self, person_id: Str) -> Usual {
 
   @people.get(person_id)?.usual else first_usual
 }
+
+// Only the two mutations that take his number may call this (main.stet).
+pub fn State.note_request(edit self, person_id: Str, take request: Request) {
+  @requests.put(person_id, request)
+}
+
+pub fn State.last_request(self, person_id: Str) -> Request? { @requests.get(person_id) }
