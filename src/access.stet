@@ -271,6 +271,13 @@ pub fn hearings(db: State, viewer: Viewer, message_id: Str) -> List<Hearing> {
       and written.author_id != viewer.id
   }
 
+  claim if succeeds { result == dispute.hearings(saved_review(db, message_id)) }
+  claim if succeeds {
+    every hearing in result {
+      dispute.is_complete(hearing.dispute, saved_review(db, message_id))
+    }
+  }
+
   if refusal_to_settle(viewer, message(db, viewer, message_id)) is some(reason) {
     fail calls.forbidden(reason)
   }

@@ -14,6 +14,15 @@ pub data Dispute { first: Spot, last: Spot, options: List<Change>, decision: Dec
 pub data Hearing { dispute: Dispute, options: List<Tally>, version_count: Size }
 
 pub fn hearings(review: Review) -> List<Hearing> {
+  claim every hearing in result { is_complete(hearing.dispute, review) }
+
+  // A word that relatives changed differently is always put to the elder.
+  claim every spot: Spot {
+    if is_contested(review, spot) {
+      any hearing in result { hearing.dispute.first <= spot <= hearing.dispute.last }
+    }
+  }
+
   all_in(review).map(dispute => Hearing {
     dispute,
     options: review.options_at(dispute.first),
@@ -21,11 +30,45 @@ pub fn hearings(review: Review) -> List<Hearing> {
   })
 }
 
+// Its options are all the changes that relatives have made to each of its words, and no others.
+pub spec fn is_complete(dispute: Dispute, review: Review) -> Bool {
+  every spot in dispute.first..=dispute.last { are_options_at(dispute.options, review, spot) }
+}
+
+pub spec fn are_options_at(options: [Change], review: Review, spot: Spot) -> Bool {
+  (every option in options { review.offers(option) and option.covers(spot) })
+    and every tally in review.tallies {
+      if tally.change.covers(spot) { options.has(tally.change) }
+    }
+}
+
+spec fn is_contested(review: Review, spot: Spot) -> Bool {
+  any one in review.tallies {
+    any other in review.tallies {
+      one.change != other.change and one.change.covers(spot) and other.change.covers(spot)
+    }
+  }
+}
+
 // These are in the message's order, and include those that are settled.
 fn all_in(review: Review) -> List<Dispute> {
+  claim every dispute in result { is_complete(dispute, review) }
+  claim every spot: Spot {
+    if is_contested(review, spot) {
+      any dispute in result { dispute.first <= spot <= dispute.last }
+    }
+  }
+
   var disputes = List<Dispute>()
   last_spot = review.tallies.map(tally => tally.change.last).max() else return []
   for spot in 0..=last_spot {
+    invariant every dispute in disputes { is_complete(dispute, review) }
+    invariant every done in 0..spot {
+      if is_contested(review, done) {
+        any dispute in disputes { dispute.first <= done <= dispute.last }
+      }
+    }
+
     found = at_spot(review, spot) else continue
     if disputes.last() is some(previous) and continues(previous, found) {
       disputes[disputes.size - 1].last = spot
@@ -42,6 +85,12 @@ fn at_spot(review: Review, spot: Spot) -> Dispute? {
   claim if result is some(found) {
     found.options.size >= 2 or review.rulings.any(ruling => ruling.spot == spot)
   }
+
+  claim if result is some(found) {
+    found.first == spot and found.last == spot and are_options_at(found.options, review, spot)
+  }
+
+  claim if is_contested(review, spot) { result is not none }
 
   options = review.options_at(spot)
     .map(tally => tally.change)

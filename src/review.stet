@@ -227,7 +227,7 @@ pub fn Review.standing_of(self, change: Change) -> Standing {
   if @votes_for(change) == 0 { return :withdrawn }
 
   var standing = Standing.agreed
-  for spot in change.first..change.last + 1 {
+  for spot in change.first..=change.last {
     invariant standing is :agreed | :chosen | :disputed
     invariant (standing is not :disputed)
       == every done in change.first..spot { @wins_at(change, done) }

@@ -2,11 +2,11 @@
 import calls { Seen }
 import server/backend { User }
 import server/private_rows { Private }
-import ../share/changes { Change }
+import ../share/changes { Change, Spot }
 import ./access
 import ./access { Viewer }
 import ./dispute { Decision, Dispute, Hearing }
-import ./review { Ruling }
+import ./review { Review, Ruling }
 import ./state { State }
 
 pub data Case {
@@ -68,6 +68,19 @@ export mutation decide(
   seen: Seen<Dispute>,
   decision: Decision,
 ) {
+  // The decision takes effect at each word that the elder was shown.
+  claim if succeeds {
+    if access.saved_review(db, message_id) returns review {
+      every spot in seen.value.first..=seen.value.last { is_in_effect(decision, review, spot) }
+    }
+  }
+
+  // No other word's ruling changes.
+  claim every key: (Text, Int) {
+    (key.0 == message_id and seen.value.first <= key.1 <= seen.value.last)
+      or identical(db.rulings.row(key), (old db).rulings.row(key))
+  }
+
   viewer = access.viewer(db, user)
   hearings = access.hearings(db, viewer, message_id)
   Dispute { first, last, options, .. } = current_dispute(hearings, seen)
@@ -77,9 +90,15 @@ export mutation decide(
   }
 
   spec earlier = db.rulings
-  for spot in first..=last {
+  for spot in first..last + 1 {
     invariant every key: (Text, Int) {
-      key.0 == message_id or identical(db.rulings.row(key), earlier.row(key))
+      (key.0 == message_id and first <= key.1 < spot)
+        or identical(db.rulings.row(key), earlier.row(key))
+    }
+
+    invariant every done in first..spot {
+      access.saved_ruling(db, message_id, done)
+        == if decision is :undecided { none } else { some(Ruling { spot: done, options, choice }) }
     }
 
     if decision is :undecided {
@@ -90,7 +109,19 @@ export mutation decide(
   }
 }
 
+spec fn is_in_effect(decision: Decision, review: Review, spot: Spot) -> Bool {
+  match decision {
+    :undecided => review.ruling_at(spot) is none
+    :keep_his => review.ruling_at(spot) is some(ruling) and ruling.choice is none
+    :choose(change) => review.ruling_at(spot) is some(ruling) and ruling.choice == change
+  }
+}
+
 fn current_dispute(hearings: [Hearing], seen: Seen<Dispute>) -> Dispute {
+  claim if succeeds {
+    result == seen.value and any hearing in hearings { hearing.dispute == result }
+  }
+
   hearing = hearings.first_where(it => it.dispute.first <= seen.value.first <= it.dispute.last)
     else fail calls.invalid("Relatives no longer differ on that word.")
 
