@@ -28,6 +28,7 @@ One server holds one family. Each person in it has a part: learner, relative or 
 11. Nobody writes in another's name. A message is never edited, and only its author deletes it.
 12. Only an organizer lets someone in or changes their part.
 13. When a relative only splits a word into two or three, or joins two or three, and marks them, he gets that whole or not at all, and it uses one of his places.
+14. A ruling lapses only while a relative changes that word in a way that the elder hasn't seen, or while nobody makes the change that was chosen. It comes back when that relative withdraws, or someone makes the chosen change again, unless an elder has since settled or reopened the word.
 
 ## Other rules
 **Words**
@@ -56,7 +57,7 @@ One server holds one family. Each person in it has a part: learner, relative or 
 
 **Settling**
 - An elder chooses one of the relatives' changes, or keeps his own word, and any elder can change or reopen that. A chosen change is ranked by how many relatives made it.
-- A ruling lapses if a relative changes that word in a new way, or if everyone takes back the change that was chosen.
+- Keeping his own word holds back every change that the elder was shown there, even once only one of them is left.
 - A change to several words has to win at each of them.
 
 **People**

@@ -85,6 +85,10 @@ pub fn own_version(db: State, viewer: Viewer, message_id: Str) -> Version? {
   stored.read(private_rows.read_as(viewer.id))
 }
 
+pub spec fn saved_version(db: State, message_id: Str, relative_id: Str) -> Version? {
+  unlocked(try db.versions.row((message_id, relative_id)))
+}
+
 // ## Corrections
 // A Review has every change that was made to a message, so it never leaves this file.
 

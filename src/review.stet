@@ -70,6 +70,19 @@ pub fn Review.ruling_at(self, spot: Spot) -> Ruling? {
   if has_seen_all and is_still_offered { ruling } else { none }
 }
 
+// Whatever was offered in between, a ruling is in force again once the relatives' changes to that
+// word are all ones that were there before, and the elder's choice is among them.
+pub proof fn lapsed_ruling_comes_back(ruling: Ruling, earlier: Review, later: Review) {
+  require earlier.ruling_at(ruling.spot) == ruling, later.rulings.has(ruling)
+  require every tally in later.tallies {
+    if tally.change.covers(ruling.spot) { earlier.offers(tally.change) }
+  }
+
+  require if ruling.choice is some(chosen) { later.offers(chosen) }
+
+  claim later.ruling_at(ruling.spot) == ruling
+}
+
 fn Review.wins_at(self, change: Change, spot: Spot) -> Bool {
   match @ruling_at(spot) {
     some(ruling) => ruling.choice == change

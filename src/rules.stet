@@ -54,6 +54,12 @@ pub fn only_elders_settle(before: State, after: State, tx: Tx) -> Bool {
   })
 }
 
+// Whether a ruling has lapsed is worked out when it's read, so it has to be kept as it is.
+pub fn retyping_keeps_rulings(before: State, after: State) -> Bool {
+  after.versions.all_changes(before.versions, (_, _, _) => false)
+    or after.rulings.all_changes(before.rulings, ((id, _), _, _) => not after.messages.has(id))
+}
+
 fn is_anothers_practice(db: State, message_id: Str, tx: Tx) -> Bool {
   db.messages.get(message_id) is some(message)
     and message.is_practice

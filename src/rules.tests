@@ -126,6 +126,14 @@ test "only an elder settles a word, and not in their own message" {
   expect not only_elders_settle(before, after, saved_state.fake_tx("dan", Moment.epoch()))
 }
 
+test "a ruling is kept while versions come and go" {
+  expect is_allowed("mama", db => db.rulings.clear())
+  expect not is_allowed("mama", db => {
+    put_version(edit db, "1", "mama")
+    db.rulings.clear()
+  })
+}
+
 test "only the learner chooses how many corrections he wants" {
   expect is_allowed("dan", db => put_usual(edit db, 5))
   expect not is_allowed("mama", :organizer, db => put_usual(edit db, 5))

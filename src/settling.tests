@@ -6,6 +6,7 @@ import ./helpers { Family, car_or_husband, gather, opened, retype, settle, write
 import ./main { play }
 import ./people { id_of, invited }
 import ./chat
+import ./versions
 
 fn first_dispute(elder: TestClient) -> Seen<Dispute> {
   Seen.of(elder.send(Server.settling.cases(0)).open[0].hearing.dispute)
@@ -78,6 +79,42 @@ test "a screen that's behind can settle after more votes, but not after a new op
     retype(family.tunde, id, "Ọkọ mi ti dé")
     family.mama.send(deciding)
     expect opened(family.dan, id, 5) == [("dé", 3)]
+  })
+}
+
+test "a ruling that a new change made lapse comes back when that's withdrawn" with scenarios {
+  chosen: Str? = each(some("ọkọ̀"), none)
+  play(() => {
+    Family { dan, bisi, tunde, mama } = gather()
+    id = write(dan, "oko")
+    retype(bisi, id, "ọkọ̀")
+    retype(tunde, id, "ọkọ")
+    settle(mama, chosen)
+    settled = mama.send(Server.settling.cases(9))
+
+    retype(mama, id, "ọkọ́")
+    expect mama.send(Server.settling.open_count()) == 1 and opened(dan, id, 2).is_empty()
+    mama.send(Server.versions.take_back(id, Seen.of(some("ọkọ́"))))
+    expect mama.send(Server.settling.cases(9)) == settled
+    expect opened(dan, id, 2).first()?.0 == chosen
+  })
+}
+
+test "a ruling comes back with its choice, unless an elder has since decided again" with scenarios {
+  decides_again = each(false, true)
+  play(() => {
+    Family { dan, bisi, tunde, mama } = gather()
+    id = write(dan, "oko")
+    for (relative, text) in [(copy bisi, "ọkọ̀"), (copy tunde, "ọkọ"), (copy mama, "ọkọ́")] {
+      retype(relative, id, text)
+    }
+
+    settle(mama, "ọkọ̀")
+    retype(bisi, id, "oko")
+    expect mama.send(Server.settling.open_count()) == 1
+    if decides_again { settle(mama, "ọkọ") }
+    retype(bisi, id, "ọkọ̀")
+    expect opened(dan, id, 2).first()?.0 == if decides_again { none } else { some("ọkọ̀") }
   })
 }
 

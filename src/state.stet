@@ -109,6 +109,12 @@ pub State is saved_state.Stored {
     )
     proved require kept_rulings
 
+    kept_lapsed = tx.keeps_rule(
+      "a ruling is kept while versions come and go",
+      rules.retyping_keeps_rulings(before, after),
+    )
+    proved require kept_lapsed
+
     kept_usual = tx.keeps_rule(
       "only the learner chooses how many corrections he wants",
       rules.only_he_chooses_his_number(before, after, tx),

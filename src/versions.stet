@@ -31,6 +31,16 @@ export mutation save(
   id: Text,
   typed: Edit<VersionText>,
 ) -> VersionText {
+  // It's saved as this relative's version of this message, with the changes from that message to
+  // it.
+  claim if succeeds {
+    db.messages.row(id) is some(written)
+      and access.saved_version(db, id, user.id)
+        == Version { text: result, changes: compare.changes(written.text, result) }
+  }
+
+  claim db.versions.differs_only_at(old db.versions, (id, user.id))
+
   viewer = access.viewer(db, user)
   message = access.message_to_retype(db, viewer, id)
   text = typed.over(access.own_version(db, viewer, id)?.text else message.text)
@@ -44,6 +54,8 @@ export mutation save(
 }
 
 export mutation take_back(user: User, edit db: State, id: Text, seen: Seen<VersionText?>) {
+  claim if succeeds { db.versions.row((id, user.id))?.owner != user.id }
+
   viewer = access.viewer(db, user)
   version = access.own_version(db, viewer, id) else return
   seen.check_unchanged(version.text)
