@@ -33,7 +33,7 @@ fn Step.beats(self, other: Step) -> Bool {
 
 // The changes are in the message's order, and no two share a spot.
 pub fn changes(message: Str, version: Str) -> List<Change> {
-  (his, theirs) = (tokens(message), tokens(version))
+  (his, theirs) = (tokens(words.split(message).map(word => word.key)), tokens(words.keys(version)))
   steps = best_steps(his, theirs)
   var found = List<Change>(), i = 0, j = 0
   while i < his.size or j < theirs.size {
@@ -67,8 +67,7 @@ fn add_in_gap(edit found: List<Change>, gap: Size, word: Str) {
   }
 }
 
-fn tokens(text: Str) -> List<Token> {
-  keys = words.split(text).map(word => word.key)
+fn tokens(keys: [Text]) -> List<Token> {
   outlines = keys.map(key => words.outline(key))
   List.filled_by(keys.size, at => Token {
     key: keys[at],
@@ -109,6 +108,12 @@ fn best_steps(his: [Token], theirs: [Token]) -> List<List<Step>> {
   var steps = List.filled(his.size + 1, row)
   for i in reverse 0..=his.size {
     for j in reverse 0..=theirs.size {
+      // What only looks like a word is passed over.
+      if i < his.size and his[i].key.is_empty() {
+        steps[i][j] = Step { ..steps[i + 1][j], taken: 1, given: 0 }
+        continue
+      }
+
       var best: Step? = none
       for (taken, given) in step_sizes {
         if i + taken > his.size or j + given > theirs.size { continue }
@@ -168,7 +173,11 @@ fn only_marks_or_respaces(his: [Token], theirs: [Token]) -> Bool {
 
 fn has_same_letters(one: Token, run: [Token]) -> Bool {
   var rest: Str = one.letters
-  for part in run { rest = rest.strip_prefix(part.letters) else return false }
+  for part in run {
+    if part.letters.is_empty() { return false }
+    rest = rest.strip_prefix(part.letters) else return false
+  }
+
   rest.is_empty()
 }
 

@@ -14,6 +14,14 @@ test "capitals, punctuation and spaces aren't changes" {
   expect changes("mo wà dáadáa", "Mo  wà,\ndáadáa! 🙂").is_empty()
 }
 
+test "nor is an emoji or an invisible sign that Unicode takes for a letter" {
+  symbol = each("1️⃣", "ℹ️", "ʼ", "\u{3164}")
+  expect changes("Mo lo", "Mo {symbol} lo").is_empty()
+  expect changes("Mo {symbol} lo", "Mo lo").is_empty()
+  expect changes("Mo {symbol} lo", "Mò {symbol} lọ") == [change(1, "mò"), change(5, "lọ")]
+  expect changes("Mo {symbol} lo", "Mo ti lo") == [change(4, "ti")]
+}
+
 test "an added or a missing word doesn't shift the others" {
   expect changes("Mo lo oja", "Mo lọ sí ọjà")
     == [change(3, "lọ"), change(4, "sí"), change(5, "ọjà")]

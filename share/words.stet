@@ -2,6 +2,9 @@
 import unicode
 
 // `start` and `end` are positions in the message. Two words are the same if their keys are equal.
+//
+// A few emoji, an apostrophe and some invisible signs are letters or digits to Unicode. A "word" of
+// only those has an empty key. It keeps its place, since saved changes find a word by counting.
 pub data Word { start: Size, end: Size, key: Text }
 
 // Punctuation and emoji belong to no word, apart from a hyphen or an apostrophe inside one.
@@ -18,12 +21,30 @@ pub fn split(text: Str) -> List<Word> {
     if is_letter or (at == end and is_attached) {
       end = at + "{sign}".size
     } else if at != end or not is_joiner(sign) {
-      words.push(Word { start: from, end, key: key_of(text[from..end]) })
+      words.push(Word { start: from, end, key: key_of(without_symbols(text[from..end])) })
       start = none
     }
   }
 
   words
+}
+
+// The words of a text, without those that only look like one.
+pub fn keys(text: Str) -> List<Text> {
+  split(text).map(word => word.key).filter(key => not key.is_empty())
+}
+
+const keycap = '\u{20e3}'  // This makes an emoji of the digit before it.
+
+fn without_symbols(word: Str) -> Text {
+  if not word.chars.any(sign => sign == keycap or sign is 'ℹ' | 'ʼ') { return word }
+
+  var kept = ""
+  for letter in unicode.graphemes(word) {
+    if not letter.chars.any(sign => sign == keycap or sign == 'ℹ') { kept.add(letter) }
+  }
+
+  unicode.trim_where(kept, sign => sign == 'ʼ')
 }
 
 fn is_joiner(sign: Char) -> Bool { sign is '-' | '\'' | '’' }

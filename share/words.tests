@@ -1,8 +1,6 @@
 import ./marks
 import ./marks { Mark }
 
-fn keys(text: Str) -> List<Text> { split(text).map(word => word.key) }
-
 test "words that differ only by a tone mark or an underdot are different words" {
   // These are husband, vehicle, spear, hoe, farm and stone.
   expect Set.of(keys("ọkọ ọkọ̀ ọ̀kọ̀ ọkọ́ oko òkò")).size == 6
@@ -34,13 +32,21 @@ test "punctuation and emoji aren't words" {
   expect keys(each("", " ", "?!", "\u{301}")).is_empty()
 }
 
+test "a sign that only Unicode takes for a letter isn't a word, but keeps its place" {
+  text = "Mo {each("1️⃣", "1\u{20e3}", "ℹ️", "ʼ", "\u{3164}")} lọ"
+  expect keys(text) == ["mo", "lọ"] and split(text).size == 3
+  expect keys("ʼiléʼ nʼílé 1️⃣lọ 10") == ["ilé", "n'ílé", "lọ", "10"]
+}
+
 test "a hyphen or an apostrophe only belongs to a word if it's inside it" {
   expect keys("n’ílé n'ílé ilé-ìwé 'ilé' a--b c- 10")
     == ["n'ílé", "n'ílé", "ilé-ìwé", "ilé", "a", "b", "c", "10"]
 }
 
 test "each word is found where it was written" (text: Text) {
-  for word in split(text) { expect keys(text[word.start..word.end]) == [word.key] }
+  for word in split(text) {
+    expect split(text[word.start..word.end]).map(again => again.key) == [word.key]
+  }
 }
 
 expect bare_letters("káàárọ̀") == "kaaaro" and bare_letters("ilé-ìwé") == "ileiwe"

@@ -35,7 +35,7 @@ export query latest(user: User, db: State, count: Size) -> Chat {
 
 export mutation send(user: User, edit db: State, edit tx: Tx, text: MessageText) -> Text {
   viewer = access.viewer(db, user)
-  is_practice = viewer.part == :learner and not words.split(text).is_empty()
+  is_practice = viewer.part == :learner and not words.keys(text).is_empty()
   id = tx.new_id()
   db.messages.insert(id, Message { author_id: viewer.id, text, sent_at: tx.now, is_practice })
   id

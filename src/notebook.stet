@@ -60,7 +60,7 @@ fn Entry.new(message_id: Str, message: Str, change: Change) -> Entry {
   claim result.now == change.words and result.message_id == message_id and result.message == message
 
   described = wording.describe(message, change)
-  was = words.split(described.was).map(word => word.key).join(" ")
+  was = words.keys(described.was).join(" ")
   Entry {
     id: "{was}/{change.words}",
     was,

@@ -44,7 +44,7 @@ export mutation save(
   viewer = access.viewer(db, user)
   message = access.message_to_retype(db, viewer, id)
   text = typed.over(access.own_version(db, viewer, id)?.text else message.text)
-  if words.split(text).is_empty() {
+  if words.keys(text).is_empty() {
     fail calls.invalid("Type the whole message, as you would say it.")
   }
 

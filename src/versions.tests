@@ -58,7 +58,9 @@ test "a learner who is made a relative still can't retype what he wrote" with sc
 test "a version with no words isn't taken to remove all of his" with scenarios {
   play(() => {
     Family { dan, bisi, .. } = gather()
-    expect retype(bisi, write(dan, "oja"), "👍") fails e and e.message.contains("the whole message")
+    id = write(dan, "oja")
+    expect retype(bisi, id, "👍") fails e and e.message.contains("the whole message")
+    expect retype(bisi, id, "1️⃣") fails e and e.message.contains("the whole message")
   })
 }
 
