@@ -13,3 +13,24 @@ pub fn spot_before_word(index: Size) -> Spot { 2 * index }
 pub data Change { first: Spot, last: Spot, words: Text } where first <= last
 
 pub fn Change.covers(self, spot: Spot) -> Bool { @first <= spot <= @last }
+
+// The keys as one text, with a space after each. An empty key isn't a word, and adds nothing.
+pub spec fn spaced(keys: [Text]) -> [u8] {
+  keys.flat_map(key => if key.is_empty() { [] } else { key.bytes + [' '] })
+}
+
+// The changes are in the message's order, no two share a spot, and none is past its end.
+pub spec fn are_in_order(changes: [Change], word_count: Int) -> Bool {
+  (every change in changes { change.last <= 2 * word_count }) and every j in 0..changes.size {
+    every i in 0..j { changes[i].last < changes[j].first }
+  }
+}
+
+// What a message with these words says once all the changes are made.
+pub spec fn rewritten(keys: [Text], changes: [Change]) -> [u8] {
+  decreases changes.size
+
+  change = changes.last() else return spaced(keys)
+  (from, to) = (min(change.first / 2, keys.size), min((change.last + 1) / 2, keys.size))
+  rewritten(keys[..from], changes[..changes.size - 1]) + spaced([change.words]) + spaced(keys[to..])
+}

@@ -3,8 +3,10 @@
 // An ordinary diff only lines up words that are equal, and a learner who leaves out the marks may
 // have none of those. So this looks for the cheapest way to turn one text into the other, where
 // words that look alike are cheap to pair. Each relative's "ọjà" then lands on the same "oja".
-import ./changes { Change, spot_before_word, spot_of_word }
+import ./changes { Change, are_in_order, rewritten, spaced, spot_before_word, spot_of_word }
 import ./words
+
+part proofs/compare
 
 const respelling_cost = 2
 const respacing_cost = 4
@@ -31,24 +33,50 @@ fn Step.beats(self, other: Step) -> Bool {
   if @keeps_letters == other.keeps_letters { @cost < other.cost } else { @keeps_letters }
 }
 
-// The changes are in the message's order, and no two share a spot.
 pub fn changes(message: Str, version: Str) -> List<Change> {
-  (his, theirs) = (tokens(words.split(message).map(word => word.key)), tokens(words.keys(version)))
+  claim are_in_order(result, words.split(message).size)
+
+  // Making all the changes to his message gives the words that the relative typed.
+  claim rewritten(words.keys_by_place(message), result) == spaced(words.keys(version))
+
+  between(words.keys_by_place(message), words.keys(version))
+}
+
+fn between(his_keys: [Text], their_keys: [Text]) -> List<Change> {
+  proved require every key in their_keys { not key.is_empty() }
+
+  claim are_in_order(result, his_keys.size)
+  claim rewritten(his_keys, result) == spaced(their_keys)
+
+  (his, theirs) = (tokens(his_keys), tokens(their_keys))
   steps = best_steps(his, theirs)
   var found = List<Change>(), i = 0, j = 0
   while i < his.size or j < theirs.size {
+    invariant 0 <= i <= his.size and 0 <= j <= theirs.size
+    invariant are_in_order(found, i)
+    invariant are_words_or_gaps(found)
+    invariant rewritten(his_keys[..i], found) == spaced(their_keys[..j])
+
     step = steps[i][j]
-    (was, now) = (spelled(his[i..i + step.taken]), spelled(theirs[j..j + step.given]))
+    (was, now) = (his_keys[i..i + step.taken], their_keys[j..j + step.given])
+    spec earlier = found
     if step.taken == 0 {
-      add_in_gap(edit found, spot_before_word(i), now)
-    } else if was != now {
+      add_in_gap(edit found, spot_before_word(i), now[0])
+      proof added_in_gap(his_keys[..i], earlier, found, now[0])
+    } else if was != now and was != [""] {
       found.push(Change {
         first: spot_of_word(i),
         last: spot_of_word(i + step.taken - 1),
-        words: now,
+        words: now.join(" "),
       })
+
+      proof replaced(his_keys, earlier, found[found.size - 1], i, i + step.taken, now)
+    } else {
+      proof kept(his_keys, found, i, i + step.taken)
+      prove spaced(was) == spaced(now)
     }
 
+    proof spaced_in_two(their_keys, j, j + step.given)
     i += step.taken
     j += step.given
   }
@@ -56,10 +84,10 @@ pub fn changes(message: Str, version: Str) -> List<Change> {
   found
 }
 
-fn spelled(run: [Token]) -> Text { run.map(token => token.key).join(" ") }
-
 // All the words that are added in one gap make one change.
 fn add_in_gap(edit found: List<Change>, gap: Size, word: Str) {
+  claim found == with_word_in_gap(old found, gap, word)
+
   if found.last()?.first == gap {
     found[found.size - 1].words.add(" {word}")
   } else {
@@ -68,6 +96,9 @@ fn add_in_gap(edit found: List<Change>, gap: Size, word: Str) {
 }
 
 fn tokens(keys: [Text]) -> List<Token> {
+  claim result.size == keys.size
+  claim every at, token in result { token.key == keys[at] }
+
   outlines = keys.map(key => words.outline(key))
   List.filled_by(keys.size, at => Token {
     key: keys[at],
@@ -104,32 +135,83 @@ fn is_vowel(letter: u8) -> Bool { letter is 'a' | 'e' | 'i' | 'o' | 'u' }
 
 // `steps[i][j]` is the first step of the best way from `his[i..]` to `theirs[j..]`.
 fn best_steps(his: [Token], theirs: [Token]) -> List<List<Step>> {
+  claim is_table(result, his, theirs)
+  claim every i in 0..=his.size {
+    every j in 0..=theirs.size { is_sound(result, his, theirs, i, j) }
+  }
+
   row = List.filled(theirs.size + 1, Step { taken: 0, given: 0, cost: 0, keeps_letters: true })
   var steps = List.filled(his.size + 1, row)
-  for i in reverse 0..=his.size {
-    for j in reverse 0..=theirs.size {
-      // What only looks like a word is passed over.
-      if i < his.size and his[i].key.is_empty() {
-        steps[i][j] = Step { ..steps[i + 1][j], taken: 1, given: 0 }
-        continue
+  for i in reverse 0..his.size + 1 {
+    invariant is_table(steps, his, theirs)
+    invariant every done in i..=his.size {
+      every j in 0..=theirs.size { is_sound(steps, his, theirs, done, j) }
+    }
+
+    for j in reverse 0..theirs.size + 1 {
+      invariant is_table(steps, his, theirs)
+      invariant every done in i + 1..=his.size {
+        every at in 0..=theirs.size { is_sound(steps, his, theirs, done, at) }
       }
 
-      var best: Step? = none
-      for (taken, given) in step_sizes {
-        if i + taken > his.size or j + given > theirs.size { continue }
-        (was, now) = (his[i..i + taken], theirs[j..j + given])
-        own_cost = cost_of(was, now) else continue
-        next = steps[i + taken][j + given]
-        keeps_letters = next.keeps_letters and only_marks_or_respaces(was, now)
-        step = Step { taken, given, cost: own_cost + next.cost, keeps_letters }
-        if best is none or (best is some(rival) and step.beats(rival)) { best = step }
-      }
+      invariant every done in j..=theirs.size { is_sound(steps, his, theirs, i, done) }
 
-      if best is some(step) { steps[i][j] = step }
+      steps[i][j] = best_step(steps, his, theirs, i, j)
     }
   }
 
   steps
+}
+
+spec fn is_table(steps: [List<Step>], his: [Token], theirs: [Token]) -> Bool {
+  steps.size == his.size + 1 and every row in steps { row.size == theirs.size + 1 }
+}
+
+spec fn is_sound(steps: [List<Step>], his: [Token], theirs: [Token], i: Int, j: Int) -> Bool {
+  require is_table(steps, his, theirs), 0 <= i <= his.size, 0 <= j <= theirs.size
+
+  fits(steps[i][j], his, theirs, i, j)
+}
+
+spec fn fits(step: Step, his: [Token], theirs: [Token], i: Int, j: Int) -> Bool {
+  require 0 <= i <= his.size, 0 <= j <= theirs.size
+
+  (i == his.size and j == theirs.size)
+    or (i + step.taken <= his.size
+      and j + step.given <= theirs.size
+      and (step.taken > 0 or step.given == 1)
+      and if i < his.size and his[i].key.is_empty() { step.taken == 1 and step.given == 0 })
+}
+
+// `steps` has to be filled in for all that comes after `his[i]` and `theirs[j]`.
+inline fn best_step(steps: [List<Step>], his: [Token], theirs: [Token], i: Size, j: Size) -> Step {
+  proved require is_table(steps, his, theirs), i <= his.size, j <= theirs.size
+
+  claim fits(result, his, theirs, i, j)
+
+  // What only looks like a word is passed over.
+  if i < his.size and his[i].key.is_empty() {
+    return Step { ..steps[i + 1][j], taken: 1, given: 0 }
+  }
+
+  var best: Step? = none
+  for at, (taken, given) in step_sizes {
+    invariant if best is some(step) {
+      fits(step, his, theirs, i, j)
+    } else {
+      (at <= 1 or i == his.size) and (at <= 2 or j == theirs.size)
+    }
+
+    if i + taken > his.size or j + given > theirs.size { continue }
+    (was, now) = (his[i..i + taken], theirs[j..j + given])
+    own_cost = cost_of(was, now) else continue
+    next = steps[i + taken][j + given]
+    keeps_letters = next.keeps_letters and only_marks_or_respaces(was, now)
+    step = Step { taken, given, cost: own_cost + next.cost, keeps_letters }
+    if best is none or (best is some(rival) and step.beats(rival)) { best = step }
+  }
+
+  best else Step { taken: 0, given: 0, cost: 0, keeps_letters: true }  // Both have ended.
 }
 
 // Of two steps that cost the same, the earlier one here is taken.

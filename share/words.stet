@@ -29,10 +29,10 @@ pub fn split(text: Str) -> List<Word> {
   words
 }
 
+pub fn keys_by_place(text: Str) -> List<Text> { split(text).map(word => word.key) }
+
 // The words of a text, without those that only look like one.
-pub fn keys(text: Str) -> List<Text> {
-  split(text).map(word => word.key).filter(key => not key.is_empty())
-}
+pub fn keys(text: Str) -> List<Text> { keys_by_place(text).filter(key => not key.is_empty()) }
 
 const keycap = '\u{20e3}'  // This makes an emoji of the digit before it.
 
