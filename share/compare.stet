@@ -39,6 +39,12 @@ pub fn changes(message: Str, version: Str) -> List<Change> {
   // Making all the changes to his message gives the words that the relative typed.
   claim rewritten(words.keys_by_place(message), result) == spaced(words.keys(version))
 
+  // So a word whose key differs is never taken for the same word.
+  claim if result.is_empty() { words.keys(message) == words.keys(version) }
+
+  // If the relative only marked, split and joined his words, each of those comes whole.
+  claim come_whole(result, tokens(words.keys_by_place(message)), tokens(words.keys(version)))
+
   between(words.keys_by_place(message), words.keys(version))
 }
 
@@ -47,6 +53,8 @@ fn between(his_keys: [Text], their_keys: [Text]) -> List<Change> {
 
   claim are_in_order(result, his_keys.size)
   claim rewritten(his_keys, result) == spaced(their_keys)
+  claim if result.is_empty() { his_keys.filter(key => not key.is_empty()) == their_keys }
+  claim come_whole(result, tokens(his_keys), tokens(their_keys))
 
   (his, theirs) = (tokens(his_keys), tokens(their_keys))
   steps = best_steps(his, theirs)
@@ -56,6 +64,12 @@ fn between(his_keys: [Text], their_keys: [Text]) -> List<Change> {
     invariant are_in_order(found, i)
     invariant are_words_or_gaps(found)
     invariant rewritten(his_keys[..i], found) == spaced(their_keys[..j])
+    invariant if found.is_empty() {
+      his_keys[..i].filter(key => not key.is_empty()) == their_keys[..j]
+    }
+
+    invariant come_whole(found, his, theirs)
+    invariant if can_respace(his, theirs, 0, 0) { can_respace(his, theirs, i, j) }
 
     step = steps[i][j]
     (was, now) = (his_keys[i..i + step.taken], their_keys[j..j + step.given])
@@ -71,6 +85,8 @@ fn between(his_keys: [Text], their_keys: [Text]) -> List<Change> {
       })
 
       proof replaced(his_keys, earlier, found[found.size - 1], i, i + step.taken, now)
+      prove theirs[j..j + step.given].map(token => token.key) == now
+      proof made_whole(found[found.size - 1], his, theirs, i, j, step)
     } else {
       proof kept(his_keys, found, i, i + step.taken)
       prove spaced(was) == spaced(now)
@@ -86,7 +102,7 @@ fn between(his_keys: [Text], their_keys: [Text]) -> List<Change> {
 
 // All the words that are added in one gap make one change.
 fn add_in_gap(edit found: List<Change>, gap: Size, word: Str) {
-  claim found == with_word_in_gap(old found, gap, word)
+  claim has_word_in_gap(found, old found, gap, word)
 
   if found.last()?.first == gap {
     found[found.size - 1].words.add(" {word}")
@@ -97,7 +113,9 @@ fn add_in_gap(edit found: List<Change>, gap: Size, word: Str) {
 
 fn tokens(keys: [Text]) -> List<Token> {
   claim result.size == keys.size
-  claim every at, token in result { token.key == keys[at] }
+  claim every at, token in result {
+    token.key == keys[at] and token.letters == words.bare_letters(keys[at])
+  }
 
   outlines = keys.map(key => words.outline(key))
   List.filled_by(keys.size, at => Token {
@@ -163,31 +181,15 @@ fn best_steps(his: [Token], theirs: [Token]) -> List<List<Step>> {
   steps
 }
 
-spec fn is_table(steps: [List<Step>], his: [Token], theirs: [Token]) -> Bool {
-  steps.size == his.size + 1 and every row in steps { row.size == theirs.size + 1 }
-}
-
-spec fn is_sound(steps: [List<Step>], his: [Token], theirs: [Token], i: Int, j: Int) -> Bool {
-  require is_table(steps, his, theirs), 0 <= i <= his.size, 0 <= j <= theirs.size
-
-  fits(steps[i][j], his, theirs, i, j)
-}
-
-spec fn fits(step: Step, his: [Token], theirs: [Token], i: Int, j: Int) -> Bool {
-  require 0 <= i <= his.size, 0 <= j <= theirs.size
-
-  (i == his.size and j == theirs.size)
-    or (i + step.taken <= his.size
-      and j + step.given <= theirs.size
-      and (step.taken > 0 or step.given == 1)
-      and if i < his.size and his[i].key.is_empty() { step.taken == 1 and step.given == 0 })
-}
-
 // `steps` has to be filled in for all that comes after `his[i]` and `theirs[j]`.
 inline fn best_step(steps: [List<Step>], his: [Token], theirs: [Token], i: Size, j: Size) -> Step {
   proved require is_table(steps, his, theirs), i <= his.size, j <= theirs.size
+  proved require every below in i + 1..=his.size {
+    every at in 0..=theirs.size { is_sound(steps, his, theirs, below, at) }
+  }
 
   claim fits(result, his, theirs, i, j)
+  claim respaces_if_it_can(result, his, theirs, i, j)
 
   // What only looks like a word is passed over.
   if i < his.size and his[i].key.is_empty() {
@@ -200,6 +202,14 @@ inline fn best_step(steps: [List<Step>], his: [Token], theirs: [Token], i: Size,
       fits(step, his, theirs, i, j)
     } else {
       (at <= 1 or i == his.size) and (at <= 2 or j == theirs.size)
+    }
+
+    invariant if best is some(step) and step.keeps_letters {
+      can_begin(his, theirs, i, j, step.taken, step.given)
+    }
+
+    invariant every (a, b) in step_sizes[..at] {
+      if can_begin(his, theirs, i, j, a, b) { best?.keeps_letters == true }
     }
 
     if i + taken > his.size or j + given > theirs.size { continue }
@@ -222,6 +232,8 @@ const step_sizes: List<(Size, Size)> = [
 // Returns none if the two runs of words can't be one change. Words that are split, joined or
 // swapped are one, since half of that change would teach something wrong.
 fn cost_of(his: [Token], theirs: [Token]) -> Int? {
+  claim if is_respacing(his, theirs) or his.size + theirs.size == 1 { result is not none }
+
   match (his, theirs) {
     ([was], [now]) => pairing_cost(was, now)
     ([_], []) | ([], [_]) => adding_cost
@@ -247,6 +259,10 @@ fn splitting_cost(one: Token, run: [Token]) -> Int? {
 }
 
 fn only_marks_or_respaces(his: [Token], theirs: [Token]) -> Bool {
+  proved require his.size <= 3, theirs.size <= 3
+
+  claim result == is_respacing(his, theirs)
+
   match (his, theirs) {
     ([one], run) | (run, [one]) => has_same_letters(one, run)
     else => false
@@ -254,13 +270,20 @@ fn only_marks_or_respaces(his: [Token], theirs: [Token]) -> Bool {
 }
 
 fn has_same_letters(one: Token, run: [Token]) -> Bool {
+  claim result
+    == (not run.is_empty()
+      and one.letters == letters_of(run)
+      and every part in run { not part.letters.is_empty() })
+
   var rest: Str = one.letters
-  for part in run {
+  for at, part in run {
+    invariant one.letters == letters_of(run[..at]) + rest
+
     if part.letters.is_empty() { return false }
     rest = rest.strip_prefix(part.letters) else return false
   }
 
-  rest.is_empty()
+  rest.is_empty() and not run.is_empty()
 }
 
 fn pairing_cost(was: Token, now: Token) -> Int {
@@ -277,4 +300,59 @@ fn pairing_cost(was: Token, now: Token) -> Int {
   }
 
   replacing_cost - 6 * (at_start + at_end) / max(a.size, b.size)
+}
+
+// ## What it means for a split or a join to come whole
+
+spec fn come_whole(found: [Change], his: [Token], theirs: [Token]) -> Bool {
+  if can_respace(his, theirs, 0, 0) {
+    every change in found { is_whole(change, his, theirs) }
+  }
+}
+
+// The change puts a run of the relative's words in place of a run of his with the same letters.
+// Half of a split or a join has fewer.
+spec fn is_whole(change: Change, his: [Token], theirs: [Token]) -> Bool {
+  (from, to) = (change.first / 2, (change.last + 1) / 2)
+  to <= his.size and any j in 0..theirs.size {
+    any given in 1..=min(3, theirs.size - j) {
+      is_respacing(his[from..to], theirs[j..j + given])
+        and change.words == spelled(theirs[j..j + given])
+    }
+  }
+}
+
+// One word is marked or split into two or three, or two or three are joined, with the same letters.
+spec fn is_respacing(was: [Token], now: [Token]) -> Bool {
+  ((was.size == 1 and 1 <= now.size <= 3) or (now.size == 1 and 1 <= was.size <= 3))
+    and (every token in was { not token.letters.is_empty() })
+    and (every token in now { not token.letters.is_empty() })
+    and letters_of(was) == letters_of(now)
+}
+
+spec fn spelled(run: [Token]) -> [u8] { run.map(token => token.key).join(" ") }
+spec fn letters_of(run: [Token]) -> [u8] { run.flat_map(token => token.letters.bytes) }
+
+// There's some way to get from `his[i..]` to `theirs[j..]` by those alone.
+spec fn can_respace(his: [Token], theirs: [Token], i: Int, j: Int) -> Bool {
+  require 0 <= i <= his.size, 0 <= j <= theirs.size
+  decreases (his.size - i, 1)
+
+  if i == his.size { return j == theirs.size }
+  if his[i].key.is_empty() { return can_respace(his, theirs, i + 1, j) }
+  can_begin(his, theirs, i, j, 1, 1)
+    or can_begin(his, theirs, i, j, 1, 2)
+    or can_begin(his, theirs, i, j, 2, 1)
+    or can_begin(his, theirs, i, j, 1, 3)
+    or can_begin(his, theirs, i, j, 3, 1)
+}
+
+spec fn can_begin(his: [Token], theirs: [Token], i: Int, j: Int, taken: Int, given: Int) -> Bool {
+  require 0 <= i <= his.size, 0 <= j <= theirs.size, taken >= 0, given >= 0
+  decreases (his.size - i, 0)
+
+  0 < taken <= his.size - i
+    and given <= theirs.size - j
+    and is_respacing(his[i..i + taken], theirs[j..j + given])
+    and can_respace(his, theirs, i + taken, j + given)
 }

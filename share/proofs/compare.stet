@@ -42,12 +42,17 @@ proof fn replaced(keys: [Text], found: [Change], change: Change, from: Int, to: 
   prove keys[..to][..from] == keys[..from] and (found + [change])[..found.size] == found
 }
 
-spec fn with_word_in_gap(found: [Change], gap: Size, word: Str) -> [Change] {
-  if found.last() is some(change) and change.first == gap {
-    found[..found.size - 1] + [Change { ..change, words: change.words + " " + word }]
-  } else {
-    found + [Change { first: gap, last: gap, words: word }]
-  }
+spec fn has_word_in_gap(found: [Change], earlier: [Change], gap: Int, word: Str) -> Bool {
+  added = found.last() else return false
+  (rest, words) = (found[..found.size - 1], added.words)
+  added.first == gap
+    and if earlier.last() is some(was) and was.first == gap {
+      rest == earlier[..earlier.size - 1]
+        and added.last == was.last
+        and words == was.words + " " + word
+    } else {
+      rest == earlier and added.last == gap and words == word
+    }
 }
 
 spec fn are_words_or_gaps(found: [Change]) -> Bool {
@@ -59,8 +64,51 @@ spec fn are_words_or_gaps(found: [Change]) -> Bool {
 
 proof fn added_in_gap(keys: [Text], earlier: [Change], found: [Change], word: Text) {
   require are_in_order(earlier, keys.size), are_words_or_gaps(earlier), not word.is_empty()
-  require found == with_word_in_gap(earlier, 2 * keys.size, word)
+  require has_word_in_gap(found, earlier, 2 * keys.size, word)
 
   claim are_in_order(found, keys.size) and are_words_or_gaps(found)
   claim rewritten(keys, found) == rewritten(keys, earlier) + spaced([word])
+}
+
+proof fn made_whole(change: Change, his: [Token], theirs: [Token], i: Int, j: Int, step: Step) {
+  require 0 <= i <= his.size, 0 <= j <= theirs.size
+  require change.first == 2 * i + 1, change.last == 2 * (i + step.taken) - 1
+
+  claim if can_begin(his, theirs, i, j, step.taken, step.given)
+      and change.words == spelled(theirs[j..j + step.given]) {
+    is_whole(change, his, theirs)
+  } by {
+    prove is_respacing(his[change.first / 2..(change.last + 1) / 2], theirs[j..j + step.given])
+  }
+}
+
+// ## What the table of steps holds
+
+spec fn is_table(steps: [List<Step>], his: [Token], theirs: [Token]) -> Bool {
+  steps.size == his.size + 1 and every row in steps { row.size == theirs.size + 1 }
+}
+
+spec fn is_sound(steps: [List<Step>], his: [Token], theirs: [Token], i: Int, j: Int) -> Bool {
+  require is_table(steps, his, theirs), 0 <= i <= his.size, 0 <= j <= theirs.size
+
+  fits(steps[i][j], his, theirs, i, j) and respaces_if_it_can(steps[i][j], his, theirs, i, j)
+}
+
+spec fn respaces_if_it_can(step: Step, his: [Token], theirs: [Token], i: Int, j: Int) -> Bool {
+  require 0 <= i <= his.size, 0 <= j <= theirs.size
+
+  step.keeps_letters == can_respace(his, theirs, i, j)
+    and if step.keeps_letters and i < his.size and not his[i].key.is_empty() {
+      can_begin(his, theirs, i, j, step.taken, step.given)
+    }
+}
+
+spec fn fits(step: Step, his: [Token], theirs: [Token], i: Int, j: Int) -> Bool {
+  require 0 <= i <= his.size, 0 <= j <= theirs.size
+
+  (i == his.size and j == theirs.size)
+    or (i + step.taken <= his.size
+      and j + step.given <= theirs.size
+      and (step.taken > 0 or step.given == 1)
+      and if i < his.size and his[i].key.is_empty() { step.taken == 1 and step.given == 0 })
 }
