@@ -1,0 +1,262 @@
+// Compares the exports with a slow, plain model of NOTES.md, which shares no code with them.
+import calls { Edit, Seen }
+import server/backend { fake_user }
+import ../share/changes { Change }
+import ../share/parts { Part }
+import ./corrections
+import ./dispute { Decision, Dispute }
+import ./feedback { Correction }
+import ./notebook
+import ./prompts
+import ./prompts { PromptKind }
+import ./review { Standing }
+import ./settling
+import ./state { Message, Person, State, Usual, VersionText, empty_state }
+import ./versions
+
+// Dan has written this twice, so that one message's rows can be mistaken for the other's.
+const message = "oko si oja"
+
+type Sent = earlier | later
+type Relative = bisi | tunde | mama | baba
+type Elder = mama | baba
+
+table Way    | text: VersionText {
+  same       | "Oko si oja!"
+  car        | "ọkọ̀ si oja"
+  car_market | "ọkọ̀ si ọjà"
+  husband    | "ọkọ sí oja"
+  hoe        | "ọkọ́ si ọjà"
+  market     | "oko sí ọjà"
+  joined     | "oko sọ́jà"
+  misjoined  | "oko sójà"
+  went       | "oko lọ si ọjà"
+}
+
+fn at(spot: Size, words: Str) -> Change { Change { first: spot, last: spot, words } }
+
+fn Way.changes(self) -> List<Change> {
+  match self {
+    :same => []
+    :car => [at(1, "ọkọ̀")]
+    :car_market => [at(1, "ọkọ̀"), at(5, "ọjà")]
+    :husband => [at(1, "ọkọ"), at(3, "sí")]
+    :hoe => [at(1, "ọkọ́"), at(5, "ọjà")]
+    :market => [at(3, "sí"), at(5, "ọjà")]
+    :joined => [Change { first: 3, last: 5, words: "sọ́jà" }]
+    :misjoined => [Change { first: 3, last: 5, words: "sójà" }]
+    :went => [at(2, "lọ"), at(5, "ọjà")]
+  }
+}
+
+// ## The model of one message
+
+data Verdict { options: List<Change>, decision: Decision }
+
+data Model {
+  versions: Map<Relative, Way> = Map(),
+  verdicts: Map<Int, Verdict> = Map(),  // by spot
+  opened: List<Change> = [],
+  asked: Size = 0,
+}
+
+fn Model.votes(self, change: Change) -> Size {
+  @versions.values().count(way => way.changes().has(change))
+}
+
+// Every change that someone has made, in the order of their words.
+fn Model.offered(self) -> List<Change> {
+  var found = List<Change>()
+  for change in @versions.values().flat_map(way => way.changes()) {
+    if not found.has(change) { found.push(change) }
+  }
+
+  found.sorted_by(change => change.words[..])
+}
+
+fn Model.options(self, spot: Int) -> List<Change> {
+  @offered().filter(change => change.first <= spot <= change.last)
+}
+
+fn Model.decision(self, spot: Int) -> Decision {
+  verdict = @verdicts.get(spot) else return :undecided
+  if @options(spot).any(option => not verdict.options.has(option)) { return :undecided }
+  if verdict.decision is :choose(change) and @votes(change) == 0 { return :undecided }
+  verdict.decision
+}
+
+fn Model.standing(self, change: Change) -> Standing {
+  spots = List.filled_by(change.last - change.first + 1, step => change.first + step)
+  (open, settled) = (
+    spots.filter(spot => @decision(spot) is :undecided),
+    spots.filter(spot => @decision(spot) is not :undecided),
+  )
+
+  if @votes(change) == 0 { return :withdrawn }
+  if settled.any(spot => @decision(spot) != :choose(change)) { return :overruled }
+  if open.any(spot => @options(spot).size > 1) { return :disputed }
+  if settled.is_empty() { :agreed } else { :chosen }
+}
+
+fn Model.best_unopened(self) -> Change? {
+  @offered()
+    .filter(change => @standing(change) is :agreed | :chosen and not @opened.has(change))
+    .min_by(change => (-@votes(change), change.first))
+}
+
+fn Model.open(edit self, usual: Size, count: Size) {
+  @asked = if count > usual { count } else { 0 }
+  while @opened.size < count { @opened.push(@best_unopened() else break) }
+}
+
+fn Model.shown(self, usual: Size) -> List<Correction> {
+  @opened[..min(@opened.size, max(usual, @asked))].map(change => Correction {
+    change,
+    votes: @votes(change),
+    standing: @standing(change),
+  })
+}
+
+fn Model.prompt(self, usual: Size) -> PromptKind? {
+  shown = @shown(usual).size
+  if shown < max(usual, @asked) and @best_unopened() is not none { return :ready }
+  if shown > 0 { return :opened }
+  if @versions.is_empty() { return none }
+  if @offered().is_empty() { :praised } else { :answered }
+}
+
+// Neighboring spots with the same options and the same decision are one dispute.
+fn Model.disputes(self) -> List<Dispute> {
+  var found = List<Dispute>()
+  for spot in 0..=6 {
+    (options, decision) = (@options(spot), @decision(spot))
+    if options.is_empty() or (options.size == 1 and decision is :undecided) { continue }
+    joins = spot > 0 and options == @options(spot - 1) and decision == @decision(spot - 1)
+    first = if joins { found.pop()?.first else panic("it was added") } else { spot }
+    found.push(Dispute { first, last: spot, options, decision })
+  }
+
+  found
+}
+
+// ## Doing the same to both
+
+type Few = Size where it <= 4
+
+type Action =
+  | retype(Sent, Relative, Way)
+  | take_back(Sent, Relative)
+  | look(Sent, Elder, dispute: Few)  // What's on an elder's screen may then fall behind.
+  | decide(Elder, choice: Few)
+  | open(Sent, count: Few)
+  | set_usual(Usual)
+
+type World {
+  db: State,
+  models: List<Model> = [Model {}, Model {}],
+  usual: Size = 2,
+  screens: Map<Elder, (Sent, Dispute)> = Map(),
+}
+
+fn World.new() -> World {
+  var db = empty_state()
+  db.people.put("dan", Person { name: "Dan", part: :learner })
+  for relative in Relative.all {
+    part: Part = if relative is :mama | :baba { :elder } else { :relative }
+    db.people.put(relative.name, Person { name: "Someone", part })
+  }
+
+  written = Message { author_id: "dan", text: message, sent_at: Moment.epoch(), is_practice: true }
+  for id in Sent.all { db.messages.put(id.name, written) }
+  World { db }
+}
+
+fn World.act(edit self, action: Action) {
+  match action {
+    :retype(id, relative, way) => {
+      was = @models[Int(id)].versions.get(relative)?.text else message
+      _ = versions.save(fake_user(relative.name), edit @db, id.name, Edit.of(was, way.text))
+      @models[Int(id)].versions[relative] = way
+    }
+    :take_back(id, relative) => {
+      was = @models[Int(id)].versions.swap_remove(relative)?.text
+      versions.take_back(fake_user(relative.name), edit @db, id.name, Seen.of(was))
+    }
+    :look(id, elder, pick) => {
+      disputes = @models[Int(id)].disputes()
+      if not disputes.is_empty() { @screens[elder] = (id, disputes[pick % disputes.size]) }
+    }
+    :decide(elder, pick) => @decide(elder, pick)
+    :open(id, count) => {
+      corrections.open(fake_user("dan"), edit @db, id.name, count)
+      @models[Int(id)].open(@usual, count)
+    }
+    :set_usual(usual) => {
+      corrections.set_usual(fake_user("dan"), edit @db, usual)
+      @usual = usual
+    }
+  }
+
+  @check()
+}
+
+fn World.decide(edit self, elder: Elder, pick: Few) {
+  (id, seen) = copy @screens.get(elder) else return
+  choices = seen.options.map(option => Decision.choose(option)) + [Decision.keep_his, :undecided]
+  decision = choices[pick % choices.size]
+  user = fake_user(elder.name)
+  if not @models[Int(id)].disputes().has(seen) {
+    expect settling.decide(user, edit @db, id.name, Seen.of(seen), decision) fails calls.CallError(
+      e
+    ) and e.kind is :invalid
+    return
+  }
+
+  settling.decide(user, edit @db, id.name, Seen.of(seen), decision)
+  for spot in seen.first..=seen.last {
+    @models[Int(id)].verdicts[spot] = Verdict { options: seen.options, decision }
+  }
+}
+
+fn World.check(self) {
+  (dan, cases) = (fake_user("dan"), settling.cases(fake_user("mama"), @db, 99))
+  prompted = prompts.latest(dan, @db, 9)
+  var times = Map<Text, Int>()
+  for id in Sent.all {
+    model = @models[Int(id)]
+    (told, shown) = (corrections.of_message(dan, @db, id.name).feedback, model.shown(@usual))
+    best = model.best_unopened()
+    expect told.corrections == shown
+    expect told.has_more == (model.opened.size > shown.size or best is not none)
+    expect told.is_overtaken == (best is some(it) and shown.any(had => had.votes < model.votes(it)))
+    expect told.waits_for_elder == model.offered().any(it => model.standing(it) is :disputed)
+    expect told.unchanged_count == model.versions.values().count(way => way is :same)
+    expect prompted.first_where(it => it.message_id == id.name)?.kind == model.prompt(@usual)
+
+    heard =
+      (cases.open + cases.settled).filter(it => it.message_id == id.name).map(it => it.hearing)
+    expect heard.map(it => it.dispute).sorted_by(it => it.first) == model.disputes()
+    expect heard.all(it => it.options.all(option => option.votes == model.votes(option.change)))
+
+    for correction in shown.filter(it => it.standing is :agreed | :chosen) {
+      times.get_or_insert(correction.change.words, 0) += 1
+    }
+  }
+
+  expect Map.of(notebook.entries(dan, @db), entry => (entry.now, entry.times)) == times
+}
+
+type Actions = List<Action> where it.size <= 40
+
+test "the pane, the notebook, the prompts and the disputes agree with a plain model" (
+  first_ways: [Way; 4],
+  actions: Actions,
+) {
+  var world = World()
+  for relative in Relative.all {
+    world.act(:retype(:later, relative, first_ways[Int(relative)]))
+  }
+
+  for elder in Elder.all { world.act(:look(:later, elder, 0)) }
+  for action in actions { world.act(action) }
+}
