@@ -1,8 +1,11 @@
+import sim
 import tasks
 import test_tabs { BrowserTab, css }
 import server/scenarios { becomes_true, kill, start, wait }
 import ./account { signed_in }
-import ./helpers { Family, car_or_husband, gather, market_trip, opened, retype, shown, write }
+import ./helpers {
+  Family, car_or_husband, gather, market_trip, opened, retype, shown, stagger, write,
+}
 import ./main { play }
 import ./people { id_of }
 import ./chat
@@ -62,13 +65,15 @@ test "his corrections are refused to everyone else, whatever their part" with sc
   })
 }
 
-test "he gets one correction when two devices ask as the relatives answer" with scenarios {
+test "he gets one correction when two devices ask as the relatives answer" (seed: sim.Seed)
+    with scenarios {
   play(() => {
     Family { dan, bisi, tunde, mama } = gather()
     id = write(dan, "Mo lo oja lana")
     retype(bisi, id, "Mo lo oja lánàá")
     simulate(only: [], () => {
       seen = tasks.map_index(4, turn => {
+        stagger(seed, turn)
         if turn == 0 { retype(tunde, id, "Mo lọ oja lana") }
         if turn == 2 { retype(mama, id, "Mo lọ ọjà lana") }
         opened(dan, id, 1).map(correction => correction.0)

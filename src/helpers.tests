@@ -1,6 +1,8 @@
 // A family for the scenes to share.
 import calls { Edit, Seen }
-import server/scenarios { TestClient }
+import random
+import sim
+import server/scenarios { TestClient, wait }
 import ./chat
 import ./chat { MessageText }
 import ./dispute { Decision }
@@ -65,4 +67,11 @@ pub fn settle(elder: TestClient, words: Str?) {
   choice = case.hearing.dispute.options.first_where(option => option.words == words)
   decision: Decision = if choice is some(change) { :choose(change) } else { :keep_his }
   elder.send(Server.settling.decide(case.message_id, Seen.of(case.hearing.dispute), decision))
+}
+
+// A scene is too long for `simulate` to try many orders of it. So a race takes a seed as well, by
+// which each caller sets off at once, or part of the way through another's call.
+pub fn stagger(seed: sim.Seed, caller: Int) {
+  var rng = random.new(u64(8 * Int(seed) + caller))
+  if rng.below(2) == 0 { wait(1ms * rng.below(12)) }
 }

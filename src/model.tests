@@ -260,3 +260,62 @@ test "the pane, the notebook, the prompts and the disputes agree with a plain mo
   for elder in Elder.all { world.act(:look(:later, elder, 0)) }
   for action in actions { world.act(action) }
 }
+
+// ## Races
+// The store runs one mutation at a time, so calls that are sent together take effect in some order.
+// The races in corrections.tests and settling.tests show that, and these try every such order.
+
+// Returns the world at the end of each order.
+fn in_every_order(world: World, actions: [Action]) -> List<World> {
+  if actions.is_empty() { return [copy world] }
+
+  var endings = List<World>()
+  for first, action in actions {
+    var next = copy world
+    next.act(action)
+    endings.append(in_every_order(next, actions[..first] + actions[first + 1..]))
+  }
+
+  endings
+}
+
+test "he gets one correction, in whatever order two devices ask and the relatives answer" {
+  var world = World()
+  world.act(:retype(:later, :bisi, :car))
+  endings = in_every_order(world, [
+    :open(:later, 1),
+    :open(:later, 1),
+    :retype(:later, :tunde, :market),
+    :retype(:later, :mama, :went),
+    :retype(:later, :baba, :car_market),
+    :set_usual(5),
+  ])
+
+  expect endings.size == 720
+  given = endings
+    .map(ending => corrections.of_message(fake_user("dan"), ending.db, "later"))
+    .map(practice => practice.feedback.corrections.map(shown => shown.change.words).join(", "))
+  expect Set.of(given) == Set.of<Text>(["ọkọ̀", "ọjà"])
+}
+
+test "two elders who saw the same dispute never both settle it, in whatever order" {
+  var world = World()
+  world.act(:retype(:later, :bisi, :car))
+  world.act(:retype(:later, :tunde, :husband))
+  for elder in Elder.all { world.act(:look(:later, elder, 0)) }
+
+  // Each step checks whether the elder is refused, and what Dan is then shown.
+  endings = in_every_order(world, [
+    :decide(:mama, 0),
+    :decide(:baba, 1),
+    :retype(:later, :mama, :hoe),
+    :take_back(:later, :mama),
+    :retype(:later, :baba, :car),
+    :open(:later, 2),
+  ])
+
+  expect endings.size == 720
+  given = endings.map(ending => ending.models[Int(Sent.later)].opened)
+  expect given.all(opened => opened.count(change => change.first == 1) <= 1)
+  expect ["ọkọ̀", "ọkọ"].all(words => given.any(opened => opened.has(at(1, words))))
+}

@@ -1,8 +1,9 @@
+import sim
 import tasks
 import test_tabs { css }
 import server/scenarios { TestClient, becomes_true, wait }
 import ./account { signed_in }
-import ./helpers { Family, car_or_husband, gather, opened, retype, settle, write }
+import ./helpers { Family, car_or_husband, gather, opened, retype, settle, stagger, write }
 import ./main { play }
 import ./people { id_of, invited }
 import ./chat
@@ -118,13 +119,15 @@ test "a ruling comes back with its choice, unless an elder has since decided aga
   })
 }
 
-test "of two elders who settle a word at once, one is told that it has changed" with scenarios {
+test "of two elders who settle a word at once, one is told that it has changed" (seed: sim.Seed)
+    with scenarios {
   play(() => {
     family = gather()
     elders = [copy family.mama, invited("Baba", :elder)]
     (id, seen) = (car_or_husband(family), first_dispute(family.mama))
     simulate(only: [], () => {
       replies = tasks.map_index(2, i => {
+        stagger(seed, i)
         elders[i].post_call(Server.settling.decide(id, seen, :choose(seen.value.options[i])))
       })
 
