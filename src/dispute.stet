@@ -94,7 +94,7 @@ fn at_spot(review: Review, spot: Spot) -> Dispute? {
 
   options = review.options_at(spot)
     .map(tally => tally.change)
-    .sorted_by(option => (option.words[..], option.first))
+    .sorted_by(option => (option.words[..], option.first, option.last))
   decision: Decision = match review.ruling_at(spot) {
     some(ruling) => if ruling.choice is some(change) { :choose(change) } else { :keep_his }
     none => :undecided

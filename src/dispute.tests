@@ -21,3 +21,12 @@ test "two ways of joining the same words are one dispute" {
   expect disputes_in("si oja", ["sọ́jà", "sójà"]) == ["1-3: sójà/sọ́jà"]
   expect disputes_in("si oja", ["sọ́jà", "sí ọjà"]) == ["1-1: sí/sọ́jà", "3-3: sọ́jà/ọjà"]
 }
+
+test "another vote doesn't reorder the options, even if only their spots differ" {
+  disputes = ["sọ́jà", "sọ́jà oja"].map(third => {
+    versions = ["sọ́jà", "sọ́jà oja", third].map(version => compare.changes("si oja", version))
+    all_in(Review(versions, []))
+  })
+
+  expect disputes[0] == disputes[1] and disputes[0][0].options.size == 2
+}

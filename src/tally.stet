@@ -37,6 +37,7 @@ pub fn ranked(versions: [List<Change>]) -> List<Tally> {
   }
 
   claim is_ranked(result)
+  claim every at in 1..result.size { result[at - 1].rank() < result[at].rank() }
 
   var tallies = List<Tally>()
   for version in versions {
@@ -46,7 +47,23 @@ pub fn ranked(versions: [List<Change>]) -> List<Tally> {
     }
   }
 
-  // The words break a last tie, so that the order doesn't tell whose version came first.
-  tallies.sort_by(tally => (-tally.votes, tally.change.first, tally.change.words[..]))
+  tallies.sort_by(tally => tally.rank())
   tallies
+}
+
+// No two changes tie on this, so the order doesn't tell whose version came first.
+fn Tally.rank(self) -> (Int, Int, Str, Int) {
+  (-@votes, @change.first, @change.words[..], @change.last)
+}
+
+// The ranking is the same whichever relative wrote which version.
+pub proof fn ranking_hides_who(versions: [List<Change>], swapped: [List<Change>]) {
+  require is_permutation(versions, swapped)
+
+  claim ranked(versions) == ranked(swapped)
+
+  prove every tally in ranked(versions) { ranked(swapped).has(tally) }
+  prove every tally in ranked(swapped) { ranked(versions).has(tally) }
+
+  same_members_sorted(ranked(versions), ranked(swapped), (a, b) => a.rank() < b.rank())
 }

@@ -25,3 +25,10 @@ test "a relative who repeats a change counts once toward it" {
 }
 
 expect ranked([]).is_empty() and rank("Mo dé", ["Mo dé"]).is_empty()
+
+test "the order doesn't tell whose version came first, even if only the spots differ" {
+  (joined, respelled) = ("sọ́jà", "sọ́jà oja")
+  found = [joined, respelled].map(version => compare.changes("si oja", version))
+  expect found[0][0].words == found[1][0].words and found[0] != found[1]
+  expect ranked(found) == ranked(found.reversed())
+}
