@@ -9,6 +9,7 @@ limits src/main.stet
   may edit ($DATA or data) including $MORE_DATA
   // No other mutation may ask for corrections on his behalf.
   only src/corrections may use src/corrections.open, src/corrections.set_usual
+  nobody may use saved_state.Tx.skip_proof
 
 // The sites that the page may load from or send to. It checks each address against this as it runs (stet doc NEEDS, Pages).
 limits site

@@ -29,6 +29,9 @@ claim never uses private_rows.read_as except [
   state.State.rules,
 ]
 
+// This returns corrections that he hasn't opened, so only the mutation that records them calls it.
+claim never uses access.next_lesson except [corrections.open]
+
 // The rules let his number or his lessons change only by what he has asked for, and only these two
 // can say what that is. Each claims that it's the number which it was sent.
 claim never uses state.State.note_request except [corrections.open, corrections.set_usual]

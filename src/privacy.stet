@@ -1,7 +1,10 @@
-// Proves that the shared chat can't show a correction. Nothing calls this.
+// Proves that the shared chat can't show a correction, nor a relative's pane another's version.
+// Nothing calls these.
 import server/backend { User }
+import server/private_rows { Private }
 import ./chat
-import ./state { State }
+import ./state { State, Version }
+import ./versions
 
 type Outcome<T, E> = replied(T) | refused(E)
 
@@ -23,5 +26,22 @@ pub fn chat_ignores_corrections(
   db.rulings = copy other.rulings
   db.lessons = copy other.lessons
   after = outcome(() => chat.latest(user, db, count))
+  proof_only(identical(before, after))
+}
+
+// A relative gets the same reply whether someone else adds, changes or takes back a version.
+pub fn retyping_ignores_others(
+  edit db: State,
+  user: User,
+  id: Text,
+  key: (Text, Text),
+  other: Private<Version>?,
+) -> ProofOnly<Bool> fails nothing {
+  claim result
+
+  if key.1 == user.id { return proof_only(true) }
+  before = outcome(() => versions.retyping(user, db, id))
+  if other is some(version) { db.versions.put(key, version) } else { db.versions.remove(key) }
+  after = outcome(() => versions.retyping(user, db, id))
   proof_only(identical(before, after))
 }
