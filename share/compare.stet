@@ -61,14 +61,14 @@ fn between(his_keys: [Text], their_keys: [Text]) -> List<Change> {
   var found = List<Change>(), i = 0, j = 0
   while i < his.size or j < theirs.size {
     invariant 0 <= i <= his.size and 0 <= j <= theirs.size
-    invariant are_in_order(found, i)
-    invariant are_words_or_gaps(found)
+
+    // The changes so far turn his first `i` words into the relative's first `j`.
     invariant rewritten(his_keys[..i], found) == spaced(their_keys[..j])
     invariant if found.is_empty() {
       his_keys[..i].filter(key => not key.is_empty()) == their_keys[..j]
     }
 
-    invariant come_whole(found, his, theirs)
+    // If his words can all be respaced into theirs, no step leaves that path.
     invariant if can_respace(his, theirs, 0, 0) { can_respace(his, theirs, i, j) }
 
     step = steps[i][j]
@@ -161,17 +161,11 @@ fn best_steps(his: [Token], theirs: [Token]) -> List<List<Step>> {
   row = List.filled(theirs.size + 1, Step { taken: 0, given: 0, cost: 0, keeps_letters: true })
   var steps = List.filled(his.size + 1, row)
   for i in reverse 0..his.size + 1 {
-    invariant is_table(steps, his, theirs)
     invariant every done in i..=his.size {
       every j in 0..=theirs.size { is_sound(steps, his, theirs, done, j) }
     }
 
     for j in reverse 0..theirs.size + 1 {
-      invariant is_table(steps, his, theirs)
-      invariant every done in i + 1..=his.size {
-        every at in 0..=theirs.size { is_sound(steps, his, theirs, done, at) }
-      }
-
       invariant every done in j..=theirs.size { is_sound(steps, his, theirs, i, done) }
 
       steps[i][j] = best_step(steps, his, theirs, i, j)
@@ -197,21 +191,7 @@ inline fn best_step(steps: [List<Step>], his: [Token], theirs: [Token], i: Size,
   }
 
   var best: Step? = none
-  for at, (taken, given) in step_sizes {
-    invariant if best is some(step) {
-      fits(step, his, theirs, i, j)
-    } else {
-      (at <= 1 or i == his.size) and (at <= 2 or j == theirs.size)
-    }
-
-    invariant if best is some(step) and step.keeps_letters {
-      can_begin(his, theirs, i, j, step.taken, step.given)
-    }
-
-    invariant every (a, b) in step_sizes[..at] {
-      if can_begin(his, theirs, i, j, a, b) { best?.keeps_letters == true }
-    }
-
+  for (taken, given) in step_sizes {
     if i + taken > his.size or j + given > theirs.size { continue }
     (was, now) = (his[i..i + taken], theirs[j..j + given])
     own_cost = cost_of(was, now) else continue

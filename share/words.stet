@@ -129,7 +129,6 @@ pub proof fn keys_follow_spelling(a: Str, b: Str) {
   claim (key_of(a) == key_of(b))
     == forms.are_equivalent(:nfd, signs_of(a).flat_map(tidied), signs_of(b).flat_map(tidied))
 
-  forms.same_form_iff_equivalent(:nfc, key_of(a), key_of(b))
   utf8_back(key_of(a), key_of(b))
 }
 

@@ -62,13 +62,6 @@ fn all_in(review: Review) -> List<Dispute> {
   var disputes = List<Dispute>()
   last_spot = review.tallies.map(tally => tally.change.last).max() else return []
   for spot in 0..=last_spot {
-    invariant every dispute in disputes { is_complete(dispute, review) }
-    invariant every done in 0..spot {
-      if is_contested(review, done) {
-        any dispute in disputes { dispute.first <= done <= dispute.last }
-      }
-    }
-
     found = at_spot(review, spot) else continue
     if disputes.last() is some(previous) and continues(previous, found) {
       disputes[disputes.size - 1].last = spot

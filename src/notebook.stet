@@ -30,8 +30,6 @@ export query entries(user: User, db: State) -> List<Entry> {
   viewer = access.viewer(db, user)
   var by_id = Map<Text, Entry>()
   for (message_id, message) in access.messages_with_lessons(db, viewer) {
-    invariant every _, entry in by_id { is_his_to_see(entry, db, user.id) }
-
     for correction in access.feedback(db, viewer, message_id).corrections {
       invariant every _, entry in by_id { is_his_to_see(entry, db, user.id) }
 

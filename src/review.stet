@@ -193,9 +193,7 @@ proof fn Review.winner_obeys(self, change: Change) {
 proof fn Review.one_winner(self, one: Tally, other: Tally, spot: Spot) {
   require @tallies.has(one), @tallies.has(other), @wins(one.change), @wins(other.change)
 
-  claim if one.change.covers(spot) and other.change.covers(spot) { one.change == other.change } by {
-    prove @wins_at(one.change, spot) and @wins_at(other.change, spot)
-  }
+  claim if one.change.covers(spot) and other.change.covers(spot) { one.change == other.change }
 }
 
 pub spec fn Review.is_chosen_at(self, change: Change, spot: Spot) -> Bool {

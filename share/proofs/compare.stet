@@ -5,8 +5,6 @@ proof fn spaced_in_two(keys: [Text], from: Int, to: Int) {
   require 0 <= from <= to <= keys.size
 
   claim spaced(keys[..to]) == spaced(keys[..from]) + spaced(keys[from..to])
-
-  prove keys[..to] == keys[..from] + keys[from..to]
 }
 
 proof fn joined_is_spaced(keys: [Text]) {
@@ -20,14 +18,6 @@ proof fn kept(keys: [Text], found: [Change], from: Int, to: Int) {
   require 0 <= from <= to <= keys.size, are_in_order(found, from)
 
   claim rewritten(keys[..to], found) == rewritten(keys[..from], found) + spaced(keys[from..to])
-
-  if found.last() is some(change) {
-    rest = (change.last + 1) / 2
-    prove keys[..to][rest..] == keys[..from][rest..] + keys[from..to]
-    prove keys[..to][..change.first / 2] == keys[..from][..change.first / 2]
-  } else {
-    spaced_in_two(keys, from, to)
-  }
 }
 
 proof fn replaced(keys: [Text], found: [Change], change: Change, from: Int, to: Int, now: [Text]) {
@@ -39,7 +29,6 @@ proof fn replaced(keys: [Text], found: [Change], change: Change, from: Int, to: 
   claim rewritten(keys[..to], found + [change]) == rewritten(keys[..from], found) + spaced(now)
 
   joined_is_spaced(now)
-  prove keys[..to][..from] == keys[..from] and (found + [change])[..found.size] == found
 }
 
 spec fn has_word_in_gap(found: [Change], earlier: [Change], gap: Int, word: Str) -> Bool {
@@ -77,8 +66,6 @@ proof fn made_whole(change: Change, his: [Token], theirs: [Token], i: Int, j: In
   claim if can_begin(his, theirs, i, j, step.taken, step.given)
       and change.words == spelled(theirs[j..j + step.given]) {
     is_whole(change, his, theirs)
-  } by {
-    prove is_respacing(his[change.first / 2..(change.last + 1) / 2], theirs[j..j + step.given])
   }
 }
 

@@ -11,7 +11,6 @@ proof fn yoruba_is_tidy(word: Str) {
 
   claim forms.normalize_spec(:nfd, signs_of(word).flat_map(tidied)) == signs_of(word)
 
-  prove every sign in signs_of(word) { tidied(sign) == [sign] }
   prove signs_of(word).flat_map(tidied) == signs_of(word)
 
   forms.form_matches_spec(:nfd, unicode.lower(word))
