@@ -1,7 +1,7 @@
 # Notes
 
 ## Open questions
-There are none.
+- Does rule 13 have to hold in a long run of one vowel, when the version also makes some other kind of change? Today "ooo o o oo o mà pupa" as "ò óò ọ ọ óòọ mà dúdú" gives "ooo → ò", which is half of a split. Without "dúdú" it comes whole. Three other ways of weighing the steps mended this, but each misread some ordinary phrases, so the comparison is as it was.
 
 ## Rules that must always hold
 One server holds one family. Each person in it has a part: learner, relative or elder. An elder is a relative too. An organizer looks after the accounts, and may have any part.
@@ -32,7 +32,7 @@ One server holds one family. Each person in it has a part: learner, relative or 
 
 ## Other rules
 **Words**
-- Capitals, punctuation and emoji aren't changes. A hyphen or an apostrophe inside a word is part of it.
+- Capitals, punctuation, emoji and invisible signs aren't changes. A hyphen or an apostrophe inside a word is part of it.
 - A letter is the same however a keyboard encodes it, and a short line under it counts as an underdot.
 - When one word becomes two or three, or two or three become one, and the letters are the same and in the same order once marks are set aside, that's one change, as in "rii → rí i".
 - A split or a join is also one change if it doubles a letter or undoes that, as in "ekaaro → ẹ káàárọ̀", or if two words lose a vowel where they meet, as in "si oja → sọ́jà". But a word that's really added or left out is a change of its own, so "ri" as "rí i" is two.

@@ -16,31 +16,50 @@ Open http://127.0.0.1:8080, sign in with that address, and say what your own par
 `stet run --watch` serves it at http://127.0.0.1:8081 while you work on it. That and `stet test` need Node 22.15 or later, the page tests need Chromium, and `stet test --scripts` needs Python 3 too.
 
 ## What's proved
-These hold for every change to the saved data (src/rules.stet):
-- Only the learner opens corrections on his message. The record of those that he has opened never loses one, and never grows past the number that he asked for. Nobody else can change that number.
+The proofs cover calls that return, and take Stet's store and its Unicode tables on trust.
+
+**For every change to the saved data,** whichever route makes it (src/rules.stet):
+- Only the learner opens corrections on his message, and the record of those that he has opened never loses one. Nobody else can change his number.
+- His usual number changes only to the one that he sent. A message's record changes only if the last number that he sent was for that message, and never grows past it. Only the two mutations in src/corrections.stet can say what he sent.
 - Only a relative or an elder retypes a message, and it has to be a learner's and not their own. They have one version of it, in their own name.
-- Only an elder settles a word, and not in their own message.
+- Only an elder settles a word, and not in their own message. Saving or taking back a version never changes a ruling.
 - Only the family writes in the chat. A message is never edited, only its author deletes it, and its versions and corrections go with it.
 - Saving a version, settling a word or opening a correction never posts a message.
 - Only an organizer gives out parts.
 
-And these hold for every call:
-- The chat's messages come back the same, whatever versions and corrections there are (src/privacy.stet).
-- A message's corrections are given only to its author. They're all in his record, and no more than his number. Disputes are given only to an elder who didn't write the message (src/access.stet).
-- A change's count is the number of versions that have it, and the highest count is ranked first (src/tally.stet).
-- Where relatives changed a word differently, a change stands only if an elder chose it over the others. A change that nobody opposed or ruled on always stands (src/review.stet).
-- Opening corrections fills his number if there are enough, and passes over none with a higher count (src/lesson.stet).
+**From a version to its changes** (share/words.stet, share/compare.stet, src/versions.stet):
+- Two words in Yoruba's letters are the same just when they have the same small letters with the same tone marks and underdots. A mark is never cut off the end of a word. Where a word otherwise begins and ends is only tested.
+- The changes that are saved with a version, put into his message, give the words that the relative typed. No two of them touch the same word, and if there are none, the words are the same.
+- If a whole version only marks words, splits them in two or three and joins two or three, and keeps their letters, each change has all the letters of the words that it replaces. So none is half of a split or a join. Taking the marks off to compare those letters is only tested.
+
+**From the changes to his corrections** (src/access.stet, src/tally.stet, src/review.stet, src/lesson.stet):
+- A change's count is the number of relatives whose version of that message has it. The highest count is ranked first, and a tie goes to the earlier word. The ranking is the same whoever wrote which version.
+- Where relatives changed a word differently, a change stands only if an elder chose it over all the others. The chosen change does stand, if it also wins at any other word that it covers. If the elder kept his own word, no change to it stands, even when only one is left. A change that nobody opposes stands, unless a ruling in force says otherwise.
+- A ruling is in force just while the elder has seen every change to that word, and someone still makes the chosen one. So one that has lapsed comes back.
+- The disputes that are found in a message include every word that relatives changed differently, with all its changes. A decision that's accepted takes effect at the words that the elder was shown, and at no others.
+- Asking for corrections on his own message always succeeds while he's in the family, and saves the number that he sent. It fills that number if enough changes stand, each time with the best of those that he doesn't have.
+
+**What's shown:**
+- The chat's messages come back the same, whatever versions and corrections there are. A relative's pane comes back the same, whatever versions the others have (src/privacy.stet).
+- A message's corrections are given only to its author. He gets just those that he has opened, up to his number, each with its true count and whether it still stands. Disputes are given only to an elder who didn't write the message (src/access.stet).
+- Each entry in his notebook is one of those corrections, and still stands (src/notebook.stet).
+- A prompt has no words but its message's own. It says that corrections are ready only if he has room for one, and that he has opened some only if they're within his number (src/prompts.stet).
+
+## What's checked as it runs
+- The rules on saved data are checked again at every change. A start also checks that nothing has outlived its message.
+- A ruling is saved under its own word, and someone whose invitation is withdrawn has never chosen a number. The proofs above rest on these two, and a call that finds either false is refused.
 
 ## What's only tested
-- Finding the words and lining two versions up, and so that a tone mark or an underdot makes a different word, and that a split or a join is one change. Tests draw messages whose words are marked, split and joined, and check the exact changes.
-- That those proved steps are joined up rightly: that a message's own versions are counted, that he opens from the changes which stand, and that his number and the elder's choice are saved as they were sent.
+- That two versions are lined up as a person would line them up, and that a version with his own words has no changes. That includes a split or a join that changes a letter, or is in a version with some other kind of change. NOTES.md has a case where that one goes wrong.
+- That the notebook leaves nothing out and counts rightly, that a prompt appears when it should, and that the elder's screen lists each dispute and accepts a decision. src/model.tests compares these with a plain model.
+- Races. The model tries all 720 orders of six calls, for two devices that ask at once and for two elders who settle at once. Under `--thorough`, each race also runs through the server with 128 different timings.
 - That no other query shows a version, an unopened correction or who made a change. Those tables are private, and tests compare the replies with and without each secret.
-- Accounts, the notebook, and everything on the page.
+- Accounts, how a change is put into words, and everything on the page.
 
 Nobody is shown who made a change, but in a small family he may guess, and the server's files record it. An organizer could also invite themselves as an elder under a second address. No Yoruba speaker has checked the few Yoruba phrases on the page.
 
 ## The code
-- share/ has the Yoruba: words, marks, and comparing two versions. The server and the page both use it.
+- share/ has the Yoruba: words, marks, and comparing two versions. The server and the page both use it, and its lemmas are in share/proofs/.
 - src/ is the server. Start with state.stet, rules.stet and access.stet. tally, review, dispute, lesson and feedback are plain functions on one message's changes, and routes.stet lists the files that the page calls.
 - site/ is the page, which starts in site/src/app.stet.
 
