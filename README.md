@@ -37,7 +37,7 @@ The proofs cover calls that return, and take Stet's store and its Unicode tables
 - Where relatives changed a word differently, a change stands only if an elder chose it over all the others. The chosen change does stand, if it also wins at any other word that it covers. If the elder kept his own word, no change to it stands, even when only one is left. A change that nobody opposes stands, unless a ruling in force says otherwise.
 - A ruling is in force just while the elder has seen every change to that word, and someone still makes the chosen one. So one that has lapsed comes back.
 - The disputes that are found in a message include every word that relatives changed differently, with all its changes. A decision that's accepted takes effect at the words that the elder was shown, and at no others.
-- Asking for corrections on his own message always succeeds while he's in the family, and saves the number that he sent. It fills that number if enough changes stand, each time with the best of those that he doesn't have.
+- Asking for corrections on a message of his that can be retyped always succeeds while he's in the family, and saves the number that he sent. It fills that number if enough changes stand, each time with the best of those that he doesn't have.
 
 **What's shown:**
 - The chat's messages come back the same, whatever versions and corrections there are. A relative's pane comes back the same, whatever versions the others have (src/privacy.stet).

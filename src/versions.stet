@@ -39,6 +39,11 @@ export mutation save(
         == Version { text: result, changes: compare.changes(written.text, result) }
   }
 
+  // Its text is the one that was sent.
+  claim if succeeds and db.messages.row(id) is some(written) {
+    result == typed.over(own_text(old db, user, id) else written.text)
+  }
+
   claim db.versions.differs_only_at(old db.versions, (id, user.id))
 
   viewer = access.viewer(db, user)
@@ -51,6 +56,11 @@ export mutation save(
   version = Version { text, changes: compare.changes(message.text, text) }
   db.versions.put((id, viewer.id), Private(viewer.id, version))
   text
+}
+
+spec fn own_text(db: State, user: User, id: Str) -> VersionText? {
+  if db.versions.row((id, user.id))?.owner != user.id { return none }
+  access.saved_version(db, id, user.id)?.text
 }
 
 export mutation take_back(user: User, edit db: State, id: Text, seen: Seen<VersionText?>) {
