@@ -37,6 +37,24 @@ test "one decision settles two ways of joining the same words" with scenarios {
   })
 }
 
+test "a join that's chosen at both its words stands, with no question about the gap"
+    with scenarios {
+  was_settled_before = each(false, true)
+  play(() => {
+    Family { dan, bisi, tunde, mama } = gather()
+    id = write(dan, "si oja")
+    retype(bisi, id, "sọ́jà")
+    retype(tunde, id, "sójà")
+    if was_settled_before { settle(mama, "sójà") }
+    retype(mama, id, "sí ọjà")
+    waiting = mama.send(Server.settling.open_count())
+    for _ in 0..2 { settle(mama, "sọ́jà") }
+
+    expect waiting == 2 and mama.send(Server.settling.open_count()) == 0
+    expect opened(dan, id, 2) == [("sọ́jà", 1)]
+  })
+}
+
 test "only an elder sees or settles a dispute, and not in their own message" with scenarios {
   play(() => {
     family = gather()
