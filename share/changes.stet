@@ -6,6 +6,7 @@ pub type Spot = Size
 
 pub fn spot_of_word(index: Size) -> Spot { 2 * index + 1 }
 pub fn spot_before_word(index: Size) -> Spot { 2 * index }
+pub fn is_gap(spot: Spot) -> Bool { spot % 2 == 0 }
 
 // Puts `words` in place of whatever is in the spots from `first` to `last`. That's usually one
 // spot. `words` has keys with spaces between them, so two relatives agree when their changes are

@@ -16,6 +16,10 @@ pub data Hearing { dispute: Dispute, options: List<Tally>, version_count: Size }
 pub fn hearings(review: Review) -> List<Hearing> {
   claim every hearing in result { is_complete(hearing.dispute, review) }
 
+  // An elder is only asked about a word that relatives changed differently, or a gap where they
+  // differ on what to add.
+  claim every hearing in result { is_called_for(hearing.dispute, review) }
+
   // A word that relatives changed differently is always put to the elder.
   claim every spot: Spot {
     if is_contested(review, spot) {
@@ -40,6 +44,14 @@ pub spec fn are_options_at(options: [Change], review: Review, spot: Spot) -> Boo
     and every tally in review.tallies {
       if tally.change.covers(spot) { options.has(tally.change) }
     }
+}
+
+spec fn is_called_for(dispute: Dispute, review: Review) -> Bool {
+  if dispute.decision is :undecided {
+    dispute.options.size >= 2 and not review.is_bare_gap(dispute.first)
+  } else {
+    review.ruling_at(dispute.first) is not none
+  }
 }
 
 spec fn is_contested(review: Review, spot: Spot) -> Bool {

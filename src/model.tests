@@ -31,6 +31,7 @@ table Way    | text: VersionText {
   joined     | "oko sọ́jà"
   misjoined  | "oko sójà"
   went       | "oko lọ si ọjà"
+  which      | "oko si èwo oja"
 }
 
 fn at(spot: Size, words: Str) -> Change { Change { first: spot, last: spot, words } }
@@ -46,6 +47,7 @@ fn Way.changes(self) -> List<Change> {
     :joined => [Change { first: 3, last: 5, words: "sọ́jà" }]
     :misjoined => [Change { first: 3, last: 5, words: "sójà" }]
     :went => [at(2, "lọ"), at(5, "ọjà")]
+    :which => [at(4, "èwo")]
   }
 }
 
@@ -85,8 +87,17 @@ fn Model.decision(self, spot: Int) -> Decision {
   verdict.decision
 }
 
+// His three words, and each gap where someone adds a word or an elder's decision is in force.
+fn Model.places(self) -> List<Int> {
+  List.filled_by(7, spot => Int(spot)).filter(spot => {
+    spot is 1 | 3 | 5
+      or @offered().any(change => change.first == spot and change.last == spot)
+      or @decision(spot) is not :undecided
+  })
+}
+
 fn Model.standing(self, change: Change) -> Standing {
-  spots = List.filled_by(change.last - change.first + 1, step => change.first + step)
+  spots = @places().filter(spot => change.first <= spot <= change.last)
   (open, settled) = (
     spots.filter(spot => @decision(spot) is :undecided),
     spots.filter(spot => @decision(spot) is not :undecided),
@@ -125,13 +136,16 @@ fn Model.prompt(self, usual: Size) -> PromptKind? {
   if @offered().is_empty() { :praised } else { :answered }
 }
 
-// Neighboring spots with the same options and the same decision are one dispute.
+// Neighboring places with the same options and the same decision are one dispute.
 fn Model.disputes(self) -> List<Dispute> {
   var found = List<Dispute>()
-  for spot in 0..=6 {
+  places = @places()
+  for index, spot in places {
     (options, decision) = (@options(spot), @decision(spot))
     if options.is_empty() or (options.size == 1 and decision is :undecided) { continue }
-    joins = spot > 0 and options == @options(spot - 1) and decision == @decision(spot - 1)
+    joins = index > 0
+      and options == @options(places[index - 1])
+      and decision == @decision(places[index - 1])
     first = if joins { found.pop()?.first else panic("it was added") } else { spot }
     found.push(Dispute { first, last: spot, options, decision })
   }
@@ -214,7 +228,11 @@ fn World.decide(edit self, elder: Elder, pick: Few) {
 
   settling.decide(user, edit @db, id.name, Seen.of(seen), decision)
   for spot in seen.first..=seen.last {
-    @models[Int(id)].verdicts[spot] = Verdict { options: seen.options, decision }
+    is_between_words = seen.first < seen.last and spot is 2 | 4
+    @models[Int(id)].verdicts[spot] = Verdict {
+      options: seen.options,
+      decision: if is_between_words { :undecided } else { decision },
+    }
   }
 }
 

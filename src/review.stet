@@ -1,6 +1,6 @@
 // What the family makes of one message: which changes stand as corrections, and which wait for an
 // elder.
-import ../share/changes { Change, Spot }
+import ../share/changes { Change, Spot, is_gap }
 import ./tally
 import ./tally { Tally }
 
@@ -44,6 +44,14 @@ pub fn Review.options_at(self, spot: Spot) -> List<Tally> {
 // Some relative has made this change.
 pub spec fn Review.offers(self, change: Change) -> Bool {
   any tally in @tallies { tally.change == change }
+}
+
+// Nobody adds a word in this gap. A change that covers it covers the words on both sides too, and
+// is settled at those.
+pub fn Review.is_bare_gap(self, spot: Spot) -> Bool {
+  claim result == (spot % 2 == 0 and every tally in @tallies { tally.change.first != spot })
+
+  is_gap(spot) and not @tallies.any(tally => tally.change.first == spot)
 }
 
 // A ruling lapses while a relative offers something that the elder hasn't seen, or while nobody
@@ -137,10 +145,12 @@ pub fn Review.corrections(self) -> List<Tally> {
   }
 
   // The change that an elder chose does stand, if it wins at its other words too. A ruling that has
-  // lapsed holds nothing back.
+  // lapsed holds nothing back, and nor does a gap where nobody adds a word.
   claim every tally in @tallies {
     if every spot in tally.change.first..=tally.change.last {
-      @is_chosen_at(tally.change, spot) or @is_alone_at(tally.change, spot)
+      @is_chosen_at(tally.change, spot)
+        or @is_alone_at(tally.change, spot)
+        or (@is_bare_gap(spot) and @ruling_at(spot) is none)
     } {
       result.has(tally)
     }

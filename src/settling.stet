@@ -2,7 +2,7 @@
 import calls { Seen }
 import server/backend { User }
 import server/private_rows { Private }
-import ../share/changes { Change, Spot }
+import ../share/changes { Change, Spot, is_gap }
 import ./access
 import ./access { Viewer }
 import ./dispute { Decision, Dispute, Hearing }
@@ -72,6 +72,13 @@ export mutation decide(
   claim if succeeds {
     if access.saved_review(db, message_id) returns review {
       every spot in seen.value.first..=seen.value.last { is_in_effect(decision, review, spot) }
+    }
+  }
+
+  // It leaves no ruling between those words, which could outlast theirs and overrule a later one.
+  claim if succeeds {
+    every spot in seen.value.first + 1..seen.value.last {
+      if is_gap(spot) { access.saved_ruling(db, message_id, spot) is none }
     }
   }
 
