@@ -58,7 +58,7 @@ One server holds one family. Each person in it has a part: learner, relative or 
 **Settling**
 - An elder chooses one of the relatives' changes, or keeps his own word, and any elder can change or reopen that. A chosen change is ranked by how many relatives made it.
 - Keeping his own word holds back every change that the elder was shown there, even once only one of them is left.
-- A change to several words has to win at each of them.
+- A change to several words has to win at each of them. The gap between two of those is only put to the elder if a relative adds a word there.
 
 **People**
 - Someone who is removed is signed out, and their messages stay. If they're restored, they wait for a part again.

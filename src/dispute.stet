@@ -1,5 +1,5 @@
 // The words in one message that relatives changed differently, as an elder sees them.
-import ../share/changes { Change, Spot }
+import ../share/changes { Change, Spot, is_gap }
 import ./review { Review }
 import ./tally { Tally }
 
@@ -9,6 +9,9 @@ pub type Decision = undecided | keep_his | choose(Change)
 // just these fields, so another vote for an option doesn't make their screen out of date.
 pub data Dispute { first: Spot, last: Spot, options: List<Change>, decision: Decision }
   where first <= last
+
+// A dispute over several words is settled at each of those, and not in the gaps between them.
+pub fn Dispute.is_settled_at(self, spot: Spot) -> Bool { @first == @last or not is_gap(spot) }
 
 // A dispute with its votes. `options` has the most agreed first.
 pub data Hearing { dispute: Dispute, options: List<Tally>, version_count: Size }
@@ -55,7 +58,7 @@ spec fn is_called_for(dispute: Dispute, review: Review) -> Bool {
 }
 
 spec fn is_contested(review: Review, spot: Spot) -> Bool {
-  any one in review.tallies {
+  not review.is_bare_gap(spot) and any one in review.tallies {
     any other in review.tallies {
       one.change != other.change and one.change.covers(spot) and other.change.covers(spot)
     }
@@ -64,7 +67,10 @@ spec fn is_contested(review: Review, spot: Spot) -> Bool {
 
 // These are in the message's order, and include those that are settled.
 fn all_in(review: Review) -> List<Dispute> {
-  claim every dispute in result { is_complete(dispute, review) }
+  claim every dispute in result {
+    is_complete(dispute, review) and is_called_for(dispute, review)
+  }
+
   claim every spot: Spot {
     if is_contested(review, spot) {
       any dispute in result { dispute.first <= spot <= dispute.last }
@@ -75,7 +81,7 @@ fn all_in(review: Review) -> List<Dispute> {
   last_spot = review.tallies.map(tally => tally.change.last).max() else return []
   for spot in 0..=last_spot {
     found = at_spot(review, spot) else continue
-    if disputes.last() is some(previous) and continues(previous, found) {
+    if disputes.last() is some(previous) and continues(previous, found, review) {
       disputes[disputes.size - 1].last = spot
     } else {
       disputes.push(found)
@@ -86,11 +92,7 @@ fn all_in(review: Review) -> List<Dispute> {
 }
 
 fn at_spot(review: Review, spot: Spot) -> Dispute? {
-  // An elder is never shown a change that nobody has opposed.
-  claim if result is some(found) {
-    found.options.size >= 2 or review.rulings.any(ruling => ruling.spot == spot)
-  }
-
+  claim if result is some(found) { is_called_for(found, review) }
   claim if result is some(found) {
     found.first == spot and found.last == spot and are_options_at(found.options, review, spot)
   }
@@ -102,6 +104,7 @@ fn at_spot(review: Review, spot: Spot) -> Dispute? {
     .sorted_by(option => (option.words[..], option.first, option.last))
   decision: Decision = match review.ruling_at(spot) {
     some(ruling) => if ruling.choice is some(change) { :choose(change) } else { :keep_his }
+    none if review.is_bare_gap(spot) => return none
     none => :undecided
   }
 
@@ -109,8 +112,9 @@ fn at_spot(review: Review, spot: Spot) -> Dispute? {
   if options.size < least { none } else { Dispute { first: spot, last: spot, options, decision } }
 }
 
-fn continues(previous: Dispute, next: Dispute) -> Bool {
-  previous.last + 1 == next.first
+fn continues(previous: Dispute, next: Dispute, review: Review) -> Bool {
+  is_next_word = previous.last + 2 == next.first and review.is_bare_gap(previous.last + 1)
+  (previous.last + 1 == next.first or is_next_word)
     and previous.options == next.options
     and previous.decision == next.decision
 }

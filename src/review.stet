@@ -94,7 +94,8 @@ pub proof fn lapsed_ruling_comes_back(ruling: Ruling, earlier: Review, later: Re
 fn Review.wins_at(self, change: Change, spot: Spot) -> Bool {
   match @ruling_at(spot) {
     some(ruling) => ruling.choice == change
-    none => @tallies.all(rival => rival.change == change or not rival.change.covers(spot))
+    none => @is_bare_gap(spot)
+      or @tallies.all(rival => rival.change == change or not rival.change.covers(spot))
   }
 }
 
@@ -119,7 +120,7 @@ pub fn Review.corrections(self) -> List<Tally> {
     every rival in @tallies {
       every spot in correction.change.first..=correction.change.last {
         if rival.change != correction.change and rival.change.first <= spot <= rival.change.last {
-          any ruling in @rulings {
+          @is_bare_gap(spot) or any ruling in @rulings {
             ruling.spot == spot
               and @is_in_force(ruling)
               and ruling.choice == correction.change
@@ -202,6 +203,7 @@ proof fn Review.winner_obeys(self, change: Change) {
 
 proof fn Review.one_winner(self, one: Tally, other: Tally, spot: Spot) {
   require @tallies.has(one), @tallies.has(other), @wins(one.change), @wins(other.change)
+  require spot == one.change.first or spot == other.change.first
 
   claim if one.change.covers(spot) and other.change.covers(spot) { one.change == other.change }
 }

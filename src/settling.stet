@@ -71,7 +71,11 @@ export mutation decide(
   // The decision takes effect at each word that the elder was shown.
   claim if succeeds {
     if access.saved_review(db, message_id) returns review {
-      every spot in seen.value.first..=seen.value.last { is_in_effect(decision, review, spot) }
+      every spot in seen.value.first..=seen.value.last {
+        if seen.value.first == seen.value.last or spot % 2 == 1 {
+          is_in_effect(decision, review, spot)
+        }
+      }
     }
   }
 
@@ -90,7 +94,8 @@ export mutation decide(
 
   viewer = access.viewer(db, user)
   hearings = access.hearings(db, viewer, message_id)
-  Dispute { first, last, options, .. } = current_dispute(hearings, seen)
+  current = current_dispute(hearings, seen)
+  Dispute { first, last, options, .. } = current
   choice: Change? = if decision is :choose(change) { change } else { none }
   if choice is some(change) and not options.has(change) {
     fail calls.invalid("Choose one of the ways that relatives have put it.")
@@ -105,10 +110,14 @@ export mutation decide(
 
     invariant every done in first..spot {
       access.saved_ruling(db, message_id, done)
-        == if decision is :undecided { none } else { some(Ruling { spot: done, options, choice }) }
+        == if decision is :undecided or not current.is_settled_at(done) {
+          none
+        } else {
+          some(Ruling { spot: done, options, choice })
+        }
     }
 
-    if decision is :undecided {
+    if decision is :undecided or not current.is_settled_at(spot) {
       db.rulings.remove((message_id, spot))
     } else {
       db.rulings.put((message_id, spot), Private(viewer.id, Ruling { spot, options, choice }))

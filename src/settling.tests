@@ -55,6 +55,19 @@ test "a join that's chosen at both its words stands, with no question about the 
   })
 }
 
+test "a word that's added inside a join is still put to the elder" with scenarios {
+  play(() => {
+    Family { dan, bisi, tunde, mama } = gather()
+    id = write(dan, "si oja")
+    retype(bisi, id, "sọ́jà")
+    retype(tunde, id, "si èwo oja")
+    expect opened(dan, id, 2).is_empty()
+    settle(mama, none)
+    retype(tunde, id, "si oja")
+    expect opened(dan, id, 2).is_empty() and mama.send(Server.settling.cases(9)).settled_count == 1
+  })
+}
+
 test "only an elder sees or settles a dispute, and not in their own message" with scenarios {
   play(() => {
     family = gather()
