@@ -185,6 +185,12 @@ test "splits and joins stay whole in a long run of one vowel" {
   ]
 }
 
+test "they stay whole in such a run when the relative changes another word too" {
+  (message, version) = ("ooo o o oo o", "ò óò ọ ọ óòọ")
+  expect changes("{message} mà pupa", "{version} mà dúdú")
+    == changes(message, version) + [change(13, "dúdú")]
+}
+
 test "a word that's added or left out is its own change, whichever word it follows" {
   (first, second) = (each(Syllable.all), each(Syllable.all))
   both = "{first.marked} {second.marked}"
