@@ -166,14 +166,41 @@ test "each word that's split and each run that's joined is one whole change" (ph
   expect changes(message, version) == expected
 }
 
+// Some other kind of change, with a word that's kept on each side of it.
+table Aside | his: Str     | theirs: Str {
+  replaced  | "mà pupa bá" | "mà dúdú bá"
+  added     | "mà bá"      | "mà dúdú bá"
+  left_out  | "mà pupa bá" | "mà bá"
+}
+
+fn moved(found: [Change], past: Str) -> List<Change> {
+  shift = 2 * words.split(past).size
+  found.map(it => Change { first: it.first + shift, last: it.last + shift, words: it.words })
+}
+
+// Readings are hardest to tell apart where every syllable is made of one letter.
+fn Phrase.in_one_vowel(self) -> Phrase {
+  vowels: [Syllable] = [:o, :dotted_o, :oo]
+  Phrase { ..self, syllables: @syllables.map(it => vowels[Int(it) % vowels.size]) }
+}
+
 test "splits and joins stay whole when the relative changes something else too" (
-  first: Phrase,
-  second: Phrase,
-  third: Phrase,
+  earlier: Phrases,
+  aside: Aside,
+  later: Phrases,
+  is_one_vowel: Bool,
 ) {
-  Retyping { message, version, expected } = Retyping([first, second, third])
-  last_spot = spot_of_word(words.split(message).size + 1)
-  expect changes("{message} mà pupa", "{version} mà dúdú") == expected + [change(last_spot, "dúdú")]
+  [before, after] = [earlier, later].map(phrases => Retyping(phrases.map(it => if is_one_vowel {
+    it.in_one_vowel()
+  } else {
+    it
+  }))) else panic("there are two")
+
+  start = "{before.message} {aside.his}"
+  expect changes("{start} {after.message}", "{before.version} {aside.theirs} {after.version}")
+    == before.expected
+      + moved(changes(aside.his, aside.theirs), before.message)
+      + moved(after.expected, start)
 }
 
 test "splits and joins stay whole in a long run of one vowel" {
