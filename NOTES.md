@@ -1,7 +1,7 @@
 # Notes
 
 ## Open questions
-- Does rule 13 have to hold in a long run of one vowel, when the version also makes some other kind of change? Today "ooo o o oo o mà pupa" as "ò óò ọ ọ óòọ mà dúdú" gives "ooo → ò", which is half of a split. Without "dúdú" it comes whole. Two other ways of weighing the steps mended this, but each misread some ordinary phrases, so the comparison is as it was.
+- Is rule 13 kept well enough where a split or a join is right beside another change with the same letters? The texts then allow two readings, and the cheaper is taken. "O oile" as "o ilé" gives "oile → ilé", though the relative may have left out "o" and split "oile". The alternative is to let the relative regroup their changes before they send them.
 
 ## Rules that must always hold
 One server holds one family. Each person in it has a part: learner, relative or elder. An elder is a relative too. An organizer looks after the accounts, and may have any part.

@@ -50,7 +50,7 @@ The proofs cover calls that return, and take Stet's store and its Unicode tables
 - A ruling is saved under its own word, and someone whose invitation is withdrawn has never chosen a number. The proofs above rest on these two, and a call that finds either false is refused.
 
 ## What's only tested
-- That two versions are lined up as a person would line them up, and that a version with his own words has no changes. That includes a split or a join that changes a letter, or is in a version with some other kind of change. NOTES.md has a case where that one goes wrong.
+- That two versions are lined up as a person would line them up, and that a version with his own words has no changes. That includes a split or a join that changes a letter, or is in a version with some other kind of change. If that change is right beside it there may be two readings, as NOTES.md shows.
 - That the notebook leaves nothing out and counts rightly, that a prompt appears when it should, and that the elder's screen lists each dispute and accepts a decision. src/model.tests compares these with a plain model.
 - Races. The model tries all 720 orders of six calls, for two devices that ask at once and for two elders who settle at once. Under `--thorough`, each race also runs through the server with 128 different timings.
 - That no other query shows a version, an unopened correction or who made a change. Those tables are private, and tests compare the replies with and without each secret.

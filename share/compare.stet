@@ -3,6 +3,9 @@
 // An ordinary diff only lines up words that are equal, and a learner who leaves out the marks may
 // have none of those. So this looks for the cheapest way to turn one text into the other, where
 // words that look alike are cheap to pair. Each relative's "ọjà" then lands on the same "oja".
+//
+// Costs can be fooled by a run of like words. So wherever a stretch of that way can be read as just
+// marks, splits and joins, it is, whatever that costs.
 import ./changes { Change, are_in_order, rewritten, spaced, spot_before_word, spot_of_word }
 import ./words
 
@@ -24,14 +27,11 @@ data Token {
   with_next_two: List<Text>,
 }
 
-// Turns `taken` of the learner's words into `given` of the relative's. `cost` and `keeps_letters`
-// include all the steps after it.
-data Step { taken: Size, given: Size, cost: Int, keeps_letters: Bool }
+// Turns `taken` of the learner's words into `given` of the relative's.
+data Step { taken: Size, given: Size }
 
-// If the relative only marked, split and joined his words, no other reading wins by being cheaper.
-fn Step.beats(self, other: Step) -> Bool {
-  if @keeps_letters == other.keeps_letters { @cost < other.cost } else { @keeps_letters }
-}
+// The first step of a way to the end of both texts, and the cost of all its steps.
+data Way { step: Step, cost: Int }
 
 pub fn changes(message: Str, version: Str) -> List<Change> {
   claim are_in_order(result, words.split(message).size)
@@ -57,7 +57,8 @@ fn between(his_keys: [Text], their_keys: [Text]) -> List<Change> {
   claim come_whole(result, tokens(his_keys), tokens(their_keys))
 
   (his, theirs) = (tokens(his_keys), tokens(their_keys))
-  steps = best_steps(his, theirs)
+  ways = cheapest_ways(his, theirs)
+  passed = waypoints(ways)
   var found = List<Change>(), i = 0, j = 0
   while i < his.size or j < theirs.size {
     invariant 0 <= i <= his.size and 0 <= j <= theirs.size
@@ -71,7 +72,11 @@ fn between(his_keys: [Text], their_keys: [Text]) -> List<Change> {
     // If his words can all be respaced into theirs, no step leaves that path.
     invariant if can_respace(his, theirs, 0, 0) { can_respace(his, theirs, i, j) }
 
-    step = steps[i][j]
+    step = match respacing_step(his, theirs, i, j) {
+      some(respacing) if respaces_to(passed, his, theirs, i, j) => respacing
+      else => ways[i][j].step
+    }
+
     (was, now) = (his_keys[i..i + step.taken], their_keys[j..j + step.given])
     spec earlier = found
     if step.taken == 0 {
@@ -151,63 +156,117 @@ fn run_together(outlines: [Text], count: Size) -> List<Text> {
 
 fn is_vowel(letter: u8) -> Bool { letter is 'a' | 'e' | 'i' | 'o' | 'u' }
 
-// `steps[i][j]` is the first step of the best way from `his[i..]` to `theirs[j..]`.
-fn best_steps(his: [Token], theirs: [Token]) -> List<List<Step>> {
+// `ways[i][j]` is the cheapest way from `his[i..]` to `theirs[j..]`.
+fn cheapest_ways(his: [Token], theirs: [Token]) -> List<List<Way>> {
   claim is_table(result, his, theirs)
   claim every i in 0..=his.size {
-    every j in 0..=theirs.size { is_sound(result, his, theirs, i, j) }
+    every j in 0..=theirs.size { fits(result[i][j].step, his, theirs, i, j) }
   }
 
-  row = List.filled(theirs.size + 1, Step { taken: 0, given: 0, cost: 0, keeps_letters: true })
-  var steps = List.filled(his.size + 1, row)
+  var ways = List.filled(his.size + 1, List.filled(theirs.size + 1, ended))
   for i in reverse 0..his.size + 1 {
     invariant every done in i..=his.size {
-      every j in 0..=theirs.size { is_sound(steps, his, theirs, done, j) }
+      every j in 0..=theirs.size { fits(ways[done][j].step, his, theirs, done, j) }
     }
 
     for j in reverse 0..theirs.size + 1 {
-      invariant every done in j..=theirs.size { is_sound(steps, his, theirs, i, done) }
+      invariant every done in j..=theirs.size { fits(ways[i][done].step, his, theirs, i, done) }
 
-      steps[i][j] = best_step(steps, his, theirs, i, j)
+      ways[i][j] = cheapest_way(ways, his, theirs, i, j)
     }
   }
 
-  steps
+  ways
 }
 
-// `steps` has to be filled in for all that comes after `his[i]` and `theirs[j]`.
-inline fn best_step(steps: [List<Step>], his: [Token], theirs: [Token], i: Size, j: Size) -> Step {
-  proved require is_table(steps, his, theirs), i <= his.size, j <= theirs.size
-  proved require every below in i + 1..=his.size {
-    every at in 0..=theirs.size { is_sound(steps, his, theirs, below, at) }
-  }
+const ended = Way { step: Step { taken: 0, given: 0 }, cost: 0 }
 
-  claim fits(result, his, theirs, i, j)
-  claim respaces_if_it_can(result, his, theirs, i, j)
+// `ways` has to be filled in for all that comes after `his[i]` and `theirs[j]`.
+inline fn cheapest_way(ways: [List<Way>], his: [Token], theirs: [Token], i: Size, j: Size) -> Way {
+  proved require is_table(ways, his, theirs), i <= his.size, j <= theirs.size
+
+  claim fits(result.step, his, theirs, i, j)
 
   // What only looks like a word is passed over.
   if i < his.size and his[i].key.is_empty() {
-    return Step { ..steps[i + 1][j], taken: 1, given: 0 }
+    return Way { step: Step { taken: 1, given: 0 }, cost: ways[i + 1][j].cost }
   }
 
-  var best: Step? = none
+  var best: Way? = none
   for (taken, given) in step_sizes {
     if i + taken > his.size or j + given > theirs.size { continue }
-    (was, now) = (his[i..i + taken], theirs[j..j + given])
-    own_cost = cost_of(was, now) else continue
-    next = steps[i + taken][j + given]
-    keeps_letters = next.keeps_letters and only_marks_or_respaces(was, now)
-    step = Step { taken, given, cost: own_cost + next.cost, keeps_letters }
-    if best is none or (best is some(rival) and step.beats(rival)) { best = step }
+    own_cost = cost_of(his[i..i + taken], theirs[j..j + given]) else continue
+    cost = own_cost + ways[i + taken][j + given].cost
+    if best is none or (best is some(rival) and cost < rival.cost) {
+      best = Way { step: Step { taken, given }, cost }
+    }
   }
 
-  best else Step { taken: 0, given: 0, cost: 0, keeps_letters: true }  // Both have ended.
+  best else ended
 }
 
 // Of two steps that cost the same, the earlier one here is taken.
 const step_sizes: List<(Size, Size)> = [
   (1, 1), (1, 0), (0, 1), (1, 2), (2, 1), (1, 3), (3, 1), (2, 2),
 ]
+
+// The positions in the two texts that the cheapest way from their starts passes through.
+fn waypoints(ways: [List<Way>]) -> Set<(Int, Int)> {
+  var passed = Set<(Int, Int)>(), i = 0, j = 0
+  while not passed.has((i, j)) {
+    passed.add((i, j))
+    step = ways[i][j].step
+    (i, j) = (i + step.taken, j + step.given)
+  }
+
+  passed
+}
+
+// Marks, splits and joins alone lead from `his[i]` and `theirs[j]` to a later waypoint, or to the
+// end.
+fn respaces_to(passed: Set<(Int, Int)>, his: [Token], theirs: [Token], i: Size, j: Size) -> Bool {
+  proved require i <= his.size, j <= theirs.size
+
+  claim if can_respace(his, theirs, i, j) { result }
+
+  var at_his = i, at_theirs = j
+  while at_his < his.size or at_theirs < theirs.size {
+    invariant at_his <= his.size and at_theirs <= theirs.size
+    invariant if can_respace(his, theirs, i, j) { can_respace(his, theirs, at_his, at_theirs) }
+
+    step = respacing_step(his, theirs, at_his, at_theirs) else return false
+    (at_his, at_theirs) = (at_his + step.taken, at_theirs + step.given)
+    if passed.has((at_his, at_theirs)) { break }
+  }
+
+  true
+}
+
+// The marking, split or join that `his[i..]` and `theirs[j..]` begin with. Their letters allow at
+// most one.
+fn respacing_step(his: [Token], theirs: [Token], i: Size, j: Size) -> Step? {
+  proved require i <= his.size, j <= theirs.size
+
+  claim if result is some(step) {
+    step.taken > 0 and fits(step, his, theirs, i, j) and i < his.size
+  }
+
+  claim if can_respace(his, theirs, i, j) and i < his.size {
+    result is some(step)
+      and can_respace(his, theirs, i + step.taken, j + step.given)
+      and (his[i].key.is_empty() or can_begin(his, theirs, i, j, step.taken, step.given))
+  }
+
+  if i < his.size and his[i].key.is_empty() { return Step { taken: 1, given: 0 } }
+  for (taken, given) in step_sizes {
+    if i + taken > his.size or j + given > theirs.size { continue }
+    if only_marks_or_respaces(his[i..i + taken], theirs[j..j + given]) {
+      return Step { taken, given }
+    }
+  }
+
+  none
+}
 
 // Returns none if the two runs of words can't be one change. Words that are split, joined or
 // swapped are one, since half of that change would teach something wrong.

@@ -69,25 +69,10 @@ proof fn made_whole(change: Change, his: [Token], theirs: [Token], i: Int, j: In
   }
 }
 
-// ## What the table of steps holds
+// ## What the table of ways holds
 
-spec fn is_table(steps: [List<Step>], his: [Token], theirs: [Token]) -> Bool {
-  steps.size == his.size + 1 and every row in steps { row.size == theirs.size + 1 }
-}
-
-spec fn is_sound(steps: [List<Step>], his: [Token], theirs: [Token], i: Int, j: Int) -> Bool {
-  require is_table(steps, his, theirs), 0 <= i <= his.size, 0 <= j <= theirs.size
-
-  fits(steps[i][j], his, theirs, i, j) and respaces_if_it_can(steps[i][j], his, theirs, i, j)
-}
-
-spec fn respaces_if_it_can(step: Step, his: [Token], theirs: [Token], i: Int, j: Int) -> Bool {
-  require 0 <= i <= his.size, 0 <= j <= theirs.size
-
-  step.keeps_letters == can_respace(his, theirs, i, j)
-    and if step.keeps_letters and i < his.size and not his[i].key.is_empty() {
-      can_begin(his, theirs, i, j, step.taken, step.given)
-    }
+spec fn is_table(ways: [List<Way>], his: [Token], theirs: [Token]) -> Bool {
+  ways.size == his.size + 1 and every row in ways { row.size == theirs.size + 1 }
 }
 
 spec fn fits(step: Step, his: [Token], theirs: [Token], i: Int, j: Int) -> Bool {
