@@ -22,6 +22,13 @@ test "nor is an emoji or an invisible sign that Unicode takes for a letter" {
   expect changes("Mo {symbol} lo", "Mo ti lo") == [change(4, "ti")]
 }
 
+test "a join or a swap is one change when such a sign is between its words" {
+  symbol = each("1️⃣", "ℹ️", "ʼ", "\u{3164}")
+  expect changes("Mo ma {symbol} a lo", "Mo máa lo") == [Change { first: 3, last: 7, words: "máa" }]
+  expect changes("pupa {symbol} aso", "aṣọ pupa")
+    == [Change { first: 1, last: 5, words: "aṣọ pupa" }]
+}
+
 test "an added or a missing word doesn't shift the others" {
   expect changes("Mo lo oja", "Mo lọ sí ọjà")
     == [change(3, "lọ"), change(4, "sí"), change(5, "ọjà")]
