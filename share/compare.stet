@@ -42,8 +42,13 @@ pub fn changes(message: Str, version: Str) -> List<Change> {
   // So a word whose key differs is never taken for the same word.
   claim if result.is_empty() { words.keys(message) == words.keys(version) }
 
-  // If the relative only marked, split and joined his words, each of those comes whole.
-  claim come_whole(result, tokens(words.keys_by_place(message)), tokens(words.keys(version)))
+  // If the relative only marked, split and joined his words, each of those comes whole, whatever
+  // signs are between them.
+  claim come_whole(
+    result.map(change => among_words(change, words.keys_by_place(message))),
+    tokens(words.keys(message)),
+    tokens(words.keys(version)),
+  )
 
   between(words.keys_by_place(message), words.keys(version))
 }
@@ -342,6 +347,17 @@ fn pairing_cost(was: Token, now: Token) -> Int {
 }
 
 // ## What it means for a split or a join to come whole
+
+// The same change, with its spots counted as if the message had only its real words.
+spec fn among_words(change: Change, keys: [Text]) -> Change {
+  first = 2 * words_before(keys, change.first / 2) + change.first % 2
+  last = 2 * words_before(keys, change.last / 2) + change.last % 2
+  Change { first, last: max(first, last), words: change.words }
+}
+
+spec fn words_before(keys: [Text], place: Size) -> Size {
+  keys[..min(place, keys.size)].filter(key => not key.is_empty()).size
+}
 
 spec fn come_whole(found: [Change], his: [Token], theirs: [Token]) -> Bool {
   if can_respace(his, theirs, 0, 0) {

@@ -173,6 +173,23 @@ test "each word that's split and each run that's joined is one whole change" (ph
   expect changes(message, version) == expected
 }
 
+// Each change's words, after those that it replaces.
+fn described(message: Str, version: Str) -> List<(List<Text>, Text)> {
+  keys = words.keys_by_place(message)
+  changes(message, version).map(change => {
+    (keys[change.first / 2..(change.last + 1) / 2].filter(key => key != ""), change.words)
+  })
+}
+
+test "a sign that only looks like a word makes no difference between any two words" (
+  phrases: Phrases,
+  added: List<u8>,
+) {
+  Retyping { message, version, .. } = Retyping(phrases)
+  longer = "{version} {sentence(added).join(" ")}"
+  expect described("ℹ️ {message.replace(" ", " ℹ️ ")} ℹ️", longer) == described(message, longer)
+}
+
 // Some other kind of change, with a word that's kept on each side of it.
 table Aside | his: Str     | theirs: Str {
   replaced  | "mà pupa bá" | "mà dúdú bá"
