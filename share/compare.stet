@@ -6,7 +6,9 @@
 //
 // Costs can be fooled by a run of like words. So wherever a stretch of that way can be read as just
 // marks, splits and joins, it is, whatever that costs.
-import ./changes { Change, are_in_order, rewritten, spaced, spot_before_word, spot_of_word }
+import ./changes {
+  Change, Spot, are_in_order, is_gap, rewritten, spaced, spot_before_word, spot_of_word,
+}
 import ./words
 
 part proofs/compare
@@ -50,7 +52,40 @@ pub fn changes(message: Str, version: Str) -> List<Change> {
     tokens(words.keys(version)),
   )
 
-  between(words.keys_by_place(message), words.keys(version))
+  keys = words.keys_by_place(message)
+  (found, places) = (between(words.keys(message), words.keys(version)), places_of_words(keys))
+  placed = found.map(change => Change {
+    first: spot_in_message(change.first, places),
+    last: spot_in_message(change.last, places),
+    words: change.words,
+  })
+
+  proof placed_alike(keys, places, found, placed)
+  placed
+}
+
+// What only looks like a word is left out of the comparison, but has a place in the message. This
+// returns the place of each real word, and then the message's end.
+fn places_of_words(keys: [Text]) -> List<Size> {
+  claim are_places(result, keys)
+
+  var places = List<Size>()
+  for place, key in keys {
+    invariant places.size == words_before(keys, place)
+    invariant every n, at in places {
+      at < place and not keys[at].is_empty() and words_before(keys, at) == n
+    }
+
+    if not key.is_empty() { places.push(place) }
+  }
+
+  places.push(keys.size)
+  places
+}
+
+fn spot_in_message(spot: Spot, places: [Size]) -> Spot {
+  place = places[spot / 2]
+  if is_gap(spot) { spot_before_word(place) } else { spot_of_word(place) }
 }
 
 fn between(his_keys: [Text], their_keys: [Text]) -> List<Change> {
@@ -58,7 +93,7 @@ fn between(his_keys: [Text], their_keys: [Text]) -> List<Change> {
 
   claim are_in_order(result, his_keys.size)
   claim rewritten(his_keys, result) == spaced(their_keys)
-  claim if result.is_empty() { his_keys.filter(key => not key.is_empty()) == their_keys }
+  claim if result.is_empty() { his_keys == their_keys }
   claim come_whole(result, tokens(his_keys), tokens(their_keys))
 
   (his, theirs) = (tokens(his_keys), tokens(their_keys))
@@ -70,9 +105,7 @@ fn between(his_keys: [Text], their_keys: [Text]) -> List<Change> {
 
     // The changes so far turn his first `i` words into the relative's first `j`.
     invariant rewritten(his_keys[..i], found) == spaced(their_keys[..j])
-    invariant if found.is_empty() {
-      his_keys[..i].filter(key => not key.is_empty()) == their_keys[..j]
-    }
+    invariant if found.is_empty() { his_keys[..i] == their_keys[..j] }
 
     // If his words can all be respaced into theirs, no step leaves that path.
     invariant if can_respace(his, theirs, 0, 0) { can_respace(his, theirs, i, j) }
@@ -87,7 +120,7 @@ fn between(his_keys: [Text], their_keys: [Text]) -> List<Change> {
     if step.taken == 0 {
       add_in_gap(edit found, spot_before_word(i), now[0])
       proof added_in_gap(his_keys[..i], earlier, found, now[0])
-    } else if was != now and was != [""] {
+    } else if was != now {
       found.push(Change {
         first: spot_of_word(i),
         last: spot_of_word(i + step.taken - 1),
@@ -99,7 +132,6 @@ fn between(his_keys: [Text], their_keys: [Text]) -> List<Change> {
       proof made_whole(found[found.size - 1], his, theirs, i, j, step)
     } else {
       proof kept(his_keys, found, i, i + step.taken)
-      prove spaced(was) == spaced(now)
     }
 
     proof spaced_in_two(their_keys, j, j + step.given)
@@ -192,11 +224,6 @@ inline fn cheapest_way(ways: [List<Way>], his: [Token], theirs: [Token], i: Size
 
   claim fits(result.step, his, theirs, i, j)
 
-  // What only looks like a word is passed over.
-  if i < his.size and his[i].key.is_empty() {
-    return Way { step: Step { taken: 1, given: 0 }, cost: ways[i + 1][j].cost }
-  }
-
   var best: Way? = none
   for (taken, given) in step_sizes {
     if i + taken > his.size or j + given > theirs.size { continue }
@@ -257,12 +284,9 @@ fn respacing_step(his: [Token], theirs: [Token], i: Size, j: Size) -> Step? {
   }
 
   claim if can_respace(his, theirs, i, j) and i < his.size {
-    result is some(step)
-      and can_respace(his, theirs, i + step.taken, j + step.given)
-      and (his[i].key.is_empty() or can_begin(his, theirs, i, j, step.taken, step.given))
+    result is some(step) and can_begin(his, theirs, i, j, step.taken, step.given)
   }
 
-  if i < his.size and his[i].key.is_empty() { return Step { taken: 1, given: 0 } }
   for (taken, given) in step_sizes {
     if i + taken > his.size or j + given > theirs.size { continue }
     if only_marks_or_respaces(his[i..i + taken], theirs[j..j + given]) {
@@ -355,9 +379,9 @@ spec fn among_words(change: Change, keys: [Text]) -> Change {
   Change { first, last: max(first, last), words: change.words }
 }
 
-spec fn words_before(keys: [Text], place: Size) -> Size {
-  keys[..min(place, keys.size)].filter(key => not key.is_empty()).size
-}
+spec fn words_before(keys: [Text], place: Size) -> Size { real(keys[..min(place, keys.size)]).size }
+
+spec fn real(keys: [Text]) -> [Text] { keys.filter(key => not key.is_empty()) }
 
 spec fn come_whole(found: [Change], his: [Token], theirs: [Token]) -> Bool {
   if can_respace(his, theirs, 0, 0) {
@@ -394,7 +418,6 @@ spec fn can_respace(his: [Token], theirs: [Token], i: Int, j: Int) -> Bool {
   decreases (his.size - i, 1)
 
   if i == his.size { return j == theirs.size }
-  if his[i].key.is_empty() { return can_respace(his, theirs, i + 1, j) }
   can_begin(his, theirs, i, j, 1, 1)
     or can_begin(his, theirs, i, j, 1, 2)
     or can_begin(his, theirs, i, j, 2, 1)

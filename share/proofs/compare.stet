@@ -69,6 +69,63 @@ proof fn made_whole(change: Change, his: [Token], theirs: [Token], i: Int, j: In
   }
 }
 
+// ## From his real words to their places in the message
+
+spec fn are_places(places: [Size], keys: [Text]) -> Bool {
+  places.size == real(keys).size + 1
+    and places[places.size - 1] == keys.size
+    and (every n, at in places { at <= keys.size and words_before(keys, at) == n })
+    and (every n in 0..places.size - 1 { places[n] < keys.size and not keys[places[n]].is_empty() })
+    and every n in 0..places.size {
+      every m in 0..n { places[m] < places[n] }
+    }
+}
+
+// The two changes put the same words in place of the same real words.
+spec fn is_placed(placed: Change, found: Change, keys: [Text]) -> Bool {
+  placed.words == found.words
+    and words_before(keys, placed.first / 2) == found.first / 2
+    and words_before(keys, (placed.last + 1) / 2) == (found.last + 1) / 2
+}
+
+proof fn real_in_two(keys: [Text], from: Int, to: Int) {
+  require 0 <= from <= to <= keys.size
+
+  claim real(keys[..to]) == real(keys[..from]) + real(keys[from..to])
+  claim spaced(real(keys[from..to])) == spaced(keys[from..to])
+}
+
+proof fn rewritten_alike(keys: [Text], end: Size, found: [Change], placed: [Change]) {
+  require end <= keys.size, found.size == placed.size
+  require every at in 0..found.size { is_placed(placed[at], found[at], keys) }
+  decreases found.size
+
+  claim rewritten(keys[..end], placed) == rewritten(real(keys[..end]), found)
+
+  real_in_two(keys, 0, end)
+  change = placed.last() else return
+  (from, to) = (min(change.first / 2, keys.size), min((change.last + 1) / 2, keys.size))
+  real_in_two(keys, min(from, end), max(from, end))
+  real_in_two(keys, min(to, end), max(to, end))
+  real_in_two(keys, min(to, end), end)
+  rewritten_alike(keys, min(from, end), found[..found.size - 1], placed[..placed.size - 1])
+}
+
+proof fn placed_alike(keys: [Text], places: [Size], found: [Change], placed: [Change]) {
+  require are_places(places, keys), are_in_order(found, real(keys).size), placed.size == found.size
+  require every at, change in found {
+    placed[at].first == 2 * places[change.first / 2] + change.first % 2
+      and placed[at].last == 2 * places[change.last / 2] + change.last % 2
+      and placed[at].words == change.words
+  }
+
+  claim are_in_order(placed, keys.size)
+  claim rewritten(keys, placed) == rewritten(real(keys), found)
+  claim placed.map(change => among_words(change, keys)) == found
+
+  rewritten_alike(keys, keys.size, found, placed)
+}
+
 // ## What the table of ways holds
 
 spec fn is_table(ways: [List<Way>], his: [Token], theirs: [Token]) -> Bool {
@@ -81,6 +138,5 @@ spec fn fits(step: Step, his: [Token], theirs: [Token], i: Int, j: Int) -> Bool 
   (i == his.size and j == theirs.size)
     or (i + step.taken <= his.size
       and j + step.given <= theirs.size
-      and (step.taken > 0 or step.given == 1)
-      and if i < his.size and his[i].key.is_empty() { step.taken == 1 and step.given == 0 })
+      and (step.taken > 0 or step.given == 1))
 }
