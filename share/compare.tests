@@ -79,6 +79,12 @@ test "a word that's really added or left out isn't part of a split or a join" {
   expect changes("Mo rii", "Mo rí i o") == [change(3, "rí i"), change(4, "o")]
 }
 
+test "nor is one that only repeats the letter at the edge of a split or a join" {
+  expect changes("Odabo", "Ó dàbọ̀ o") == [change(1, "ó dàbọ̀"), change(2, "o")]
+  expect changes("Ekaaro", "Ẹ káàárọ̀ o") == [change(1, "ẹ káàárọ̀"), change(2, "o")]
+  expect changes("ba wo o", "báwo") == [Change { first: 1, last: 3, words: "báwo" }, change(5, "")]
+}
+
 test "a word that comes twice is changed only where the relative changed it" {
   expect changes("oko mi ati oko re", "oko mi ati ọkọ̀ re") == [change(7, "ọkọ̀")]
 }
