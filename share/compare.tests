@@ -254,3 +254,14 @@ test "a word that's added or left out is its own change, whichever word it follo
   expect changes(first.bare, both).any(change => change.first % 2 == 0)
   expect changes(both, first.bare).any(change => change.words == "")
 }
+
+test "that's so on either side of a split or a join too" {
+  (first, second) = (each(Syllable.all), each(Syllable.all))
+  (one, two) = (first.bare + second.bare, "{first.marked} {second.marked}")
+  for extra in Syllable.all {
+    for three in ["{two} {extra.marked}", "{extra.marked} {two}"] {
+      expect changes(one, three).any(change => is_gap(change.first))
+      expect changes(three, one).any(change => change.words == "")
+    }
+  }
+}
