@@ -187,8 +187,10 @@ fn run_together(outlines: [Text], count: Size) -> List<Text> {
     if first == "ni" { joined.push("l{second}") }
   }
 
-  // "Káàárọ̀ o" has the outline of "káàárọ̀" alone, but its "o" is a word that has been added.
-  joined.map(letters => words.outline(letters)).filter(outline => not outlines.has(outline))
+  // If the run has the same outline without its first or last word, that word has been added, like
+  // the "o" of "káàárọ̀ o" or "ó dàbọ̀ o".
+  shorter = [outlines[1..], outlines[..count - 1]].map(run => words.outline(run.join("")))
+  joined.map(letters => words.outline(letters)).filter(outline => not shorter.has(outline))
 }
 
 fn is_vowel(letter: u8) -> Bool { letter is 'a' | 'e' | 'i' | 'o' | 'u' }
