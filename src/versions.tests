@@ -99,6 +99,18 @@ test "a relative sees their changes as they type, and sends them" with scenarios
   })
 }
 
+test "marks that a relative has added are still there when they come back"
+    with scenarios, test_tabs {
+  play(() => {
+    Family { dan, bisi, .. } = gather()
+    id = write(dan, "oja")
+    tab = bisi.open_tab("/messages/{id}/version")
+    tab.click(css(".pane [aria-label='Low tone']"))
+    tab.reload()
+    expect tab.value("Your version") == "ojà"
+  })
+}
+
 test "a relative's list has one change for a split or a join" with scenarios, test_tabs {
   play(() => {
     Family { dan, bisi, .. } = gather()
