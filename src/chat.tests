@@ -93,6 +93,28 @@ test "the keys mark the letter before the cursor, and Enter sends" with scenario
   })
 }
 
+test "each box keeps its text through a reload or Back, whether it was typed or marked"
+    with scenarios, test_tabs {
+  set_time_limit(120s)
+  (label, is_typed_first, is_reload) =
+    (each("Message", "Your version"), each(false, true), each(false, true))
+  play(() => {
+    id = invited("Dan", :learner).send(Server.chat.send("oja"))
+    tab = invited("Mama", :elder).open_tab("/messages/{id}/version")
+    if is_typed_first or label == "Message" { tab.type(label, "👋 lo oja") }
+    tab.click(css("[aria-label='Marks for {label}'] [aria-label='Low tone']"))
+    marked = tab.value(label)
+    if is_reload {
+      tab.reload()
+    } else {
+      tab.click("Settle")
+      tab.back()
+    }
+
+    expect marked.ends_with("ojà") and tab.value(label) == marked
+  })
+}
+
 test "a blank or overlong message is explained, and what was typed stays"
     with scenarios, test_tabs {
   set_time_limit(120s)
