@@ -119,10 +119,8 @@ view Composer(on.sent) {
     <YorubaBox
       box_id="message"
       label="Message"
-      text={@text}
       value={edit @text}
       placeholder="Write a message"
-      on.mark={@text = value}
       on.keydown.enter.prevent={if not @text.is_empty() { send() }}
     />
     <button class="primary"><Icon name={icons.send_horizontal}/>"Send"</button>

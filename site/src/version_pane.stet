@@ -45,9 +45,7 @@ view VersionForm(retyping: Retyping) {
     <YorubaBox
       box_id="version"
       label="Your version"
-      text={@draft.text()}
       value={edit @draft}
-      on.mark={editing.enter(edit @draft, value)}
     />
     <ChangeList message={retyping.message} changes={@changes}/>
     <div class="row">

@@ -5,12 +5,16 @@ import ../../share/marks
 import ../../share/marks { Mark }
 
 // The box's own spelling aids are off, since they would turn Yoruba into English.
-pub view YorubaBox(box_id: HtmlName, label: Str, text: Str, on.mark: Text, ...textarea) {
+pub view YorubaBox(box_id: HtmlName, label: Str, ...textarea) {
+  // A mark is entered as if it were typed, since that's what the page keeps through a reload.
   fn press(mark: Mark) {
-    caret = caret_in(box_id, text)
-    before_caret = marks.toggle(text[..caret], mark)
-    on.mark(before_caret + text[caret..])
-    Window.place_caret(box_id, before_caret)
+    box = document.get_element_by_id(box_id)?.as<HTMLTextAreaElement>() else panic("it's drawn")
+    before_caret = first_units(box.value, box.selection_end)
+    marked = marks.toggle(before_caret, mark)
+    box.focus()
+    if marked == before_caret { return }
+    box.set_selection_range(0, box.selection_end)
+    _ = document.exec_command(:insert_text, marked)
   }
 
   <div class="box">
@@ -45,14 +49,13 @@ pub view YorubaBox(box_id: HtmlName, label: Str, text: Str, on.mark: Text, ...te
   </div>
 }
 
-// The browser counts in UTF-16 units, and this returns a position in bytes.
-fn caret_in(box_id: Str, text: Str) -> Int {
-  box = document.get_element_by_id(box_id)?.as<HTMLTextAreaElement>() else return text.size
-  var units_left = box.selection_end
+// The browser counts in UTF-16 units.
+fn first_units(text: Str, count: Int) -> Text {
+  var units_left = count
   for (at, letter) in unicode.char_indices(text) {
-    if units_left <= 0 { return at }
+    if units_left <= 0 { return text[..at] }
     units_left -= if Int(letter) > 0xffff { 2 } else { 1 }
   }
 
-  text.size
+  text
 }
