@@ -20,3 +20,7 @@ test "a mark never reaches back into an earlier word" {
   text = each("", "mo ", "o ti", "se?", "ose 👋🏾")
   expect toggle(text, :underdot) == text
 }
+
+test "the underdot key takes off one that was typed as a short line" {
+  expect toggle("fe\u{329}", :underdot) == "fe"
+}
