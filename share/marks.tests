@@ -1,3 +1,5 @@
+import ./words
+
 test "a mark goes on the last letter that can carry it" {
   expect toggle("oja", :low_tone) == "ojà"
   expect toggle("oja", :underdot) == "ọja"
@@ -23,4 +25,12 @@ test "a mark never reaches back into an earlier word" {
 
 test "the underdot key takes off one that was typed as a short line" {
   expect toggle("fe\u{329}", :underdot) == "fe"
+}
+
+test "a key does the same to a word whichever keyboard typed it" {
+  (mark, letter) = (each(Mark.all), each("e", "O", "s"))
+  tone = each("", "\u{300}", "\u{301}", "\u{340}", "\u{341}")
+  underdot = each("", "\u{323}", "\u{329}")
+  typed = each("b{letter}{tone}{underdot}", "b{letter}{underdot}{tone}")
+  expect words.key_of(toggle(typed, mark)) == toggle(words.key_of(typed), mark)
 }
