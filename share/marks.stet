@@ -8,6 +8,8 @@ pub table Mark | sign: Char | letters: Str | label: Str  | sample: Str {
   underdot     | '\u{323}'  | "eos"        | "Underdot"  | "ẹ"
 }
 
+pub const short_line: Char = '\u{329}'  // Some keyboards write the underdot as this.
+
 // Puts the mark on the last letter of the last word that can carry it, or takes it off if it's
 // there already.
 pub fn toggle(text: Str, mark: Mark) -> Text {
@@ -15,7 +17,9 @@ pub fn toggle(text: Str, mark: Mark) -> Text {
   for letter in unicode.graphemes(text) { letters.push(letter) }
 
   for at in reverse 0..letters.size {
-    signs = unicode.nfd(letters[at]).chars.list()
+    signs = unicode.nfd(letters[at]).chars
+      .list()
+      .map(sign => if sign == short_line { Mark.underdot.sign } else { sign })
     if not unicode.is_letter(signs[0]) { break }
     if mark.letters.chars.any(letter => letter == unicode.lower_char(signs[0])) {
       letters[at] = toggle_on_letter(signs, mark)

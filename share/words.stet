@@ -1,6 +1,7 @@
 // Finds the words in a message, and says when two of them are the same word.
 import unicode
 import unicode/forms
+import ./marks
 import ./marks { Mark }
 
 part proofs/words
@@ -101,7 +102,7 @@ pub fn key_of(word: Str) -> Text {
       == signs_of(word).flat_map(tidied)
 
     match sign {
-      '\u{329}' => key.push_char('\u{323}')  // Some keyboards write the underdot as a short line.
+      marks.short_line => key.push_char(Mark.underdot.sign)
       '’' | 'ʼ' => key.push('\'')
       else => if not unicode.is_default_ignorable(sign) { key.push_char(sign) }
     }
