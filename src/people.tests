@@ -79,6 +79,17 @@ test "someone who was removed gets no part until they're restored" with scenario
   })
 }
 
+test "an organizer who is restored waits to be let in, like anyone else" with scenarios {
+  play(() => {
+    (organizer, _, id) = (signed_in("admin"), invited("Bisi", :relative), id_of("Bisi"))
+    organizer.send(Server.people.set_role(id, :organizer))
+    organizer.send(Server.people.remove(id))
+    organizer.send(Server.people.restore(id))
+    expect signed_in("Bisi").send(Server.people.introduce_myself("Bisi", :elder)) fails e
+      and e.kind is :forbidden
+  })
+}
+
 test "nobody but an organizer gives out parts" with scenarios {
   play(() => {
     for caller in [invited("Bisi", :elder), joined("Mal")] {
