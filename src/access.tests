@@ -56,15 +56,22 @@ fn set_up_users(name: Str) -> Customer {
   organizer.send(Server.people.invite("late-{name}", "late-{name}@example.com", :relative))
   removing = organizer.new_call(Server.people.remove(id_of("left-{name}")))
   settle(organizer, "lọ")
+  (_, restored_id) = (invited("back-{name}", :elder), id_of("back-{name}"))
+  organizer.send(Server.people.set_role(restored_id, :organizer))
+  organizer.send(Server.people.remove(restored_id))
+  organizer.send(Server.people.restore(restored_id))
+  family_only: List<Text> = [
+    "/_calls/people/*", "/_calls/chat/*", "/_calls/corrections/*", "/_calls/notebook/*",
+    "/_calls/prompts/*", "/_calls/settling/*", "/_calls/versions/*",
+  ]
+
   Customer {
     people: [stranger],
     staff: [copy organizer, copy learner, copy relative],
-    staff_only: [
-      "/_calls/people/*", "/_calls/chat/*", "/_calls/corrections/*", "/_calls/notebook/*",
-      "/_calls/prompts/*", "/_calls/settling/*", "/_calls/versions/*",
-    ],
+    staff_only: family_only,
     refused: [
       (signed_out, "/_calls/account/me"),
+      (signed_in("back-{name}"), family_only.join(" ")),
       (learner, "/_calls/people/* /_calls/settling/*"),
       (relative, "/_calls/people/* /_calls/settling/*"),
     ],
