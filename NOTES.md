@@ -61,4 +61,4 @@ One server holds one family. Each person in it has a part: learner, relative or 
 - A change to several words has to win at each of them. The gap between two of those is only put to the elder if a relative adds a word there.
 
 **People**
-- Someone who is removed is signed out, and their messages stay. If they're restored, they wait for a part again.
+- Someone who is removed is signed out, and their messages stay. If they're restored, they wait for a part again, and are no longer an organizer.

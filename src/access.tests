@@ -54,12 +54,13 @@ fn set_up_users(name: Str) -> Customer {
   learner.send(Server.corrections.open(id, 1))
   organizer.send(Server.people.set_role(id_of("old-{name}"), :organizer))
   organizer.send(Server.people.invite("late-{name}", "late-{name}@example.com", :relative))
-  removing = organizer.new_call(Server.people.remove(id_of("left-{name}")))
-  settle(organizer, "lọ")
   (_, restored_id) = (invited("back-{name}", :elder), id_of("back-{name}"))
   organizer.send(Server.people.set_role(restored_id, :organizer))
   organizer.send(Server.people.remove(restored_id))
   organizer.send(Server.people.restore(restored_id))
+  restored = signed_in("back-{name}")
+  removing = organizer.new_call(Server.people.remove(id_of("left-{name}")))
+  settle(organizer, "lọ")
   family_only: List<Text> = [
     "/_calls/people/*", "/_calls/chat/*", "/_calls/corrections/*", "/_calls/notebook/*",
     "/_calls/prompts/*", "/_calls/settling/*", "/_calls/versions/*",
@@ -71,7 +72,7 @@ fn set_up_users(name: Str) -> Customer {
     staff_only: family_only,
     refused: [
       (signed_out, "/_calls/account/me"),
-      (signed_in("back-{name}"), family_only.join(" ")),
+      (restored, family_only.join(" ")),
       (learner, "/_calls/people/* /_calls/settling/*"),
       (relative, "/_calls/people/* /_calls/settling/*"),
     ],

@@ -102,8 +102,13 @@ export mutation remove(staff: Staff, edit db: State, edit tx: Tx, id: Text) {
   put_part(edit db, id, :waiting)
 }
 
-// They can sign in again, and then wait for a part.
+// They can sign in again, and then wait for a part. An organizer could give themselves one, so they
+// come back without that role.
 export mutation restore(staff: Staff, edit _db: State, edit tx: Tx, id: Text) {
+  if tx.members.get(id)?.disabled == true {
+    members.set_role(edit tx, id, Role.member.rank(), members.as_staff(staff), database)
+  }
+
   members.enable(edit tx, id, members.as_staff(staff), database)
 }
 

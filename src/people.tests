@@ -87,6 +87,11 @@ test "an organizer who is restored waits to be let in, like anyone else" with sc
     organizer.send(Server.people.restore(id))
     expect signed_in("Bisi").send(Server.people.introduce_myself("Bisi", :elder)) fails e
       and e.kind is :forbidden
+
+    // A late second press of Restore doesn't take the role away again.
+    organizer.send(Server.people.set_role(id, :organizer))
+    organizer.send(Server.people.restore(id))
+    expect signed_in("Bisi").send(Server.account.me()).is_organizer
   })
 }
 
