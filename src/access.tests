@@ -1,13 +1,14 @@
 import server/access_test { Customer }
 import server/request_search
-import server/scenarios { anonymous }
+import server/scenarios { anonymous, checkpoint }
 import server/two_worlds
-import ./account { joined, signed_in }
+import ./account { joined, mailed_code, signed_in }
 import ./helpers { retype, settle, write }
 import ./main { play }
 import ./people { id_of, invited }
 import ./corrections
 import ./chat
+import ./reset
 
 // This finds each export by itself, and fails if someone who hasn't been let in can see or change
 // anything of another's, or if anyone uses what isn't for their part.
@@ -53,7 +54,12 @@ fn set_up_users(name: Str) -> Customer {
   retype(organizer, id, "Mo lò òjà {name}")
   learner.send(Server.corrections.open(id, 1))
   organizer.send(Server.people.set_role(id_of("old-{name}"), :organizer))
+  since = checkpoint()
   organizer.send(Server.people.invite("late-{name}", "late-{name}@example.com", :relative))
+
+  // A link works once, so this shows the search one that it can still use.
+  expect anonymous()
+    .send(Server.reset.set_password(mailed_code("late-{name}", since), "short")) fails _
   (_, restored_id) = (invited("back-{name}", :elder), id_of("back-{name}"))
   organizer.send(Server.people.set_role(restored_id, :organizer))
   organizer.send(Server.people.remove(restored_id))
