@@ -62,6 +62,20 @@ test "earlier messages are shown on request, under their own day" with scenarios
   })
 }
 
+test "the keyboard alone scrolls back through the chat" with scenarios, test_tabs {
+  play(() => {
+    bisi = invited("Bisi", :relative)
+    for number in 1..=30 { _ = bisi.send(Server.chat.send("hello {number}")) }
+
+    // Dan hasn't written yet, so none of these has a button that he could tab to.
+    (tab, oldest) = (invited("Dan", :learner).open_tab("/"), css(".bubble", text: "hello 1"))
+    expect tab.bounding_box(oldest).y < 0
+    tab.press_in("Message", "shift+tab")
+    tab.press("home")
+    expect becomes_true(5s, () => tab.bounding_box(oldest).y > 0)
+  })
+}
+
 test "the family is listed by the names that they choose, without those who are waiting"
     with scenarios, test_tabs {
   play(() => {
