@@ -8,7 +8,7 @@
 .chat > header h1 { font-size: 1.25rem }
 .chat > header p { margin: 0; font-size: .85rem; overflow: hidden; text-overflow: ellipsis; white-space: nowrap }
 
-.history { overflow-y: auto; padding: 1rem 1.5rem; outline: 0 }
+.history { overflow-y: auto; padding: 1rem 1.5rem; outline-offset: -2px }
 .history > button { display: flex; margin: 0 auto 1rem }
 .history .empty { margin-top: 15vh }
 ol { display: grid; gap: .8rem; margin: 0; padding: 0; list-style: none }

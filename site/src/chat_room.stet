@@ -32,7 +32,7 @@ pub view ChatRoom(children: view()) in Shell {
           <p>{locale.list(@family.map(member => member.name))}</p>
         </hgroup>
       </header>
-      <div class="history" follow={@sent_count} tabindex="-1">
+      <div class="history" role="group" aria-label="Messages" follow={@sent_count} tabindex="0">
         if @shown.has_earlier {
           <button class="small" on.click={@count += page_size}>"Show earlier messages"</button>
         }
