@@ -42,11 +42,7 @@ view VersionForm(retyping: Retyping) {
     }
   >
     <h3>"You would say"</h3>
-    <YorubaBox
-      box_id="version"
-      label="Your version"
-      value={edit @draft}
-    />
+    <YorubaBox box_id="version" label="Your version" value={edit @draft}/>
     <ChangeList message={retyping.message} changes={@changes}/>
     <div class="row">
       <button class="primary">
