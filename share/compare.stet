@@ -44,6 +44,11 @@ pub fn changes(message: Str, version: Str) -> List<Change> {
   // So a word whose key differs is never taken for the same word.
   claim if result.is_empty() { words.keys(message) == words.keys(version) }
 
+  // One correction never replaces more than three of his words.
+  claim every change in result.map(change => among_words(change, words.keys_by_place(message))) {
+    words_replaced(change) <= 3
+  }
+
   // If the relative only marked, split and joined his words, each of those comes whole, whatever
   // signs are between them.
   claim come_whole(
@@ -94,6 +99,7 @@ fn between(his_keys: [Text], their_keys: [Text]) -> List<Change> {
   claim are_in_order(result, his_keys.size)
   claim rewritten(his_keys, result) == spaced(their_keys)
   claim if result.is_empty() { his_keys == their_keys }
+  claim every change in result { words_replaced(change) <= 3 }
   claim come_whole(result, tokens(his_keys), tokens(their_keys))
 
   (his, theirs) = (tokens(his_keys), tokens(their_keys))
@@ -371,6 +377,8 @@ fn pairing_cost(was: Token, now: Token) -> Int {
 
   replacing_cost - 6 * (at_start + at_end) / max(a.size, b.size)
 }
+
+spec fn words_replaced(change: Change) -> Int { (change.last + 1) / 2 - change.first / 2 }
 
 // ## What it means for a split or a join to come whole
 

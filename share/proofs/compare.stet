@@ -136,7 +136,7 @@ spec fn fits(step: Step, his: [Token], theirs: [Token], i: Int, j: Int) -> Bool 
   require 0 <= i <= his.size, 0 <= j <= theirs.size
 
   (i == his.size and j == theirs.size)
-    or (i + step.taken <= his.size
+    or (step.taken <= min(3, his.size - i)
       and j + step.given <= theirs.size
       and (step.taken > 0 or step.given == 1))
 }
