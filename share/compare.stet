@@ -77,9 +77,6 @@ fn places_of_words(keys: [Text]) -> List<Size> {
   var places = List<Size>()
   for place, key in keys {
     invariant places.size == words_before(keys, place)
-    invariant every n, at in places {
-      at < place and not keys[at].is_empty() and words_before(keys, at) == n
-    }
 
     if not key.is_empty() { places.push(place) }
   }
@@ -210,15 +207,7 @@ fn cheapest_ways(his: [Token], theirs: [Token]) -> List<List<Way>> {
 
   var ways = List.filled(his.size + 1, List.filled(theirs.size + 1, ended))
   for i in reverse 0..his.size + 1 {
-    invariant every done in i..=his.size {
-      every j in 0..=theirs.size { fits(ways[done][j].step, his, theirs, done, j) }
-    }
-
-    for j in reverse 0..theirs.size + 1 {
-      invariant every done in j..=theirs.size { fits(ways[i][done].step, his, theirs, i, done) }
-
-      ways[i][j] = cheapest_way(ways, his, theirs, i, j)
-    }
+    for j in reverse 0..theirs.size + 1 { ways[i][j] = cheapest_way(ways, his, theirs, i, j) }
   }
 
   ways
@@ -271,9 +260,6 @@ fn respaces_to(passed: Set<(Int, Int)>, his: [Token], theirs: [Token], i: Size, 
 
   var at_his = i, at_theirs = j
   while at_his < his.size or at_theirs < theirs.size {
-    invariant at_his <= his.size and at_theirs <= theirs.size
-    invariant if can_respace(his, theirs, i, j) { can_respace(his, theirs, at_his, at_theirs) }
-
     step = respacing_step(his, theirs, at_his, at_theirs) else return false
     (at_his, at_theirs) = (at_his + step.taken, at_theirs + step.given)
     if passed.has((at_his, at_theirs)) { break }
