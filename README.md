@@ -29,14 +29,14 @@ The proofs cover calls that return, and take Stet's store and its Unicode tables
 
 **From a version to its changes** (share/words.stet, share/compare.stet, src/versions.stet):
 - Two words in Yoruba's letters are the same just when they have the same small letters with the same tone marks and underdots. A mark is never cut off the end of a word. Where a word otherwise begins and ends is only tested.
-- The changes that are saved with a version, put into his message, give the words that the relative typed. No two of them touch the same word, and if there are none, the words are the same.
+- The changes that are saved with a version, put into his message, give the words that the relative typed. None replaces more than three of his words, no two touch the same word, and if there are none, the words are the same.
 - If a whole version only marks words, splits them in two or three and joins two or three, and keeps their letters, each change has all the letters of the words that it replaces. So none is half of a split or a join. Taking the marks off to compare those letters is only tested.
 
 **From the changes to his corrections** (src/access.stet, src/tally.stet, src/review.stet, src/lesson.stet):
 - A change's count is the number of relatives whose version of that message has it. The highest count is ranked first, and a tie goes to the earlier word. The ranking is the same whoever wrote which version.
-- Where relatives changed a word differently, a change stands only if an elder chose it over all the others. The chosen change does stand, if it also wins at any other word that it covers. If the elder kept his own word, no change to it stands, even when only one is left. A change that nobody opposes stands, unless a ruling in force says otherwise.
+- Where relatives changed a word differently, a change stands only if an elder chose it over all the others. The chosen change does stand, if it also wins at any other word that it covers, and at any gap between those that has an added word or a ruling. If the elder kept his own word, no change to it stands, even when only one is left. A change that nobody opposes stands, unless a ruling in force says otherwise.
 - A ruling is in force just while the elder has seen every change to that word, and someone still makes the chosen one. So one that has lapsed comes back.
-- The disputes that are found in a message include every word that relatives changed differently, with all its changes. A decision that's accepted takes effect at the words that the elder was shown, and at no others.
+- The disputes that are found in a message include every word that relatives changed differently, with all its changes. One that's waiting always has at least two changes, and is never about a gap where nobody adds a word. A decision that's accepted takes effect at the words that the elder was shown, and at no others, and leaves no ruling between them.
 - Asking for corrections on a message of his that can be retyped always succeeds while he's in the family, and saves the number that he sent. It fills that number if enough changes stand, each time with the best of those that he doesn't have.
 
 **What's shown:**
@@ -54,6 +54,7 @@ The proofs cover calls that return, and take Stet's store and its Unicode tables
 - That the notebook leaves nothing out and counts rightly, that a prompt appears when it should, and that the elder's screen lists each dispute and accepts a decision. src/model.tests compares these with a plain model.
 - Races. The model tries all 720 orders of six calls, for two devices that ask at once and for two elders who settle at once. Under `--thorough`, each race also runs through the server with 128 different timings.
 - That no other query shows a version, an unopened correction or who made a change. Those tables are private, and tests compare the replies with and without each secret.
+- That what's saved as a message is what was sent, and that the chat lists it.
 - Accounts, how a change is put into words, and everything on the page.
 
 Nobody is shown who made a change, but in a small family he may guess, and the server's files record it. An organizer could also invite themselves as an elder under a second address. No Yoruba speaker has checked the few Yoruba phrases on the page.
