@@ -32,6 +32,11 @@ pub fn retype(relative: TestClient, id: Str, text: VersionText) {
   _ = relative.send(Server.versions.save(id, Edit.of(shown.my_version else shown.message, text)))
 }
 
+pub fn withdraw(relative: TestClient, id: Str) {
+  shown = relative.send(Server.versions.retyping(id))
+  relative.send(Server.versions.take_back(id, Seen.of(shown.my_version)))
+}
+
 // He asks for `count` corrections, and this returns the words and the votes of those that he gets.
 pub fn opened(learner: TestClient, id: Str, count: Size) -> List<(Text, Int)> {
   learner.send(Server.corrections.open(id, count))

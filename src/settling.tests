@@ -3,10 +3,14 @@ import tasks
 import test_tabs { css }
 import server/scenarios { TestClient, becomes_true, wait }
 import ./account { signed_in }
-import ./helpers { Family, car_or_husband, gather, opened, retype, settle, stagger, write }
+import ./helpers {
+  Family, car_or_husband, gather, opened, retype, settle, stagger, withdraw, write,
+}
 import ./main { play }
 import ./people { id_of, invited }
 import ./chat
+import ./corrections
+import ./notebook
 import ./versions
 
 fn first_dispute(elder: TestClient) -> Seen<Dispute> {
@@ -251,5 +255,114 @@ test "earlier settled words are shown on request, newest first" with scenarios, 
     expect tab.texts(css("blockquote")) == List.filled_by(10, i => "oko {11 - i}")
     tab.click("Show earlier ones")
     expect tab.count(css("blockquote")) == 11 and not tab.is_visible("Show earlier ones")
+  })
+}
+
+// ## A change that an elder turned down
+
+// Mama chooses Bisi's "car" over Tunde's "hoe", and Bisi then takes hers back.
+fn only_the_hoe_is_left(family: Family) -> Text {
+  id = write(family.dan, "Mo ri oko")
+  retype(family.bisi, id, "Mo ri ọkọ̀")
+  retype(family.tunde, id, "Mo ri ọkọ́")
+  settle(family.mama, "ọkọ̀")
+  withdraw(family.bisi, id)
+  id
+}
+
+test "a change that was turned down waits, until the chosen one is made again"
+    with scenarios, test_tabs {
+  play(() => {
+    family = gather()
+    id = only_the_hoe_is_left(family)
+    expect opened(family.dan, id, 2).is_empty()
+    (dan, mama) =
+      (family.dan.open_tab("/messages/{id}/corrections"), family.mama.open_tab("/settle"))
+    expect dan.has_text(css(".pane"), "waiting for an elder")
+    expect mama.texts(css("[role=tab]")) == ["Waiting (1)", "Settled (0)"]
+    expect mama.texts(css(".option .rewording")) == ["oko becomes ọkọ́"]
+    expect mama.texts(css(".votes")) == ["1 of 1 relative"]
+    expect mama.texts(css(".keep")) == ["Keep “oko”"]
+
+    retype(invited("Kemi", :relative), id, "Mo ri ọkọ̀")
+    wait(5s)
+    expect mama.texts(css("[role=tab]")) == ["Waiting (0)", "Settled (1)"]
+    dan.click("Show me up to 2 corrections")
+    expect dan.texts(css(".rewording")) == ["oko becomes ọkọ̀"]
+    expect dan.texts(css(".votes")) == ["1 of 2 relatives"]
+  })
+}
+
+test "one that he had opened stays out of his notebook until the elder chooses it"
+    with scenarios, test_tabs {
+  play(() => {
+    Family { dan, bisi, tunde, mama } = gather()
+    id = write(dan, "Mo ri oko")
+    retype(tunde, id, "Mo ri ọkọ́")
+    expect opened(dan, id, 2) == [("ọkọ́", 1)]
+    retype(bisi, id, "Mo ri ọkọ̀")
+    settle(mama, "ọkọ̀")
+    retype(bisi, id, "Mo ri ọkọ́")
+    expect dan.send(Server.notebook.entries()).is_empty()
+    (his, hers) = (dan.open_tab("/messages/{id}/corrections"), mama.open_tab("/settle"))
+    expect his.has_text(css(".lapsed"), "Wait for an elder")
+    expect hers.texts(css(".votes")) == ["2 of 2 relatives"]
+
+    hers.click(css(".option", showing: "ọkọ́"))
+    expect becomes_true(
+      5s,
+      () => his.is_visible("Relatives differed on this, and an elder chose it."),
+    )
+    expect dan.send(Server.notebook.entries()).map(entry => entry.now) == ["ọkọ́"]
+    retype(tunde, id, "Mo rí ọkọ́")
+    expect opened(dan, id, 2) == [("ọkọ́", 2), ("rí", 1)]
+  })
+}
+
+test "a lone change that the elder never saw still stands" with scenarios {
+  play(() => {
+    family = gather()
+    id = only_the_hoe_is_left(family)
+    retype(family.tunde, id, "Mo ri òkò")
+    expect family.mama.send(Server.settling.open_count()) == 0
+    expect opened(family.dan, id, 2) == [("òkò", 1)]
+
+    retype(invited("Kemi", :relative), id, "Mo ri ọkọ́")
+    expect first_dispute(family.mama).value.options.map(option => option.words) == ["òkò", "ọkọ́"]
+  })
+}
+
+test "only the latest ruling counts, and reopening forgets it" with scenarios {
+  play(() => {
+    family = gather()
+    id = only_the_hoe_is_left(family)
+    settle(family.mama, none)
+    expect opened(family.dan, id, 2).is_empty()
+    kept = family.mama.send(Server.settling.cases(9)).settled[0].hearing.dispute
+
+    // Her second ruling never saw the car.
+    retype(family.tunde, id, "Mo ri ọkọ̀")
+    expect opened(family.dan, id, 2) == [("ọkọ̀", 1)]
+
+    retype(family.tunde, id, "Mo ri ọkọ́")
+    family.mama.send(Server.settling.decide(id, Seen.of(kept), :undecided))
+    expect opened(family.dan, id, 2) == [("ọkọ̀", 0), ("ọkọ́", 1)]
+  })
+}
+
+test "a join that was turned down for a word inside it waits too" with scenarios, test_tabs {
+  play(() => {
+    Family { dan, bisi, tunde, mama } = gather()
+    id = write(dan, "si oja")
+    retype(bisi, id, "sọ́jà")
+    retype(tunde, id, "si èwo oja")
+    settle(mama, "èwo")
+    withdraw(tunde, id)
+    expect opened(dan, id, 2).is_empty()
+
+    tab = mama.open_tab("/settle")
+    expect tab.texts(css("mark")) == ["si", "oja"] and tab.texts(css(".keep")) == ["Keep “si oja”"]
+    tab.click(css(".option", showing: "sọ́jà"))
+    expect opened(dan, id, 2) == [("sọ́jà", 1)]
   })
 }
