@@ -101,6 +101,16 @@ fn review_of(db: State, message_id: Str) -> Review {
   claim result.version_count == versions_of(db, message_id).size
   claim result.rulings == rulings_on(db, message_id)
 
+  // Nothing stands that the latest ruling on any of its words turned down. What he opens, what he's
+  // told to rely on and what's in his notebook are all claimed to stand.
+  claim every correction in result.corrections() {
+    every spot in correction.change.first..=correction.change.last {
+      if saved_ruling(db, message_id, spot) is some(ruling) {
+        ruling.choice == correction.change or not ruling.options.has(correction.change)
+      }
+    }
+  }
+
   versions = versions_of(db, message_id).map(((_, stored)) => unlocked(stored).changes)
   Review(versions, rulings_on(db, message_id))
 }

@@ -87,6 +87,14 @@ fn Model.decision(self, spot: Int) -> Decision {
   verdict.decision
 }
 
+// The changes here that the latest verdict saw and didn't choose.
+fn Model.turned_down(self, spot: Int) -> List<Change> {
+  verdict = @verdicts.get(spot) else return []
+  if verdict.decision is :undecided { return [] }
+  @options(spot)
+    .filter(option => verdict.options.has(option) and verdict.decision != :choose(option))
+}
+
 // His three words, and each gap where someone adds a word or an elder's decision is in force.
 fn Model.places(self) -> List<Int> {
   List.filled_by(7, spot => Int(spot)).filter(spot => {
@@ -106,6 +114,10 @@ fn Model.standing(self, change: Change) -> Standing {
   if @votes(change) == 0 { return :withdrawn }
   if settled.any(spot => @decision(spot) != :choose(change)) { return :overruled }
   if open.any(spot => @options(spot).size > 1) { return :disputed }
+  if List.filled_by(7, spot => @turned_down(spot)).any(lost => lost.has(change)) {
+    return :disputed
+  }
+
   if settled.is_empty() { :agreed } else { :chosen }
 }
 
@@ -136,13 +148,17 @@ fn Model.prompt(self, usual: Size) -> PromptKind? {
   if @offered().is_empty() { :praised } else { :answered }
 }
 
-// Neighboring places with the same options and the same decision are one dispute.
+// Neighboring places with the same options and the same decision are one dispute. A change that was
+// turned down goes back to the elder at the same spot.
 fn Model.disputes(self) -> List<Dispute> {
   var found = List<Dispute>()
-  places = @places()
+  places = List
+    .filled_by(7, spot => Int(spot))
+    .filter(spot => @places().has(spot) or not @turned_down(spot).is_empty())
   for index, spot in places {
     (options, decision) = (@options(spot), @decision(spot))
-    if options.is_empty() or (options.size == 1 and decision is :undecided) { continue }
+    is_agreed = options.size == 1 and decision is :undecided and @turned_down(spot).is_empty()
+    if options.is_empty() or is_agreed { continue }
     joins = index > 0
       and options == @options(places[index - 1])
       and decision == @decision(places[index - 1])
@@ -277,6 +293,23 @@ test "the pane, the notebook, the prompts and the disputes agree with a plain mo
 
   for elder in Elder.all { world.act(:look(:later, elder, 0)) }
   for action in actions { world.act(action) }
+}
+
+// Random actions seldom take back just the change that was chosen.
+test "they agree when a relative changes their mind after a ruling" {
+  set_time_limit(2m)
+  var ruled = World()
+  ruled.act(:retype(:later, :bisi, each(Way.all)))
+  ruled.act(:retype(:later, :tunde, each(Way.all)))
+  ruled.act(:look(:later, :mama, each(0, 1)))
+  ruled.act(:decide(:mama, each(0, 1, 2)))
+  for way in Way.all {
+    var world = copy ruled
+    world.act(:retype(:later, :bisi, way))
+    for action in [Action.open(:later, 4), :look(:later, :mama, 0), :decide(:mama, 0)] {
+      world.act(action)
+    }
+  }
 }
 
 // ## Races

@@ -131,6 +131,15 @@ pub fn Review.corrections(self) -> List<Tally> {
     }
   }
 
+  // He's never given a change that an elder saw and didn't choose, even if that ruling has lapsed.
+  claim every ruling in @rulings {
+    every correction in result {
+      if correction.change.covers(ruling.spot) and ruling.options.has(correction.change) {
+        ruling.choice == correction.change
+      }
+    }
+  }
+
   // He's never told two different things about one word.
   claim every one in result {
     every other in result {
