@@ -2,7 +2,6 @@
 
 ## Open questions
 - Should an elder be able to draw out the others' changes? One who retypes every word in a way of their own is shown every change to those words. If only one other relative has answered, that's their whole version, against the aim of rule 9. A learner who is an organizer can do the same from a second address, and so get round rule 2. The alternative is that an elder doesn't see the disputes in a message that they have retyped, which needs a second elder.
-- Should a change that the elder turned down stand once the chosen one is taken back? Today it does, by rule 14, and he isn't told that it was turned down. The alternative is to hold it until an elder looks again.
 - Should a moved word be one change? Today "Mo lo oja lana" as "Lana mo lo oja" is "add lana" and "leave out lana", and he may be given just one. So is a split into three that restores a vowel: "ekaaro" as "ẹ kú àárọ̀" is "add ẹ kú" and "ekaaro → àárọ̀". The alternative is to tie such changes together, so that they use one place.
 - Should rarer signs be read as the usual ones? Inside a word, Unicode's own hyphens (U+2010, U+2011), a "‘", or an invisible sign after a hyphen each cut it in two, so "ilé‑ìwé" is a change from "ilé-ìwé". And "1️⃣" with no spaces round it joins two words. Saved changes find a word by counting, so mending this means renumbering those on any message that has such a sign.
 - Is rule 13 kept well enough where a split or a join is right beside another change with the same letters? The texts then allow two readings, and the cheaper is taken. "O oile" as "o ilé" gives "oile → ilé", though the relative may have left out "o" and split "oile". The alternative is to let the relative regroup their changes before they send them.
@@ -16,7 +15,7 @@ One server holds one family. Each person in it has a part: learner, relative or 
 | Everyone in the family | The chat, and who is in it | Writes messages, and deletes their own |
 | A learner | The corrections that he has opened, and how many relatives made each | Chooses how many he wants, and opens them |
 | A relative | Their own versions | Retypes a learner's message, and changes or takes back that version |
-| An elder | The choices for a word that relatives changed differently, and how many made each | Settles it, or reopens it |
+| An elder | The choices for a word that relatives changed differently or that has a turned-down change, and how many made each | Settles it, or reopens it |
 | An organizer | Email addresses, and who is waiting | Invites people, lets them in, gives out parts and removes people |
 
 1. Corrections never appear in the shared chat.
@@ -33,6 +32,7 @@ One server holds one family. Each person in it has a part: learner, relative or 
 12. Only an organizer lets someone in or changes their part.
 13. When a relative only splits a word into two or three, or joins two or three, and marks them, he gets that whole or not at all, and it uses one of his places.
 14. A ruling lapses only while a relative changes that word in a way that the elder hasn't seen, or while nobody makes the change that was chosen. It comes back when that relative withdraws, or someone makes the chosen change again, unless an elder has since settled or reopened the word.
+15. He's never given a change that the latest ruling on that word turned down, even while that ruling has lapsed.
 
 ## Other rules
 **Words**
@@ -62,7 +62,9 @@ One server holds one family. Each person in it has a part: learner, relative or 
 **Settling**
 - An elder chooses one of the relatives' changes, or keeps his own word, and any elder can change or reopen that. A chosen change is ranked by how many relatives made it.
 - Keeping his own word holds back every change that the elder was shown there, even once only one of them is left.
-- A change to several words has to win at each of them. The gap between two of those is only put to the elder if a relative adds a word there.
+- If the chosen change is taken back, one that was turned down waits for an elder again, even if it's alone and however many relatives make it. He's told that a word is waiting, and the elder can choose that change or keep his word.
+- Only a word's latest ruling counts, and reopening the word forgets it. A lone change that it never saw stands.
+- A change to several words has to win at each of them. The gap between two of those is only put to the elder if a relative adds a word there, or if the change was turned down there.
 
 **People**
 - Someone who is removed is signed out, and their messages stay. If they're restored, they wait for a part again, and are no longer an organizer.

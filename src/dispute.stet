@@ -20,13 +20,20 @@ pub fn hearings(review: Review) -> List<Hearing> {
   claim every hearing in result { is_complete(hearing.dispute, review) }
 
   // An elder is only asked about a word that relatives changed differently, or a gap where they
-  // differ on what to add.
+  // differ on what to add, or a change that was turned down.
   claim every hearing in result { is_called_for(hearing.dispute, review) }
 
   // A word that relatives changed differently is always put to the elder.
   claim every spot: Spot {
     if is_contested(review, spot) {
       any hearing in result { hearing.dispute.first <= spot <= hearing.dispute.last }
+    }
+  }
+
+  // A change that was turned down isn't held back for ever, since it's put to the elder again.
+  claim every spot: Spot {
+    if review.ruling_at(spot) is none and has_turned_down(review, spot) {
+      any hearing in result { is_waiting_at(hearing.dispute, spot) }
     }
   }
 
@@ -51,7 +58,8 @@ pub spec fn are_options_at(options: [Change], review: Review, spot: Spot) -> Boo
 
 spec fn is_called_for(dispute: Dispute, review: Review) -> Bool {
   if dispute.decision is :undecided {
-    dispute.options.size >= 2 and not review.is_bare_gap(dispute.first)
+    (dispute.options.size >= 2 and not review.is_bare_gap(dispute.first))
+      or has_turned_down(review, dispute.first)
   } else {
     review.ruling_at(dispute.first) is not none
   }
@@ -65,6 +73,17 @@ spec fn is_contested(review: Review, spot: Spot) -> Bool {
   }
 }
 
+// Someone makes a change here that the latest ruling here turned down.
+spec fn has_turned_down(review: Review, spot: Spot) -> Bool {
+  any tally in review.tallies {
+    tally.change.covers(spot) and review.is_turned_down_at(tally.change, spot)
+  }
+}
+
+spec fn is_waiting_at(dispute: Dispute, spot: Spot) -> Bool {
+  dispute.first <= spot <= dispute.last and dispute.decision is :undecided
+}
+
 // These are in the message's order, and include those that are settled.
 fn all_in(review: Review) -> List<Dispute> {
   claim every dispute in result {
@@ -74,6 +93,12 @@ fn all_in(review: Review) -> List<Dispute> {
   claim every spot: Spot {
     if is_contested(review, spot) {
       any dispute in result { dispute.first <= spot <= dispute.last }
+    }
+  }
+
+  claim every spot: Spot {
+    if review.ruling_at(spot) is none and has_turned_down(review, spot) {
+      any dispute in result { is_waiting_at(dispute, spot) }
     }
   }
 
@@ -98,18 +123,21 @@ fn at_spot(review: Review, spot: Spot) -> Dispute? {
   }
 
   claim if is_contested(review, spot) { result is not none }
+  claim if review.ruling_at(spot) is none and has_turned_down(review, spot) {
+    result is some(found) and found.decision is :undecided
+  }
 
   options = review.options_at(spot)
     .map(tally => tally.change)
     .sorted_by(option => (option.words[..], option.first, option.last))
   decision: Decision = match review.ruling_at(spot) {
     some(ruling) => if ruling.choice is some(change) { :choose(change) } else { :keep_his }
-    none if review.is_bare_gap(spot) => return none
+    none if options.any(option => review.is_turned_down_at(option, spot)) => :undecided
+    none if options.size < 2 or review.is_bare_gap(spot) => return none
     none => :undecided
   }
 
-  least = if decision is :undecided { 2 } else { 1 }
-  if options.size < least { none } else { Dispute { first: spot, last: spot, options, decision } }
+  if options.is_empty() { none } else { Dispute { first: spot, last: spot, options, decision } }
 }
 
 fn continues(previous: Dispute, next: Dispute, review: Review) -> Bool {

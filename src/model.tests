@@ -160,6 +160,7 @@ fn Model.disputes(self) -> List<Dispute> {
     is_agreed = options.size == 1 and decision is :undecided and @turned_down(spot).is_empty()
     if options.is_empty() or is_agreed { continue }
     joins = index > 0
+      and found.last()?.last == places[index - 1]
       and options == @options(places[index - 1])
       and decision == @decision(places[index - 1])
     first = if joins { found.pop()?.first else panic("it was added") } else { spot }

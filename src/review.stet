@@ -91,9 +91,19 @@ pub proof fn lapsed_ruling_comes_back(ruling: Ruling, earlier: Review, later: Re
   claim later.ruling_at(ruling.spot) == ruling
 }
 
+// The latest ruling in this spot saw the change and didn't choose it. It may since have lapsed.
+pub fn Review.is_turned_down_at(self, change: Change, spot: Spot) -> Bool {
+  claim result == any ruling in @rulings {
+    ruling.spot == spot and ruling.options.has(change) and ruling.choice != change
+  }
+
+  @rulings.any(it => it.spot == spot and it.options.has(change) and it.choice != change)
+}
+
 fn Review.wins_at(self, change: Change, spot: Spot) -> Bool {
   match @ruling_at(spot) {
     some(ruling) => ruling.choice == change
+    none if @is_turned_down_at(change, spot) => false
     none => @is_bare_gap(spot)
       or @tallies.all(rival => rival.change == change or not rival.change.covers(spot))
   }
@@ -155,12 +165,13 @@ pub fn Review.corrections(self) -> List<Tally> {
   }
 
   // The change that an elder chose does stand, if it wins at its other words too. A ruling that has
-  // lapsed holds nothing back, and nor does a gap where nobody adds a word.
+  // lapsed holds back only what it turned down, and a gap where nobody adds a word nothing else.
   claim every tally in @tallies {
     if every spot in tally.change.first..=tally.change.last {
       @is_chosen_at(tally.change, spot)
-        or @is_alone_at(tally.change, spot)
-        or (@is_bare_gap(spot) and @ruling_at(spot) is none)
+        or (not @is_turned_down_at(tally.change, spot)
+          and (@is_alone_at(tally.change, spot)
+            or (@is_bare_gap(spot) and @ruling_at(spot) is none)))
     } {
       result.has(tally)
     }
@@ -179,7 +190,8 @@ pub fn Review.corrections(self) -> List<Tally> {
   winners = @tallies.filter(tally => @wins(tally.change))
   prove every winner in winners {
     every ruling in @rulings {
-      if @is_in_force(ruling) and winner.change.covers(ruling.spot) {
+      if winner.change.covers(ruling.spot)
+          and (@is_in_force(ruling) or ruling.options.has(winner.change)) {
         ruling.choice == winner.change
       }
     }
@@ -204,7 +216,9 @@ proof fn Review.winner_obeys(self, change: Change) {
   require @wins(change)
 
   claim every ruling in @rulings {
-    if @is_in_force(ruling) and change.covers(ruling.spot) { ruling.choice == change }
+    if change.covers(ruling.spot) and (@is_in_force(ruling) or ruling.options.has(change)) {
+      ruling.choice == change
+    }
   } by {
     prove @wins_at(change, ruling.spot)
   }

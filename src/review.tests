@@ -39,9 +39,10 @@ test "a ruling outlasts more votes, but not a change that the elder hasn't seen"
   expect corrected(review_of("oko", ["ọkọ̀", "ọkọ", "ọkọ́"], [ruling])).is_empty()
 }
 
-test "a ruling lapses if its choice is taken back" {
+test "a ruling lapses if its choice is taken back, but what it turned down still waits" {
   ruling = choose(review_of("oko", ["ọkọ̀", "ọkọ"]), 1, "ọkọ")
-  expect corrected(review_of("oko", ["ọkọ̀", "ọkọ̀"], [ruling])) == ["ọkọ̀"]
+  expect corrected(review_of("oko", ["ọkọ̀", "ọkọ̀"], [ruling])).is_empty()
+  expect corrected(review_of("oko", ["ọkọ́", "ọkọ́"], [ruling])) == ["ọkọ́"]
 }
 
 test "adding a word doesn't clash with changing its neighbor, but removing that does" {

@@ -9,7 +9,6 @@ import ./helpers {
 import ./main { play }
 import ./people { id_of, invited }
 import ./chat
-import ./corrections
 import ./notebook
 import ./versions
 

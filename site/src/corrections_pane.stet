@@ -48,7 +48,7 @@ fn answers_so_far(feedback: Feedback) -> Text {
 table remark_on(standing: Standing) -> Str? {
   :agreed    => none
   :chosen    => "Relatives differed on this, and an elder chose it."
-  :disputed  => "Relatives now differ on this. Wait for an elder to settle it."
+  :disputed  => "Relatives have differed on this. Wait for an elder to settle it."
   :overruled => "Forget this one. An elder has since settled it another way."
   :withdrawn => "Forget this one. It has been taken back."
 }

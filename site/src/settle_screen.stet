@@ -4,9 +4,9 @@ import icons { Icon }
 import widgets/relative_time { RelativeTime }
 import widgets/tabs
 import widgets/toasts
-import ../../share/changes { Change }
+import ../../share/changes { Change, is_gap }
 import ../../share/wording
-import ../../src/dispute { Decision }
+import ../../src/dispute { Decision, Dispute }
 import ../../src/settling { Case }
 import ./change_views { Quoted, Rewording, Votes }
 import ./shell { Shell }
@@ -66,7 +66,7 @@ view EmptyPile(pile: Pile) {
 view CaseCard(case: Case) {
   live dispute = case.hearing.dispute
   live decision = calls.deciding_on(@dispute)
-  live spots = Change { first: @dispute.first, last: @dispute.last, words: "" }
+  live spots = spots_to_show(@dispute)
   live his_words = wording.describe(case.message, @spots).was
 
   fn decide(chosen: Decision) {
@@ -99,6 +99,16 @@ view CaseCard(case: Case) {
       <button class="link" on.click={await decide(:undecided)}>"Reopen"</button>
     }
   </article>
+}
+
+// At a gap where nobody adds a word, the question is really about the words on either side.
+fn spots_to_show(dispute: Dispute) -> Change {
+  Dispute { first, last, options, .. } = dispute
+  if first == last and is_gap(first) and options.all(option => option.first < first) {
+    return Change { first: first - 1, last: last + 1, words: "" }
+  }
+
+  Change { first, last, words: "" }
 }
 
 view Option(is_chosen: Bool, on.choose, children: view()) {
