@@ -128,6 +128,28 @@ test "a relative's list has one change for a split or a join" with scenarios, te
   })
 }
 
+test "a last \"o\" is only listed as added if he didn't type it" with scenarios, test_tabs {
+  play(() => {
+    Family { dan, bisi, .. } = gather()
+    tab = bisi.open_tab("/")
+    cases: List<(Text, Text, List<Text>)> = [
+      ("Ekaaroo", "Ẹ káàárọ̀ o", ["Ekaaroo becomes Ẹ káàárọ̀ o"]),
+      ("Odaroo", "Ó dàárọ̀ o", ["Odaroo becomes Ó dàárọ̀ o"]),
+      ("Kaaroo", "Káàárọ̀ o", ["Kaaroo becomes Káàárọ̀ o"]),
+      ("Ẹ káàárọ̀ o", "Ẹkáàrọ̀o", ["Ẹ káàárọ̀ o becomes Ẹkáàrọ̀o"]),
+      ("Ekaaro", "Ẹ káàárọ̀ o", ["Ekaaro becomes Ẹ káàárọ̀", "Add o after “Ekaaro”"]),
+      ("Odabo", "Ó dàbọ̀ o", ["Odabo becomes Ó dàbọ̀", "Add o after “Odabo”"]),
+      ("Kaaro", "Káàárọ̀ o", ["Kaaro becomes Káàárọ̀", "Add o after “Kaaro”"]),
+    ]
+
+    for (message, version, listed) in cases {
+      tab.visit("/messages/{write(dan, message)}/version")
+      tab.type("Your version", version)
+      expect tab.texts(css(".changes li")) == listed
+    }
+  })
+}
+
 test "a relative says that a message is right, and then takes that back" with scenarios, test_tabs {
   play(() => {
     Family { dan, bisi, .. } = gather()
