@@ -265,3 +265,52 @@ test "that's so on either side of a split or a join too" {
     }
   }
 }
+
+// ## A vowel at the edge of a split that doubles a letter, or undoes that
+
+// These begin and end with a consonant, so that the vowels beside them can be counted.
+table Stem  | whole: Str | parted: Str {
+  doubled   | "kaar"     | "káàár"
+  undoubled | "kaar"     | "kàr"
+  in_two    | "bekaar"   | "bẹ káàár"
+}
+
+table Vowel | bare: Str | marked: Str {
+  a         | "a"       | "à"
+  e         | "e"       | "ẹ́"
+  i         | "i"       | "í"
+  o         | "o"       | "ọ̀"
+  u         | "u"       | "ù"
+}
+
+test "a one-vowel word at either end is its own change just when the one word lacks that vowel" {
+  (stem, vowel, is_at_start) = (each(Stem.all), each(Vowel.all), each(false, true))
+  for in_one in 1..=4 {
+    for in_neighbor in 0..=2 {
+      (typed, marked) = (vowel.bare.repeat(in_one), vowel.marked.repeat(in_neighbor))
+      (one, rest) = if is_at_start {
+        (typed + stem.whole, marked + stem.parted)
+      } else {
+        (stem.whole + typed, stem.parted + marked)
+      }
+
+      run = if is_at_start { "{vowel.bare} {rest}" } else { "{rest} {vowel.bare}" }
+      (split, join) =
+        (described("mi {one} ni", "mi {run} ni"), described("mi {run} ni", "mi {one} ni"))
+      if in_neighbor + 1 <= in_one {
+        expect split == [([one], words.keys(run).join(" "))]
+        expect join == [(words.keys(run), one)]
+      } else {
+        expect split.size == 2 and split.has(([], vowel.bare))
+        expect join.size == 2 and join.has(([vowel.bare], ""))
+      }
+    }
+  }
+}
+
+test "each end of a split is judged by itself" {
+  expect changes("Eekaaroo", "Ẹ ẹ̀káàárọ̀ o") == [change(1, "ẹ ẹ̀káàárọ̀ o")]
+  expect changes("Eekaaro", "Ẹ ẹ̀káàárọ̀ o") == [change(1, "ẹ ẹ̀káàárọ̀"), change(2, "o")]
+  expect changes("Ekaaroo", "Ẹ ẹ̀káàárọ̀ o") == [change(0, "ẹ"), change(1, "ẹ̀káàárọ̀ o")]
+  expect changes("Kaaroo", "Káàárọ̀ o o") == [change(1, "káàárọ̀ o"), change(2, "o")]
+}
