@@ -39,7 +39,8 @@ One server holds one family. Each person in it has a part: learner, relative or 
 - Capitals, punctuation, emoji and invisible signs aren't changes. A hyphen (-) or an apostrophe (', ’ or ʼ) inside a word is part of it.
 - A letter is the same however a keyboard encodes it, and a short line under it counts as an underdot.
 - When one word becomes two or three, or two or three become one, and the letters are the same and in the same order once marks are set aside, that's one change, as in "rii → rí i".
-- A split or a join is also one change if it doubles a letter or undoes that, as in "ekaaro → ẹ káàárọ̀", or if two words lose a vowel where they meet, as in "si oja → sọ́jà". But a word that's really added or left out is a change of its own, so "ri" as "rí i" is two, and so is "odabo" as "ó dàbọ̀ o".
+- A split or a join is also one change if it doubles a letter or undoes that, as in "ekaaro → ẹ káàárọ̀", or if two words lose a vowel where they meet, as in "si oja → sọ́jà". But a word that's really added or left out is a change of its own, so "ri" as "rí i" is two.
+- In such a split, a one-vowel word at either end is added only if the relative has more of that vowel in a row at that end than he has, marks aside. So "ekaaroo" as "ẹ káàárọ̀ o" is one change, and "odabo" as "ó dàbọ̀ o" is two. A join goes the same way, in reverse.
 - Swapping two neighbors is one change. So is all that's added between two words.
 - Leaving a word out is a change to that word. Adding one beside it isn't.
 - A correction is shown in small letters, unless his own word began with a capital.

@@ -19,15 +19,22 @@ const swapping_cost = 5
 const adding_cost = 6      // Removing a word costs the same.
 const replacing_cost = 11  // This is just under the cost of removing one word and adding another.
 
-// `with_next` has the outlines that this word could have if it were run together with the next, and
-// `with_next_two` those for a run of three.
+// `with_next` has the ways that this word could be run together with the next, and `with_next_two`
+// those for a run of three.
 data Token {
   key: Text,
   letters: Text,
   outline: Text,
-  with_next: List<Text>,
-  with_next_two: List<Text>,
+  ends: Ends,
+  with_next: List<Joining>,
+  with_next_two: List<Joining>,
 }
+
+// How many times in a row a word has its first letter, and its last.
+data Ends { first: Size, last: Size }
+
+// One word can stand for a run of words if it has this outline, and ends that are at least as long.
+data Joining { outline: Text, least: Ends }
 
 // Turns `taken` of the learner's words into `given` of the relative's.
 data Step { taken: Size, given: Size }
@@ -162,39 +169,71 @@ fn tokens(keys: [Text]) -> List<Token> {
     token.key == keys[at] and token.letters == words.bare_letters(keys[at])
   }
 
+  letters = keys.map(key => words.bare_letters(key))
   outlines = keys.map(key => words.outline(key))
   List.filled_by(keys.size, at => Token {
     key: keys[at],
-    letters: words.bare_letters(keys[at]),
+    letters: letters[at],
     outline: outlines[at],
-    with_next: run_together(outlines[at..min(at + 2, keys.size)], 2),
-    with_next_two: run_together(outlines[at..min(at + 3, keys.size)], 3),
+    ends: ends_of(letters[at]),
+    with_next: run_together(letters[at..], outlines[at..], 2),
+    with_next_two: run_together(letters[at..], outlines[at..], 3),
   })
 }
 
-// Yoruba often drops one of the vowels where two words meet, so "sí ọjà" is also "sọ́jà", and "ní"
-// may turn into "l".
-fn run_together(outlines: [Text], count: Size) -> List<Text> {
+// This counts bytes, since it only matters for vowels.
+fn ends_of(letters: [u8]) -> Ends {
+  before_last = letters.find_last_where(letter => letter != letters.last()) else -1
+  Ends {
+    first: letters.find_where(letter => letter != letters.first()) else letters.size,
+    last: letters.size - 1 - before_last,
+  }
+}
+
+// The ways to run the first `count` of these words together.
+fn run_together(letters: [Text], outlines: [Text], count: Size) -> List<Joining> {
   if outlines.size < count { return [] }
 
-  var joined: List<Text> = [outlines.join("")]
-  if outlines is [first, second] {
-    if first.bytes.last() is some(letter) and is_vowel(letter) {
-      joined.push(first[..first.size - 1] + second)
-    }
-
-    if second.bytes.first() is some(letter) and is_vowel(letter) {
-      joined.push(first + second[1..])
-    }
-
-    if first == "ni" { joined.push("l{second}") }
-  }
+  run = outlines[..count]
+  (whole, ends) = (words.outline(run.join("")), ends_of(letters[..count].join("")))
+  shorter = [run[1..], run[..count - 1]].map(rest => words.outline(rest.join("")))
+  var joinings = elided(run)
+    .filter(outline => not shorter.has(outline))
+    .map(outline => Joining { outline, least: Ends { first: 0, last: 0 } })
 
   // If the run has the same outline without its first or last word, that word has been added, like
-  // the "o" of "káàárọ̀ o" or "ó dàbọ̀ o".
-  shorter = [outlines[1..], outlines[..count - 1]].map(run => words.outline(run.join("")))
-  joined.map(letters => words.outline(letters)).filter(outline => not shorter.has(outline))
+  // the "o" when "odabo" becomes "ó dàbọ̀ o". But a vowel hasn't if he typed it, as in "ekaaroo".
+  var least = Ends { first: 0, last: 0 }
+  if whole == shorter[0] {
+    if not is_one_vowel(run[0]) { return joinings }
+    least.first = ends.first
+  }
+
+  if whole == shorter[1] {
+    if not is_one_vowel(run[count - 1]) { return joinings }
+    least.last = ends.last
+  }
+
+  joinings.push(Joining { outline: whole, least })
+  joinings
 }
+
+// Yoruba often drops one of the vowels where two words meet, so "sí ọjà" is also "sọ́jà", and "ní"
+// may turn into "l". This returns the outlines that can give.
+fn elided(outlines: [Text]) -> List<Text> {
+  [first, second] = outlines else return []
+
+  var joined = List<Text>()
+  if first.bytes.last() is some(letter) and is_vowel(letter) {
+    joined.push(first[..first.size - 1] + second)
+  }
+
+  if second.bytes.first() is some(letter) and is_vowel(letter) { joined.push(first + second[1..]) }
+  if first == "ni" { joined.push("l{second}") }
+  joined.map(letters => words.outline(letters))
+}
+
+fn is_one_vowel(outline: Str) -> Bool { outline.bytes is [letter] and is_vowel(letter) }
 
 fn is_vowel(letter: u8) -> Bool { letter is 'a' | 'e' | 'i' | 'o' | 'u' }
 
@@ -316,8 +355,12 @@ fn splitting_cost(one: Token, run: [Token]) -> Int? {
     return if looks_respelled { respelling_cost - 1 } else { respacing_cost - 1 }
   }
 
-  outlines = if run.size == 2 { run[0].with_next } else { run[0].with_next_two }
-  if outlines.has(one.outline) { respacing_cost } else { none }
+  joinings = if run.size == 2 { run[0].with_next } else { run[0].with_next_two }
+  if joinings.any(joining => joining.gives(one)) { respacing_cost } else { none }
+}
+
+fn Joining.gives(self, one: Token) -> Bool {
+  one.outline == @outline and one.ends.first >= @least.first and one.ends.last >= @least.last
 }
 
 fn only_marks_or_respaces(his: [Token], theirs: [Token]) -> Bool {
