@@ -22,6 +22,18 @@ test "nor is an emoji or an invisible sign that Unicode takes for a letter" {
   expect changes("Mo {symbol} lo", "Mo ti lo") == [change(4, "ti")]
 }
 
+test "nor is the way that a hyphen, an apostrophe or a break between words was typed" {
+  (one, other) = each(
+    ("Mo wa n'ile", "Mo wa n‘ile"),
+    ("Mo ni ‘ile’ mi", "Mo ni ile mi"),
+    ("Mo lo1️⃣oja", "Mo lo oja"),
+    ("ile–iwe", "ile iwe"),
+    ("ile-\u{200b}iwe", "ile-iwe"),
+  )
+
+  expect changes(one, other).is_empty() and changes(other, one).is_empty()
+}
+
 test "a join or a swap is one change when such a sign is between its words" {
   symbol = each("1️⃣", "ℹ️", "ʼ", "\u{3164}")
   expect changes("Mo ma {symbol} a lo", "Mo máa lo") == [Change { first: 3, last: 7, words: "máa" }]

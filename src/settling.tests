@@ -220,6 +220,22 @@ test "the elder settles a split word whole" with scenarios, test_tabs {
   })
 }
 
+test "relatives who differ only in their hyphen agree" with scenarios, test_tabs {
+  play(() => {
+    Family { dan, bisi, tunde, mama } = gather()
+    id = write(dan, "Mo lo ile-iwe")
+    retype(bisi, id, "Mo lo ilé\u{2011}ìwé")
+    retype(tunde, id, "Mo lo ilé\u{2010}ìwé")
+    retype(invited("Kemi", :relative), id, "Mo lo ilé-ìwé")
+    expect mama.send(Server.settling.open_count()) == 0
+
+    tab = dan.open_tab("/messages/{id}/corrections")
+    tab.click("Show me up to 2 corrections")
+    expect tab.texts(css(".rewording")) == ["ile-iwe becomes ilé-ìwé"]
+    expect tab.texts(css(".votes")) == ["3 of 3 relatives"]
+  })
+}
+
 test "the elder changes their mind, and then reopens the word" with scenarios, test_tabs {
   play(() => {
     family = gather()
