@@ -150,6 +150,20 @@ spec fn is_yoruba(word: Str) -> Bool {
   }
 }
 
+// Two words have the same key if they differ only in which hyphen or apostrophe was typed.
+pub proof fn any_hyphen_or_apostrophe_will_do(a: Str, b: Str) {
+  require signs_of(a).map(in_ascii) == signs_of(b).map(in_ascii)
+
+  claim key_of(a) == key_of(b)
+
+  keys_follow_spelling(a, b)
+}
+
+spec fn in_ascii(sign: Int) -> Int {
+  if sign == '\u{2010}' or sign == '\u{2011}' { return '-' }
+  if sign == '‘' or sign == '’' or sign == 'ʼ' { '\'' } else { sign }
+}
+
 // A word's letters without their marks. Like an outline, this only helps to line two versions up,
 // and never decides that two words are the same.
 pub fn bare_letters(key: Str) -> Text {

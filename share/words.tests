@@ -43,6 +43,84 @@ test "a hyphen or an apostrophe only belongs to a word if it's inside it" {
     == ["n'ílé", "n'ílé", "ilé-ìwé", "ilé", "a", "b", "c", "10"]
 }
 
+// ## Words as any keyboard may type them
+
+table Joiner          | typed: Str | usual: Str {
+  hyphen              | "-"        | "-"
+  unicode_hyphen      | "\u{2010}" | "-"
+  non_breaking_hyphen | "\u{2011}" | "-"
+  apostrophe          | "'"        | "'"
+  opening_quote       | "‘"        | "'"
+  closing_quote       | "’"        | "'"
+  letter_apostrophe   | "ʼ"        | "'"
+}
+
+const invisibles: List<Text> = [
+  "",
+  "\u{200b}",
+  "\u{ad}",
+  "\u{2060}\u{200d}",
+  "\u{fe0f}",
+  "\u{3164}",
+]
+
+const syllables: List<Text> = ["n", "ilé", "ile", "ọkọ̀", "ọkọ", "10"]
+
+const breaks: List<Text> = [
+  " ",
+  "–",
+  "—",
+  "\u{2012}",
+  " - ",
+  "\u{2011} ",
+  " \u{2010}",
+  "--",
+  "ʼʼ",
+  "-ʼ",
+  " ‘",
+  "’ ",
+  " ʼ",
+  "ʼ ",
+  "🙂",
+  "1️⃣",
+  "1\u{20e3}",
+  "#️⃣",
+  "1️⃣2️⃣",
+  "-1️⃣",
+  " 1️⃣ ",
+  "ℹ️",
+]
+
+// What comes between two syllables, and the second of them.
+data Link { joiner: Joiner?, parting: u8, before: u8, after: u8, syllable: u8 }
+
+fn pick(choices: [Text], number: u8) -> Text { choices[Int(number) % choices.size] }
+
+test "the words are the same however their hyphens, apostrophes and breaks were typed" (
+  links: List<Link>,
+) {
+  var typed = "mo", plain = "mo"
+  for link in links {
+    syllable = pick(syllables, link.syllable)
+    between: Text = link.joiner?.typed else pick(breaks, link.parting)
+    typed.add(pick(invisibles, link.before) + between + pick(invisibles, link.after) + syllable)
+    plain.add("{link.joiner?.usual else " "}{syllable}")
+  }
+
+  expect keys(typed).join(" ") == plain
+}
+
+test "every emoji parts two words" {
+  ranges = unicode.property_ranges("Emoji") else panic("it's a property")
+  for range in ranges.chunks(2) {
+    for code in range[0]..=range[1] {
+      sign = Char.of(code) else panic("it's a character")
+      emoji = if code < 128 { "{sign}\u{fe0f}\u{20e3}" } else { "{sign}\u{fe0f}" }
+      expect keys("lọ{emoji}ọjà") == ["lọ", "ọjà"]
+    }
+  }
+}
+
 test "each word is found where it was written" (text: Text) {
   for word in split(text) {
     expect split(text[word.start..word.end]).map(again => again.key) == [word.key]
