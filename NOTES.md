@@ -3,7 +3,6 @@
 ## Open questions
 - Should an elder be able to draw out the others' changes? One who retypes every word in a way of their own is shown every change to those words. If only one other relative has answered, that's their whole version, against the aim of rule 9. A learner who is an organizer can do the same from a second address, and so get round rule 2. The alternative is that an elder doesn't see the disputes in a message that they have retyped, which needs a second elder.
 - Should a moved word be one change? Today "Mo lo oja lana" as "Lana mo lo oja" is "add lana" and "leave out lana", and he may be given just one. So is a split into three that restores a vowel: "ekaaro" as "ẹ kú àárọ̀" is "add ẹ kú" and "ekaaro → àárọ̀". The alternative is to tie such changes together, so that they use one place.
-- Should rarer signs be read as the usual ones? Inside a word, Unicode's own hyphens (U+2010, U+2011), a "‘", or an invisible sign after a hyphen each cut it in two, so "ilé‑ìwé" is a change from "ilé-ìwé". And "1️⃣" with no spaces round it joins two words. Saved changes find a word by counting, so mending this means renumbering those on any message that has such a sign.
 - Is rule 13 kept well enough where a split or a join is right beside another change with the same letters? The texts then allow two readings, and the cheaper is taken. "O oile" as "o ilé" gives "oile → ilé", though the relative may have left out "o" and split "oile". The alternative is to let the relative regroup their changes before they send them.
 
 ## Rules that must always hold
@@ -33,10 +32,14 @@ One server holds one family. Each person in it has a part: learner, relative or 
 13. When a relative only splits a word into two or three, or joins two or three, and marks them, he gets that whole or not at all, and it uses one of his places.
 14. A ruling lapses only while a relative changes that word in a way that the elder hasn't seen, or while nobody makes the change that was chosen. It comes back when that relative withdraws, or someone makes the chosen change again, unless an elder has since settled or reopened the word.
 15. He's never given a change that the latest ruling on that word turned down, even while that ruling has lapsed.
+16. Two words that differ only in which hyphen or apostrophe was typed are the same word. That doesn't hold in a message with the original reading.
+17. A saved version, ruling or opened correction always points at the same words. So a message keeps the reading that it was sent under, and its versions are read in that way too.
 
 ## Other rules
 **Words**
-- Capitals, punctuation, emoji and invisible signs aren't changes. A hyphen (-) or an apostrophe (', ’ or ʼ) inside a word is part of it.
+- Capitals, punctuation, emoji and invisible signs aren't changes. A hyphen (-, U+2010 or U+2011) or an apostrophe (', ‘, ’ or ʼ) inside a word is part of it, even with an invisible sign beside it. Dashes, and quotes round a word, are punctuation.
+- Any emoji parts two words, with or without spaces, and that includes a keycap.
+- A message that was sent before those two rules has the original reading. There U+2010, U+2011, ‘ or an invisible sign after a hyphen or an apostrophe cuts a word in two, and a keycap or ℹ️ with no spaces doesn't.
 - A letter is the same however a keyboard encodes it, and a short line under it counts as an underdot.
 - When one word becomes two or three, or two or three become one, and the letters are the same and in the same order once marks are set aside, that's one change, as in "rii → rí i".
 - A split or a join is also one change if it doubles a letter or undoes that, as in "ekaaro → ẹ káàárọ̀", or if two words lose a vowel where they meet, as in "si oja → sọ́jà". But a word that's really added or left out is a change of its own, so "ri" as "rí i" is two.

@@ -10,6 +10,7 @@ import ./changes {
   Change, Spot, are_in_order, is_gap, rewritten, spaced, spot_before_word, spot_of_word,
 }
 import ./words
+import ./words { Reading }
 
 part proofs/compare
 
@@ -42,30 +43,34 @@ data Step { taken: Size, given: Size }
 // The first step of a way to the end of both texts, and the cost of all its steps.
 data Way { step: Step, cost: Int }
 
-pub fn changes(message: Str, version: Str) -> List<Change> {
-  claim are_in_order(result, words.split(message).size)
+pub fn changes(message: Str, version: Str, reading: Reading = :revised) -> List<Change> {
+  claim are_in_order(result, words.split(message, reading).size)
 
   // Making all the changes to his message gives the words that the relative typed.
-  claim rewritten(words.keys_by_place(message), result) == spaced(words.keys(version))
+  claim rewritten(words.keys_by_place(message, reading), result)
+    == spaced(words.keys(version, reading))
 
   // So a word whose key differs is never taken for the same word.
-  claim if result.is_empty() { words.keys(message) == words.keys(version) }
+  claim if result.is_empty() { words.keys(message, reading) == words.keys(version, reading) }
 
   // One correction never replaces more than three of his words.
-  claim every change in result.map(change => among_words(change, words.keys_by_place(message))) {
+  claim every change in result.map(
+    change => among_words(change, words.keys_by_place(message, reading))
+  ) {
     words_replaced(change) <= 3
   }
 
   // If the relative only marked, split and joined his words, each of those comes whole, whatever
   // signs are between them.
   claim come_whole(
-    result.map(change => among_words(change, words.keys_by_place(message))),
-    tokens(words.keys(message)),
-    tokens(words.keys(version)),
+    result.map(change => among_words(change, words.keys_by_place(message, reading))),
+    tokens(words.keys(message, reading)),
+    tokens(words.keys(version, reading)),
   )
 
-  keys = words.keys_by_place(message)
-  (found, places) = (between(words.keys(message), words.keys(version)), places_of_words(keys))
+  keys = words.keys_by_place(message, reading)
+  (found, places) =
+    (between(words.keys(message, reading), words.keys(version, reading)), places_of_words(keys))
   placed = found.map(change => Change {
     first: spot_in_message(change.first, places),
     last: spot_in_message(change.last, places),

@@ -16,10 +16,11 @@ test "capitals, punctuation and spaces aren't changes" {
 
 test "nor is an emoji or an invisible sign that Unicode takes for a letter" {
   symbol = each("1️⃣", "ℹ️", "ʼ", "\u{3164}")
-  expect changes("Mo lo", "Mo {symbol} lo").is_empty()
-  expect changes("Mo {symbol} lo", "Mo lo").is_empty()
-  expect changes("Mo {symbol} lo", "Mò {symbol} lọ") == [change(1, "mò"), change(5, "lọ")]
-  expect changes("Mo {symbol} lo", "Mo ti lo") == [change(4, "ti")]
+  (reading, lo) = each((Reading.original, 5), (Reading.revised, 3))
+  expect changes("Mo lo", "Mo {symbol} lo", reading).is_empty()
+  expect changes("Mo {symbol} lo", "Mo lo", reading).is_empty()
+  expect changes("Mo {symbol} lo", "Mò {symbol} lọ", reading) == [change(1, "mò"), change(lo, "lọ")]
+  expect changes("Mo {symbol} lo", "Mo ti lo", reading) == [change(lo - 1, "ti")]
 }
 
 test "nor is the way that a hyphen, an apostrophe or a break between words was typed" {
@@ -36,9 +37,11 @@ test "nor is the way that a hyphen, an apostrophe or a break between words was t
 
 test "a join or a swap is one change when such a sign is between its words" {
   symbol = each("1️⃣", "ℹ️", "ʼ", "\u{3164}")
-  expect changes("Mo ma {symbol} a lo", "Mo máa lo") == [Change { first: 3, last: 7, words: "máa" }]
-  expect changes("pupa {symbol} aso", "aṣọ pupa")
-    == [Change { first: 1, last: 5, words: "aṣọ pupa" }]
+  (reading, its_spots) = each((Reading.original, 2), (Reading.revised, 0))
+  expect changes("Mo ma {symbol} a lo", "Mo máa lo", reading)
+    == [Change { first: 3, last: 5 + its_spots, words: "máa" }]
+  expect changes("pupa {symbol} aso", "aṣọ pupa", reading)
+    == [Change { first: 1, last: 3 + its_spots, words: "aṣọ pupa" }]
 }
 
 test "an added or a missing word doesn't shift the others" {
@@ -126,10 +129,10 @@ test "making all the changes gives the relative's words" (his: List<u8>, theirs:
   expect found.is_empty() == (message == version)
 }
 
-test "any two texts can be compared" (message: Text, version: Text) {
-  last_gap = 2 * words.split(message).size
-  expect changes(message, version).all(change => change.last <= last_gap)
-  expect changes(message, message).is_empty()
+test "any two texts can be compared" (message: Text, version: Text, reading: Reading) {
+  last_gap = 2 * words.split(message, reading).size
+  expect changes(message, version, reading).all(change => change.last <= last_gap)
+  expect changes(message, message, reading).is_empty()
 }
 
 // ## Words that are only split, joined or marked
@@ -192,9 +195,9 @@ test "each word that's split and each run that's joined is one whole change" (ph
 }
 
 // Each change's words, after those that it replaces.
-fn described(message: Str, version: Str) -> List<(List<Text>, Text)> {
-  keys = words.keys_by_place(message)
-  changes(message, version).map(change => {
+fn described(message: Str, version: Str, reading: Reading = :revised) -> List<(List<Text>, Text)> {
+  keys = words.keys_by_place(message, reading)
+  changes(message, version, reading).map(change => {
     (keys[change.first / 2..(change.last + 1) / 2].filter(key => key != ""), change.words)
   })
 }
@@ -202,10 +205,12 @@ fn described(message: Str, version: Str) -> List<(List<Text>, Text)> {
 test "a sign that only looks like a word makes no difference between any two words" (
   phrases: Phrases,
   added: List<u8>,
+  reading: Reading,
 ) {
   Retyping { message, version, .. } = Retyping(phrases)
   longer = "{version} {sentence(added).join(" ")}"
-  expect described("ℹ️ {message.replace(" ", " ℹ️ ")} ℹ️", longer) == described(message, longer)
+  expect described("ℹ️ {message.replace(" ", " ℹ️ ")} ℹ️", longer, reading)
+    == described(message, longer)
 }
 
 // Some other kind of change, with a word that's kept on each side of it.

@@ -4,7 +4,7 @@ import ./changes { Change, spot_before_word, spot_of_word }
 import ./marks
 import ./marks { Mark }
 import ./words
-import ./words { Word }
+import ./words { Reading, Word }
 
 pub table Kind        | label: Str {
   tones               | "Tone marks"
@@ -21,8 +21,8 @@ pub table Kind        | label: Str {
 // `was` is empty for a word that's added, and `place` then says where it goes.
 pub data Wording { was: Text, now: Text, kind: Kind, place: Text = "" }
 
-pub fn describe(message: Str, change: Change) -> Wording {
-  all_words = words.split(message)
+pub fn describe(message: Str, reading: Reading, change: Change) -> Wording {
+  all_words = words.split(message, reading)
   changed = all_words[change.first / 2..(change.last + 1) / 2]
   [first, ..] = changed else {
     place = place_of_gap(message, all_words, change.first / 2)
@@ -71,9 +71,9 @@ fn without(word: Str, is_dropped: fn(Char) -> Bool) -> List<Char> {
 pub data Piece { text: Text, is_marked: Bool }
 
 // Cuts a message up, so that the spots which the changes cover can be highlighted.
-pub fn pieces(message: Str, changes: [Change]) -> List<Piece> {
+pub fn pieces(message: Str, reading: Reading, changes: [Change]) -> List<Piece> {
   var cut = List<Piece>(), done = 0
-  all_words = words.split(message)
+  all_words = words.split(message, reading)
   for index in 0..=all_words.size {
     if changes.any(change => change.first == spot_before_word(index)) {
       gap = if index == 0 { 0 } else { all_words[index - 1].end }

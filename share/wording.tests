@@ -2,7 +2,7 @@ import ./compare
 
 fn only_change(message: Str, version: Str) -> Wording {
   [change] = compare.changes(message, version) else panic("there isn't just one change")
-  describe(message, change)
+  describe(message, :revised, change)
 }
 
 test "a change says what kind it is" {
@@ -29,15 +29,22 @@ test "an added word says where it goes" {
 }
 
 fn highlighted(message: Str, version: Str) -> Text {
-  cut = pieces(message, compare.changes(message, version))
+  cut = pieces(message, :revised, compare.changes(message, version))
   cut.map(piece => if piece.is_marked { "[{piece.text}]" } else { piece.text }).join("")
 }
 
 expect highlighted("Mo lo oja, ma!", "Mo lọ sí oja mà o") == "Mo [lo][] oja, [ma][]!"
 expect highlighted("lo si oja", "mo lo sọ́jà") == "[]lo [si] [oja]"
 
-test "any change can be described, and highlighting loses no text" (message: Text, version: Text) {
-  found = compare.changes(message, version)
-  for change in found { expect message.contains(describe(message, change).was) }
-  expect pieces(message, found).map(piece => piece.text).join("") == message
+test "any change can be described, and highlighting loses no text" (
+  message: Text,
+  version: Text,
+  reading: Reading,
+) {
+  found = compare.changes(message, version, reading)
+  for change in found {
+    expect message.contains(describe(message, reading, change).was)
+  }
+
+  expect pieces(message, reading, found).map(piece => piece.text).join("") == message
 }

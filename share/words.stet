@@ -6,14 +6,19 @@ import ./marks { Mark }
 
 part proofs/words
 
-// `start` and `end` are positions in the message. Two words are the same if their keys are equal.
+// A way to cut a text into words. Saved changes find a word by counting, so a message and its
+// versions are always read in the way that was in use when he sent it.
 //
-// A few emoji, an apostrophe and some invisible signs are letters or digits to Unicode. A "word" of
-// only those has an empty key. It keeps its place, since saved changes find a word by counting.
+// The original one cuts a word at U+2010, U+2011, "‘" or an invisible sign after a hyphen. It also
+// takes "ʼ", a few emoji and some invisible signs for letters, as Unicode does. A "word" of only
+// those has an empty key, and keeps its place.
+pub type Reading = original | revised
+
+// `start` and `end` are positions in the message. Two words are the same if their keys are equal.
 pub data Word { start: Size, end: Size, key: Text }
 
 // Punctuation and emoji belong to no word, apart from a hyphen or an apostrophe inside one.
-pub fn split(text: Str) -> List<Word> {
+pub fn split(text: Str, reading: Reading = :revised) -> List<Word> {
   claim every word in result { is_whole_word(word, text) }
 
   padded = text + " "
@@ -35,24 +40,46 @@ pub fn split(text: Str) -> List<Word> {
       any mark: Mark { sign == mark.sign }
     }
 
-    is_letter = unicode.is_letter(sign) or unicode.is_digit(sign)
+    role = role_of(sign, padded[next..], reading)
     from = start else {
-      if is_letter { (start, end) = (at, next) }
+      if role is :letter { (start, end) = (at, next) }
       continue
     }
 
-    is_attached = unicode.is_word_char(sign) or unicode.is_default_ignorable(sign)
-    if is_letter or (at == end and is_attached) {
-      end = next
-    } else if at != end or not is_joiner(sign) {
-      prove if at == end { not is_attached and marks_attach }
-      prove not starts_with_mark(text[end..])
-      words.push(Word { start: from, end, key: key_of(without_symbols(text[from..end])) })
-      start = none
+    match role {
+      :letter => end = next
+      :attached | :invisible if at == end => end = next
+      :joiner if at == end => {}
+      :invisible => {}
+      else => {
+        prove not starts_with_mark(text[end..])
+        words.push(Word { start: from, end, key: key_of(without_symbols(text[from..end])) })
+        start = none
+      }
     }
   }
 
   words
+}
+
+// A sign that's `attached` belongs to the letter before it, and a `joiner` needs one on each side.
+type Role = letter | attached | invisible | joiner | parting
+
+fn role_of(sign: Char, following: Str, reading: Reading) -> Role {
+  claim every mark: Mark {
+    if sign == mark.sign { result is :letter | :attached | :invisible }
+  }
+
+  prove marks_attach
+  if reading is :revised {
+    if sign is '\u{2010}' | '\u{2011}' | '‘' | 'ʼ' { return :joiner }
+    if unicode.is_default_ignorable(sign) { return :invisible }
+    if is_symbol(sign) or (sign.is_digit() and starts_with_keycap(following)) { return :parting }
+  }
+
+  if unicode.is_letter(sign) or unicode.is_digit(sign) { return :letter }
+  if unicode.is_word_char(sign) or unicode.is_default_ignorable(sign) { return :attached }
+  if sign is '-' | '\'' | '’' { :joiner } else { :parting }
 }
 
 // Its key is made from its own stretch of the text, and no mark is cut off the end of that.
@@ -68,13 +95,25 @@ spec fn starts_with_mark(text: [u8]) -> Bool {
   any mark: Mark { utf8_chars(text).first() == Int(mark.sign) }
 }
 
-pub fn keys_by_place(text: Str) -> List<Text> { split(text).map(word => word.key) }
+pub fn keys_by_place(text: Str, reading: Reading = :revised) -> List<Text> {
+  split(text, reading).map(word => word.key)
+}
 
 // The words of a text, without those that only look like one.
-pub fn keys(text: Str) -> List<Text> { keys_by_place(text).filter(key => not key.is_empty()) }
+pub fn keys(text: Str, reading: Reading = :revised) -> List<Text> {
+  keys_by_place(text, reading).filter(key => not key.is_empty())
+}
 
 const keycap = '\u{20e3}'  // This makes an emoji of the digit before it.
 
+// To Unicode, these parts of an emoji can be in a word.
+fn is_symbol(sign: Char) -> Bool { sign == keycap or sign == 'ℹ' }
+
+fn starts_with_keycap(text: Str) -> Bool {
+  text.starts_with("\u{20e3}") or text.starts_with("\u{fe0f}\u{20e3}")
+}
+
+// Only the original reading leaves anything for this to take out.
 fn without_symbols(word: Str) -> Text {
   claim if every sign in word.chars { sign != keycap and sign is not 'ℹ' | 'ʼ' } { result == word }
 
@@ -82,13 +121,11 @@ fn without_symbols(word: Str) -> Text {
 
   var kept = ""
   for letter in unicode.graphemes(word) {
-    if not letter.chars.any(sign => sign == keycap or sign == 'ℹ') { kept.add(letter) }
+    if not letter.chars.any(is_symbol) { kept.add(letter) }
   }
 
   unicode.trim_where(kept, sign => sign == 'ʼ')
 }
-
-fn is_joiner(sign: Char) -> Bool { sign is '-' | '\'' | '’' }
 
 // A key keeps every tone mark and underdot. It leaves out capitals, and the differences between
 // keyboards, which may send ẹ́ as any of several sequences.
@@ -103,7 +140,8 @@ pub fn key_of(word: Str) -> Text {
 
     match sign {
       marks.short_line => key.push_char(Mark.underdot.sign)
-      '’' | 'ʼ' => key.push('\'')
+      '\u{2010}' | '\u{2011}' => key.push('-')
+      '‘' | '’' | 'ʼ' => key.push('\'')
       else => if not unicode.is_default_ignorable(sign) { key.push_char(sign) }
     }
   }
@@ -121,7 +159,8 @@ pub spec fn signs_of(word: Str) -> [Int] { utf8_chars(unicode.nfd(unicode.lower(
 // What a key has for each of those.
 spec fn tidied(sign: Int) -> List<Int> {
   if sign == 0x329 { return [0x323] }
-  if sign == 0x2019 or sign == 0x2bc { return [0x27] }
+  if sign == 0x2010 or sign == 0x2011 { return [0x2d] }
+  if sign == 0x2018 or sign == 0x2019 or sign == 0x2bc { return [0x27] }
   if unicode.is_default_ignorable_spec(sign) { [] } else { [sign] }
 }
 

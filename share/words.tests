@@ -32,10 +32,13 @@ test "punctuation and emoji aren't words" {
   expect keys(each("", " ", "?!", "\u{301}")).is_empty()
 }
 
-test "a sign that only Unicode takes for a letter isn't a word, but keeps its place" {
+test "a sign that only Unicode takes for a letter isn't a word, but had a place" (
+  reading: Reading,
+) {
   text = "Mo {each("1️⃣", "1\u{20e3}", "ℹ️", "ʼ", "\u{3164}")} lọ"
-  expect keys(text) == ["mo", "lọ"] and split(text).size == 3
-  expect keys("ʼiléʼ nʼílé 1️⃣lọ 10") == ["ilé", "n'ílé", "lọ", "10"]
+  expect keys(text, reading) == ["mo", "lọ"]
+  expect split(text, reading).size == if reading is :original { 3 } else { 2 }
+  expect keys("ʼiléʼ nʼílé 1️⃣lọ 10", reading) == ["ilé", "n'ílé", "lọ", "10"]
 }
 
 test "a hyphen or an apostrophe only belongs to a word if it's inside it" {
@@ -121,9 +124,14 @@ test "every emoji parts two words" {
   }
 }
 
-test "each word is found where it was written" (text: Text) {
-  for word in split(text) {
-    expect split(text[word.start..word.end]).map(again => again.key) == [word.key]
+test "the original reading still counts words as saved changes do" {
+  expect keys_by_place("a\u{2010}b c\u{2011}d e‘f g-\u{200b}h i1️⃣j kℹ️l mʼʼn o-p q’r", :original)
+    == ["a", "b", "c", "d", "e", "f", "g", "h", "ij", "kl", "m''n", "o-p", "q'r"]
+}
+
+test "each word is found where it was written" (text: Text, reading: Reading) {
+  for word in split(text, reading) {
+    expect split(text[word.start..word.end], reading).map(again => again.key) == [word.key]
   }
 }
 

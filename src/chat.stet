@@ -37,7 +37,8 @@ export mutation send(user: User, edit db: State, edit tx: Tx, text: MessageText)
   viewer = access.viewer(db, user)
   is_practice = viewer.part == :learner and not words.keys(text).is_empty()
   id = tx.new_id()
-  db.messages.insert(id, Message { author_id: viewer.id, text, sent_at: tx.now, is_practice })
+  message = Message { author_id: viewer.id, text, sent_at: tx.now, is_practice, reading: :revised }
+  db.messages.insert(id, message)
   id
 }
 

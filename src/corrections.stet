@@ -1,13 +1,14 @@
 // The learner's side: how many corrections he wants, and the ones that he opens.
 import server/backend { User }
 import server/private_rows { Private }
+import ../share/words { Reading }
 import ./access
 import ./feedback { Feedback }
 import ./state { State }
 
 pub type Usual = state.Usual
 
-pub data Practice { key id: Text, message: Text, feedback: Feedback }
+pub data Practice { key id: Text, message: Text, reading: Reading, feedback: Feedback }
 
 export query of_message(user: User, db: State, id: Text) -> Practice {
   claim if succeeds {
@@ -19,9 +20,11 @@ export query of_message(user: User, db: State, id: Text) -> Practice {
   claim if succeeds { access.is_true_feedback(result.feedback, db, user.id, id) }
 
   viewer = access.viewer(db, user)
+  message = access.message(db, viewer, id)
   Practice {
     id,
-    message: access.message(db, viewer, id).text,
+    message: message.text,
+    reading: message.reading,
     feedback: access.feedback(db, viewer, id),
   }
 }

@@ -5,7 +5,7 @@ import ../share/changes { Change }
 import ../share/wording
 import ../share/words
 import ./access
-import ./state { State }
+import ./state { Message, State }
 
 // `message` is the latest one in which he was given this correction, and `times` is how often.
 pub data Entry {
@@ -34,7 +34,7 @@ export query entries(user: User, db: State) -> List<Entry> {
       invariant every _, entry in by_id { is_his_to_see(entry, db, user.id) }
 
       if correction.standing is not :agreed | :chosen { continue }
-      entry = Entry(message_id, message.text, correction.change)
+      entry = Entry(message_id, message, correction.change)
       by_id.get_or_insert(entry.id, entry).times += 1
     }
   }
@@ -47,18 +47,21 @@ export query entries(user: User, db: State) -> List<Entry> {
 spec fn is_his_to_see(entry: Entry, db: State, learner_id: Str) -> Bool {
   id = entry.message_id
   access.is_his_practice(db, learner_id, id)
-    and db.messages.row(id)?.text == entry.message
+    and db.messages.row(id) is some(written)
+    and written.text == entry.message
     and any change in access.within_number(db, learner_id, id) {
       access.saved_review(db, id).stands(change)
-        and entry == Entry { ..Entry(id, entry.message, change), times: entry.times }
+        and entry == Entry { ..Entry(id, written, change), times: entry.times }
     }
 }
 
-fn Entry.new(message_id: Str, message: Str, change: Change) -> Entry {
-  claim result.now == change.words and result.message_id == message_id and result.message == message
+fn Entry.new(message_id: Str, message: Message, change: Change) -> Entry {
+  claim result.now == change.words
+    and result.message_id == message_id
+    and result.message == message.text
 
-  described = wording.describe(message, change)
-  was = words.keys(described.was).join(" ")
+  described = wording.describe(message.text, message.reading, change)
+  was = words.keys(described.was, message.reading).join(" ")
   Entry {
     id: "{was}/{change.words}",
     was,
@@ -66,6 +69,6 @@ fn Entry.new(message_id: Str, message: Str, change: Change) -> Entry {
     kind: described.kind.label,
     times: 0,
     message_id,
-    message,
+    message: message.text,
   }
 }

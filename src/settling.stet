@@ -3,6 +3,7 @@ import calls { Seen }
 import server/backend { User }
 import server/private_rows { Private }
 import ../share/changes { Change, Spot, is_gap }
+import ../share/words { Reading }
 import ./access
 import ./access { Viewer }
 import ./dispute { Decision, Dispute, Hearing }
@@ -14,6 +15,7 @@ pub data Case {
   message_id: Text,
   learner: Text,
   message: Text,
+  reading: Reading,
   sent_at: Moment,
   hearing: Hearing,
 }
@@ -51,6 +53,7 @@ fn all_cases(db: State, viewer: Viewer) -> List<Case> {
         message_id,
         learner: access.name_of(db, viewer, message.author_id),
         message: message.text,
+        reading: message.reading,
         sent_at: message.sent_at,
         hearing,
       })

@@ -6,6 +6,7 @@ import server/saved_state
 import server/store
 import ../share/changes { Change }
 import ../share/parts { Part }
+import ../share/words { Reading }
 import ./lesson { Lesson }
 import ./review { Ruling }
 import ./roles { Role }
@@ -31,7 +32,13 @@ pub const first_usual = 2
 pub data Person { name: UserName, part: Part, usual: Usual = first_usual }
 
 // A message `is_practice` if it has words, and its author was a learner when they wrote it.
-pub data Message { author_id: Text, text: MessageText, sent_at: Moment, is_practice: Bool }
+pub data Message {
+  author_id: Text,
+  text: MessageText,
+  sent_at: Moment,
+  is_practice: Bool,
+  reading: Reading = :original,  // The default is for those that were saved before there were two.
+}
 
 pub data Version { text: VersionText, changes: List<Change> }
 

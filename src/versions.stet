@@ -4,13 +4,20 @@ import server/backend { User }
 import server/private_rows { Private }
 import ../share/compare
 import ../share/words
+import ../share/words { Reading }
 import ./access
 import ./state { State, Version }
 
 pub type VersionText = state.VersionText
 
 // `my_version` is none until the relative has sent one.
-pub data Retyping { key id: Text, learner: Text, message: Text, my_version: VersionText? }
+pub data Retyping {
+  key id: Text,
+  learner: Text,
+  message: Text,
+  reading: Reading,
+  my_version: VersionText?,
+}
 
 export query retyping(user: User, db: State, id: Text) -> Retyping {
   viewer = access.viewer(db, user)
@@ -19,6 +26,7 @@ export query retyping(user: User, db: State, id: Text) -> Retyping {
     id,
     learner: access.name_of(db, viewer, message.author_id),
     message: message.text,
+    reading: message.reading,
     my_version: access.own_version(db, viewer, id)?.text,
   }
 }
@@ -36,7 +44,7 @@ export mutation save(
   claim if succeeds {
     db.messages.row(id) is some(written)
       and access.saved_version(db, id, user.id)
-        == Version { text: result, changes: compare.changes(written.text, result) }
+        == Version { text: result, changes: compare.changes(written.text, result, written.reading) }
   }
 
   // Its text is the one that was sent.
@@ -49,11 +57,11 @@ export mutation save(
   viewer = access.viewer(db, user)
   message = access.message_to_retype(db, viewer, id)
   text = typed.over(access.own_version(db, viewer, id)?.text else message.text)
-  if words.keys(text).is_empty() {
+  if words.keys(text, message.reading).is_empty() {
     fail calls.invalid("Type the whole message, as you would say it.")
   }
 
-  version = Version { text, changes: compare.changes(message.text, text) }
+  version = Version { text, changes: compare.changes(message.text, text, message.reading) }
   db.versions.put((id, viewer.id), Private(viewer.id, version))
   text
 }

@@ -3,11 +3,12 @@ import icons { Icon }
 import ../../share/changes { Change }
 import ../../share/wording
 import ../../share/wording { Wording }
+import ../../share/words { Reading }
 
 // A message as it was written, with the spots that these changes cover highlighted.
-pub view Quoted(message: Str, changes: List<Change>) {
+pub view Quoted(message: Str, reading: Reading, changes: List<Change>) {
   <blockquote lang="yo">
-    for i, piece in wording.pieces(message, changes) key i {
+    for i, piece in wording.pieces(message, reading, changes) key i {
       if not piece.is_marked {
         {piece.text}
       } else if piece.text.is_empty() {

@@ -1,6 +1,7 @@
 // Where the learner opens the corrections to one of his messages.
 import icons { Icon }
 import ../../share/wording
+import ../../share/words { Reading }
 import ../../src/corrections
 import ../../src/feedback { Correction, Feedback }
 import ../../src/review { Standing }
@@ -18,7 +19,11 @@ view CorrectionsPane(id: Text) at "/messages/{id}/corrections" in ChatRoom {
   <Pane title="Your corrections">
     <section class="stack">
       <h3>"You wrote"</h3>
-      <Quoted message={@practice.message} changes={@standing.map(shown => shown.change)}/>
+      <Quoted
+        message={@practice.message}
+        reading={@practice.reading}
+        changes={@standing.map(shown => shown.change)}
+      />
       <p class="muted note answers">{answers_so_far(@feedback)}</p>
     </section>
     if not @feedback.corrections.is_empty() {
@@ -26,6 +31,7 @@ view CorrectionsPane(id: Text) at "/messages/{id}/corrections" in ChatRoom {
         for i, correction in @feedback.corrections key i {
           <CorrectionCard
             message={@practice.message}
+            reading={@practice.reading}
             correction={correction}
             version_count={@feedback.version_count}
           />
@@ -53,8 +59,8 @@ table remark_on(standing: Standing) -> Str? {
   :withdrawn => "Forget this one. It has been taken back."
 }
 
-view CorrectionCard(message: Str, correction: Correction, version_count: Int) {
-  live change = wording.describe(message, correction.change)
+view CorrectionCard(message: Str, reading: Reading, correction: Correction, version_count: Int) {
+  live change = wording.describe(message, reading, correction.change)
   live stands = correction.standing is :agreed | :chosen
 
   <li class="card" class.lapsed={not @stands}>

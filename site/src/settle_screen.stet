@@ -67,7 +67,7 @@ view CaseCard(case: Case) {
   live dispute = case.hearing.dispute
   live decision = calls.deciding_on(@dispute)
   live spots = spots_to_show(@dispute)
-  live his_words = wording.describe(case.message, @spots).was
+  live his_words = wording.describe(case.message, case.reading, @spots).was
 
   fn decide(chosen: Decision) {
     await Server.settling.decide(case.message_id, @decision.seen, chosen)
@@ -76,7 +76,7 @@ view CaseCard(case: Case) {
 
   <article class="card stack">
     <p class="muted note">"{case.learner} · " <RelativeTime at={case.sent_at} is_past={true}/></p>
-    <Quoted message={case.message} changes={[@spots]}/>
+    <Quoted message={case.message} reading={case.reading} changes={[@spots]}/>
     <div class="options" role="group" aria-label="Which is right?">
       for option in case.hearing.options
           key (option.change.first, option.change.last, option.change.words) {
@@ -84,7 +84,7 @@ view CaseCard(case: Case) {
           is_chosen={@dispute.decision == :choose(option.change)}
           on.choose={await decide(:choose(option.change))}
         >
-          <Rewording change={wording.describe(case.message, option.change)}/>
+          <Rewording change={wording.describe(case.message, case.reading, option.change)}/>
           <Votes votes={option.votes} out_of={case.hearing.version_count}/>
         </Option>
       }

@@ -6,6 +6,7 @@ import widgets/toasts
 import ../../share/changes { Change }
 import ../../share/compare
 import ../../share/wording
+import ../../share/words { Reading }
 import ../../src/versions { Retyping, VersionText }
 import ./change_views { Quoted, Rewording }
 import ./chat_room { ChatRoom }
@@ -21,7 +22,7 @@ view VersionPane(id: Text) at "/messages/{id}/version" in ChatRoom {
 
 view VersionForm(retyping: Retyping) {
   var draft = Draft<VersionText>.of(retyping.my_version else retyping.message)
-  live changes = compare.changes(retyping.message, @draft.text())
+  live changes = compare.changes(retyping.message, @draft.text(), retyping.reading)
   live decision = calls.deciding_on(retyping.my_version)
 
   fn finish(notice: Str) {
@@ -31,7 +32,7 @@ view VersionForm(retyping: Retyping) {
 
   <section class="stack">
     <h3>"{retyping.learner} wrote"</h3>
-    <Quoted message={retyping.message} changes={@changes}/>
+    <Quoted message={retyping.message} reading={retyping.reading} changes={@changes}/>
   </section>
   <form
     edits={edit @draft}
@@ -43,7 +44,7 @@ view VersionForm(retyping: Retyping) {
   >
     <h3>"You would say"</h3>
     <YorubaBox box_id="version" label="Your version" value={edit @draft}/>
-    <ChangeList message={retyping.message} changes={@changes}/>
+    <ChangeList message={retyping.message} reading={retyping.reading} changes={@changes}/>
     <div class="row">
       <button class="primary">
         if @changes.is_empty() { "It's right as it is" } else { "Send my version" }
@@ -67,13 +68,13 @@ view VersionForm(retyping: Retyping) {
   </p>
 }
 
-view ChangeList(message: Str, changes: List<Change>) {
+view ChangeList(message: Str, reading: Reading, changes: List<Change>) {
   if changes.is_empty() {
     <p class="muted note">"No words changed yet. Capitals and punctuation don't count."</p>
   } else {
     <ul class="changes" aria-label="Your changes">
       for change in changes key change.first {
-        <li><Rewording change={wording.describe(message, change)}/></li>
+        <li><Rewording change={wording.describe(message, reading, change)}/></li>
       }
     </ul>
   }
