@@ -273,6 +273,32 @@ test "earlier settled words are shown on request, newest first" with scenarios, 
   })
 }
 
+test "waiting words are shown ten at a time, newest first, and are all counted"
+    with scenarios, test_tabs {
+  play(() => {
+    family = gather()
+    for number in 1..=25 {
+      id = write(family.dan, "oko {number}")
+      retype(family.bisi, id, "ọkọ {number}")
+      retype(family.tunde, id, "ọkọ̀ {number}")
+    }
+
+    tab = family.mama.open_tab("/settle")
+    expect tab.texts(css("[role=tab]")) == ["Waiting (25)", "Settled (0)"]
+    expect tab.texts(css("blockquote")) == List.filled_by(10, i => "oko {25 - i}")
+
+    tab.click(css("article:first-of-type .option", showing: "Keep"))
+    expect tab.texts(css("[role=tab]")) == ["Waiting (24)", "Settled (1)"]
+    expect tab.texts(css("nav .count")) == ["24"]
+    for shown in [10, 20, 24] {
+      if shown > 10 { tab.click("Show earlier ones") }
+      expect tab.texts(css("blockquote")) == List.filled_by(shown, i => "oko {24 - i}")
+    }
+
+    expect not tab.is_visible("Show earlier ones")
+  })
+}
+
 // ## A change that an elder turned down
 
 // Mama chooses Bisi's "car" over Tunde's "hoe", and Bisi then takes hers back.
