@@ -254,7 +254,7 @@ fn World.decide(edit self, elder: Elder, pick: Few) {
 }
 
 fn World.check(self) {
-  (dan, cases) = (fake_user("dan"), settling.cases(fake_user("mama"), @db, 99))
+  (dan, cases) = (fake_user("dan"), settling.cases(fake_user("mama"), @db, 99, 99))
   prompted = prompts.latest(dan, @db, 9)
   var times = Map<Text, Int>()
   for id in Sent.all {
@@ -277,6 +277,15 @@ fn World.check(self) {
       times.get_or_insert(correction.change.words, 0) += 1
     }
   }
+
+  // The elder's lists have the later message first, and the counts don't stop where they do.
+  listed =
+    [Sent.later, Sent.earlier].flat_map(id => @models[Int(id)].disputes().map(it => (id, it)))
+  waiting =
+    listed.filter(((_, it)) => it.decision is :undecided).map(((id, it)) => "{id.name}/{it.first}")
+  few = settling.cases(fake_user("mama"), @db, 0, 2)
+  expect few.open.map(it => it.id) == waiting[..min(2, waiting.size)]
+  expect few.open_count == waiting.size and few.settled_count == listed.size - waiting.size
 
   expect Map.of(notebook.entries(dan, @db), entry => (entry.now, entry.times)) == times
 }

@@ -20,10 +20,15 @@ pub data Case {
   hearing: Hearing,
 }
 
-pub data Cases { open: List<Case>, settled: List<Case>, settled_count: Size }
+pub data Cases { open: List<Case>, settled: List<Case>, open_count: Size, settled_count: Size }
 
-// Each list has the newest message first, and `settled` stops at `settled_limit`.
-export query cases(user: User, db: State, settled_limit: Size) -> Cases {
+// Each list has the newest message first, and stops at its limit. The counts cover them all.
+export query cases(user: User, db: State, settled_limit: Size, open_limit: Size = 10) -> Cases {
+  claim if succeeds {
+    result.open.size == min(result.open_count, open_limit)
+      and result.settled.size == min(result.settled_count, settled_limit)
+  }
+
   viewer = access.viewer(db, user)
   access.check_is_elder(viewer)
   all = all_cases(db, viewer)
@@ -31,6 +36,7 @@ export query cases(user: User, db: State, settled_limit: Size) -> Cases {
   Cases {
     open: all.filter(is_open),
     settled: settled[..min(settled.size, settled_limit)],
+    open_count: all.count(is_open),
     settled_count: settled.size,
   }
 }
