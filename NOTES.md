@@ -69,6 +69,7 @@ One server holds one family. Each person in it has a part: learner, relative or 
 - If the chosen change is taken back, one that was turned down waits for an elder again, even if it's alone and however many relatives make it. He's told that a word is waiting, and the elder can choose that change or keep his word.
 - Only a word's latest ruling counts, and reopening the word forgets it. A lone change that it never saw stands.
 - A change to several words has to win at each of them. The gap between two of those is only put to the elder if a relative adds a word there, or if the change was turned down there.
+- Waiting and Settled each show ten words at first, newest message first, and ten more for each "Show earlier ones". No others are sent, but the counts cover them all.
 
 **People**
 - Someone who is removed is signed out, and their messages stay. If they're restored, they wait for a part again, and are no longer an organizer.

@@ -32,11 +32,11 @@ export query cases(user: User, db: State, settled_limit: Size, open_limit: Size 
   viewer = access.viewer(db, user)
   access.check_is_elder(viewer)
   all = all_cases(db, viewer)
-  settled = all.filter(case => not is_open(case))
+  (open, settled) = (all.filter(is_open), all.filter(case => not is_open(case)))
   Cases {
-    open: all.filter(is_open),
+    open: open[..min(open.size, open_limit)],
     settled: settled[..min(settled.size, settled_limit)],
-    open_count: all.count(is_open),
+    open_count: open.size,
     settled_count: settled.size,
   }
 }

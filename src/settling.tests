@@ -270,6 +270,12 @@ test "earlier settled words are shown on request, newest first" with scenarios, 
     expect tab.texts(css("blockquote")) == List.filled_by(10, i => "oko {11 - i}")
     tab.click("Show earlier ones")
     expect tab.count(css("blockquote")) == 11 and not tab.is_visible("Show earlier ones")
+
+    // That doesn't lengthen the other list.
+    for _ in 1..=11 { _ = car_or_husband(family) }
+    wait(5s)
+    tab.click("Waiting (11)")
+    expect tab.count(css("blockquote")) == 10
   })
 }
 

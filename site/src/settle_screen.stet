@@ -15,9 +15,18 @@ type Pile = open | settled
 
 const batch_size = 10
 
-view SettleScreen(edit pile: Pile = :open, edit limit: Size = batch_size) at "/settle" in Shell {
-  live cases = await Server.settling.cases(@limit)
+view SettleScreen(
+  edit pile: Pile = :open,
+  edit limit: Size = batch_size,
+  edit open_limit: Size = batch_size,
+) at "/settle" in Shell {
+  live cases = await Server.settling.cases(@limit, @open_limit)
   live listed = if @pile is :open { @cases.open } else { @cases.settled }
+  live count = if @pile is :open { @cases.open_count } else { @cases.settled_count }
+
+  fn show_more() {
+    if @pile is :open { @open_limit += batch_size } else { @limit += batch_size }
+  }
 
   <title>"Words to settle"</title>
   <main class="flow narrow">
@@ -36,7 +45,7 @@ view SettleScreen(edit pile: Pile = :open, edit limit: Size = batch_size) at "/s
     >
       view label(tab) {
         match tab {
-          :open => "Waiting ({@cases.open.size})"
+          :open => "Waiting ({@cases.open_count})"
           :settled => "Settled ({@cases.settled_count})"
         }
       }
@@ -44,8 +53,8 @@ view SettleScreen(edit pile: Pile = :open, edit limit: Size = batch_size) at "/s
     <tabs.Panel id="piles" class="stack">
       if @listed.is_empty() { <EmptyPile pile={@pile}/> }
       for case in @listed { <CaseCard case={case}/> }
-      if @pile is :settled and @listed.size < @cases.settled_count {
-        <button on.click={@limit += batch_size}>"Show earlier ones"</button>
+      if @listed.size < @count {
+        <button on.click={show_more()}>"Show earlier ones"</button>
       }
     </tabs.Panel>
   </main>
