@@ -1,10 +1,5 @@
 # Notes
 
-## Open questions
-- Should an elder be able to draw out the others' changes? One who retypes every word in a way of their own is shown every change to those words. If only one other relative has answered, that's their whole version, against the aim of rule 9. A learner who is an organizer can do the same from a second address, and so get round rule 2. The alternative is that an elder doesn't see the disputes in a message that they have retyped, which needs a second elder.
-- Should a moved word be one change? Today "Mo lo oja lana" as "Lana mo lo oja" is "add lana" and "leave out lana", and he may be given just one. So is a split into three that restores a vowel: "ekaaro" as "ẹ kú àárọ̀" is "add ẹ kú" and "ekaaro → àárọ̀". The alternative is to tie such changes together, so that they use one place.
-- Is rule 13 kept well enough where a split or a join is right beside another change with the same letters? The texts then allow two readings, and the cheaper is taken. "O oile" as "o ilé" gives "oile → ilé", though the relative may have left out "o" and split "oile". The alternative is to let the relative regroup their changes before they send them.
-
 ## Rules that must always hold
 One server holds one family. Each person in it has a part: learner, relative or elder. An elder is a relative too. An organizer looks after the accounts, and may have any part.
 
@@ -25,11 +20,11 @@ One server holds one family. Each person in it has a part: learner, relative or 
 6. Each relative counts once toward any change.
 7. When relatives changed the same word differently, he's given none of those changes until an elder settles it, even at three to one.
 8. Only an elder settles a word, and never in their own message.
-9. Nobody is shown another person's version, or who made a change.
+9. Nobody is shown another person's version, or who made a change. But an elder is trusted: she sees the disputes in a message that she has retyped, even if that reveals the one other version.
 10. Only a relative retypes a message, in their own name, and it has to be a learner's.
 11. Nobody writes in another's name. A message is never edited, and only its author deletes it.
 12. Only an organizer lets someone in or changes their part.
-13. When a relative only splits a word into two or three, or joins two or three, and marks them, he gets that whole or not at all, and it uses one of his places.
+13. When a relative only splits a word into two or three, or joins two or three, and marks them, he gets that whole or not at all, and it uses one of his places. This makes no promise where a split or a join beside another change can be read two ways. The program takes one reading, so "O oile" as "o ilé" gives "oile → ilé".
 14. A ruling lapses only while a relative changes that word in a way that the elder hasn't seen, or while nobody makes the change that was chosen. It comes back when that relative withdraws, or someone makes the chosen change again, unless an elder has since settled or reopened the word.
 15. He's never given a change that the latest ruling on that word turned down, even while that ruling has lapsed.
 16. Two words that differ only in which hyphen or apostrophe was typed are the same word. That doesn't hold in a message with the original reading.
@@ -45,6 +40,7 @@ One server holds one family. Each person in it has a part: learner, relative or 
 - A split or a join is also one change if it doubles a letter or undoes that, as in "ekaaro → ẹ káàárọ̀", or if two words lose a vowel where they meet, as in "si oja → sọ́jà". But a word that's really added or left out is a change of its own, so "ri" as "rí i" is two.
 - In such a split, a one-vowel word at either end is added only if the relative has more of that vowel in a row at that end than he has, marks aside. So "ekaaroo" as "ẹ káàárọ̀ o" is one change, and "odabo" as "ó dàbọ̀ o" is two. A join goes the same way, in reverse.
 - Swapping two neighbors is one change. So is all that's added between two words.
+- A moved word is two changes, so "Mo lo oja lana" as "Lana mo lo oja" adds "lana" and leaves it out. So is a split that restores a vowel, such as "ekaaro" as "ẹ kú àárọ̀". He may be given just one of the two.
 - Leaving a word out is a change to that word. Adding one beside it isn't.
 - A correction is shown in small letters, unless his own word began with a capital.
 

@@ -100,6 +100,11 @@ test "nor is one that only repeats the letter at the edge of a split or a join" 
   expect changes("ba wo o", "báwo") == [Change { first: 1, last: 3, words: "báwo" }, change(5, "")]
 }
 
+test "a moved word is two changes, and so is a split that restores a vowel" {
+  expect changes("Mo lo oja lana", "Lana mo lo oja") == [change(0, "lana"), change(7, "")]
+  expect changes("ekaaro", "ẹ kú àárọ̀") == [change(0, "ẹ kú"), change(1, "àárọ̀")]
+}
+
 test "a word that comes twice is changed only where the relative changed it" {
   expect changes("oko mi ati oko re", "oko mi ati ọkọ̀ re") == [change(7, "ọkọ̀")]
 }
