@@ -62,7 +62,7 @@ One server holds one family. Each person in it has a part: learner, relative or 
 **Settling**
 - An elder chooses one of the relatives' changes, or keeps his own word, and any elder can change or reopen that. A chosen change is ranked by how many relatives made it.
 - Keeping his own word holds back every change that the elder was shown there, even once only one of them is left.
-- If the chosen change is taken back, one that was turned down waits for an elder again, even if it's alone and however many relatives make it. He's told that a word is waiting, and the elder can choose that change or keep his word.
+- If the chosen change is taken back, one that was turned down waits for an elder again, even if it's alone and however many relatives make it. The elder can choose that change or keep his word. As with any dispute, he's told that a word is waiting if he has opened that change, or has nothing else to open.
 - Only a word's latest ruling counts, and reopening the word forgets it. A lone change that it never saw stands.
 - A change to several words has to win at each of them. The gap between two of those is only put to the elder if a relative adds a word there, or if the change was turned down there.
 - Waiting and Settled each show ten words at first, newest message first, and ten more for each "Show earlier ones". No others are sent, but the counts cover them all.

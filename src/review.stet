@@ -165,7 +165,7 @@ pub fn Review.corrections(self) -> List<Tally> {
   }
 
   // The change that an elder chose does stand, if it wins at its other words too. A ruling that has
-  // lapsed holds back only what it turned down, and a gap where nobody adds a word nothing else.
+  // lapsed holds back only what it turned down, and so does a gap where nobody adds a word.
   claim every tally in @tallies {
     if every spot in tally.change.first..=tally.change.last {
       @is_chosen_at(tally.change, spot)

@@ -22,7 +22,8 @@ pub data Case {
 
 pub data Cases { open: List<Case>, settled: List<Case>, open_count: Size, settled_count: Size }
 
-// Each list has the newest message first, and stops at its limit. The counts cover them all.
+// Each list has the newest message first, and stops at its limit. The counts cover them all. A page
+// from before there was an `open_limit` doesn't send one.
 export query cases(user: User, db: State, settled_limit: Size, open_limit: Size = 10) -> Cases {
   claim if succeeds {
     result.open.size == min(result.open_count, open_limit)

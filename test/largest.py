@@ -89,7 +89,8 @@ def play(log_path):
     cases = mama.timed("settling/cases", settled_limit=10, open_limit=10)
     assert len(cases["open"]) == 10 and cases["open_count"] == HISTORY + 501
     assert len(json.dumps(cases)) < 30_000
-    assert len(mama.timed("settling/cases", settled_limit=10, open_limit=10**6)["open"]) == HISTORY + 501
+    cases = mama.timed("settling/cases", settled_limit=10, open_limit=10**6)
+    assert len(cases["open"]) == HISTORY + 501
 
     print("a message of 250 words, with a version that splits every one in three")
     message = "aaa " * 250
