@@ -9,26 +9,28 @@ One server holds one family. Each person in it has a part: learner, relative or 
 | Everyone in the family | The chat, and who is in it | Writes messages, and deletes their own |
 | A learner | The corrections that he has opened, and how many relatives made each | Chooses how many he wants, and opens them |
 | A relative | Their own versions | Retypes a learner's message, and changes or takes back that version |
-| An elder | The choices for a word that relatives changed differently or that has a turned-down change, and how many made each | Settles it, or reopens it |
+| An elder | The choices for a word that relatives changed differently, that has a turned-down change or that needs marks, and how many made each | Settles it, gives it its marks, or reopens it |
 | An organizer | Email addresses, and who is waiting | Invites people, lets them in, gives out parts and removes people |
 
 1. Corrections never appear in the shared chat.
 2. The learner never sees more corrections on a message than he asked for, even if he's given another part. That means ever, and not just at one time.
 3. Only he chooses how many he sees.
 4. He's given the corrections that the most relatives made first. A correction needs no majority, and he sees how many made it.
-5. Words that differ only by a tone mark or an underdot are different words.
-6. Each relative counts once toward any change.
+5. Words that differ only by a tone mark or an underdot are different words. A version that leaves the marks to others (a *ticked* one) just hasn't said which it has.
+6. Each relative counts once toward any change, and one who ticks the box counts toward just one change at any word.
 7. When relatives changed the same word differently, he's given none of those changes until an elder settles it, even at three to one.
 8. Only an elder settles a word, and never in their own message.
-9. Nobody is shown another person's version, or who made a change. But an elder is trusted: she sees the disputes in a message that she has retyped, even if that reveals the one other version.
+9. Nobody is shown another person's version, or who made a change, whether or not they tick the box. But an elder is trusted: she sees the disputes in a message that she has retyped, even if that reveals the one other version.
 10. Only a relative retypes a message, in their own name, and it has to be a learner's.
 11. Nobody writes in another's name. A message is never edited, and only its author deletes it.
 12. Only an organizer lets someone in or changes their part.
 13. When a relative only splits a word into two or three, or joins two or three, and marks them, he gets that whole or not at all, and it uses one of his places. This makes no promise where a split or a join beside another change can be read two ways. The program takes one reading, so "O oile" as "o ilé" gives "oile → ilé".
-14. A ruling lapses only while a relative changes that word in a way that the elder hasn't seen, or while nobody makes the change that was chosen. It comes back when that relative withdraws, or someone makes the chosen change again, unless an elder has since settled or reopened the word.
-15. He's never given a change that the latest ruling on that word turned down, even while that ruling has lapsed.
+14. A ruling lapses only while a relative changes that word in a way that the elder hasn't seen, or while nobody makes the change that was chosen. It comes back when that relative withdraws, or someone makes the chosen change again, unless an elder has since settled or reopened the word. An unmarked change isn't new to an elder who was shown a matching one.
+15. He's never given a change that the latest ruling on that word turned down, even while that ruling has lapsed. Turning down an unmarked change, by keeping his word or choosing one that doesn't match, turns down every marking of it.
 16. Two words that differ only in which hyphen or apostrophe was typed are the same word. That doesn't hold in a message with the original reading.
 17. A saved version, ruling or opened correction always points at the same words. So a message keeps the reading that it was sent under, and its versions are read in that way too.
+18. He's never given a word whose marks, or lack of them, didn't come from an unticked version or an elder.
+19. No screen says that relatives differed if they didn't.
 
 ## Other rules
 **Words**
@@ -47,9 +49,22 @@ One server holds one family. Each person in it has a part: learner, relative or 
 **Versions**
 - A message has up to 1,000 characters, and a version up to 2,000. A version needs at least one word.
 - A message can be retyped if it has words and its author was a learner when he wrote it. There may be several learners, and several elders.
-- A new version takes the place of that relative's last. One with no changes tells him that they'd say it as he did.
+- A new version takes the place of that relative's last. An unticked one with no changes tells him that they'd say it as he did.
 - A version's changes are found when it's sent, and stay as they are until it's sent again.
 - A version still counts after its writer is removed or given another part.
+
+**Leaving the marks to others**
+- The box is saved with the version. On a new version it starts as that relative last sent it, even if that version has since gone. It's unticked at first, and on versions from before there was a box.
+- A ticked version is lined up like any other, but a difference in marks alone is no change. Leaving a word out is an ordinary change. Every other change is *unmarked*: it has the words typed, with their marks set aside. The relative's own list always shows it that way.
+- The marks are the low tone, the high tone and the underdot. Any other accent, a hyphen or an apostrophe is part of the spelling.
+- Two changes *match* if they're to the same words or gap, and give the same words once marks are set aside.
+- An unmarked change becomes the matching change that the latest ruling there chose, even if that has lapsed or nobody else makes it. Of several such rulings, the earliest in the message counts. Failing that, it becomes the matching change in the message's unticked versions, if there's exactly one. This goes by today's versions.
+- Its relative then counts as making that change, for rulings too. So an elder who turns it down has turned down just that marking. But if her own ruling on that word had given it its marks, she has turned down the unmarked change.
+- Otherwise it waits for an elder, even if it's alone, as a choice of its own. She chooses it by adding marks, or none, and that doesn't count her as making it. Capitals and punctuation don't count, and any other difference is refused.
+- In Settled, any elder can change the marks of a chosen change that a ticked version counts toward, and Reopen forgets them. If the change was chosen on several cards, its marks are changed on the earliest, and a later one may then wait again.
+- An opened correction that loses its marks and is waiting again says so, leaves his notebook and keeps its place. If the same marks come back, it's the same correction. If an elder gives others, he's told that she settled it another way.
+- A ticked version with no changes counts as an answer, and he's told that it found the words right and didn't check the marks. "O káre!" and "Well said" need no changes from anyone, and at least one unticked version.
+- Relatives haven't differed just because one left the marks off another's words, or an elder gave those other marks.
 
 **Corrections**
 - His usual number is from 0 to 5, and starts at 2. He can ask for more on one message, which lasts until he goes back to his usual number there.
