@@ -1,4 +1,5 @@
 // One change that a relative has made to a message.
+import ./marks
 
 // A place in a message. The words have the odd spots, and the gaps around them have the even ones,
 // so that adding a word next to another doesn't count as changing that one.
@@ -10,10 +11,19 @@ pub fn is_gap(spot: Spot) -> Bool { spot % 2 == 0 }
 
 // Puts `words` in place of whatever is in the spots from `first` to `last`. That's usually one
 // spot. `words` has keys with spaces between them, so two relatives agree when their changes are
-// equal.
-pub data Change { first: Spot, last: Spot, words: Text } where first <= last
+// equal. One that `needs_marks` is *unmarked*: its writer gave the words, and left the marks to
+// others.
+pub data Change { first: Spot, last: Spot, words: Text, needs_marks: Bool = false }
+  where first <= last
 
 pub fn Change.covers(self, spot: Spot) -> Bool { @first <= spot <= @last }
+
+// They're to the same words or gap, and give the same words once marks are set aside.
+pub fn Change.matches(self, other: Change) -> Bool {
+  @first == other.first
+    and @last == other.last
+    and marks.set_aside(@words) == marks.set_aside(other.words)
+}
 
 // The keys as one text, with a space after each. An empty key isn't a word, and adds nothing.
 pub spec fn spaced(keys: [Text]) -> [u8] {

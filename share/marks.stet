@@ -43,3 +43,14 @@ fn toggle_on_letter(signs: [Char], mark: Mark) -> Text {
 }
 
 pub fn is_tone(sign: Char) -> Bool { sign == Mark.low_tone.sign or sign == Mark.high_tone.sign }
+pub fn is_mark(sign: Char) -> Bool { is_tone(sign) or sign == Mark.underdot.sign }
+
+// The same words with no tone marks or underdots. They have to be keys, which have no short lines.
+pub fn set_aside(keys: Str) -> Text {
+  var bare = ""
+  for sign in unicode.nfd(keys).chars {
+    if not is_mark(sign) { bare.push_char(sign) }
+  }
+
+  unicode.nfc(bare)
+}

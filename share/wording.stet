@@ -56,12 +56,11 @@ fn kind_of(changed: [Word], now: Str) -> Kind {
   was = changed[0].key
   if without(was, marks.is_tone) == without(now, marks.is_tone) { return :tones }
   if without(was, is_underdot) == without(now, is_underdot) { return :underdots }
-  if without(was, is_mark) == without(now, is_mark) { return :tones_and_underdots }
+  if marks.set_aside(was) == marks.set_aside(now) { return :tones_and_underdots }
   if words.outline(was) == words.outline(now) { :spelling } else { :other_word }
 }
 
 fn is_underdot(sign: Char) -> Bool { sign == Mark.underdot.sign }
-fn is_mark(sign: Char) -> Bool { marks.is_tone(sign) or is_underdot(sign) }
 
 fn without(word: Str, is_dropped: fn(Char) -> Bool) -> List<Char> {
   unicode.nfd(word).chars.list().filter(sign => not is_dropped(sign))
