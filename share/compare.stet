@@ -75,6 +75,7 @@ pub fn changes(message: Str, version: Str, reading: Reading = :revised) -> List<
     first: spot_in_message(change.first, places),
     last: spot_in_message(change.last, places),
     words: change.words,
+    needs_marks: false,
   })
 
   proof placed_alike(keys, places, found, placed)

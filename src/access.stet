@@ -10,6 +10,7 @@ import ./dispute { Hearing }
 import ./feedback { Feedback }
 import ./lesson
 import ./lesson { Lesson }
+import ./marking
 import ./review { Review, Ruling }
 import ./state { Message, Person, State, Version }
 
@@ -106,7 +107,8 @@ fn review_of(db: State, message_id: Str) -> Review {
   claim every correction in result.corrections() {
     every spot in correction.change.first..=correction.change.last {
       if saved_ruling(db, message_id, spot) is some(ruling) {
-        ruling.choice == correction.change or not ruling.options.has(correction.change)
+        not ruling.turns_down(correction.change)
+          and (ruling.choice == correction.change or not ruling.options.has(correction.change))
       }
     }
   }
@@ -123,9 +125,11 @@ pub spec fn saved_lesson(db: State, message_id: Str) -> Lesson {
   unlocked(stored)
 }
 
-// How many relatives made this change to this message.
+// How many relatives made this change to this message, or an unmarked one that has become it.
 pub spec fn makers(db: State, message_id: Str, change: Change) -> Int {
-  versions_of(db, message_id).count(((_, stored)) => unlocked(stored).changes.has(change))
+  versions = versions_of(db, message_id).map(((_, stored)) => unlocked(stored).changes)
+  (rulings, typed) = (rulings_on(db, message_id), versions.flat_map(version => version))
+  versions.count(version => version.map(own => marking.marked(own, rulings, typed)).has(change))
 }
 
 fn versions_of(db: State, message_id: Str) -> List<((Text, Text), Private<Version>)> {

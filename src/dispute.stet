@@ -1,4 +1,5 @@
-// The words in one message that relatives changed differently, as an elder sees them.
+// The words in one message that relatives changed differently or left unmarked, as an elder sees
+// them.
 import ../share/changes { Change, Spot, is_gap }
 import ./review { Review }
 import ./tally { Tally }
@@ -20,7 +21,7 @@ pub fn hearings(review: Review) -> List<Hearing> {
   claim every hearing in result { is_complete(hearing.dispute, review) }
 
   // An elder is only asked about a word that relatives changed differently, or a gap where they
-  // differ on what to add, or a change that was turned down.
+  // differ on what to add, or a change that was turned down or needs marks.
   claim every hearing in result { is_called_for(hearing.dispute, review) }
 
   // A word that relatives changed differently is always put to the elder.
@@ -30,9 +31,10 @@ pub fn hearings(review: Review) -> List<Hearing> {
     }
   }
 
-  // A change that was turned down isn't held back for ever, since it's put to the elder again.
+  // A change that was turned down or needs marks isn't held back for ever, since it's put to the
+  // elder even if it's alone.
   claim every spot: Spot {
-    if review.ruling_at(spot) is none and has_turned_down(review, spot) {
+    if review.ruling_at(spot) is none and has_held_back(review, spot) {
       any hearing in result { is_waiting_at(hearing.dispute, spot) }
     }
   }
@@ -59,7 +61,7 @@ pub spec fn are_options_at(options: [Change], review: Review, spot: Spot) -> Boo
 spec fn is_called_for(dispute: Dispute, review: Review) -> Bool {
   if dispute.decision is :undecided {
     (dispute.options.size >= 2 and not review.is_bare_gap(dispute.first))
-      or has_turned_down(review, dispute.first)
+      or has_held_back(review, dispute.first)
   } else {
     review.ruling_at(dispute.first) is not none
   }
@@ -73,10 +75,12 @@ spec fn is_contested(review: Review, spot: Spot) -> Bool {
   }
 }
 
-// Someone makes a change here that the latest ruling here turned down.
-spec fn has_turned_down(review: Review, spot: Spot) -> Bool {
+// Someone makes a change here that the latest ruling here turned down, or that needs marks.
+spec fn has_held_back(review: Review, spot: Spot) -> Bool {
   any tally in review.tallies {
-    tally.change.covers(spot) and review.is_turned_down_at(tally.change, spot)
+    tally.change.covers(spot)
+      and (review.is_turned_down_at(tally.change, spot)
+        or (tally.change.needs_marks and not review.is_bare_gap(spot)))
   }
 }
 
@@ -97,7 +101,7 @@ fn all_in(review: Review) -> List<Dispute> {
   }
 
   claim every spot: Spot {
-    if review.ruling_at(spot) is none and has_turned_down(review, spot) {
+    if review.ruling_at(spot) is none and has_held_back(review, spot) {
       any dispute in result { is_waiting_at(dispute, spot) }
     }
   }
@@ -123,17 +127,18 @@ fn at_spot(review: Review, spot: Spot) -> Dispute? {
   }
 
   claim if is_contested(review, spot) { result is not none }
-  claim if review.ruling_at(spot) is none and has_turned_down(review, spot) {
+  claim if review.ruling_at(spot) is none and has_held_back(review, spot) {
     result is some(found) and found.decision is :undecided
   }
 
   options = review.options_at(spot)
     .map(tally => tally.change)
-    .sorted_by(option => (option.words[..], option.first, option.last))
+    .sorted_by(option => (option.words[..], option.first, option.last, option.needs_marks))
   decision: Decision = match review.ruling_at(spot) {
     some(ruling) => if ruling.choice is some(change) { :choose(change) } else { :keep_his }
     none if options.any(option => review.is_turned_down_at(option, spot)) => :undecided
-    none if options.size < 2 or review.is_bare_gap(spot) => return none
+    none if options.size < 2 and not options.any(option => option.needs_marks) => return none
+    none if review.is_bare_gap(spot) => return none
     none => :undecided
   }
 

@@ -1,13 +1,48 @@
 // What the family makes of one message: which changes stand as corrections, and which wait for an
 // elder.
 import ../share/changes { Change, Spot, is_gap }
+import ./marking
 import ./tally
 import ./tally { Tally }
 
 // An elder's decision between `options`. `choice` is none if the learner's own word is to stay.
 pub data Ruling { spot: Spot, options: List<Change>, choice: Change? }
 
+// An unmarked change isn't new to an elder who was shown a matching one.
+pub fn Ruling.has_seen(self, change: Change) -> Bool {
+  claim result
+    == (@options.has(change)
+      or (change.needs_marks and any option in @options { option.matches(change) }))
+
+  @options.any(option => option == change or (change.needs_marks and option.matches(change)))
+}
+
+// The elder saw this change and didn't choose it, or it's a marking of an unmarked one that she saw
+// and didn't mark.
+pub fn Ruling.turns_down(self, change: Change) -> Bool {
+  claim if @options.has(change) and @choice != change { result }
+  claim if @choice == change { not result }
+  claim if not @options.has(change) {
+    result
+      == ((any option in @options { option.needs_marks and option.matches(change) })
+        and not (@choice is some(chosen) and chosen.matches(change)))
+  }
+
+  if @options.has(change) { return @choice != change }
+  @options.any(option => option.needs_marks and option.matches(change))
+    and not @chose_match_of(change)
+}
+
+pub fn Ruling.gives_marks_to(self, change: Change) -> Bool {
+  change.covers(@spot) and @chose_match_of(change)
+}
+
+fn Ruling.chose_match_of(self, change: Change) -> Bool {
+  @choice is some(chosen) and chosen.matches(change)
+}
+
 pub type Review {
+  pub readonly typed: List<Change>,  // all the versions' changes, before any is given its marks
   pub readonly tallies: List<Tally>,
   pub readonly rulings: List<Ruling>,
   pub readonly version_count: Size,
@@ -26,14 +61,24 @@ pub spec fn has_one_for_each_spot(rulings: [Ruling]) -> Bool {
 pub fn Review.new(versions: [List<Change>], take rulings: List<Ruling>) -> Review {
   proved require has_one_for_each_spot(rulings)
 
-  claim result.tallies == tally.ranked(versions) and result.rulings == rulings
+  claim result.typed == versions.flat_map(version => version) and result.rulings == rulings
+  claim result.tallies
+    == tally.ranked(versions.map(version => version.map(change => result.counts_as(change))))
 
+  typed = versions.flat_map(version => version)
+  counted = versions.map(version => version.map(change => marking.marked(change, rulings, typed)))
   Review {
-    tallies: tally.ranked(versions),
+    typed,
+    tallies: tally.ranked(counted),
     rulings,
     version_count: versions.size,
     unchanged_count: versions.count(version => version.is_empty()),
   }
+}
+
+// The change that a relative counts as making, if their version has this one.
+pub spec fn Review.counts_as(self, change: Change) -> Change {
+  marking.marked(change, @rulings, @typed)
 }
 
 // The different changes that relatives have made in this spot.
@@ -60,7 +105,7 @@ pub spec fn Review.is_in_force(self, ruling: Ruling) -> Bool {
   @rulings.has(ruling)
     and (if ruling.choice is some(chosen) { @offers(chosen) })
     and every tally in @tallies {
-      if tally.change.first <= ruling.spot <= tally.change.last { ruling.options.has(tally.change) }
+      if tally.change.first <= ruling.spot <= tally.change.last { ruling.has_seen(tally.change) }
     }
 }
 
@@ -73,7 +118,7 @@ pub fn Review.ruling_at(self, spot: Spot) -> Ruling? {
 
   ruling = try @rulings.first_where(ruling => ruling.spot == spot)
   has_seen_all =
-    @tallies.all(tally => not tally.change.covers(spot) or ruling.options.has(tally.change))
+    @tallies.all(tally => not tally.change.covers(spot) or ruling.has_seen(tally.change))
   is_still_offered = ruling.choice is none or @tallies.any(tally => tally.change == ruling.choice)
   if has_seen_all and is_still_offered { ruling } else { none }
 }
@@ -91,16 +136,15 @@ pub proof fn lapsed_ruling_comes_back(ruling: Ruling, earlier: Review, later: Re
   claim later.ruling_at(ruling.spot) == ruling
 }
 
-// The latest ruling in this spot saw the change and didn't choose it. It may since have lapsed.
+// The latest ruling in this spot turned the change down. It may since have lapsed.
 pub fn Review.is_turned_down_at(self, change: Change, spot: Spot) -> Bool {
-  claim result == any ruling in @rulings {
-    ruling.spot == spot and ruling.options.has(change) and ruling.choice != change
-  }
+  claim result == any ruling in @rulings { ruling.spot == spot and ruling.turns_down(change) }
 
-  @rulings.any(it => it.spot == spot and it.options.has(change) and it.choice != change)
+  @rulings.any(ruling => ruling.spot == spot and ruling.turns_down(change))
 }
 
 fn Review.wins_at(self, change: Change, spot: Spot) -> Bool {
+  if change.needs_marks { return false }
   match @ruling_at(spot) {
     some(ruling) => ruling.choice == change
     none if @is_turned_down_at(change, spot) => false
@@ -125,6 +169,9 @@ pub fn Review.corrections(self) -> List<Tally> {
   claim every tally in @tallies { result.has(tally) == @wins(tally.change) }
   claim tally.is_ranked(result)
 
+  // He's never given a change that's still unmarked.
+  claim every correction in result { not correction.change.needs_marks }
+
   // If relatives changed a word differently, a change to it stands only if an elder chose it.
   claim every correction in result {
     every rival in @tallies {
@@ -134,7 +181,7 @@ pub fn Review.corrections(self) -> List<Tally> {
             ruling.spot == spot
               and @is_in_force(ruling)
               and ruling.choice == correction.change
-              and ruling.options.has(rival.change)
+              and ruling.has_seen(rival.change)
           }
         }
       }
@@ -150,6 +197,13 @@ pub fn Review.corrections(self) -> List<Tally> {
     }
   }
 
+  // Nor is he given any marking of an unmarked change that she turned down.
+  claim every ruling in @rulings {
+    every correction in result {
+      if correction.change.covers(ruling.spot) { not ruling.turns_down(correction.change) }
+    }
+  }
+
   // He's never told two different things about one word.
   claim every one in result {
     every other in result {
@@ -159,15 +213,16 @@ pub fn Review.corrections(self) -> List<Tally> {
     }
   }
 
-  // A change that no relative opposes and no elder has ruled on isn't held back.
+  // A change that has its marks, that no relative opposes and that no elder has ruled on isn't held
+  // back.
   claim every tally in @tallies {
-    if @is_unopposed(tally.change) { result.has(tally) }
+    if not tally.change.needs_marks and @is_unopposed(tally.change) { result.has(tally) }
   }
 
   // The change that an elder chose does stand, if it wins at its other words too. A ruling that has
   // lapsed holds back only what it turned down, and so does a gap where nobody adds a word.
   claim every tally in @tallies {
-    if every spot in tally.change.first..=tally.change.last {
+    if not tally.change.needs_marks and every spot in tally.change.first..=tally.change.last {
       @is_chosen_at(tally.change, spot)
         or (not @is_turned_down_at(tally.change, spot)
           and (@is_alone_at(tally.change, spot)
@@ -191,7 +246,7 @@ pub fn Review.corrections(self) -> List<Tally> {
   prove every winner in winners {
     every ruling in @rulings {
       if winner.change.covers(ruling.spot)
-          and (@is_in_force(ruling) or ruling.options.has(winner.change)) {
+          and (@is_in_force(ruling) or ruling.turns_down(winner.change)) {
         ruling.choice == winner.change
       }
     }
@@ -216,7 +271,7 @@ proof fn Review.winner_obeys(self, change: Change) {
   require @wins(change)
 
   claim every ruling in @rulings {
-    if change.covers(ruling.spot) and (@is_in_force(ruling) or ruling.options.has(change)) {
+    if change.covers(ruling.spot) and (@is_in_force(ruling) or ruling.turns_down(change)) {
       ruling.choice == change
     }
   } by {

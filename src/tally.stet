@@ -52,8 +52,8 @@ pub fn ranked(versions: [List<Change>]) -> List<Tally> {
 }
 
 // No two changes tie on this, so the order doesn't tell whose version came first.
-fn Tally.rank(self) -> (Int, Int, Str, Int) {
-  (-@votes, @change.first, @change.words[..], @change.last)
+fn Tally.rank(self) -> (Int, Int, Str, Int, Bool) {
+  (-@votes, @change.first, @change.words[..], @change.last, @change.needs_marks)
 }
 
 // The ranking is the same whichever relative wrote which version.

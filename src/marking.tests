@@ -1,0 +1,73 @@
+import ./dispute
+import ./review { Review }
+
+fn at(spot: Size, words: Str) -> Change { Change { first: spot, last: spot, words } }
+fn join(words: Str) -> Change { Change { first: 1, last: 3, words } }
+fn bare(change: Change) -> Change { Change { ..change, needs_marks: true } }
+
+// Each relative has made one change.
+fn review_of(changes: [Change], rulings: List<Ruling> = []) -> Review {
+  Review(changes.map(change => [change]), rulings)
+}
+
+fn corrected(review: Review) -> List<(Text, Int)> {
+  review.corrections().map(tally => (tally.change.words, Int(tally.votes)))
+}
+
+fn waiting(review: Review) -> List<List<Change>> {
+  disputes = dispute.hearings(review).map(hearing => hearing.dispute)
+  disputes.filter(it => it.decision is :undecided).map(it => it.options)
+}
+
+const si = bare(at(2, "si"))
+
+test "an unmarked change waits, even if it's alone and however many make it" {
+  review = review_of(List.filled(each(1, 3), si))
+  expect corrected(review).is_empty() and waiting(review) == [[si]]
+  expect waiting(review_of([bare(join("soja"))])) == [[bare(join("soja"))]]
+}
+
+test "it takes the one marking that others have, in any order" {
+  words = each("sí", "si")
+  changes = [si, at(2, words), at(2, words)]
+  review = review_of(if each(false, true) { changes.reversed() } else { changes.map(it => it) })
+  expect corrected(review) == [(words, 3)] and waiting(review).is_empty()
+}
+
+test "it takes neither of two markings, nor one from another place" {
+  expect waiting(review_of([si, at(2, "sí"), at(2, "si")])) == [[at(2, "si"), si, at(2, "sí")]]
+  expect corrected(review_of([si, at(4, "sí")])) == [("sí", 1)]
+  expect marked(bare(at(1, "soja")), [], [join("sọ́jà")]).needs_marks
+}
+
+test "a ruling's marks come first, even if it has lapsed or nobody else has them" {
+  ruling = Ruling { spot: 2, options: [si, at(2, "sí")], choice: at(2, "sí") }
+  expect corrected(review_of([si], [ruling])) == [("sí", 1)]
+  expect waiting(review_of([si, at(2, "sì")], [ruling])) == [[at(2, "sì"), at(2, "sí")]]
+}
+
+test "of several rulings, it takes the earliest that chose a match" {
+  options: List<Change> = [join("sọ́jà"), join("sójà"), at(1, "sí")]
+  later = Ruling { spot: 3, options, choice: join("sójà") }
+  for (choice, expected) in [(join("sọ́jà"), "sọ́jà"), (at(1, "sí"), "sójà")] {
+    earlier = Ruling { spot: 1, options, choice }
+    expect marked(bare(join("soja")), [later, earlier], []) == join(expected)
+  }
+}
+
+test "a ruling lapses for an unmarked change only if the elder saw nothing that matches it" {
+  ruling = Ruling { spot: 2, options: [at(2, "ní"), at(2, "sí")], choice: at(2, "sí") }
+  expect corrected(review_of([at(2, "sí"), bare(at(2, "ni"))], [ruling])) == [("sí", 1)]
+  expect corrected(review_of([at(2, "sí"), bare(at(2, "ti"))], [ruling])).is_empty()
+}
+
+test "every marking of one that was turned down waits for the elder again" {
+  choice: Change? = each(none, some(at(2, "ní")))
+  review = review_of([si, at(2, "sí")], [Ruling { spot: 2, options: [at(2, "ní"), si], choice }])
+  expect corrected(review).is_empty() and waiting(review) == [[at(2, "sí")]]
+}
+
+test "giving it marks doesn't turn down a marking that she never saw" {
+  ruling = Ruling { spot: 2, options: [si, at(2, "sí")], choice: at(2, "sí") }
+  expect corrected(review_of([at(2, "sì")], [ruling])) == [("sì", 1)]
+}
