@@ -8,7 +8,7 @@ import ./chat { MessageText }
 import ./dispute { Decision }
 import ./people { invited }
 import ./versions
-import ./versions { VersionText }
+import ./versions { Answer, VersionText }
 import ./corrections
 import ./settling
 
@@ -27,9 +27,19 @@ pub fn gather() -> Family {
 // Returns the message's id.
 pub fn write(author: TestClient, text: MessageText) -> Text { author.send(Server.chat.send(text)) }
 
-pub fn retype(relative: TestClient, id: Str, text: VersionText) {
+pub fn retype(relative: TestClient, id: Str, text: VersionText, leaves_marks: Bool = false) {
   shown = relative.send(Server.versions.retyping(id))
-  _ = relative.send(Server.versions.save(id, Edit.of(shown.my_version else shown.message, text)))
+  was = shown.my_version else Answer { text: shown.message }
+  _ = relative.send(Server.versions.save(id, Edit.of(was, Answer { text, leaves_marks })))
+}
+
+// A relative's first version of a message, as the page would send it.
+pub fn first_version(
+  message: VersionText,
+  text: VersionText,
+  leaves_marks: Bool = false,
+) -> Edit<Answer> {
+  Edit.of(Answer { text: message }, Answer { text, leaves_marks })
 }
 
 pub fn withdraw(relative: TestClient, id: Str) {

@@ -13,6 +13,7 @@ import ./review { Standing }
 import ./settling
 import ./state { Message, Person, State, Usual, VersionText, empty_state }
 import ./versions
+import ./versions { Answer }
 
 // Dan has written this twice, so that one message's rows can be mistaken for the other's.
 const message = "oko si oja"
@@ -35,6 +36,8 @@ table Way    | text: VersionText {
 }
 
 fn at(spot: Size, words: Str) -> Change { Change { first: spot, last: spot, words } }
+
+fn Way.answer(self) -> Answer { Answer { text: @text } }
 
 fn Way.changes(self) -> List<Change> {
   match self {
@@ -205,12 +208,12 @@ fn World.new() -> World {
 fn World.act(edit self, action: Action) {
   match action {
     :retype(id, relative, way) => {
-      was = @models[Int(id)].versions.get(relative)?.text else message
-      _ = versions.save(fake_user(relative.name), edit @db, id.name, Edit.of(was, way.text))
+      was = @models[Int(id)].versions.get(relative)?.answer() else Answer { text: message }
+      _ = versions.save(fake_user(relative.name), edit @db, id.name, Edit.of(was, way.answer()))
       @models[Int(id)].versions[relative] = way
     }
     :take_back(id, relative) => {
-      was = @models[Int(id)].versions.swap_remove(relative)?.text
+      was = @models[Int(id)].versions.swap_remove(relative)?.answer()
       versions.take_back(fake_user(relative.name), edit @db, id.name, Seen.of(was))
     }
     :look(id, elder, pick) => {

@@ -29,7 +29,7 @@ pub fn add_first_organizer() {
 }
 
 export mutation introduce_myself(staff: Staff, edit db: State, name: UserName, part: Part) {
-  db.people.put(staff.id, Person { name, part, usual: db.usual_of(staff.id) })
+  put_person(edit db, staff.id, name, part)
 }
 
 pub data Account {
@@ -72,7 +72,7 @@ data Invitation { name: UserName, email: Text, part: Part }
 Invitation is backend.Change {
   fn save(self, staff: Staff, edit db: State, edit tx: Tx) {
     member = password_reset.invite(edit tx, @email, members.as_staff(staff), database)
-    db.people.put(member.id, Person { name: @name, part: @part, usual: db.usual_of(member.id) })
+    put_person(edit db, member.id, @name, @part)
   }
 }
 
@@ -110,6 +110,16 @@ export mutation restore(staff: Staff, edit _db: State, edit tx: Tx, id: Text) {
   }
 
   members.enable(edit tx, id, members.as_staff(staff), database)
+}
+
+// What they've chosen for themselves stays as it was.
+fn put_person(edit db: State, id: Str, name: UserName, part: Part) {
+  db.people.put(id, Person {
+    name,
+    part,
+    usual: db.usual_of(id),
+    leaves_marks: db.last_left_marks(id),
+  })
 }
 
 fn put_part(edit db: State, id: Str, part: Part) {

@@ -1,18 +1,24 @@
 // Each of these plays a scene twice, changing only a secret, and fails if any route then sends an
 // outsider something different.
-import calls { Edit }
 import server/scenarios { Reply, TestClient, anonymous }
 import server/two_worlds
 import ./account { joined }
-import ./helpers { Family, gather, opened, retype, write }
+import ./helpers { Family, first_version, gather, opened, retype, write }
 import ./main { play }
 import ./versions
 import ./versions { VersionText }
 
 const message = "Mo lo oja"
 
-fn post_version(relative: TestClient, id: Str, text: VersionText) -> Reply {
-  relative.post_call(Server.versions.save(id, Edit.of(message, text)))
+fn post_version(
+  relative: TestClient,
+  id: Str,
+  text: VersionText,
+  leaves_marks: Bool = false,
+) -> Reply {
+  relative.post_call(
+    Server.versions.save(id, first_version(message, text, leaves_marks: leaves_marks))
+  )
 }
 
 test "a relative can't tell that another has retyped a message" with scenarios {
@@ -25,6 +31,34 @@ test "a relative can't tell that another has retyped a message" with scenarios {
       owner: bisi,
       outsiders: [tunde, stranger, anonymous()],
       () => post_version(bisi, id, "Mo lọ ọjà"),
+    )
+  })
+}
+
+test "nor can one who ticks the box, though their change takes the other's marks" with scenarios {
+  set_time_limit(5m)
+  two_worlds.run(play, worlds => {
+    Family { dan, bisi, tunde, .. } = gather()
+    id = write(dan, message)
+    retype(tunde, id, "Mo lo si oja", leaves_marks: true)
+    _ = worlds.secretly(
+      owner: bisi,
+      outsiders: [tunde],
+      () => post_version(bisi, id, "Mo lo sí oja"),
+    )
+  })
+}
+
+test "a relative can't tell that another has ticked the box" with scenarios {
+  set_time_limit(5m)
+  two_worlds.run(play, worlds => {
+    Family { dan, bisi, tunde, .. } = gather()
+    id = write(dan, message)
+    retype(bisi, id, "Mo lo sí oja")
+    _ = worlds.secretly(
+      owner: tunde,
+      outsiders: [bisi],
+      () => post_version(tunde, id, "Mo lo si oja", leaves_marks: true),
     )
   })
 }

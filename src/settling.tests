@@ -10,7 +10,6 @@ import ./main { play }
 import ./people { id_of, invited }
 import ./chat
 import ./notebook
-import ./versions
 
 fn first_dispute(elder: TestClient) -> Seen<Dispute> {
   Seen.of(elder.send(Server.settling.cases(0)).open[0].hearing.dispute)
@@ -129,7 +128,7 @@ test "a ruling that a new change made lapse comes back when that's withdrawn" wi
 
     retype(mama, id, "ọkọ́")
     expect mama.send(Server.settling.open_count()) == 1 and opened(dan, id, 2).is_empty()
-    mama.send(Server.versions.take_back(id, Seen.of(some("ọkọ́"))))
+    withdraw(mama, id)
     expect mama.send(Server.settling.cases(9)) == settled
     expect opened(dan, id, 2).first()?.0 == chosen
   })

@@ -29,7 +29,12 @@ pub type Usual = Int where 0 <= it <= 5, "Choose a number from 0 to 5."
 
 pub const first_usual = 2
 
-pub data Person { name: UserName, part: Part, usual: Usual = first_usual }
+pub data Person {
+  name: UserName,
+  part: Part,
+  usual: Usual = first_usual,
+  leaves_marks: Bool = false,  // whether they ticked the box on the last version that they sent
+}
 
 // A message `is_practice` if it has words, and its author was a learner when they wrote it.
 pub data Message {
@@ -40,7 +45,8 @@ pub data Message {
   reading: Reading = :original,  // The default is for those that were saved before there were two.
 }
 
-pub data Version { text: VersionText, changes: List<Change> }
+// Its writer `leaves_marks` to others by ticking a box.
+pub data Version { text: VersionText, changes: List<Change>, leaves_marks: Bool = false }
 
 // A number that someone has sent, as their usual one or for one message.
 pub type Request = usual(Usual) | on_message(id: Text, count: Size)
@@ -161,6 +167,10 @@ pub fn State.usual_of(self, person_id: Str) -> Usual {
   claim if @people.row(person_id) is some(person) { result == person.usual }
 
   @people.get(person_id)?.usual else first_usual
+}
+
+pub fn State.last_left_marks(self, person_id: Str) -> Bool {
+  @people.get(person_id)?.leaves_marks else false
 }
 
 // Only the two mutations that take his number may call this (main.stet).

@@ -1,13 +1,13 @@
 import test_tabs { css }
 import server/scenarios { TestClient, becomes_true }
 import ./account { joined, signed_in }
-import ./helpers { Family, gather, retype, write }
+import ./helpers { Family, first_version, gather, retype, withdraw, write }
 import ./main { play }
 import ./people { id_of, invited }
 import ./chat
 
 fn version_of(relative: TestClient, id: Str) -> Text? {
-  relative.send(Server.versions.retyping(id)).my_version
+  relative.send(Server.versions.retyping(id)).my_version?.text
 }
 
 test "each relative sees only their own version, which they can replace or take back"
@@ -19,10 +19,12 @@ test "each relative sees only their own version, which they can replace or take 
     retype(bisi, id, "Mo lọ sí ọjà")
     expect version_of(bisi, id) == "Mo lọ sí ọjà" and version_of(mama, id) is none
 
-    mama.send(Server.versions.take_back(id, Seen.of(some("Mo lọ sí ọjà"))))
-    expect bisi.send(Server.versions.take_back(id, Seen.of(some("Mo lọ oja")))) fails e
-      and e.code == "changed_elsewhere"
-    bisi.send(Server.versions.take_back(id, Seen.of(some("Mo lọ sí ọjà"))))
+    mama.send(Server.versions.take_back(id, Seen.of(some(Answer { text: "Mo lọ sí ọjà" }))))
+    expect bisi.send(Server.versions.take_back(id, Seen.of(some(Answer {
+      text: "Mo lọ oja",
+    })))) fails e and e.code == "changed_elsewhere"
+
+    bisi.send(Server.versions.take_back(id, Seen.of(some(Answer { text: "Mo lọ sí ọjà" }))))
     expect version_of(bisi, id) is none
   })
 }
@@ -40,7 +42,7 @@ test "only a relative retypes, and only a learner's message" with scenarios {
     ]
 
     for (caller, id, reason) in refusals {
-      expect caller.send(Server.versions.save(id, Edit.of("oja", "ọjà"))) fails e
+      expect caller.send(Server.versions.save(id, first_version("oja", "ọjà"))) fails e
         and e.message == reason
     }
   })
@@ -70,7 +72,7 @@ test "a message can be deleted with its versions, and a late one is refused" wit
     id = write(dan, "oja")
     retype(bisi, id, "ọjà")
     dan.send(Server.chat.delete(id))
-    expect tunde.send(Server.versions.save(id, Edit.of("oja", "ọjà"))) fails e
+    expect tunde.send(Server.versions.save(id, first_version("oja", "ọjà"))) fails e
       and e.message == "That message has been deleted."
   })
 }
@@ -194,5 +196,76 @@ test "a relative is asked about only the newest four messages" with scenarios, t
     Family { dan, bisi, .. } = gather()
     for number in 1..=5 { _ = write(dan, "oko {number}") }
     expect bisi.open_tab("/").texts(css(".errands a")) == ["oko 5", "oko 4", "oko 3", "oko 2"]
+  })
+}
+
+// ## Leaving the marks to others
+
+const box = "Leave the marks to others"
+
+test "the list follows the box, and shows which changes need marks" with scenarios, test_tabs {
+  play(() => {
+    Family { dan, tunde, .. } = gather()
+    id = write(dan, "Mo fẹ́ lọ ọjà")
+    tab = tunde.open_tab("/messages/{id}/version")
+    tab.type("Your version", "Mo fe lo si oja")
+    expect not tab.is_checked(box) and tab.count(css(".changes li")) == 4
+    expect not tab.is_visible("Needs marks")
+
+    tab.click(box)
+    expect tab.texts(css(".changes li")) == ["Add si after “lọ” Needs marks"]
+    expect tab.texts(css("mark")) == ["‸"]
+    tab.type("Your version", "Mo lo sí oja")
+    tab.reload()
+    expect tab.texts(css(".changes li")) == ["Leave out fẹ́", "Add si after “lọ” Needs marks"]
+
+    tab.click("Send my version")
+    expect tunde.send(Server.versions.retyping(id)).my_version
+      == Answer { text: "Mo lo sí oja", leaves_marks: true }
+  })
+}
+
+test "a new version's box starts as that relative last sent it, and a saved one keeps its own"
+    with scenarios, test_tabs {
+  play(() => {
+    Family { dan, bisi, tunde, .. } = gather()
+    (first, second, third) = (write(dan, "ilé"), write(dan, "ọjà"), write(dan, "ọkọ̀"))
+    retype(tunde, first, "ilé")
+    retype(tunde, second, "oja", leaves_marks: true)
+    withdraw(tunde, second)
+    dan.send(Server.chat.delete(second))
+    expect not bisi.open_tab("/messages/{third}/version").is_checked(box)
+    expect not tunde.open_tab("/messages/{first}/version").is_checked(box)
+
+    tab = signed_in("Tunde").open_tab("/messages/{third}/version")
+    expect tab.is_checked(box)
+    tab.click("It's right as it is")
+    expect tunde.send(Server.versions.retyping(third)).my_version?.leaves_marks == true
+
+    retype(tunde, first, "ilé")
+    tab.visit("/messages/{write(dan, "omi")}/version")
+    expect not tab.is_checked(box)
+    tab.visit("/messages/{third}/version")
+    expect tab.is_checked(box)
+  })
+}
+
+test "an organizer's box is remembered when they give their name and part again" with scenarios {
+  play(() => {
+    (id, organizer) = (write(gather().dan, "ọjà"), signed_in("admin"))
+    organizer.send(Server.people.introduce_myself("Kemi", :relative))
+    retype(organizer, id, "oja", leaves_marks: true)
+    organizer.send(Server.people.introduce_myself("Kemi", :elder))
+    expect organizer.send(Server.versions.retyping(id)).last_left_marks
+  })
+}
+
+test "a device that hasn't seen the tick can't undo it" with scenarios {
+  play(() => {
+    Family { dan, tunde, .. } = gather()
+    id = write(dan, "ọjà")
+    retype(tunde, id, "oja", leaves_marks: true)
+    expect tunde.send(Server.versions.save(id, first_version("oja", "si oja"))) fails e
+      and e.code == "changed_elsewhere"
   })
 }

@@ -59,6 +59,13 @@ def invite(organizer, name, part, log_path):
     return signed_in(name)
 
 
+def first_version(message, text, leaves_marks=False):
+    return {
+        "was": {"text": message, "leaves_marks": False},
+        "now": {"text": text, "leaves_marks": leaves_marks},
+    }
+
+
 def play(log_path):
     dan = eventually(lambda: signed_in("dan"))
     dan.call("people/introduce_myself", name="Dan", part="learner")
@@ -73,7 +80,7 @@ def play(log_path):
     for _ in range(HISTORY):
         message_id = dan.call("chat/send", text=message)
         for relative, text in versions:
-            relative.call("versions/save", id=message_id, typed={"was": message, "now": text})
+            relative.call("versions/save", id=message_id, typed=first_version(message, text))
         dan.call("corrections/open", id=message_id, count=2)
     assert mama.timed("settling/open_count") == HISTORY
     assert [entry["times"] for entry in dan.timed("notebook/entries")] == [HISTORY, HISTORY]
@@ -83,7 +90,7 @@ def play(log_path):
     message = "a " * 500
     message_id = dan.call("chat/send", text=message)
     for relative, text in [(bisi, "à " * 1000), (mama, "á " * 1000)]:
-        relative.timed("versions/save", id=message_id, typed={"was": message, "now": text})
+        relative.timed("versions/save", id=message_id, typed=first_version(message, text))
     dan.timed("corrections/open", id=message_id, count=2)
     assert dan.timed("corrections/of_message", id=message_id)["feedback"]["corrections"] == []
     cases = mama.timed("settling/cases", settled_limit=10, open_limit=10)
@@ -95,7 +102,7 @@ def play(log_path):
     print("a message of 250 words, with a version that splits every one in three")
     message = "aaa " * 250
     message_id = dan.call("chat/send", text=message)
-    bisi.timed("versions/save", id=message_id, typed={"was": message, "now": "à á a " * 250})
+    bisi.timed("versions/save", id=message_id, typed=first_version(message, "à á a " * 250))
     dan.timed("corrections/open", id=message_id, count=1000)
     corrections = dan.timed("corrections/of_message", id=message_id)["feedback"]["corrections"]
     assert [correction["change"]["words"] for correction in corrections] == ["à á a"] * 250

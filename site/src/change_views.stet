@@ -42,6 +42,8 @@ pub view Rewording(change: Wording) {
   </span>
 }
 
+pub view NeedsMarks() { <span class="badge warning">"Needs marks"</span> }
+
 // A dot for each relative who answered, which is filled if they made the change.
 pub view Votes(votes: Int, out_of: Int) {
   <span class="votes">

@@ -4,11 +4,11 @@ import editing { Draft }
 import router
 import widgets/toasts
 import ../../share/changes { Change }
-import ../../share/compare
+import ../../share/unmarked
 import ../../share/wording
 import ../../share/words { Reading }
-import ../../src/versions { Retyping, VersionText }
-import ./change_views { Quoted, Rewording }
+import ../../src/versions { Answer, Retyping }
+import ./change_views { NeedsMarks, Quoted, Rewording }
 import ./chat_room { ChatRoom }
 import ./pane { Pane }
 import ./yoruba_box { YorubaBox }
@@ -21,8 +21,14 @@ view VersionPane(id: Text) at "/messages/{id}/version" in ChatRoom {
 }
 
 view VersionForm(retyping: Retyping) {
-  var draft = Draft<VersionText>.of(retyping.my_version else retyping.message)
-  live changes = compare.changes(retyping.message, @draft.text(), retyping.reading)
+  var draft = Draft.of(retyping.my_version else Answer { text: retyping.message })
+    .preset((edit new) => {
+      if retyping.my_version is none { new.leaves_marks.set(retyping.last_left_marks) }
+    })
+
+  live leaves_marks = @draft.leaves_marks.value() == true
+  live changes =
+    unmarked.changes_in(retyping.message, @draft.text.text(), retyping.reading, @leaves_marks)
   live decision = calls.deciding_on(retyping.my_version)
 
   fn finish(notice: Str) {
@@ -43,8 +49,18 @@ view VersionForm(retyping: Retyping) {
     }
   >
     <h3>"You would say"</h3>
-    <YorubaBox box_id="version" label="Your version" value={edit @draft}/>
-    <ChangeList message={retyping.message} reading={retyping.reading} changes={@changes}/>
+    <YorubaBox box_id="version" label="Your version" value={edit @draft.text}/>
+    <label>
+      <input type="checkbox" checked={edit @draft.leaves_marks}/>
+      "Leave the marks to others"
+    </label>
+    if not @changes.is_empty() {
+      <ChangeList message={retyping.message} reading={retyping.reading} changes={@changes}/>
+    } else if @leaves_marks {
+      <p class="muted note">"No words changed yet. Marks, capitals and punctuation don't count."</p>
+    } else {
+      <p class="muted note">"No words changed yet. Capitals and punctuation don't count."</p>
+    }
     <div class="row">
       <button class="primary">
         if @changes.is_empty() { "It's right as it is" } else { "Send my version" }
@@ -69,13 +85,12 @@ view VersionForm(retyping: Retyping) {
 }
 
 view ChangeList(message: Str, reading: Reading, changes: List<Change>) {
-  if changes.is_empty() {
-    <p class="muted note">"No words changed yet. Capitals and punctuation don't count."</p>
-  } else {
-    <ul class="changes" aria-label="Your changes">
-      for change in changes key change.first {
-        <li><Rewording change={wording.describe(message, reading, change)}/></li>
-      }
-    </ul>
-  }
+  <ul class="changes" aria-label="Your changes">
+    for change in changes key change.first {
+      <li>
+        <Rewording change={wording.describe(message, reading, change)}/>
+        if change.needs_marks { " " <NeedsMarks/> }
+      </li>
+    }
+  </ul>
 }
