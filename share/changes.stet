@@ -18,6 +18,10 @@ pub data Change { first: Spot, last: Spot, words: Text, needs_marks: Bool = fals
 
 pub fn Change.covers(self, spot: Spot) -> Bool { @first <= spot <= @last }
 
+pub fn Change.unmarked(self) -> Change {
+  Change { ..self, words: marks.set_aside(@words), needs_marks: true }
+}
+
 // They're to the same words or gap, and give the same words once marks are set aside.
 pub fn Change.matches(self, other: Change) -> Bool {
   @first == other.first

@@ -32,7 +32,6 @@ fn with_marks_aside(change: Change, keys: [Text]) -> Change? {
   if change.words.is_empty() { return change }
 
   his_words = keys[change.first / 2..(change.last + 1) / 2].join(" ")
-  bare = marks.set_aside(change.words)
-  if bare == marks.set_aside(his_words) { return none }
-  Change { ..change, words: bare, needs_marks: true }
+  bare = change.unmarked()
+  if bare.words == marks.set_aside(his_words) { none } else { bare }
 }

@@ -3,7 +3,7 @@ import server/request_search
 import server/scenarios { anonymous, checkpoint }
 import server/two_worlds
 import ./account { joined, mailed_code, signed_in }
-import ./helpers { retype, settle, write }
+import ./helpers { mark, retype, settle, write }
 import ./main { play }
 import ./people { id_of, invited }
 import ./corrections
@@ -53,6 +53,7 @@ fn set_up_users(name: Str) -> Customer {
   retype(relative, id, "Mo lọ ọjà {name}")
   retype(organizer, id, "Mo lò òjà {name}")
   learner.send(Server.corrections.open(id, 1))
+  retype(relative, write(learner, "Mo ra car {name}"), "Mo ra oko {name}", leaves_marks: true)
   organizer.send(Server.people.set_role(id_of("old-{name}"), :organizer))
   since = checkpoint()
   organizer.send(Server.people.invite("late-{name}", "late-{name}@example.com", :relative))
@@ -66,6 +67,7 @@ fn set_up_users(name: Str) -> Customer {
   organizer.send(Server.people.restore(restored_id))
   restored = signed_in("back-{name}")
   removing = organizer.new_call(Server.people.remove(id_of("left-{name}")))
+  mark(organizer, "ọkọ̀")
   settle(organizer, "lọ")
   family_only: List<Text> = [
     "/_calls/people/*", "/_calls/chat/*", "/_calls/corrections/*", "/_calls/notebook/*",

@@ -1,6 +1,7 @@
 // The words in one message that relatives changed differently or left unmarked, as an elder sees
 // them.
 import ../share/changes { Change, Spot, is_gap }
+import ./marking
 import ./review { Review }
 import ./tally { Tally }
 
@@ -14,8 +15,20 @@ pub data Dispute { first: Spot, last: Spot, options: List<Change>, decision: Dec
 // A dispute over several words is settled at each of those, and not in the gaps between them.
 pub fn Dispute.is_settled_at(self, spot: Spot) -> Bool { @first == @last or not is_gap(spot) }
 
-// A dispute with its votes. `options` has the most agreed first.
-pub data Hearing { dispute: Dispute, options: List<Tally>, version_count: Size }
+// A dispute with its votes.
+pub data Hearing {
+  dispute: Dispute,
+  options: List<Tally>,  // with the most agreed first
+  version_count: Size,
+  // the options that an unmarked change became, by a ruling on these words
+  marked_here: List<Change>,
+}
+
+// An elder marks an option that needs it, or changes the marks that the chosen one was given here.
+pub fn Hearing.lets_mark(self, change: Change) -> Bool {
+  (change.needs_marks and @dispute.options.has(change))
+    or (@dispute.decision == :choose(change) and @marked_here.has(change))
+}
 
 pub fn hearings(review: Review) -> List<Hearing> {
   claim every hearing in result { is_complete(hearing.dispute, review) }
@@ -43,7 +56,15 @@ pub fn hearings(review: Review) -> List<Hearing> {
     dispute,
     options: review.options_at(dispute.first),
     version_count: review.version_count,
+    marked_here: dispute.options.filter(option => is_marked_in(dispute, option, review)),
   })
+}
+
+pub fn is_marked_in(dispute: Dispute, option: Change, review: Review) -> Bool {
+  source = marking.source_of(option, review.rulings) else return false
+  dispute.first <= source.spot <= dispute.last
+    and source.choice == option
+    and review.is_left_unmarked(option)
 }
 
 // Its options are all the changes that relatives have made to each of its words, and no others.

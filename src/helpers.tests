@@ -84,6 +84,21 @@ pub fn settle(elder: TestClient, words: Str?) {
   elder.send(Server.settling.decide(case.message_id, Seen.of(case.hearing.dispute), decision))
 }
 
+// The elder gives these marks to the unmarked change at the first open word.
+pub fn mark(elder: TestClient, typed: Str) {
+  case = copy elder.send(Server.settling.cases(0)).open[0]
+  dispute = case.hearing.dispute
+  change = dispute.options.first_where(option => option.needs_marks) else panic("one needs marks")
+  elder.send(Server.settling.give_marks(case.message_id, Seen.of(dispute), change, typed))
+}
+
+// Tunde adds "si", and leaves the marks to others.
+pub fn unmarked_si(family: Family) -> Text {
+  id = write(family.dan, "Mo fẹ́ lọ ọjà")
+  retype(family.tunde, id, "Mo fe lo si oja", leaves_marks: true)
+  id
+}
+
 // A scene is too long for `simulate` to try many orders of it. So a race takes a seed as well, by
 // which each caller sets off at once, or part of the way through another's call.
 pub fn stagger(seed: sim.Seed, caller: Int) {

@@ -86,6 +86,11 @@ pub fn Review.options_at(self, spot: Spot) -> List<Tally> {
   @tallies.filter(tally => tally.change.covers(spot))
 }
 
+// Some version has an unmarked change that matches this one, whatever marks it has been given.
+pub fn Review.is_left_unmarked(self, change: Change) -> Bool {
+  @typed.any(other => other.needs_marks and other.matches(change))
+}
+
 // Some relative has made this change.
 pub spec fn Review.offers(self, change: Change) -> Bool {
   any tally in @tallies { tally.change == change }

@@ -1,8 +1,9 @@
-// The elder's side: settling the words that relatives changed differently.
+// The elder's side: settling the words that relatives changed differently or left unmarked.
 import calls { Seen }
 import server/backend { User }
 import server/private_rows { Private }
 import ../share/changes { Change, Spot, is_gap }
+import ../share/words
 import ../share/words { Reading }
 import ./access
 import ./access { Viewer }
@@ -103,13 +104,49 @@ export mutation decide(
   }
 
   viewer = access.viewer(db, user)
-  hearings = access.hearings(db, viewer, message_id)
-  current = current_dispute(hearings, seen)
-  Dispute { first, last, options, .. } = current
-  choice: Change? = if decision is :choose(change) { change } else { none }
-  if choice is some(change) and not options.has(change) {
-    fail calls.invalid("Choose one of the ways that relatives have put it.")
+  hearing = current_hearing(access.hearings(db, viewer, message_id), seen)
+  if decision is :choose(change) {
+    if not hearing.dispute.options.has(change) { fail calls.invalid(not_on_offer) }
+    if change.needs_marks {
+      fail calls.invalid("That needs marks before it can be chosen.")
+    }
   }
+
+  record(edit db, viewer, message_id, hearing, decision)
+}
+
+// Chooses an unmarked change with the marks in `typed`, or changes those that it was given.
+export mutation give_marks(
+  user: User,
+  edit db: State,
+  message_id: Text,
+  seen: Seen<Dispute>,
+  change: Change,
+  typed: Text,
+) {
+  viewer = access.viewer(db, user)
+  hearing = current_hearing(access.hearings(db, viewer, message_id), seen)
+  if not hearing.lets_mark(change) { fail calls.invalid(not_on_offer) }
+
+  marked = with_words(change, typed, access.message(db, viewer, message_id).reading)
+  if not marked.matches(change) { fail calls.invalid("Add only tone marks and underdots.") }
+  record(edit db, viewer, message_id, hearing, :choose(marked))
+}
+
+const not_on_offer = "Choose one of the ways that relatives have put it."
+
+fn with_words(change: Change, typed: Str, reading: Reading) -> Change {
+  Change { ..change, words: words.keys(typed, reading).join(" "), needs_marks: false }
+}
+
+fn record(edit db: State, elder: Viewer, message_id: Str, hearing: Hearing, decision: Decision) {
+  current = hearing.dispute
+  Dispute { first, last, .. } = current
+  choice: Change? = if decision is :choose(change) { change } else { none }
+
+  // This replaces the marks that were given here, so what had them is decided on as unmarked too.
+  var options = current.options + hearing.marked_here.map(option => option.unmarked())
+  if choice is some(change) and not options.has(change) { options.push(change) }
 
   spec earlier = db.rulings
   for spot in first..last + 1 {
@@ -130,7 +167,7 @@ export mutation decide(
     if decision is :undecided or not current.is_settled_at(spot) {
       db.rulings.remove((message_id, spot))
     } else {
-      db.rulings.put((message_id, spot), Private(viewer.id, Ruling { spot, options, choice }))
+      db.rulings.put((message_id, spot), Private(elder.id, Ruling { spot, options, choice }))
     }
   }
 }
@@ -143,14 +180,12 @@ spec fn is_in_effect(decision: Decision, review: Review, spot: Spot) -> Bool {
   }
 }
 
-fn current_dispute(hearings: [Hearing], seen: Seen<Dispute>) -> Dispute {
-  claim if succeeds {
-    result == seen.value and any hearing in hearings { hearing.dispute == result }
-  }
+fn current_hearing(hearings: [Hearing], seen: Seen<Dispute>) -> Hearing {
+  claim if succeeds { result.dispute == seen.value and hearings.has(result) }
 
   hearing = hearings.first_where(it => it.dispute.first <= seen.value.first <= it.dispute.last)
     else fail calls.invalid("Relatives no longer differ on that word.")
 
   seen.check_unchanged(hearing.dispute)
-  hearing.dispute
+  hearing
 }

@@ -4,7 +4,8 @@ import test_tabs { css }
 import server/scenarios { TestClient, becomes_true, wait }
 import ./account { signed_in }
 import ./helpers {
-  Family, car_or_husband, gather, opened, retype, settle, stagger, withdraw, write,
+  Family, car_or_husband, gather, mark, opened, retype, settle, stagger, unmarked_si, withdraw,
+  write,
 }
 import ./main { play }
 import ./people { id_of, invited }
@@ -409,6 +410,132 @@ test "a join that was turned down for a word inside it waits too" with scenarios
     tab = mama.open_tab("/settle")
     expect tab.texts(css("mark")) == ["si", "oja"] and tab.texts(css(".keep")) == ["Keep “si oja”"]
     tab.click(css(".option", showing: "sọ́jà"))
+    expect opened(dan, id, 2) == [("sọ́jà", 1)]
+  })
+}
+
+// ## Giving marks
+
+fn first_settled(elder: TestClient) -> Seen<Dispute> {
+  Seen.of(elder.send(Server.settling.cases(1)).settled[0].hearing.dispute)
+}
+
+test "the server takes marks, or none, and nothing else" with scenarios {
+  (typed, saved) = each(("Sí!", "sí"), ("si", "si"), (" s\u{329}i\u{341} ", "ṣí"))
+  play(() => {
+    family = gather()
+    id = unmarked_si(family)
+    for wrong in ["ní", "sí i", "s í", "síí", "sī", "", "👍"] {
+      expect mark(family.mama, wrong) fails e and e.message == "Add only tone marks and underdots."
+    }
+
+    expect settle(family.mama, "si") fails e and e.message.contains("needs marks")
+    mark(family.mama, typed)
+    expect opened(family.dan, id, 2) == [(saved, 1)]
+  })
+}
+
+test "only an elder gives marks, and only to a change that was left without them" with scenarios {
+  play(() => {
+    family = gather()
+    id = unmarked_si(family)
+    retype(family.bisi, id, "Mo fẹ́ lọ ní ọjà")
+    seen = first_dispute(family.mama)
+    [ni, si] = seen.value.options else panic("there are two")
+    for other in [copy family.dan, copy family.tunde] {
+      expect other.send(Server.settling.give_marks(id, seen, si, "sí")) fails e
+        and e.kind is :forbidden
+    }
+
+    for change in [copy ni, ni.unmarked()] {
+      expect family.mama.send(Server.settling.give_marks(id, seen, change, "nì")) fails e
+        and e.message.contains("Choose one of")
+    }
+
+    settle(family.mama, "ní")
+    expect family.mama.send(
+      Server.settling.give_marks(id, first_settled(family.mama), ni, "nì")
+    ) fails e and e.message.contains("Choose one of")
+  })
+}
+
+test "keeping his word after marking a change turns down its other markings too" with scenarios {
+  play(() => {
+    family = gather()
+    id = unmarked_si(family)
+    mark(family.mama, "sí")
+    family.mama.send(Server.settling.decide(id, first_settled(family.mama), :keep_his))
+    expect family.mama.send(Server.settling.open_count()) == 0
+
+    retype(family.bisi, id, "Mo fẹ́ lọ sì ọjà")
+    expect opened(family.dan, id, 2).is_empty()
+    expect first_dispute(family.mama).value.options.map(option => option.words) == ["sì"]
+  })
+}
+
+test "of two elders who mark a word at once, one is told that it has changed" (seed: sim.Seed)
+    with scenarios {
+  play(() => {
+    family = gather()
+    (elders, typed) = ([copy family.mama, invited("Baba", :elder)], ["sí", "sì"])
+    (id, seen) = (unmarked_si(family), first_dispute(family.mama))
+    simulate(only: [], () => {
+      replies = tasks.map_index(2, i => {
+        stagger(seed, i)
+        elders[i].post_call(Server.settling.give_marks(id, seen, seen.value.options[0], typed[i]))
+      })
+
+      expect replies.count(reply => reply.contains("changed_elsewhere")) == 1
+      winner = replies.find_where(reply => reply.status() < 300) else panic("neither was saved")
+      expect opened(family.dan, id, 2) == [(typed[winner], 1)]
+    })
+  })
+}
+
+test "an elder marks a word with the keys, and another changes the marks"
+    with scenarios, test_tabs {
+  play(() => {
+    family = gather()
+    (id, _) = (unmarked_si(family), car_or_husband(family))
+    mama = family.mama.open_tab("/settle")
+    mama.click(css(".option", showing: "Needs marks"))
+    mama.click("Cancel")
+    mama.click(css(".option", showing: "Needs marks"))
+    expect mama.is_focused("With its marks")
+    mama.click("High tone")
+    expect mama.value("With its marks") == "sí"
+    mama.click("Choose this")
+    expect mama.texts(css("[role=tab]")) == ["Waiting (1)", "Settled (1)"]
+
+    settle(family.mama, "ọkọ̀")
+    baba = invited("Baba", :elder).open_tab("/settle?pile=settled")
+    baba.click("Change the marks")
+    expect baba.value("With its marks") == "sí"
+    baba.click("Low tone")
+    baba.click("Choose this")
+    expect baba.texts(css("[aria-pressed=true] b")) == ["Ọkọ̀", "sì"]
+      and baba.count(css("form")) == 0
+    expect opened(family.dan, id, 2) == [("sì", 1)]
+  })
+}
+
+test "a join that was chosen on two cards has its marks changed on the earlier" with scenarios {
+  play(() => {
+    Family { dan, bisi, tunde, mama } = gather()
+    id = write(dan, "si oja")
+    retype(bisi, id, "sí ọjà")
+    retype(tunde, id, "soja", leaves_marks: true)
+    mark(mama, "sójà")
+    settle(mama, "sójà")
+    [earlier, later] = mama.send(Server.settling.cases(9)).settled.map(case => case.hearing)
+      else panic("each word has a card")
+    join = Change { first: 1, last: 3, words: "sójà" }
+    expect earlier.marked_here == [join] and later.marked_here.is_empty()
+    expect mama.send(Server.settling.give_marks(id, Seen.of(later.dispute), join, "sọ́jà")) fails _
+
+    mama.send(Server.settling.give_marks(id, Seen.of(earlier.dispute), join, "sọ́jà"))
+    expect opened(dan, id, 2).is_empty()
+    settle(mama, "sọ́jà")
     expect opened(dan, id, 2) == [("sọ́jà", 1)]
   })
 }

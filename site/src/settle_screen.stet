@@ -1,4 +1,4 @@
-// Where an elder settles the words that relatives changed differently.
+// Where an elder settles the words that relatives changed differently or left unmarked.
 import calls
 import icons { Icon }
 import widgets/relative_time { RelativeTime }
@@ -8,8 +8,9 @@ import ../../share/changes { Change, is_gap }
 import ../../share/wording
 import ../../src/dispute { Decision, Dispute }
 import ../../src/settling { Case }
-import ./change_views { Quoted, Rewording, Votes }
+import ./change_views { NeedsMarks, Quoted, Rewording, Votes }
 import ./shell { Shell }
+import ./yoruba_box { YorubaBox }
 
 type Pile = open | settled
 
@@ -77,10 +78,27 @@ view CaseCard(case: Case) {
   live decision = calls.deciding_on(@dispute)
   live spots = spots_to_show(@dispute)
   live his_words = wording.describe(case.message, case.reading, @spots).was
+  live chosen = if @dispute.decision is :choose(change) { some(change) } else { none }
+  live markable = @dispute.options.filter(option => {
+    option.needs_marks or (option == @chosen and case.hearing.marked_here.has(option))
+  })
 
-  fn decide(chosen: Decision) {
-    await Server.settling.decide(case.message_id, @decision.seen, chosen)
-    toasts.show(if chosen is :undecided { "Reopened." } else { "Settled." }, kind: :success)
+  var marking: Change? = none
+
+  fn decide(made: Decision) {
+    await Server.settling.decide(case.message_id, @decision.seen, made)
+    @marking = none
+    toasts.show(if made is :undecided { "Reopened." } else { "Settled." }, kind: :success)
+  }
+
+  fn choose(change: Change) {
+    if change.needs_marks { @marking = change } else { await decide(:choose(change)) }
+  }
+
+  fn give_marks(change: Change, typed: Str) {
+    await Server.settling.give_marks(case.message_id, @decision.seen, change, typed)
+    @marking = none
+    toasts.show("Settled.", kind: :success)
   }
 
   <article class="card stack">
@@ -88,14 +106,25 @@ view CaseCard(case: Case) {
     <Quoted message={case.message} reading={case.reading} changes={[@spots]}/>
     <div class="options" role="group" aria-label="Which is right?">
       for option in case.hearing.options
-          key (option.change.first, option.change.last, option.change.words) {
-        <Option
-          is_chosen={@dispute.decision == :choose(option.change)}
-          on.choose={await decide(:choose(option.change))}
-        >
+          key (
+            option.change.first,
+            option.change.last,
+            option.change.words,
+            option.change.needs_marks,
+          ) {
+        <Option is_chosen={option.change == @chosen} on.choose={await choose(option.change)}>
           <Rewording change={wording.describe(case.message, case.reading, option.change)}/>
+          if option.change.needs_marks { <NeedsMarks/> }
           <Votes votes={option.votes} out_of={case.hearing.version_count}/>
         </Option>
+        if option.change == @marking and @markable.has(option.change) {
+          <MarksForm
+            case_id={case.id}
+            words={option.change.words}
+            on.give={await give_marks(option.change, value)}
+            on.cancel={@marking = none}
+          />
+        }
       }
       <Option is_chosen={@dispute.decision is :keep_his} on.choose={await decide(:keep_his)}>
         <span class="keep">
@@ -105,9 +134,27 @@ view CaseCard(case: Case) {
       </Option>
     </div>
     if @dispute.decision is not :undecided {
-      <button class="link" on.click={await decide(:undecided)}>"Reopen"</button>
+      <div class="row">
+        if @chosen is some(change) and @markable.has(change) {
+          <button class="link" on.click={@marking = change}>"Change the marks"</button>
+        }
+        <button class="link" on.click={await decide(:undecided)}>"Reopen"</button>
+      </div>
     }
   </article>
+}
+
+view MarksForm(case_id: Str, words: Str, on.give: Text, on.cancel) {
+  var typed = Text(words)
+
+  <form class="marks" key="{case_id}/{words}" on.submit={await on.give(@typed)}>
+    <p class="muted note">"Add the tone marks and underdots that it needs, if any."</p>
+    <YorubaBox box_id="marks-{case_id}" label="With its marks" value={edit @typed} autofocus/>
+    <div class="row">
+      <button class="primary">"Choose this"</button>
+      <button type="button" class="ghost" on.click={on.cancel()}>"Cancel"</button>
+    </div>
+  </form>
 }
 
 // At a gap where nobody adds a word, the question is really about the words on either side.
