@@ -113,7 +113,7 @@ fn review_of(db: State, message_id: Str) -> Review {
     }
   }
 
-  versions = versions_of(db, message_id).map(((_, stored)) => unlocked(stored).changes)
+  versions = versions_of(db, message_id).map(((_, stored)) => copy unlocked(stored))
   Review(versions, rulings_on(db, message_id))
 }
 
@@ -127,9 +127,11 @@ pub spec fn saved_lesson(db: State, message_id: Str) -> Lesson {
 
 // How many relatives made this change to this message, or an unmarked one that has become it.
 pub spec fn makers(db: State, message_id: Str, change: Change) -> Int {
-  versions = versions_of(db, message_id).map(((_, stored)) => unlocked(stored).changes)
-  (rulings, typed) = (rulings_on(db, message_id), versions.flat_map(version => version))
-  versions.count(version => version.map(own => marking.marked(own, rulings, typed)).has(change))
+  versions = versions_of(db, message_id).map(((_, stored)) => copy unlocked(stored))
+  (rulings, typed) = (rulings_on(db, message_id), versions.flat_map(version => version.changes))
+  versions.count(
+    version => version.changes.map(own => marking.marked(own, rulings, typed)).has(change)
+  )
 }
 
 fn versions_of(db: State, message_id: Str) -> List<((Text, Text), Private<Version>)> {

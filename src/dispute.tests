@@ -1,7 +1,7 @@
-import ../share/compare
+import ./helpers { version_of }
 
 fn disputes_in(message: Str, versions: [Str]) -> List<Text> {
-  review = Review(versions.map(version => compare.changes(message, version)), [])
+  review = Review(versions.map(text => version_of(message, text)), [])
   all_in(review).map(found => {
     "{found.first}-{found.last}: {found.options.map(option => option.words).join("/")}"
   })
@@ -24,7 +24,7 @@ test "two ways of joining the same words are one dispute" {
 
 test "another vote doesn't reorder the options, even if only their spots differ" {
   disputes = ["sọ́jà", "sọ́jà oja"].map(third => {
-    versions = ["sọ́jà", "sọ́jà oja", third].map(version => compare.changes("si oja", version))
+    versions = ["sọ́jà", "sọ́jà oja", third].map(text => version_of("si oja", text))
     all_in(Review(versions, []))
   })
 

@@ -11,6 +11,8 @@ pub data Feedback {
   allowance: Size,
   version_count: Size,
   unchanged_count: Size,
+  unchecked_count: Size,
+  is_praised: Bool,
   has_more: Bool,      // He isn't told how many, since that would only discourage him.
   is_overtaken: Bool,  // More relatives made a change that he hasn't opened than one that he has.
   waits_for_elder: Bool,
@@ -27,6 +29,9 @@ pub fn Feedback.new(review: Review, lesson: Lesson, usual: Size) -> Feedback {
 
   claim result.usual == usual and result.allowance == max(usual, lesson.asked)
   claim result.version_count == review.version_count
+
+  // He's praised just when nobody changed anything, and someone checked his marks.
+  claim result.is_praised == (review.typed.is_empty() and review.unchanged_count > 0)
 
   // He's told that there's more just when he has hidden one, or hasn't opened one that stands.
   claim result.has_more
@@ -45,6 +50,8 @@ pub fn Feedback.new(review: Review, lesson: Lesson, usual: Size) -> Feedback {
     allowance: lesson.allowance(usual),
     version_count: review.version_count,
     unchanged_count: review.unchanged_count,
+    unchecked_count: review.unchecked_count,
+    is_praised: review.typed.is_empty() and review.unchanged_count > 0,
     has_more: lesson.opened.size > corrections.size or not unopened.is_empty(),
     is_overtaken: unopened.first() is some(best)
       and corrections.any(shown => shown.votes < best.votes),

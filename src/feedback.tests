@@ -1,10 +1,11 @@
-import ../share/compare
+import ./helpers { version_of }
 import ./review { Ruling }
+import ./state { Version }
 
 const message = "oko mi de"
 
 fn review_of(versions: [Str], rulings: List<Ruling> = []) -> Review {
-  Review(versions.map(version => compare.changes(message, version)), rulings)
+  Review(versions.map(text => version_of(message, text)), rulings)
 }
 
 fn opened_on(review: Review) -> Lesson {
@@ -37,4 +38,43 @@ test "he's told when more relatives have agreed on something else, but not for a
   expect Feedback(review_of(["ọkọ mi dé", "oko mi dé"]), lesson, 1).is_overtaken
   expect not Feedback(review_of(["ọkọ mi de"]), lesson, 1).has_more
   expect Feedback(review_of(["ọkọ mi de"]), lesson, 0).has_more
+}
+
+test "one that an unmarked change still gives the words of says what has become of its marks" {
+  ticked = Version(message, "oko mi ti de", leaves_marks: true)
+  (agreeing, differing) = (version_of(message, "oko mi ti de"), version_of(message, "oko mi tí de"))
+  lesson = opened_on(Review([ticked, agreeing], []))
+  (bare, other) = (ticked.changes[0], differing.changes[0])
+  (kept, remarked) = (
+    Ruling { spot: 4, options: [bare], choice: none },
+    Ruling { spot: 4, options: [bare, other], choice: other },
+  )
+
+  for (review, standing) in [
+    (Review([ticked], []), Standing.unmarked),
+    (Review([ticked], [kept]), Standing.overruled),
+    (Review([ticked], [remarked]), Standing.overruled),
+    (Review([ticked, version_of(message, "oko mi ní de")], [remarked]), Standing.overruled),
+    (Review([ticked, differing], []), Standing.withdrawn),
+    (Review([], [remarked]), Standing.withdrawn),
+  ] {
+    expect Feedback(review, lesson, 1).corrections.map(shown => shown.standing) == [standing]
+  }
+}
+
+test "he's praised only if nobody changed a word, and someone checked the marks" {
+  (same, unchecked) =
+    (version_of(message, message), Version(message, "ọkọ mi dé", leaves_marks: true))
+  added = Version(message, "oko mi ti de", leaves_marks: true)
+  cases: List<(List<Version>, Bool)> = [
+    ([], false),
+    ([unchecked, unchecked], false),
+    ([same, added], false),
+    ([same], true),
+    ([unchecked, same], true),
+  ]
+
+  for (versions, is_praised) in cases {
+    expect Feedback(Review(versions, []), Lesson {}, 2).is_praised == is_praised
+  }
 }

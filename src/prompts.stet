@@ -11,7 +11,7 @@ pub type PromptKind =
   | retyped
   | ready  // The viewer is the learner, and has room for a correction that he hasn't opened.
   | opened
-  | praised  // Everyone who answered would say it as he did.
+  | praised  // Nobody who answered changed it, and someone checked its marks.
   | answered
 
 pub data Prompt { key message_id: Text, message: Text, kind: PromptKind }
@@ -57,5 +57,5 @@ fn learners_kind(feedback: Feedback) -> PromptKind? {
   if feedback.has_more and feedback.corrections.size < feedback.allowance { return :ready }
   if not feedback.corrections.is_empty() { return :opened }
   if feedback.version_count == 0 { return none }
-  if feedback.unchanged_count == feedback.version_count { :praised } else { :answered }
+  if feedback.is_praised { :praised } else { :answered }
 }

@@ -2,6 +2,7 @@
 // elder.
 import ../share/changes { Change, Spot, is_gap }
 import ./marking
+import ./state { Version }
 import ./tally
 import ./tally { Tally }
 
@@ -47,6 +48,7 @@ pub type Review {
   pub readonly rulings: List<Ruling>,
   pub readonly version_count: Size,
   pub readonly unchanged_count: Size,  // how many relatives would say it just as he did
+  pub readonly unchecked_count: Size,  // how many found his words right, and left the marks
 }
   claim tally.is_ranked(@tallies)
   claim every tally in @tallies { tally.votes > 0 }
@@ -58,21 +60,28 @@ pub spec fn has_one_for_each_spot(rulings: [Ruling]) -> Bool {
   }
 }
 
-pub fn Review.new(versions: [List<Change>], take rulings: List<Ruling>) -> Review {
+pub fn Review.new(versions: [Version], take rulings: List<Ruling>) -> Review {
   proved require has_one_for_each_spot(rulings)
 
-  claim result.typed == versions.flat_map(version => version) and result.rulings == rulings
-  claim result.tallies
-    == tally.ranked(versions.map(version => version.map(change => result.counts_as(change))))
+  claim result.typed == versions.flat_map(version => version.changes) and result.rulings == rulings
+  claim result.tallies == tally.ranked(
+    versions.map(version => version.changes.map(change => result.counts_as(change)))
+  )
+  claim result.version_count == versions.size
+  claim result.unchanged_count
+    == versions.count(it => it.changes.is_empty() and not it.leaves_marks)
+  claim result.unchecked_count == versions.count(it => it.changes.is_empty() and it.leaves_marks)
 
-  typed = versions.flat_map(version => version)
-  counted = versions.map(version => version.map(change => marking.marked(change, rulings, typed)))
+  typed = versions.flat_map(version => version.changes)
+  counted =
+    versions.map(version => version.changes.map(change => marking.marked(change, rulings, typed)))
   Review {
     typed,
     tallies: tally.ranked(counted),
     rulings,
     version_count: versions.size,
-    unchanged_count: versions.count(version => version.is_empty()),
+    unchanged_count: versions.count(it => it.changes.is_empty() and not it.leaves_marks),
+    unchecked_count: versions.count(it => it.changes.is_empty() and it.leaves_marks),
   }
 }
 
@@ -322,15 +331,27 @@ pub fn Review.votes_for(self, change: Change) -> Size {
   @tallies.first_where(tally => tally.change == change)?.votes else 0
 }
 
-// What has become of a change. One that's `agreed` or `chosen` stands as a correction.
-pub type Standing = agreed | chosen | disputed | overruled | withdrawn
+// What has become of a change. One that's `agreed` or `chosen` stands as a correction, and one
+// that's `disputed` or `unmarked` waits for an elder.
+pub type Standing = agreed | chosen | disputed | unmarked | overruled | withdrawn
 
 pub fn Review.standing_of(self, change: Change) -> Standing {
   // He's told to rely on a correction just when it still stands.
   claim (result is :agreed | :chosen) == @stands(change)
-  claim (result is :withdrawn) == not @offers(change)
+  claim if not @is_left_unmarked(change) {
+    (result is :withdrawn) == not @offers(change) and result is not :unmarked
+  }
 
-  if @votes_for(change) == 0 { return :withdrawn }
+  claim if @offers(change) { result is not :withdrawn | :unmarked }
+
+  // If it has lost its marks, and no ruling is in force on its words, he's told that it's waiting.
+  claim (result is :unmarked)
+    == (not @offers(change)
+      and @is_left_unmarked(change)
+      and @offers(change.unmarked())
+      and every spot in change.first..=change.last { @ruling_at(spot) is none })
+
+  if @votes_for(change) == 0 { return @standing_once_gone(change) }
 
   var standing = Standing.agreed
   for spot in change.first..=change.last {
@@ -347,4 +368,14 @@ pub fn Review.standing_of(self, change: Change) -> Standing {
   }
 
   standing
+}
+
+// Nobody makes this change now, but an unmarked one may still give its words.
+fn Review.standing_once_gone(self, change: Change) -> Standing {
+  if not @is_left_unmarked(change) { return :withdrawn }
+
+  is_settled = @rulings.any(it => change.covers(it.spot) and @ruling_at(it.spot) is not none)
+  if is_settled { return :overruled }
+  if @votes_for(change.unmarked()) > 0 { return :unmarked }
+  if marking.source_of(change, @rulings) is none { :withdrawn } else { :overruled }
 }

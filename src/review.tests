@@ -1,7 +1,7 @@
-import ../share/compare
+import ./helpers { version_of }
 
 fn review_of(message: Str, versions: [Str], rulings: List<Ruling> = []) -> Review {
-  Review(versions.map(version => compare.changes(message, version)), rulings)
+  Review(versions.map(text => version_of(message, text)), rulings)
 }
 
 fn corrected(review: Review) -> List<Text> {

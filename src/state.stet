@@ -6,6 +6,7 @@ import server/saved_state
 import server/store
 import ../share/changes { Change }
 import ../share/parts { Part }
+import ../share/unmarked
 import ../share/words { Reading }
 import ./lesson { Lesson }
 import ./review { Ruling }
@@ -47,6 +48,15 @@ pub data Message {
 
 // Its writer `leaves_marks` to others by ticking a box.
 pub data Version { text: VersionText, changes: List<Change>, leaves_marks: Bool = false }
+
+pub fn Version.new(
+  message: Str,
+  text: VersionText,
+  reading: Reading = :revised,
+  leaves_marks: Bool = false,
+) -> Version {
+  Version { text, changes: unmarked.changes_in(message, text, reading, leaves_marks), leaves_marks }
+}
 
 // A number that someone has sent, as their usual one or for one message.
 pub type Request = usual(Usual) | on_message(id: Text, count: Size)

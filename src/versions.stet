@@ -73,8 +73,8 @@ export mutation save(user: User, edit db: State, id: Text, typed: Edit<Answer>) 
     fail calls.invalid("Type the whole message, as you would say it.")
   }
 
-  changes = unmarked.changes_in(message.text, text, message.reading, leaves_marks)
-  db.versions.put((id, viewer.id), Private(viewer.id, Version { text, changes, leaves_marks }))
+  version = Version(message.text, text, message.reading, leaves_marks: leaves_marks)
+  db.versions.put((id, viewer.id), Private(viewer.id, version))
   _ = db.people.update(viewer.id, person => { person.leaves_marks = leaves_marks })
   Answer { text, leaves_marks }
 }

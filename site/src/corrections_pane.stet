@@ -47,14 +47,22 @@ view CorrectionsPane(id: Text) at "/messages/{id}/corrections" in ChatRoom {
 fn answers_so_far(feedback: Feedback) -> Text {
   if feedback.version_count == 0 { return "Nobody has answered yet." }
   answered = "{feedback.version_count.with_noun("relative has", "relatives have")} answered"
-  if feedback.unchanged_count == 0 { return "{answered}." }
-  "{answered}, and {feedback.unchanged_count} would say it just as you did."
+  alike = if feedback.unchanged_count == 0 {
+    ""
+  } else {
+    ", and {feedback.unchanged_count} would say it just as you did"
+  }
+
+  if feedback.unchecked_count == 0 { return "{answered}{alike}." }
+  unchecked = feedback.unchecked_count.with_noun("relative", "relatives")
+  "{answered}{alike}. {unchecked} found the words right and didn't check the marks."
 }
 
 table remark_on(standing: Standing) -> Str? {
   :agreed    => none
   :chosen    => "Relatives differed on this, and an elder chose it."
   :disputed  => "Relatives have differed on this. Wait for an elder to settle it."
+  :unmarked  => "This has lost its marks, so it's waiting for an elder."
   :overruled => "Forget this one. An elder has since settled it another way."
   :withdrawn => "Forget this one. It has been taken back."
 }
@@ -121,7 +129,7 @@ view NextStep(feedback: Feedback, on.ask: Size) {
 view NothingMore(feedback: Feedback) {
   if feedback.waits_for_elder {
     <p>"Relatives put a word in different ways, so it's waiting for an elder."</p>
-  } else if feedback.version_count > 0 and feedback.unchanged_count == feedback.version_count {
+  } else if feedback.is_praised {
     <p class="praise"><b lang="yo">"O káre!"</b> " Well done. There's nothing to correct."</p>
   } else {
     <p class="muted">"There's nothing else to see for now."</p>
