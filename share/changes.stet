@@ -29,6 +29,11 @@ pub fn Change.matches(self, other: Change) -> Bool {
     and marks.set_aside(@words) == marks.set_aside(other.words)
 }
 
+// An unmarked change hasn't said which marks it has, so it doesn't contradict any marking of it.
+pub fn Change.contradicts(self, other: Change) -> Bool {
+  if @needs_marks or other.needs_marks { not @matches(other) } else { self != other }
+}
+
 // The keys as one text, with a space after each. An empty key isn't a word, and adds nothing.
 pub spec fn spaced(keys: [Text]) -> [u8] {
   keys.flat_map(key => if key.is_empty() { [] } else { key.bytes + [' '] })

@@ -20,6 +20,7 @@ pub data Hearing {
   dispute: Dispute,
   options: List<Tally>,  // with the most agreed first
   version_count: Size,
+  relatives_differed: Bool,
   // the options that an unmarked change became, by a ruling on these words
   marked_here: List<Change>,
 }
@@ -56,6 +57,7 @@ pub fn hearings(review: Review) -> List<Hearing> {
     dispute,
     options: review.options_at(dispute.first),
     version_count: review.version_count,
+    relatives_differed: review.relatives_differed_at(dispute.first),
     marked_here: dispute.options.filter(option => is_marked_in(dispute, option, review)),
   })
 }

@@ -3,7 +3,8 @@ import ../share/changes { Change }
 import ./lesson { Lesson }
 import ./review { Review, Standing }
 
-pub data Correction { change: Change, votes: Size, standing: Standing }
+// He's only told whether `relatives_differed` if it's chosen or disputed.
+pub data Correction { change: Change, votes: Size, standing: Standing, relatives_differed: Bool }
 
 pub data Feedback {
   corrections: List<Correction>,
@@ -16,6 +17,7 @@ pub data Feedback {
   has_more: Bool,      // He isn't told how many, since that would only discourage him.
   is_overtaken: Bool,  // More relatives made a change that he hasn't opened than one that he has.
   waits_for_elder: Bool,
+  relatives_differed: Bool,  // on a word that's waiting
 }
 
 pub fn Feedback.new(review: Review, lesson: Lesson, usual: Size) -> Feedback {
@@ -38,12 +40,13 @@ pub fn Feedback.new(review: Review, lesson: Lesson, usual: Size) -> Feedback {
     == (lesson.opened.size > result.allowance
       or any tally in review.corrections() { not lesson.opened.has(tally.change) })
 
-  corrections = lesson.visible(usual).map(change => Correction {
-    change,
-    votes: review.votes_for(change),
-    standing: review.standing_of(change),
+  corrections = lesson.visible(usual).map(change => {
+    standing = review.standing_of(change)
+    relatives_differed = standing is :chosen | :disputed and review.relatives_differed_on(change)
+    Correction { change, votes: review.votes_for(change), standing, relatives_differed }
   })
 
+  waiting = review.tallies.filter(tally => review.standing_of(tally.change) is :disputed)
   unopened = review.corrections().filter(tally => not lesson.opened.has(tally.change))
   Feedback {
     usual,
@@ -55,7 +58,8 @@ pub fn Feedback.new(review: Review, lesson: Lesson, usual: Size) -> Feedback {
     has_more: lesson.opened.size > corrections.size or not unopened.is_empty(),
     is_overtaken: unopened.first() is some(best)
       and corrections.any(shown => shown.votes < best.votes),
-    waits_for_elder: review.tallies.any(tally => review.standing_of(tally.change) is :disputed),
+    waits_for_elder: not waiting.is_empty(),
+    relatives_differed: waiting.any(tally => review.relatives_differed_on(tally.change)),
     corrections,
   }
 }

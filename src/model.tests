@@ -140,6 +140,7 @@ fn Model.shown(self, usual: Size) -> List<Correction> {
     change,
     votes: @votes(change),
     standing: @standing(change),
+    relatives_differed: @standing(change) is :chosen | :disputed,
   })
 }
 

@@ -7,7 +7,12 @@ import ./tally
 import ./tally { Tally }
 
 // An elder's decision between `options`. `choice` is none if the learner's own word is to stay.
-pub data Ruling { spot: Spot, options: List<Change>, choice: Change? }
+pub data Ruling {
+  spot: Spot,
+  options: List<Change>,
+  choice: Change?,
+  relatives_differed: Bool = true,  // They always had, before a change could need marks.
+}
 
 // An unmarked change isn't new to an elder who was shown a matching one.
 pub fn Ruling.has_seen(self, change: Change) -> Bool {
@@ -111,6 +116,23 @@ pub fn Review.is_bare_gap(self, spot: Spot) -> Bool {
   claim result == (spot % 2 == 0 and every tally in @tallies { tally.change.first != spot })
 
   is_gap(spot) and not @tallies.any(tally => tally.change.first == spot)
+}
+
+// Two versions differ here, or did when an elder ruled on a change that someone still makes.
+pub fn Review.relatives_differed_at(self, spot: Spot) -> Bool {
+  here = @typed.filter(change => change.covers(spot))
+  if here.any(one => here.any(other => one.contradicts(other))) { return true }
+
+  ruling = @rulings.first_where(ruling => ruling.spot == spot) else return false
+  ruling.relatives_differed and @options_at(spot).any(tally => ruling.has_seen(tally.change))
+}
+
+pub fn Review.relatives_differed_on(self, change: Change) -> Bool {
+  for spot in change.first..=change.last {
+    if @relatives_differed_at(spot) { return true }
+  }
+
+  false
 }
 
 // A ruling lapses while a relative offers something that the elder hasn't seen, or while nobody

@@ -140,7 +140,7 @@ fn with_words(change: Change, typed: Str, reading: Reading) -> Change {
 }
 
 fn record(edit db: State, elder: Viewer, message_id: Str, hearing: Hearing, decision: Decision) {
-  current = hearing.dispute
+  (current, relatives_differed) = (hearing.dispute, hearing.relatives_differed)
   Dispute { first, last, .. } = current
   choice: Change? = if decision is :choose(change) { change } else { none }
 
@@ -160,14 +160,15 @@ fn record(edit db: State, elder: Viewer, message_id: Str, hearing: Hearing, deci
         == if decision is :undecided or not current.is_settled_at(done) {
           none
         } else {
-          some(Ruling { spot: done, options, choice })
+          some(Ruling { spot: done, options, choice, relatives_differed })
         }
     }
 
     if decision is :undecided or not current.is_settled_at(spot) {
       db.rulings.remove((message_id, spot))
     } else {
-      db.rulings.put((message_id, spot), Private(elder.id, Ruling { spot, options, choice }))
+      ruling = Ruling { spot, options, choice, relatives_differed }
+      db.rulings.put((message_id, spot), Private(elder.id, ruling))
     }
   }
 }
@@ -184,7 +185,7 @@ fn current_hearing(hearings: [Hearing], seen: Seen<Dispute>) -> Hearing {
   claim if succeeds { result.dispute == seen.value and hearings.has(result) }
 
   hearing = hearings.first_where(it => it.dispute.first <= seen.value.first <= it.dispute.last)
-    else fail calls.invalid("Relatives no longer differ on that word.")
+    else fail calls.invalid("That word no longer needs settling.")
 
   seen.check_unchanged(hearing.dispute)
   hearing

@@ -109,7 +109,7 @@ test "a screen that's behind can settle after more votes, but not after a new op
 
     retype(family.mama, id, "Ọkọ̀ mi ti dé")
     retype(family.tunde, id, "Ọkọ̀ mi ti dé")
-    expect family.mama.send(deciding) fails e and e.message.contains("no longer differ")
+    expect family.mama.send(deciding) fails e and e.message.contains("no longer needs settling")
 
     retype(family.tunde, id, "Ọkọ mi ti dé")
     family.mama.send(deciding)

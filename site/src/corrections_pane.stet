@@ -58,13 +58,15 @@ fn answers_so_far(feedback: Feedback) -> Text {
   "{answered}{alike}. {unchecked} found the words right and didn't check the marks."
 }
 
-table remark_on(standing: Standing) -> Str? {
-  :agreed    => none
-  :chosen    => "Relatives differed on this, and an elder chose it."
-  :disputed  => "Relatives have differed on this. Wait for an elder to settle it."
-  :unmarked  => "This has lost its marks, so it's waiting for an elder."
-  :overruled => "Forget this one. An elder has since settled it another way."
-  :withdrawn => "Forget this one. It has been taken back."
+table remark_on(standing: Standing, relatives_differed: Bool) -> Str? {
+  :agreed    | _     => none
+  :chosen    | true  => "Relatives differed on this, and an elder chose it."
+  :chosen    | false => "An elder chose this."
+  :disputed  | true  => "Relatives have differed on this. Wait for an elder to settle it."
+  :disputed  | false => "This is waiting for an elder to settle it."
+  :unmarked  | _     => "This has lost its marks, so it's waiting for an elder."
+  :overruled | _     => "Forget this one. An elder has since settled it another way."
+  :withdrawn | _     => "Forget this one. It has been taken back."
 }
 
 view CorrectionCard(message: Str, reading: Reading, correction: Correction, version_count: Int) {
@@ -80,7 +82,9 @@ view CorrectionCard(message: Str, reading: Reading, correction: Correction, vers
         <Votes votes={correction.votes} out_of={version_count}/>
       </div>
     }
-    if remark_on(correction.standing) is some(remark) { <p class="note remark">{remark}</p> }
+    if remark_on(correction.standing, correction.relatives_differed) is some(remark) {
+      <p class="note remark">{remark}</p>
+    }
   </li>
 }
 
@@ -127,8 +131,10 @@ view NextStep(feedback: Feedback, on.ask: Size) {
 }
 
 view NothingMore(feedback: Feedback) {
-  if feedback.waits_for_elder {
+  if feedback.relatives_differed {
     <p>"Relatives put a word in different ways, so it's waiting for an elder."</p>
+  } else if feedback.waits_for_elder {
+    <p>"A word is waiting for an elder."</p>
   } else if feedback.is_praised {
     <p class="praise"><b lang="yo">"O káre!"</b> " Well done. There's nothing to correct."</p>
   } else {

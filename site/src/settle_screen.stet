@@ -34,7 +34,12 @@ view SettleScreen(
     <hgroup>
       <h1>"Words to settle"</h1>
       <p>
-        "Relatives put these words in different ways. The learner gets none of them until you choose."
+        if not @listed.is_empty() and @listed.all(case => case.hearing.relatives_differed) {
+          "Relatives put these words in different ways."
+        } else {
+          "These words are yours to decide."
+        }
+        " The learner gets none of them until you choose."
       </p>
     </hgroup>
     <tabs.Tabs
