@@ -22,22 +22,27 @@ type Sent = earlier | later
 type Relative = bisi | tunde | mama | baba
 type Elder = mama | baba
 
-table Way    | text: VersionText {
-  same       | "Oko si oja!"
-  car        | "ọkọ̀ si oja"
-  car_market | "ọkọ̀ si ọjà"
-  husband    | "ọkọ sí oja"
-  hoe        | "ọkọ́ si ọjà"
-  market     | "oko sí ọjà"
-  joined     | "oko sọ́jà"
-  misjoined  | "oko sójà"
-  went       | "oko lọ si ọjà"
-  which      | "oko si èwo oja"
+table Way       | text: VersionText | is_ticked: Bool {
+  same          | "Oko si oja!"     | false
+  car           | "ọkọ̀ si oja"      | false
+  car_market    | "ọkọ̀ si ọjà"      | false
+  husband       | "ọkọ sí oja"      | false
+  hoe           | "ọkọ́ si ọjà"      | false
+  market        | "oko sí ọjà"      | false
+  joined        | "oko sọ́jà"        | false
+  misjoined     | "oko sójà"        | false
+  went          | "oko lọ si ọjà"   | false
+  which         | "oko si èwo oja"  | false
+  used          | "oko lò si oja"   | false
+  ticked_same   | "ọkọ si oja"      | true
+  ticked_went   | "oko lò si ọjà"   | true
+  ticked_joined | "oko soja"        | true
+  ticked_which  | "si ewo oja"      | true
 }
 
 fn at(spot: Size, words: Str) -> Change { Change { first: spot, last: spot, words } }
 
-fn Way.answer(self) -> Answer { Answer { text: @text } }
+fn Way.answer(self) -> Answer { Answer { text: @text, leaves_marks: @is_ticked } }
 
 fn Way.changes(self) -> List<Change> {
   match self {
@@ -51,12 +56,26 @@ fn Way.changes(self) -> List<Change> {
     :misjoined => [Change { first: 3, last: 5, words: "sójà" }]
     :went => [at(2, "lọ"), at(5, "ọjà")]
     :which => [at(4, "èwo")]
+    :used => [at(2, "lò")]
+    :ticked_same => []
+    :ticked_went => [bare(at(2, "lo"))]
+    :ticked_joined => [bare(Change { first: 3, last: 5, words: "soja" })]
+    :ticked_which => [at(1, ""), bare(at(4, "ewo"))]
   }
+}
+
+// All the ways that these tests mark each word that a ticked version has.
+const markings: List<List<Text>> = [["lo", "lọ", "lò"], ["soja", "sọ́jà", "sójà"], ["ewo", "èwo"]]
+
+// Two changes match if this gives the same for both.
+fn bare(change: Change) -> Change {
+  words = markings.first_where(ways => ways.has(change.words))?.first() else change.words
+  Change { first: change.first, last: change.last, words, needs_marks: true }
 }
 
 // ## The model of one message
 
-data Verdict { options: List<Change>, decision: Decision }
+data Verdict { options: List<Change>, decision: Decision, differed: Bool }
 
 data Model {
   versions: Map<Relative, Way> = Map(),
@@ -65,37 +84,90 @@ data Model {
   asked: Size = 0,
 }
 
+fn Model.typed(self) -> List<Change> { @versions.values().flat_map(way => way.changes()) }
+
+// The first of a change's spots where an elder chose a match for it, and that match.
+fn Model.elders_marks(self, change: Change) -> (Int, Change)? {
+  for spot in change.first..=change.last {
+    if @verdicts.get(spot)?.decision is some(:choose(chosen)) and bare(chosen) == bare(change) {
+      return (spot, chosen)
+    }
+  }
+
+  none
+}
+
+fn Model.becomes(self, change: Change) -> Change {
+  if not change.needs_marks { return change }
+  if @elders_marks(change) is some((_, chosen)) { return chosen }
+  unticked = @versions.values().filter(way => not way.is_ticked).flat_map(way => way.changes())
+  matches = unticked.filter(other => bare(other) == change)
+  if Set.of(matches).size == 1 { matches[0] } else { change }
+}
+
 fn Model.votes(self, change: Change) -> Size {
-  @versions.values().count(way => way.changes().has(change))
+  @versions.values().count(way => way.changes().any(own => @becomes(own) == change))
 }
 
 // Every change that someone has made, in the order of their words.
 fn Model.offered(self) -> List<Change> {
   var found = List<Change>()
-  for change in @versions.values().flat_map(way => way.changes()) {
+  for change in @typed().map(own => @becomes(own)) {
     if not found.has(change) { found.push(change) }
   }
 
-  found.sorted_by(change => change.words[..])
+  found.sorted_by(change => (change.words[..], change.needs_marks))
 }
 
 fn Model.options(self, spot: Int) -> List<Change> {
   @offered().filter(change => change.first <= spot <= change.last)
 }
 
+fn Verdict.saw(self, change: Change) -> Bool {
+  @options.has(change)
+    or @decision == :choose(change)
+    or @options.any(option => bare(option) == change)
+}
+
 fn Model.decision(self, spot: Int) -> Decision {
   verdict = @verdicts.get(spot) else return :undecided
-  if @options(spot).any(option => not verdict.options.has(option)) { return :undecided }
+  if @options(spot).any(option => not verdict.saw(option)) { return :undecided }
   if verdict.decision is :choose(change) and @votes(change) == 0 { return :undecided }
   verdict.decision
 }
 
-// The changes here that the latest verdict saw and didn't choose.
+// The changes here that the latest verdict saw and didn't choose, and the markings of an unmarked
+// one that it didn't mark.
 fn Model.turned_down(self, spot: Int) -> List<Change> {
   verdict = @verdicts.get(spot) else return []
   if verdict.decision is :undecided { return [] }
-  @options(spot)
-    .filter(option => verdict.options.has(option) and verdict.decision != :choose(option))
+  @options(spot).filter(option => {
+    was_marked = verdict.decision is :choose(chosen) and bare(chosen) == bare(option)
+    (verdict.options.has(option) and verdict.decision != :choose(option))
+      or (verdict.options.has(bare(option)) and not was_marked)
+  })
+}
+
+fn Model.differed(self, spot: Int) -> Bool {
+  here = @typed().filter(change => change.first <= spot <= change.last)
+  Set.of(here.map(change => bare(change))).size > 1
+    or Set.of(here.filter(change => not change.needs_marks)).size > 1
+    or (@verdicts.get(spot) is some(verdict)
+      and verdict.decision is not :undecided
+      and verdict.differed
+      and @options(spot).any(option => verdict.saw(option)))
+}
+
+fn Model.differed_on(self, change: Change) -> Bool {
+  List.filled_by(7, spot => change.first <= spot <= change.last and @differed(spot)).has(true)
+}
+
+// The options whose marks a ticked version has from a verdict on this dispute's words.
+fn Model.marked_in(self, dispute: Dispute) -> List<Change> {
+  dispute.options.filter(option => {
+    (spot, chosen) = @elders_marks(option) else return false
+    chosen == option and dispute.first <= spot <= dispute.last and @typed().has(bare(option))
+  })
 }
 
 // His three words, and each gap where someone adds a word or an elder's decision is in force.
@@ -114,9 +186,14 @@ fn Model.standing(self, change: Change) -> Standing {
     spots.filter(spot => @decision(spot) is not :undecided),
   )
 
-  if @votes(change) == 0 { return :withdrawn }
+  if @votes(change) == 0 {
+    if not @typed().has(bare(change)) { return :withdrawn }
+    if not settled.is_empty() or @elders_marks(change) is not none { return :overruled }
+    return if @offered().has(bare(change)) { :unmarked } else { :withdrawn }
+  }
+
   if settled.any(spot => @decision(spot) != :choose(change)) { return :overruled }
-  if open.any(spot => @options(spot).size > 1) { return :disputed }
+  if change.needs_marks or open.any(spot => @options(spot).size > 1) { return :disputed }
   if List.filled_by(7, spot => @turned_down(spot)).any(lost => lost.has(change)) {
     return :disputed
   }
@@ -140,7 +217,7 @@ fn Model.shown(self, usual: Size) -> List<Correction> {
     change,
     votes: @votes(change),
     standing: @standing(change),
-    relatives_differed: @standing(change) is :chosen | :disputed,
+    relatives_differed: @standing(change) is :chosen | :disputed and @differed_on(change),
   })
 }
 
@@ -149,7 +226,7 @@ fn Model.prompt(self, usual: Size) -> PromptKind? {
   if shown < max(usual, @asked) and @best_unopened() is not none { return :ready }
   if shown > 0 { return :opened }
   if @versions.is_empty() { return none }
-  if @offered().is_empty() { :praised } else { :answered }
+  if @offered().is_empty() and @versions.values().has(:same) { :praised } else { :answered }
 }
 
 // Neighboring places with the same options and the same decision are one dispute. A change that was
@@ -161,7 +238,10 @@ fn Model.disputes(self) -> List<Dispute> {
     .filter(spot => @places().has(spot) or not @turned_down(spot).is_empty())
   for index, spot in places {
     (options, decision) = (@options(spot), @decision(spot))
-    is_agreed = options.size == 1 and decision is :undecided and @turned_down(spot).is_empty()
+    is_agreed = options is [only]
+      and not only.needs_marks
+      and decision is :undecided
+      and @turned_down(spot).is_empty()
     if options.is_empty() or is_agreed { continue }
     joins = index > 0
       and found.last()?.last == places[index - 1]
@@ -183,6 +263,7 @@ type Action =
   | take_back(Sent, Relative)
   | look(Sent, Elder, dispute: Few)  // What's on an elder's screen may then fall behind.
   | decide(Elder, choice: Few)
+  | mark(Elder, choice: Few, marking: Few)
   | open(Sent, count: Few)
   | set_usual(Usual)
 
@@ -222,6 +303,7 @@ fn World.act(edit self, action: Action) {
       if not disputes.is_empty() { @screens[elder] = (id, disputes[pick % disputes.size]) }
     }
     :decide(elder, pick) => @decide(elder, pick)
+    :mark(elder, pick, marking) => @mark(elder, pick, marking)
     :open(id, count) => {
       corrections.open(fake_user("dan"), edit @db, id.name, count)
       @models[Int(id)].open(@usual, count)
@@ -240,7 +322,7 @@ fn World.decide(edit self, elder: Elder, pick: Few) {
   choices = seen.options.map(option => Decision.choose(option)) + [Decision.keep_his, :undecided]
   decision = choices[pick % choices.size]
   user = fake_user(elder.name)
-  if not @models[Int(id)].disputes().has(seen) {
+  if not @models[Int(id)].disputes().has(seen) or (decision is :choose(it) and it.needs_marks) {
     expect settling.decide(user, edit @db, id.name, Seen.of(seen), decision) fails calls.CallError(
       e
     ) and e.kind is :invalid
@@ -248,11 +330,44 @@ fn World.decide(edit self, elder: Elder, pick: Few) {
   }
 
   settling.decide(user, edit @db, id.name, Seen.of(seen), decision)
+  @models[Int(id)].decide(seen, decision)
+}
+
+fn World.mark(edit self, elder: Elder, pick: Few, marking: Few) {
+  (id, seen) = copy @screens.get(elder) else return
+  (model, change) = (copy @models[Int(id)], seen.options[pick % seen.options.size])
+  ways = markings.first_where(ways => ways.has(change.words)) else [change.words]
+  (user, words) = (fake_user(elder.name), ways[marking % ways.size])
+  is_remarking = seen.decision == :choose(change) and model.marked_in(seen).has(change)
+  if not model.disputes().has(seen) or not (change.needs_marks or is_remarking) {
+    expect settling.give_marks(
+      user,
+      edit @db,
+      id.name,
+      Seen.of(seen),
+      change,
+      words,
+    ) fails calls.CallError(e) and e.kind is :invalid
+    return
+  }
+
+  settling.give_marks(user, edit @db, id.name, Seen.of(seen), change, words)
+  marked = Change { first: change.first, last: change.last, words, needs_marks: false }
+  @models[Int(id)].decide(seen, :choose(marked))
+
+  // Her marks take effect at once.
+  expect @models[Int(id)].disputes().any(it => it.decision == :choose(marked))
+}
+
+fn Model.decide(edit self, seen: Dispute, decision: Decision) {
+  options = seen.options + @marked_in(seen).map(option => bare(option))
+  differed = @differed(seen.first)
   for spot in seen.first..=seen.last {
     is_between_words = seen.first < seen.last and spot is 2 | 4
-    @models[Int(id)].verdicts[spot] = Verdict {
-      options: seen.options,
+    @verdicts[spot] = Verdict {
+      options,
       decision: if is_between_words { :undecided } else { decision },
+      differed,
     }
   }
 }
@@ -270,12 +385,17 @@ fn World.check(self) {
     expect told.is_overtaken == (best is some(it) and shown.any(had => had.votes < model.votes(it)))
     expect told.waits_for_elder == model.offered().any(it => model.standing(it) is :disputed)
     expect told.unchanged_count == model.versions.values().count(way => way is :same)
+    expect told.unchecked_count == model.versions.values().count(way => way is :ticked_same)
+    expect told.relatives_differed
+      == model.offered().any(it => model.standing(it) is :disputed and model.differed_on(it))
     expect prompted.first_where(it => it.message_id == id.name)?.kind == model.prompt(@usual)
 
     heard =
       (cases.open + cases.settled).filter(it => it.message_id == id.name).map(it => it.hearing)
     expect heard.map(it => it.dispute).sorted_by(it => it.first) == model.disputes()
     expect heard.all(it => it.options.all(option => option.votes == model.votes(option.change)))
+    expect heard.all(it => it.marked_here == model.marked_in(it.dispute))
+    expect heard.all(it => it.relatives_differed == model.differed(it.dispute.first))
 
     for correction in shown.filter(it => it.standing is :agreed | :chosen) {
       times.get_or_insert(correction.change.words, 0) += 1
@@ -309,21 +429,54 @@ test "the pane, the notebook, the prompts and the disputes agree with a plain mo
   for action in actions { world.act(action) }
 }
 
+const unticked_ways = Way.all.filter(way => not way.is_ticked)
+
 // Random actions seldom take back just the change that was chosen.
 test "they agree when a relative changes their mind after a ruling" {
   set_time_limit(2m)
   var ruled = World()
-  ruled.act(:retype(:later, :bisi, each(Way.all)))
-  ruled.act(:retype(:later, :tunde, each(Way.all)))
+  ruled.act(:retype(:later, :bisi, each(unticked_ways)))
+  ruled.act(:retype(:later, :tunde, each(unticked_ways)))
   ruled.act(:look(:later, :mama, each(0, 1)))
   ruled.act(:decide(:mama, each(0, 1, 2)))
-  for way in Way.all {
+  for way in unticked_ways {
     var world = copy ruled
     world.act(:retype(:later, :bisi, way))
     for action in [Action.open(:later, 4), :look(:later, :mama, 0), :decide(:mama, 0)] {
       world.act(action)
     }
   }
+}
+
+// These ways are all about the same words, so that an unmarked change has matches and rivals.
+const at_the_gap: List<Way> = [:ticked_went, :went, :used, :ticked_same]
+
+const at_the_join: List<Way> = [
+  :ticked_joined, :joined, :misjoined, :market, :which, :ticked_which, :same,
+]
+
+type Turn = retype(Relative, u8) | decide(Few, choice: Few) | mark(Few, choice: Few, marking: Few)
+type Turns = List<Turn> where it.size <= 20
+
+fn World.take_turn(edit self, ways: [Way], turn: Turn) {
+  actions: List<Action> = match turn {
+    :retype(relative, way) => [:retype(:later, relative, ways[Int(way) % ways.size])]
+    :decide(word, pick) => [:look(:later, :mama, word), :decide(:mama, pick)]
+    :mark(word, pick, marking) => [:look(:later, :mama, word), :mark(:mama, pick, marking)]
+  }
+
+  for action in actions { @act(action) }
+  @act(:open(:later, 4))
+}
+
+test "they agree as an unmarked change is marked, turned down and marked again" (
+  is_join: Bool,
+  turns: Turns,
+) {
+  ways = if is_join { at_the_join } else { at_the_gap }
+  var world = World()
+  world.act(:retype(:later, :tunde, ways[0]))
+  for turn in turns { world.take_turn(ways, turn) }
 }
 
 // ## Races
