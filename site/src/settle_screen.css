@@ -10,4 +10,5 @@
 .option > :global(:last-child) { margin-inline-start: auto }
 .option small { font-size: .85rem }
 .marks { display: grid; grid-template-columns: minmax(0, 1fr); gap: .6rem; max-width: none; margin-block-end: .5rem }
+.marks :global(.keys) { flex-wrap: wrap; width: auto }
 .keep { font-size: 1.1rem }
