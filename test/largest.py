@@ -107,6 +107,22 @@ def play(log_path):
     corrections = dan.timed("corrections/of_message", id=message_id)["feedback"]["corrections"]
     assert [correction["change"]["words"] for correction in corrections] == ["à á a"] * 250
 
+    print("a message of 500 words, with a ticked version of 1,000 that changes every one")
+    message = "a " * 500
+    message_id = dan.call("chat/send", text=message)
+    bisi.timed("versions/save", id=message_id, typed=first_version(message, "e " * 1000, True))
+    waiting = mama.timed("settling/cases", settled_limit=0, open_limit=501)["open"]
+    for case in waiting:
+        dispute = case["hearing"]["dispute"]
+        [change] = dispute["options"]
+        call = mama.timed if case is waiting[-1] else mama.call
+        marked = change["words"].replace("e", "ẹ́")
+        call("settling/give_marks", message_id=message_id, seen=dispute, change=change, typed=marked)
+    assert mama.timed("settling/open_count") == HISTORY + 501
+    dan.timed("corrections/open", id=message_id, count=1000)
+    corrections = dan.timed("corrections/of_message", id=message_id)["feedback"]["corrections"]
+    assert " ".join(it["change"]["words"] for it in corrections) == " ".join(["ẹ́"] * 1000)
+
 
 with tempfile.TemporaryDirectory() as folder:
     log_path = f"{folder}/log"
