@@ -22,11 +22,20 @@ pub fn Change.unmarked(self) -> Change {
   Change { ..self, words: marks.set_aside(@words), needs_marks: true }
 }
 
-// They're to the same words or gap, and give the same words once marks are set aside.
 pub fn Change.matches(self, other: Change) -> Bool {
+  claim result == are_matching(self, other)
+
   @first == other.first
     and @last == other.last
-    and marks.set_aside(@words) == marks.set_aside(other.words)
+    and marks.are_same_but_for_marks(@words, other.words)
+}
+
+// They're to the same words or gap, and give the same words once marks are set aside. Claims use
+// this, since a proof can't tell that `matches` has the memory to return.
+pub spec fn are_matching(one: Change, other: Change) -> Bool {
+  one.first == other.first
+    and one.last == other.last
+    and marks.without_marks(one.words) == marks.without_marks(other.words)
 }
 
 // An unmarked change hasn't said which marks it has, so it doesn't contradict any marking of it.
@@ -41,7 +50,11 @@ pub spec fn spaced(keys: [Text]) -> [u8] {
 
 // The changes are in the message's order, no two share a spot, and none is past its end.
 pub spec fn are_in_order(changes: [Change], word_count: Int) -> Bool {
-  (every change in changes { change.last <= 2 * word_count }) and every j in 0..changes.size {
+  (every change in changes { change.last <= 2 * word_count }) and are_apart(changes)
+}
+
+pub spec fn are_apart(changes: [Change]) -> Bool {
+  every j in 0..changes.size {
     every i in 0..j { changes[i].last < changes[j].first }
   }
 }

@@ -75,7 +75,7 @@ pub fn changes(message: Str, version: Str, reading: Reading = :revised) -> List<
     first: spot_in_message(change.first, places),
     last: spot_in_message(change.last, places),
     words: change.words,
-    needs_marks: false,
+    needs_marks: change.needs_marks,
   })
 
   proof placed_alike(keys, places, found, placed)
@@ -421,7 +421,7 @@ spec fn words_replaced(change: Change) -> Int { (change.last + 1) / 2 - change.f
 spec fn among_words(change: Change, keys: [Text]) -> Change {
   first = 2 * words_before(keys, change.first / 2) + change.first % 2
   last = 2 * words_before(keys, change.last / 2) + change.last % 2
-  Change { first, last: max(first, last), words: change.words }
+  Change { ..change, first, last: max(first, last) }
 }
 
 spec fn words_before(keys: [Text], place: Size) -> Size { real(keys[..min(place, keys.size)]).size }

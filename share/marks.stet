@@ -1,5 +1,6 @@
 // The marks that Yoruba puts on its letters, which most keyboards can't type.
 import unicode
+import unicode/forms
 
 // `sign` is the combining character, and `letters` are those that can carry it.
 pub table Mark | sign: Char | letters: Str | label: Str  | sample: Str {
@@ -43,14 +44,32 @@ fn toggle_on_letter(signs: [Char], mark: Mark) -> Text {
 }
 
 pub fn is_tone(sign: Char) -> Bool { sign == Mark.low_tone.sign or sign == Mark.high_tone.sign }
-pub fn is_mark(sign: Char) -> Bool { is_tone(sign) or sign == Mark.underdot.sign }
+fn is_mark(sign: Char) -> Bool { is_tone(sign) or sign == Mark.underdot.sign }
 
 // The same words with no tone marks or underdots. They have to be keys, which have no short lines.
 pub fn set_aside(keys: Str) -> Text {
   var bare = ""
-  for sign in unicode.nfd(keys).chars {
-    if not is_mark(sign) { bare.push_char(sign) }
-  }
-
+  for sign in bare_signs(keys) { bare.push_char(sign) }
   unicode.nfc(bare)
+}
+
+pub fn are_same_but_for_marks(keys: Str, others: Str) -> Bool {
+  claim result == (without_marks(keys) == without_marks(others))
+
+  bare_signs(keys) == bare_signs(others)
+}
+
+fn bare_signs(keys: Str) -> List<Char> {
+  claim result.map(sign => Int(sign)) == without_marks(keys)
+
+  proof forms.form_matches_spec(:nfd, keys)
+  unicode.nfd(keys).chars.list().filter(sign => not is_mark(sign))
+}
+
+// All of a text's signs but the grave accent, the acute accent and the dot below.
+pub spec fn without_marks(text: Str) -> [Int] {
+  opaque
+
+  forms.normalize_spec(:nfd, utf8_chars(text))
+    .filter(sign => sign != 0x300 and sign != 0x301 and sign != 0x323)
 }

@@ -17,7 +17,7 @@ pub fn changes_in(
 
   // Such a version never says what marks a word has.
   claim if leaves_marks {
-    every change in result { change.needs_marks == not change.words.is_empty() }
+    every change in result { change.needs_marks or change.words.is_empty() }
   }
 
   found = compare.changes(message, version, reading)
@@ -32,6 +32,5 @@ fn with_marks_aside(change: Change, keys: [Text]) -> Change? {
   if change.words.is_empty() { return change }
 
   his_words = keys[change.first / 2..(change.last + 1) / 2].join(" ")
-  bare = change.unmarked()
-  if bare.words == marks.set_aside(his_words) { none } else { bare }
+  if marks.are_same_but_for_marks(change.words, his_words) { none } else { change.unmarked() }
 }

@@ -56,7 +56,7 @@ fn kind_of(changed: [Word], now: Str) -> Kind {
   was = changed[0].key
   if without(was, marks.is_tone) == without(now, marks.is_tone) { return :tones }
   if without(was, is_underdot) == without(now, is_underdot) { return :underdots }
-  if marks.set_aside(was) == marks.set_aside(now) { return :tones_and_underdots }
+  if marks.are_same_but_for_marks(was, now) { return :tones_and_underdots }
   if words.outline(was) == words.outline(now) { :spelling } else { :other_word }
 }
 

@@ -10,8 +10,7 @@ import ./dispute { Hearing }
 import ./feedback { Feedback }
 import ./lesson
 import ./lesson { Lesson }
-import ./marking
-import ./review { Review, Ruling }
+import ./review { Review, Ruling, is_turned_down_by }
 import ./state { Message, Person, State, Version }
 
 // A caller who has been let in to the family. Only this module can make one.
@@ -94,44 +93,74 @@ pub spec fn saved_version(db: State, message_id: Str, relative_id: Str) -> Versi
 // A Review has every change that was made to a message, so it never leaves this file.
 
 fn review_of(db: State, message_id: Str) -> Review {
-  claim every tally in result.tallies { tally.votes == makers(db, message_id, tally.change) }
+  claim every tally in result.tallies {
+    tally.votes == result.makers(saved_versions(db, message_id), tally.change)
+  }
+
   claim every change: Change {
-    result.offers(change) == (makers(db, message_id, change) > 0)
+    result.offers(change) == (result.makers(saved_versions(db, message_id), change) > 0)
   }
 
   claim result.version_count == versions_of(db, message_id).size
   claim result.rulings == rulings_on(db, message_id)
+  claim is_review_of(result, db, message_id)
 
   // Nothing stands that the latest ruling on any of its words turned down. What he opens, what he's
   // told to rely on and what's in his notebook are all claimed to stand.
   claim every correction in result.corrections() {
     every spot in correction.change.first..=correction.change.last {
       if saved_ruling(db, message_id, spot) is some(ruling) {
-        not ruling.turns_down(correction.change)
-          and (ruling.choice == correction.change or not ruling.options.has(correction.change))
+        not is_turned_down_by(ruling, correction.change)
       }
     }
   }
 
-  versions = versions_of(db, message_id).map(((_, stored)) => copy unlocked(stored))
-  Review(versions, rulings_on(db, message_id))
+  // The marks on any word that stands, or its lack of them, are from an unticked version or an
+  // elder.
+  claim every correction in result.corrections() {
+    correction.change.words.is_empty()
+      or (any version in saved_versions(db, message_id) {
+        not version.leaves_marks and version.changes.has(correction.change)
+      })
+      or any ruling in rulings_on(db, message_id) { ruling.choice == correction.change }
+  }
+
+  Review(saved_versions(db, message_id), rulings_on(db, message_id))
 }
 
 // For other files' claims. Code can't call a spec function.
 pub spec fn saved_review(db: State, message_id: Str) -> Review { review_of(db, message_id) }
+
+// It has just this message's rulings, and the changes in its versions.
+pub spec fn is_review_of(review: Review, db: State, message_id: Str) -> Bool {
+  (every ruling in review.rulings { saved_ruling(db, message_id, ruling.spot) == ruling })
+    and (every spot: Spot {
+      if saved_ruling(db, message_id, spot) is some(ruling) {
+        ruling.spot == spot and review.rulings.has(ruling)
+      }
+    })
+    and every change: Change {
+      review.typed.has(change) == any relative_id: Text {
+        saved_version(db, message_id, relative_id) is some(version) and version.changes.has(change)
+      }
+    }
+}
 
 pub spec fn saved_lesson(db: State, message_id: Str) -> Lesson {
   stored = db.lessons.row(message_id) else return Lesson {}
   unlocked(stored)
 }
 
-// How many relatives made this change to this message, or an unmarked one that has become it.
-pub spec fn makers(db: State, message_id: Str, change: Change) -> Int {
-  versions = versions_of(db, message_id).map(((_, stored)) => copy unlocked(stored))
-  (rulings, typed) = (rulings_on(db, message_id), versions.flat_map(version => version.changes))
-  versions.count(
-    version => version.changes.map(own => marking.marked(own, rulings, typed)).has(change)
-  )
+fn saved_versions(db: State, message_id: Str) -> List<Version> {
+  claim every version in result {
+    any relative_id: Text { saved_version(db, message_id, relative_id) == version }
+  }
+
+  claim every relative_id: Text {
+    if saved_version(db, message_id, relative_id) is some(version) { result.has(version) }
+  }
+
+  versions_of(db, message_id).map(((_, stored)) => copy unlocked(stored))
 }
 
 fn versions_of(db: State, message_id: Str) -> List<((Text, Text), Private<Version>)> {
@@ -227,7 +256,7 @@ pub spec fn is_true_feedback(told: Feedback, db: State, learner_id: Str, message
   told.allowance == number_on(db, learner_id, message_id)
     and told.corrections.map(shown => shown.change) == within_number(db, learner_id, message_id)
     and every shown in told.corrections {
-      shown.votes == makers(db, message_id, shown.change)
+      shown.votes == review.makers(saved_versions(db, message_id), shown.change)
         and (shown.standing is :agreed | :chosen) == review.stands(shown.change)
     }
 }
@@ -291,11 +320,10 @@ pub fn hearings(db: State, viewer: Viewer, message_id: Str) -> List<Hearing> {
       and written.author_id != viewer.id
   }
 
+  claim if succeeds { is_review_of(saved_review(db, message_id), db, message_id) }
   claim if succeeds { result == dispute.hearings(saved_review(db, message_id)) }
   claim if succeeds {
-    every hearing in result {
-      dispute.is_complete(hearing.dispute, saved_review(db, message_id))
-    }
+    every hearing in result { dispute.is_true(hearing, saved_review(db, message_id)) }
   }
 
   if refusal_to_settle(viewer, message(db, viewer, message_id)) is some(reason) {

@@ -7,10 +7,16 @@ import ./tally { Tally }
 
 pub type Decision = undecided | keep_his | choose(Change)
 
+pub fn Decision.choice(self) -> Change? {
+  if self is :choose(change) { change } else { none }
+}
+
 // This covers one spot, unless all the options span several words. An elder's decision depends on
 // just these fields, so another vote for an option doesn't make their screen out of date.
 pub data Dispute { first: Spot, last: Spot, options: List<Change>, decision: Decision }
   where first <= last
+
+pub fn Dispute.has(self, spot: Spot) -> Bool { @first <= spot <= @last }
 
 // A dispute over several words is settled at each of those, and not in the gaps between them.
 pub fn Dispute.is_settled_at(self, spot: Spot) -> Bool { @first == @last or not is_gap(spot) }
@@ -32,7 +38,7 @@ pub fn Hearing.lets_mark(self, change: Change) -> Bool {
 }
 
 pub fn hearings(review: Review) -> List<Hearing> {
-  claim every hearing in result { is_complete(hearing.dispute, review) }
+  claim every hearing in result { is_true(hearing, review) }
 
   // An elder is only asked about a word that relatives changed differently, or a gap where they
   // differ on what to add, or a change that was turned down or needs marks.
@@ -62,11 +68,23 @@ pub fn hearings(review: Review) -> List<Hearing> {
   })
 }
 
-pub fn is_marked_in(dispute: Dispute, option: Change, review: Review) -> Bool {
+pub spec fn has_marks_from(dispute: Dispute, option: Change, review: Review) -> Bool {
+  review.has_unmarked_match(option) and any source in review.rulings {
+    marking.is_source(source, option, review.rulings) and dispute.has(source.spot)
+  }
+}
+
+fn is_marked_in(dispute: Dispute, option: Change, review: Review) -> Bool {
+  claim if result { has_marks_from(dispute, option, review) }
+
   source = marking.source_of(option, review.rulings) else return false
-  dispute.first <= source.spot <= dispute.last
-    and source.choice == option
-    and review.is_left_unmarked(option)
+  dispute.has(source.spot) and source.choice == option and review.is_left_unmarked(option)
+}
+
+pub spec fn is_true(hearing: Hearing, review: Review) -> Bool {
+  is_complete(hearing.dispute, review) and every option in hearing.marked_here {
+    hearing.dispute.options.has(option) and has_marks_from(hearing.dispute, option, review)
+  }
 }
 
 // Its options are all the changes that relatives have made to each of its words, and no others.

@@ -1,49 +1,86 @@
 // Where an unmarked change gets its marks. That's worked out from today's versions and rulings each
 // time, and is never saved.
-import ../share/changes { Change }
-import ./review { Ruling }
+import ../share/changes { Change, Spot, are_matching }
+import ./review { Ruling, has_matching_choice, has_one_for_each_spot }
+import ./state { Version }
 
-// The change that a relative counts as making. `typed` has the changes in all the versions.
-pub fn marked(change: Change, rulings: [Ruling], typed: [Change]) -> Change {
-  claim result.matches(change)
-  claim if not change.needs_marks { result == change }
+part proofs/marking
 
-  // An elder's marks come first, and the earliest word's if there are several.
-  claim every ruling in rulings {
-    if change.needs_marks and ruling.gives_marks_to(change) {
-      any earliest in rulings {
-        earliest.gives_marks_to(change)
-          and earliest.spot <= ruling.spot
-          and earliest.choice == result
-      }
-    }
-  }
+// The changes that each relative counts as making. `typed` has the changes in all the versions.
+pub fn all_marked(versions: [Version], rulings: [Ruling], typed: [Change]) -> List<List<Change>> {
+  versions.map(version => version.changes.map(own => marked(own, rulings, typed)))
+}
 
-  // Failing those, it takes the unticked versions' marks just if they all agree.
-  claim if change.needs_marks and not rulings.any(ruling => ruling.gives_marks_to(change)) {
-    (result == change or is_only_marking(result, change, typed)) and every other in typed {
-      if is_only_marking(other, change, typed) { result == other }
-    }
-  }
+fn marked(own: Change, rulings: [Ruling], typed: [Change]) -> Change {
+  claim becomes(own, result, rulings, typed)
 
-  if not change.needs_marks { return change }
-  if source_of(change, rulings) is some(ruling) and ruling.choice is some(chosen) { return chosen }
+  if not own.needs_marks { return own }
+  if source_of(own, rulings) is some(ruling) and ruling.choice is some(chosen) { return chosen }
 
-  markings = typed.filter(other => not other.needs_marks and other.matches(change))
-  one = markings.first() else return change
-  if markings.all(other => other == one) { one } else { change }
+  markings = typed.filter(other => not other.needs_marks and other.matches(own))
+  one = markings.first() else return own
+  if markings.all(other => other == one) { one } else { own }
 }
 
 // The ruling that an unmarked change takes its marks from. It may have lapsed.
-pub fn source_of(change: Change, rulings: [Ruling]) -> Ruling? {
-  rulings.filter(ruling => ruling.gives_marks_to(change)).min_by(ruling => ruling.spot)
+pub fn source_of(own: Change, rulings: [Ruling]) -> Ruling? {
+  claim match result {
+    some(source) => is_source(source, own, rulings)
+    none => every ruling in rulings { not gives_marks(ruling, own) }
+  }
+
+  rulings.filter(it => own.covers(it.spot) and it.chose_match_of(own)).min_by(it => it.spot)
 }
 
-spec fn is_only_marking(marking: Change, change: Change, typed: [Change]) -> Bool {
-  typed.has(marking)
-    and not marking.needs_marks
-    and marking.matches(change)
-    and every other in typed {
-      other.needs_marks or not other.matches(change) or other == marking
+// An elder's marks come first. Failing those, an unmarked change takes the unticked versions' marks
+// just if they all agree.
+pub spec fn becomes(own: Change, change: Change, rulings: [Ruling], typed: [Change]) -> Bool {
+  are_matching(own, change)
+    and if not own.needs_marks {
+      change == own
+    } else if any ruling in rulings { gives_marks(ruling, own) } {
+      any source in rulings { is_source(source, own, rulings) and source.choice == change }
+    } else {
+      is_only_marking(change, typed)
+        or (change == own and every other in typed {
+          not (are_matching(own, other) and is_only_marking(other, typed))
+        })
     }
+}
+
+pub spec fn gives_marks(ruling: Ruling, own: Change) -> Bool {
+  own.covers(ruling.spot) and has_matching_choice(ruling, own)
+}
+
+// Of the rulings that chose a match, it's the earliest in the message.
+pub spec fn is_source(source: Ruling, own: Change, rulings: [Ruling]) -> Bool {
+  rulings.has(source) and gives_marks(source, own) and every ruling in rulings {
+    if gives_marks(ruling, own) { source.spot <= ruling.spot }
+  }
+}
+
+spec fn is_only_marking(marking: Change, typed: [Change]) -> Bool {
+  typed.has(marking) and not marking.needs_marks and every other in typed {
+    other.needs_marks or not are_matching(other, marking) or other == marking
+  }
+}
+
+pub spec fn makers(versions: [Version], change: Change, rulings: [Ruling], typed: [Change]) -> Int {
+  versions.count(version => any own in version.changes { becomes(own, change, rulings, typed) })
+}
+
+// A relative who ticks the box counts toward just one change at any word.
+pub proof fn counts_once(
+  version: Version,
+  rulings: [Ruling],
+  typed: [Change],
+  one: Change,
+  other: Change,
+  spot: Spot,
+) {
+  require version.leaves_marks, has_one_for_each_spot(rulings), one.covers(spot), other.covers(spot)
+  require any own in version.changes { becomes(own, one, rulings, typed) }
+  require any own in version.changes { becomes(own, other, rulings, typed) }
+
+  claim one == other
 }

@@ -1,6 +1,6 @@
 import ./dispute
 import ./review { Review }
-import ./state { Version }
+import ./state { version_with }
 
 fn at(spot: Size, words: Str) -> Change { Change { first: spot, last: spot, words } }
 fn join(words: Str) -> Change { Change { first: 1, last: 3, words } }
@@ -8,14 +8,7 @@ fn bare(change: Change) -> Change { Change { ..change, needs_marks: true } }
 
 // Each relative has made one change.
 fn review_of(changes: [Change], rulings: List<Ruling> = []) -> Review {
-  Review(
-    changes.map(change => Version {
-      text: "…",
-      changes: [change],
-      leaves_marks: change.needs_marks,
-    }),
-    rulings,
-  )
+  Review(changes.map(change => version_with(change)), rulings)
 }
 
 fn corrected(review: Review) -> List<(Text, Int)> {

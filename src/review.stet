@@ -1,6 +1,6 @@
 // What the family makes of one message: which changes stand as corrections, and which wait for an
 // elder.
-import ../share/changes { Change, Spot, is_gap }
+import ../share/changes { Change, Spot, are_matching, is_gap }
 import ./marking
 import ./state { Version }
 import ./tally
@@ -12,38 +12,43 @@ pub data Ruling {
   options: List<Change>,
   choice: Change?,
   relatives_differed: Bool = true,  // They always had, before a change could need marks.
-}
+} where choice?.needs_marks != true
 
 // An unmarked change isn't new to an elder who was shown a matching one.
-pub fn Ruling.has_seen(self, change: Change) -> Bool {
-  claim result
-    == (@options.has(change)
-      or (change.needs_marks and any option in @options { option.matches(change) }))
+pub spec fn is_known_to(ruling: Ruling, change: Change) -> Bool {
+  ruling.options.has(change)
+    or (change.needs_marks and any option in ruling.options { are_matching(option, change) })
+}
+
+fn Ruling.has_seen(self, change: Change) -> Bool {
+  claim result == is_known_to(self, change)
 
   @options.any(option => option == change or (change.needs_marks and option.matches(change)))
 }
 
 // The elder saw this change and didn't choose it, or it's a marking of an unmarked one that she saw
 // and didn't mark.
-pub fn Ruling.turns_down(self, change: Change) -> Bool {
-  claim if @options.has(change) and @choice != change { result }
-  claim if @choice == change { not result }
-  claim if not @options.has(change) {
-    result
-      == ((any option in @options { option.needs_marks and option.matches(change) })
-        and not (@choice is some(chosen) and chosen.matches(change)))
-  }
+pub spec fn is_turned_down_by(ruling: Ruling, change: Change) -> Bool {
+  (ruling.options.has(change) and ruling.choice != change)
+    or (not has_matching_choice(ruling, change)
+      and any option in ruling.options { option.needs_marks and are_matching(option, change) })
+}
+
+fn Ruling.turns_down(self, change: Change) -> Bool {
+  claim result == is_turned_down_by(self, change)
 
   if @options.has(change) { return @choice != change }
   @options.any(option => option.needs_marks and option.matches(change))
     and not @chose_match_of(change)
 }
 
-pub fn Ruling.gives_marks_to(self, change: Change) -> Bool {
-  change.covers(@spot) and @chose_match_of(change)
+pub spec fn has_matching_choice(ruling: Ruling, change: Change) -> Bool {
+  ruling.choice is some(chosen) and are_matching(chosen, change)
 }
 
-fn Ruling.chose_match_of(self, change: Change) -> Bool {
+pub fn Ruling.chose_match_of(self, change: Change) -> Bool {
+  claim result == has_matching_choice(self, change)
+
   @choice is some(chosen) and chosen.matches(change)
 }
 
@@ -58,6 +63,12 @@ pub type Review {
   claim tally.is_ranked(@tallies)
   claim every tally in @tallies { tally.votes > 0 }
   claim has_one_for_each_spot(@rulings)
+  claim every own in @typed {
+    any tally in @tallies { marking.becomes(own, tally.change, @rulings, @typed) }
+  }
+  claim every tally in @tallies {
+    any own in @typed { marking.becomes(own, tally.change, @rulings, @typed) }
+  }
 
 pub spec fn has_one_for_each_spot(rulings: [Ruling]) -> Bool {
   every one in rulings {
@@ -68,18 +79,31 @@ pub spec fn has_one_for_each_spot(rulings: [Ruling]) -> Bool {
 pub fn Review.new(versions: [Version], take rulings: List<Ruling>) -> Review {
   proved require has_one_for_each_spot(rulings)
 
-  claim result.typed == versions.flat_map(version => version.changes) and result.rulings == rulings
-  claim result.tallies == tally.ranked(
-    versions.map(version => version.changes.map(change => result.counts_as(change)))
-  )
+  claim result.tallies == tally.ranked(marking.all_marked(versions, rulings, result.typed))
+  claim result.rulings == rulings
+  claim every change: Change {
+    result.typed.has(change) == any version in versions { version.changes.has(change) }
+  }
+
+  claim every tally in result.tallies { tally.votes == result.makers(versions, tally.change) }
+  claim every change: Change {
+    result.offers(change) == (result.makers(versions, change) > 0)
+  }
+
   claim result.version_count == versions.size
   claim result.unchanged_count
     == versions.count(it => it.changes.is_empty() and not it.leaves_marks)
   claim result.unchecked_count == versions.count(it => it.changes.is_empty() and it.leaves_marks)
 
   typed = versions.flat_map(version => version.changes)
-  counted =
-    versions.map(version => version.changes.map(change => marking.marked(change, rulings, typed)))
+  counted = marking.all_marked(versions, rulings, typed)
+  prove every change: Change {
+    counted.count(changes => changes.has(change))
+      == marking.makers(versions, change, rulings, typed)
+  } by {
+    marking.counted_alike(versions, counted, change, rulings, typed)
+  }
+
   Review {
     typed,
     tallies: tally.ranked(counted),
@@ -90,9 +114,14 @@ pub fn Review.new(versions: [Version], take rulings: List<Ruling>) -> Review {
   }
 }
 
-// The change that a relative counts as making, if their version has this one.
-pub spec fn Review.counts_as(self, change: Change) -> Change {
-  marking.marked(change, @rulings, @typed)
+// A relative whose version has `own` counts as making `change`.
+pub spec fn Review.counts_as(self, own: Change, change: Change) -> Bool {
+  marking.becomes(own, change, @rulings, @typed)
+}
+
+// How many of these versions have this change, or an unmarked one that has become it.
+pub spec fn Review.makers(self, versions: [Version], change: Change) -> Int {
+  marking.makers(versions, change, @rulings, @typed)
 }
 
 // The different changes that relatives have made in this spot.
@@ -102,7 +131,13 @@ pub fn Review.options_at(self, spot: Spot) -> List<Tally> {
 
 // Some version has an unmarked change that matches this one, whatever marks it has been given.
 pub fn Review.is_left_unmarked(self, change: Change) -> Bool {
+  claim result == @has_unmarked_match(change)
+
   @typed.any(other => other.needs_marks and other.matches(change))
+}
+
+pub spec fn Review.has_unmarked_match(self, change: Change) -> Bool {
+  any own in @typed { own.needs_marks and are_matching(own, change) }
 }
 
 // Some relative has made this change.
@@ -141,7 +176,9 @@ pub spec fn Review.is_in_force(self, ruling: Ruling) -> Bool {
   @rulings.has(ruling)
     and (if ruling.choice is some(chosen) { @offers(chosen) })
     and every tally in @tallies {
-      if tally.change.first <= ruling.spot <= tally.change.last { ruling.has_seen(tally.change) }
+      if tally.change.first <= ruling.spot <= tally.change.last {
+        is_known_to(ruling, tally.change)
+      }
     }
 }
 
@@ -174,7 +211,8 @@ pub proof fn lapsed_ruling_comes_back(ruling: Ruling, earlier: Review, later: Re
 
 // The latest ruling in this spot turned the change down. It may since have lapsed.
 pub fn Review.is_turned_down_at(self, change: Change, spot: Spot) -> Bool {
-  claim result == any ruling in @rulings { ruling.spot == spot and ruling.turns_down(change) }
+  claim result
+    == any ruling in @rulings { ruling.spot == spot and is_turned_down_by(ruling, change) }
 
   @rulings.any(ruling => ruling.spot == spot and ruling.turns_down(change))
 }
@@ -205,8 +243,12 @@ pub fn Review.corrections(self) -> List<Tally> {
   claim every tally in @tallies { result.has(tally) == @wins(tally.change) }
   claim tally.is_ranked(result)
 
-  // He's never given a change that's still unmarked.
-  claim every correction in result { not correction.change.needs_marks }
+  // He's never given a change that's still unmarked, or marks that nobody typed or chose.
+  claim every correction in result {
+    not correction.change.needs_marks
+      and (@typed.has(correction.change)
+        or any ruling in @rulings { ruling.choice == correction.change })
+  }
 
   // If relatives changed a word differently, a change to it stands only if an elder chose it.
   claim every correction in result {
@@ -217,7 +259,7 @@ pub fn Review.corrections(self) -> List<Tally> {
             ruling.spot == spot
               and @is_in_force(ruling)
               and ruling.choice == correction.change
-              and ruling.has_seen(rival.change)
+              and is_known_to(ruling, rival.change)
           }
         }
       }
@@ -236,7 +278,7 @@ pub fn Review.corrections(self) -> List<Tally> {
   // Nor is he given any marking of an unmarked change that she turned down.
   claim every ruling in @rulings {
     every correction in result {
-      if correction.change.covers(ruling.spot) { not ruling.turns_down(correction.change) }
+      if correction.change.covers(ruling.spot) { not is_turned_down_by(ruling, correction.change) }
     }
   }
 
@@ -282,7 +324,7 @@ pub fn Review.corrections(self) -> List<Tally> {
   prove every winner in winners {
     every ruling in @rulings {
       if winner.change.covers(ruling.spot)
-          and (@is_in_force(ruling) or ruling.turns_down(winner.change)) {
+          and (@is_in_force(ruling) or is_turned_down_by(ruling, winner.change)) {
         ruling.choice == winner.change
       }
     }
@@ -307,7 +349,7 @@ proof fn Review.winner_obeys(self, change: Change) {
   require @wins(change)
 
   claim every ruling in @rulings {
-    if change.covers(ruling.spot) and (@is_in_force(ruling) or ruling.turns_down(change)) {
+    if change.covers(ruling.spot) and (@is_in_force(ruling) or is_turned_down_by(ruling, change)) {
       ruling.choice == change
     }
   } by {

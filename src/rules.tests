@@ -32,7 +32,7 @@ fn message_by(author_id: Str) -> Message {
 }
 
 fn put_version(edit db: State, message_id: Str, relative_id: Str, owner: Str? = none) {
-  version = Version { text: "Mo lo oja {db.versions.size()}", changes: [] }
+  version = Version("Mo lo oja", "Mo lo oja {db.versions.size()}")
   db.versions.put((message_id, relative_id), Private(owner else relative_id, version))
 }
 

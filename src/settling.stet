@@ -2,14 +2,17 @@
 import calls { Seen }
 import server/backend { User }
 import server/private_rows { Private }
-import ../share/changes { Change, Spot, is_gap }
+import ../share/changes { Change, Spot, are_matching, is_gap }
 import ../share/words
 import ../share/words { Reading }
 import ./access
 import ./access { Viewer }
-import ./dispute { Decision, Dispute, Hearing }
-import ./review { Review, Ruling }
+import ./dispute { Decision, Dispute, Hearing, are_options_at, has_marks_from, is_complete }
+import ./marking
+import ./review { Review, Ruling, is_known_to }
 import ./state { State }
+
+part proofs/settling
 
 pub data Case {
   key id: Text,
@@ -79,29 +82,8 @@ export mutation decide(
   seen: Seen<Dispute>,
   decision: Decision,
 ) {
-  // The decision takes effect at each word that the elder was shown.
-  claim if succeeds {
-    if access.saved_review(db, message_id) returns review {
-      every spot in seen.value.first..=seen.value.last {
-        if seen.value.first == seen.value.last or spot % 2 == 1 {
-          is_in_effect(decision, review, spot)
-        }
-      }
-    }
-  }
-
-  // It leaves no ruling between those words, which could outlast theirs and overrule a later one.
-  claim if succeeds {
-    every spot in seen.value.first + 1..seen.value.last {
-      if is_gap(spot) { access.saved_ruling(db, message_id, spot) is none }
-    }
-  }
-
-  // No other word's ruling changes.
-  claim every key: (Text, Int) {
-    (key.0 == message_id and seen.value.first <= key.1 <= seen.value.last)
-      or identical(db.rulings.row(key), (old db).rulings.row(key))
-  }
+  claim if succeeds { is_decided(decision, db, message_id, seen.value) }
+  claim changes_only(seen.value, db, old db, message_id)
 
   viewer = access.viewer(db, user)
   hearing = current_hearing(access.hearings(db, viewer, message_id), seen)
@@ -110,6 +92,8 @@ export mutation decide(
     if change.needs_marks {
       fail calls.invalid("That needs marks before it can be chosen.")
     }
+
+    proof option_can_be_chosen(change, hearing.dispute, access.saved_review(db, message_id))
   }
 
   record(edit db, viewer, message_id, hearing, decision)
@@ -124,12 +108,29 @@ export mutation give_marks(
   change: Change,
   typed: Text,
 ) {
+  // What's chosen has the words that she typed, and matches a change that she was shown.
+  claim if succeeds {
+    db.messages.row(message_id) is some(written)
+      and seen.value.options.has(change)
+      and are_matching(with_words(change, typed, written.reading), change)
+      and is_decided(
+        :choose(with_words(change, typed, written.reading)),
+        db,
+        message_id,
+        seen.value,
+      )
+  }
+
+  claim changes_only(seen.value, db, old db, message_id)
+
   viewer = access.viewer(db, user)
   hearing = current_hearing(access.hearings(db, viewer, message_id), seen)
   if not hearing.lets_mark(change) { fail calls.invalid(not_on_offer) }
 
   marked = with_words(change, typed, access.message(db, viewer, message_id).reading)
   if not marked.matches(change) { fail calls.invalid("Add only tone marks and underdots.") }
+
+  proof marking_can_be_chosen(change, marked, hearing.dispute, access.saved_review(db, message_id))
   record(edit db, viewer, message_id, hearing, :choose(marked))
 }
 
@@ -140,19 +141,26 @@ fn with_words(change: Change, typed: Str, reading: Reading) -> Change {
 }
 
 fn record(edit db: State, elder: Viewer, message_id: Str, hearing: Hearing, decision: Decision) {
+  proved require any review: Review {
+    is_open_to(decision, hearing.dispute, review, db, message_id)
+  }
+
+  claim is_decided(decision, db, message_id, hearing.dispute)
+  claim changes_only(hearing.dispute, db, old db, message_id)
+
   (current, relatives_differed) = (hearing.dispute, hearing.relatives_differed)
   Dispute { first, last, .. } = current
-  choice: Change? = if decision is :choose(change) { change } else { none }
+  choice = decision.choice()
 
   // This replaces the marks that were given here, so what had them is decided on as unmarked too.
   var options = current.options + hearing.marked_here.map(option => option.unmarked())
   if choice is some(change) and not options.has(change) { options.push(change) }
 
-  spec earlier = db.rulings
+  spec earlier = db
   for spot in first..last + 1 {
     invariant every key: (Text, Int) {
       (key.0 == message_id and first <= key.1 < spot)
-        or identical(db.rulings.row(key), earlier.row(key))
+        or identical(db.rulings.row(key), earlier.rulings.row(key))
     }
 
     invariant every done in first..spot {
@@ -171,13 +179,60 @@ fn record(edit db: State, elder: Viewer, message_id: Str, hearing: Hearing, deci
       db.rulings.put((message_id, spot), Private(elder.id, ruling))
     }
   }
+
+  prove every before: Review {
+    if is_open_to(decision, current, before, earlier, message_id) {
+      is_decided(decision, db, message_id, current)
+    }
+  } by {
+    saved_takes_effect(before, earlier, db, message_id, current, decision)
+  }
+}
+
+spec fn is_decided(decision: Decision, db: State, message_id: Str, seen: Dispute) -> Bool {
+  // The decision takes effect at each word that the elder was shown.
+  (every review: Review {
+    every spot in seen.first..=seen.last {
+      if access.is_review_of(review, db, message_id)
+          and (seen.first == seen.last or spot % 2 == 1) {
+        is_in_effect(decision, review, spot)
+          or (decision is not :undecided and brings_other_marks(review, seen, spot))
+      }
+    }
+  })
+    // It leaves no ruling between those words, which could outlast theirs and overrule a later one.
+    and every spot in seen.first + 1..seen.last {
+      if is_gap(spot) { access.saved_ruling(db, message_id, spot) is none }
+    }
+}
+
+// An unmarked change to several words may fall back on the marks that were chosen at another of
+// them. If the elder wasn't shown those here, this word waits for her again.
+spec fn brings_other_marks(review: Review, seen: Dispute, spot: Spot) -> Bool {
+  any ruling in review.rulings {
+    not seen.has(ruling.spot)
+      and ruling.choice is some(chosen)
+      and chosen.covers(spot)
+      and review.has_unmarked_match(chosen)
+      and not seen.options.has(chosen)
+  }
+}
+
+// No other word's ruling changes, and nor does any version.
+spec fn changes_only(seen: Dispute, db: State, earlier: State, message_id: Str) -> Bool {
+  identical(db.versions, earlier.versions) and every key: (Text, Int) {
+    (key.0 == message_id and seen.first <= key.1 <= seen.last)
+      or identical(db.rulings.row(key), earlier.rulings.row(key))
+  }
 }
 
 spec fn is_in_effect(decision: Decision, review: Review, spot: Spot) -> Bool {
   match decision {
-    :undecided => review.ruling_at(spot) is none
-    :keep_his => review.ruling_at(spot) is some(ruling) and ruling.choice is none
-    :choose(change) => review.ruling_at(spot) is some(ruling) and ruling.choice == change
+    :undecided => every ruling in review.rulings { ruling.spot != spot }
+    :keep_his => any ruling in review.rulings {
+      ruling.spot == spot and review.is_in_force(ruling) and ruling.choice is none
+    }
+    :choose(change) => review.is_chosen_at(change, spot)
   }
 }
 

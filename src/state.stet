@@ -4,7 +4,7 @@ import server/members
 import server/private_rows { Private }
 import server/saved_state
 import server/store
-import ../share/changes { Change }
+import ../share/changes { Change, are_apart }
 import ../share/parts { Part }
 import ../share/unmarked
 import ../share/words { Reading }
@@ -47,7 +47,19 @@ pub data Message {
 }
 
 // Its writer `leaves_marks` to others by ticking a box.
-pub data Version { text: VersionText, changes: List<Change>, leaves_marks: Bool = false }
+pub type Version {
+  pub readonly text: VersionText,
+  pub readonly changes: List<Change>,
+  pub readonly leaves_marks: Bool = false,
+}
+  // A ticked version has just one change to any word, and never says what marks that has.
+  // allow(slow-guard): a message has at most 500 words, and so a version has at most 1,001 changes.
+  claim if @leaves_marks {
+    are_apart(@changes)
+      and every change in @changes { change.needs_marks or change.words.is_empty() }
+  }
+
+pub Version is store.Row
 
 pub fn Version.new(
   message: Str,

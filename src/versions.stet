@@ -48,13 +48,10 @@ export mutation save(user: User, edit db: State, id: Text, typed: Edit<Answer>) 
   // it.
   claim if succeeds {
     db.messages.row(id) is some(written)
-      and access.saved_version(db, id, user.id) == Version {
-        text: result.text,
-        changes: unmarked.changes_in(
-          written.text, result.text, written.reading, result.leaves_marks,
-        ),
-        leaves_marks: result.leaves_marks,
-      }
+      and access.saved_version(db, id, user.id) is some(saved)
+      and answer_in(saved) == result
+      and saved.changes
+        == unmarked.changes_in(written.text, result.text, written.reading, result.leaves_marks)
   }
 
   // Its text and its box are those that were sent.
@@ -67,8 +64,8 @@ export mutation save(user: User, edit db: State, id: Text, typed: Edit<Answer>) 
 
   viewer = access.viewer(db, user)
   message = access.message_to_retype(db, viewer, id)
-  saved = access.own_version(db, viewer, id).map(version => answer_in(version))
-  Answer { text, leaves_marks } = typed.over(saved else Answer { text: message.text })
+  earlier = access.own_version(db, viewer, id).map(version => answer_in(version))
+  Answer { text, leaves_marks } = typed.over(earlier else Answer { text: message.text })
   if words.keys(text, message.reading).is_empty() {
     fail calls.invalid("Type the whole message, as you would say it.")
   }

@@ -117,6 +117,7 @@ proof fn placed_alike(keys: [Text], places: [Size], found: [Change], placed: [Ch
     placed[at].first == 2 * places[change.first / 2] + change.first % 2
       and placed[at].last == 2 * places[change.last / 2] + change.last % 2
       and placed[at].words == change.words
+      and placed[at].needs_marks == change.needs_marks
   }
 
   claim are_in_order(placed, keys.size)
