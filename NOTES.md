@@ -61,7 +61,7 @@ One server holds one family. Each person in it has a part: learner, relative or 
 - An unmarked change becomes the matching change that the latest ruling there chose, even if that has lapsed or nobody else makes it. Of several such rulings, the earliest in the message counts. Failing that, it becomes the matching change in the message's unticked versions, if there's exactly one. This goes by today's versions.
 - Its relative then counts as making that change, for rulings too. So an elder who turns it down has turned down just that marking. But if her own ruling on that word had given it its marks, she has turned down the unmarked change.
 - Otherwise it waits for an elder, even if it's alone, as a choice of its own. She chooses it by adding marks, or none, and that doesn't count her as making it. Capitals and punctuation don't count, and any other difference is refused.
-- In Settled, any elder can change the marks of a chosen change that a ticked version counts toward, and Reopen forgets them. If the change was chosen on several cards, its marks are changed on the earliest, and a later one may then wait again.
+- In Settled, any elder can change the marks of a chosen change that a ticked version counts toward, and Reopen forgets them. If the change was chosen on several cards, its marks are changed on the earliest, and a later one may then wait again. A word also waits again if such a change gets marks there from another word's ruling, which the elder wasn't shown.
 - An opened correction that loses its marks and is waiting again says so, leaves his notebook and keeps its place. If the same marks come back, it's the same correction. If an elder gives others, he's told that she settled it another way.
 - A ticked version with no changes counts as an answer, and he's told that it found the words right and didn't check the marks. "O káre!" and "Well said" need no changes from anyone, and at least one unticked version.
 - Relatives haven't differed just because one left the marks off another's words, or an elder gave those other marks.
