@@ -1,5 +1,9 @@
 # Notes
 
+## Open questions
+- Is "every correction that stands" in "Now say it" just those on his cards? It's built that way, since putting in one that he hasn't opened, or has hidden, would break rule 2.
+- Should a word that's left out at the start of a later sentence or line take what follows it, as the message's first word does? For now it only takes the spaces before it, as asked, so "Mo dé. Hello, mo lọ" without "Hello" is "Mo dé., mo lọ".
+
 ## Rules that must always hold
 One server holds one family. Each person in it has a part: learner, relative or elder. An elder is a relative too. An organizer looks after the accounts, and may have any part.
 
@@ -20,7 +24,7 @@ One server holds one family. Each person in it has a part: learner, relative or 
 6. Each relative counts once toward any change, and one who ticks the box counts toward just one change at any word.
 7. When relatives changed the same word differently, he's given none of those changes until an elder settles it, even at three to one.
 8. Only an elder settles a word, and never in their own message.
-9. Nobody is shown another person's version, or who made a change, whether or not they tick the box. But an elder is trusted: she sees the disputes in a message that she has retyped, even if that reveals the one other version.
+9. Nobody is shown another person's version, or who made a change, whether or not they tick the box. But an elder is trusted: she sees the disputes in a message that she has retyped, even if that reveals the one other version, and she can tell that a change came from a ticked version.
 10. Only a relative retypes a message, in their own name, and it has to be a learner's.
 11. Nobody writes in another's name. A message is never edited, and only its author deletes it.
 12. Only an organizer lets someone in or changes their part.
@@ -31,6 +35,8 @@ One server holds one family. Each person in it has a part: learner, relative or 
 17. A saved version, ruling or opened correction always points at the same words. So a message keeps the reading that it was sent under, and its versions are read in that way too.
 18. He's never given a word whose marks, or lack of them, didn't come from an unticked version or an elder.
 19. No screen says that relatives differed if they didn't.
+20. "Now say it" never has a change that was taken back, was turned down or is waiting for an elder.
+21. In "Now say it", a word that no correction touches is exactly as he typed it, and no two words run together.
 
 ## Other rules
 **Words**
@@ -73,6 +79,14 @@ One server holds one family. Each person in it has a part: learner, relative or 
 - Of two changes that tie, the one that's earlier in the message comes first.
 - A correction that's taken back, disputed or overruled after he opened it says so, and leaves his notebook. It still uses up its place.
 - He's told whether there are more corrections, but not how many.
+
+**Now say it**
+- It's below his cards whenever one of them stands. It has his whole message with those that stand put in, and the new words highlighted. The rest is just as he typed it.
+- A changed word reads as its card writes it. A change to several words replaces everything from the first of them to the last.
+- Added words go straight after the word before them, with one space, ahead of any punctuation. At the start they go just before his first word, with one space, and begin with a capital if that word does.
+- A word that's left out takes the spaces before it, and a line break isn't a space. If no word is left before it, it takes everything up to the next word instead. If there's no next word either, what follows it stays. Nothing is highlighted for it.
+- Words are added before any is left out. So "Hello, mo dé", with "Hello" left out and a word added on either side of it, keeps its comma.
+- In a message with the original reading, a hyphen or an apostrophe may be all that parts two words. If leaving out or adding a word would make that join two others, it gets a space before it. An emoji that stands alone there isn't a word, even if a card says to add a word after it.
 
 **Settling**
 - An elder chooses one of the relatives' changes, or keeps his own word, and any elder can change or reopen that. A chosen change is ranked by how many relatives made it.
