@@ -86,7 +86,8 @@ One server holds one family. Each person in it has a part: learner, relative or 
 - Added words go straight after the word before them, with one space, ahead of any punctuation. At the start they go just before his first word, with one space, and begin with a capital if that word does.
 - A word that's left out takes the spaces before it, and a line break isn't a space. If no word is left before it, it takes everything up to the next word instead. If there's no next word either, what follows it stays. Nothing is highlighted for it.
 - Words are added before any is left out. So "Hello, mo dé", with "Hello" left out and a word added on either side of it, keeps its comma.
-- In a message with the original reading, a hyphen or an apostrophe may be all that parts two words. If leaving out or adding a word would make that join two others, it gets a space before it. An emoji that stands alone there isn't a word, even if a card says to add a word after it.
+- A stray keycap sign that would now make an emoji of a digit gets a space before it.
+- In a message with the original reading, a hyphen or an apostrophe may be all that parts two words. If leaving out or adding a word would make that join two others, it gets a space before it. An emoji that such a message takes for a word counts as one here, as it does on the cards.
 
 **Settling**
 - An elder chooses one of the relatives' changes, or keeps his own word, and any elder can change or reopen that. A chosen change is ranked by how many relatives made it.

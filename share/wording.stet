@@ -39,7 +39,7 @@ fn place_of_gap(message: Str, all_words: [Word], index: Size) -> Text {
   "after “{message[previous.start..previous.end]}”"
 }
 
-fn capitalized_like(model: Str, text: Str) -> Text {
+pub fn capitalized_like(model: Str, text: Str) -> Text {
   if not unicode.is_upper(model.chars.list()[0]) { return text }
   initial = unicode.first_graphemes(text, 1)
   unicode.upper(initial) + text[initial.size..]

@@ -113,6 +113,12 @@ fn starts_with_keycap(text: Str) -> Bool {
   text.starts_with("\u{20e3}") or text.starts_with("\u{fe0f}\u{20e3}")
 }
 
+// Put together, these two would make an emoji of the word's last digit.
+pub fn makes_keycap(word: Str, following: Str) -> Bool {
+  last = (word.strip_suffix("\u{fe0f}") else word).bytes.last() else return false
+  last.is_digit() and starts_with_keycap(following)
+}
+
 // Only the original reading leaves anything for this to take out.
 fn without_symbols(word: Str) -> Text {
   claim if every sign in word.chars { sign != keycap and sign is not 'ℹ' | 'ʼ' } { result == word }

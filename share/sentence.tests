@@ -1,0 +1,191 @@
+import ./compare
+
+// Square brackets show what's highlighted.
+pub fn bracketed(sentence: Sentence) -> Text {
+  phrases = sentence.phrases.map(it => it.before + if it.is_new { "[{it.text}]" } else { it.text })
+  phrases.join("") + sentence.ending
+}
+
+// Each version is from another relative, and all their changes stand.
+fn said(message: Str, versions: [Str], reading: Reading = :revised) -> Text {
+  found = versions.flat_map(version => compare.changes(message, version, reading))
+  bracketed(Sentence(message, reading, found))
+}
+
+test "a changed word reads as its card does, and the rest is as he typed it" {
+  expect said("EKO dùn, Mama!! 🎉", ["èkó dùn mama"]) == "[Èkó] dùn, Mama!! 🎉"
+  expect said(" Mo rii.\n\nO  dára ", ["mo rí i o dára"]) == " Mo [rí i].\n\nO  dára "
+  expect said("Mo ma,\na lo", ["Mo máa lo"]) == "Mo [máa] lo"
+  expect said("Mo ra pupa 🎉 aso.", ["Mo ra aṣọ pupa"]) == "Mo ra [aṣọ pupa]."
+  expect said("E\u{329} n’ILE de", ["ẹ n'ile dé"]) == "E\u{329} n’ILE [dé]"
+}
+
+test "added words follow the word before them, or go just before his first" {
+  expect said("Mo lọ,\nọjà.", ["Mo lọ sí ọjà ńlá o"]) == "Mo lọ [sí],\nọjà [ńlá o]."
+  expect said("🎉 “Ṣé gan”", ["ẹ ti ṣé gan"]) == "🎉 “[Ẹ ti] Ṣé gan”"
+  expect said("ṣé gan", ["Ẹ ṣé gan"]) == "[ẹ] ṣé gan"
+  expect said("Se gan", ["ẹ ṣé gan"]) == "[Ẹ] [Ṣé] gan"
+}
+
+test "a word that's left out takes the spaces before it, but no line break" {
+  expect said("Mo \t\u{a0}ti, dé", ["Mo dé"]) == "Mo, dé"
+  expect said("Mo, ti ń dé o!", ["Mo dé"]) == "Mo, dé!"
+  expect said("Mo dé \n o dára", ["Mo dé dára"]) == "Mo dé \n dára"
+  expect said("Mo dé. Hello, mo lọ", ["Mo dé mo lọ"]) == "Mo dé., mo lọ"
+  expect said("Mo,ti dé", ["Mo dé"]) == "Mo, dé"
+  expect said("Mo ti--dé", ["Mo dé"]) == "Mo--dé"
+}
+
+test "with no word left before it, it takes everything up to the next" {
+  expect said("“Hello, 🎉 there!\nmo dé”", ["mo dé"]) == "“mo dé”"
+  expect said(" Hello, mo dé", ["mọ dé"]) == " [mọ] dé"
+
+  // Two relatives can leave out all his words between them.
+  expect said("“Hello, there!” 🎉", ["Hello", "there"]) == "“!” 🎉"
+}
+
+test "a word can be added beside one that's left out" {
+  expect said("Mo ti dé", ["Mo dé", "Mo ti ń dé"]) == "Mo [ń] dé"
+  expect said("Mo ti dé", ["Mo dé", "Mo ń ti dé"]) == "Mo [ń] dé"
+  expect said("Hello, mo dé", ["mo dé", "ẹ hello mo dé"]) == "[Ẹ], mo dé"
+  expect said("Hello, mo dé", ["mo dé", "hello ẹ mo dé"]) == "[ẹ], mo dé"
+}
+
+test "a message with the original reading keeps its emoji, and gets no new joins" {
+  expect said("ile\u{2011}iwe mi", ["ilé\u{2011}iwe mi"], reading: :original)
+    == "[ilé]\u{2011}iwe mi"
+  expect said("Mo lọ ile\u{2011}iwe", ["Mo lọ iwe"], reading: :original) == "Mo lọ \u{2011}iwe"
+  expect said("n‘ile", ["n wa ile"], reading: :original) == "n [wa] ‘ile"
+  expect said("1️⃣ Lọ 2️⃣ ọjà", ["mo lọ sí ọjà"], reading: :original) == "1️⃣ [mo] Lọ 2️⃣ [sí] ọjà"
+  expect said("Hello 1️⃣ mo dé 2️⃣", ["mo dé"], reading: :original) == "1️⃣ mo dé 2️⃣"
+}
+
+test "a stray keycap doesn't turn a number into an emoji" {
+  expect said("a\u{20e3}", ["8"]) == "[8] \u{20e3}"
+  expect said("1 b\u{20e3} c", ["1 c"]) == "1 \u{20e3} c"
+  expect said("1a\u{20e3} 2️⃣ de", ["1a dé"]) == "1a\u{20e3} 2️⃣ [dé]"
+}
+
+// ## A plain model, which edits the text one rule at a time
+
+table HisWord | text: Str         | is_capital: Bool {
+  small       | "oja"             | false
+  capital     | "Ṣé"              | true
+  shouted     | "MO"              | true
+  hyphened    | "ile-iwe"         | false
+  decomposed  | "e\u{329}\u{301}" | false
+}
+
+table Gap  | text: Str {
+  space    | " "
+  spaces   | "  "
+  comma    | ", "
+  tight    | ","
+  line     | "\n"
+  indented | ". \n "
+  emoji    | "🙏🏾"
+  quote    | " ‘"
+  unquote  | "’ "
+  dashes   | "--"
+}
+
+type Fate = kept | changed | left_out | joined_to_next
+
+// A word of his, with what follows it and what the corrections do to it.
+data Place { word: HisWord, fate: Fate, gets_addition: Bool, gap: Gap }
+type Places = List<Place> where 1 <= it.size <= 6
+
+// Returns the message, its changes, and the text with those made. That has "#" for a word to leave
+// out.
+fn written_out(places: [Place], opening: Str, adds_first: Bool) -> (Text, List<Change>, Text) {
+  var made = List<Change>(), edited = Text(opening), from = 0
+  if adds_first {
+    made.push(Change { first: 0, last: 0, words: "ẹ o" })
+    edited.add(if places[0].word.is_capital { "[Ẹ o] " } else { "[ẹ o] " })
+  }
+
+  for at, place in places {
+    if place.fate is :joined_to_next and at + 1 < places.size { continue }
+    (first, last) = (2 * from + 1, 2 * at + 1)
+    if from == at and place.fate is :kept {
+      edited.add(place.word.text)
+    } else if from == at and place.fate is :left_out {
+      made.push(Change { first, last, words: "" })
+      edited.add("#")
+    } else {
+      made.push(Change { first, last, words: "ọ̀rọ̀" })
+      edited.add(if places[from].word.is_capital { "[Ọ̀rọ̀]" } else { "[ọ̀rọ̀]" })
+    }
+
+    if place.gets_addition {
+      made.push(Change { first: last + 1, last: last + 1, words: "sí" })
+      edited.add(" [sí]")
+    }
+
+    edited.add(place.gap.text)
+    from = at + 1
+  }
+
+  (opening + places.map(place => place.word.text + place.gap.text).join(""), made, edited)
+}
+
+fn starts_a_word(sign: Char) -> Bool { unicode.is_letter(sign) or sign is '[' | '#' }
+
+fn leaving_out(edited: Str) -> Text {
+  var text = Text(edited)
+  while text.has('#') {
+    (head, some(tail)) = text.cut('#') else panic("it has one")
+    from_next_word = unicode.split_prefix_where(tail, sign => not starts_a_word(sign)).1
+    text = if head.chars.any(starts_a_word) {
+      unicode.split_suffix_where(head, sign => sign == ' ').0 + tail
+    } else if from_next_word.is_empty() {
+      head + tail
+    } else {
+      head + from_next_word
+    }
+  }
+
+  text
+}
+
+test "it agrees with a plain model, whatever order he opened them in" (
+  places: Places,
+  opening: Gap?,
+  adds_first: Bool,
+  turn: u8,
+) {
+  (message, made, edited) = written_out(places, opening?.text else "", adds_first)
+  cut = Int(turn) % (made.size + 1)
+  sentence = Sentence(message, :revised, made[cut..].reversed() + made[..cut])
+  expect bracketed(sentence) == leaving_out(edited)
+
+  // No two words have run together.
+  plain = bracketed(sentence).replace("[", "").replace("]", "")
+  expect words.keys(plain) == words.keys(edited)
+}
+
+test "in any text, a changed word reads as its card does, and no words run together" (
+  message: Text,
+  version: Text,
+  reading: Reading,
+) {
+  // Nobody can retype a message that has no words.
+  if words.split(message, reading).is_empty() { return }
+
+  expect bracketed(Sentence(message, reading, [])) == message
+
+  found = compare.changes(message, version, reading)
+  Sentence { phrases, ending } = Sentence(message, reading, found)
+  for change in found.filter(it => not is_gap(it.first) and not it.words.is_empty()) {
+    on_card = wording.describe(message, reading, change).now
+    expect phrases.any(phrase => phrase.first == change.first and phrase.text == on_card)
+  }
+
+  plain = phrases.map(phrase => phrase.before + phrase.text).join("") + ending
+  expect words.keys(plain, reading) == phrases.flat_map(phrase => words.keys(phrase.text, reading))
+}
+
+test "a word reads as its card does even if that isn't how the relative spelled it" {
+  expect said("Z", ["ß"]) == "[SS]"
+  expect said("a", ["a\u{20e3}-a"], reading: :original) == "[-a]"
+}
