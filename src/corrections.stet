@@ -1,14 +1,16 @@
 // The learner's side: how many corrections he wants, and the ones that he opens.
 import server/backend { User }
 import server/private_rows { Private }
+import ../share/sentence { Sentence }
 import ../share/words { Reading }
 import ./access
 import ./feedback { Feedback }
-import ./state { State }
+import ./state { Message, State }
 
 pub type Usual = state.Usual
 
-pub data Practice { key id: Text, message: Text, reading: Reading, feedback: Feedback }
+// `to_say` is his message with his corrections put in, if any of them stands.
+pub data Practice { key id: Text, message: Text, reading: Reading, feedback: Feedback, to_say: Sentence? }
 
 export query of_message(user: User, db: State, id: Text) -> Practice {
   claim if succeeds {
@@ -21,12 +23,21 @@ export query of_message(user: User, db: State, id: Text) -> Practice {
 
   viewer = access.viewer(db, user)
   message = access.message(db, viewer, id)
+  told = access.feedback(db, viewer, id)
   Practice {
     id,
     message: message.text,
     reading: message.reading,
-    feedback: access.feedback(db, viewer, id),
+    to_say: sentence_for(message, told),
+    feedback: told,
   }
+}
+
+// This is made from his cards alone, so it's within his number too.
+fn sentence_for(message: Message, told: Feedback) -> Sentence? {
+  standing = told.corrections.filter(shown => shown.standing is :agreed | :chosen)
+  if standing.is_empty() { return none }
+  Sentence(message.text, message.reading, standing.map(shown => shown.change))
 }
 
 // He asks to see up to `count` corrections on this message. That's the number in all, so sending

@@ -3,6 +3,7 @@ import calls { Edit, Seen }
 import server/backend { fake_user }
 import ../share/changes { Change }
 import ../share/parts { Part }
+import ../share/sentence { bracketed }
 import ./corrections
 import ./dispute { Decision, Dispute }
 import ./feedback { Correction }
@@ -221,6 +222,20 @@ fn Model.shown(self, usual: Size) -> List<Correction> {
   })
 }
 
+// "Now say it", with square brackets round what's highlighted.
+fn Model.to_say(self, usual: Size) -> Text? {
+  standing = @shown(usual).filter(it => it.standing is :agreed | :chosen)
+  if standing.is_empty() { return none }
+
+  var spots: List<Text> = ["", "oko", "", "si", "", "oja", ""]
+  for Correction { change, .. } in standing {
+    for spot in change.first..=change.last { spots[spot] = "" }
+    if not change.words.is_empty() { spots[change.first] = "[{change.words}]" }
+  }
+
+  spots.filter(words => not words.is_empty()).join(" ")
+}
+
 fn Model.prompt(self, usual: Size) -> PromptKind? {
   shown = @shown(usual).size
   if shown < max(usual, @asked) and @best_unopened() is not none { return :ready }
@@ -378,9 +393,11 @@ fn World.check(self) {
   var times = Map<Text, Int>()
   for id in Sent.all {
     model = @models[Int(id)]
-    (told, shown) = (corrections.of_message(dan, @db, id.name).feedback, model.shown(@usual))
+    practice = corrections.of_message(dan, @db, id.name)
+    (told, shown) = (practice.feedback, model.shown(@usual))
     best = model.best_unopened()
     expect told.corrections == shown
+    expect practice.to_say.map(it => bracketed(it)) == model.to_say(@usual)
     expect told.has_more == (model.opened.size > shown.size or best is not none)
     expect told.is_overtaken == (best is some(it) and shown.any(had => had.votes < model.votes(it)))
     expect told.waits_for_elder == model.offered().any(it => model.standing(it) is :disputed)

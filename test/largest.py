@@ -66,6 +66,11 @@ def first_version(message, text, leaves_marks=False):
     }
 
 
+def spoken(practice):
+    sentence = practice["to_say"]
+    return "".join(it["before"] + it["text"] for it in sentence["phrases"]) + sentence["ending"]
+
+
 def play(log_path):
     dan = eventually(lambda: signed_in("dan"))
     dan.call("people/introduce_myself", name="Dan", part="learner")
@@ -104,8 +109,10 @@ def play(log_path):
     message_id = dan.call("chat/send", text=message)
     bisi.timed("versions/save", id=message_id, typed=first_version(message, "à á a " * 250))
     dan.timed("corrections/open", id=message_id, count=1000)
-    corrections = dan.timed("corrections/of_message", id=message_id)["feedback"]["corrections"]
+    practice = dan.timed("corrections/of_message", id=message_id)
+    corrections = practice["feedback"]["corrections"]
     assert [correction["change"]["words"] for correction in corrections] == ["à á a"] * 250
+    assert spoken(practice) == "à á a " * 250
 
     print("a message of 500 words, with a ticked version of 1,000 that changes every one")
     message = "a " * 500
@@ -120,8 +127,17 @@ def play(log_path):
         call("settling/give_marks", message_id=message_id, seen=dispute, change=change, typed=marked)
     assert mama.timed("settling/open_count") == HISTORY + 501
     dan.timed("corrections/open", id=message_id, count=1000)
-    corrections = dan.timed("corrections/of_message", id=message_id)["feedback"]["corrections"]
+    practice = dan.timed("corrections/of_message", id=message_id)
+    corrections = practice["feedback"]["corrections"]
     assert " ".join(it["change"]["words"] for it in corrections) == " ".join(["ẹ́"] * 1000)
+    assert spoken(practice) == "ẹ́ " * 1000
+
+    print("a message of 500 words, with a version that leaves out all but one")
+    message = "b," + "a," * 499
+    message_id = dan.call("chat/send", text=message)
+    bisi.timed("versions/save", id=message_id, typed=first_version(message, "b"))
+    dan.timed("corrections/open", id=message_id, count=1000)
+    assert spoken(dan.timed("corrections/of_message", id=message_id)) == "b" + "," * 500
 
 
 with tempfile.TemporaryDirectory() as folder:
