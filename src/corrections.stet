@@ -10,7 +10,13 @@ import ./state { Message, State }
 pub type Usual = state.Usual
 
 // `to_say` is his message with his corrections put in, if any of them stands.
-pub data Practice { key id: Text, message: Text, reading: Reading, feedback: Feedback, to_say: Sentence? }
+pub data Practice {
+  key id: Text,
+  message: Text,
+  reading: Reading,
+  feedback: Feedback,
+  to_say: Sentence?,
+}
 
 export query of_message(user: User, db: State, id: Text) -> Practice {
   claim if succeeds {

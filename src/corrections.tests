@@ -101,7 +101,8 @@ test "he opens two corrections, asks for a third, and goes back to two" with sce
     expect tab.texts(css(".votes")) == ["3 of 3 relatives", "2 of 3 relatives"]
     expect tab.count(css(".dots i")) == 6 and tab.count(css(".dots .filled")) == 5
     expect tab.texts(css(".corrections .badge")) == ["Spelling", "Tones and underdot"]
-    expect tab.texts(css("mark")) == ["oja", "lana"]
+    expect tab.texts(css(".wrote mark")) == ["oja", "lana"]
+    expect tab.texts(css("mark")) == ["oja", "lana", "ọjà", "lánàá"]
     expect tab.texts(css(".tune small")) == ["mi", "do", "mi", "re", "do"]
     expect tab.texts(css(".tune .low b")) == ["nà", "jà"]
     expect not tab.has_text(css("body"), "lọ") and not tab.has_text(css(".chat"), "ọjà")

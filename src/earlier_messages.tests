@@ -84,7 +84,9 @@ test "a correction stays on its word, and a new version agrees with it" with sce
 
     his = dan.open_tab("/messages/{id}/corrections")
     expect his.texts(css(".rewording")) == ["lana becomes lánàá"]
-    expect his.texts(css("mark")) == ["lana"] and his.texts(css(".votes")) == ["2 of 2 relatives"]
+    expect his.texts(css(".wrote mark")) == ["lana"]
+    expect his.texts(css(".votes")) == ["2 of 2 relatives"]
+    expect his.texts(css(".to-say blockquote, .to-say mark")) == ["{before} lánàá", "lánàá"]
     expect his.is_visible("There's nothing else to see for now.")
     expect mama.send(Server.settling.open_count()) == 0
   })

@@ -1,6 +1,7 @@
 // How a change is drawn, for the relative who makes it, the elder and the learner.
 import icons { Icon }
 import ../../share/changes { Change }
+import ../../share/sentence { Sentence }
 import ../../share/wording
 import ../../share/wording { Wording }
 import ../../share/words { Reading }
@@ -17,6 +18,17 @@ pub view Quoted(message: Str, reading: Reading, changes: List<Change>) {
         <mark>{piece.text}</mark>
       }
     }
+  </blockquote>
+}
+
+// A message with its corrections put in, and the new words highlighted.
+pub view Corrected(sentence: Sentence) {
+  <blockquote lang="yo">
+    for phrase in sentence.phrases key phrase.first {
+      {phrase.before}
+      if phrase.is_new { <mark>{phrase.text}</mark> } else { {phrase.text} }
+    }
+    {sentence.ending}
   </blockquote>
 }
 

@@ -5,7 +5,7 @@ import ../../share/words { Reading }
 import ../../src/corrections
 import ../../src/feedback { Correction, Feedback }
 import ../../src/review { Standing }
-import ./change_views { Quoted, Rewording, Votes }
+import ./change_views { Corrected, Quoted, Rewording, Votes }
 import ./chat_room { ChatRoom }
 import ./pane { Pane }
 import ./tune { Tune }
@@ -17,7 +17,7 @@ view CorrectionsPane(id: Text) at "/messages/{id}/corrections" in ChatRoom {
 
   <title>"Your corrections"</title>
   <Pane title="Your corrections">
-    <section class="stack">
+    <section class="stack wrote">
       <h3>"You wrote"</h3>
       <Quoted
         message={@practice.message}
@@ -37,6 +37,12 @@ view CorrectionsPane(id: Text) at "/messages/{id}/corrections" in ChatRoom {
           />
         }
       </ol>
+    }
+    if @practice.to_say is some(sentence) {
+      <section class="stack to-say">
+        <h3>"Now say it"</h3>
+        <Corrected sentence={sentence}/>
+      </section>
     }
     <section class="stack next" tabindex="-1">
       <NextStep feedback={@feedback} on.ask={await Server.corrections.open(id, value)}/>
