@@ -1,6 +1,6 @@
 // Puts corrections into the learner's message, so that he can say the whole of it aloud.
 import unicode
-import ./changes { Change, Spot, is_gap }
+import ./changes { Change, Spot, is_gap, spot_of_word }
 import ./wording { capitalized_like }
 import ./words
 import ./words { Reading, Word }
@@ -13,12 +13,25 @@ pub data Sentence { phrases: List<Phrase>, ending: Text }
 
 // The changes may be in any order, but no two may share a spot.
 pub fn Sentence.new(message: Str, reading: Reading, changes: [Change]) -> Sentence {
+  claim result.is_made_from(message, reading, changes)
+
   his = words.split(message, reading)
   if his.is_empty() { panic("only a message that has words can be retyped") }
 
   // `left_over` is all that stays between the last phrase and any words that were then left out.
   var phrases = List<Phrase>(), left_over = Text(message[..his[0].start])
   for spot in 0..=2 * his.size {
+    invariant every done in phrases {
+      done.first < spot and is_true_phrase(done, message, his, changes)
+    }
+
+    invariant are_parted(phrases, message, his)
+    invariant every passed in 0..spot {
+      if needs_phrase(passed, changes) {
+        any done in phrases { done.first == passed }
+      }
+    }
+
     var phrase = phrase_at(spot, message, his, changes) else continue
     if phrase.text.is_empty() {
       if not phrases.is_empty() { left_over.add(without_last_spaces(phrase.before)) }
@@ -83,3 +96,61 @@ fn parting(previous: Phrase, next: Phrase, between: Str) -> Text {
 }
 
 fn parts_words(between: Str) -> Bool { words.split("a" + between + "a").size > 1 }
+
+// ## What it means for a sentence to be right
+
+pub spec fn Sentence.is_made_from(self, message: Str, reading: Reading, changes: [Change]) -> Bool {
+  his = words.split(message, reading)
+  (every phrase in @phrases { is_true_phrase(phrase, message, his, changes) })
+    and are_parted(@phrases, message, his)
+    and every spot in 0..=2 * his.size {
+      if needs_phrase(spot, changes) {
+        any phrase in @phrases { phrase.first == spot }
+      }
+    }
+}
+
+// What's highlighted is the words of one of the changes, perhaps with a capital. Anything else is a
+// word that none of them touches, exactly as he typed it.
+spec fn is_true_phrase(phrase: Phrase, message: Str, his: [Word], changes: [Change]) -> Bool {
+  index = phrase.first / 2
+  if phrase.is_new {
+    any change in changes { phrase.gives(change) }
+  } else {
+    phrase.first == spot_of_word(index)
+      and phrase.last == phrase.first
+      and index < his.size
+      and phrase.text == message[his[index].start..his[index].end]
+      and every change in changes { not change.covers(phrase.first) }
+  }
+}
+
+pub spec fn Phrase.gives(self, change: Change) -> Bool {
+  @first == change.first
+    and @last == change.last
+    and (@text == change.words or @text == wording.capitalized(change.words))
+}
+
+// This spot has a word that no change touches, or is where a change's new words begin.
+spec fn needs_phrase(spot: Spot, changes: [Change]) -> Bool {
+  (not is_gap(spot) or any change in changes { change.covers(spot) }) and every change in changes {
+    if change.covers(spot) { change.first == spot and not change.words.is_empty() }
+  }
+}
+
+// The phrases are in the message's order, and no two run together.
+spec fn are_parted(phrases: [Phrase], message: Str, his: [Word]) -> Bool {
+  every at in 1..phrases.size { is_parted_from(phrases[at - 1], phrases[at], message, his) }
+}
+
+// Between them is a space, something else that parts two words, or all that he typed there.
+spec fn is_parted_from(previous: Phrase, next: Phrase, message: Str, his: [Word]) -> Bool {
+  index = next.first / 2
+  previous.first < next.first
+    and (next.before.starts_with(" ")
+      or parts_words(next.before)
+      or (0 < index < his.size
+        and previous.last == spot_of_word(index - 1)
+        and his[index - 1].end < his[index].start
+        and next.before.ends_with(message[his[index - 1].end..his[index].start])))
+}

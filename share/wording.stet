@@ -40,7 +40,12 @@ fn place_of_gap(message: Str, all_words: [Word], index: Size) -> Text {
 }
 
 pub fn capitalized_like(model: Str, text: Str) -> Text {
-  if not unicode.is_upper(model.chars.list()[0]) { return text }
+  if unicode.is_upper(model.chars.list()[0]) { capitalized(text) } else { text }
+}
+
+pub fn capitalized(text: Str) -> Text {
+  claim result.is_empty() == text.is_empty()
+
   initial = unicode.first_graphemes(text, 1)
   unicode.upper(initial) + text[initial.size..]
 }

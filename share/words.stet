@@ -20,14 +20,17 @@ pub data Word { start: Size, end: Size, key: Text }
 // Punctuation and emoji belong to no word, apart from a hyphen or an apostrophe inside one.
 pub fn split(text: Str, reading: Reading = :revised) -> List<Word> {
   claim every word in result { is_whole_word(word, text) }
+  claim are_spaced_out(result)
 
   padded = text + " "
   var words = List<Word>(), start: Size? = none, end: Size = 0, next: Size = 0
   for sign in padded.chars {
     invariant padded.is_boundary(next) and _rest == padded[next..]
     invariant every word in words { is_whole_word(word, text) }
+    invariant are_spaced_out(words)
+      and if words.last() is some(last) { last.end < (start else next) }
     invariant if start is some(from) {
-      from <= end <= min(next, text.size)
+      from < end <= min(next, text.size)
         and text.is_boundary(from)
         and text.is_boundary(end)
         and (end == next or not starts_with_mark(text[end..]))
@@ -89,6 +92,13 @@ spec fn is_whole_word(word: Word, text: Str) -> Bool {
     and text.is_boundary(word.end)
     and word.key == key_of(without_symbols(text[word.start..word.end]))
     and not starts_with_mark(text[word.end..])
+}
+
+// No word is empty, and there's something between each and the next.
+spec fn are_spaced_out(words: [Word]) -> Bool {
+  every at, word in words {
+    word.start < word.end and (at == 0 or words[at - 1].end < word.start)
+  }
 }
 
 spec fn starts_with_mark(text: [u8]) -> Bool {

@@ -4,7 +4,8 @@ import server/private_rows { Private }
 import ../share/sentence { Sentence }
 import ../share/words { Reading }
 import ./access
-import ./feedback { Feedback }
+import ./feedback { Correction, Feedback }
+import ./review { Review }
 import ./state { Message, State }
 
 pub type Usual = state.Usual
@@ -27,9 +28,21 @@ export query of_message(user: User, db: State, id: Text) -> Practice {
   claim succeeds == (db.part_of(user.id) != :waiting and access.is_his_practice(db, user.id, id))
   claim if succeeds { access.is_true_feedback(result.feedback, db, user.id, id) }
 
+  // The sentence has just those of his corrections that still stand, and is there if any does.
+  claim if succeeds {
+    review = access.saved_review(db, id)
+    standing = access.within_number(db, user.id, id).filter(change => review.stands(change))
+    db.messages.row(id) is some(written) and match result.to_say {
+      none => standing.is_empty()
+      some(sentence) =>
+        not standing.is_empty() and sentence.is_made_from(written.text, written.reading, standing)
+    }
+  }
+
   viewer = access.viewer(db, user)
   message = access.message(db, viewer, id)
   told = access.feedback(db, viewer, id)
+  proof cards_show_what_stands(told.corrections, access.saved_review(db, id))
   Practice {
     id,
     message: message.text,
@@ -44,6 +57,15 @@ fn sentence_for(message: Message, told: Feedback) -> Sentence? {
   standing = told.corrections.filter(shown => shown.standing is :agreed | :chosen)
   if standing.is_empty() { return none }
   Sentence(message.text, message.reading, standing.map(shown => shown.change))
+}
+
+proof fn cards_show_what_stands(cards: [Correction], review: Review) {
+  require every card in cards {
+    (card.standing is :agreed | :chosen) == review.stands(card.change)
+  }
+
+  claim cards.filter(card => card.standing is :agreed | :chosen).map(card => card.change)
+    == cards.map(card => card.change).filter(change => review.stands(change))
 }
 
 // He asks to see up to `count` corrections on this message. That's the number in all, so sending
