@@ -4,7 +4,7 @@ A family chat for someone who is learning Yoruba. His relatives answer him as th
 
 A relative who doesn't type tone marks or underdots can tick "Leave the marks to others". Their words then take their marks from another relative's version, or wait for an elder to give them.
 
-There are keys for tone marks and underdots, each correction is drawn as do, re and mi, and a notebook gathers the ones that keep coming up. NOTES.md has the rules.
+There are keys for tone marks and underdots, each correction is drawn as do, re and mi, "Now say it" puts his corrections into his message, and a notebook gathers the ones that keep coming up. NOTES.md has the rules.
 
 Splitting a word into two or three, or joining two or three, is one change. A split into four or more words, or a join of that many, may come as several changes, so he could be given just part of it. The same goes for a moved word, and for a split that restores a vowel.
 
@@ -49,6 +49,7 @@ The proofs cover calls that return, and take Stet's store and its Unicode tables
 **What's shown:**
 - The chat's messages come back the same, whatever versions and corrections there are. A relative's pane comes back the same, whatever versions the others have (src/privacy.stet).
 - A message's corrections are given only to its author. He gets just those that he has opened, up to his number, each with its true count and whether it still stands. Disputes are given only to an elder who didn't write the message (src/access.stet).
+- "Now say it" is sent just when one of those corrections stands. Whatever it highlights is the words of one that stands, perhaps with a capital, so it has none that was taken back, turned down or is waiting. The new words of each are there, in the message's order. Its other words are just those that no such correction touches, exactly as he typed them. Between any two is a space, something else that the app reads as parting two words, or all that he typed between them (src/corrections.stet, share/sentence.stet).
 - The elder's two lists are no longer than her page asked for (src/settling.stet). Their order and their counts are only tested.
 - Each entry in his notebook is one of those corrections, and still stands (src/notebook.stet).
 - A prompt has no words but its message's own. It says that corrections are ready only if he has room for one, and that he has opened some only if they're within his number (src/prompts.stet).
@@ -61,6 +62,7 @@ The proofs cover calls that return, and take Stet's store and its Unicode tables
 - That two versions are lined up as a person would line them up, and that a version with his own words has no changes. That includes a split or a join that changes a letter, or is in a version with some other kind of change. If that change is right beside it there may be two readings, as NOTES.md shows.
 - That no screen says that relatives differed when they didn't, when he's praised, which chosen changes can have their marks changed, and how a new version's box starts.
 - That the notebook leaves nothing out and counts rightly, that a prompt appears when it should, and that the elder's screen lists each dispute and accepts a decision. src/model.tests compares these with a plain model.
+- Which spaces and punctuation "Now say it" keeps, and when its new words get a capital. share/sentence.tests compares those with a plain model, and reads the sentence back to check that no words have run together.
 - That a message from before the reading of words was revised keeps its corrections on the same words, on each screen (src/earlier_messages.tests).
 - Races. The model tries all 720 orders of six calls, for two devices that ask at once and for two elders who settle at once. Under `--thorough`, each race also runs through the server with 128 different timings, and so does one between two elders who give marks.
 - That no other query shows a version, an unopened correction or who made a change. Those tables are private, and tests compare the replies with and without each secret.
@@ -70,7 +72,7 @@ The proofs cover calls that return, and take Stet's store and its Unicode tables
 Nobody is shown who made a change, but in a small family he may guess, and the server's files record it. An elder is trusted, since one who retypes every word differently sees the others' changes. She can also tell that a change came from a ticked version. An organizer could also invite themselves as an elder under a second address. No Yoruba speaker has checked the few Yoruba phrases on the page.
 
 ## The code
-- share/ has the Yoruba: words, marks, and comparing two versions. The server and the page both use it, and its lemmas are in share/proofs/.
+- share/ has the Yoruba: words, marks, comparing two versions, and putting corrections into a message. The server and the page both use it, and its lemmas are in share/proofs/.
 - src/ is the server. Start with state.stet, rules.stet and access.stet. marking, tally, review, dispute, lesson and feedback are plain functions on one message's changes, and routes.stet lists the files that the page calls. The longer lemmas are in src/proofs/.
 - site/ is the page, which starts in site/src/app.stet.
 
