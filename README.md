@@ -18,55 +18,65 @@ Open http://127.0.0.1:8080, sign in with that address, and say what your own par
 `stet run --watch` serves it at http://127.0.0.1:8081 while you work on it. That and `stet test` need Node 22.15 or later, the page tests need Chromium, and `stet test --scripts` needs Python 3 too.
 
 ## What's proved
-The proofs cover calls that return, and take Stet's store and its Unicode tables on trust.
+The proofs are about the server, and not about how the page draws its replies. They cover calls that return, and take Stet's store and its Unicode tables on trust.
 
-**For every change to the saved data,** whichever route makes it (src/rules.stet):
-- Only the learner opens corrections on his message, and the record of those that he has opened never loses one. Nobody else can change his number.
-- His usual number changes only to the one that he sent. A message's record changes only if the last number that he sent was for that message, and never grows past it. Only the two mutations in src/corrections.stet can say what he sent.
-- Only a relative or an elder retypes a message, and it has to be a learner's and not their own. They have one version of it, in their own name.
+A *version* is a relative's retyping of a message. It's *ticked* if it leaves the marks to others, and a change whose marks it leaves is *unmarked*. Two changes *match* if they differ only in their marks. A *ruling* is an elder's decision on a word, and a change *stands* if he may be given it.
+
+**Who can change what,** whichever route they use (src/rules.stet):
+- Only the learner opens corrections on his message. The record of those that he has opened never loses one while the message exists.
+- Only he changes his usual number, and only to the one that he sent. Corrections are opened on a message only if his last request was for that message, and never beyond the number that he asked for.
+- Only a relative or an elder retypes a message, and it has to be a learner's and not their own. Each has at most one version of it, which nobody else can write.
 - Only an elder settles a word, and not in their own message. Saving or taking back a version never changes a ruling.
-- Only the family writes in the chat. A message is never edited, only its author deletes it, and its versions and corrections go with it.
+- Only the family writes in the chat, each from their own account. Two accounts may have the same name.
+- A message is never edited, only its author deletes it, and its versions and corrections go with it.
 - Saving a version, settling a word or opening a correction never posts a message.
 - Only an organizer gives out parts.
 
-**From a version to its changes** (share/words.stet, share/compare.stet, share/unmarked.stet, src/versions.stet):
-- Two words in Yoruba's letters are the same just when they have the same small letters with the same tone marks and underdots. Two words are the same if they differ only in which hyphen or apostrophe they have. A mark is never cut off the end of a word. Where a word otherwise begins and ends is only tested, and that includes not cutting it at a hyphen or an apostrophe.
-- The changes that are saved with an unticked version, put into his message, give the words that the relative typed. None replaces more than three of his words, no two touch the same word, and if there are none, the words are the same.
-- If a whole unticked version only marks words, splits them in two or three and joins two or three, and keeps their letters, each change has all the letters of the words that it replaces. So none is half of a split or a join. Taking the marks off to compare those letters is only tested.
-- A version is saved with its box as it was sent, and that's remembered for the relative. Each change in a ticked one needs marks or leaves a word out, and no two touch the same word. Which changes it keeps, and their words, are only tested.
+**Finding a version's changes** (share/words.stet, share/compare.stet, share/unmarked.stet, src/versions.stet):
+- Two words in Yoruba's letters are the same just when they have the same letters, tone marks and underdots. Capitals make no difference, and nor does which hyphen or apostrophe was typed.
+- A mark is never cut off the end of a word. Where a word otherwise begins and ends is only tested, and older messages are still cut at some hyphens and apostrophes (NOTES.md).
+- Making all of an unticked version's changes to his message gives the words that the relative typed. No change replaces more than three of his words, and no two touch the same word.
+- If an unticked version does nothing but add or change marks, split words in two or three and join two or three, no change is half of a split or a join. The proof goes by the words' letters, and taking the marks off to compare those is only tested.
+- A version is saved with its box as it was sent, and that's remembered for the relative. Each change in a ticked one is unmarked or leaves a word out, and no two touch the same word. Which changes it has, and their words, are only tested.
 
-**From the changes to his corrections** (src/access.stet, src/marking.stet, src/tally.stet, src/review.stet, src/lesson.stet):
-- No word stands unless an unticked version has it, or an elder chose it, with just those marks. A change that still needs marks never stands.
-- An unmarked change becomes the match that the earliest ruling on its words chose, or else the unticked versions' only match, or else stays as it is. A relative who ticks the box counts toward just one change at any word.
-- A change's count is the number of relatives whose version of that message has it, or has an unmarked change that has become it. The highest count is ranked first, and a tie goes to the earlier word. The ranking is the same whoever made which changes.
-- Where relatives changed a word differently, a change stands only if an elder chose it over all the others. The chosen change does stand, if it also wins at any other word that it covers, and at any gap between those that has an added word or a ruling. If the elder kept his own word, no change to it stands, even when only one is left. A change that has its marks and that nobody opposes stands, unless a ruling in force says otherwise or the latest ruling turned it down.
-- No change stands that the latest ruling on any of its words turned down, even if that ruling has lapsed, and that includes any marking of an unmarked change that it turned down. While no ruling is in force on a word and someone makes such a change to it, or one that needs marks, the word is among the message's waiting disputes.
-- A ruling is in force just while the elder has seen every change to that word, or a match for one that needs marks, and someone still makes the chosen one. So one that has lapsed comes back.
-- The disputes that are found in a message include every word that relatives changed differently, with all its changes. Unless it has a change that was turned down or needs marks, one that's waiting has at least two changes, and isn't about a gap where nobody adds a word. A decision that's accepted takes effect at the words that the elder was shown, and at no others, and leaves no ruling between them. The exception is a word where an unmarked change to several words has marks chosen for it at another, which she wasn't shown.
+It isn't proved that a new word is otherwise paired with the right word of his, or that two relatives who make the same repair get the same change. Both sometimes fail, as REVIEWS.md shows. All that follows takes each version's changes as they were found.
+
+**Counting and settling** (src/access.stet, src/marking.stet, src/tally.stet, src/review.stet, src/dispute.stet, src/settling.stet, src/lesson.stet):
+- No word stands unless an unticked version has it, or an elder chose it, with just those marks. A change that's still unmarked never stands.
+- An unmarked change takes the marks of a match that an elder chose, going by the earliest word if she chose several. Failing that, it takes those of the unticked versions' match, if there's just one. A relative who ticks the box counts toward just one change at any word.
+- A change's count is the number of relatives whose version has it, or has an unmarked change that has taken its marks. The highest count is ranked first, and a tie goes to the earlier word. The ranking doesn't depend on who wrote which version.
+- A change that has its marks and that nobody opposes stands, unless a ruling holds it back.
+- Where relatives changed a word differently, a change stands only if an elder chose it over all the others. The one that she chose does stand, but a change to several words has to win at each of them, and at any gap between them that has an added word or a ruling. If she kept his own word, no change to it stands, even when only one is left.
+- A ruling is in force just while the elder has seen every change to that word, and someone still makes the one that she chose. So one that has lapsed can come back. She has seen an unmarked change if she saw a match.
+- No change stands that the latest ruling on any of its words turned down, even if that ruling has lapsed. Turning down an unmarked change turns down every marking of it.
+- A word that no ruling in force covers waits for an elder if its change was turned down or is still unmarked.
+- A message's disputes include every word that relatives changed differently, with all its changes. A word waits only for that, or for a change that was turned down or is unmarked.
+- A decision that's accepted is saved for just the words that the elder was shown, and takes effect at each. The exception is where an unmarked change to several words then takes marks from another word's ruling, which she wasn't shown.
 - The marks that an elder gives are only accepted if her words match a change that she was shown. They're then her decision, and no version changes.
-- Asking for corrections on a message of his that can be retyped always succeeds while he's in the family, and saves the number that he sent. It fills that number if enough changes stand, each time with the best of those that he doesn't have.
+- While he's in the family, he can always ask for corrections on a message of his that can be retyped. He gets as many as he asked for if enough changes stand, each the best of those that he doesn't have.
 
-**What's shown:**
-- The chat's messages come back the same, whatever versions and corrections there are. A relative's pane comes back the same, whatever versions the others have (src/privacy.stet).
-- A message's corrections are given only to its author. He gets just those that he has opened, up to his number, each with its true count and whether it still stands. Disputes are given only to an elder who didn't write the message (src/access.stet).
-- "Now say it" is sent just when one of those corrections stands. Whatever it highlights is the words of one that stands, perhaps with a capital, so it has none that was taken back, turned down or is waiting. The new words of each are there, in the message's order. Its other words are just those that no such correction touches, exactly as he typed them. Between any two is a space, something else that the app reads as parting two words, or all that he typed between them (src/corrections.stet, share/sentence.stet).
+**What the server sends:**
+- The chat's messages come back the same, whatever versions and corrections there are. What a relative is sent to retype a message is the same, whatever versions the others have (src/privacy.stet).
+- A message's corrections are given only to its author. He gets just those that he has opened, up to his number, each with its count and whether it still stands. Disputes are given only to an elder who didn't write the message (src/access.stet).
+- "Now say it" is sent just when one of his cards stands. It highlights the new words of each card that stands, in the message's order, and nothing else. So no highlight was taken back, was turned down or is waiting (src/corrections.stet).
+- Each word of his that those cards don't touch is in that sentence exactly as he typed it, and no two words run together, going by how the app reads words (share/sentence.stet). What comes between its words and at its ends is otherwise only tested, and that includes having no stray or left-out word there. So is that a new word keeps its letters and marks when it gets a capital.
 - The elder's two lists are no longer than her page asked for (src/settling.stet). Their order and their counts are only tested.
-- Each entry in his notebook is one of those corrections, and still stands (src/notebook.stet).
-- A prompt has no words but its message's own. It says that corrections are ready only if he has room for one, and that he has opened some only if they're within his number (src/prompts.stet).
+- Each entry in his notebook is a correction that he has opened, that's within his number and that still stands (src/notebook.stet).
+- The button under a message carries no words but that message's. It says that corrections are ready only if he has room for one, and that he has opened some only if they're within his number (src/prompts.stet).
 
 ## What's checked as it runs
 - The rules on saved data are checked again at every change. A start also checks that nothing has outlived its message.
 - A ruling is saved under its own word, and someone whose invitation is withdrawn has never chosen a number. The proofs above rest on these two, and a call that finds either false is refused.
 
 ## What's only tested
-- That two versions are lined up as a person would line them up, and that a version with his own words has no changes. That includes a split or a join that changes a letter, or is in a version with some other kind of change. If that change is right beside it there may be two readings, as NOTES.md shows.
+- That two versions are lined up as a person would line them up, and that a version with his own words has no changes. That includes a split or a join that changes a letter, or is in a version with some other kind of change. If that change is right beside it there may be two readings, as NOTES.md shows. REVIEWS.md has cases that are lined up wrongly.
 - That no screen says that relatives differed when they didn't, when he's praised, which chosen changes can have their marks changed, and how a new version's box starts.
-- That the notebook leaves nothing out and counts rightly, that a prompt appears when it should, and that the elder's screen lists each dispute and accepts a decision. src/model.tests compares these with a plain model.
+- That the notebook leaves nothing out and counts rightly, that the button under a message appears when it should, and that the elder's screen lists each dispute and accepts a decision. src/model.tests compares these with a plain model.
 - Which spaces and punctuation "Now say it" keeps, and when its new words get a capital. share/sentence.tests compares those with a plain model, and reads the sentence back to check that no words have run together.
 - That a message from before the reading of words was revised keeps its corrections on the same words, on each screen (src/earlier_messages.tests).
 - Races. The model tries all 720 orders of six calls, for two devices that ask at once and for two elders who settle at once. Under `--thorough`, each race also runs through the server with 128 different timings, and so does one between two elders who give marks.
 - That no other query shows a version, an unopened correction or who made a change. Those tables are private, and tests compare the replies with and without each secret.
-- That what's saved as a message is what was sent, and that the chat lists it.
+- That what's saved as a message is what was sent, that the chat lists it, and that only the family can read the chat.
 - Accounts, how a change is put into words, and everything on the page.
 
 Nobody is shown who made a change, but in a small family he may guess, and the server's files record it. An elder is trusted, since one who retypes every word differently sees the others' changes. She can also tell that a change came from a ticked version. An organizer could also invite themselves as an elder under a second address. No Yoruba speaker has checked the few Yoruba phrases on the page.
