@@ -39,3 +39,44 @@ Each of these follows the written rules or is a stated limit. I saw each, and ea
 
 ### What's called proved
 The claims on "Now say it" cover its words and highlights, but don't limit the text between them or at its ends, or what capitalizing does to a word. In a copy I put a stray word where one was left out, repeated his last word at the end, and had a capital drop its underdot. `stet prove` still passed. The program makes none of those mistakes.
+
+## 2027-01-09, a second review, at 66aa7b2
+The people and the brackets are as above. The code hasn't changed since that review, and nothing that it lists is repeated here.
+
+**What I tried.**
+- About 70 more messages, with contractions, moved words, repeated words and several sentences.
+- An upgrade from the first release (5f3f34d) with saved versions, opened corrections and a page left open.
+- A history of 10,000 messages and 20,000 versions. The lists came back in about 0.1 s, and the server was back 0.3 s after a kill.
+- Joining while invited, replaced links and a removed person's, odd names, and ADMIN_EMAIL set to a member's address.
+- In Chromium: double clicks and taps, a card that arrives or changes under the elder's hand, sending on a slow connection, signing out and in as another in one tab, and being removed or given another part with the page open.
+
+I found no leak, lost data or panic. I couldn't try out/backup, since `stet deploy docker` needs a tool that wasn't installed.
+
+### Bugs
+**1. Two neighboring words that are each changed are taken for a split and a word to leave out, which can drop his "not".**
+- Input: Dan writes "Mo kò mọ̀" ("I don't know"). Bisi sends "Mi ò mọ̀", and Tunde sends "Mi kò mọ̀". Dan opens two.
+- Right: "Mo → Mi" from 2 of 2 relatives, then "kò → ò" from 1 of 2, which gives "[Mi] [ò] mọ̀". All three texts have three words, nobody split one or left one out, and SPEC.md compares word by word. Nothing needs an elder.
+- It did: his one card is "Leave out kò", which goes in his notebook too. "Now say it" has "Mo mọ̀" ("I know"). Mama is asked to choose between "Mo → Mi" and "Mo → Mi ò", and both she and Dan are told that relatives differed. If she chooses "Mi", he has "[Mi] mọ̀".
+- With Bisi's version alone and his number at 1, he has "[Mi ò] kò mọ̀".
+- Rule 13 excuses a split beside another change, but neither version has a split.
+
+**2. Where one sentence ends with a word like the next one's first, the change lands in the wrong sentence.**
+- Input: Dan writes "Mo ti dé. O dàbọ̀". Bisi sends "Mo ti dé o. Ó dàbọ̀", and Tunde sends "Mo ti dé. Ó dàbọ̀". Dan opens two.
+- Right: "O → Ó" from 2 of 2 relatives, since both made it, then add "o" after "dé" from 1 of 2. That gives "Mo ti dé [o]. [Ó] dàbọ̀".
+- It did: "O → Ó" from 1 of 2, and add "ó" after "O" from 1 of 2, which nobody did. "Now say it" has "Mo ti dé. [Ó] [ó] dàbọ̀".
+- It needs no disagreement. If three relatives all send Bisi's version, he gets add "ó" from 3 of 3, and "Mo ti dé. O [ó] dàbọ̀".
+- Leaving a word out goes wrong too. "Mo dé ilé. Ilé mi dára" as "Mo dé. Ilé mi dára" gives "Mo dé ilé. mi dára".
+- This is akin to the first review's bug 1, but here the words are alike and only the full stop tells them apart, so a cure for that one may miss it.
+
+**3. After an upgrade, two relatives who typed the very same version are said to differ.** This only affects a version that's still as an earlier release saved it.
+- Input: under 5f3f34d, Dan writes "Mo rii" and Bisi sends "Mo rí i". Start today's server on that data. Tunde sends "Mo rí i" too, and Dan opens two.
+- Right: "rii → rí i" from 2 of 2 relatives. NOTES.md lets Bisi's saved changes stay as they were, but rule 19 has no exception, and her own pane now lists just "rii → rí i".
+- It did: Dan gets add "i" from 1 of 2, "Mo rii [i]", and "Relatives put a word in different ways". Mama is told so too, and is offered "rí" or "rí i". She chooses "rí i", as both typed, and he has "Mo [rí i] [i]". Sending Bisi's version again puts it right, but nothing tells her to.
+
+### For the owner to decide
+1. **One relative who forgets the box can strip his correct marks.** Dan writes "Mo lọ sí ọjà". Three say that it's right, and Bisi sends an unticked "Mo lo si oja". He's taught "lọ → lo" and the rest, each from 1 of 4, and Mama isn't asked. Should those who kept his word count against a change?
+2. **A version that isn't the whole message, or has a remark in it, is taught as corrections.** If he writes "Mo lọ ọjà lana" and Bisi sends just "lánàá", his two are to leave out "Mo" and "lọ". "Mo lọ ọjà" as "Mo lọ ọjà. O káre!" has him say "Mo lọ ọjà [o káre]".
+3. **The tone keys mark the "n" of a nasal vowel.** Mama is given "fun" with the cursor at its end, and High tone makes "fuń", not "fún". That's accepted, and he's taught it and sings it as two syllables.
+4. **Some ways of typing an underdot count as other letters.** A flat line under the letter (U+0331) gives "lọ → lo̱", and a hook or a cedilla gives "Ẹ ṣé" as "[Ę] [şé]". Only U+0329 is the "short line" of NOTES.md.
+5. **The same repair uses a place each time that it occurs.** "Mo lo, mo lo, mo lo oja" as "Mo lọ, mo lọ, mo lọ ọjà" spends both of his places on "lo → lọ", and has him say "Mo [lọ], mo [lọ], mo lo oja".
+6. **Corrections on an older message can go unnoticed.** Once 50 messages have followed it, "For you" no longer says that they're ready. "Show earlier messages" also jumps to the top of the 50 that it adds, so he loses his place.
