@@ -1,0 +1,54 @@
+// Which word each of Dan's corrections lands on, and in which sentence.
+import test_tabs { css }
+import server/scenarios { wait }
+import ../share/sentence { bracketed }
+import ./chat { MessageText }
+import ./helpers { Family, gather, opened, retype, write }
+import ./main { play }
+import ./versions { VersionText }
+import ./corrections
+import ./settling
+
+// Dan opens all his corrections. This returns each card and its count, and then "Now say it".
+fn taught(family: Family, id: Str) -> List<Text> {
+  _ = opened(family.dan, id, 9)
+  tab = family.dan.open_tab("/messages/{id}/corrections")
+  wait(5s)
+  expect family.mama.send(Server.settling.open_count()) == 0
+  expect tab.is_visible("There's nothing else to see for now.")
+
+  sentence = family.dan.send(Server.corrections.of_message(id)).to_say else panic("a card stands")
+  said = bracketed(sentence)
+  on_page = tab.texts(css(".to-say blockquote"))
+  expect on_page == [said.replace("[", "").replace("]", "").replace("\n", " ")]
+
+  cards = tab.texts(css(".corrections .rewording, .corrections .votes, .corrections .remark"))
+  tab.close()
+  cards + [said]
+}
+
+// The first version is Bisi's, and any second is Tunde's.
+fn corrected(family: Family, message: MessageText, versions: [VersionText]) -> List<Text> {
+  id = write(family.dan, message)
+  for at, text in versions {
+    retype(if at == 0 { family.bisi } else { family.tunde }, id, text)
+  }
+
+  taught(family, id)
+}
+
+const both = "2 of 2 relatives"
+const one = "1 of 2 relatives"
+const alone = "1 of 1 relative"
+
+test "two neighbors that each change by a letter are two corrections" with scenarios, test_tabs {
+  play(() => {
+    family = gather()
+    expect corrected(family, "Mo kò mọ̀", ["Mi ò mọ̀", "Mi kò mọ̀"])
+      == ["Mo becomes Mi", both, "kò becomes ò", one, "[Mi] [ò] mọ̀"]
+    expect corrected(family, "Mi ò mọ̀", ["Mo kò mọ̀"])
+      == ["Mi becomes Mo", alone, "ò becomes kò", alone, "[Mo] [kò] mọ̀"]
+    expect corrected(family, "Mo lọ si oja", ["Mo lọ sọ́jà o"])
+      == ["si oja becomes sọ́jà", alone, "Add o after “oja”", alone, "Mo lọ [sọ́jà] [o]"]
+  })
+}
