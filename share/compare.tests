@@ -336,3 +336,46 @@ test "each end of a split is judged by itself" {
   expect changes("Ekaaroo", "Ẹ ẹ̀káàárọ̀ o") == [change(0, "ẹ"), change(1, "ẹ̀káàárọ̀ o")]
   expect changes("Kaaroo", "Káàárọ̀ o o") == [change(1, "káàárọ̀ o"), change(2, "o")]
 }
+
+// ## Short neighbors, which can pass for a split or a join that loses a vowel
+
+// An optional consonant and a vowel. Two of these differ by at most a letter if they share either,
+// or if neither has a consonant.
+data Short { consonant: Str, vowel: Vowel }
+
+fn all_short() -> List<Short> {
+  ["", "k", "l", "m", "n"].flat_map(consonant => Vowel.all.map(vowel => Short { consonant, vowel }))
+}
+
+fn Short.is_near(self, other: Short) -> Bool {
+  @consonant == other.consonant or @vowel == other.vowel
+}
+
+fn Short.bare(self) -> Text { @consonant + @vowel.bare }
+fn Short.marked(self) -> Text { @consonant + @vowel.marked }
+
+test "two neighbors that each differ by at most a letter are changed one for one" {
+  (short, added) = (all_short(), each("", "gbàgbé"))
+  addition: List<Change> = if added == "" { [] } else { [change(4, added)] }
+  for a in short {
+    for b in short {
+      // If a word has only moved, that's a swap, or one word left out and another added.
+      for c in short.filter(it => it.is_near(a) and it != b) {
+        for d in short.filter(it => it.is_near(b) and it != a) {
+          (message, version) = ("{a.bare()} {b.bare()}", "{c.marked()} {d.marked()} {added}")
+          expect changes(message, version)
+            == [change(1, c.marked()), change(3, d.marked())] + addition
+        }
+      }
+    }
+  }
+}
+
+test "a split or a join still loses its vowel if the word beside it is only marked" {
+  for next in all_short().filter(it => it.consonant != "") {
+    (bare, marked) = (next.bare(), next.marked())
+    expect changes("to {bare}", "tí ó {marked}") == [change(1, "tí ó"), change(3, marked)]
+    expect changes("ti o {bare}", "tó {marked}")
+      == [Change { first: 1, last: 3, words: "tó" }, change(5, marked)]
+  }
+}
