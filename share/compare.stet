@@ -35,10 +35,15 @@ data Token {
 data Ends { first: Size, last: Size }
 
 // One word can stand for a run of words if it has this outline, and ends that are at least as long.
-data Joining { outline: Text, least: Ends }
+data Joining { outline: Text, least: Ends, loses_vowel: Bool }
 
 // Turns `taken` of the learner's words into `given` of the relative's.
-data Step { taken: Size, given: Size }
+data Step { taken: Size, given: Size } where taken <= 3 and (taken > 0 or given <= 1)
+
+const pairing = Step { taken: 1, given: 1 }
+
+// The step to take from each position in the two texts that a way passes through.
+type Route = Map<(Int, Int), Step>
 
 // The first step of a way to the end of both texts, and the cost of all its steps.
 data Way { step: Step, cost: Int }
@@ -113,8 +118,7 @@ fn between(his_keys: [Text], their_keys: [Text]) -> List<Change> {
   claim come_whole(result, tokens(his_keys), tokens(their_keys))
 
   (his, theirs) = (tokens(his_keys), tokens(their_keys))
-  ways = cheapest_ways(his, theirs)
-  passed = waypoints(ways)
+  route = cheapest_route(his, theirs)
   var found = List<Change>(), i = 0, j = 0
   while i < his.size or j < theirs.size {
     invariant 0 <= i <= his.size and 0 <= j <= theirs.size
@@ -127,8 +131,8 @@ fn between(his_keys: [Text], their_keys: [Text]) -> List<Change> {
     invariant if can_respace(his, theirs, 0, 0) { can_respace(his, theirs, i, j) }
 
     step = match respacing_step(his, theirs, i, j) {
-      some(respacing) if respaces_to(passed, his, theirs, i, j) => respacing
-      else => ways[i][j].step
+      some(respacing) if respaces_to(route, his, theirs, i, j) => respacing
+      else => route[(i, j)]
     }
 
     (was, now) = (his_keys[i..i + step.taken], their_keys[j..j + step.given])
@@ -205,7 +209,7 @@ fn run_together(letters: [Text], outlines: [Text], count: Size) -> List<Joining>
   shorter = [run[1..], run[..count - 1]].map(rest => words.outline(rest.join("")))
   var joinings = elided(run)
     .filter(outline => not shorter.has(outline))
-    .map(outline => Joining { outline, least: Ends { first: 0, last: 0 } })
+    .map(outline => Joining { outline, least: Ends { first: 0, last: 0 }, loses_vowel: true })
 
   // If the run has the same outline without its first or last word, that word has been added, like
   // the "o" when "odabo" becomes "ó dàbọ̀ o". But a vowel hasn't if he typed it, as in "ekaaroo".
@@ -220,7 +224,7 @@ fn run_together(letters: [Text], outlines: [Text], count: Size) -> List<Joining>
     least.last = ends.last
   }
 
-  joinings.push(Joining { outline: whole, least })
+  joinings.push(Joining { outline: whole, least, loses_vowel: false })
   joinings
 }
 
@@ -284,21 +288,27 @@ const step_sizes: List<(Size, Size)> = [
   (1, 1), (1, 0), (0, 1), (1, 2), (2, 1), (1, 3), (3, 1), (2, 2),
 ]
 
-// The positions in the two texts that the cheapest way from their starts passes through.
-fn waypoints(ways: [List<Way>]) -> Set<(Int, Int)> {
-  var passed = Set<(Int, Int)>(), i = 0, j = 0
-  while not passed.has((i, j)) {
-    passed.add((i, j))
+fn cheapest_route(his: [Token], theirs: [Token]) -> Route {
+  ways = cheapest_ways(his, theirs)
+  var route = Route(), i = 0, j = 0
+  while i < his.size or j < theirs.size {
     step = ways[i][j].step
+    if step.taken == 2 and step.given == 2 and not is_swap(his[i..i + 2], theirs[j..j + 2]) {
+      route[(i, j)] = pairing
+      route[(i + 1, j + 1)] = pairing
+    } else {
+      route[(i, j)] = step
+    }
+
     (i, j) = (i + step.taken, j + step.given)
   }
 
-  passed
+  route
 }
 
-// Marks, splits and joins alone lead from `his[i]` and `theirs[j]` to a later waypoint, or to the
-// end.
-fn respaces_to(passed: Set<(Int, Int)>, his: [Token], theirs: [Token], i: Size, j: Size) -> Bool {
+// Marks, splits and joins alone lead from `his[i]` and `theirs[j]` to a later point on the route,
+// or to the end.
+fn respaces_to(route: Route, his: [Token], theirs: [Token], i: Size, j: Size) -> Bool {
   proved require i <= his.size, j <= theirs.size
 
   claim if can_respace(his, theirs, i, j) { result }
@@ -307,7 +317,7 @@ fn respaces_to(passed: Set<(Int, Int)>, his: [Token], theirs: [Token], i: Size, 
   while at_his < his.size or at_theirs < theirs.size {
     step = respacing_step(his, theirs, at_his, at_theirs) else return false
     (at_his, at_theirs) = (at_his + step.taken, at_theirs + step.given)
-    if passed.has((at_his, at_theirs)) { break }
+    if route.has((at_his, at_theirs)) { break }
   }
 
   true
@@ -336,8 +346,8 @@ fn respacing_step(his: [Token], theirs: [Token], i: Size, j: Size) -> Step? {
   none
 }
 
-// Returns none if the two runs of words can't be one change. Words that are split, joined or
-// swapped are one, since half of that change would teach something wrong.
+// Returns none if the two runs of words can't be one step. Words that are split, joined or
+// swapped are one change, since half of that change would teach something wrong.
 fn cost_of(his: [Token], theirs: [Token]) -> Int? {
   claim if is_respacing(his, theirs) or his.size + theirs.size == 1 { result is not none }
 
@@ -345,11 +355,47 @@ fn cost_of(his: [Token], theirs: [Token]) -> Int? {
     ([was], [now]) => pairing_cost(was, now)
     ([_], []) | ([], [_]) => adding_cost
     ([one], run) | (run, [one]) => splitting_cost(one, run)
-    ([a, b], [c, d])
-      if a.outline == d.outline and b.outline == c.outline and a.outline != b.outline =>
-        swapping_cost
+    _ if is_swap(his, theirs) => swapping_cost
+    _ if passes_for_elision(his, theirs) => 2 * respelling_cost
     else => none
   }
+}
+
+fn is_swap(his: [Token], theirs: [Token]) -> Bool {
+  ([a, b], [c, d]) = (his, theirs) else return false
+  a.outline == d.outline and b.outline == c.outline and a.outline != b.outline
+}
+
+// Two neighbors each differ by at most a letter, and could be misread as a split or a join that
+// loses a vowel. In "mo kò" as "mi ò", that would leave out the "kò". So they cost as little as
+// respellings.
+fn passes_for_elision(his: [Token], theirs: [Token]) -> Bool {
+  ([a, b], [c, d]) = (his, theirs) else return false
+  (elides_to(c, a) or elides_to(c, b) or elides_to(a, c) or elides_to(a, d))
+    and are_within_a_letter(a, c)
+    and are_within_a_letter(b, d)
+}
+
+// `first` and the word after it give `one` if they lose a vowel.
+fn elides_to(first: Token, one: Token) -> Bool {
+  first.with_next.any(joining => joining.loses_vowel and joining.gives(one))
+}
+
+fn are_within_a_letter(was: Token, now: Token) -> Bool {
+  (a, b) = (was.letters.chars.list(), now.letters.chars.list())
+  max(a.size, b.size) - shared_at_ends(a, b) <= 1
+}
+
+// How many letters two words have in common at their starts and at their ends.
+fn shared_at_ends<T: Equal>(a: [T], b: [T]) -> Size {
+  shorter = min(a.size, b.size)
+  var at_start = 0, at_end = 0
+  while at_start < shorter and a[at_start] == b[at_start] { at_start += 1 }
+  while at_start + at_end < shorter and a[a.size - 1 - at_end] == b[b.size - 1 - at_end] {
+    at_end += 1
+  }
+
+  at_start + at_end
 }
 
 // The cost of splitting `one` into the two or three words of `run`, or of joining them into it.
@@ -403,14 +449,7 @@ fn pairing_cost(was: Token, now: Token) -> Int {
 
   // Words that begin or end alike are likelier to be a pair.
   (a, b) = (was.outline.bytes, now.outline.bytes)
-  shorter = min(a.size, b.size)
-  var at_start = 0, at_end = 0
-  while at_start < shorter and a[at_start] == b[at_start] { at_start += 1 }
-  while at_start + at_end < shorter and a[a.size - 1 - at_end] == b[b.size - 1 - at_end] {
-    at_end += 1
-  }
-
-  replacing_cost - 6 * (at_start + at_end) / max(a.size, b.size)
+  replacing_cost - 6 * shared_at_ends(a, b) / max(a.size, b.size)
 }
 
 spec fn words_replaced(change: Change) -> Int { (change.last + 1) / 2 - change.first / 2 }
