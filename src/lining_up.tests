@@ -52,3 +52,19 @@ test "two neighbors that each change by a letter are two corrections" with scena
       == ["si oja becomes sọ́jà", alone, "Add o after “oja”", alone, "Mo lọ [sọ́jà] [o]"]
   })
 }
+
+test "a word is paired with the nearest in length of those in its place" with scenarios, test_tabs {
+  play(() => {
+    family = gather()
+    expect corrected(family, "Mo lọ market", ["Mo lọ sí ọjà", "Mo lọ sí market"])
+      == ["Add sí after “lọ”", both, "market becomes ọjà", one, "Mo lọ [sí] [ọjà]"]
+    expect corrected(family, "Mo lọ school", ["Mo lọ sí ilé-ìwé"])
+      == ["Add sí after “lọ”", alone, "school becomes ilé-ìwé", alone, "Mo lọ [sí] [ilé-ìwé]"]
+    expect corrected(family, "Mo dé home", ["Mo dé ilé o"])
+      == ["home becomes ilé", alone, "Add o after “home”", alone, "Mo dé [ilé] [o]"]
+    expect corrected(family, "O dé", ["Ẹ ti dé"])
+      == ["O becomes Ẹ", alone, "Add ti after “O”", alone, "[Ẹ] [ti] dé"]
+    expect corrected(family, "Mo ra shoes", ["Mo ra bàtà tuntun"])
+      == ["shoes becomes bàtà", alone, "Add tuntun after “shoes”", alone, "Mo ra [bàtà] [tuntun]"]
+  })
+}
