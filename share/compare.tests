@@ -355,7 +355,7 @@ fn Short.bare(self) -> Text { @consonant + @vowel.bare }
 fn Short.marked(self) -> Text { @consonant + @vowel.marked }
 
 test "two neighbors that each differ by at most a letter are changed one for one" {
-  (short, added) = (all_short(), each("", "dandan"))
+  (short, added) = (all_short(), each("", "dandan", "gbàgbé"))
   addition: List<Change> = if added == "" { [] } else { [change(4, added)] }
   for a in short {
     for b in short {
@@ -378,4 +378,41 @@ test "a split or a join still loses its vowel if the word beside it is only mark
     expect changes("ti o {bare}", "tó {marked}")
       == [Change { first: 1, last: 3, words: "tó" }, change(5, marked)]
   }
+}
+
+// ## Several words in the place of one
+
+// A word of the relative's. It has at most its first letter in common with his.
+data Unlike { size: Length, is_marked: Bool, begins_like_his: Bool }
+type Length = Size where 1 <= it <= 9
+type Unlikes = List<Unlike> where 2 <= it.size <= 5
+
+fn Unlike.text(self) -> Text {
+  letters = if @begins_like_his and @size > 1 { "setejebeg" } else { "etejebege" }
+  letters[..@size].replace("e", if @is_marked { "ẹ́" } else { "e" })
+}
+
+// The changes that pair his second word with one of these, and add the rest.
+fn pairing_with(partner: Size, run: [Text]) -> List<Change> {
+  (before, after) = (run[..partner].join(" "), run[partner + 1..].join(" "))
+  [change(2, before), change(3, run[partner]), change(4, after)].filter(it => it.words != "")
+}
+
+test "of several words that are unlike his, the first of the nearest in length is paired with it" (
+  run: Unlikes,
+) {
+  (his, texts) = (each("sul", "sulk", "sulky", "sulkily"), run.map(it => it.text()))
+  misses = run.map(it => (it.size - his.size).abs())
+  nearest = misses.find_where(miss => miss == misses.min()) else panic("there are some")
+  expect changes("mà {his} bá", "mà {texts.join(" ")} bá") == pairing_with(nearest, texts)
+}
+
+test "one that looks much like his is paired with it, whatever the others' lengths" (
+  run: Unlikes,
+  place: u8,
+) {
+  var texts = run.map(it => it.text())
+  at = Int(place) % (texts.size + 1)
+  texts.insert(at, each("súlkílý", "súl", "búlkí"))
+  expect changes("mà sulki bá", "mà {texts.join(" ")} bá") == pairing_with(at, texts)
 }
