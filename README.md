@@ -8,6 +8,8 @@ There are keys for tone marks and underdots, each correction is drawn as do, re 
 
 Splitting a word into two or three, or joining two or three, is one change. A split into four or more words, or a join of that many, may come as several changes, so he could be given just part of it. The same goes for a moved word, and for a split that restores a vowel.
 
+Where several words take the place of one, and none looks much like it, the app guesses that the nearest in length is its replacement. That's right for "market" as "sí ọjà", but "house" as "ilé tuntun" teaches him that "house" is "tuntun" ("new").
+
 ## Starting it
 
     stet build

@@ -9,9 +9,11 @@
 import ./changes {
   Change, Spot, are_in_order, is_gap, rewritten, spaced, spot_before_word, spot_of_word,
 }
+import ./marks
 import ./words
 import ./words { Reading }
 
+part partners
 part proofs/compare
 
 const respelling_cost = 2
@@ -41,6 +43,8 @@ data Joining { outline: Text, least: Ends, loses_vowel: Bool }
 data Step { taken: Size, given: Size } where taken <= 3 and (taken > 0 or given <= 1)
 
 const pairing = Step { taken: 1, given: 1 }
+const adding = Step { taken: 0, given: 1 }
+const removing = Step { taken: 1, given: 0 }
 
 // The step to take from each position in the two texts that a way passes through.
 type Route = Map<(Int, Int), Step>
@@ -118,7 +122,7 @@ fn between(his_keys: [Text], their_keys: [Text]) -> List<Change> {
   claim come_whole(result, tokens(his_keys), tokens(their_keys))
 
   (his, theirs) = (tokens(his_keys), tokens(their_keys))
-  route = cheapest_route(his, theirs)
+  route = best_route(his, theirs)
   var found = List<Change>(), i = 0, j = 0
   while i < his.size or j < theirs.size {
     invariant 0 <= i <= his.size and 0 <= j <= theirs.size
@@ -287,24 +291,6 @@ inline fn cheapest_way(ways: [List<Way>], his: [Token], theirs: [Token], i: Size
 const step_sizes: List<(Size, Size)> = [
   (1, 1), (1, 0), (0, 1), (1, 2), (2, 1), (1, 3), (3, 1), (2, 2),
 ]
-
-fn cheapest_route(his: [Token], theirs: [Token]) -> Route {
-  ways = cheapest_ways(his, theirs)
-  var route = Route(), i = 0, j = 0
-  while i < his.size or j < theirs.size {
-    step = ways[i][j].step
-    if step.taken == 2 and step.given == 2 and not is_swap(his[i..i + 2], theirs[j..j + 2]) {
-      route[(i, j)] = pairing
-      route[(i + 1, j + 1)] = pairing
-    } else {
-      route[(i, j)] = step
-    }
-
-    (i, j) = (i + step.taken, j + step.given)
-  }
-
-  route
-}
 
 // Marks, splits and joins alone lead from `his[i]` and `theirs[j]` to a later point on the route,
 // or to the end.

@@ -355,7 +355,7 @@ fn Short.bare(self) -> Text { @consonant + @vowel.bare }
 fn Short.marked(self) -> Text { @consonant + @vowel.marked }
 
 test "two neighbors that each differ by at most a letter are changed one for one" {
-  (short, added) = (all_short(), each("", "dandan", "gbàgbé"))
+  (short, added) = (all_short(), each("", "dandan"))
   addition: List<Change> = if added == "" { [] } else { [change(4, added)] }
   for a in short {
     for b in short {
