@@ -68,3 +68,13 @@ test "a word is paired with the nearest in length of those in its place" with sc
       == ["shoes becomes bàtà", alone, "Add tuntun after “shoes”", alone, "Mo ra [bàtà] [tuntun]"]
   })
 }
+
+test "punctuation decides which of two like words is meant" with scenarios, test_tabs {
+  play(() => {
+    family = gather()
+    expect corrected(family, "Mo ti dé. O dàbọ̀", ["Mo ti dé o. Ó dàbọ̀", "Mo ti dé. Ó dàbọ̀"])
+      == ["O becomes Ó", both, "Add o after “dé”", one, "Mo ti dé [o]. [Ó] dàbọ̀"]
+    expect corrected(family, "Mo dé ilé. Ilé mi dára", ["Mo dé. Ilé mi dára"])
+      == ["Leave out ilé", alone, "Mo dé. Ilé mi dára"]
+  })
+}
