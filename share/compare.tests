@@ -416,3 +416,101 @@ test "one that looks much like his is paired with it, whatever the others' lengt
   texts.insert(at, each("súlkílý", "súl", "búlkí"))
   expect changes("mà sulki bá", "mà {texts.join(" ")} bá") == pairing_with(at, texts)
 }
+
+// ## Like words on either side of punctuation
+
+table Sign  | text: Str {
+  full_stop | ". "
+  question  | "? "
+  comma     | ", "
+  line      | "\n"
+  dash      | " — "
+  quote     | " “"
+}
+
+// These are all like each other, and so are those of each list that follows.
+const like_words: List<List<Text>> = [
+  ["o", "ó", "ọ̀ọ́", "ẹ"],
+  ["ilé", "ile", "ìlú"],
+  ["jẹun", "jeum"],
+  ["ilé mi", "ile mi"],
+]
+
+// Both texts have one of these words on one side of the sign, and the relative has a second on the
+// other side. The same goes with the two texts swapped.
+test "a word is paired with the like word on its own side of the punctuation" {
+  (ours, others, is_after) = (each(Sign.all).text, each(Sign.all).text, each(false, true))
+  for like in like_words {
+    for own in like {
+      for partner in like {
+        for extra in like {
+          (fewer, more, size) = if is_after {
+            ("gbà{ours}{own} dùn", "gbà {extra}{others}{partner} dùn", words.keys(own).size)
+          } else {
+            ("gbà {own}{ours}dùn", "gbà {partner}{others}{extra} dùn", words.keys(own).size)
+          }
+
+          gap = if is_after { 2 } else { 2 + 2 * size }
+          expect changes(fewer, more).filter(it => is_gap(it.first)) == [change(gap, extra)]
+          expect changes(more, fewer).filter(it => it.words == "").map(it => it.first)
+            == List.filled_by(size, n => gap + 1 + 2 * n)
+        }
+      }
+    }
+  }
+}
+
+test "that holds when words are added on both sides, or the relative has a comma too" {
+  expect changes("Mo dé. O lọ", "Mo dé o jàre. Àmọ́ ó ti lọ")
+    == [change(4, "o jàre àmọ́"), change(5, "ó"), change(6, "ti")]
+  expect changes("Mo dé. O lọ", "Mo dé, o. Ó lọ") == [change(4, "o"), change(5, "ó")]
+  expect changes("Mo dé, ilé mi. Ilé mi dára", "Mo dé. Ilé mi dára")
+    == [change(5, ""), change(7, "")]
+}
+
+test "a word that's replaced isn't paired with one in the next sentence for its length" {
+  expect changes("Mo lọ market. Ó dára", "Mo lọ ọjà. Ṣùgbọ́n ó dára")
+    == [change(5, "ọjà"), change(6, "ṣùgbọ́n")]
+}
+
+// A text of these words, with any sign or just a space before each.
+fn punctuated(texts: [Text], signs: [Sign?]) -> Text {
+  var text = ""
+  for at, word in texts {
+    sign = if at < signs.size { signs[at]?.text else " " } else { " " }
+    text.add(sign + word)
+  }
+
+  text
+}
+
+test "punctuation never makes a change, or breaks up a split or a join" (
+  phrases: Phrases,
+  ours: List<Sign?>,
+  others: List<Sign?>,
+  is_one_vowel: Bool,
+) {
+  Retyping { message, version, expected } =
+    Retyping(phrases.map(it => if is_one_vowel { it.in_one_vowel() } else { it }))
+  (his, theirs) = (words.keys(message), words.keys(version))
+  expect changes(punctuated(his, ours), punctuated(his, others)).is_empty()
+  expect changes(punctuated(his, ours), punctuated(theirs, others)) == expected
+}
+
+test "nor does it alter a change where no two words are alike" (
+  ours: List<Sign?>,
+  others: List<Sign?>,
+) {
+  his: List<Text> = ["mo", "ra", "pupa", "aṣọ", "lánàá"]
+  theirs = words.keys(
+    each(
+      "mo ra dúdú aṣọ lánàá",
+      "mo ti ra pupa aṣọ lánàá",
+      "mo ra aṣọ lánàá",
+      "mo ra aṣọ pupa lánàá",
+    )
+  )
+
+  expect changes(punctuated(his, ours), punctuated(theirs, others))
+    == changes(his.join(" "), theirs.join(" "))
+}
