@@ -48,7 +48,8 @@ One server holds one family. Each person in it has a part: learner, relative or 
 - A split or a join is also one change if it doubles a letter or undoes that, as in "ekaaro → ẹ káàárọ̀", or if two words lose a vowel where they meet, as in "si oja → sọ́jà". But a word that's really added or left out is a change of its own, so "ri" as "rí i" is two.
 - In such a split, a one-vowel word at either end is added only if the relative has more of that vowel in a row at that end than he has, marks aside. So "ekaaroo" as "ẹ káàárọ̀ o" is one change, and "odabo" as "ó dàbọ̀ o" is two. A join goes the same way, in reverse.
 - Two neighbors that each differ from the relative's by at most one letter, marks aside, are changed one for one, and not read as a split or a join that loses a vowel. So "Mo kò" as "Mi ò" is "Mo → Mi" and "kò → ò". The split or the join stays if the other word is there beside it, as in "to lo" as "tí ó lọ".
-- Where several words take the place of one, it's paired with the one that looks most like it. If none looks much like it, it's paired with the nearest in length, marks aside, or the earlier on a tie. The rest are added. Two words *look much alike* if what they share at their starts and ends is at least half of the longer, leaving out marks and doubled letters.
+- Where several words take the place of one, it's paired with the one that looks most like it. If none looks much like it, it's paired with the nearest in length, marks aside, or the earlier on a tie. The rest are added. Two words *look much alike* if what they share at their starts and ends is at least half of the longer, leaving out marks and doubled letters, or if each is one letter.
+- Where both texts have punctuation or a line break between two words, it decides which of two like words or phrases is meant, ahead of their marks. So "dé. O" as "dé o. Ó" adds "o" and changes "O". It also decides among unlike words that take the place of one, ahead of their length. A stop or a line break goes best with another of those, and a comma or other sign with another of those. An emoji isn't punctuation.
 - Swapping two neighbors is one change. So is all that's added between two words.
 - A moved word is two changes, so "Mo lo oja lana" as "Lana mo lo oja" adds "lana" and leaves it out. So is a split that restores a vowel, such as "ekaaro" as "ẹ kú àárọ̀". He may be given just one of the two.
 - Leaving a word out is a change to that word. Adding one beside it isn't.

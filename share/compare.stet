@@ -10,6 +10,8 @@ import ./changes {
   Change, Spot, are_in_order, is_gap, rewritten, spaced, spot_before_word, spot_of_word,
 }
 import ./marks
+import ./punctuation
+import ./punctuation { Break }
 import ./words
 import ./words { Reading }
 
@@ -28,6 +30,7 @@ data Token {
   key: Text,
   letters: Text,
   outline: Text,
+  length: Size,  // with its marks set aside
   ends: Ends,
   with_next: List<Joining>,
   with_next_two: List<Joining>,
@@ -49,8 +52,12 @@ const removing = Step { taken: 1, given: 0 }
 // The step to take from each position in the two texts that a way passes through.
 type Route = Map<(Int, Int), Step>
 
-// The first step of a way to the end of both texts, and the cost of all its steps.
-data Way { step: Step, cost: Int }
+// The first step of a way to the end of both texts, and the cost of all its steps. `credit` is what
+// it has had for punctuation before it next takes a word from both.
+data Way { step: Step, cost: Int, credit: Int }
+
+// What each text has before each of its words, and at its end.
+data Breaks { his: List<Break>, theirs: List<Break> }
 
 pub fn changes(message: Str, version: Str, reading: Reading = :revised) -> List<Change> {
   claim are_in_order(result, words.split(message, reading).size)
@@ -78,8 +85,13 @@ pub fn changes(message: Str, version: Str, reading: Reading = :revised) -> List<
   )
 
   keys = words.keys_by_place(message, reading)
-  (found, places) =
-    (between(words.keys(message, reading), words.keys(version, reading)), places_of_words(keys))
+  breaks = Breaks {
+    his: punctuation.breaks(message, reading),
+    theirs: punctuation.breaks(version, reading),
+  }
+
+  found = between(words.keys(message, reading), words.keys(version, reading), breaks)
+  places = places_of_words(keys)
   placed = found.map(change => Change {
     first: spot_in_message(change.first, places),
     last: spot_in_message(change.last, places),
@@ -112,7 +124,7 @@ fn spot_in_message(spot: Spot, places: [Size]) -> Spot {
   if is_gap(spot) { spot_before_word(place) } else { spot_of_word(place) }
 }
 
-fn between(his_keys: [Text], their_keys: [Text]) -> List<Change> {
+fn between(his_keys: [Text], their_keys: [Text], breaks: Breaks) -> List<Change> {
   proved require every key in their_keys { not key.is_empty() }
 
   claim are_in_order(result, his_keys.size)
@@ -122,7 +134,7 @@ fn between(his_keys: [Text], their_keys: [Text]) -> List<Change> {
   claim come_whole(result, tokens(his_keys), tokens(their_keys))
 
   (his, theirs) = (tokens(his_keys), tokens(their_keys))
-  route = best_route(his, theirs)
+  route = best_route(his, theirs, breaks)
   var found = List<Change>(), i = 0, j = 0
   while i < his.size or j < theirs.size {
     invariant 0 <= i <= his.size and 0 <= j <= theirs.size
@@ -189,6 +201,7 @@ fn tokens(keys: [Text]) -> List<Token> {
     key: keys[at],
     letters: letters[at],
     outline: outlines[at],
+    length: marks.set_aside(keys[at]).char_count(),
     ends: ends_of(letters[at]),
     with_next: run_together(letters[at..], outlines[at..], 2),
     with_next_two: run_together(letters[at..], outlines[at..], 3),
@@ -252,7 +265,7 @@ fn is_one_vowel(outline: Str) -> Bool { outline.bytes is [letter] and is_vowel(l
 fn is_vowel(letter: u8) -> Bool { letter is 'a' | 'e' | 'i' | 'o' | 'u' }
 
 // `ways[i][j]` is the cheapest way from `his[i..]` to `theirs[j..]`.
-fn cheapest_ways(his: [Token], theirs: [Token]) -> List<List<Way>> {
+fn cheapest_ways(his: [Token], theirs: [Token], breaks: Breaks) -> List<List<Way>> {
   claim is_table(result, his, theirs)
   claim every i in 0..=his.size {
     every j in 0..=theirs.size { fits(result[i][j].step, his, theirs, i, j) }
@@ -260,31 +273,57 @@ fn cheapest_ways(his: [Token], theirs: [Token]) -> List<List<Way>> {
 
   var ways = List.filled(his.size + 1, List.filled(theirs.size + 1, ended))
   for i in reverse 0..his.size + 1 {
-    for j in reverse 0..theirs.size + 1 { ways[i][j] = cheapest_way(ways, his, theirs, i, j) }
+    for j in reverse 0..theirs.size + 1 {
+      ways[i][j] = cheapest_way(ways, his, theirs, breaks, i, j)
+    }
   }
 
   ways
 }
 
-const ended = Way { step: Step { taken: 0, given: 0 }, cost: 0 }
+const ended = Way { step: Step { taken: 0, given: 0 }, cost: 0, credit: 0 }
 
 // `ways` has to be filled in for all that comes after `his[i]` and `theirs[j]`.
-inline fn cheapest_way(ways: [List<Way>], his: [Token], theirs: [Token], i: Size, j: Size) -> Way {
+inline fn cheapest_way(
+  ways: [List<Way>],
+  his: [Token],
+  theirs: [Token],
+  breaks: Breaks,
+  i: Size,
+  j: Size,
+) -> Way {
   proved require is_table(ways, his, theirs), i <= his.size, j <= theirs.size
 
   claim fits(result.step, his, theirs, i, j)
 
+  credit = breaks.credit_at(i, j)
   var best: Way? = none
   for (taken, given) in step_sizes {
     if i + taken > his.size or j + given > theirs.size { continue }
     own_cost = cost_of(his[i..i + taken], theirs[j..j + given]) else continue
-    cost = own_cost + ways[i + taken][j + given].cost
+    (step, rest) = (Step { taken, given }, ways[i + taken][j + given])
+
+    // Punctuation doesn't turn one replacement into two changes, or count twice in one place.
+    if (step == adding and rest.step == removing) or (step == removing and rest.step == adding) {
+      continue
+    }
+
+    had = if step == adding or step == removing { rest.credit } else { 0 }
+    inside = if taken == 2 and given == 2 { breaks.credit_at(i + 1, j + 1) } else { 0 }
+    cost = own_cost + rest.cost - max(credit - had, 0) - inside
     if best is none or (best is some(rival) and cost < rival.cost) {
-      best = Way { step: Step { taken, given }, cost }
+      best = Way { step, cost, credit: max(credit, had) }
     }
   }
 
   best else ended
+}
+
+// What a way gains by bringing both texts to punctuation at once. That outweighs a word's marks,
+// but never pays for adding a word or leaving one out.
+fn Breaks.credit_at(self, i: Size, j: Size) -> Int {
+  agreement = punctuation.agreement(@his[i], @theirs[j])
+  if agreement == 0 { 0 } else { respelling_cost + agreement }
 }
 
 // Of two steps that cost the same, the earlier one here is taken.

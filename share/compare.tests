@@ -430,7 +430,7 @@ table Sign  | text: Str {
 
 // These are all like each other, and so are those of each list that follows.
 const like_words: List<List<Text>> = [
-  ["o", "ó", "ọ̀ọ́", "ẹ"],
+  ["o", "ó", "ọ̀", "ẹ"],
   ["ilé", "ile", "ìlú"],
   ["jẹun", "jeum"],
   ["ilé mi", "ile mi"],

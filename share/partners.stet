@@ -7,10 +7,20 @@ data Link { i: Size, j: Size, step: Step }
 
 fn Link.end(self) -> (Size, Size) { (@i + @step.taken, @j + @step.given) }
 
-fn best_route(his: [Token], theirs: [Token]) -> Route {
-  var links = cheapest_links(his, theirs)
+fn best_route(his: [Token], theirs: [Token], breaks: Breaks) -> Route {
+  var links = cheapest_links(his, theirs, breaks)
   for at in 1..links.size - 1 {
-    links[at] = with_best_partner(links[at - 1], links[at], links[at + 1], his, theirs)
+    if links[at].step != pairing { continue }
+
+    // These are the two words, with any that are added or left out on either side of them.
+    ((i, j), (to_i, to_j)) = (links[at - 1].end(), (links[at + 1].i, links[at + 1].j))
+    ours = Stretch { words: his[i..to_i], breaks: breaks.his[i..to_i + 1] }
+    others = Stretch { words: theirs[j..to_j], breaks: breaks.theirs[j..to_j + 1] }
+    if ours.words.size == 1 {
+      links[at].j = j + best_partner(ours, others)
+    } else if others.words is [word] and looks_like(his[links[at].i], word) {
+      links[at].i = i + best_partner(others, ours)
+    }
   }
 
   var route = Route()
@@ -25,8 +35,8 @@ fn best_route(his: [Token], theirs: [Token]) -> Route {
 }
 
 // The first and the last have no words, and stand for the ends of the texts.
-fn cheapest_links(his: [Token], theirs: [Token]) -> List<Link> {
-  ways = cheapest_ways(his, theirs)
+fn cheapest_links(his: [Token], theirs: [Token], breaks: Breaks) -> List<Link> {
+  ways = cheapest_ways(his, theirs, breaks)
   var links: List<Link> = [Link { i: 0, j: 0, step: ended.step }], i: Size = 0, j: Size = 0
   while i < his.size or j < theirs.size {
     step = ways[i][j].step
@@ -43,17 +53,38 @@ fn cheapest_links(his: [Token], theirs: [Token]) -> List<Link> {
   links
 }
 
-// Where several words take the place of one, and none looks much like it, the nearest in length is
-// the best guess. What's added beside a word is usually short, like the "sí" of "sí ọjà".
-fn with_best_partner(before: Link, link: Link, after: Link, his: [Token], theirs: [Token]) -> Link {
-  (_, from_j) = before.end()
-  if link.step != pairing or looks_like(his[link.i], theirs[link.j]) { return link }
+// Some words in a row, and the breaks around and between them.
+data Stretch { words: [Token], breaks: [Break] }
 
-  rivals = List.filled_by(after.j - from_j, n => Link { ..link, j: from_j + n })
-  rivals.min_by(it => (length_of(his[it.i]) - length_of(theirs[it.j])).abs()) else link
+// Which of `several` words stands for the `one`. Those that look like it come first, and then those
+// on its side of the punctuation. Among unlike words, the nearest in length is the best guess,
+// since what's added beside a word is usually short, like the "sí" of "sí ọjà".
+fn best_partner(one: Stretch, several: Stretch) -> Size {
+  word = one.words[0]
+  before = best_so_far(one.breaks[0], several.breaks)
+  after = best_so_far(one.breaks[1], several.breaks.reversed()).reversed()
+  ranks = List.filled_by(several.words.size, at => {
+    rival = several.words[at]
+    is_like = looks_like(word, rival)
+    distance = if is_like { pairing_cost(word, rival) } else { (word.length - rival.length).abs() }
+    (not is_like, -(before[at] + after[at + 1]), distance, at)
+  })
+
+  ranks.min()?.3 else panic("there's at least one word")
 }
 
-// At least half of the longer one is the same.
-fn looks_like(was: Token, now: Token) -> Bool { pairing_cost(was, now) <= replacing_cost - 3 }
+// For each of `breaks`, the best agreement of `own` with that one or an earlier one.
+fn best_so_far(own: Break, breaks: [Break]) -> List<Int> {
+  var best = List<Int>()
+  for other in breaks {
+    best.push(max(punctuation.agreement(own, other), best.last() else 0))
+  }
 
-fn length_of(word: Token) -> Int { marks.set_aside(word.key).char_count() }
+  best
+}
+
+// At least half of the longer one is the same, or each is a single letter.
+fn looks_like(one: Token, other: Token) -> Bool {
+  pairing_cost(one, other) <= replacing_cost - 3
+    or (one.outline.size == 1 and other.outline.size == 1)
+}
