@@ -78,3 +78,19 @@ test "punctuation decides which of two like words is meant" with scenarios, test
       == ["Leave out ilé", alone, "Mo dé. Ilé mi dára"]
   })
 }
+
+test "added words go on the relative's side of his punctuation" with scenarios, test_tabs {
+  play(() => {
+    family = gather()
+    expect corrected(family, "Mama, káàárọ̀", ["Mama, ẹ káàárọ̀", "Mama ẹ káàárọ̀"])
+      == ["Add ẹ before “káàárọ̀”", both, "Mama, [ẹ] káàárọ̀"]
+    expect corrected(family, "Mama, káàárọ̀", ["Mama ẹ káàárọ̀", "Mama ẹ, káàárọ̀"])
+      == ["Add ẹ after “Mama”", both, "Mama [ẹ], káàárọ̀"]
+    expect corrected(family, "Mo dé. Ṣé gan", ["Mo dé. Ẹ ṣé gan"])
+      == ["Add ẹ before “Ṣé”", alone, "Mo dé. [Ẹ] Ṣé gan"]
+    expect corrected(family, "Mo dé. Ṣé gan", ["Mo dé o. Ẹ ṣé gan"])
+      == ["Add o ẹ after “dé”", alone, "Mo dé [o]. [Ẹ] Ṣé gan"]
+    expect corrected(family, "Báwo ni?\nKú iṣẹ́", ["Báwo ni?\nẸ kú iṣẹ́"])
+      == ["Add ẹ before “Kú”", alone, "Báwo ni?\n[Ẹ] Kú iṣẹ́"]
+  })
+}
