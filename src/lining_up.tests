@@ -1,13 +1,18 @@
 // Which word each of Dan's corrections lands on, and in which sentence.
+import calls { Edit }
 import test_tabs { css }
+import server/backend { fake_user }
 import server/scenarios { wait }
 import ../share/sentence { bracketed }
 import ./chat { MessageText }
+import ./corrections
+import ./corrections { Practice }
 import ./helpers { Family, gather, opened, retype, write }
 import ./main { play }
-import ./versions { VersionText }
-import ./corrections
 import ./settling
+import ./state { Message, Person, empty_state }
+import ./versions
+import ./versions { Answer, VersionText }
 
 // Dan opens all his corrections. This returns each card and its count, and then "Now say it".
 fn taught(family: Family, id: Str) -> List<Text> {
@@ -28,9 +33,9 @@ fn taught(family: Family, id: Str) -> List<Text> {
 }
 
 // The first version is Bisi's, and any second is Tunde's.
-fn corrected(family: Family, message: MessageText, versions: [VersionText]) -> List<Text> {
+fn corrected(family: Family, message: MessageText, sent: [VersionText]) -> List<Text> {
   id = write(family.dan, message)
-  for at, text in versions {
+  for at, text in sent {
     retype(if at == 0 { family.bisi } else { family.tunde }, id, text)
   }
 
@@ -93,4 +98,83 @@ test "added words go on the relative's side of his punctuation" with scenarios, 
     expect corrected(family, "Báwo ni?\nKú iṣẹ́", ["Báwo ni?\nẸ kú iṣẹ́"])
       == ["Add ẹ before “Kú”", alone, "Báwo ni?\n[Ẹ] Kú iṣẹ́"]
   })
+}
+
+// ## Added words, however they're punctuated
+
+table Sign | text: Str {
+  space    | " "
+  comma    | ", "
+  stop     | ". "
+  line     | "\n"
+  bracket  | " ("
+  emoji    | " 🎉 "
+}
+
+fn Sign.is_punctuation(self) -> Bool { self is not :space | :emoji }
+
+// A version that adds three words, with these signs around and between them.
+data Addition { signs: [Sign; 4], is_ticked: Bool, changes_more: Bool }
+type Additions = List<Addition> where 1 <= it.size <= 3
+
+fn Addition.text(self) -> VersionText {
+  (a, b, c, d) = (@signs[0].text, @signs[1].text, @signs[2].text, @signs[3].text)
+  first = if @changes_more { "Mo ti dé" } else { "Mo dé" }
+  VersionText.of("{first}{a}o{b}àmọ́{c}ẹ{d}ṣé gan") else panic("it's short")
+}
+
+// How many of the words follow its last punctuation.
+fn Addition.late(self) -> Int {
+  3 - (@signs.find_last_where(it => it.is_punctuation()) else 3)
+}
+
+// Dan's pane, once he has opened all that these versions give him.
+fn practice_after(message: Str, answers: [Answer]) -> Practice {
+  var db = empty_state()
+  db.people.put("dan", Person { name: "Dan", part: :learner })
+  text = MessageText.of(message) else panic("it has words")
+  written = Message {
+    author_id: "dan",
+    text,
+    sent_at: Moment.epoch(),
+    is_practice: true,
+    reading: :revised,
+  }
+
+  db.messages.put("1", written)
+  for at, answer in answers {
+    db.people.put("{at}", Person { name: "Someone", part: :relative })
+    _ = versions.save(fake_user("{at}"), edit db, "1", Edit.of(Answer { text }, answer))
+  }
+
+  corrections.open(fake_user("dan"), edit db, "1", 99)
+  corrections.of_message(fake_user("dan"), db, "1")
+}
+
+test "added words are one correction, placed by the version with most after his punctuation" (
+  his: Sign,
+  is_capital: Bool,
+  additions: Additions,
+) {
+  // Somebody has to give the marks.
+  sent = [Addition { ..additions[0], is_ticked: false }] + additions[1..]
+  next = if is_capital { "Ṣé" } else { "ṣé" }
+  answers = sent.map(it => Answer { text: it.text(), leaves_marks: it.is_ticked })
+  practice = practice_after("Mo dé{his.text}{next} gan", answers)
+  cards = practice.feedback.corrections.filter(it => it.change.first == 4)
+  expect cards.map(it => (it.change.words, it.votes)) == [("o àmọ́ ẹ", sent.size)]
+
+  late = if his.is_punctuation() { sent.map(it => it.late()).max() else 0 } else { 0 }
+  expected = match (late, is_capital) {
+    (0, _) => " [o àmọ́ ẹ]{his.text}"
+    (1, false) => " [o àmọ́]{his.text}[ẹ] "
+    (1, true) => " [o àmọ́]{his.text}[Ẹ] "
+    (2, false) => " [o]{his.text}[àmọ́ ẹ] "
+    (2, true) => " [o]{his.text}[Àmọ́ ẹ] "
+    (_, false) => "{his.text}[o àmọ́ ẹ] "
+    (_, true) => "{his.text}[O àmọ́ ẹ] "
+  }
+
+  said = practice.to_say.map(it => bracketed(it).replace(" [ti]", ""))
+  expect said == "Mo dé{expected}{next} gan"
 }
