@@ -87,6 +87,8 @@ One server holds one family. Each person in it has a part: learner, relative or 
 - It's below his cards whenever one of them stands. It has his whole message with those that stand put in, and the new words highlighted. The rest is just as he typed it.
 - A changed word reads as its card writes it. A change to several words replaces everything from the first of them to the last.
 - Added words go straight after the word before them, with one space, ahead of any punctuation. At the start they go just before his first word, with one space, and begin with a capital if that word does.
+- But where he has punctuation or a line break between two words, the added words that follow the relative's last one there go just before his next word, in the same way. If they all do, the card says "before" that word and the caret goes there, for the relative and the elder too.
+- That's still one correction. Of today's versions that count toward it, the one that puts the most words after his punctuation decides, so a card can change sides after he has opened it.
 - A word that's left out takes the spaces before it, and a line break isn't a space. If no word is left before it, it takes everything up to the next word instead. If there's no next word either, what follows it stays. Nothing is highlighted for it.
 - Words are added before any is left out. So "Hello, mo dé", with "Hello" left out and a word added on either side of it, keeps its comma.
 - A stray keycap sign that would now make an emoji of a digit gets a space before it.

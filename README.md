@@ -10,6 +10,8 @@ Splitting a word into two or three, or joining two or three, is one change. A sp
 
 Where several words take the place of one, and none looks much like it, the app guesses that the nearest in length is its replacement. That's right for "market" as "sí ọjà", but "house" as "ilé tuntun" teaches him that "house" is "tuntun" ("new").
 
+An added word only goes after his comma, stop or line break if a relative types punctuation or a line break before it. If they all send "Mama ẹ káàárọ̀" for his "Mama, káàárọ̀", he gets "Mama ẹ, káàárọ̀". Telling a word that ends one sentence from a like word that begins the next needs a relative's punctuation too.
+
 ## Starting it
 
     stet build

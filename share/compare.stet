@@ -304,9 +304,9 @@ inline fn cheapest_way(
     (step, rest) = (Step { taken, given }, ways[i + taken][j + given])
 
     // Punctuation doesn't turn one replacement into two changes, or count twice in one place.
-    if (step == adding and rest.step == removing) or (step == removing and rest.step == adding) {
-      continue
-    }
+    is_replacement =
+      (step == adding and rest.step == removing) or (step == removing and rest.step == adding)
+    if is_replacement and best is not none { continue }
 
     had = if step == adding or step == removing { rest.credit } else { 0 }
     inside = if taken == 2 and given == 2 { breaks.credit_at(i + 1, j + 1) } else { 0 }

@@ -1,38 +1,52 @@
 // Puts corrections into the learner's message, so that he can say the whole of it aloud.
 import unicode
 import ./changes { Change, Spot, is_gap, spot_of_word }
+import ./placing
+import ./placing { Placing }
 import ./wording { capitalized_like }
 import ./words
 import ./words { Reading, Word }
 
-// One of his own words, or the new words of one change. `first` and `last` are its spots in the
-// message, and `before` has the spaces and punctuation since the previous phrase.
-pub data Phrase { first: Spot, last: Spot, before: Text, text: Text, is_new: Bool }
+// One of his own words, or new words from one change. `first` and `last` are its spots in the
+// message, and `before` has the spaces and punctuation since the previous phrase. Added words that
+// go after his punctuation are `is_late`, and a phrase of their own.
+pub data Phrase { first: Spot, last: Spot, before: Text, text: Text, is_new: Bool, is_late: Bool }
 
 pub data Sentence { phrases: List<Phrase>, ending: Text }
 
 // The changes may be in any order, but no two may share a spot.
-pub fn Sentence.new(message: Str, reading: Reading, changes: [Change]) -> Sentence {
-  claim result.is_made_from(message, reading, changes)
+pub fn Sentence.new(
+  message: Str,
+  reading: Reading,
+  changes: [Change],
+  placings: [Placing] = [],
+) -> Sentence {
+  claim result.is_made_from(message, reading, changes, placings)
 
   his = words.split(message, reading)
   if his.is_empty() { panic("only a message that has words can be retyped") }
 
   // `left_over` is all that stays between the last phrase and any words that were then left out.
   var phrases = List<Phrase>(), left_over = Text(message[..his[0].start])
-  for spot in 0..=2 * his.size {
+  for turn in 0..=4 * his.size {
     invariant every done in phrases {
-      done.first < spot and is_true_phrase(done, message, his, changes)
+      done.turn() < turn and is_true_phrase(done, message, his, changes, placings)
     }
 
     invariant are_parted(phrases, message, his)
-    invariant every passed in 0..spot {
-      if needs_phrase(passed, changes) {
-        any done in phrases { done.first == passed }
+    invariant every passed in 0..turn {
+      if needs_phrase(passed, changes, placings) {
+        any done in phrases { done.turn() == passed }
       }
     }
 
-    var phrase = phrase_at(spot, message, his, changes) else continue
+    var phrase = phrase_at(turn / 2, turn % 2 == 1, message, his, changes, placings) else continue
+
+    // What he had before this word has gone before the late words.
+    if phrases.last() is some(last) and last.is_late and last.first + 1 == phrase.first {
+      phrase.before = " "
+    }
+
     if phrase.text.is_empty() {
       if not phrases.is_empty() { left_over.add(without_last_spaces(phrase.before)) }
       continue
@@ -55,30 +69,45 @@ pub fn Sentence.new(message: Str, reading: Reading, changes: [Change]) -> Senten
   Sentence { phrases, ending }
 }
 
-// The phrase that begins in this spot. One that's left out has no text.
-fn phrase_at(spot: Spot, message: Str, his: [Word], changes: [Change]) -> Phrase? {
-  // Added words follow one space, and so does his first word if any are added before it.
+// The phrase that begins in this spot. A word that's left out has no text.
+fn phrase_at(
+  spot: Spot,
+  is_late: Bool,
+  message: Str,
+  his: [Word],
+  changes: [Change],
+  placings: [Placing],
+) -> Phrase? {
+  if is_late and not is_gap(spot) { return none }
+
+  // Words that are added straight after another follow one space, and so does his first word if any
+  // are added before it.
   index = spot / 2
-  before = if is_gap(spot) or index == 0 {
-    " "
-  } else {
-    message[his[index - 1].end..his[index].start]
-  }
+  is_early = is_gap(spot) and not is_late
+  before = if is_early or index == 0 { " " } else { message[his[index - 1].end..his[index].start] }
 
   change = changes.first_where(change => change.covers(spot)) else {
     if is_gap(spot) { return none }
     own = typed(message, his[index])
-    return Phrase { first: spot, last: spot, before, text: own, is_new: false }
+    return Phrase { first: spot, last: spot, before, text: own, is_new: false, is_late }
   }
 
-  if change.first < spot { return none }
-  text = if is_gap(spot) and index > 0 {
-    change.words
+  given = half(change, placings, is_late)
+  if change.first < spot or (is_gap(spot) and given.is_empty()) { return none }
+  text = if is_early and index > 0 {
+    Text(given)
   } else {
-    capitalized_like(typed(message, his[index]), change.words)
+    capitalized_like(typed(message, his[index]), given)
   }
 
-  Phrase { first: spot, last: change.last, before, text, is_new: true }
+  Phrase { first: spot, last: change.last, before, text, is_new: true, is_late }
+}
+
+fn half(change: Change, placings: [Placing], is_late: Bool) -> Str {
+  from change
+
+  (early, late) = placing.halves(change, placings)
+  if is_late { late } else { early }
 }
 
 fn typed(message: Str, word: Word) -> Str { message[word.start..word.end] }
@@ -99,43 +128,69 @@ fn parts_words(between: Str) -> Bool { words.split("a" + between + "a").size > 1
 
 // ## What it means for a sentence to be right
 
-pub spec fn Sentence.is_made_from(self, message: Str, reading: Reading, changes: [Change]) -> Bool {
+pub spec fn Sentence.is_made_from(
+  self,
+  message: Str,
+  reading: Reading,
+  changes: [Change],
+  placings: [Placing],
+) -> Bool {
   his = words.split(message, reading)
-  (every phrase in @phrases { is_true_phrase(phrase, message, his, changes) })
+  (every phrase in @phrases { is_true_phrase(phrase, message, his, changes, placings) })
     and are_parted(@phrases, message, his)
-    and every spot in 0..=2 * his.size {
-      if needs_phrase(spot, changes) {
-        any phrase in @phrases { phrase.first == spot }
+    and every turn in 0..=4 * his.size {
+      if needs_phrase(turn, changes, placings) {
+        any phrase in @phrases { phrase.turn() == turn }
       }
     }
 }
 
-// What's highlighted is the words of one of the changes, perhaps with a capital. Anything else is a
-// word that none of them touches, exactly as he typed it.
-spec fn is_true_phrase(phrase: Phrase, message: Str, his: [Word], changes: [Change]) -> Bool {
+// Each spot has two turns, and the second is for late words.
+spec fn Phrase.turn(self) -> Int {
+  2 * @first + if @is_late { 1 } else { 0 }
+}
+
+// What's highlighted is the early or the late words of one of the changes, perhaps with a capital.
+// Anything else is a word that none of them touches, exactly as he typed it.
+spec fn is_true_phrase(
+  phrase: Phrase,
+  message: Str,
+  his: [Word],
+  changes: [Change],
+  placings: [Placing],
+) -> Bool {
   index = phrase.first / 2
   if phrase.is_new {
-    any change in changes { phrase.gives(change) }
+    any change in changes { phrase.gives(change, half(change, placings, phrase.is_late)) }
   } else {
     phrase.first == spot_of_word(index)
       and phrase.last == phrase.first
+      and not phrase.is_late
       and index < his.size
       and phrase.text == message[his[index].start..his[index].end]
       and every change in changes { not change.covers(phrase.first) }
   }
 }
 
-pub spec fn Phrase.gives(self, change: Change) -> Bool {
+spec fn Phrase.gives(self, change: Change, given: Str) -> Bool {
   @first == change.first
     and @last == change.last
-    and (@text == change.words or @text == wording.capitalized(change.words))
+    and (@text == given or @text == wording.capitalized(given))
 }
 
-// This spot has a word that no change touches, or is where a change's new words begin.
-spec fn needs_phrase(spot: Spot, changes: [Change]) -> Bool {
-  (not is_gap(spot) or any change in changes { change.covers(spot) }) and every change in changes {
-    if change.covers(spot) { change.first == spot and not change.words.is_empty() }
-  }
+// This turn is for a word that no change touches, or for some of a change's new words.
+spec fn needs_phrase(turn: Size, changes: [Change], placings: [Placing]) -> Bool {
+  (spot, is_late) = (turn / 2, turn % 2 == 1)
+  (if is_gap(spot) {
+    any change in changes { change.covers(spot) }
+  } else {
+    not is_late
+  })
+    and every change in changes {
+      if change.covers(spot) {
+        change.first == spot and not half(change, placings, is_late).is_empty()
+      }
+    }
 }
 
 // The phrases are in the message's order, and no two run together.
@@ -146,7 +201,7 @@ spec fn are_parted(phrases: [Phrase], message: Str, his: [Word]) -> Bool {
 // Between them is a space, something else that parts two words, or all that he typed there.
 spec fn is_parted_from(previous: Phrase, next: Phrase, message: Str, his: [Word]) -> Bool {
   index = next.first / 2
-  previous.first < next.first
+  previous.turn() < next.turn()
     and (next.before.starts_with(" ")
       or parts_words(next.before)
       or (0 < index < his.size

@@ -92,13 +92,14 @@ table Gap  | text: Str {
 type Fate = kept | changed | left_out | joined_to_next
 
 // A word of his, with what follows it and what the corrections do to it.
-data Place { word: HisWord, fate: Fate, gets_addition: Bool, gap: Gap }
+data Place { word: HisWord, fate: Fate, gets_addition: Bool, gap: Gap, next_gets_addition: Bool }
 type Places = List<Place> where 1 <= it.size <= 6
 
-// Returns the message, its changes, and the text with those made. That has "#" for a word to leave
-// out.
-fn written_out(places: [Place], opening: Str, adds_first: Bool) -> (Text, List<Change>, Text) {
-  var made = List<Change>(), edited = Text(opening), from = 0
+// `edited` is the message with its changes made, and has "#" for a word to leave out.
+data Written { message: Text, made: List<Change>, placings: List<Placing>, edited: Text }
+
+fn written_out(places: [Place], opening: Str, adds_first: Bool) -> Written {
+  var made = List<Change>(), placings = List<Placing>(), edited = Text(opening), from = 0
   if adds_first {
     made.push(Change { first: 0, last: 0, words: "ẹ o" })
     edited.add(if places[0].word.is_capital { "[Ẹ o] " } else { "[ẹ o] " })
@@ -117,16 +118,27 @@ fn written_out(places: [Place], opening: Str, adds_first: Bool) -> (Text, List<C
       edited.add(if places[from].word.is_capital { "[Ọ̀rọ̀]" } else { "[ọ̀rọ̀]" })
     }
 
+    var added = List<Text>()
     if place.gets_addition {
-      made.push(Change { first: last + 1, last: last + 1, words: "sí" })
+      added.push("sí")
       edited.add(" [sí]")
     }
 
     edited.add(place.gap.text)
     from = at + 1
+    has_late = place.next_gets_addition and from < places.size
+    if has_late {
+      added.push("ẹ ti")
+      edited.add(if places[from].word.is_capital { "[Ẹ ti] " } else { "[ẹ ti] " })
+    }
+
+    addition = Change { first: last + 1, last: last + 1, words: added.join(" ") }
+    if not added.is_empty() { made.push(addition) }
+    if has_late { placings.push(Placing { change: addition, late: 2 }) }
   }
 
-  (opening + places.map(place => place.word.text + place.gap.text).join(""), made, edited)
+  message = opening + places.map(place => place.word.text + place.gap.text).join("")
+  Written { message, made, placings, edited }
 }
 
 fn starts_a_word(sign: Char) -> Bool { unicode.is_letter(sign) or sign is '[' | '#' }
@@ -154,9 +166,10 @@ test "it agrees with a plain model, whatever order he opened them in" (
   adds_first: Bool,
   turn: u8,
 ) {
-  (message, made, edited) = written_out(places, opening?.text else "", adds_first)
+  Written { message, made, placings, edited } =
+    written_out(places, opening?.text else "", adds_first)
   cut = Int(turn) % (made.size + 1)
-  sentence = Sentence(message, :revised, made[cut..].reversed() + made[..cut])
+  sentence = Sentence(message, :revised, made[cut..].reversed() + made[..cut], placings)
   expect bracketed(sentence) == leaving_out(edited)
 
   // No two words have run together.
@@ -175,7 +188,8 @@ test "in any text, a changed word reads as its card does, and no words run toget
   expect bracketed(Sentence(message, reading, [])) == message
 
   found = compare.changes(message, version, reading)
-  Sentence { phrases, ending } = Sentence(message, reading, found)
+  placings = placing.in_version(message, version, reading, found)
+  Sentence { phrases, ending } = Sentence(message, reading, found, placings)
   for change in found.filter(it => not is_gap(it.first) and not it.words.is_empty()) {
     on_card = wording.describe(message, reading, change).now
     expect phrases.any(phrase => phrase.first == change.first and phrase.text == on_card)

@@ -3,6 +3,8 @@ import unicode
 import ./changes { Change, spot_before_word, spot_of_word }
 import ./marks
 import ./marks { Mark }
+import ./placing
+import ./placing { Placing }
 import ./words
 import ./words { Reading, Word }
 
@@ -21,11 +23,17 @@ pub table Kind        | label: Str {
 // `was` is empty for a word that's added, and `place` then says where it goes.
 pub data Wording { was: Text, now: Text, kind: Kind, place: Text = "" }
 
-pub fn describe(message: Str, reading: Reading, change: Change) -> Wording {
+pub fn describe(
+  message: Str,
+  reading: Reading,
+  change: Change,
+  placings: [Placing] = [],
+) -> Wording {
   all_words = words.split(message, reading)
   changed = all_words[change.first / 2..(change.last + 1) / 2]
   [first, ..] = changed else {
-    place = place_of_gap(message, all_words, change.first / 2)
+    place =
+      place_of_gap(message, all_words, change.first / 2, placing.is_all_late(change, placings))
     return Wording { was: "", now: change.words, kind: :added, place }
   }
 
@@ -33,10 +41,15 @@ pub fn describe(message: Str, reading: Reading, change: Change) -> Wording {
   Wording { was, now: capitalized_like(was, change.words), kind: kind_of(changed, change.words) }
 }
 
-fn place_of_gap(message: Str, all_words: [Word], index: Size) -> Text {
+fn place_of_gap(message: Str, all_words: [Word], index: Size, is_late: Bool) -> Text {
   if index == 0 { return "at the start" }
-  previous = all_words[index - 1]
-  "after “{message[previous.start..previous.end]}”"
+  (side, word) = if is_late {
+    ("before", all_words[index])
+  } else {
+    ("after", all_words[index - 1])
+  }
+
+  "{side} “{message[word.start..word.end]}”"
 }
 
 pub fn capitalized_like(model: Str, text: Str) -> Text {
@@ -75,12 +88,24 @@ fn without(word: Str, is_dropped: fn(Char) -> Bool) -> List<Char> {
 pub data Piece { text: Text, is_marked: Bool }
 
 // Cuts a message up, so that the spots which the changes cover can be highlighted.
-pub fn pieces(message: Str, reading: Reading, changes: [Change]) -> List<Piece> {
+pub fn pieces(
+  message: Str,
+  reading: Reading,
+  changes: [Change],
+  placings: [Placing] = [],
+) -> List<Piece> {
   var cut = List<Piece>(), done = 0
   all_words = words.split(message, reading)
   for index in 0..=all_words.size {
-    if changes.any(change => change.first == spot_before_word(index)) {
-      gap = if index == 0 { 0 } else { all_words[index - 1].end }
+    if changes.first_where(change => change.first == spot_before_word(index)) is some(added) {
+      gap = if placing.is_all_late(added, placings) {
+        all_words[index].start
+      } else if index == 0 {
+        0
+      } else {
+        all_words[index - 1].end
+      }
+
       cut.extend([
         Piece { text: message[done..gap], is_marked: false },
         Piece { text: "", is_marked: true },

@@ -2,7 +2,7 @@ import ./compare
 
 fn only_change(message: Str, version: Str) -> Wording {
   [change] = compare.changes(message, version) else panic("there isn't just one change")
-  describe(message, :revised, change)
+  describe(message, :revised, change, placing.in_version(message, version, :revised, [change]))
 }
 
 test "a change says what kind it is" {
@@ -26,15 +26,19 @@ test "an added word says where it goes" {
   expect only_change("lọ ọjà", "Mo lọ ọjà").place == "at the start"
   expect only_change("Lọ ọjà", "Lọ sí ọjà").place == "after “Lọ”"
   expect only_change("Lọ ọjà.", "Lọ ọjà o.").place == "after “ọjà”"
+  expect only_change("Mama, káàárọ̀", "Mama, ẹ káàárọ̀").place == "before “káàárọ̀”"
+  expect only_change("Mama, káàárọ̀", "Mama mi, ẹ káàárọ̀").place == "after “Mama”"
 }
 
 fn highlighted(message: Str, version: Str) -> Text {
-  cut = pieces(message, :revised, compare.changes(message, version))
+  found = compare.changes(message, version)
+  cut = pieces(message, :revised, found, placing.in_version(message, version, :revised, found))
   cut.map(piece => if piece.is_marked { "[{piece.text}]" } else { piece.text }).join("")
 }
 
 expect highlighted("Mo lo oja, ma!", "Mo lọ sí oja mà o") == "Mo [lo][] oja, [ma][]!"
 expect highlighted("lo si oja", "mo lo sọ́jà") == "[]lo [si] [oja]"
+expect highlighted("Mo de. Se gan", "Mo dé. Ẹ ṣé gan") == "Mo [de]. [][Se] gan"
 
 test "any change can be described, and highlighting loses no text" (
   message: Text,
@@ -42,9 +46,10 @@ test "any change can be described, and highlighting loses no text" (
   reading: Reading,
 ) {
   found = compare.changes(message, version, reading)
+  placings = placing.in_version(message, version, reading, found)
   for change in found {
-    expect message.contains(describe(message, reading, change).was)
+    expect message.contains(describe(message, reading, change, placings).was)
   }
 
-  expect pieces(message, reading, found).map(piece => piece.text).join("") == message
+  expect pieces(message, reading, found, placings).map(piece => piece.text).join("") == message
 }

@@ -5,6 +5,7 @@ import server/backend { User }
 import server/private_rows { Private }
 import ../share/changes { Change, Spot }
 import ../share/parts { Part }
+import ../share/placing
 import ./dispute
 import ./dispute { Hearing }
 import ./feedback { Feedback }
@@ -125,7 +126,10 @@ fn review_of(db: State, message_id: Str) -> Review {
       or any ruling in rulings_on(db, message_id) { ruling.choice == correction.change }
   }
 
-  Review(saved_versions(db, message_id), rulings_on(db, message_id))
+  Message { text, reading, .. } = db.messages.get(message_id) else panic("its caller has found it")
+  versions = saved_versions(db, message_id)
+  placings = versions.flat_map(it => placing.in_version(text, it.text, reading, it.changes))
+  Review(versions, rulings_on(db, message_id), placings)
 }
 
 // For other files' claims. Code can't call a spec function.
@@ -254,6 +258,7 @@ pub fn feedback(db: State, viewer: Viewer, message_id: Str) -> Feedback {
 pub spec fn is_true_feedback(told: Feedback, db: State, learner_id: Str, message_id: Str) -> Bool {
   review = saved_review(db, message_id)
   told.allowance == number_on(db, learner_id, message_id)
+    and told.placings.map(placed => placed.change) == within_number(db, learner_id, message_id)
     and told.corrections.map(shown => shown.change) == within_number(db, learner_id, message_id)
     and every shown in told.corrections {
       shown.votes == review.makers(saved_versions(db, message_id), shown.change)

@@ -34,8 +34,8 @@ export query of_message(user: User, db: State, id: Text) -> Practice {
     standing = access.within_number(db, user.id, id).filter(change => review.stands(change))
     db.messages.row(id) is some(written) and match result.to_say {
       none => standing.is_empty()
-      some(sentence) =>
-        not standing.is_empty() and sentence.is_made_from(written.text, written.reading, standing)
+      some(sentence) => not standing.is_empty()
+        and sentence.is_made_from(written.text, written.reading, standing, result.feedback.placings)
     }
   }
 
@@ -56,7 +56,7 @@ export query of_message(user: User, db: State, id: Text) -> Practice {
 fn sentence_for(message: Message, told: Feedback) -> Sentence? {
   standing = told.corrections.filter(shown => shown.standing is :agreed | :chosen)
   if standing.is_empty() { return none }
-  Sentence(message.text, message.reading, standing.map(shown => shown.change))
+  Sentence(message.text, message.reading, standing.map(shown => shown.change), told.placings)
 }
 
 proof fn cards_show_what_stands(cards: [Correction], review: Review) {

@@ -1,5 +1,6 @@
 // All that the learner is told about one of his messages.
 import ../share/changes { Change }
+import ../share/placing { Placing }
 import ./lesson { Lesson }
 import ./review { Review, Standing }
 
@@ -8,6 +9,7 @@ pub data Correction { change: Change, votes: Size, standing: Standing, relatives
 
 pub data Feedback {
   corrections: List<Correction>,
+  placings: List<Placing>,  // one for each correction
   usual: Size,
   allowance: Size,
   version_count: Size,
@@ -24,6 +26,7 @@ pub fn Feedback.new(review: Review, lesson: Lesson, usual: Size) -> Feedback {
   claim result.corrections.size <= max(usual, lesson.asked)
   claim every correction in result.corrections { lesson.opened.has(correction.change) }
   claim result.corrections.map(shown => shown.change) == lesson.visible(usual)
+  claim result.placings.map(placed => placed.change) == lesson.visible(usual)
   claim every shown in result.corrections {
     shown.votes == review.votes_for(shown.change)
       and (shown.standing is :agreed | :chosen) == review.stands(shown.change)
@@ -49,6 +52,7 @@ pub fn Feedback.new(review: Review, lesson: Lesson, usual: Size) -> Feedback {
   waiting = review.tallies.filter(tally => review.standing_of(tally.change) is :disputed)
   unopened = review.corrections().filter(tally => not lesson.opened.has(tally.change))
   Feedback {
+    placings: lesson.visible(usual).map(change => review.placing_of(change)),
     usual,
     allowance: lesson.allowance(usual),
     version_count: review.version_count,

@@ -100,6 +100,34 @@ test "added words go on the relative's side of his punctuation" with scenarios, 
   })
 }
 
+test "the relative and the elder are shown the same side as he is" with scenarios, test_tabs {
+  play(() => {
+    Family { dan, bisi, tunde, mama } = gather()
+    id = write(dan, "Mama, káàárọ̀")
+    tab = bisi.open_tab("/messages/{id}/version")
+    tab.type("Your version", "Mama, ẹ káàárọ̀")
+    expect tab.texts(css(".pane blockquote, .changes li"))
+      == ["Mama, ‸káàárọ̀", "Add ẹ before “káàárọ̀”"]
+    tab.click("Send my version")
+
+    retype(tunde, id, "Mama mi, káàárọ̀")
+    hers = mama.open_tab("/settle")
+    expect hers.texts(css("blockquote, .rewording"))
+      == ["Mama‸, káàárọ̀", "Add mi after “Mama”", "Add ẹ before “káàárọ̀”"]
+
+    retype(tunde, id, "Mama, o káàárọ̀")
+    hers.reload()
+    expect hers.texts(css("blockquote, .rewording"))
+      == ["Mama, ‸káàárọ̀", "Add o before “káàárọ̀”", "Add ẹ before “káàárọ̀”"]
+
+    hers.click(css(".option", showing: "ẹ"))
+    wait(5s)
+    _ = opened(dan, id, 1)
+    expect dan.open_tab("/messages/{id}/corrections").texts(css(".pane blockquote"))
+      == ["Mama, ‸káàárọ̀", "Mama, ẹ káàárọ̀"]
+  })
+}
+
 // ## Added words, however they're punctuated
 
 table Sign | text: Str {

@@ -11,7 +11,7 @@ pub fn all_marked(versions: [Version], rulings: [Ruling], typed: [Change]) -> Li
   versions.map(version => version.changes.map(own => marked(own, rulings, typed)))
 }
 
-fn marked(own: Change, rulings: [Ruling], typed: [Change]) -> Change {
+pub fn marked(own: Change, rulings: [Ruling], typed: [Change]) -> Change {
   claim becomes(own, result, rulings, typed)
 
   if not own.needs_marks { return own }

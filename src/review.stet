@@ -1,6 +1,8 @@
 // What the family makes of one message: which changes stand as corrections, and which wait for an
 // elder.
 import ../share/changes { Change, Spot, are_matching, is_gap }
+import ../share/placing
+import ../share/placing { Placing }
 import ./marking
 import ./state { Version }
 import ./tally
@@ -59,6 +61,7 @@ pub type Review {
   pub readonly version_count: Size,
   pub readonly unchanged_count: Size,  // how many relatives would say it just as he did
   pub readonly unchecked_count: Size,  // how many found his words right, and left the marks
+  placings: List<Placing>,  // from all the versions, under the changes that they count toward
 }
   claim tally.is_ranked(@tallies)
   claim every tally in @tallies { tally.votes > 0 }
@@ -76,7 +79,11 @@ pub spec fn has_one_for_each_spot(rulings: [Ruling]) -> Bool {
   }
 }
 
-pub fn Review.new(versions: [Version], take rulings: List<Ruling>) -> Review {
+pub fn Review.new(
+  versions: [Version],
+  take rulings: List<Ruling>,
+  placings: [Placing] = [],
+) -> Review {
   proved require has_one_for_each_spot(rulings)
 
   claim result.tallies == tally.ranked(marking.all_marked(versions, rulings, result.typed))
@@ -104,9 +111,11 @@ pub fn Review.new(versions: [Version], take rulings: List<Ruling>) -> Review {
     marking.counted_alike(versions, counted, change, rulings, typed)
   }
 
+  placed = placings.map(it => Placing { ..it, change: marking.marked(it.change, rulings, typed) })
   Review {
     typed,
     tallies: tally.ranked(counted),
+    placings: placed,
     rulings,
     version_count: versions.size,
     unchanged_count: versions.count(it => it.changes.is_empty() and not it.leaves_marks),
@@ -123,6 +132,8 @@ pub spec fn Review.counts_as(self, own: Change, change: Change) -> Bool {
 pub spec fn Review.makers(self, versions: [Version], change: Change) -> Int {
   marking.makers(versions, change, @rulings, @typed)
 }
+
+pub fn Review.placing_of(self, change: Change) -> Placing { placing.of(change, @placings) }
 
 // The different changes that relatives have made in this spot.
 pub fn Review.options_at(self, spot: Spot) -> List<Tally> {

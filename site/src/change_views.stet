@@ -1,15 +1,16 @@
 // How a change is drawn, for the relative who makes it, the elder and the learner.
 import icons { Icon }
 import ../../share/changes { Change }
+import ../../share/placing { Placing }
 import ../../share/sentence { Sentence }
 import ../../share/wording
 import ../../share/wording { Wording }
 import ../../share/words { Reading }
 
 // A message as it was written, with the spots that these changes cover highlighted.
-pub view Quoted(message: Str, reading: Reading, changes: List<Change>) {
+pub view Quoted(message: Str, reading: Reading, changes: List<Change>, placings: List<Placing>) {
   <blockquote lang="yo">
-    for i, piece in wording.pieces(message, reading, changes) key i {
+    for i, piece in wording.pieces(message, reading, changes, placings) key i {
       if not piece.is_marked {
         {piece.text}
       } else if piece.text.is_empty() {
@@ -24,7 +25,7 @@ pub view Quoted(message: Str, reading: Reading, changes: List<Change>) {
 // A message with its corrections put in, and the new words highlighted.
 pub view Corrected(sentence: Sentence) {
   <blockquote lang="yo">
-    for phrase in sentence.phrases key phrase.first {
+    for phrase in sentence.phrases key (phrase.first, phrase.is_late) {
       {phrase.before}
       if phrase.is_new { <mark>{phrase.text}</mark> } else { {phrase.text} }
     }

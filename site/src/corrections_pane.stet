@@ -1,7 +1,7 @@
 // Where the learner opens the corrections to one of his messages.
 import icons { Icon }
 import ../../share/wording
-import ../../share/words { Reading }
+import ../../share/wording { Wording }
 import ../../src/corrections
 import ../../src/feedback { Correction, Feedback }
 import ../../src/review { Standing }
@@ -23,6 +23,7 @@ view CorrectionsPane(id: Text) at "/messages/{id}/corrections" in ChatRoom {
         message={@practice.message}
         reading={@practice.reading}
         changes={@standing.map(shown => shown.change)}
+        placings={@feedback.placings}
       />
       <p class="muted note answers">{answers_so_far(@feedback)}</p>
     </section>
@@ -30,8 +31,9 @@ view CorrectionsPane(id: Text) at "/messages/{id}/corrections" in ChatRoom {
       <ol class="corrections">
         for i, correction in @feedback.corrections key i {
           <CorrectionCard
-            message={@practice.message}
-            reading={@practice.reading}
+            change={wording.describe(
+              @practice.message, @practice.reading, correction.change, @feedback.placings,
+            )}
             correction={correction}
             version_count={@feedback.version_count}
           />
@@ -75,16 +77,15 @@ table remark_on(standing: Standing, relatives_differed: Bool) -> Str? {
   :withdrawn | _     => "Forget this one. It has been taken back."
 }
 
-view CorrectionCard(message: Str, reading: Reading, correction: Correction, version_count: Int) {
-  live change = wording.describe(message, reading, correction.change)
+view CorrectionCard(change: Wording, correction: Correction, version_count: Int) {
   live stands = correction.standing is :agreed | :chosen
 
   <li class="card" class.lapsed={not @stands}>
-    <p class="words"><Rewording change={@change}/></p>
+    <p class="words"><Rewording change={change}/></p>
     if @stands {
-      <Tune words={@change.now}/>
+      <Tune words={change.now}/>
       <div class="facts">
-        <span class="badge">{@change.kind.label}</span>
+        <span class="badge">{change.kind.label}</span>
         <Votes votes={correction.votes} out_of={version_count}/>
       </div>
     }

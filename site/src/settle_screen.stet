@@ -5,6 +5,8 @@ import widgets/relative_time { RelativeTime }
 import widgets/tabs
 import widgets/toasts
 import ../../share/changes { Change, is_gap }
+import ../../share/placing
+import ../../share/placing { Placing }
 import ../../share/wording
 import ../../src/dispute { Decision, Dispute }
 import ../../src/settling { Case }
@@ -81,7 +83,7 @@ view EmptyPile(pile: Pile) {
 view CaseCard(case: Case) {
   live dispute = case.hearing.dispute
   live decision = calls.deciding_on(@dispute)
-  live spots = spots_to_show(@dispute)
+  live spots = spots_to_show(@dispute, case.hearing.placings)
   live his_words = wording.describe(case.message, case.reading, @spots).was
   live chosen = if @dispute.decision is :choose(change) { some(change) } else { none }
   live markable = @dispute.options.filter(option => {
@@ -108,7 +110,12 @@ view CaseCard(case: Case) {
 
   <article class="card stack">
     <p class="muted note">"{case.learner} · " <RelativeTime at={case.sent_at} is_past={true}/></p>
-    <Quoted message={case.message} reading={case.reading} changes={[@spots]}/>
+    <Quoted
+      message={case.message}
+      reading={case.reading}
+      changes={[@spots]}
+      placings={case.hearing.placings}
+    />
     <div class="options" role="group" aria-label="Which is right?">
       for option in case.hearing.options
           key (
@@ -118,7 +125,11 @@ view CaseCard(case: Case) {
             option.change.needs_marks,
           ) {
         <Option is_chosen={option.change == @chosen} on.choose={await choose(option.change)}>
-          <Rewording change={wording.describe(case.message, case.reading, option.change)}/>
+          <Rewording
+            change={wording.describe(
+              case.message, case.reading, option.change, case.hearing.placings,
+            )}
+          />
           if option.change.needs_marks { <NeedsMarks/> }
           <Votes votes={option.votes} out_of={case.hearing.version_count}/>
         </Option>
@@ -163,11 +174,14 @@ view MarksForm(case_id: Str, words: Str, on.give: Text, on.cancel) {
 }
 
 // At a gap where nobody adds a word, the question is really about the words on either side.
-fn spots_to_show(dispute: Dispute) -> Change {
+fn spots_to_show(dispute: Dispute, placings: [Placing]) -> Change {
   Dispute { first, last, options, .. } = dispute
   if first == last and is_gap(first) and options.all(option => option.first < first) {
     return Change { first: first - 1, last: last + 1, words: "" }
   }
+
+  // If every option goes after his punctuation, so does the highlight.
+  if options.all(option => placing.is_all_late(option, placings)) { return options[0] }
 
   Change { first, last, words: "" }
 }

@@ -4,6 +4,8 @@ import editing { Draft }
 import router
 import widgets/toasts
 import ../../share/changes { Change }
+import ../../share/placing
+import ../../share/placing { Placing }
 import ../../share/unmarked
 import ../../share/wording
 import ../../share/words { Reading }
@@ -29,6 +31,8 @@ view VersionForm(retyping: Retyping) {
   live leaves_marks = @draft.leaves_marks.value() == true
   live changes =
     unmarked.changes_in(retyping.message, @draft.text.text(), retyping.reading, @leaves_marks)
+  live placings =
+    placing.in_version(retyping.message, @draft.text.text(), retyping.reading, @changes)
   live decision = calls.deciding_on(retyping.my_version)
 
   fn finish(notice: Str) {
@@ -38,7 +42,12 @@ view VersionForm(retyping: Retyping) {
 
   <section class="stack">
     <h3>"{retyping.learner} wrote"</h3>
-    <Quoted message={retyping.message} reading={retyping.reading} changes={@changes}/>
+    <Quoted
+      message={retyping.message}
+      reading={retyping.reading}
+      changes={@changes}
+      placings={@placings}
+    />
   </section>
   <form
     edits={edit @draft}
@@ -55,7 +64,12 @@ view VersionForm(retyping: Retyping) {
       "Leave the marks to others"
     </label>
     if not @changes.is_empty() {
-      <ChangeList message={retyping.message} reading={retyping.reading} changes={@changes}/>
+      <ChangeList
+        message={retyping.message}
+        reading={retyping.reading}
+        changes={@changes}
+        placings={@placings}
+      />
     } else if @leaves_marks {
       <p class="muted note">"No words changed yet. Marks, capitals and punctuation don't count."</p>
     } else {
@@ -84,11 +98,11 @@ view VersionForm(retyping: Retyping) {
   </p>
 }
 
-view ChangeList(message: Str, reading: Reading, changes: List<Change>) {
+view ChangeList(message: Str, reading: Reading, changes: List<Change>, placings: List<Placing>) {
   <ul class="changes" aria-label="Your changes">
     for change in changes key change.first {
       <li>
-        <Rewording change={wording.describe(message, reading, change)}/>
+        <Rewording change={wording.describe(message, reading, change, placings)}/>
         if change.needs_marks { " " <NeedsMarks/> }
       </li>
     }
