@@ -2,15 +2,18 @@
 import calls { Edit }
 import test_tabs { css }
 import server/backend { fake_user }
+import server/private_rows { Private }
 import server/scenarios { wait }
+import ../share/changes { Change }
 import ../share/sentence { bracketed }
+import ../share/words { Reading }
 import ./chat { MessageText }
 import ./corrections
 import ./corrections { Practice }
 import ./helpers { Family, gather, opened, retype, write }
 import ./main { play }
 import ./settling
-import ./state { Message, Person, empty_state }
+import ./state { Message, Person, State, Version, empty_state, saved_with }
 import ./versions
 import ./versions { Answer, VersionText }
 
@@ -128,6 +131,114 @@ test "the relative and the elder are shown the same side as he is" with scenario
   })
 }
 
+test "relatives who typed the same words are counted together" with scenarios, test_tabs {
+  set_time_limit(2m)
+  play(() => {
+    family = gather()
+    cases: List<(MessageText, VersionText, VersionText, List<Text>)> = [
+      ("Mo kí ọ o", "Mo kí ọ", "Mo ki o", ["Leave out o", both, "Mo kí ọ"]),
+      ("Mo kí ọ o", "Mo kí o", "Mo ki o", ["Leave out ọ", both, "Mo kí o"]),
+      ("Mo kí ọ́ o", "Mo kí ọ", "Mo ki o", ["Leave out o", both, "ọ́ becomes ọ", one, "Mo kí [ọ]"]),
+      ("Mo rí o", "Mo rí ọ o", "Mo ri o o", ["Add ọ after “rí”", both, "Mo rí [ọ] o"]),
+    ]
+
+    for is_bisi_first in [true, false] {
+      for (message, unticked, ticked, expected) in cases {
+        id = write(family.dan, message)
+        if is_bisi_first { retype(family.bisi, id, unticked) }
+        retype(family.tunde, id, ticked, leaves_marks: true)
+        if not is_bisi_first { retype(family.bisi, id, unticked) }
+        expect taught(family, id) == expected
+      }
+    }
+  })
+}
+
+test "that's so if only one of them typed the full stop" with scenarios, test_tabs {
+  play(() => {
+    family = gather()
+    sent: List<VersionText> = ["Mo ti dé o. Ó dàbọ̀", "Mo ti dé o ó dàbọ̀"]
+    for in_order in [sent, sent.reversed()] {
+      expect corrected(family, "Mo ti dé. O dàbọ̀", in_order)
+        == ["Add o after “dé”", both, "O becomes Ó", both, "Mo ti dé [o]. [Ó] dàbọ̀"]
+    }
+  })
+}
+
+// ## Without the page
+
+// Dan has written this, and Mama is the elder.
+fn with_message(message: Str, reading: Reading = :revised) -> State {
+  var db = empty_state()
+  db.people.put("dan", Person { name: "Dan", part: :learner })
+  db.people.put("mama", Person { name: "Mama", part: :elder })
+  text = MessageText.of(message) else panic("it has words")
+  db.messages.put("1", Message {
+    author_id: "dan",
+    text,
+    sent_at: Moment.epoch(),
+    is_practice: true,
+    reading,
+  })
+
+  db
+}
+
+fn new_relative(edit db: State) -> Text {
+  id = "{db.people.size()}"
+  db.people.put(id, Person { name: "Someone", part: :relative })
+  id
+}
+
+fn send(edit db: State, text: VersionText, leaves_marks: Bool = false) {
+  (user, message) =
+    (fake_user(new_relative(edit db)), db.messages.get("1")?.text else panic("it's there"))
+  _ = versions.save(
+    user,
+    edit db,
+    "1",
+    Edit.of(Answer { text: message }, Answer { text, leaves_marks }),
+  )
+}
+
+fn keep_from_earlier_release(edit db: State, version: Version) {
+  id = new_relative(edit db)
+  db.versions.put(("1", id), Private(id, version))
+}
+
+// Dan's pane, once he has opened all his corrections.
+fn all_opened(edit db: State) -> Practice {
+  corrections.open(fake_user("dan"), edit db, "1", 99)
+  corrections.of_message(fake_user("dan"), db, "1")
+}
+
+fn at(spot: Size, words: Str) -> Change { Change { first: spot, last: spot, words } }
+
+test "a version from an earlier release is counted with a new one that has its words" {
+  cases: List<(Text, Reading, VersionText, List<Change>, List<Change>, Text)> = [
+    (
+      "Mo lọ market",
+      :revised,
+      "Mo lọ sí ọjà",
+      [at(5, "sí"), at(6, "ọjà")],
+      [at(4, "sí"), at(5, "ọjà")],
+      "Mo lọ [sí] [ọjà]",
+    ),
+    ("Mo rii", :original, "Mo rí i", [at(3, "rí"), at(4, "i")], [at(3, "rí i")], "Mo [rí i]"),
+  ]
+
+  for (message, reading, text, earlier, afresh, said) in cases {
+    var db = with_message(message, reading)
+    keep_from_earlier_release(edit db, saved_with(text, earlier))
+    send(edit db, text)
+    practice = all_opened(edit db)
+    expect practice.feedback.corrections.map(it => (it.change, Int(it.votes)))
+      == afresh.map(it => (it, 2))
+    expect practice.to_say.map(it => bracketed(it)) == said
+    expect settling.open_count(fake_user("mama"), db) == 0
+  }
+}
+
 // ## Added words, however they're punctuated
 
 table Sign | text: Str {
@@ -156,29 +267,6 @@ fn Addition.late(self) -> Int {
   3 - (@signs.find_last_where(it => it.is_punctuation()) else 3)
 }
 
-// Dan's pane, once he has opened all that these versions give him.
-fn practice_after(message: Str, answers: [Answer]) -> Practice {
-  var db = empty_state()
-  db.people.put("dan", Person { name: "Dan", part: :learner })
-  text = MessageText.of(message) else panic("it has words")
-  written = Message {
-    author_id: "dan",
-    text,
-    sent_at: Moment.epoch(),
-    is_practice: true,
-    reading: :revised,
-  }
-
-  db.messages.put("1", written)
-  for at, answer in answers {
-    db.people.put("{at}", Person { name: "Someone", part: :relative })
-    _ = versions.save(fake_user("{at}"), edit db, "1", Edit.of(Answer { text }, answer))
-  }
-
-  corrections.open(fake_user("dan"), edit db, "1", 99)
-  corrections.of_message(fake_user("dan"), db, "1")
-}
-
 test "added words are one correction, placed by the version with most after his punctuation" (
   his: Sign,
   is_capital: Bool,
@@ -187,8 +275,9 @@ test "added words are one correction, placed by the version with most after his 
   // Somebody has to give the marks.
   sent = [Addition { ..additions[0], is_ticked: false }] + additions[1..]
   next = if is_capital { "Ṣé" } else { "ṣé" }
-  answers = sent.map(it => Answer { text: it.text(), leaves_marks: it.is_ticked })
-  practice = practice_after("Mo dé{his.text}{next} gan", answers)
+  var db = with_message("Mo dé{his.text}{next} gan")
+  for it in sent { send(edit db, it.text(), it.is_ticked) }
+  practice = all_opened(edit db)
   cards = practice.feedback.corrections.filter(it => it.change.first == 4)
   expect cards.map(it => (it.change.words, it.votes)) == [("o àmọ́ ẹ", sent.size)]
 
