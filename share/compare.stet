@@ -59,7 +59,13 @@ data Way { step: Step, cost: Int, credit: Int }
 // What each text has before each of its words, and at its end.
 data Breaks { his: List<Break>, theirs: List<Break> }
 
-pub fn changes(message: Str, version: Str, reading: Reading = :revised) -> List<Change> {
+// Any texts that are `alike` have the same words as the version, and their punctuation counts too.
+pub fn changes(
+  message: Str,
+  version: Str,
+  reading: Reading = :revised,
+  alike: [Text] = [],
+) -> List<Change> {
   claim are_in_order(result, words.split(message, reading).size)
 
   // Making all the changes to his message gives the words that the relative typed.
@@ -87,7 +93,7 @@ pub fn changes(message: Str, version: Str, reading: Reading = :revised) -> List<
   keys = words.keys_by_place(message, reading)
   breaks = Breaks {
     his: punctuation.breaks(message, reading),
-    theirs: punctuation.breaks(version, reading),
+    theirs: punctuation.pooled(version, alike, reading),
   }
 
   found = between(words.keys(message, reading), words.keys(version, reading), breaks)

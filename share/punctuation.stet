@@ -14,6 +14,18 @@ pub fn breaks(text: Str, reading: Reading) -> List<Break> {
   })
 }
 
+// The strongest break in each place, among texts that have the same words.
+pub fn pooled(text: Str, alike: [Text], reading: Reading) -> List<Break> {
+  var strongest = breaks(text, reading)
+  for other in alike {
+    for at, found in breaks(other, reading) {
+      if Int(found) > Int(strongest[at]) { strongest[at] = found }
+    }
+  }
+
+  strongest
+}
+
 pub fn break_in(between: Str) -> Break {
   if between.chars.any(sign => ends_sentence(sign) or is_line_break(sign)) { return :stop }
   if between.chars.any(is_punctuation) { :pause } else { :unbroken }

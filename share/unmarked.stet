@@ -21,14 +21,17 @@ pub fn changes_in(
   }
 
   found = compare.changes(message, version, reading)
-  if not leaves_marks { return found }
+  if leaves_marks { with_marks_aside(found, message, reading) } else { found }
+}
 
+// What these changes are to someone who leaves the marks to others.
+pub fn with_marks_aside(found: [Change], message: Str, reading: Reading) -> List<Change> {
   keys = words.keys_by_place(message, reading)
-  found.filter_map(change => with_marks_aside(change, keys))
+  found.filter_map(change => without_marks(change, keys))
 }
 
 // Returns none if the change only differs from his own words in its marks.
-fn with_marks_aside(change: Change, keys: [Text]) -> Change? {
+fn without_marks(change: Change, keys: [Text]) -> Change? {
   if change.words.is_empty() { return change }
 
   his_words = keys[change.first / 2..(change.last + 1) / 2].join(" ")

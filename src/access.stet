@@ -6,6 +6,7 @@ import server/private_rows { Private }
 import ../share/changes { Change, Spot }
 import ../share/parts { Part }
 import ../share/placing
+import ./alike
 import ./dispute
 import ./dispute { Hearing }
 import ./feedback { Feedback }
@@ -95,11 +96,11 @@ pub spec fn saved_version(db: State, message_id: Str, relative_id: Str) -> Versi
 
 fn review_of(db: State, message_id: Str) -> Review {
   claim every tally in result.tallies {
-    tally.votes == result.makers(saved_versions(db, message_id), tally.change)
+    tally.votes == result.makers(counted_versions(db, message_id), tally.change)
   }
 
   claim every change: Change {
-    result.offers(change) == (result.makers(saved_versions(db, message_id), change) > 0)
+    result.offers(change) == (result.makers(counted_versions(db, message_id), change) > 0)
   }
 
   claim result.version_count == versions_of(db, message_id).size
@@ -120,14 +121,18 @@ fn review_of(db: State, message_id: Str) -> Review {
   // elder.
   claim every correction in result.corrections() {
     correction.change.words.is_empty()
-      or (any version in saved_versions(db, message_id) {
+      or (any version in counted_versions(db, message_id) {
         not version.leaves_marks and version.changes.has(correction.change)
       })
       or any ruling in rulings_on(db, message_id) { ruling.choice == correction.change }
   }
 
-  Message { text, reading, .. } = db.messages.get(message_id) else panic("its caller has found it")
-  versions = saved_versions(db, message_id)
+  // Relatives who typed the same words count toward the same changes.
+  claim db.messages.row(message_id) is some(written)
+    and alike.are_alike(counted_versions(db, message_id), written)
+
+  Message { text, reading, .. } = found_message(db, message_id)
+  versions = counted_versions(db, message_id)
   placings = versions.flat_map(it => placing.in_version(text, it.text, reading, it.changes))
   Review(versions, rulings_on(db, message_id), placings)
 }
@@ -144,15 +149,22 @@ pub spec fn is_review_of(review: Review, db: State, message_id: Str) -> Bool {
       }
     })
     and every change: Change {
-      review.typed.has(change) == any relative_id: Text {
-        saved_version(db, message_id, relative_id) is some(version) and version.changes.has(change)
-      }
+      review.typed.has(change)
+        == any version in counted_versions(db, message_id) { version.changes.has(change) }
     }
 }
 
 pub spec fn saved_lesson(db: State, message_id: Str) -> Lesson {
   stored = db.lessons.row(message_id) else return Lesson {}
   unlocked(stored)
+}
+
+fn found_message(db: State, id: Str) -> Message {
+  db.messages.get(id) else panic("only a message that was found is reviewed")
+}
+
+fn counted_versions(db: State, message_id: Str) -> List<Version> {
+  alike.lined_up(found_message(db, message_id), saved_versions(db, message_id))
 }
 
 fn saved_versions(db: State, message_id: Str) -> List<Version> {
@@ -261,7 +273,7 @@ pub spec fn is_true_feedback(told: Feedback, db: State, learner_id: Str, message
     and told.placings.map(placed => placed.change) == within_number(db, learner_id, message_id)
     and told.corrections.map(shown => shown.change) == within_number(db, learner_id, message_id)
     and every shown in told.corrections {
-      shown.votes == review.makers(saved_versions(db, message_id), shown.change)
+      shown.votes == review.makers(counted_versions(db, message_id), shown.change)
         and (shown.standing is :agreed | :chosen) == review.stands(shown.change)
     }
 }

@@ -218,12 +218,14 @@ spec fn brings_other_marks(review: Review, seen: Dispute, spot: Spot) -> Bool {
   }
 }
 
-// No other word's ruling changes, and nor does any version.
+// No other word's ruling changes, and nor does any version or message.
 spec fn changes_only(seen: Dispute, db: State, earlier: State, message_id: Str) -> Bool {
-  identical(db.versions, earlier.versions) and every key: (Text, Int) {
-    (key.0 == message_id and seen.first <= key.1 <= seen.last)
-      or identical(db.rulings.row(key), earlier.rulings.row(key))
-  }
+  identical(db.versions, earlier.versions)
+    and identical(db.messages, earlier.messages)
+    and every key: (Text, Int) {
+      (key.0 == message_id and seen.first <= key.1 <= seen.last)
+        or identical(db.rulings.row(key), earlier.rulings.row(key))
+    }
 }
 
 spec fn is_in_effect(decision: Decision, review: Review, spot: Spot) -> Bool {

@@ -70,6 +70,14 @@ pub fn Version.new(
   Version { text, changes: unmarked.changes_in(message, text, reading, leaves_marks), leaves_marks }
 }
 
+// The same version, lined up as `found` is.
+pub fn Version.with_changes(self, found: [Change], written: Message) -> Version {
+  proved require are_apart(found)
+
+  if not @leaves_marks { return Version { ..self, changes: found } }
+  Version { ..self, changes: unmarked.with_marks_aside(found, written.text, written.reading) }
+}
+
 // A number that someone has sent, as their usual one or for one message.
 pub type Request = usual(Usual) | on_message(id: Text, count: Size)
 

@@ -1,0 +1,148 @@
+// Lines up alike the versions of a message that have the same words.
+//
+// A version's changes are found by itself when it's sent, and they depend on its punctuation, its
+// marks and the release. So where two with the same words disagree, theirs are found afresh, from
+// all their punctuation together. That's worked out each time, and is never saved.
+import ../share/changes { Change, are_apart, rewritten, spaced }
+import ../share/compare
+import ../share/marks
+import ../share/unmarked
+import ../share/words
+import ./state { Message, Version }
+
+part proofs/alike
+
+pub fn lined_up(written: Message, take versions: List<Version>) -> List<Version> {
+  claim result.size == versions.size
+  claim every at, version in versions { is_true_to(result[at], version, written) }
+  claim are_alike(result, written)
+
+  if versions.size < 2 { return versions }
+
+  leaders = leaders_of(versions, written)
+  fresh = List.filled_by(versions.size, leader => afresh(leader, leaders, versions, written))
+  if fresh.all(found => found is none) {
+    proof alike_if_led(versions, versions, leaders, written)
+    return versions
+  }
+
+  lined = List.filled_by(versions.size, at => match fresh[leaders[at]] {
+    some(found) => versions[at].with_changes(found, written)
+    none => versions[at]
+  })
+
+  proof alike_if_led(versions, lined, leaders, written)
+  lined
+}
+
+// For each version, the position of the one that it's lined up by.
+fn leaders_of(versions: [Version], written: Message) -> List<Int> {
+  claim are_leaders(result, versions, written)
+
+  typed = versions.map(version => Typed(version, written))
+  leading = typed.map(own => leader_of(own, typed))
+  prove every i, one in versions {
+    every j, other in versions {
+      if go_together(one, other, versions, written) { leading[i] == leading[j] }
+    }
+  } by {
+    if one.leaves_marks and go_together(one, other, versions, written) {
+      led_together(typed[i], typed[j], typed)
+    }
+  }
+
+  leading.map(leader => typed.find(leader) else panic("it's one of them"))
+}
+
+data Typed { keys: List<Text>, leaves_marks: Bool }
+
+fn Typed.new(version: Version, written: Message) -> Typed {
+  Typed { keys: words.keys(version.text, written.reading), leaves_marks: version.leaves_marks }
+}
+
+// The words that a version is lined up by. A ticked one follows the unticked versions that have its
+// words, if those agree on the marks. Otherwise it goes with the other ticked ones.
+fn leader_of(own: Typed, all: [Typed]) -> Typed {
+  if own.leaves_marks { leader_among(with_its_words(own, all)) } else { own }
+}
+
+fn with_its_words(own: Typed, all: [Typed]) -> List<Typed> {
+  claim result == all.filter(it => bare_words(it) == bare_words(own))
+
+  all.filter(it => marks.are_same_but_for_marks(it.keys.join(" "), own.keys.join(" ")))
+}
+
+fn leader_among(same: [Typed]) -> Typed {
+  markings = same.filter(it => not it.leaves_marks)
+  if markings.first() is some(one) and markings.all(other => other == one) { return one }
+  same.filter(it => it.leaves_marks).min_by(it => it.keys) else panic("the ticked one is there")
+}
+
+// Returns none if the versions that follow this one already agree with it.
+fn afresh(leader: Int, leaders: [Int], versions: [Version], written: Message) -> List<Change>? {
+  claim match result {
+    some(found) => are_apart(found) and gives_words(found, versions[leader], written)
+    none => every at in 0..versions.size {
+      leaders[at] != leader or follows(versions[at], versions[leader], written)
+    }
+  }
+
+  followers = List.filled_by(versions.size, at => at).filter(at => leaders[at] == leader)
+  if followers.all(at => follows(versions[at], versions[leader], written)) { return none }
+
+  texts = followers.map(at => Text(versions[at].text))
+  compare.changes(written.text, versions[leader].text, written.reading, alike: texts)
+}
+
+// It has the leader's changes, without their marks if only it is ticked.
+fn follows(version: Version, leader: Version, written: Message) -> Bool {
+  if version.leaves_marks == leader.leaves_marks { return version.changes == leader.changes }
+  version.changes == unmarked.with_marks_aside(leader.changes, written.text, written.reading)
+}
+
+// ## What it means for versions to be lined up alike
+
+// It's the same text and box. If it's unticked and has other changes, they still give its words.
+pub spec fn is_true_to(counted: Version, saved: Version, written: Message) -> Bool {
+  counted.text == saved.text
+    and counted.leaves_marks == saved.leaves_marks
+    and (counted.changes == saved.changes
+      or saved.leaves_marks
+      or gives_words(counted.changes, saved, written))
+}
+
+spec fn gives_words(found: [Change], version: Version, written: Message) -> Bool {
+  rewritten(words.keys_by_place(written.text, written.reading), found)
+    == spaced(keys_of(version, written))
+}
+
+pub spec fn are_alike(versions: [Version], written: Message) -> Bool {
+  every one in versions {
+    every other in versions {
+      if go_together(one, other, versions, written) { follows(one, other, written) }
+    }
+  }
+}
+
+// They have the same words. If the first is ticked that's with marks aside, so long as no unticked
+// version marks them otherwise than the second.
+spec fn go_together(one: Version, other: Version, versions: [Version], written: Message) -> Bool {
+  if not one.leaves_marks {
+    return not other.leaves_marks and keys_of(one, written) == keys_of(other, written)
+  }
+
+  bare(one, written) == bare(other, written)
+    and (other.leaves_marks or every rival in versions {
+      if not rival.leaves_marks and bare(rival, written) == bare(one, written) {
+        keys_of(rival, written) == keys_of(other, written)
+      }
+    })
+}
+
+spec fn keys_of(version: Version, written: Message) -> [Text] {
+  words.keys(version.text, written.reading)
+}
+
+spec fn bare(version: Version, written: Message) -> [Int] {
+  marks.without_marks(keys_of(version, written).join(" "))
+}
