@@ -61,7 +61,7 @@ One server holds one family. Each person in it has a part: learner, relative or 
 - A message has up to 1,000 characters, and a version up to 2,000. A version needs at least one word.
 - A message can be retyped if it has words and its author was a learner when he wrote it. There may be several learners, and several elders.
 - A new version takes the place of that relative's last. An unticked one with no changes tells him that they'd say it as he did.
-- A version's changes are found when it's sent, and stay as they are until it's sent again. But while versions with the same words have different changes, theirs are found afresh, from all their punctuation together. A card that he opened from the earlier changes is then taken back, and a ruling that chose one lapses.
+- A version's changes are found when it's sent, and stay as they are until it's sent again. But while versions with the same words have different changes, theirs are found afresh, from all their punctuation together. A card that he opened from the earlier changes is then taken back, and a ruling that chose one lapses. A ruling that was shown one no longer says that relatives differed.
 - A ticked version is lined up with the unticked ones that have its words, marks aside. If there are none, or they're marked in several ways, it's lined up with just the other ticked ones that have its words.
 - A relative's own list shows their version lined up by itself, since anything else would tell them of another's.
 - A version still counts after its writer is removed or given another part.

@@ -134,7 +134,9 @@ fn review_of(db: State, message_id: Str) -> Review {
   Message { text, reading, .. } = found_message(db, message_id)
   versions = counted_versions(db, message_id)
   placings = versions.flat_map(it => placing.in_version(text, it.text, reading, it.changes))
-  Review(versions, rulings_on(db, message_id), placings)
+  rulings = rulings_on(db, message_id)
+  superseded: List<Change> = if rulings.is_empty() { [] } else { alike.superseded(saved_versions(db, message_id), versions) }
+  Review(versions, rulings, placings, superseded)
 }
 
 // For other files' claims. Code can't call a spec function.

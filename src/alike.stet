@@ -35,6 +35,17 @@ pub fn lined_up(written: Message, take versions: List<Version>) -> List<Version>
   lined
 }
 
+// The saved changes that versions no longer have once they're `lined` up.
+pub fn superseded(saved: [Version], lined: [Version]) -> List<Change> {
+  var gone = List<Change>()
+  for at, version in saved {
+    if version.changes == lined[at].changes { continue }
+    gone.append(version.changes.filter(change => not lined[at].changes.has(change)))
+  }
+
+  gone
+}
+
 // For each version, the position of the one that it's lined up by.
 fn leaders_of(versions: [Version], written: Message) -> List<Int> {
   claim are_leaders(result, versions, written)

@@ -12,8 +12,10 @@ import ../share/words { Reading }
 import ./chat { MessageText }
 import ./corrections
 import ./corrections { Practice }
+import ./feedback { Correction }
 import ./helpers { Family, gather, opened, retype, write }
 import ./main { play }
+import ./review { Ruling }
 import ./settling
 import ./state { Message, Person, State, Version, empty_state, saved_with }
 import ./versions
@@ -239,6 +241,20 @@ test "a version from an earlier release is counted with a new one that has its w
     expect practice.to_say.map(it => bracketed(it)) == said
     expect settling.open_count(fake_user("mama"), db) == 0
   }
+}
+
+test "he isn't told that they differed because an earlier release put that to the elder" {
+  var db = with_message("Mo rii", :original)
+  keep_from_earlier_release(edit db, saved_with("Mo rí i", [at(3, "rí"), at(4, "i")]))
+  send(edit db, "Mo rí i")
+  ruling = Ruling { spot: 3, options: [at(3, "rí"), at(3, "rí i")], choice: at(3, "rí i") }
+  db.rulings.put(("1", 3), Private("mama", ruling))
+
+  expect all_opened(edit db).feedback.corrections == [
+    Correction { change: at(3, "rí i"), votes: 2, standing: :chosen, relatives_differed: false },
+  ]
+  expect settling.cases(fake_user("mama"), db, 9).settled.map(it => it.hearing.relatives_differed)
+    == [false]
 }
 
 // ## Added words, however they're punctuated

@@ -62,6 +62,7 @@ pub type Review {
   pub readonly unchanged_count: Size,  // how many relatives would say it just as he did
   pub readonly unchecked_count: Size,  // how many found his words right, and left the marks
   placings: List<Placing>,  // from all the versions, under the changes that they count toward
+  superseded: List<Change>,  // saved changes that have given way to some that were found afresh
 }
   claim tally.is_ranked(@tallies)
   claim every tally in @tallies { tally.votes > 0 }
@@ -82,7 +83,7 @@ pub spec fn has_one_for_each_spot(rulings: [Ruling]) -> Bool {
 pub fn Review.new(
   versions: [Version],
   take rulings: List<Ruling>,
-  placings: [Placing] = [],
+  placings: [Placing] = [], take superseded: List<Change> = [],
 ) -> Review {
   proved require has_one_for_each_spot(rulings)
 
@@ -116,6 +117,7 @@ pub fn Review.new(
     typed,
     tallies: tally.ranked(counted),
     placings: placed,
+    superseded,
     rulings,
     version_count: versions.size,
     unchanged_count: versions.count(it => it.changes.is_empty() and not it.leaves_marks),
@@ -170,6 +172,10 @@ pub fn Review.relatives_differed_at(self, spot: Spot) -> Bool {
   if here.any(one => here.any(other => one.contradicts(other))) { return true }
 
   ruling = @rulings.first_where(ruling => ruling.spot == spot) else return false
+
+  // What she was shown may have been the same words, lined up in two ways.
+  if @superseded.any(earlier => ruling.has_seen(earlier)) { return false }
+
   ruling.relatives_differed and @options_at(spot).any(tally => ruling.has_seen(tally.change))
 }
 
