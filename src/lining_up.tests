@@ -169,6 +169,24 @@ test "that's so if only one of them typed the full stop" with scenarios, test_ta
   })
 }
 
+test "a word that's left out doesn't strand its punctuation" with scenarios, test_tabs {
+  play(() => {
+    family = gather()
+    cases: List<(MessageText, Text, VersionText)> = [
+      ("Mo dé. Hello, mo lọ", "Hello", "Mo dé. mo lọ"),
+      ("Mo dé\nHello, mo lọ", "Hello", "Mo dé\nmo lọ"),
+      ("Mo lọ, well, sí ọjà", "well", "Mo lọ, sí ọjà"),
+      ("Mo dé, Mama. Ó dára", "Mama", "Mo dé. Ó dára"),
+      ("Mo lọ sí ọjà (market) lánàá", "market", "Mo lọ sí ọjà lánàá"),
+      ("Ó ní “hello mo dé”", "hello", "Ó ní “mo dé”"),
+    ]
+
+    for (message, word, without) in cases {
+      expect corrected(family, message, [without]) == ["Leave out {word}", alone, without]
+    }
+  })
+}
+
 // ## Without the page
 
 // Dan has written this, and Mama is the elder.
