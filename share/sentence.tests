@@ -31,9 +31,39 @@ test "a word that's left out takes the spaces before it, but no line break" {
   expect said("Mo \t\u{a0}ti, dé", ["Mo dé"]) == "Mo, dé"
   expect said("Mo, ti ń dé o!", ["Mo dé"]) == "Mo, dé!"
   expect said("Mo dé \n o dára", ["Mo dé dára"]) == "Mo dé \n dára"
-  expect said("Mo dé. Hello, mo lọ", ["Mo dé mo lọ"]) == "Mo dé., mo lọ"
+  expect said("Mo dé o\ndára", ["Mo dé dára"]) == "Mo dé\ndára"
   expect said("Mo,ti dé", ["Mo dé"]) == "Mo, dé"
   expect said("Mo ti--dé", ["Mo dé"]) == "Mo--dé"
+}
+
+test "one that begins a sentence, a line, a quotation or a bracket takes what follows it" {
+  expect said("Mo dé. Hello, mo lọ", ["Mo dé mo lọ"]) == "Mo dé. mo lọ"
+  expect said("Báwo?  Hello! Well: mo lọ", ["Báwo mo lọ"]) == "Báwo?  mo lọ"
+  expect said("Mo dé\n  Hello,\nmo lọ", ["Mo dé mo lọ"]) == "Mo dé\n  \nmo lọ"
+  expect said(`Ó ní "hello, mo dé"`, ["Ó ní mo dé"]) == `Ó ní "mo dé"`
+  expect said(`Ó (hello "mo" dé)`, ["Ó mo dé"]) == `Ó ("mo" dé)`
+
+  // These quotes don't open anything, and nor does an apostrophe.
+  expect said(`"Mo" hello "dé"`, ["Mo dé"]) == `"Mo" "dé"`
+  expect said("n‘ile mi", ["n mi"], reading: :original) == "n‘ mi"
+}
+
+test "brackets or quotes that would hold nothing go too" {
+  expect said("Ọjà (the market), lánàá", ["Ọjà lánàá"]) == "Ọjà, lánàá"
+  expect said("Ọjà, (“market!”), lánàá", ["Ọjà lánàá"]) == "Ọjà, lánàá"
+  expect said("(Hello) mo dé 'well'.", ["mo dé"]) == "mo dé."
+  expect said("Mo dé. “Hello”. Ó dára. (Bye)", ["Mo dé ó dára"]) == "Mo dé. Ó dára."
+  expect said("Mo dé\n(hello) ó dára", ["Mo dé ó dára"]) == "Mo dé\nó dára"
+  expect said("Ọjà(market)lánàá", ["Ọjà lánàá"]) == "Ọjà lánàá"
+  expect said("Ọjà (market 🎉)", ["Ọjà"]) == "Ọjà (🎉)"
+  expect said("Ọjà (market)", ["Ọjà", "Ọjà market ńlá"]) == "Ọjà ([ńlá])"
+}
+
+test "so does a comma that would be left against another, or a stop" {
+  expect said("Mo lọ , well , um , sí", ["Mo lọ sí"]) == "Mo lọ , sí"
+  expect said("Ṣé o dé, Mama?", ["Ṣé o dé"]) == "Ṣé o dé?"
+  expect said("Mo dé; well, ó dára", ["Mo dé ó dára"]) == "Mo dé; ó dára"
+  expect said("Mo lọ,, sí well ọjà", ["Mo lọ sí ọjà"]) == "Mo lọ,, sí ọjà"
 }
 
 test "with no word left before it, it takes everything up to the next" {
@@ -41,7 +71,8 @@ test "with no word left before it, it takes everything up to the next" {
   expect said(" Hello, mo dé", ["mọ dé"]) == " [mọ] dé"
 
   // Two relatives can leave out all his words between them.
-  expect said("“Hello, there!” 🎉", ["Hello", "there"]) == "“!” 🎉"
+  expect said("“Hello, there!” 🎉", ["Hello", "there"]) == " 🎉"
+  expect said("Hello, there! 🎉", ["Hello", "there"]) == "! 🎉"
 }
 
 test "a word can be added beside one that's left out" {
@@ -87,6 +118,10 @@ table Gap  | text: Str {
   quote    | " ‘"
   unquote  | "’ "
   dashes   | "--"
+  stop     | "! "
+  bracket  | " ("
+  closed   | "), "
+  quoted   | "”. “"
 }
 
 type Fate = kept | changed | left_out | joined_to_next
@@ -143,17 +178,41 @@ fn written_out(places: [Place], opening: Str, adds_first: Bool) -> Written {
 
 fn starts_a_word(sign: Char) -> Bool { unicode.is_letter(sign) or sign is '[' | '#' }
 
+fn without_first(text: Str, signs: Str) -> Text {
+  unicode.split_prefix_where(text, sign => signs.contains("{sign}")).1
+}
+
+fn without_last(text: Str, signs: Str) -> Text {
+  unicode.split_suffix_where(text, sign => signs.contains("{sign}")).0
+}
+
+const pairs: List<(Text, Text)> = [("(", ")"), ("‘", "’"), ("“", "”")]
+
 fn leaving_out(edited: Str) -> Text {
   var text = Text(edited)
   while text.has('#') {
-    (head, some(tail)) = text.cut('#') else panic("it has one")
+    (whole_head, some(whole_tail)) = text.cut('#') else panic("it has one")
+    var head = Text(whole_head), tail = Text(whole_tail)
+
+    // Brackets or quotes that would hold nothing are left out as if they were part of the word.
+    for (open, close) in pairs {
+      if head.ends_with(open) and without_first(tail, ",.! \n").starts_with(close) {
+        (head, tail) = (head[..head.size - open.size], without_first(tail, ",.! \n")[close.size..])
+      }
+    }
+
+    since_word = unicode.split_suffix_where(head, sign => not starts_a_word(sign) and sign != ']').1
+    begins = since_word.chars.any(sign => sign is '.' | '!' | '\n')
+      or pairs.any(((open, _)) => head.ends_with(open))
     from_next_word = unicode.split_prefix_where(tail, sign => not starts_a_word(sign)).1
-    text = if head.chars.any(starts_a_word) {
-      unicode.split_suffix_where(head, sign => sign == ' ').0 + tail
-    } else if from_next_word.is_empty() {
-      head + tail
+    text = if not head.chars.any(starts_a_word) {
+      head + if from_next_word.is_empty() { tail } else { Text(from_next_word) }
+    } else if begins and (head == whole_head or without_first(tail, ",.! ") != tail) {
+      head + without_first(tail, ",.! ")
+    } else if without_first(without_first(tail, " "), ",.!") != without_first(tail, " ") {
+      without_last(head, ", ") + tail
     } else {
-      head + from_next_word
+      without_last(head, " ") + tail
     }
   }
 
@@ -175,6 +234,79 @@ test "it agrees with a plain model, whatever order he opened them in" (
   // No two words have run together.
   plain = bracketed(sentence).replace("[", "").replace("]", "")
   expect words.keys(plain) == words.keys(edited)
+}
+
+// A part of a well punctuated message. It has one to three words, and any of them may be left out.
+data Clause { left_out: Fates, wrapping: Wrapping, ending: Ending }
+type Fates = List<Bool> where 1 <= it.size <= 3
+type Clauses = List<Clause> where it.size <= 5
+
+table Wrapping | open: Str | close: Str {
+  bare         | ""        | ""
+  brackets     | "("       | ")"
+  curly        | "“"       | "”"
+  straight     | `"`       | `"`
+  nested       | "[‘"      | "’]"
+}
+
+table Ending | text: Str {
+  space      | " "
+  comma      | ", "
+  stop       | ". "
+  question   | "? "
+  line       | ".\n"
+}
+
+test "whichever words are left out, a well punctuated message stays so" (clauses: Clauses) {
+  var message = "Mo ", made = List<Change>(), spot = 1
+  for Clause { left_out, wrapping, ending } in clauses {
+    message.add(wrapping.open + left_out.map(_ => "oja").join(" ") + wrapping.close + ending.text)
+    for is_left_out in left_out {
+      spot += 2
+      if is_left_out { made.push(Change { first: spot, last: spot, words: "" }) }
+    }
+  }
+
+  sentence = bracketed(Sentence(message + "dé", :revised, made))
+  for stranded in [
+    ",,",
+    ",.",
+    ",?",
+    ".,",
+    "?,",
+    "..",
+    ".?",
+    "?.",
+    "??",
+    " ,",
+    " .",
+    " ?",
+    "  ",
+    "\n ",
+    "\n,",
+    "\n.",
+    "()",
+    "“”",
+    `""`,
+    "‘’",
+    "[]",
+    "( ",
+    "“ ",
+    "‘ ",
+    " )",
+    " ”",
+    " ’",
+    ` " `,
+  ] {
+    expect not sentence.contains(stranded)
+  }
+
+  // Those that still hold a word are all there.
+  for wrapping in [Wrapping.brackets, :curly, :nested] {
+    kept = clauses.count(it => it.wrapping == wrapping and it.left_out.has(false))
+    expect sentence.split_text(wrapping.open).size == kept + 1
+    expect sentence.split_text(wrapping.close).size == kept + 1
+  }
 }
 
 test "in any text, a changed word reads as its card does, and no words run together" (
