@@ -2,7 +2,6 @@
 
 ## Open questions
 - Is "every correction that stands" in "Now say it" just those on his cards? It's built that way, since putting in one that he hasn't opened, or has hidden, would break rule 2.
-- Should a word that's left out at the start of a later sentence or line take what follows it, as the message's first word does? For now it only takes the spaces before it, as asked, so "Mo dé. Hello, mo lọ" without "Hello" is "Mo dé., mo lọ".
 
 ## Rules that must always hold
 One server holds one family. Each person in it has a part: learner, relative or elder. An elder is a relative too. An organizer looks after the accounts, and may have any part.
@@ -94,6 +93,9 @@ One server holds one family. Each person in it has a part: learner, relative or 
 - But where he has punctuation or a line break between two words, the added words that follow the relative's last one there go just before his next word, in the same way. If they all do, the card says "before" that word and the caret goes there, for the relative and the elder too.
 - That's still one correction. Of today's versions that count toward it, the one that puts the most words after his punctuation decides, so a card can change sides after he has opened it.
 - A word that's left out takes the spaces before it, and a line break isn't a space. If no word is left before it, it takes everything up to the next word instead. If there's no next word either, what follows it stays. Nothing is highlighted for it.
+- Brackets or quotes that would hold nothing, or only commas and stops, go too, as if they were part of the word. They take the spaces before them, unless they begin something and have spaces, commas or stops after them to take.
+- A word that begins a later sentence, a line, a quotation or a bracket takes the commas, stops and spaces after it, and not the spaces before. A comma that would be left against another comma or a stop goes.
+- A sentence ends at ".", "!", "?" or "…". A colon or a semicolon is a stop too, but doesn't end one. A straight quote opens a quotation if it's right against the word.
 - Words are added before any is left out. So "Hello, mo dé", with "Hello" left out and a word added on either side of it, keeps its comma.
 - A stray keycap sign that would now make an emoji of a digit gets a space before it.
 - In a message with the original reading, a hyphen or an apostrophe may be all that parts two words. If leaving out or adding a word would make that join two others, it gets a space before it. An emoji that such a message takes for a word counts as one here, as it does on the cards.

@@ -1,8 +1,8 @@
 // Puts corrections into the learner's message, so that he can say the whole of it aloud.
-import unicode
 import ./changes { Change, Spot, is_gap, spot_of_word }
 import ./placing
 import ./placing { Placing }
+import ./punctuation
 import ./wording { capitalized_like }
 import ./words
 import ./words { Reading, Word }
@@ -26,8 +26,8 @@ pub fn Sentence.new(
   his = words.split(message, reading)
   if his.is_empty() { panic("only a message that has words can be retyped") }
 
-  // `left_over` is all that stays between the last phrase and any words that were then left out.
-  var phrases = List<Phrase>(), left_over = Text(message[..his[0].start])
+  // If words have been left out since the last phrase, `left_over` is all that's before the last.
+  var phrases = List<Phrase>(), left_over: Text? = none
   for turn in 0..=4 * his.size {
     invariant every done in phrases {
       done.turn() < turn and is_true_phrase(done, message, his, changes, placings)
@@ -47,21 +47,30 @@ pub fn Sentence.new(
       phrase.before = " "
     }
 
+    between = match left_over {
+      some(earlier) => punctuation.closed_up(earlier, phrase.before, phrases.is_empty(), false)
+      none => if phrases.is_empty() { Text(message[..his[0].start]) } else { phrase.before }
+    }
+
     if phrase.text.is_empty() {
-      if not phrases.is_empty() { left_over.add(without_last_spaces(phrase.before)) }
+      left_over = between
       continue
     }
 
     phrase.before = match phrases.last() {
-      none => left_over
-      some(previous) => parting(previous, phrase, left_over + phrase.before)
+      none => between
+      some(previous) => parting(previous, phrase, between)
     }
 
     phrases.push(phrase)
-    left_over = ""
+    left_over = none
   }
 
-  var ending = left_over + message[his[his.size - 1].end..]
+  var ending = Text(message[his[his.size - 1].end..])
+  if left_over is some(earlier) {
+    ending = punctuation.closed_up(earlier, ending, phrases.is_empty(), true)
+  }
+
   if phrases.last() is some(last) and words.makes_keycap(last.text, ending) {
     ending = " " + ending
   }
@@ -112,15 +121,11 @@ fn half(change: Change, placings: [Placing], is_late: Bool) -> Str {
 
 fn typed(message: Str, word: Word) -> Str { message[word.start..word.end] }
 
-fn without_last_spaces(text: Str) -> Str { unicode.split_suffix_where(text, is_space).0 }
-
-fn is_space(sign: Char) -> Bool { sign == '\t' or unicode.category(sign) is :space_separator }
-
 // What he typed after one word may now follow another, and gets a space if it would spoil that. The
 // original reading cuts "ile‑iwe" in two, and leaving out its "ile" mustn't make "lọ‑iwe".
 fn parting(previous: Phrase, next: Phrase, between: Str) -> Text {
   were_neighbors = not is_gap(previous.last) and next.first == previous.last + 2
-  joins_them = not were_neighbors and not parts_words(between)
+  joins_them = not (were_neighbors and between == next.before) and not parts_words(between)
   if joins_them or words.makes_keycap(previous.text, between) { " " + between } else { between }
 }
 

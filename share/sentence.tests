@@ -1,3 +1,4 @@
+import unicode
 import ./compare
 
 // Square brackets show what's highlighted.
@@ -57,6 +58,9 @@ test "brackets or quotes that would hold nothing go too" {
   expect said("Ọjà(market)lánàá", ["Ọjà lánàá"]) == "Ọjà lánàá"
   expect said("Ọjà (market 🎉)", ["Ọjà"]) == "Ọjà (🎉)"
   expect said("Ọjà (market)", ["Ọjà", "Ọjà market ńlá"]) == "Ọjà ([ńlá])"
+
+  // If these went, the stray mark would land on his word.
+  expect said("Ọja (market)\u{300} mi", ["Ọja mi"]) == "Ọja ()\u{300} mi"
 }
 
 test "so does a comma that would be left against another, or a stop" {

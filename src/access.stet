@@ -135,7 +135,12 @@ fn review_of(db: State, message_id: Str) -> Review {
   versions = counted_versions(db, message_id)
   placings = versions.flat_map(it => placing.in_version(text, it.text, reading, it.changes))
   rulings = rulings_on(db, message_id)
-  superseded: List<Change> = if rulings.is_empty() { [] } else { alike.superseded(saved_versions(db, message_id), versions) }
+  superseded: List<Change> = if rulings.is_empty() {
+    []
+  } else {
+    alike.superseded(saved_versions(db, message_id), versions)
+  }
+
   Review(versions, rulings, placings, superseded)
 }
 

@@ -83,7 +83,8 @@ pub spec fn has_one_for_each_spot(rulings: [Ruling]) -> Bool {
 pub fn Review.new(
   versions: [Version],
   take rulings: List<Ruling>,
-  placings: [Placing] = [], take superseded: List<Change> = [],
+  placings: [Placing] = [],
+  take superseded: List<Change> = [],
 ) -> Review {
   proved require has_one_for_each_spot(rulings)
 

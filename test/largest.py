@@ -137,7 +137,7 @@ def play(log_path):
     message_id = dan.call("chat/send", text=message)
     bisi.timed("versions/save", id=message_id, typed=first_version(message, "b"))
     dan.timed("corrections/open", id=message_id, count=1000)
-    assert spoken(dan.timed("corrections/of_message", id=message_id)) == "b" + "," * 500
+    assert spoken(dan.timed("corrections/of_message", id=message_id)) == "b,"
 
 
 with tempfile.TemporaryDirectory() as folder:
