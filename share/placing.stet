@@ -3,7 +3,7 @@
 import ./changes { Change, is_gap }
 import ./punctuation
 import ./words
-import ./words { Reading }
+import ./words { Reading, Word }
 
 // The last `late` words of this change go just before his next word, after his punctuation.
 pub data Placing { change: Change, late: Size }
@@ -15,16 +15,23 @@ pub fn in_version(
   reading: Reading,
   changes: [Change],
 ) -> List<Placing> {
+  // The server asks this of every version in its history, and few add a word at his punctuation.
   if not changes.any(change => is_gap(change.first)) { return [] }
+  his = words.split(message, reading)
+  ours = punctuation.breaks_among(his, message)
+  if not changes.any(
+    it => is_gap(it.first) and ours[real_count(his[..it.first / 2])] != :unbroken
+  ) {
+    return []
+  }
 
-  keys = words.keys_by_place(message, reading)
-  (ours, others) = (punctuation.breaks(message, reading), punctuation.breaks(version, reading))
+  others = punctuation.breaks(version, reading)
 
   // Before his word at `done`, he has `i` real words and the relative has `j`.
   var found = List<Placing>(), done = 0, i = 0, j = 0
   for change in changes {
     (from, to) = (change.first / 2, (change.last + 1) / 2)
-    (kept, given) = (real_count(keys[done..from]), change.words.words().count())
+    (kept, given) = (real_count(his[done..from]), change.words.words().count())
     (i, j) = (i + kept, j + kept)
 
     // The first release took some emoji for words, and then its changes don't add up to the
@@ -36,13 +43,13 @@ pub fn in_version(
       if last < given { found.push(Placing { change, late: given - last }) }
     }
 
-    (done, i, j) = (to, i + real_count(keys[from..to]), j + given)
+    (done, i, j) = (to, i + real_count(his[from..to]), j + given)
   }
 
   found
 }
 
-fn real_count(keys: [Text]) -> Size { keys.count(key => not key.is_empty()) }
+fn real_count(run: [Word]) -> Size { run.count(word => not word.key.is_empty()) }
 
 // Of the versions that make a change, the one with the most late words decides.
 pub fn of(change: Change, placings: [Placing]) -> Placing {

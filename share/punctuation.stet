@@ -2,16 +2,18 @@
 // goes with a word that's left out.
 import unicode
 import ./words
-import ./words { Reading }
+import ./words { Reading, Word }
 
 // A `stop` ends a sentence or a line, and a `pause` is any other punctuation.
 pub type Break = unbroken | pause | stop
 
 // What's before each of a text's real words, and then its end. Only what parts two words counts.
-pub fn breaks(text: Str, reading: Reading) -> List<Break> {
-  real = words.split(text, reading).filter(word => not word.key.is_empty())
+pub fn breaks(text: Str, reading: Reading) -> List<Break> { breaks_among(words.split(text, reading), text) }
+
+pub fn breaks_among(all: [Word], text: Str) -> List<Break> {
+  real = all.filter_map(word => if word.key.is_empty() { none } else { some((word.start, word.end)) })
   List.filled_by(real.size + 1, at => {
-    if 0 < at < real.size { break_in(text[real[at - 1].end..real[at].start]) } else { :unbroken }
+    if 0 < at < real.size { break_in(text[real[at - 1].1..real[at].0]) } else { :unbroken }
   })
 }
 

@@ -139,6 +139,17 @@ def play(log_path):
     dan.timed("corrections/open", id=message_id, count=1000)
     assert spoken(dan.timed("corrections/of_message", id=message_id)) == "b,"
 
+    print("a message of 500 words, with versions that have the same 1,000 and are lined up afresh")
+    message = "a." * 500
+    message_id = dan.call("chat/send", text=message)
+    for relative, text in [(bisi, "a a." * 500), (mama, "a " * 1000)]:
+        relative.timed("versions/save", id=message_id, typed=first_version(message, text))
+    assert mama.timed("settling/open_count") == HISTORY + 501
+    dan.timed("corrections/open", id=message_id, count=1000)
+    practice = dan.timed("corrections/of_message", id=message_id)
+    assert {correction["votes"] for correction in practice["feedback"]["corrections"]} == {2}
+    assert spoken(practice) == "a a." * 500
+
 
 with tempfile.TemporaryDirectory() as folder:
     log_path = f"{folder}/log"
