@@ -3,6 +3,7 @@
 // An ordinary diff only lines up words that are equal, and a learner who leaves out the marks may
 // have none of those. So this looks for the cheapest way to turn one text into the other, where
 // words that look alike are cheap to pair. Each relative's "ọjà" then lands on the same "oja".
+// Where a word could be paired with any of several, partners.stet chooses.
 //
 // Costs can be fooled by a run of like words. So wherever a stretch of that way can be read as just
 // marks, splits and joins, it is, whatever that costs.

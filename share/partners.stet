@@ -85,6 +85,6 @@ fn best_so_far(own: Break, breaks: [Break]) -> List<Int> {
 
 // At least half of the longer one is the same, or each is a single letter.
 fn looks_like(one: Token, other: Token) -> Bool {
-  pairing_cost(one, other) <= replacing_cost - 3
-    or (one.outline.size == 1 and other.outline.size == 1)
+  longer = max(one.outline.size, other.outline.size)
+  longer == 1 or 2 * shared_at_ends(one.outline.bytes, other.outline.bytes) >= longer
 }

@@ -16,14 +16,11 @@ pub fn in_version(
   changes: [Change],
 ) -> List<Placing> {
   // The server asks this of every version in its history, and few add a word at his punctuation.
-  if not changes.any(change => is_gap(change.first)) { return [] }
+  gaps = changes.map(change => change.first).filter(spot => is_gap(spot))
+  if gaps.is_empty() { return [] }
   his = words.split(message, reading)
   ours = punctuation.breaks_among(his, message)
-  if not changes.any(
-    it => is_gap(it.first) and ours[real_count(his[..it.first / 2])] != :unbroken
-  ) {
-    return []
-  }
+  if gaps.all(gap => ours[real_count(his[..gap / 2])] == :unbroken) { return [] }
 
   others = punctuation.breaks(version, reading)
 

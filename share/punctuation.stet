@@ -8,10 +8,13 @@ import ./words { Reading, Word }
 pub type Break = unbroken | pause | stop
 
 // What's before each of a text's real words, and then its end. Only what parts two words counts.
-pub fn breaks(text: Str, reading: Reading) -> List<Break> { breaks_among(words.split(text, reading), text) }
+pub fn breaks(text: Str, reading: Reading) -> List<Break> {
+  breaks_among(words.split(text, reading), text)
+}
 
 pub fn breaks_among(all: [Word], text: Str) -> List<Break> {
-  real = all.filter_map(word => if word.key.is_empty() { none } else { some((word.start, word.end)) })
+  real =
+    all.filter_map(word => if word.key.is_empty() { none } else { some((word.start, word.end)) })
   List.filled_by(real.size + 1, at => {
     if 0 < at < real.size { break_in(text[real[at - 1].1..real[at].0]) } else { :unbroken }
   })

@@ -101,7 +101,8 @@ fn phrase_at(
     return Phrase { first: spot, last: spot, before, text: own, is_new: false, is_late }
   }
 
-  given = half(change, placings, is_late)
+  (early, late) = placing.halves(change, placings)
+  given = if is_late { late } else { early }
   if change.first < spot or (is_gap(spot) and given.is_empty()) { return none }
   text = if is_early and index > 0 {
     Text(given)
@@ -110,13 +111,6 @@ fn phrase_at(
   }
 
   Phrase { first: spot, last: change.last, before, text, is_new: true, is_late }
-}
-
-fn half(change: Change, placings: [Placing], is_late: Bool) -> Str {
-  from change
-
-  (early, late) = placing.halves(change, placings)
-  if is_late { late } else { early }
 }
 
 fn typed(message: Str, word: Word) -> Str { message[word.start..word.end] }
@@ -166,7 +160,9 @@ spec fn is_true_phrase(
 ) -> Bool {
   index = phrase.first / 2
   if phrase.is_new {
-    any change in changes { phrase.gives(change, half(change, placings, phrase.is_late)) }
+    any change in changes {
+      phrase.gives(change, words_in(change, placings, phrase.is_late))
+    }
   } else {
     phrase.first == spot_of_word(index)
       and phrase.last == phrase.first
@@ -175,6 +171,10 @@ spec fn is_true_phrase(
       and phrase.text == message[his[index].start..his[index].end]
       and every change in changes { not change.covers(phrase.first) }
   }
+}
+
+spec fn words_in(change: Change, placings: [Placing], is_late: Bool) -> Str {
+  if is_late { placing.halves(change, placings).1 } else { placing.halves(change, placings).0 }
 }
 
 spec fn Phrase.gives(self, change: Change, given: Str) -> Bool {
@@ -193,7 +193,7 @@ spec fn needs_phrase(turn: Size, changes: [Change], placings: [Placing]) -> Bool
   })
     and every change in changes {
       if change.covers(spot) {
-        change.first == spot and not half(change, placings, is_late).is_empty()
+        change.first == spot and not words_in(change, placings, is_late).is_empty()
       }
     }
 }

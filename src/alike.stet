@@ -1,6 +1,6 @@
 // Lines up alike the versions of a message that have the same words.
 //
-// A version's changes are found by itself when it's sent, and they depend on its punctuation, its
+// A version is lined up by itself when it's sent, so its changes depend on its punctuation, its
 // marks and the release. So where two with the same words disagree, theirs are found afresh, from
 // all their punctuation together. That's worked out each time, and is never saved.
 import ../share/changes { Change, are_apart, rewritten, spaced }
@@ -16,6 +16,12 @@ pub fn lined_up(written: Message, take versions: List<Version>) -> List<Version>
   claim result.size == versions.size
   claim every at, version in versions { is_true_to(result[at], version, written) }
   claim are_alike(result, written)
+
+  // A version keeps its saved changes unless another has its words, marks aside.
+  claim every at, version in versions {
+    result[at].changes == version.changes
+      or any n, other in versions { n != at and bare(other, written) == bare(version, written) }
+  }
 
   if versions.size < 2 { return versions }
 
@@ -92,9 +98,11 @@ fn leader_among(same: [Typed]) -> Typed {
 // Returns none if the versions that follow this one already agree with it.
 fn afresh(leader: Int, leaders: [Int], versions: [Version], written: Message) -> List<Change>? {
   claim match result {
-    some(found) => are_apart(found) and gives_words(found, versions[leader], written)
+    some(found) => are_apart(found)
+      and gives_words(found, versions[leader], written)
+      and any at in 0..versions.size { at != leader and leaders[at] == leader }
     none => every at in 0..versions.size {
-      leaders[at] != leader or follows(versions[at], versions[leader], written)
+      leaders[at] != leader or has_changes_of(versions[at], versions[leader], written)
     }
   }
 
@@ -130,9 +138,18 @@ spec fn gives_words(found: [Change], version: Version, written: Message) -> Bool
 pub spec fn are_alike(versions: [Version], written: Message) -> Bool {
   every one in versions {
     every other in versions {
-      if go_together(one, other, versions, written) { follows(one, other, written) }
+      if go_together(one, other, versions, written) { has_changes_of(one, other, written) }
     }
   }
+}
+
+spec fn has_changes_of(one: Version, other: Version, written: Message) -> Bool {
+  one.changes
+    == if one.leaves_marks == other.leaves_marks {
+      other.changes
+    } else {
+      unmarked.with_marks_aside(other.changes, written.text, written.reading)
+    }
 }
 
 // They have the same words. If the first is ticked that's with marks aside, so long as no unticked

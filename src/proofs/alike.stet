@@ -18,6 +18,7 @@ spec fn are_leaders(leaders: [Int], versions: [Version], written: Message) -> Bo
   leaders.size == versions.size
     and (every at, leader in leaders {
       0 <= leader < versions.size
+        and bare(versions[leader], written) == bare(versions[at], written)
         and (versions[at].leaves_marks
           or (not versions[leader].leaves_marks
             and keys_of(versions[leader], written) == keys_of(versions[at], written)))
@@ -39,7 +40,7 @@ proof fn alike_if_led(versions: [Version], lined: [Version], leaders: [Int], wri
   require every i, one in lined {
     every j, other in lined {
       if leaders[i] == leaders[j] and (one.leaves_marks or not other.leaves_marks) {
-        follows(one, other, written)
+        has_changes_of(one, other, written)
       }
     }
   }
