@@ -1,7 +1,8 @@
 # Notes
 
 ## Open questions
-- Is "every correction that stands" in "Now say it" just those on his cards? It's built that way, since putting in one that he hasn't opened, or has hidden, would break rule 2.
+- Should punctuation also part a word that's left out from an unlike one that's added across it? For now it doesn't, so "Mo dé Mama. Ṣé gan" as "Mo dé. Ẹ ṣé gan" gives "Mama → Ẹ".
+- Should his first word, when it's left out, spare a bracket or a quote that opens after it? For now it takes everything up to the next word, so "Hello, “mo dé”" without "Hello" is "mo dé”".
 
 ## Rules that must always hold
 One server holds one family. Each person in it has a part: learner, relative or elder. An elder is a relative too. An organizer looks after the accounts, and may have any part.
@@ -24,8 +25,8 @@ One server holds one family. Each person in it has a part: learner, relative or 
 7. When relatives changed the same word differently, he's given none of those changes until an elder settles it, even at three to one.
 8. Only an elder settles a word, and never in their own message.
 9. Nobody is shown another person's version, or who made a change, whether or not they tick the box. But an elder is trusted: she sees the disputes in a message that she has retyped, even if that reveals the one other version, and she can tell that a change came from a ticked version.
-10. Only a relative retypes a message, in their own name, and it has to be a learner's.
-11. Nobody writes in another's name. A message is never edited, and only its author deletes it.
+10. Only a relative retypes a message, from their own account, and it has to be a learner's.
+11. Nobody writes in another's name, which means from their account. A message is never edited, and only its author deletes it.
 12. Only an organizer lets someone in or changes their part.
 13. When a relative only splits a word into two or three, or joins two or three, and marks them, he gets that whole or not at all, and it uses one of his places. This makes no promise where a split or a join beside another change can be read two ways. The program takes one reading, so "O oile" as "o ilé" gives "oile → ilé".
 14. A ruling lapses only while a relative changes that word in a way that the elder hasn't seen, or while nobody makes the change that was chosen. It comes back when that relative withdraws, or someone makes the chosen change again, unless an elder has since settled or reopened the word. An unmarked change isn't new to an elder who was shown a matching one.
@@ -50,7 +51,7 @@ One server holds one family. Each person in it has a part: learner, relative or 
 - In such a split, a one-vowel word at either end is added only if the relative has more of that vowel in a row at that end than he has, marks aside. So "ekaaroo" as "ẹ káàárọ̀ o" is one change, and "odabo" as "ó dàbọ̀ o" is two. A join goes the same way, in reverse.
 - Two neighbors that each differ from the relative's by at most one letter, marks aside, are changed one for one, and not read as a split or a join that loses a vowel. So "Mo kò" as "Mi ò" is "Mo → Mi" and "kò → ò". The split or the join stays if the other word is there beside it, as in "to lo" as "tí ó lọ".
 - Where several words take the place of one, it's paired with the one that looks most like it. If none looks much like it, it's paired with the nearest in length, marks aside, or the earlier on a tie. The rest are added. Two words *look much alike* if what they share at their starts and ends is at least half of the longer, leaving out marks and doubled letters, or if each is one letter.
-- Where both texts have punctuation or a line break between two words, it decides which of two like words or phrases is meant, ahead of their marks. So "dé. O" as "dé o. Ó" adds "o" and changes "O". It also decides among unlike words that take the place of one, ahead of their length. A stop or a line break goes best with another of those, and a comma or other sign with another of those. An emoji isn't punctuation.
+- Where both texts have punctuation or a line break between two words, it decides which of two like words or phrases is meant, ahead of their marks. So "dé. O" as "dé o. Ó" adds "o" and changes "O". Where unlike words replace each other, it also favors a partner on the same side, ahead of length. A stop or a line break goes best with another of those, and a comma or other sign with another of those. An emoji isn't punctuation.
 - Swapping two neighbors is one change. So is all that's added between two words.
 - A moved word is two changes, so "Mo lo oja lana" as "Lana mo lo oja" adds "lana" and leaves it out. So is a split that restores a vowel, such as "ekaaro" as "ẹ kú àárọ̀". He may be given just one of the two.
 - Leaving a word out is a change to that word. Adding one beside it isn't.
@@ -87,7 +88,7 @@ One server holds one family. Each person in it has a part: learner, relative or 
 - He's told whether there are more corrections, but not how many.
 
 **Now say it**
-- It's below his cards whenever one of them stands. It has his whole message with those that stand put in, and the new words highlighted. The rest is just as he typed it.
+- It's below his cards whenever one of them stands. It has his whole message with just those of his cards that stand put in, and the new words highlighted. The rest is just as he typed it.
 - A changed word reads as its card writes it. A change to several words replaces everything from the first of them to the last.
 - Added words go straight after the word before them, with one space, ahead of any punctuation. At the start they go just before his first word, with one space, and begin with a capital if that word does.
 - But where he has punctuation or a line break between two words, the added words that follow the relative's last one there go just before his next word, in the same way. If they all do, the card says "before" that word and the caret goes there, for the relative and the elder too.

@@ -12,6 +12,8 @@ Where several words take the place of one, and none looks much like it, the app 
 
 An added word only goes after his comma, stop or line break if a relative types punctuation or a line break before it. If they all send "Mama ẹ káàárọ̀" for his "Mama, káàárọ̀", he gets "Mama ẹ, káàárọ̀". Telling a word that ends one sentence from a like word that begins the next needs a relative's punctuation too.
 
+A version that an earlier release saved keeps the changes that it found, right or wrong, until it's sent again or someone else's has the same words and other changes.
+
 ## Starting it
 
     stet build
@@ -36,14 +38,16 @@ A *version* is a relative's retyping of a message. It's *ticked* if it leaves th
 - Saving a version, settling a word or opening a correction never posts a message.
 - Only an organizer gives out parts.
 
-**Finding a version's changes** (share/words.stet, share/compare.stet, share/unmarked.stet, src/versions.stet):
+**Finding a version's changes** (share/words.stet, share/compare.stet, share/unmarked.stet, src/versions.stet, src/alike.stet):
 - Two words in Yoruba's letters are the same just when they have the same letters, tone marks and underdots. Capitals make no difference, and nor does which hyphen or apostrophe was typed.
 - A mark is never cut off the end of a word. Where a word otherwise begins and ends is only tested, and older messages are still cut at some hyphens and apostrophes (NOTES.md).
 - Making all of an unticked version's changes to his message gives the words that the relative typed. No change replaces more than three of his words, and no two touch the same word.
 - If an unticked version does nothing but add or change marks, split words in two or three and join two or three, no change is half of a split or a join. The proof goes by the words' letters, and taking the marks off to compare those is only tested.
 - A version is saved with its box as it was sent, and that's remembered for the relative. Each change in a ticked one is unmarked or leaves a word out, and no two touch the same word. Which changes it has, and their words, are only tested.
+- Unticked versions with the same words are counted with the same changes, whatever their punctuation or the release that saved them. So are ticked ones with the same words, marks aside. A ticked one that has an unticked one's words gets that one's changes without their marks, unless another unticked one marks those words differently. Taking the marks off a change is only tested.
+- A version is counted with the changes that it was saved with, unless another has its words, marks aside. If an unticked one's are found afresh, they still give its words.
 
-It isn't proved that a new word is otherwise paired with the right word of his, or that two relatives who make the same repair get the same change. Both sometimes fail, as REVIEWS.md shows. All that follows takes each version's changes as they were found.
+It isn't proved that a new word is otherwise paired with the right word of his, or that two relatives who make the same repair in otherwise different versions get the same change. Both can fail, as the limits above show. All that follows takes each version's changes as they're lined up.
 
 **Counting and settling** (src/access.stet, src/marking.stet, src/tally.stet, src/review.stet, src/dispute.stet, src/settling.stet, src/lesson.stet):
 - No word stands unless an unticked version has it, or an elder chose it, with just those marks. A change that's still unmarked never stands.
@@ -73,10 +77,12 @@ It isn't proved that a new word is otherwise paired with the right word of his, 
 - A ruling is saved under its own word, and someone whose invitation is withdrawn has never chosen a number. The proofs above rest on these two, and a call that finds either false is refused.
 
 ## What's only tested
-- That two versions are lined up as a person would line them up, and that a version with his own words has no changes. That includes a split or a join that changes a letter, or is in a version with some other kind of change. If that change is right beside it there may be two readings, as NOTES.md shows. REVIEWS.md has cases that are lined up wrongly.
+- That two versions are lined up as a person would line them up, and that a version with his own words has no changes. That includes a split or a join that changes a letter, or is in a version with some other kind of change. If that change is right beside it there may be two readings, as NOTES.md shows. share/compare.tests tries short neighbors that each change by a letter, several words in the place of one, and like words beside each kind of punctuation. It also checks that punctuation alone is never a change.
+- That relatives who typed the same words are never said to differ, and that the order in which they sent them doesn't matter (src/lining_up.tests).
+- Which side of his punctuation added words go on, and what the card says about that.
 - That no screen says that relatives differed when they didn't, when he's praised, which chosen changes can have their marks changed, and how a new version's box starts.
 - That the notebook leaves nothing out and counts rightly, that the button under a message appears when it should, and that the elder's screen lists each dispute and accepts a decision. src/model.tests compares these with a plain model.
-- Which spaces and punctuation "Now say it" keeps, and when its new words get a capital. share/sentence.tests compares those with a plain model, and reads the sentence back to check that no words have run together.
+- Which spaces and punctuation "Now say it" keeps, and when its new words get a capital. share/sentence.tests compares those with a plain model, and reads the sentence back to check that no words have run together and no punctuation is stranded.
 - That a message from before the reading of words was revised keeps its corrections on the same words, on each screen (src/earlier_messages.tests).
 - Races. The model tries all 720 orders of six calls, for two devices that ask at once and for two elders who settle at once. Under `--thorough`, each race also runs through the server with 128 different timings, and so does one between two elders who give marks.
 - That no other query shows a version, an unopened correction or who made a change. Those tables are private, and tests compare the replies with and without each secret.
@@ -86,8 +92,8 @@ It isn't proved that a new word is otherwise paired with the right word of his, 
 Nobody is shown who made a change, but in a small family he may guess, and the server's files record it. An elder is trusted, since one who retypes every word differently sees the others' changes. She can also tell that a change came from a ticked version. An organizer could also invite themselves as an elder under a second address. No Yoruba speaker has checked the few Yoruba phrases on the page.
 
 ## The code
-- share/ has the Yoruba: words, marks, comparing two versions, and putting corrections into a message. The server and the page both use it, and its lemmas are in share/proofs/.
-- src/ is the server. Start with state.stet, rules.stet and access.stet. marking, tally, review, dispute, lesson and feedback are plain functions on one message's changes, and routes.stet lists the files that the page calls. The longer lemmas are in src/proofs/.
+- share/ has the Yoruba: words, marks, punctuation, comparing two versions, and putting corrections into a message. The server and the page both use it, and its lemmas are in share/proofs/.
+- src/ is the server. Start with state.stet, rules.stet and access.stet. alike, marking, tally, review, dispute, lesson and feedback are plain functions on one message's changes, and routes.stet lists the files that the page calls. The longer lemmas are in src/proofs/.
 - site/ is the page, which starts in site/src/app.stet.
 
 The page uses Stet's look, data table, dialogs, menus, tabs and toasts. It leaves out extra/diff_view, which draws every difference between two whole texts, since the learner must only get a few. The `diff` library pairs only equal words, and he may have none, so share/compare.stet lines them up instead.
