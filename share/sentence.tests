@@ -56,6 +56,7 @@ test "brackets or quotes that would hold nothing go too" {
   expect said("Mo dé. “Hello”. Ó dára. (Bye)", ["Mo dé ó dára"]) == "Mo dé. Ó dára."
   expect said("Mo dé\n(hello) ó dára", ["Mo dé ó dára"]) == "Mo dé\nó dára"
   expect said("Ọjà(market)lánàá", ["Ọjà lánàá"]) == "Ọjà lánàá"
+  expect said("Ọjà (\nmarket\n) lánàá", ["Ọjà lánàá"]) == "Ọjà lánàá"
   expect said("Ọjà (market 🎉)", ["Ọjà"]) == "Ọjà (🎉)"
   expect said("Ọjà (market)", ["Ọjà", "Ọjà market ńlá"]) == "Ọjà ([ńlá])"
 
@@ -199,15 +200,16 @@ fn leaving_out(edited: Str) -> Text {
     var head = Text(whole_head), tail = Text(whole_tail)
 
     // Brackets or quotes that would hold nothing are left out as if they were part of the word.
-    for (open, close) in pairs {
-      if head.ends_with(open) and without_first(tail, ",.! \n").starts_with(close) {
-        (head, tail) = (head[..head.size - open.size], without_first(tail, ",.! \n")[close.size..])
-      }
+    loop {
+      (opened, closed) = (without_last(head, " \n"), without_first(tail, ",.! \n"))
+      (open, close) =
+        pairs.first_where(it => opened.ends_with(it.0) and closed.starts_with(it.1)) else break
+      (head, tail) = (opened[..opened.size - open.size], closed[close.size..])
     }
 
     since_word = unicode.split_suffix_where(head, sign => not starts_a_word(sign) and sign != ']').1
     begins = since_word.chars.any(sign => sign is '.' | '!' | '\n')
-      or pairs.any(((open, _)) => head.ends_with(open))
+      or pairs.any(((open, _)) => without_last(head, " ").ends_with(open))
     from_next_word = unicode.split_prefix_where(tail, sign => not starts_a_word(sign)).1
     text = if not head.chars.any(starts_a_word) {
       head + if from_next_word.is_empty() { tail } else { Text(from_next_word) }
