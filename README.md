@@ -6,14 +6,6 @@ A relative who doesn't type tone marks or underdots can tick "Leave the marks to
 
 There are keys for tone marks and underdots, each correction is drawn as do, re and mi, "Now say it" puts his corrections into his message, and a notebook gathers the ones that keep coming up. NOTES.md has the rules.
 
-Splitting a word into two or three, or joining two or three, is one change. A split into four or more words, or a join of that many, may come as several changes, so he could be given just part of it. The same goes for a moved word, and for a split that restores a vowel.
-
-Where several words take the place of one, and none looks much like it, the app guesses that the nearest in length is its replacement. That's right for "market" as "sí ọjà", but "house" as "ilé tuntun" teaches him that "house" is "tuntun" ("new").
-
-An added word only goes after his comma, stop or line break if a relative types punctuation or a line break before it. If they all send "Mama ẹ káàárọ̀" for his "Mama, káàárọ̀", he gets "Mama ẹ, káàárọ̀". Telling a word that ends one sentence from a like word that begins the next needs a relative's punctuation too.
-
-A version that an earlier release saved keeps the changes that it found, right or wrong, until it's sent again or someone else's has the same words and other changes.
-
 ## Starting it
 
     stet build
@@ -22,6 +14,38 @@ A version that an earlier release saved keeps the changes that it found, right o
 Open http://127.0.0.1:8080, sign in with that address, and say what your own part is. You're the organizer, so invite the others from People, or let them in there once they've joined. `SMTP=log` prints each mail in place of sending it. With no settings the server starts, but nobody can get in.
 
 `stet run --watch` serves it at http://127.0.0.1:8081 while you work on it. That and `stet test` need Node 22.15 or later, the page tests need Chromium, and `stet test --scripts` needs Python 3 too.
+
+## Limits
+The app compares words, and doesn't understand Yoruba. Square brackets here show what "Now say it" highlights.
+
+**What he's taught can be wrong.**
+- One relative's change reaches him even if all the others kept his word. So a relative who types no marks and forgets the box can strip his right ones, as in "lọ → lo".
+- Two ways of making one repair can both stand. If "Mo wà ilé" is retyped as "Mo wà ní ilé" and as "Mo wà nílé", he gets "Mo wà [ní] [nílé]", and no elder is asked.
+- A version that has only part of his message, or has a remark in it, is taught as corrections. Sending just the mended word tells him to leave out the others.
+- He may be given just half of a change. A moved word is two changes, and so is a split that restores a vowel, such as "ekaaro" as "ẹ kú àárọ̀". A split or a join of four or more words may be several, and one that's beside another change may be read in the wrong way.
+- Where several unlike words take the place of one, the app guesses that the nearest in length replaces it. So "house" as "ilé tuntun" teaches him that "house" is "tuntun" ("new").
+- A word that's left out is paired with an unlike one that's added, even across a full stop. So "Mo dé Mama. Ṣé gan" as "Mo dé. Ẹ ṣé gan" gives "Mama → Ẹ".
+- A version that an earlier release saved keeps the changes that were found then, right or wrong, until it's sent again or another has the same words and other changes.
+
+**Punctuation and typing aren't always kept.**
+- An added word only goes after his comma, stop or line break if a relative types one before it. If they all send "Mama ẹ káàárọ̀" for his "Mama, káàárọ̀", he gets "Mama [ẹ], káàárọ̀". It also takes a relative's punctuation to tell a word that ends one sentence from a like word that begins the next.
+- Leaving out his first word takes everything up to the next, even an opening quote. So "Hello, “mo dé”" without "Hello" is "mo dé”".
+- New words lose their own capitals and punctuation, so an added "Èkó" reaches him as "èkó", and "10:30" as "10 30".
+- A flat line, a hook or a cedilla under a letter isn't read as an underdot. On a message from an early release, another keyboard's hyphen counts as a change.
+- A tone key marks the last letter that can carry a tone, so it makes "fun" into "fuń" unless the cursor is just after the "u". The tune misses an "n" or "m" that's a syllable on the middle tone.
+
+**A screen can mislead.**
+- "More relatives have since agreed on another" can show when one of his cards was only taken back.
+- An elder can choose a join on one of its words' cards and something else on the other. He then doesn't get the join, and she isn't told.
+- The same repair uses one of his places each time that it occurs in a message.
+- "For you" only covers the latest 50 messages, so corrections on an older one can go unnoticed.
+
+**Privacy rests partly on trust.**
+- Nobody is shown who made a change, but in a small family he may guess, and the server's files record it.
+- An elder who retypes every word differently sees the others' changes. An organizer can do that too, even if he's the learner, by inviting himself as an elder under a second address.
+- Anyone can change their name to another person's, and the chat doesn't tell the two apart.
+
+A message has up to 1,000 characters, and a version up to 2,000. No Yoruba speaker has checked the examples here, or the few Yoruba phrases on the page.
 
 ## What's proved
 The proofs are about the server, and not about how the page draws its replies. They cover calls that return, and take Stet's store and its Unicode tables on trust.
@@ -47,7 +71,7 @@ A *version* is a relative's retyping of a message. It's *ticked* if it leaves th
 - Unticked versions with the same words are counted with the same changes, whatever their punctuation or the release that saved them. So are ticked ones with the same words, marks aside. A ticked one that has an unticked one's words gets that one's changes without their marks, unless another unticked one marks those words differently. Taking the marks off a change is only tested.
 - A version is counted with the changes that it was saved with, unless another has its words, marks aside. If an unticked one's are found afresh, they still give its words.
 
-It isn't proved that a new word is otherwise paired with the right word of his, or that two relatives who make the same repair in otherwise different versions get the same change. Both can fail, as the limits above show. All that follows takes each version's changes as they're lined up.
+It isn't proved that a new word is otherwise paired with the right word of his, or that two relatives who make the same repair in otherwise different versions get the same change. Both can fail, as the limits show. All that follows takes each version's changes as they're lined up.
 
 **Counting and settling** (src/access.stet, src/marking.stet, src/tally.stet, src/review.stet, src/dispute.stet, src/settling.stet, src/lesson.stet):
 - No word stands unless an unticked version has it, or an elder chose it, with just those marks. A change that's still unmarked never stands.
@@ -77,7 +101,7 @@ It isn't proved that a new word is otherwise paired with the right word of his, 
 - A ruling is saved under its own word, and someone whose invitation is withdrawn has never chosen a number. The proofs above rest on these two, and a call that finds either false is refused.
 
 ## What's only tested
-- That two versions are lined up as a person would line them up, and that a version with his own words has no changes. That includes a split or a join that changes a letter, or is in a version with some other kind of change. If that change is right beside it there may be two readings, as NOTES.md shows. share/compare.tests tries short neighbors that each change by a letter, several words in the place of one, and like words beside each kind of punctuation. It also checks that punctuation alone is never a change.
+- That two versions are lined up as a person would line them up, and that a version with his own words has no changes. That includes a split or a join that changes a letter, or is in a version with some other kind of change. If that change is right beside it there may be two readings. share/compare.tests tries short neighbors that each change by a letter, several words in the place of one, and like words beside each kind of punctuation. It also checks that punctuation alone is never a change.
 - That relatives who typed the same words are never said to differ, and that the order in which they sent them doesn't matter (src/lining_up.tests).
 - Which side of his punctuation added words go on, and what the card says about that.
 - That no screen says that relatives differed when they didn't, when he's praised, which chosen changes can have their marks changed, and how a new version's box starts.
@@ -88,8 +112,6 @@ It isn't proved that a new word is otherwise paired with the right word of his, 
 - That no other query shows a version, an unopened correction or who made a change. Those tables are private, and tests compare the replies with and without each secret.
 - That what's saved as a message is what was sent, that the chat lists it, and that only the family can read the chat.
 - Accounts, how a change is put into words, and everything on the page.
-
-Nobody is shown who made a change, but in a small family he may guess, and the server's files record it. An elder is trusted, since one who retypes every word differently sees the others' changes. She can also tell that a change came from a ticked version. An organizer could also invite themselves as an elder under a second address. No Yoruba speaker has checked the few Yoruba phrases on the page.
 
 ## The code
 - share/ has the Yoruba: words, marks, punctuation, comparing two versions, and putting corrections into a message. The server and the page both use it, and its lemmas are in share/proofs/.
