@@ -1,13 +1,12 @@
-fn change(spot: Size, words: Str) -> Change { Change { first: spot, last: spot, words } }
+import ./changes { across, at }
 
 test "each word that only gains its marks is a change of its own" {
-  expect changes("E kaaro ma", "Ẹ káàárọ̀ mà")
-    == [change(1, "ẹ"), change(3, "káàárọ̀"), change(5, "mà")]
+  expect changes("E kaaro ma", "Ẹ káàárọ̀ mà") == [at(1, "ẹ"), at(3, "káàárọ̀"), at(5, "mà")]
 }
 
 test "one tone mark or one underdot is a change" {
-  expect changes("ọkọ mi", "ọkọ̀ mi") == [change(1, "ọkọ̀")]
-  expect changes("o se", "o ṣe") == [change(3, "ṣe")]
+  expect changes("ọkọ mi", "ọkọ̀ mi") == [at(1, "ọkọ̀")]
+  expect changes("o se", "o ṣe") == [at(3, "ṣe")]
 }
 
 test "capitals, punctuation and spaces aren't changes" {
@@ -19,8 +18,8 @@ test "nor is an emoji or an invisible sign that Unicode takes for a letter" {
   (reading, lo) = each((Reading.original, 5), (Reading.revised, 3))
   expect changes("Mo lo", "Mo {symbol} lo", reading).is_empty()
   expect changes("Mo {symbol} lo", "Mo lo", reading).is_empty()
-  expect changes("Mo {symbol} lo", "Mò {symbol} lọ", reading) == [change(1, "mò"), change(lo, "lọ")]
-  expect changes("Mo {symbol} lo", "Mo ti lo", reading) == [change(lo - 1, "ti")]
+  expect changes("Mo {symbol} lo", "Mò {symbol} lọ", reading) == [at(1, "mò"), at(lo, "lọ")]
+  expect changes("Mo {symbol} lo", "Mo ti lo", reading) == [at(lo - 1, "ti")]
 }
 
 test "nor is the way that a hyphen, an apostrophe or a break between words was typed" {
@@ -38,75 +37,70 @@ test "nor is the way that a hyphen, an apostrophe or a break between words was t
 test "a join or a swap is one change when such a sign is between its words" {
   symbol = each("1️⃣", "ℹ️", "ʼ", "\u{3164}")
   (reading, its_spots) = each((Reading.original, 2), (Reading.revised, 0))
-  expect changes("Mo ma {symbol} a lo", "Mo máa lo", reading)
-    == [Change { first: 3, last: 5 + its_spots, words: "máa" }]
-  expect changes("pupa {symbol} aso", "aṣọ pupa", reading)
-    == [Change { first: 1, last: 3 + its_spots, words: "aṣọ pupa" }]
+  expect changes("Mo ma {symbol} a lo", "Mo máa lo", reading) == [across(3, 5 + its_spots, "máa")]
+  expect changes("pupa {symbol} aso", "aṣọ pupa", reading) == [across(1, 3 + its_spots, "aṣọ pupa")]
 }
 
 test "an added or a missing word doesn't shift the others" {
-  expect changes("Mo lo oja", "Mo lọ sí ọjà")
-    == [change(3, "lọ"), change(4, "sí"), change(5, "ọjà")]
-  expect changes("Mo ti lo oja", "Mo lọ ọjà") == [change(3, ""), change(5, "lọ"), change(7, "ọjà")]
-  expect changes("kaaro", "Ẹ káàárọ̀ o") == [change(0, "ẹ"), change(1, "káàárọ̀"), change(2, "o")]
+  expect changes("Mo lo oja", "Mo lọ sí ọjà") == [at(3, "lọ"), at(4, "sí"), at(5, "ọjà")]
+  expect changes("Mo ti lo oja", "Mo lọ ọjà") == [at(3, ""), at(5, "lọ"), at(7, "ọjà")]
+  expect changes("kaaro", "Ẹ káàárọ̀ o") == [at(0, "ẹ"), at(1, "káàárọ̀"), at(2, "o")]
 }
 
 test "a misspelled word is paired with the one that's most like it" {
-  expect changes("Mo fe jeum", "Mo fe lọ jẹun") == [change(4, "lọ"), change(5, "jẹun")]
+  expect changes("Mo fe jeum", "Mo fe lọ jẹun") == [at(4, "lọ"), at(5, "jẹun")]
 }
 
 test "the words that are added in one gap are one change" {
-  expect changes("Mo jeun", "Mo fẹ́ lọ jeun") == [change(2, "fẹ́ lọ")]
+  expect changes("Mo jeun", "Mo fẹ́ lọ jeun") == [at(2, "fẹ́ lọ")]
 }
 
 test "splitting, joining or swapping words is one change" {
-  expect changes("Ekaaro ma", "Ẹ káàárọ̀ ma") == [change(1, "ẹ káàárọ̀")]
-  expect changes("Esegan", "Ẹ ṣé gan") == [change(1, "ẹ ṣé gan")]
-  expect changes("lo si oja", "lo sọ́jà") == [Change { first: 3, last: 5, words: "sọ́jà" }]
-  expect changes("ni oja", "lọ́jà") == [Change { first: 1, last: 3, words: "lọ́jà" }]
-  expect changes("fo aso", "fọṣọ") == [Change { first: 1, last: 3, words: "fọṣọ" }]
-  expect changes("ra pupa aso", "ra aṣọ pupa") == [Change { first: 3, last: 5, words: "aṣọ pupa" }]
+  expect changes("Ekaaro ma", "Ẹ káàárọ̀ ma") == [at(1, "ẹ káàárọ̀")]
+  expect changes("Esegan", "Ẹ ṣé gan") == [at(1, "ẹ ṣé gan")]
+  expect changes("lo si oja", "lo sọ́jà") == [across(3, 5, "sọ́jà")]
+  expect changes("ni oja", "lọ́jà") == [across(1, 3, "lọ́jà")]
+  expect changes("fo aso", "fọṣọ") == [across(1, 3, "fọṣọ")]
+  expect changes("ra pupa aso", "ra aṣọ pupa") == [across(3, 5, "aṣọ pupa")]
 }
 
 test "a split or a join is one change when it falls inside a doubled letter" {
-  expect changes("Mo rii", "Mo rí i") == [change(3, "rí i")]
-  expect changes("Mo ma a lo", "Mo máa lo") == [Change { first: 3, last: 5, words: "máa" }]
+  expect changes("Mo rii", "Mo rí i") == [at(3, "rí i")]
+  expect changes("Mo ma a lo", "Mo máa lo") == [across(3, 5, "máa")]
 }
 
 test "a split keeps its last word when the next change could take it" {
-  expect changes("Mo jee, ese", "Mo jẹ ẹ́, ẹ ṣé") == [change(3, "jẹ ẹ́"), change(5, "ẹ ṣé")]
-  expect changes("Mo jee, ekaaro", "Mo jẹ ẹ́, ẹ káàárọ̀")
-    == [change(3, "jẹ ẹ́"), change(5, "ẹ káàárọ̀")]
-  expect changes("Osee, ese", "O ṣé ẹ, ẹ ṣé") == [change(1, "o ṣé ẹ"), change(3, "ẹ ṣé")]
-  expect changes("gboo, o o", "gbọ́ ọ, oò")
-    == [change(1, "gbọ́ ọ"), Change { first: 3, last: 5, words: "oò" }]
-  expect changes("Mo rii ni", "Mo rí i") == [change(3, "rí i"), change(5, "")]
+  expect changes("Mo jee, ese", "Mo jẹ ẹ́, ẹ ṣé") == [at(3, "jẹ ẹ́"), at(5, "ẹ ṣé")]
+  expect changes("Mo jee, ekaaro", "Mo jẹ ẹ́, ẹ káàárọ̀") == [at(3, "jẹ ẹ́"), at(5, "ẹ káàárọ̀")]
+  expect changes("Osee, ese", "O ṣé ẹ, ẹ ṣé") == [at(1, "o ṣé ẹ"), at(3, "ẹ ṣé")]
+  expect changes("gboo, o o", "gbọ́ ọ, oò") == [at(1, "gbọ́ ọ"), across(3, 5, "oò")]
+  expect changes("Mo rii ni", "Mo rí i") == [at(3, "rí i"), at(5, "")]
 }
 
 test "a split that mends a doubled letter doesn't lose a word to the one before it" {
-  expect changes("Osee, ekurole", "O ṣé, ẹ kúùrọ̀lẹ́") == [change(1, "o ṣé"), change(3, "ẹ kúùrọ̀lẹ́")]
+  expect changes("Osee, ekurole", "O ṣé, ẹ kúùrọ̀lẹ́") == [at(1, "o ṣé"), at(3, "ẹ kúùrọ̀lẹ́")]
 }
 
 test "a word that's really added or left out isn't part of a split or a join" {
-  expect changes("Mo ri", "Mo rí i") == [change(3, "rí"), change(4, "i")]
-  expect changes("kaaro", "káàárọ̀ o") == [change(1, "káàárọ̀"), change(2, "o")]
-  expect changes("Mo ri i", "Mo rí") == [change(3, "rí"), change(5, "")]
-  expect changes("Mo rii", "Mo rí i o") == [change(3, "rí i"), change(4, "o")]
+  expect changes("Mo ri", "Mo rí i") == [at(3, "rí"), at(4, "i")]
+  expect changes("kaaro", "káàárọ̀ o") == [at(1, "káàárọ̀"), at(2, "o")]
+  expect changes("Mo ri i", "Mo rí") == [at(3, "rí"), at(5, "")]
+  expect changes("Mo rii", "Mo rí i o") == [at(3, "rí i"), at(4, "o")]
 }
 
 test "nor is one that only repeats the letter at the edge of a split or a join" {
-  expect changes("Odabo", "Ó dàbọ̀ o") == [change(1, "ó dàbọ̀"), change(2, "o")]
-  expect changes("Ekaaro", "Ẹ káàárọ̀ o") == [change(1, "ẹ káàárọ̀"), change(2, "o")]
-  expect changes("ba wo o", "báwo") == [Change { first: 1, last: 3, words: "báwo" }, change(5, "")]
+  expect changes("Odabo", "Ó dàbọ̀ o") == [at(1, "ó dàbọ̀"), at(2, "o")]
+  expect changes("Ekaaro", "Ẹ káàárọ̀ o") == [at(1, "ẹ káàárọ̀"), at(2, "o")]
+  expect changes("ba wo o", "báwo") == [across(1, 3, "báwo"), at(5, "")]
 }
 
 test "a moved word is two changes, and so is a split that restores a vowel" {
-  expect changes("Mo lo oja lana", "Lana mo lo oja") == [change(0, "lana"), change(7, "")]
-  expect changes("ekaaro", "ẹ kú àárọ̀") == [change(0, "ẹ kú"), change(1, "àárọ̀")]
+  expect changes("Mo lo oja lana", "Lana mo lo oja") == [at(0, "lana"), at(7, "")]
+  expect changes("ekaaro", "ẹ kú àárọ̀") == [at(0, "ẹ kú"), at(1, "àárọ̀")]
 }
 
 test "a word that comes twice is changed only where the relative changed it" {
-  expect changes("oko mi ati oko re", "oko mi ati ọkọ̀ re") == [change(7, "ọkọ̀")]
+  expect changes("oko mi ati oko re", "oko mi ati ọkọ̀ re") == [at(7, "ọkọ̀")]
 }
 
 // Many of these look alike or run together, so that every kind of step is tried.
@@ -257,17 +251,17 @@ test "splits and joins stay whole when the relative changes something else too" 
 
 test "splits and joins stay whole in a long run of one vowel" {
   expect changes("ooo o o oo o", "ò óò ọ ọ óòọ") == [
-    change(1, "ò óò"),
-    change(3, "ọ"),
-    change(5, "ọ"),
-    Change { first: 7, last: 9, words: "óòọ" },
+    at(1, "ò óò"),
+    at(3, "ọ"),
+    at(5, "ọ"),
+    across(7, 9, "óòọ"),
   ]
 }
 
 test "they stay whole in such a run when the relative changes another word too" {
   (message, version) = ("ooo o o oo o", "ò óò ọ ọ óòọ")
   expect changes("{message} mà pupa", "{version} mà dúdú")
-    == changes(message, version) + [change(13, "dúdú")]
+    == changes(message, version) + [at(13, "dúdú")]
 }
 
 test "a word that's added or left out is its own change, whichever word it follows" {
@@ -331,10 +325,10 @@ test "a one-vowel word at either end is its own change just when the one word la
 }
 
 test "each end of a split is judged by itself" {
-  expect changes("Eekaaroo", "Ẹ ẹ̀káàárọ̀ o") == [change(1, "ẹ ẹ̀káàárọ̀ o")]
-  expect changes("Eekaaro", "Ẹ ẹ̀káàárọ̀ o") == [change(1, "ẹ ẹ̀káàárọ̀"), change(2, "o")]
-  expect changes("Ekaaroo", "Ẹ ẹ̀káàárọ̀ o") == [change(0, "ẹ"), change(1, "ẹ̀káàárọ̀ o")]
-  expect changes("Kaaroo", "Káàárọ̀ o o") == [change(1, "káàárọ̀ o"), change(2, "o")]
+  expect changes("Eekaaroo", "Ẹ ẹ̀káàárọ̀ o") == [at(1, "ẹ ẹ̀káàárọ̀ o")]
+  expect changes("Eekaaro", "Ẹ ẹ̀káàárọ̀ o") == [at(1, "ẹ ẹ̀káàárọ̀"), at(2, "o")]
+  expect changes("Ekaaroo", "Ẹ ẹ̀káàárọ̀ o") == [at(0, "ẹ"), at(1, "ẹ̀káàárọ̀ o")]
+  expect changes("Kaaroo", "Káàárọ̀ o o") == [at(1, "káàárọ̀ o"), at(2, "o")]
 }
 
 // ## Short neighbors, which can pass for a split or a join that loses a vowel
@@ -356,15 +350,14 @@ fn Short.marked(self) -> Text { @consonant + @vowel.marked }
 
 test "two neighbors that each differ by at most a letter are changed one for one" {
   (short, added) = (all_short(), each("", "dandan"))
-  addition: List<Change> = if added == "" { [] } else { [change(4, added)] }
+  addition: List<Change> = if added == "" { [] } else { [at(4, added)] }
   for a in short {
     for b in short {
       // If a word has only moved, that's a swap, or one word left out and another added.
       for c in short.filter(it => it.is_near(a) and it != b) {
         for d in short.filter(it => it.is_near(b) and it != a) {
           (message, version) = ("{a.bare()} {b.bare()}", "{c.marked()} {d.marked()} {added}")
-          expect changes(message, version)
-            == [change(1, c.marked()), change(3, d.marked())] + addition
+          expect changes(message, version) == [at(1, c.marked()), at(3, d.marked())] + addition
         }
       }
     }
@@ -374,9 +367,8 @@ test "two neighbors that each differ by at most a letter are changed one for one
 test "a split or a join still loses its vowel if the word beside it is only marked" {
   for next in all_short().filter(it => it.consonant != "") {
     (bare, marked) = (next.bare(), next.marked())
-    expect changes("to {bare}", "tí ó {marked}") == [change(1, "tí ó"), change(3, marked)]
-    expect changes("ti o {bare}", "tó {marked}")
-      == [Change { first: 1, last: 3, words: "tó" }, change(5, marked)]
+    expect changes("to {bare}", "tí ó {marked}") == [at(1, "tí ó"), at(3, marked)]
+    expect changes("ti o {bare}", "tó {marked}") == [across(1, 3, "tó"), at(5, marked)]
   }
 }
 
@@ -395,7 +387,7 @@ fn Unlike.text(self) -> Text {
 // The changes that pair his second word with one of these, and add the rest.
 fn pairing_with(partner: Size, run: [Text]) -> List<Change> {
   (before, after) = (run[..partner].join(" "), run[partner + 1..].join(" "))
-  [change(2, before), change(3, run[partner]), change(4, after)].filter(it => it.words != "")
+  [at(2, before), at(3, run[partner]), at(4, after)].filter(it => it.words != "")
 }
 
 test "of several words that are unlike his, the first of the nearest in length is paired with it" (
@@ -412,9 +404,9 @@ test "one that looks much like his is paired with it, whatever the others' lengt
   place: u8,
 ) {
   var texts = run.map(it => it.text())
-  at = Int(place) % (texts.size + 1)
-  texts.insert(at, each("súlkílý", "súl", "búlkí"))
-  expect changes("mà sulki bá", "mà {texts.join(" ")} bá") == pairing_with(at, texts)
+  partner = Int(place) % (texts.size + 1)
+  texts.insert(partner, each("súlkílý", "súl", "búlkí"))
+  expect changes("mà sulki bá", "mà {texts.join(" ")} bá") == pairing_with(partner, texts)
 }
 
 // ## Like words on either side of punctuation
@@ -451,7 +443,7 @@ test "a word is paired with the like word on its own side of the punctuation" {
           }
 
           gap = if is_after { 2 } else { 2 + 2 * size }
-          expect changes(fewer, more).filter(it => is_gap(it.first)) == [change(gap, extra)]
+          expect changes(fewer, more).filter(it => is_gap(it.first)) == [at(gap, extra)]
           expect changes(more, fewer).filter(it => it.words == "").map(it => it.first)
             == List.filled_by(size, n => gap + 1 + 2 * n)
         }
@@ -462,15 +454,14 @@ test "a word is paired with the like word on its own side of the punctuation" {
 
 test "that holds when words are added on both sides, or the relative has a comma too" {
   expect changes("Mo dé. O lọ", "Mo dé o jàre. Àmọ́ ó ti lọ")
-    == [change(4, "o jàre àmọ́"), change(5, "ó"), change(6, "ti")]
-  expect changes("Mo dé. O lọ", "Mo dé, o. Ó lọ") == [change(4, "o"), change(5, "ó")]
-  expect changes("Mo dé, ilé mi. Ilé mi dára", "Mo dé. Ilé mi dára")
-    == [change(5, ""), change(7, "")]
+    == [at(4, "o jàre àmọ́"), at(5, "ó"), at(6, "ti")]
+  expect changes("Mo dé. O lọ", "Mo dé, o. Ó lọ") == [at(4, "o"), at(5, "ó")]
+  expect changes("Mo dé, ilé mi. Ilé mi dára", "Mo dé. Ilé mi dára") == [at(5, ""), at(7, "")]
 }
 
 test "a word that's replaced isn't paired with one in the next sentence for its length" {
   expect changes("Mo lọ market. Ó dára", "Mo lọ ọjà. Ṣùgbọ́n ó dára")
-    == [change(5, "ọjà"), change(6, "ṣùgbọ́n")]
+    == [at(5, "ọjà"), at(6, "ṣùgbọ́n")]
 }
 
 // A text of these words, with any sign or just a space before each.

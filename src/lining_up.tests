@@ -4,7 +4,7 @@ import test_tabs { css }
 import server/backend { fake_user }
 import server/private_rows { Private }
 import server/scenarios { wait }
-import ../share/changes { Change }
+import ../share/changes { Change, at }
 import ../share/marks
 import ../share/sentence { bracketed }
 import ../share/words
@@ -233,8 +233,6 @@ fn all_opened(edit db: State) -> Practice {
   corrections.open(fake_user("dan"), edit db, "1", 99)
   corrections.of_message(fake_user("dan"), db, "1")
 }
-
-fn at(spot: Size, words: Str) -> Change { Change { first: spot, last: spot, words } }
 
 test "a version from an earlier release is counted with a new one that has its words" {
   cases: List<(Text, Reading, VersionText, List<Change>, List<Change>, Text)> = [

@@ -1,10 +1,7 @@
+import ../share/changes { across, at, needing_marks }
 import ./dispute
 import ./review { Review }
 import ./state { version_with }
-
-fn at(spot: Size, words: Str) -> Change { Change { first: spot, last: spot, words } }
-fn join(words: Str) -> Change { Change { first: 1, last: 3, words } }
-fn bare(change: Change) -> Change { Change { ..change, needs_marks: true } }
 
 // Each relative has made one change.
 fn review_of(changes: [Change], rulings: List<Ruling> = []) -> Review {
@@ -20,12 +17,13 @@ fn waiting(review: Review) -> List<List<Change>> {
   disputes.filter(it => it.decision is :undecided).map(it => it.options)
 }
 
-const si = bare(at(2, "si"))
+const si = needing_marks(at(2, "si"))
 
 test "an unmarked change waits, even if it's alone and however many make it" {
   review = review_of(List.filled(each(1, 3), si))
   expect corrected(review).is_empty() and waiting(review) == [[si]]
-  expect waiting(review_of([bare(join("soja"))])) == [[bare(join("soja"))]]
+  expect waiting(review_of([needing_marks(across(1, 3, "soja"))]))
+    == [[needing_marks(across(1, 3, "soja"))]]
 }
 
 test "it takes the one marking that others have, in any order" {
@@ -38,7 +36,7 @@ test "it takes the one marking that others have, in any order" {
 test "it takes neither of two markings, nor one from another place" {
   expect waiting(review_of([si, at(2, "sí"), at(2, "si")])) == [[at(2, "si"), si, at(2, "sí")]]
   expect corrected(review_of([si, at(4, "sí")])) == [("sí", 1)]
-  expect marked(bare(at(1, "soja")), [], [join("sọ́jà")]).needs_marks
+  expect marked(needing_marks(at(1, "soja")), [], [across(1, 3, "sọ́jà")]).needs_marks
 }
 
 test "a ruling's marks come first, even if it has lapsed or nobody else has them" {
@@ -48,18 +46,19 @@ test "a ruling's marks come first, even if it has lapsed or nobody else has them
 }
 
 test "of several rulings, it takes the earliest that chose a match" {
-  options: List<Change> = [join("sọ́jà"), join("sójà"), at(1, "sí")]
-  later = Ruling { spot: 3, options, choice: join("sójà") }
-  for (choice, expected) in [(join("sọ́jà"), "sọ́jà"), (at(1, "sí"), "sójà")] {
+  options: List<Change> = [across(1, 3, "sọ́jà"), across(1, 3, "sójà"), at(1, "sí")]
+  later = Ruling { spot: 3, options, choice: across(1, 3, "sójà") }
+  for (choice, expected) in [(across(1, 3, "sọ́jà"), "sọ́jà"), (at(1, "sí"), "sójà")] {
     earlier = Ruling { spot: 1, options, choice }
-    expect marked(bare(join("soja")), [later, earlier], []) == join(expected)
+    expect marked(needing_marks(across(1, 3, "soja")), [later, earlier], [])
+      == across(1, 3, expected)
   }
 }
 
 test "a ruling lapses for an unmarked change only if the elder saw nothing that matches it" {
   ruling = Ruling { spot: 2, options: [at(2, "ní"), at(2, "sí")], choice: at(2, "sí") }
-  expect corrected(review_of([at(2, "sí"), bare(at(2, "ni"))], [ruling])) == [("sí", 1)]
-  expect corrected(review_of([at(2, "sí"), bare(at(2, "ti"))], [ruling])).is_empty()
+  expect corrected(review_of([at(2, "sí"), needing_marks(at(2, "ni"))], [ruling])) == [("sí", 1)]
+  expect corrected(review_of([at(2, "sí"), needing_marks(at(2, "ti"))], [ruling])).is_empty()
 }
 
 test "every marking of one that was turned down waits for the elder again" {

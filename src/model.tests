@@ -1,7 +1,7 @@
 // Compares the exports with a slow, plain model of NOTES.md, which shares no code with them.
 import calls { Edit, Seen }
 import server/backend { fake_user }
-import ../share/changes { Change }
+import ../share/changes { Change, across, at }
 import ../share/parts { Part }
 import ../share/sentence { bracketed }
 import ./corrections
@@ -41,8 +41,6 @@ table Way       | text: VersionText | is_ticked: Bool {
   ticked_which  | "si ewo oja"      | true
 }
 
-fn at(spot: Size, words: Str) -> Change { Change { first: spot, last: spot, words } }
-
 fn Way.answer(self) -> Answer { Answer { text: @text, leaves_marks: @is_ticked } }
 
 fn Way.changes(self) -> List<Change> {
@@ -53,14 +51,14 @@ fn Way.changes(self) -> List<Change> {
     :husband => [at(1, "ọkọ"), at(3, "sí")]
     :hoe => [at(1, "ọkọ́"), at(5, "ọjà")]
     :market => [at(3, "sí"), at(5, "ọjà")]
-    :joined => [Change { first: 3, last: 5, words: "sọ́jà" }]
-    :misjoined => [Change { first: 3, last: 5, words: "sójà" }]
+    :joined => [across(3, 5, "sọ́jà")]
+    :misjoined => [across(3, 5, "sójà")]
     :went => [at(2, "lọ"), at(5, "ọjà")]
     :which => [at(4, "èwo")]
     :used => [at(2, "lò")]
     :ticked_same => []
     :ticked_went => [bare(at(2, "lo"))]
-    :ticked_joined => [bare(Change { first: 3, last: 5, words: "soja" })]
+    :ticked_joined => [bare(across(3, 5, "soja"))]
     :ticked_which => [at(1, ""), bare(at(4, "ewo"))]
   }
 }
