@@ -1,8 +1,7 @@
-import ./helpers { version_of }
+import ./review { review_of }
 
 fn disputes_in(message: Str, versions: [Str]) -> List<Text> {
-  review = Review(versions.map(text => version_of(message, text)), [])
-  all_in(review).map(found => {
+  all_in(review_of(message, versions)).map(found => {
     "{found.first}-{found.last}: {found.options.map(option => option.words).join("/")}"
   })
 }
@@ -23,10 +22,7 @@ test "two ways of joining the same words are one dispute" {
 }
 
 test "another vote doesn't reorder the options, even if only their spots differ" {
-  disputes = ["sọ́jà", "sọ́jà oja"].map(third => {
-    versions = ["sọ́jà", "sọ́jà oja", third].map(text => version_of("si oja", text))
-    all_in(Review(versions, []))
-  })
-
+  disputes =
+    ["sọ́jà", "sọ́jà oja"].map(third => all_in(review_of("si oja", ["sọ́jà", "sọ́jà oja", third])))
   expect disputes[0] == disputes[1] and disputes[0][0].options.size == 2
 }

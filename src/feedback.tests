@@ -1,12 +1,7 @@
-import ./helpers { version_of }
-import ./review { Ruling }
-import ./state { Version }
+import ./review { Ruling, review_of }
+import ./state { Version, version_of }
 
 const message = "oko mi de"
-
-fn review_of(versions: [Str], rulings: List<Ruling> = []) -> Review {
-  Review(versions.map(text => version_of(message, text)), rulings)
-}
 
 fn opened_on(review: Review) -> Lesson {
   var lesson = Lesson {}
@@ -15,15 +10,18 @@ fn opened_on(review: Review) -> Lesson {
 }
 
 test "a correction that he has opened says what has become of it" {
-  lesson = opened_on(review_of(["ọkọ mi de"]))
+  lesson = opened_on(review_of(message, ["ọkọ mi de"]))
   split: [Str] = ["ọkọ mi de", "ọkọ̀ mi de"]
-  options = review_of(split).options_at(1).map(tally => tally.change)
+  options = review_of(message, split).options_at(1).map(tally => tally.change)
   for (review, standing) in [
-    (review_of(["ọkọ mi de", "oko mi de"]), Standing.agreed),
-    (review_of(split), Standing.disputed),
-    (review_of(split, [Ruling { spot: 1, options, choice: lesson.opened[0] }]), Standing.chosen),
-    (review_of(split, [Ruling { spot: 1, options, choice: none }]), Standing.overruled),
-    (review_of(["ọkọ̀ mi de"]), Standing.withdrawn),
+    (review_of(message, ["ọkọ mi de", "oko mi de"]), Standing.agreed),
+    (review_of(message, split), Standing.disputed),
+    (
+      review_of(message, split, [Ruling { spot: 1, options, choice: lesson.opened[0] }]),
+      Standing.chosen,
+    ),
+    (review_of(message, split, [Ruling { spot: 1, options, choice: none }]), Standing.overruled),
+    (review_of(message, ["ọkọ̀ mi de"]), Standing.withdrawn),
   ] {
     feedback = Feedback(review, lesson, 1)
     expect feedback.corrections.map(shown => shown.standing) == [standing]
@@ -32,16 +30,16 @@ test "a correction that he has opened says what has become of it" {
 }
 
 test "he's told when more relatives have agreed on something else, but not for a tie" {
-  lesson = opened_on(review_of(["ọkọ mi de"]))
-  tied = Feedback(review_of(["ọkọ mi de", "oko mi dé"]), lesson, 1)
+  lesson = opened_on(review_of(message, ["ọkọ mi de"]))
+  tied = Feedback(review_of(message, ["ọkọ mi de", "oko mi dé"]), lesson, 1)
   expect tied.has_more and not tied.is_overtaken
-  expect Feedback(review_of(["ọkọ mi dé", "oko mi dé"]), lesson, 1).is_overtaken
-  expect not Feedback(review_of(["ọkọ mi de"]), lesson, 1).has_more
-  expect Feedback(review_of(["ọkọ mi de"]), lesson, 0).has_more
+  expect Feedback(review_of(message, ["ọkọ mi dé", "oko mi dé"]), lesson, 1).is_overtaken
+  expect not Feedback(review_of(message, ["ọkọ mi de"]), lesson, 1).has_more
+  expect Feedback(review_of(message, ["ọkọ mi de"]), lesson, 0).has_more
 }
 
 test "one that an unmarked change still gives the words of says what has become of its marks" {
-  ticked = Version(message, "oko mi ti de", leaves_marks: true)
+  ticked = version_of(message, "oko mi ti de", leaves_marks: true)
   (agreeing, differing) = (version_of(message, "oko mi ti de"), version_of(message, "oko mi tí de"))
   lesson = opened_on(Review([ticked, agreeing], []))
   (bare, other) = (ticked.changes[0], differing.changes[0])
@@ -64,8 +62,8 @@ test "one that an unmarked change still gives the words of says what has become 
 
 test "he's praised only if nobody changed a word, and someone checked the marks" {
   (same, unchecked) =
-    (version_of(message, message), Version(message, "ọkọ mi dé", leaves_marks: true))
-  added = Version(message, "oko mi ti de", leaves_marks: true)
+    (version_of(message, message), version_of(message, "ọkọ mi dé", leaves_marks: true))
+  added = version_of(message, "oko mi ti de", leaves_marks: true)
   cases: List<(List<Version>, Bool)> = [
     ([], false),
     ([unchecked, unchecked], false),

@@ -7,7 +7,6 @@ import ./chat
 import ./chat { MessageText }
 import ./dispute { Decision }
 import ./people { invited }
-import ./state { Version }
 import ./versions
 import ./versions { Answer, VersionText }
 import ./corrections
@@ -23,10 +22,6 @@ pub fn gather() -> Family {
     tunde: invited("Tunde", :relative),
     mama: invited("Mama", :elder),
   }
-}
-
-pub fn version_of(message: Str, text: Str) -> Version {
-  Version(message, VersionText.of(text) else panic("it has words"))
 }
 
 // Returns the message's id.

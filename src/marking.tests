@@ -1,15 +1,11 @@
 import ../share/changes { across, at, needing_marks }
 import ./dispute
-import ./review { Review }
-import ./state { version_with }
+import ./review { Review, what_stands }
+import ./state { saved_with }
 
-// Each relative has made one change.
-fn review_of(changes: [Change], rulings: List<Ruling> = []) -> Review {
-  Review(changes.map(change => version_with(change)), rulings)
-}
-
-fn corrected(review: Review) -> List<(Text, Int)> {
-  review.corrections().map(tally => (tally.change.words, Int(tally.votes)))
+// Each relative has made one change, and has ticked the box if that's unmarked.
+fn one_each(changes: [Change], rulings: List<Ruling> = []) -> Review {
+  Review(changes.map(change => saved_with("…", [change], change.needs_marks)), rulings)
 }
 
 fn waiting(review: Review) -> List<List<Change>> {
@@ -20,29 +16,29 @@ fn waiting(review: Review) -> List<List<Change>> {
 const si = needing_marks(at(2, "si"))
 
 test "an unmarked change waits, even if it's alone and however many make it" {
-  review = review_of(List.filled(each(1, 3), si))
-  expect corrected(review).is_empty() and waiting(review) == [[si]]
-  expect waiting(review_of([needing_marks(across(1, 3, "soja"))]))
+  review = one_each(List.filled(each(1, 3), si))
+  expect what_stands(review).is_empty() and waiting(review) == [[si]]
+  expect waiting(one_each([needing_marks(across(1, 3, "soja"))]))
     == [[needing_marks(across(1, 3, "soja"))]]
 }
 
 test "it takes the one marking that others have, in any order" {
   words = each("sí", "si")
   changes = [si, at(2, words), at(2, words)]
-  review = review_of(if each(false, true) { changes.reversed() } else { changes.map(it => it) })
-  expect corrected(review) == [(words, 3)] and waiting(review).is_empty()
+  review = one_each(if each(false, true) { changes.reversed() } else { changes.map(it => it) })
+  expect what_stands(review) == [(words, 3)] and waiting(review).is_empty()
 }
 
 test "it takes neither of two markings, nor one from another place" {
-  expect waiting(review_of([si, at(2, "sí"), at(2, "si")])) == [[at(2, "si"), si, at(2, "sí")]]
-  expect corrected(review_of([si, at(4, "sí")])) == [("sí", 1)]
+  expect waiting(one_each([si, at(2, "sí"), at(2, "si")])) == [[at(2, "si"), si, at(2, "sí")]]
+  expect what_stands(one_each([si, at(4, "sí")])) == [("sí", 1)]
   expect marked(needing_marks(at(1, "soja")), [], [across(1, 3, "sọ́jà")]).needs_marks
 }
 
 test "a ruling's marks come first, even if it has lapsed or nobody else has them" {
   ruling = Ruling { spot: 2, options: [si, at(2, "sí")], choice: at(2, "sí") }
-  expect corrected(review_of([si], [ruling])) == [("sí", 1)]
-  expect waiting(review_of([si, at(2, "sì")], [ruling])) == [[at(2, "sì"), at(2, "sí")]]
+  expect what_stands(one_each([si], [ruling])) == [("sí", 1)]
+  expect waiting(one_each([si, at(2, "sì")], [ruling])) == [[at(2, "sì"), at(2, "sí")]]
 }
 
 test "of several rulings, it takes the earliest that chose a match" {
@@ -57,17 +53,17 @@ test "of several rulings, it takes the earliest that chose a match" {
 
 test "a ruling lapses for an unmarked change only if the elder saw nothing that matches it" {
   ruling = Ruling { spot: 2, options: [at(2, "ní"), at(2, "sí")], choice: at(2, "sí") }
-  expect corrected(review_of([at(2, "sí"), needing_marks(at(2, "ni"))], [ruling])) == [("sí", 1)]
-  expect corrected(review_of([at(2, "sí"), needing_marks(at(2, "ti"))], [ruling])).is_empty()
+  expect what_stands(one_each([at(2, "sí"), needing_marks(at(2, "ni"))], [ruling])) == [("sí", 1)]
+  expect what_stands(one_each([at(2, "sí"), needing_marks(at(2, "ti"))], [ruling])).is_empty()
 }
 
 test "every marking of one that was turned down waits for the elder again" {
   choice: Change? = each(none, some(at(2, "ní")))
-  review = review_of([si, at(2, "sí")], [Ruling { spot: 2, options: [at(2, "ní"), si], choice }])
-  expect corrected(review).is_empty() and waiting(review) == [[at(2, "sí")]]
+  review = one_each([si, at(2, "sí")], [Ruling { spot: 2, options: [at(2, "ní"), si], choice }])
+  expect what_stands(review).is_empty() and waiting(review) == [[at(2, "sí")]]
 }
 
 test "giving it marks doesn't turn down a marking that she never saw" {
   ruling = Ruling { spot: 2, options: [si, at(2, "sí")], choice: at(2, "sí") }
-  expect corrected(review_of([at(2, "sì")], [ruling])) == [("sì", 1)]
+  expect what_stands(one_each([at(2, "sì")], [ruling])) == [("sì", 1)]
 }

@@ -1,9 +1,9 @@
 // Other files can't build a State, since one of its tables is private.
 pub fn empty_state() -> State { State {} }
 
-// It's ticked if the change is unmarked.
-pub fn version_with(change: Change) -> Version {
-  Version { text: "…", changes: [change], leaves_marks: change.needs_marks }
+// A version as this release would save it.
+pub fn version_of(message: Str, text: Str, leaves_marks: Bool = false) -> Version {
+  Version(message, VersionText.of(text) else panic("it has words"), leaves_marks: leaves_marks)
 }
 
 // A version as some release saved it, whatever this one would find in it.

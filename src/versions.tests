@@ -6,7 +6,7 @@ import ./main { play }
 import ./people { id_of, invited }
 import ./chat
 
-fn version_of(relative: TestClient, id: Str) -> Text? {
+fn own_text(relative: TestClient, id: Str) -> Text? {
   relative.send(Server.versions.retyping(id)).my_version?.text
 }
 
@@ -17,7 +17,7 @@ test "each relative sees only their own version, which they can replace or take 
     id = write(dan, "Mo lo oja")
     retype(bisi, id, "Mo lọ oja")
     retype(bisi, id, "Mo lọ sí ọjà")
-    expect version_of(bisi, id) == "Mo lọ sí ọjà" and version_of(mama, id) is none
+    expect own_text(bisi, id) == "Mo lọ sí ọjà" and own_text(mama, id) is none
 
     mama.send(Server.versions.take_back(id, Seen.of(some(Answer { text: "Mo lọ sí ọjà" }))))
     expect bisi.send(Server.versions.take_back(id, Seen.of(some(Answer {
@@ -25,7 +25,7 @@ test "each relative sees only their own version, which they can replace or take 
     })))) fails e and e.code == "changed_elsewhere"
 
     bisi.send(Server.versions.take_back(id, Seen.of(some(Answer { text: "Mo lọ sí ọjà" }))))
-    expect version_of(bisi, id) is none
+    expect own_text(bisi, id) is none
   })
 }
 
@@ -94,7 +94,7 @@ test "a relative sees their changes as they type, and sends them" with scenarios
     expect tab.texts(css("mark")) == ["ti", "‸", "oja"]
 
     tab.click("Send my version")
-    expect version_of(bisi, id) == "mo lo sí ọjà"
+    expect own_text(bisi, id) == "mo lo sí ọjà"
     expect tab.is_visible("Your version is in: Mo ti lo oja")
     expect tab.texts(css(".errands a")) == ["E kaaro"]
     expect not tab.has_text(css("body"), "ọjà")
@@ -158,10 +158,10 @@ test "a relative says that a message is right, and then takes that back" with sc
     id = write(dan, "Mo dé")
     tab = bisi.open_tab("/messages/{id}/version")
     tab.click("It's right as it is")
-    expect version_of(bisi, id) == "Mo dé"
+    expect own_text(bisi, id) == "Mo dé"
     tab.click("Your version is in: Mo dé")
     tab.click("Take mine back")
-    expect version_of(bisi, id) is none
+    expect own_text(bisi, id) is none
   })
 }
 
@@ -174,10 +174,10 @@ test "a version doesn't replace one from another device until they say so"
     tab.type("Your version", "ọkọ")
     retype(bisi, id, "ọkọ̀")
     tab.click("Send my version")
-    expect version_of(bisi, id) == "ọkọ̀"
+    expect own_text(bisi, id) == "ọkọ̀"
     tab.click("Keep mine")
     tab.click("Send my version")
-    expect version_of(bisi, id) == "ọkọ"
+    expect own_text(bisi, id) == "ọkọ"
   })
 }
 
