@@ -86,7 +86,7 @@ test "he gets one correction when two devices ask as the relatives answer" (seed
 
 // ## Through the page
 
-fn cards(tab: BrowserTab) -> List<Text> { tab.texts(css(".corrections .rewording")) }
+fn rewordings(tab: BrowserTab) -> List<Text> { tab.texts(css(".corrections .rewording")) }
 
 test "he opens two corrections, asks for a third, and goes back to two" with scenarios, test_tabs {
   play(() => {
@@ -97,7 +97,7 @@ test "he opens two corrections, asks for a third, and goes back to two" with sce
     expect tab.is_visible("3 relatives have answered.") and tab.count(css("mark")) == 0
 
     tab.click("Show me up to 2 corrections")
-    expect cards(tab) == ["lana becomes lánàá", "oja becomes ọjà"]
+    expect rewordings(tab) == ["lana becomes lánàá", "oja becomes ọjà"]
     expect tab.texts(css(".votes")) == ["3 of 3 relatives", "2 of 3 relatives"]
     expect tab.count(css(".dots i")) == 6 and tab.count(css(".dots .filled")) == 5
     expect tab.texts(css(".corrections .badge")) == ["Spelling", "Tones and underdot"]
@@ -108,9 +108,10 @@ test "he opens two corrections, asks for a third, and goes back to two" with sce
     expect not tab.has_text(css("body"), "lọ") and not tab.has_text(css(".chat"), "ọjà")
 
     tab.click("One more on this message")
-    expect cards(tab).last() == "lo becomes lọ" and not tab.is_visible("One more on this message")
+    expect rewordings(tab).last() == "lo becomes lọ"
+      and not tab.is_visible("One more on this message")
     tab.click("Go back to my usual 2")
-    expect cards(tab).size == 2 and tab.is_visible("Look again: Mo lo oja lana")
+    expect rewordings(tab).size == 2 and tab.is_visible("Look again: Mo lo oja lana")
   })
 }
 
@@ -123,7 +124,7 @@ test "he chooses no corrections, and later one" with scenarios, test_tabs {
     tab.click("0 per message")
     expect tab.count(css(".errands a")) == 0
     tab.click("Answered: Mo lo oja lana")
-    expect tab.is_visible("You asked for no corrections.") and cards(tab).is_empty()
+    expect tab.is_visible("You asked for no corrections.") and rewordings(tab).is_empty()
 
     tab.click("Back to the chat")
     tab.click("1 per message")
@@ -131,7 +132,7 @@ test "he chooses no corrections, and later one" with scenarios, test_tabs {
     tab.set_network(:lost_reply(1))
     tab.click("Show me the top correction")
     wait(45s)
-    expect cards(tab) == ["lana becomes lánàá"]
+    expect rewordings(tab) == ["lana becomes lánàá"]
   })
 }
 
@@ -149,7 +150,7 @@ test "he's told that he was right, and that a correction was taken back" with sc
     wait(5s)
     expect tab.is_visible("2 relatives have answered, and 1 would say it just as you did.")
     tab.click("Show me up to 2 corrections")
-    expect cards(tab) == ["Add ti after “Mo”"] and tab.count(css(".tune")) == 0
+    expect rewordings(tab) == ["Add ti after “Mo”"] and tab.count(css(".tune")) == 0
     retype(tunde, id, "Mo dé")
     expect becomes_true(5s, () => tab.is_visible("Forget this one. It has been taken back."))
     expect tab.count(css("mark")) == 0
@@ -168,7 +169,7 @@ test "he's told when he has been overtaken, and one more is just one" with scena
     tab = dan.open_tab("/messages/{id}/corrections")
     expect tab.has_text(css(".next"), "More relatives have since agreed on another.")
     tab.click("One more on this message")
-    expect cards(tab) == ["lo becomes lọ", "oja becomes ọjà"]
+    expect rewordings(tab) == ["lo becomes lọ", "oja becomes ọjà"]
   })
 }
 
@@ -189,7 +190,7 @@ test "a split word is one correction, in his pane and his notebook" with scenari
     for relative in [bisi, tunde] { retype(relative, id, "Mo lọ si oja, mo rí i") }
     tab = dan.open_tab("/messages/{id}/corrections")
     tab.click("Show me up to 2 corrections")
-    expect cards(tab) == ["lo becomes lọ", "rii becomes rí i"]
+    expect rewordings(tab) == ["lo becomes lọ", "rii becomes rí i"]
     expect tab.texts(css(".votes")) == ["2 of 2 relatives", "2 of 2 relatives"]
     expect not tab.is_visible("One more on this message")
 
@@ -206,7 +207,8 @@ test "two words that are joined are one correction" with scenarios, test_tabs {
     for relative in [bisi, tunde] { retype(relative, id, "Mo máa lo") }
     tab = dan.open_tab("/messages/{id}/corrections")
     tab.click("Show me up to 2 corrections")
-    expect cards(tab) == ["ma a becomes máa"] and tab.texts(css(".votes")) == ["2 of 2 relatives"]
+    expect rewordings(tab) == ["ma a becomes máa"]
+      and tab.texts(css(".votes")) == ["2 of 2 relatives"]
     expect tab.is_visible("There's nothing else to see for now.")
   })
 }

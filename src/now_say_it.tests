@@ -4,6 +4,7 @@ import server/scenarios { wait }
 import ./chat { MessageText }
 import ./helpers { Family, gather, mark, market_trip, retype, settle, unmarked_si, withdraw, write }
 import ./main { play }
+import ./screens { open_corrections }
 import ./versions { VersionText }
 import ./corrections
 
@@ -16,20 +17,15 @@ fn to_say(tab: BrowserTab) -> List<Text> {
   found
 }
 
-fn open_corrections(dan: BrowserTab) {
-  wait(5s)
-  dan.click(css(".next .primary"))
-}
-
 // Dan's page, once he has opened the corrections in Bisi's version.
-fn corrected(message: MessageText, version: VersionText) -> BrowserTab {
+fn pane_after(message: MessageText, version: VersionText) -> BrowserTab {
   Family { dan, bisi, .. } = gather()
   id = write(dan, message)
   tab = dan.open_tab("/messages/{id}/corrections")
   expect to_say(tab).is_empty()
   retype(bisi, id, version)
   expect to_say(tab).is_empty()
-  open_corrections(tab)
+  _ = open_corrections(tab)
   tab
 }
 
@@ -41,7 +37,7 @@ fn reopen(family: Family) {
 
 test "an added word and a changed one go in among his punctuation" with scenarios, test_tabs {
   play(() => {
-    tab = corrected("Mo lọ oja, Bisi! 🙏🏾", "Mo lọ sí ọjà Bisi")
+    tab = pane_after("Mo lọ oja, Bisi! 🙏🏾", "Mo lọ sí ọjà Bisi")
     expect to_say(tab) == ["Mo lọ sí ọjà, Bisi! 🙏🏾", "sí", "ọjà"]
     expect tab.texts(css(".wrote blockquote")) == ["Mo lọ‸ oja, Bisi! 🙏🏾"]
   })
@@ -50,14 +46,14 @@ test "an added word and a changed one go in among his punctuation" with scenario
 test "a split word keeps his capital, and one that's left out takes its space"
     with scenarios, test_tabs {
   play(() => {
-    tab = corrected("Ekaaro, mo ti ń dé.", "Ẹ káàrọ̀, mo ti dé")
+    tab = pane_after("Ekaaro, mo ti ń dé.", "Ẹ káàrọ̀, mo ti dé")
     expect to_say(tab) == ["Ẹ káàrọ̀, mo ti dé.", "Ẹ káàrọ̀"]
   })
 }
 
 test "swapped words lose what was between them, and a line break stays" with scenarios, test_tabs {
   play(() => {
-    tab = corrected("Mo ra pupa, aso.\nO dára!", "Mo ra aṣọ pupa. Ó dára")
+    tab = pane_after("Mo ra pupa, aso.\nO dára!", "Mo ra aṣọ pupa. Ó dára")
     expect to_say(tab) == ["Mo ra aṣọ pupa. Ó dára!", "aṣọ pupa", "Ó"]
 
     [swapped, next_line] = tab.bounding_boxes(css(".to-say mark")) else panic("there are two")
@@ -67,7 +63,7 @@ test "swapped words lose what was between them, and a line break stays" with sce
 
 test "words that are added at either end go inside his quotes" with scenarios, test_tabs {
   play(() => {
-    tab = corrected("“Ṣé gan!”", "Ẹ ṣé gan o")
+    tab = pane_after("“Ṣé gan!”", "Ẹ ṣé gan o")
     expect to_say(tab) == ["“Ẹ Ṣé gan o!”", "Ẹ", "o"]
   })
 }
@@ -75,7 +71,7 @@ test "words that are added at either end go inside his quotes" with scenarios, t
 test "his first word takes its comma with it, and nothing is highlighted"
     with scenarios, test_tabs {
   play(() => {
-    tab = corrected("Hello, mo ti dé", "Mo ti dé")
+    tab = pane_after("Hello, mo ti dé", "Mo ti dé")
     expect to_say(tab) == ["mo ti dé"]
   })
 }
@@ -86,7 +82,7 @@ test "it follows versions and rulings while his page is open" with scenarios, te
     id = write(dan, "Oko mi ti de")
     retype(bisi, id, "Ọkọ̀ mi ti dé")
     tab = dan.open_tab("/messages/{id}/corrections")
-    open_corrections(tab)
+    _ = open_corrections(tab)
     expect to_say(tab) == ["Ọkọ̀ mi ti dé", "Ọkọ̀", "dé"]
     retype(tunde, id, "Ọkọ mi ti dé")
     expect to_say(tab) == ["Oko mi ti dé", "dé"]
@@ -104,7 +100,7 @@ test "it has an elder's marks until she reopens the word" with scenarios, test_t
     family = gather()
     tab = family.dan.open_tab("/messages/{unmarked_si(family)}/corrections")
     mark(family.mama, "sí")
-    open_corrections(tab)
+    _ = open_corrections(tab)
     expect to_say(tab) == ["Mo fẹ́ lọ sí ọjà", "sí"]
     reopen(family)
     expect to_say(tab).is_empty()
@@ -115,7 +111,7 @@ test "it has no correction that he hasn't opened, or has hidden" with scenarios,
   play(() => {
     family = gather()
     tab = family.dan.open_tab("/messages/{market_trip(family)}/corrections")
-    open_corrections(tab)
+    _ = open_corrections(tab)
     expect to_say(tab) == ["Mo lo ọjà lánàá", "ọjà", "lánàá"]
     tab.click("One more on this message")
     expect to_say(tab) == ["Mo lọ ọjà lánàá", "lọ", "ọjà", "lánàá"]
@@ -129,7 +125,7 @@ test "it has no correction that he hasn't opened, or has hidden" with scenarios,
 test "it's below the cards and fits a phone, however long a word is" with scenarios, test_tabs {
   play(() => {
     long = "ha".repeat(100)
-    tab = corrected("Mo lo oja {long}", "Mo lọ sí oja {long}")
+    tab = pane_after("Mo lo oja {long}", "Mo lọ sí oja {long}")
     tab.resize(320, 700)
     expect to_say(tab) == ["Mo lọ sí oja {long}", "lọ", "sí"]
 

@@ -1,47 +1,20 @@
 // What Dan and Mama see, from start to finish, when Tunde leaves the marks to others.
 import test_tabs { BrowserTab, css }
-import server/scenarios { wait }
+import server/scenarios
 import ./helpers { Family, gather, retype, unmarked_si, withdraw, write }
 import ./main { play }
 import ./people { invited }
+import ./screens { cards, choices, give, next_step, open_corrections }
 import ./notebook
 
 // Their screens: his corrections on one message, and her words to settle.
 data Screens { dan: BrowserTab, mama: BrowserTab }
 
-fn screens(family: Family, id: Str) -> Screens {
+fn open_screens(family: Family, id: Str) -> Screens {
   Screens {
     dan: family.dan.open_tab("/messages/{id}/corrections"),
     mama: family.mama.open_tab("/settle"),
   }
-}
-
-// These give the screen time to follow what others have done.
-fn cards(dan: BrowserTab) -> List<Text> {
-  wait(5s)
-  dan.texts(css(".corrections .rewording, .corrections .votes, .corrections .remark"))
-}
-
-fn choices(mama: BrowserTab) -> List<Text> {
-  wait(5s)
-  mama.texts(css(".option .rewording, .option .badge, .option .votes"))
-}
-
-fn next_step(dan: BrowserTab) -> List<Text> {
-  wait(5s)
-  dan.texts(css(".next"))
-}
-
-fn open_corrections(dan: BrowserTab) -> List<Text> {
-  wait(5s)
-  dan.click(css(".next .primary"))
-  cards(dan)
-}
-
-fn give(mama: BrowserTab, typed: Str) {
-  if not mama.is_visible("Choose this") { mama.click(css(".option", showing: "Needs marks")) }
-  mama.type("With its marks", typed)
-  mama.click("Choose this")
 }
 
 fn in_notebook(family: Family) -> List<Text> {
@@ -61,7 +34,7 @@ const chosen_over_others = "Relatives differed on this, and an elder chose it."
 test "a word that nobody has marked waits for the elder's marks" with scenarios, test_tabs {
   play(() => {
     family = gather()
-    Screens { dan, mama } = screens(family, unmarked_si(family))
+    Screens { dan, mama } = open_screens(family, unmarked_si(family))
     expect next_step(dan) == [a_word_waits]
     expect mama.texts(css("[role=tab]")) == ["Waiting (1)", "Settled (0)"]
     expect choices(mama) == [add_si, "Needs marks", "1 of 1 relative"]
@@ -85,7 +58,7 @@ test "a correction loses another relative's marks, and gets the elder's" with sc
     family = gather()
     id = unmarked_si(family)
     retype(family.bisi, id, "Mo fẹ́ lọ sí ọjà")
-    Screens { dan, mama } = screens(family, id)
+    Screens { dan, mama } = open_screens(family, id)
     expect choices(mama).is_empty()
     expect open_corrections(dan) == [add_marked_si, "2 of 2 relatives"]
     tunde = family.tunde.open_tab("/messages/{id}/version")
@@ -107,7 +80,7 @@ test "a word with two markings counts toward the one that's chosen" with scenari
     retype(family.bisi, id, "Mo ra ọkọ̀")
     retype(invited("Kemi", :relative), id, "Mo ra ọkọ́")
     retype(family.tunde, id, "Mo ra ọko", leaves_marks: true)
-    Screens { dan, mama } = screens(family, id)
+    Screens { dan, mama } = open_screens(family, id)
     expect mama.is_visible("Waiting (1)") and says_they_differed(mama) and says_they_differed(dan)
     expect choices(mama) == [
       "car becomes oko", "Needs marks", "1 of 3 relatives",
@@ -127,7 +100,7 @@ test "an unticked word with no marks disputes with the elder's" with scenarios, 
   play(() => {
     (family, kemi) = (gather(), invited("Kemi", :relative))
     id = unmarked_si(family)
-    Screens { dan, mama } = screens(family, id)
+    Screens { dan, mama } = open_screens(family, id)
     give(mama, "sí")
     retype(kemi, id, "Mo fẹ́ lọ si ọjà")
     expect choices(mama) == [add_si, "1 of 2 relatives", add_marked_si, "1 of 2 relatives"]
@@ -143,7 +116,7 @@ test "a marking of a word that was turned down waits for the elder" with scenari
   play(() => {
     family = gather()
     id = unmarked_si(family)
-    Screens { dan, mama } = screens(family, id)
+    Screens { dan, mama } = open_screens(family, id)
     mama.click(css(".option", showing: "Add nothing"))
     retype(family.bisi, id, "Mo fẹ́ lọ sí ọjà")
     expect next_step(dan) == [a_word_waits]
@@ -169,7 +142,7 @@ test "a ruling doesn't lapse when a word that it turned down loses its marks"
     retype(family.bisi, id, "Mo lọ sí ọjà")
     retype(kemi, id, "Mo lọ ní ọjà")
     retype(family.tunde, id, "Mo lo ni oja", leaves_marks: true)
-    Screens { dan, mama } = screens(family, id)
+    Screens { dan, mama } = open_screens(family, id)
     expect choices(mama)
       == ["Add ní after “lọ”", "2 of 3 relatives", add_marked_si, "1 of 3 relatives"]
 
@@ -185,7 +158,7 @@ test "he's only praised once someone has checked his marks" with scenarios, test
     family = gather()
     id = write(family.dan, "Mo ti dé")
     retype(family.tunde, id, "Mo ti de", leaves_marks: true)
-    dan = screens(family, id).dan
+    dan = open_screens(family, id).dan
     unchecked = "1 relative found the words right and didn't check the marks."
     expect dan.texts(css(".answers")) == ["1 relative has answered. {unchecked}"]
     expect next_step(dan) == [nothing_else] and dan.is_visible("Answered: Mo ti dé")
@@ -203,7 +176,7 @@ test "leaving a word out needs no marks, and reopening a word forgets them"
     family = gather()
     id = write(family.dan, "Ekaaro, mo ti ń dé")
     retype(family.tunde, id, "E kaaro, mo ti de", leaves_marks: true)
-    Screens { dan, mama } = screens(family, id)
+    Screens { dan, mama } = open_screens(family, id)
     left_out: List<Text> = ["Leave out ń", "1 of 1 relative"]
     unmarked: List<Text> = ["Ekaaro becomes E kaaro", "Needs marks", "1 of 1 relative"]
     expect open_corrections(dan) == left_out and choices(mama) == unmarked
