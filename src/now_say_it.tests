@@ -4,7 +4,7 @@ import server/scenarios { wait }
 import ./chat { MessageText }
 import ./helpers { Family, gather, mark, market_trip, retype, settle, unmarked_si, withdraw, write }
 import ./main { play }
-import ./screens { open_corrections }
+import ./screens { alone, open_corrections, taught_from }
 import ./versions { VersionText }
 import ./corrections
 
@@ -73,6 +73,24 @@ test "his first word takes its comma with it, and nothing is highlighted"
   play(() => {
     tab = pane_after("Hello, mo ti dé", "Mo ti dé")
     expect to_say(tab) == ["mo ti dé"]
+  })
+}
+
+test "a word that's left out doesn't strand its punctuation" with scenarios, test_tabs {
+  play(() => {
+    family = gather()
+    cases: List<(MessageText, Text, VersionText)> = [
+      ("Mo dé. Hello, mo lọ", "Hello", "Mo dé. mo lọ"),
+      ("Mo dé\nHello, mo lọ", "Hello", "Mo dé\nmo lọ"),
+      ("Mo lọ, well, sí ọjà", "well", "Mo lọ, sí ọjà"),
+      ("Mo dé, Mama. Ó dára", "Mama", "Mo dé. Ó dára"),
+      ("Mo lọ sí ọjà (market) lánàá", "market", "Mo lọ sí ọjà lánàá"),
+      ("Ó ní “hello mo dé”", "hello", "Ó ní “mo dé”"),
+    ]
+
+    for (message, word, without) in cases {
+      expect taught_from(family, message, [without]) == ["Leave out {word}", alone, without]
+    }
   })
 }
 

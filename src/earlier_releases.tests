@@ -1,24 +1,34 @@
-// Messages that were sent before the reading of words was revised. Their saved changes count words
-// in the original way.
+// Data that an earlier release saved.
 import test_tabs { css }
 import server/backend
+import server/backend { fake_user }
 import server/http
+import server/private_rows { Private }
 import server/saved_state
 import server/scenarios { kill, start }
 import server/verbs { Verbs }
-import ../share/changes { Change }
+import ../share/changes { Change, at }
+import ../share/sentence { bracketed }
+import ../share/words { Reading }
+import ./feedback { Correction }
 import ./helpers { Family, gather, opened, retype }
 import ./main
+import ./one_message { all_opened, keep_from_earlier_release, send, with_message }
+import ./review { Ruling }
 import ./routes
 import ./state
-import ./state { Message, database }
+import ./state { Message, VersionText, database, saved_with }
 import ./corrections
 import ./notebook
 import ./settling
 
+// ## A message from before the reading of words was revised
+// Its saved changes count words in the original way.
+
 const id = "0"
 
-// This stands in for the last release. Its one route saves a message as that did, with no reading.
+// This stands in for a release that had only the original reading. Its one route saves a message as
+// that did.
 fn earlier_main() {
   with saved_state.Store = database.open(state.store_options) {
     http.serve(
@@ -50,7 +60,7 @@ fn either_main() -> u8 {
   main.main()
 }
 
-// The scene begins once Dan has sent this text to the last release, and this one has started.
+// The scene begins once Dan has sent this text to that release, and today's has started.
 fn play_after(text: Str, scene: fn(Family)) {
   scenarios.run(either_main, settings: main.scene_settings(), () => {
     family = gather()
@@ -73,7 +83,7 @@ test "a correction stays on its word, and a new version agrees with it" with sce
     retype(bisi, id, "{before} lánàá")
     _ = opened(dan, id, 2)
     told = dan.send(Server.corrections.of_message(id)).feedback.corrections
-    expect told.map(it => it.change) == [Change { first: spot, last: spot, words: "lánàá" }]
+    expect told.map(it => it.change) == [at(spot, "lánàá")]
     expect dan.send(Server.notebook.entries()).map(it => (it.was, it.now)) == [("lana", "lánàá")]
 
     tab = tunde.open_tab("/messages/{id}/version")
@@ -100,4 +110,45 @@ test "the elder is shown the word that a dispute was about" with scenarios, test
     expect tab.texts(css("mark")) == ["oko"] and tab.texts(css(".keep")) == ["Keep “oko”"]
     expect tab.texts(css(".option .rewording")) == ["oko becomes ọkọ", "oko becomes ọkọ̀"]
   })
+}
+
+// ## A version that was lined up in an earlier way
+
+test "a version from an earlier release is counted with a new one that has its words" {
+  cases: List<(Text, Reading, VersionText, List<Change>, List<Change>, Text)> = [
+    (
+      "Mo lọ market",
+      :revised,
+      "Mo lọ sí ọjà",
+      [at(5, "sí"), at(6, "ọjà")],
+      [at(4, "sí"), at(5, "ọjà")],
+      "Mo lọ [sí] [ọjà]",
+    ),
+    ("Mo rii", :original, "Mo rí i", [at(3, "rí"), at(4, "i")], [at(3, "rí i")], "Mo [rí i]"),
+  ]
+
+  for (message, reading, text, earlier, afresh, said) in cases {
+    var db = with_message(message, reading)
+    keep_from_earlier_release(edit db, saved_with(text, earlier))
+    send(edit db, text)
+    practice = all_opened(edit db)
+    expect practice.feedback.corrections.map(it => (it.change, Int(it.votes)))
+      == afresh.map(it => (it, 2))
+    expect practice.to_say.map(it => bracketed(it)) == said
+    expect settling.open_count(fake_user("mama"), db) == 0
+  }
+}
+
+test "he isn't told that they differed because an earlier release put that to the elder" {
+  var db = with_message("Mo rii", :original)
+  keep_from_earlier_release(edit db, saved_with("Mo rí i", [at(3, "rí"), at(4, "i")]))
+  send(edit db, "Mo rí i")
+  ruling = Ruling { spot: 3, options: [at(3, "rí"), at(3, "rí i")], choice: at(3, "rí i") }
+  db.rulings.put(("1", 3), Private("mama", ruling))
+
+  expect all_opened(edit db).feedback.corrections == [
+    Correction { change: at(3, "rí i"), votes: 2, standing: :chosen, relatives_differed: false },
+  ]
+  expect settling.cases(fake_user("mama"), db, 9).settled.map(it => it.hearing.relatives_differed)
+    == [false]
 }
