@@ -2,10 +2,12 @@
 import test_tabs { css }
 import server/scenarios { wait }
 import ../share/sentence { bracketed }
-import ./helpers { Family, gather, opened, retype, write }
+import ./helpers { Family, gather, opened, retype, withdraw, write }
 import ./main { play }
 import ./one_message { Sign, all_opened, send, with_message }
-import ./screens { alone, both, taught_from }
+import ./screens {
+  alone, both, cards, choices, give, one, open_corrections, said, taught, taught_from,
+}
 import ./versions { VersionText }
 
 test "added words go on the relative's side of his punctuation" with scenarios, test_tabs {
@@ -49,6 +51,46 @@ test "the relative and the elder are shown the same side as he is" with scenario
     _ = opened(dan, id, 1)
     expect dan.open_tab("/messages/{id}/corrections").texts(css(".pane blockquote"))
       == ["Mama, ‸káàárọ̀", "Mama, ẹ káàárọ̀"]
+  })
+}
+
+test "a card that he has opened changes sides as a version comes and goes"
+    with scenarios, test_tabs {
+  play(() => {
+    Family { dan, bisi, tunde, .. } = gather()
+    id = write(dan, "Mama, káàárọ̀")
+    retype(tunde, id, "Mama ẹ káàárọ̀")
+    tab = dan.open_tab("/messages/{id}/corrections")
+    expect open_corrections(tab) == ["Add ẹ after “Mama”", alone]
+    expect said(dan, tab, id) == "Mama [ẹ], káàárọ̀"
+
+    retype(bisi, id, "Mama, ẹ káàárọ̀")
+    expect cards(tab) == ["Add ẹ before “káàárọ̀”", both]
+    expect said(dan, tab, id) == "Mama, [ẹ] káàárọ̀"
+
+    withdraw(bisi, id)
+    expect cards(tab) == ["Add ẹ after “Mama”", alone]
+    expect said(dan, tab, id) == "Mama [ẹ], káàárọ̀"
+  })
+}
+
+test "an unmarked word keeps its side when the elder marks it" with scenarios, test_tabs {
+  play(() => {
+    family = gather()
+    id = write(family.dan, "Mo dé. Ṣé gan")
+    retype(family.tunde, id, "Mo de. E se gan", leaves_marks: true)
+    mama = family.mama.open_tab("/settle")
+    expect choices(mama) == ["Add e before “Ṣé”", "Needs marks", alone]
+    give(mama, "ẹ")
+    expect taught(family, id)
+      == ["Add ẹ before “Ṣé”", alone, "An elder chose this.", "Mo dé. [Ẹ] Ṣé gan"]
+  })
+}
+
+test "a word keeps its side when the one before it is left out" with scenarios, test_tabs {
+  play(() => {
+    expect taught_from(gather(), "Mo lọ, well, ọjà", ["Mo lọ ọjà", "Mo lọ, well, sí ọjà"])
+      == ["Leave out well", one, "Add sí before “ọjà”", one, "Mo lọ, [sí] ọjà"]
   })
 }
 

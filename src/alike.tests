@@ -1,12 +1,12 @@
-import test_tabs
+import test_tabs { css }
 import server/backend { fake_user }
 import server/scenarios
 import ../share/changes { at }
 import ../share/sentence { bracketed }
-import ./helpers { gather, retype, write }
+import ./helpers { Family, gather, retype, write }
 import ./main { play }
 import ./one_message { Sign, all_opened, keep_from_earlier_release, send, with_message }
-import ./screens { both, one, taught, taught_from }
+import ./screens { alone, both, cards, one, open_corrections, said, taught, taught_from }
 import ./settling
 import ./state { MessageText, State, VersionText, saved_with }
 
@@ -41,6 +41,25 @@ test "that's so if only one of them typed the full stop" with scenarios, test_ta
       expect taught_from(family, "Mo ti dé. O dàbọ̀", in_order)
         == ["Add o after “dé”", both, "O becomes Ó", both, "Mo ti dé [o]. [Ó] dàbọ̀"]
     }
+  })
+}
+
+test "a card is taken back when its version is lined up afresh" with scenarios, test_tabs {
+  play(() => {
+    Family { dan, bisi, tunde, .. } = gather()
+    id = write(dan, "Mo ti dé. O dàbọ̀")
+    retype(tunde, id, "Mo ti dé o ó dàbọ̀")
+    tab = dan.open_tab("/messages/{id}/corrections")
+    expect open_corrections(tab) == ["Add ó after “O”", alone]
+
+    retype(bisi, id, "Mo ti dé o. Ó dàbọ̀")
+    taken_back: List<Text> = ["Add ó after “O”", "Forget this one. It has been taken back."]
+    expect cards(tab) == taken_back and said(dan, tab, id) is none
+
+    tab.click("Show me what's new")
+    expect cards(tab) == taken_back + ["Add o after “dé”", both]
+    expect said(dan, tab, id) == "Mo ti dé [o]. O dàbọ̀"
+    expect tunde.open_tab("/messages/{id}/version").texts(css(".changes li")) == ["Add ó after “O”"]
   })
 }
 

@@ -8,6 +8,7 @@ import ./helpers {
 }
 import ./main { play }
 import ./people { id_of }
+import ./screens { both, open_corrections }
 import ./chat
 import ./prompts
 
@@ -180,6 +181,17 @@ test "a message isn't called well said while any relative would change it" with 
     retype(family.mama, id, "Oko mi ti de")
     family.dan.send(Server.corrections.set_usual(0))
     expect family.dan.send(Server.prompts.latest(1))[0].kind is :answered
+  })
+}
+
+test "a version still counts once its writer is removed or is a learner" with scenarios, test_tabs {
+  play(() => {
+    (Family { dan, bisi, tunde, .. }, organizer) = (gather(), signed_in("admin"))
+    id = write(dan, "Mo de")
+    for relative in [bisi, tunde] { retype(relative, id, "Mo dé") }
+    organizer.send(Server.people.remove(id_of("Tunde")))
+    organizer.send(Server.people.set_part(id_of("Bisi"), :learner))
+    expect open_corrections(dan.open_tab("/messages/{id}/corrections")) == ["de becomes dé", both]
   })
 }
 

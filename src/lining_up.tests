@@ -42,3 +42,12 @@ test "punctuation decides which of two like words is meant" with scenarios, test
       == ["Leave out ilé", alone, "Mo dé. Ilé mi dára"]
   })
 }
+
+// README.md lists this as a limit.
+test "a word that's left out is paired with an unlike one across a full stop"
+    with scenarios, test_tabs {
+  play(() => {
+    expect taught_from(gather(), "Mo dé Mama. Ṣé gan", ["Mo dé. Ẹ ṣé gan"])
+      == ["Mama becomes Ẹ", alone, "Mo dé [Ẹ]. Ṣé gan"]
+  })
+}

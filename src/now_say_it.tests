@@ -94,6 +94,14 @@ test "a word that's left out doesn't strand its punctuation" with scenarios, tes
   })
 }
 
+// README.md lists this as a limit.
+test "his first word takes an opening quote with it too" with scenarios, test_tabs {
+  play(() => {
+    expect taught_from(gather(), "Hello, “mo dé”", ["mo dé"])
+      == ["Leave out Hello", alone, "mo dé”"]
+  })
+}
+
 test "it follows versions and rulings while his page is open" with scenarios, test_tabs {
   play(() => {
     Family { dan, bisi, tunde, mama } = gather()
