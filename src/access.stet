@@ -281,7 +281,7 @@ pub spec fn is_true_feedback(told: Feedback, db: State, learner_id: Str, message
     and told.corrections.map(shown => shown.change) == within_number(db, learner_id, message_id)
     and every shown in told.corrections {
       shown.votes == review.makers(counted_versions(db, message_id), shown.change)
-        and (shown.standing is :agreed | :chosen) == review.stands(shown.change)
+        and shown.standing.stands() == review.stands(shown.change)
     }
 }
 

@@ -1,10 +1,11 @@
 // The learner's side: how many corrections he wants, and the ones that he opens.
 import server/backend { User }
 import server/private_rows { Private }
+import ../share/cards { Correction }
 import ../share/sentence { Sentence }
 import ../share/words { Reading }
 import ./access
-import ./feedback { Correction, Feedback }
+import ./feedback { Feedback }
 import ./review { Review }
 import ./state { Message, State }
 
@@ -54,17 +55,15 @@ export query of_message(user: User, db: State, id: Text) -> Practice {
 
 // This is made from his cards alone, so it's within his number too.
 fn sentence_for(message: Message, told: Feedback) -> Sentence? {
-  standing = told.corrections.filter(shown => shown.standing is :agreed | :chosen)
+  standing = told.corrections.filter(shown => shown.standing.stands())
   if standing.is_empty() { return none }
   Sentence(message.text, message.reading, standing.map(shown => shown.change), told.placings)
 }
 
 proof fn cards_show_what_stands(cards: [Correction], review: Review) {
-  require every card in cards {
-    (card.standing is :agreed | :chosen) == review.stands(card.change)
-  }
+  require every card in cards { card.standing.stands() == review.stands(card.change) }
 
-  claim cards.filter(card => card.standing is :agreed | :chosen).map(card => card.change)
+  claim cards.filter(card => card.standing.stands()).map(card => card.change)
     == cards.map(card => card.change).filter(change => review.stands(change))
 }
 

@@ -7,10 +7,10 @@ import server/private_rows { Private }
 import server/saved_state
 import server/scenarios { kill, start }
 import server/verbs { Verbs }
+import ../share/cards { Correction }
 import ../share/changes { Change, at }
 import ../share/sentence { bracketed }
 import ../share/words { Reading }
-import ./feedback { Correction }
 import ./helpers { Family, gather, opened, retype }
 import ./main
 import ./one_message { all_opened, keep_from_earlier_release, send, with_message }

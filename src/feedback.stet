@@ -1,11 +1,8 @@
 // All that the learner is told about one of his messages.
-import ../share/changes { Change }
+import ../share/cards { Correction }
 import ../share/placing { Placing }
 import ./lesson { Lesson }
-import ./review { Review, Standing }
-
-// He's only told whether `relatives_differed` if it's chosen or disputed.
-pub data Correction { change: Change, votes: Size, standing: Standing, relatives_differed: Bool }
+import ./review { Review }
 
 pub data Feedback {
   corrections: List<Correction>,
@@ -29,7 +26,7 @@ pub fn Feedback.new(review: Review, lesson: Lesson, usual: Size) -> Feedback {
   claim result.placings.map(placed => placed.change) == lesson.visible(usual)
   claim every shown in result.corrections {
     shown.votes == review.votes_for(shown.change)
-      and (shown.standing is :agreed | :chosen) == review.stands(shown.change)
+      and shown.standing.stands() == review.stands(shown.change)
   }
 
   claim result.usual == usual and result.allowance == max(usual, lesson.asked)

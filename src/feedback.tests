@@ -1,3 +1,4 @@
+import ../share/cards { Standing }
 import ./review { Ruling, review_of }
 import ./state { Version, version_of }
 

@@ -1,16 +1,15 @@
 // Compares the exports with a slow, plain model of NOTES.md, which shares no code with them.
 import calls { Edit, Seen }
 import server/backend { fake_user }
+import ../share/cards { Correction, Standing }
 import ../share/changes { Change, across, at }
 import ../share/parts { Part }
 import ../share/sentence { bracketed }
 import ./corrections
 import ./dispute { Decision, Dispute }
-import ./feedback { Correction }
 import ./notebook
 import ./prompts
 import ./prompts { PromptKind }
-import ./review { Standing }
 import ./settling
 import ./state { Message, Person, State, Usual, VersionText, empty_state }
 import ./versions

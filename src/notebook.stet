@@ -33,7 +33,7 @@ export query entries(user: User, db: State) -> List<Entry> {
     for correction in access.feedback(db, viewer, message_id).corrections {
       invariant every _, entry in by_id { is_his_to_see(entry, db, user.id) }
 
-      if correction.standing is not :agreed | :chosen { continue }
+      if not correction.standing.stands() { continue }
       entry = Entry(message_id, message, correction.change)
       by_id.get_or_insert(entry.id, entry).times += 1
     }

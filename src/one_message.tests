@@ -57,12 +57,12 @@ pub fn all_opened(edit db: State) -> Practice {
 
 // What a generated text has after a word.
 pub table Sign | text: Str {
-  space    | " "
-  comma    | ", "
-  stop     | ". "
-  line     | "\n"
-  bracket  | " ("
-  emoji    | " 🎉 "
+  space        | " "
+  comma        | ", "
+  stop         | ". "
+  line         | "\n"
+  bracket      | " ("
+  emoji        | " 🎉 "
 }
 
 pub fn Sign.is_punctuation(self) -> Bool { self is not :space | :emoji }

@@ -1,5 +1,6 @@
 // What the family makes of one message: which changes stand as corrections, and which wait for an
 // elder.
+import ../share/cards { Standing }
 import ../share/changes { Change, Spot, are_matching, is_gap }
 import ../share/placing
 import ../share/placing { Placing }
@@ -412,10 +413,6 @@ pub fn Review.votes_for(self, change: Change) -> Size {
 
   @tallies.first_where(tally => tally.change == change)?.votes else 0
 }
-
-// What has become of a change. One that's `agreed` or `chosen` stands as a correction, and one
-// that's `disputed` or `unmarked` waits for an elder.
-pub type Standing = agreed | chosen | disputed | unmarked | overruled | withdrawn
 
 pub fn Review.standing_of(self, change: Change) -> Standing {
   // He's told to rely on a correction just when it still stands.

@@ -1,10 +1,10 @@
 // Where the learner opens the corrections to one of his messages.
 import icons { Icon }
+import ../../share/cards { Correction, Standing }
 import ../../share/wording
 import ../../share/wording { Wording }
 import ../../src/corrections
-import ../../src/feedback { Correction, Feedback }
-import ../../src/review { Standing }
+import ../../src/feedback { Feedback }
 import ./change_views { Corrected, Quoted, Rewording, Votes }
 import ./chat_room { ChatRoom }
 import ./pane { Pane }
@@ -13,7 +13,7 @@ import ./tune { Tune }
 view CorrectionsPane(id: Text) at "/messages/{id}/corrections" in ChatRoom {
   live practice = await Server.corrections.of_message(id)
   live feedback = @practice.feedback
-  live standing = @feedback.corrections.filter(shown => shown.standing is :agreed | :chosen)
+  live standing = @feedback.corrections.filter(shown => shown.standing.stands())
 
   <title>"Your corrections"</title>
   <Pane title="Your corrections">
@@ -78,7 +78,7 @@ table remark_on(standing: Standing, relatives_differed: Bool) -> Str? {
 }
 
 view CorrectionCard(change: Wording, correction: Correction, version_count: Int) {
-  live stands = correction.standing is :agreed | :chosen
+  live stands = correction.standing.stands()
 
   <li class="card" class.lapsed={not @stands}>
     <p class="words"><Rewording change={change}/></p>
