@@ -9,6 +9,14 @@ pub fn spot_of_word(index: Size) -> Spot { 2 * index + 1 }
 pub fn spot_before_word(index: Size) -> Spot { 2 * index }
 pub fn is_gap(spot: Spot) -> Bool { spot % 2 == 0 }
 
+// The position of the word that's in this spot, or that follows it if it's a gap.
+pub fn word_at(spot: Spot) -> Size { spot / 2 }
+
+// Those of a message's words that are in the spots from `first` to `last`. A gap has none.
+pub fn words_in<T>(all: [T], first: Spot, last: Spot) -> [T] {
+  all[word_at(first)..word_at(last + 1)]
+}
+
 // Puts `words` in place of whatever is in the spots from `first` to `last`. That's usually one
 // spot. `words` has keys with spaces between them, so two relatives agree when their changes are
 // equal. One that `needs_marks` is *unmarked*: its writer gave the words, and left the marks to
@@ -17,6 +25,12 @@ pub data Change { first: Spot, last: Spot, words: Text, needs_marks: Bool = fals
   where first <= last
 
 pub fn Change.covers(self, spot: Spot) -> Bool { @first <= spot <= @last }
+
+pub fn Change.replaced<T>(self, all: [T]) -> [T] {
+  from all
+
+  words_in(all, @first, @last)
+}
 
 pub fn Change.unmarked(self) -> Change {
   Change { ..self, words: marks.set_aside(@words), needs_marks: true }
@@ -35,7 +49,7 @@ pub fn Change.matches(self, other: Change) -> Bool {
 pub spec fn are_matching(one: Change, other: Change) -> Bool {
   one.first == other.first
     and one.last == other.last
-    and marks.without_marks(one.words) == marks.without_marks(other.words)
+    and marks.bare_signs_spec(one.words) == marks.bare_signs_spec(other.words)
 }
 
 // An unmarked change hasn't said which marks it has, so it doesn't contradict any marking of it.

@@ -12,3 +12,9 @@ test "changes match if they have the same place, and the same words but for mark
   expect needing_marks(at(2, "si")).matches(marked)
   expect not needing_marks(each(at(4, "si"), across(2, 3, "si"), at(2, "si i"))).matches(marked)
 }
+
+test "a change replaces the words in its spots, and an addition replaces none" {
+  his: List<Text> = ["mo", "lo", "si", "oja"]
+  expect at(1, "").replaced(his) == ["mo"] and across(5, 7, "sọ́jà").replaced(his) == ["si", "oja"]
+  expect at(each(0, 4, 8), "o").replaced(his).is_empty()
+}

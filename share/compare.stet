@@ -8,7 +8,7 @@
 // Costs can be fooled by a run of like words. So wherever a stretch of that way can be read as just
 // marks, splits and joins, it is, whatever that costs.
 import ./changes {
-  Change, Spot, are_in_order, is_gap, rewritten, spaced, spot_before_word, spot_of_word,
+  Change, Spot, are_in_order, is_gap, rewritten, spaced, spot_before_word, spot_of_word, word_at,
 }
 import ./marks
 import ./punctuation
@@ -127,7 +127,7 @@ fn places_of_words(keys: [Text]) -> List<Size> {
 }
 
 fn spot_in_message(spot: Spot, places: [Size]) -> Spot {
-  place = places[spot / 2]
+  place = places[word_at(spot)]
   if is_gap(spot) { spot_before_word(place) } else { spot_of_word(place) }
 }
 

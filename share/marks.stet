@@ -54,20 +54,20 @@ pub fn set_aside(keys: Str) -> Text {
 }
 
 pub fn are_same_but_for_marks(keys: Str, others: Str) -> Bool {
-  claim result == (without_marks(keys) == without_marks(others))
+  claim result == (bare_signs_spec(keys) == bare_signs_spec(others))
 
   bare_signs(keys) == bare_signs(others)
 }
 
 fn bare_signs(keys: Str) -> List<Char> {
-  claim result.map(sign => Int(sign)) == without_marks(keys)
+  claim result.map(sign => Int(sign)) == bare_signs_spec(keys)
 
   proof forms.form_matches_spec(:nfd, keys)
   unicode.nfd(keys).chars.list().filter(sign => not is_mark(sign))
 }
 
 // All of a text's signs but the grave accent, the acute accent and the dot below.
-pub spec fn without_marks(text: Str) -> [Int] {
+pub spec fn bare_signs_spec(text: Str) -> [Int] {
   opaque
 
   forms.normalize_spec(:nfd, utf8_chars(text))

@@ -1,6 +1,6 @@
 // Which side of his punctuation added words go on. That's no part of the change, so relatives agree
 // on an addition however each of them punctuates it.
-import ./changes { Change, is_gap }
+import ./changes { Change, is_gap, word_at }
 import ./punctuation
 import ./words
 import ./words { Reading, Word }
@@ -20,14 +20,14 @@ pub fn in_version(
   if gaps.is_empty() { return [] }
   his = words.split(message, reading)
   ours = punctuation.breaks_among(his, message)
-  if gaps.all(gap => ours[real_count(his[..gap / 2])] == :unbroken) { return [] }
+  if gaps.all(gap => ours[real_count(his[..word_at(gap)])] == :unbroken) { return [] }
 
   others = punctuation.breaks(version, reading)
 
   // Before his word at `done`, he has `i` real words and the relative has `j`.
   var found = List<Placing>(), done = 0, i = 0, j = 0
   for change in changes {
-    (from, to) = (change.first / 2, (change.last + 1) / 2)
+    (from, replaced) = (word_at(change.first), change.replaced(his))
     (kept, given) = (real_count(his[done..from]), change.words.words().count())
     (i, j) = (i + kept, j + kept)
 
@@ -35,12 +35,12 @@ pub fn in_version(
     // version.
     if j + given >= others.size { return [] }
 
-    if from == to and ours[i] != :unbroken {
+    if replaced.is_empty() and ours[i] != :unbroken {
       last = others[j..j + given + 1].find_last_where(it => it != :unbroken) else given
       if last < given { found.push(Placing { change, late: given - last }) }
     }
 
-    (done, i, j) = (to, i + real_count(his[from..to]), j + given)
+    (done, i, j) = (from + replaced.size, i + real_count(replaced), j + given)
   }
 
   found

@@ -1,5 +1,5 @@
 // Puts corrections into the learner's message, so that he can say the whole of it aloud.
-import ./changes { Change, Spot, is_gap, spot_of_word }
+import ./changes { Change, Spot, is_gap, spot_of_word, word_at }
 import ./placing
 import ./placing { Placing }
 import ./punctuation
@@ -91,13 +91,13 @@ fn phrase_at(
 
   // Words that are added straight after another follow one space, and so does his first word if any
   // are added before it.
-  index = spot / 2
+  index = word_at(spot)
   is_early = is_gap(spot) and not is_late
   before = if is_early or index == 0 { " " } else { message[his[index - 1].end..his[index].start] }
 
   change = changes.first_where(change => change.covers(spot)) else {
     if is_gap(spot) { return none }
-    own = typed(message, his[index])
+    own = his[index].text_in(message)
     return Phrase { first: spot, last: spot, before, text: own, is_new: false, is_late }
   }
 
@@ -107,13 +107,11 @@ fn phrase_at(
   text = if is_early and index > 0 {
     Text(given)
   } else {
-    capitalized_like(typed(message, his[index]), given)
+    capitalized_like(his[index].text_in(message), given)
   }
 
   Phrase { first: spot, last: change.last, before, text, is_new: true, is_late }
 }
-
-fn typed(message: Str, word: Word) -> Str { message[word.start..word.end] }
 
 // What he typed after one word may now follow another, and gets a space if it would spoil that. The
 // original reading cuts "ile‑iwe" in two, and leaving out its "ile" mustn't make "lọ‑iwe".

@@ -21,19 +21,19 @@ pub fn changes_in(
   }
 
   found = compare.changes(message, version, reading)
-  if leaves_marks { with_marks_aside(found, message, reading) } else { found }
+  if leaves_marks { as_ticked(found, message, reading) } else { found }
 }
 
 // What these changes are to someone who leaves the marks to others.
-pub fn with_marks_aside(found: [Change], message: Str, reading: Reading) -> List<Change> {
+pub fn as_ticked(found: [Change], message: Str, reading: Reading) -> List<Change> {
   keys = words.keys_by_place(message, reading)
-  found.filter_map(change => without_marks(change, keys))
+  found.filter_map(change => unless_marks_alone(change, keys))
 }
 
-// Returns none if the change only differs from his own words in its marks.
-fn without_marks(change: Change, keys: [Text]) -> Change? {
+// The change with its marks set aside, or none if those were all that it changed.
+fn unless_marks_alone(change: Change, keys: [Text]) -> Change? {
   if change.words.is_empty() { return change }
 
-  his_words = keys[change.first / 2..(change.last + 1) / 2].join(" ")
+  his_words = change.replaced(keys).join(" ")
   if marks.are_same_but_for_marks(change.words, his_words) { none } else { change.unmarked() }
 }

@@ -1,6 +1,6 @@
 // Puts a change into words that a person can read.
 import unicode
-import ./changes { Change, spot_before_word, spot_of_word }
+import ./changes { Change, spot_before_word, spot_of_word, word_at }
 import ./marks
 import ./marks { Mark }
 import ./placing
@@ -30,10 +30,10 @@ pub fn describe(
   placings: [Placing] = [],
 ) -> Wording {
   all_words = words.split(message, reading)
-  changed = all_words[change.first / 2..(change.last + 1) / 2]
+  changed = change.replaced(all_words)
   [first, ..] = changed else {
     place =
-      place_of_gap(message, all_words, change.first / 2, placing.is_all_late(change, placings))
+      place_of_gap(message, all_words, word_at(change.first), placing.is_all_late(change, placings))
     return Wording { was: "", now: change.words, kind: :added, place }
   }
 
@@ -49,7 +49,7 @@ fn place_of_gap(message: Str, all_words: [Word], index: Size, is_late: Bool) -> 
     ("after", all_words[index - 1])
   }
 
-  "{side} “{message[word.start..word.end]}”"
+  "{side} “{word.text_in(message)}”"
 }
 
 pub fn capitalized_like(model: Str, text: Str) -> Text {
@@ -116,7 +116,7 @@ pub fn pieces(
     word = all_words.get(index) else break
     if changes.any(change => change.covers(spot_of_word(index))) {
       cut.push(Piece { text: message[done..word.start], is_marked: false })
-      cut.push(Piece { text: message[word.start..word.end], is_marked: true })
+      cut.push(Piece { text: word.text_in(message), is_marked: true })
       done = word.end
     }
   }

@@ -17,6 +17,12 @@ pub type Reading = original | revised
 // `start` and `end` are positions in the message. Two words are the same if their keys are equal.
 pub data Word { start: Size, end: Size, key: Text }
 
+pub fn Word.text_in(self, message: Str) -> Str {
+  from message
+
+  message[@start..@end]
+}
+
 // Punctuation and emoji belong to no word, apart from a hyphen or an apostrophe inside one.
 pub fn split(text: Str, reading: Reading = :revised) -> List<Word> {
   claim every word in result { is_whole_word(word, text) }

@@ -116,7 +116,7 @@ fn afresh(leader: Int, leaders: [Int], versions: [Version], written: Message) ->
 // It has the leader's changes, without their marks if only it is ticked.
 fn follows(version: Version, leader: Version, written: Message) -> Bool {
   if version.leaves_marks == leader.leaves_marks { return version.changes == leader.changes }
-  version.changes == unmarked.with_marks_aside(leader.changes, written.text, written.reading)
+  version.changes == unmarked.as_ticked(leader.changes, written.text, written.reading)
 }
 
 // ## What it means for versions to be lined up alike
@@ -148,7 +148,7 @@ spec fn has_changes_of(one: Version, other: Version, written: Message) -> Bool {
     == if one.leaves_marks == other.leaves_marks {
       other.changes
     } else {
-      unmarked.with_marks_aside(other.changes, written.text, written.reading)
+      unmarked.as_ticked(other.changes, written.text, written.reading)
     }
 }
 
@@ -172,5 +172,5 @@ spec fn keys_of(version: Version, written: Message) -> [Text] {
 }
 
 spec fn bare(version: Version, written: Message) -> [Int] {
-  marks.without_marks(keys_of(version, written).join(" "))
+  marks.bare_signs_spec(keys_of(version, written).join(" "))
 }

@@ -75,7 +75,7 @@ pub fn Version.with_changes(self, found: [Change], written: Message) -> Version 
   proved require are_apart(found)
 
   if not @leaves_marks { return Version { ..self, changes: found } }
-  Version { ..self, changes: unmarked.with_marks_aside(found, written.text, written.reading) }
+  Version { ..self, changes: unmarked.as_ticked(found, written.text, written.reading) }
 }
 
 // A number that someone has sent, as their usual one or for one message.

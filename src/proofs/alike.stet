@@ -12,7 +12,7 @@ proof fn led_together(one: Typed, other: Typed, all: [Typed]) {
   claim leader_of(one, all) == leader_of(other, all)
 }
 
-spec fn bare_words(typed: Typed) -> [Int] { marks.without_marks(typed.keys.join(" ")) }
+spec fn bare_words(typed: Typed) -> [Int] { marks.bare_signs_spec(typed.keys.join(" ")) }
 
 spec fn are_leaders(leaders: [Int], versions: [Version], written: Message) -> Bool {
   leaders.size == versions.size
