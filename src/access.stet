@@ -156,7 +156,7 @@ pub spec fn is_review_of(review: Review, db: State, message_id: Str) -> Bool {
       }
     })
     and every change: Change {
-      review.typed.has(change)
+      review.suggested.has(change)
         == any version in counted_versions(db, message_id) { version.changes.has(change) }
     }
 }

@@ -56,40 +56,44 @@ pub fn superseded(saved: [Version], lined: [Version]) -> List<Change> {
 fn leaders_of(versions: [Version], written: Message) -> List<Int> {
   claim are_leaders(result, versions, written)
 
-  typed = versions.map(version => Typed(version, written))
-  leading = typed.map(own => leader_of(own, typed))
+  all = versions.map(version => VersionWords(version, written))
+  leading = all.map(own => leader_of(own, all))
   prove every i, one in versions {
     every j, other in versions {
       if go_together(one, other, versions, written) { leading[i] == leading[j] }
     }
   } by {
     if one.leaves_marks and go_together(one, other, versions, written) {
-      led_together(typed[i], typed[j], typed)
+      led_together(all[i], all[j], all)
     }
   }
 
-  leading.map(leader => typed.find(leader) else panic("it's one of them"))
+  leading.map(leader => all.find(leader) else panic("it's one of them"))
 }
 
-data Typed { keys: List<Text>, leaves_marks: Bool }
+// All that decides which versions go together.
+data VersionWords { keys: List<Text>, leaves_marks: Bool }
 
-fn Typed.new(version: Version, written: Message) -> Typed {
-  Typed { keys: words.keys(version.text, written.reading), leaves_marks: version.leaves_marks }
+fn VersionWords.new(version: Version, written: Message) -> VersionWords {
+  VersionWords {
+    keys: words.keys(version.text, written.reading),
+    leaves_marks: version.leaves_marks,
+  }
 }
 
 // The words that a version is lined up by. A ticked one follows the unticked versions that have its
 // words, if those agree on the marks. Otherwise it goes with the other ticked ones.
-fn leader_of(own: Typed, all: [Typed]) -> Typed {
+fn leader_of(own: VersionWords, all: [VersionWords]) -> VersionWords {
   if own.leaves_marks { leader_among(with_its_words(own, all)) } else { own }
 }
 
-fn with_its_words(own: Typed, all: [Typed]) -> List<Typed> {
+fn with_its_words(own: VersionWords, all: [VersionWords]) -> List<VersionWords> {
   claim result == all.filter(it => bare_words(it) == bare_words(own))
 
   all.filter(it => marks.are_same_but_for_marks(it.keys.join(" "), own.keys.join(" ")))
 }
 
-fn leader_among(same: [Typed]) -> Typed {
+fn leader_among(same: [VersionWords]) -> VersionWords {
   markings = same.filter(it => not it.leaves_marks)
   if markings.first() is some(one) and markings.all(other => other == one) { return one }
   same.filter(it => it.leaves_marks).min_by(it => it.keys) else panic("the ticked one is there")

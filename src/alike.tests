@@ -82,9 +82,9 @@ type Words = List<Word> where 1 <= it.size <= 5
 data Sending { signs: [Sign; 5], is_ticked: Bool, types_marks: [Bool; 5], is_earlier: Bool }
 type Sendings = List<Sending> where 2 <= it.size <= 4
 
-fn Sending.text(self, typed: [Word]) -> VersionText {
+fn Sending.text(self, theirs: [Word]) -> VersionText {
   var text = ""
-  for n, word in typed {
+  for n, word in theirs {
     text.add(if @is_ticked and not @types_marks[n] { word.bare } else { word.marked })
     text.add(@signs[n].text)
   }

@@ -33,7 +33,7 @@ pub fn Feedback.new(review: Review, lesson: Lesson, usual: Size) -> Feedback {
   claim result.version_count == review.version_count
 
   // He's praised just when nobody changed anything, and someone checked his marks.
-  claim result.is_praised == (review.typed.is_empty() and review.unchanged_count > 0)
+  claim result.is_praised == (review.suggested.is_empty() and review.unchanged_count > 0)
 
   // He's told that there's more just when he has hidden one, or hasn't opened one that stands.
   claim result.has_more
@@ -55,7 +55,7 @@ pub fn Feedback.new(review: Review, lesson: Lesson, usual: Size) -> Feedback {
     version_count: review.version_count,
     unchanged_count: review.unchanged_count,
     unchecked_count: review.unchecked_count,
-    is_praised: review.typed.is_empty() and review.unchanged_count > 0,
+    is_praised: review.suggested.is_empty() and review.unchanged_count > 0,
     has_more: lesson.opened.size > corrections.size or not unopened.is_empty(),
     is_overtaken: unopened.first() is some(best)
       and corrections.any(shown => shown.votes < best.votes),

@@ -6,18 +6,22 @@ import ./state { Version }
 
 part proofs/marking
 
-// The changes that each relative counts as making. `typed` has the changes in all the versions.
-pub fn all_marked(versions: [Version], rulings: [Ruling], typed: [Change]) -> List<List<Change>> {
-  versions.map(version => version.changes.map(own => marked(own, rulings, typed)))
+// The changes that each relative counts as making. `suggested` has the changes in all the versions.
+pub fn all_marked(
+  versions: [Version],
+  rulings: [Ruling],
+  suggested: [Change],
+) -> List<List<Change>> {
+  versions.map(version => version.changes.map(own => marked(own, rulings, suggested)))
 }
 
-pub fn marked(own: Change, rulings: [Ruling], typed: [Change]) -> Change {
-  claim becomes(own, result, rulings, typed)
+pub fn marked(own: Change, rulings: [Ruling], suggested: [Change]) -> Change {
+  claim becomes(own, result, rulings, suggested)
 
   if not own.needs_marks { return own }
   if source_of(own, rulings) is some(ruling) and ruling.choice is some(chosen) { return chosen }
 
-  markings = typed.filter(other => not other.needs_marks and other.matches(own))
+  markings = suggested.filter(other => not other.needs_marks and other.matches(own))
   one = markings.first() else return own
   if markings.all(other => other == one) { one } else { own }
 }
@@ -34,16 +38,16 @@ pub fn source_of(own: Change, rulings: [Ruling]) -> Ruling? {
 
 // An elder's marks come first. Failing those, an unmarked change takes the unticked versions' marks
 // just if they all agree.
-pub spec fn becomes(own: Change, change: Change, rulings: [Ruling], typed: [Change]) -> Bool {
+pub spec fn becomes(own: Change, change: Change, rulings: [Ruling], suggested: [Change]) -> Bool {
   are_matching(own, change)
     and if not own.needs_marks {
       change == own
     } else if any ruling in rulings { gives_marks(ruling, own) } {
       any source in rulings { is_source(source, own, rulings) and source.choice == change }
     } else {
-      is_only_marking(change, typed)
-        or (change == own and every other in typed {
-          not (are_matching(own, other) and is_only_marking(other, typed))
+      is_only_marking(change, suggested)
+        or (change == own and every other in suggested {
+          not (are_matching(own, other) and is_only_marking(other, suggested))
         })
     }
 }
@@ -59,28 +63,33 @@ pub spec fn is_source(source: Ruling, own: Change, rulings: [Ruling]) -> Bool {
   }
 }
 
-spec fn is_only_marking(marking: Change, typed: [Change]) -> Bool {
-  typed.has(marking) and not marking.needs_marks and every other in typed {
+spec fn is_only_marking(marking: Change, suggested: [Change]) -> Bool {
+  suggested.has(marking) and not marking.needs_marks and every other in suggested {
     other.needs_marks or not are_matching(other, marking) or other == marking
   }
 }
 
-pub spec fn makers(versions: [Version], change: Change, rulings: [Ruling], typed: [Change]) -> Int {
-  versions.count(version => any own in version.changes { becomes(own, change, rulings, typed) })
+pub spec fn makers(
+  versions: [Version],
+  change: Change,
+  rulings: [Ruling],
+  suggested: [Change],
+) -> Int {
+  versions.count(version => any own in version.changes { becomes(own, change, rulings, suggested) })
 }
 
 // A relative who ticks the box counts toward just one change at any word.
 pub proof fn counts_once(
   version: Version,
   rulings: [Ruling],
-  typed: [Change],
+  suggested: [Change],
   one: Change,
   other: Change,
   spot: Spot,
 ) {
   require version.leaves_marks, has_one_for_each_spot(rulings), one.covers(spot), other.covers(spot)
-  require any own in version.changes { becomes(own, one, rulings, typed) }
-  require any own in version.changes { becomes(own, other, rulings, typed) }
+  require any own in version.changes { becomes(own, one, rulings, suggested) }
+  require any own in version.changes { becomes(own, other, rulings, suggested) }
 
   claim one == other
 }

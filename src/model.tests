@@ -82,7 +82,7 @@ data Model {
   asked: Size = 0,
 }
 
-fn Model.typed(self) -> List<Change> { @versions.values().flat_map(way => way.changes()) }
+fn Model.suggested(self) -> List<Change> { @versions.values().flat_map(way => way.changes()) }
 
 // The first of a change's spots where an elder chose a match for it, and that match.
 fn Model.elders_marks(self, change: Change) -> (Int, Change)? {
@@ -110,7 +110,7 @@ fn Model.votes(self, change: Change) -> Size {
 // Every change that someone has made, in the order of their words.
 fn Model.offered(self) -> List<Change> {
   var found = List<Change>()
-  for change in @typed().map(own => @becomes(own)) {
+  for change in @suggested().map(own => @becomes(own)) {
     if not found.has(change) { found.push(change) }
   }
 
@@ -147,7 +147,7 @@ fn Model.turned_down(self, spot: Int) -> List<Change> {
 }
 
 fn Model.differed(self, spot: Int) -> Bool {
-  here = @typed().filter(change => change.first <= spot <= change.last)
+  here = @suggested().filter(change => change.first <= spot <= change.last)
   Set.of(here.map(change => bare(change))).size > 1
     or Set.of(here.filter(change => not change.needs_marks)).size > 1
     or (@verdicts.get(spot) is some(verdict)
@@ -164,7 +164,7 @@ fn Model.differed_on(self, change: Change) -> Bool {
 fn Model.marked_in(self, dispute: Dispute) -> List<Change> {
   dispute.options.filter(option => {
     (spot, chosen) = @elders_marks(option) else return false
-    chosen == option and dispute.first <= spot <= dispute.last and @typed().has(bare(option))
+    chosen == option and dispute.first <= spot <= dispute.last and @suggested().has(bare(option))
   })
 }
 
@@ -185,7 +185,7 @@ fn Model.standing(self, change: Change) -> Standing {
   )
 
   if @votes(change) == 0 {
-    if not @typed().has(bare(change)) { return :withdrawn }
+    if not @suggested().has(bare(change)) { return :withdrawn }
     if not settled.is_empty() or @elders_marks(change) is not none { return :overruled }
     return if @offered().has(bare(change)) { :unmarked } else { :withdrawn }
   }

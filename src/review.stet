@@ -56,7 +56,7 @@ pub fn Ruling.chose_match_of(self, change: Change) -> Bool {
 }
 
 pub type Review {
-  pub readonly typed: List<Change>,  // all the versions' changes, before any is given its marks
+  pub readonly suggested: List<Change>,  // all the versions' changes, before any is given its marks
   pub readonly tallies: List<Tally>,
   pub readonly rulings: List<Ruling>,
   pub readonly version_count: Size,
@@ -68,11 +68,11 @@ pub type Review {
   claim tally.is_ranked(@tallies)
   claim every tally in @tallies { tally.votes > 0 }
   claim has_one_for_each_spot(@rulings)
-  claim every own in @typed {
-    any tally in @tallies { marking.becomes(own, tally.change, @rulings, @typed) }
+  claim every own in @suggested {
+    any tally in @tallies { marking.becomes(own, tally.change, @rulings, @suggested) }
   }
   claim every tally in @tallies {
-    any own in @typed { marking.becomes(own, tally.change, @rulings, @typed) }
+    any own in @suggested { marking.becomes(own, tally.change, @rulings, @suggested) }
   }
 
 pub spec fn has_one_for_each_spot(rulings: [Ruling]) -> Bool {
@@ -89,10 +89,10 @@ pub fn Review.new(
 ) -> Review {
   proved require has_one_for_each_spot(rulings)
 
-  claim result.tallies == tally.ranked(marking.all_marked(versions, rulings, result.typed))
+  claim result.tallies == tally.ranked(marking.all_marked(versions, rulings, result.suggested))
   claim result.rulings == rulings
   claim every change: Change {
-    result.typed.has(change) == any version in versions { version.changes.has(change) }
+    result.suggested.has(change) == any version in versions { version.changes.has(change) }
   }
 
   claim every tally in result.tallies { tally.votes == result.makers(versions, tally.change) }
@@ -105,18 +105,19 @@ pub fn Review.new(
     == versions.count(it => it.changes.is_empty() and not it.leaves_marks)
   claim result.unchecked_count == versions.count(it => it.changes.is_empty() and it.leaves_marks)
 
-  typed = versions.flat_map(version => version.changes)
-  counted = marking.all_marked(versions, rulings, typed)
+  suggested = versions.flat_map(version => version.changes)
+  counted = marking.all_marked(versions, rulings, suggested)
   prove every change: Change {
     counted.count(changes => changes.has(change))
-      == marking.makers(versions, change, rulings, typed)
+      == marking.makers(versions, change, rulings, suggested)
   } by {
-    marking.counted_alike(versions, counted, change, rulings, typed)
+    marking.counted_alike(versions, counted, change, rulings, suggested)
   }
 
-  placed = placings.map(it => Placing { ..it, change: marking.marked(it.change, rulings, typed) })
+  placed =
+    placings.map(it => Placing { ..it, change: marking.marked(it.change, rulings, suggested) })
   Review {
-    typed,
+    suggested,
     tallies: tally.ranked(counted),
     placings: placed,
     superseded,
@@ -129,12 +130,12 @@ pub fn Review.new(
 
 // A relative whose version has `own` counts as making `change`.
 pub spec fn Review.counts_as(self, own: Change, change: Change) -> Bool {
-  marking.becomes(own, change, @rulings, @typed)
+  marking.becomes(own, change, @rulings, @suggested)
 }
 
 // How many of these versions have this change, or an unmarked one that has become it.
 pub spec fn Review.makers(self, versions: [Version], change: Change) -> Int {
-  marking.makers(versions, change, @rulings, @typed)
+  marking.makers(versions, change, @rulings, @suggested)
 }
 
 pub fn Review.placing_of(self, change: Change) -> Placing { placing.of(change, @placings) }
@@ -148,11 +149,11 @@ pub fn Review.options_at(self, spot: Spot) -> List<Tally> {
 pub fn Review.is_left_unmarked(self, change: Change) -> Bool {
   claim result == @has_unmarked_match(change)
 
-  @typed.any(other => other.needs_marks and other.matches(change))
+  @suggested.any(other => other.needs_marks and other.matches(change))
 }
 
 pub spec fn Review.has_unmarked_match(self, change: Change) -> Bool {
-  any own in @typed { own.needs_marks and are_matching(own, change) }
+  any own in @suggested { own.needs_marks and are_matching(own, change) }
 }
 
 // Some relative has made this change.
@@ -170,7 +171,7 @@ pub fn Review.is_bare_gap(self, spot: Spot) -> Bool {
 
 // Two versions differ here, or did when an elder ruled on a change that someone still makes.
 pub fn Review.relatives_differed_at(self, spot: Spot) -> Bool {
-  here = @typed.filter(change => change.covers(spot))
+  here = @suggested.filter(change => change.covers(spot))
   if here.any(one => here.any(other => one.contradicts(other))) { return true }
 
   ruling = @rulings.first_where(ruling => ruling.spot == spot) else return false
@@ -265,7 +266,7 @@ pub fn Review.corrections(self) -> List<Tally> {
   // He's never given a change that's still unmarked, or marks that nobody typed or chose.
   claim every correction in result {
     not correction.change.needs_marks
-      and (@typed.has(correction.change)
+      and (@suggested.has(correction.change)
         or any ruling in @rulings { ruling.choice == correction.change })
   }
 

@@ -2,7 +2,7 @@
 part of alike
 
 // Any two versions that have to be lined up alike have the same leader.
-proof fn led_together(one: Typed, other: Typed, all: [Typed]) {
+proof fn led_together(one: VersionWords, other: VersionWords, all: [VersionWords]) {
   require all.has(one), all.has(other), one.leaves_marks, bare_words(one) == bare_words(other)
   require leader_of(one, all) returns _, leader_of(other, all) returns _
   require other.leaves_marks or every rival in all {
@@ -12,7 +12,7 @@ proof fn led_together(one: Typed, other: Typed, all: [Typed]) {
   claim leader_of(one, all) == leader_of(other, all)
 }
 
-spec fn bare_words(typed: Typed) -> [Int] { marks.bare_signs_spec(typed.keys.join(" ")) }
+spec fn bare_words(own: VersionWords) -> [Int] { marks.bare_signs_spec(own.keys.join(" ")) }
 
 spec fn are_leaders(leaders: [Int], versions: [Version], written: Message) -> Bool {
   leaders.size == versions.size

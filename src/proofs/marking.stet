@@ -1,12 +1,14 @@
 // The lemmas about marking.stet that other proofs use.
 part of marking
 
-pub proof fn becomes_just_one(own: Change, rulings: [Ruling], typed: [Change]) {
+pub proof fn becomes_just_one(own: Change, rulings: [Ruling], suggested: [Change]) {
   require has_one_for_each_spot(rulings)
 
   claim every one: Change {
     every other: Change {
-      if becomes(own, one, rulings, typed) and becomes(own, other, rulings, typed) { one == other }
+      if becomes(own, one, rulings, suggested) and becomes(own, other, rulings, suggested) {
+        one == other
+      }
     }
   }
 }
@@ -17,24 +19,25 @@ pub proof fn counted_alike(
   counted: [List<Change>],
   change: Change,
   rulings: [Ruling],
-  typed: [Change],
+  suggested: [Change],
 ) {
   require has_one_for_each_spot(rulings), counted.size == versions.size
   require every at, version in versions {
     counted[at].size == version.changes.size
-      and every n, own in version.changes { becomes(own, counted[at][n], rulings, typed) }
+      and every n, own in version.changes { becomes(own, counted[at][n], rulings, suggested) }
   }
 
   decreases versions.size
 
-  claim counted.count(changes => changes.has(change)) == makers(versions, change, rulings, typed)
+  claim counted.count(changes => changes.has(change))
+    == makers(versions, change, rulings, suggested)
 
   version = versions.last() else return
   rest = versions.size - 1
-  counted_alike(versions[..rest], counted[..rest], change, rulings, typed)
+  counted_alike(versions[..rest], counted[..rest], change, rulings, suggested)
   prove every n, own in version.changes {
-    becomes(own, change, rulings, typed) == (counted[rest][n] == change)
+    becomes(own, change, rulings, suggested) == (counted[rest][n] == change)
   } by {
-    becomes_just_one(own, rulings, typed)
+    becomes_just_one(own, rulings, suggested)
   }
 }

@@ -3,8 +3,8 @@ part of settling
 
 // `after` differs from `before` only in having this decision saved at the dispute's words.
 spec fn is_recorded(before: Review, after: Review, dispute: Dispute, choice: Change?) -> Bool {
-  (every own in before.typed { after.typed.has(own) })
-    and (every own in after.typed { before.typed.has(own) })
+  (every own in before.suggested { after.suggested.has(own) })
+    and (every own in after.suggested { before.suggested.has(own) })
     and (every ruling in before.rulings { dispute.has(ruling.spot) or after.rulings.has(ruling) })
     and (every ruling in after.rulings {
       if dispute.has(ruling.spot) {
@@ -26,7 +26,7 @@ spec fn is_on(ruling: Ruling, dispute: Dispute, choice: Change?) -> Bool {
 spec fn can_choose(change: Change, dispute: Dispute, review: Review) -> Bool {
   change.first <= dispute.first
     and dispute.last <= change.last
-    and any own in review.typed { will_become(own, change, dispute, review) }
+    and any own in review.suggested { will_become(own, change, dispute, review) }
 }
 
 spec fn will_become(own: Change, change: Change, dispute: Dispute, review: Review) -> Bool {
@@ -66,16 +66,16 @@ proof fn choice_is_offered(
 
   claim after.offers(chosen)
 
-  prove every own in before.typed {
+  prove every own in before.suggested {
     if will_become(own, chosen, dispute, before) { after.counts_as(own, chosen) }
   } by {
     becomes_choice(before, after, dispute, chosen, ruling, own)
   }
 
-  prove every own in after.typed {
+  prove every own in after.suggested {
     if after.counts_as(own, chosen) { after.offers(chosen) }
   } by {
-    marking.becomes_just_one(own, after.rulings, after.typed)
+    marking.becomes_just_one(own, after.rulings, after.suggested)
   }
 }
 
@@ -115,7 +115,7 @@ proof fn nothing_is_new(
   require after.rulings.has(ruling),
     dispute.has(ruling.spot),
     not brings_other_marks(after, dispute, ruling.spot)
-  require after.typed.has(own), own.covers(ruling.spot)
+  require after.suggested.has(own), own.covers(ruling.spot)
 
   claim every change: Change {
     if after.counts_as(own, change) { is_known_to(ruling, change) }
@@ -124,7 +124,7 @@ proof fn nothing_is_new(
   prove are_options_at(dispute.options, before, ruling.spot)
   prove any option in dispute.options { before.counts_as(own, option) }
   prove every change: Change {
-    if after.counts_as(own, change) and after.typed.has(change) {
+    if after.counts_as(own, change) and after.suggested.has(change) {
       dispute.options.has(change) or change.needs_marks
     }
   }
@@ -156,7 +156,7 @@ proof fn takes_effect(before: Review, after: Review, dispute: Dispute, choice: C
     }
   } by {
     if choice is some(chosen) { choice_is_offered(before, after, dispute, chosen, ruling) }
-    prove every own in after.typed {
+    prove every own in after.suggested {
       if own.covers(ruling.spot) {
         every change: Change {
           if after.counts_as(own, change) { is_known_to(ruling, change) }
