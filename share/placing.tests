@@ -1,9 +1,14 @@
+import ./changes { at }
 import ./compare
 
+// The changes in a version, each placed as that version has it.
+pub fn placed_changes(message: Str, version: Str, reading: Reading = :revised) -> List<Placed> {
+  in_version(message, version, reading, compare.changes(message, version, reading))
+}
+
 fn late_words(message: Str, version: Str, reading: Reading = :revised) -> List<Text> {
-  found = compare.changes(message, version, reading)
-  placings = in_version(message, version, reading, found)
-  placings.map(it => Text(halves(it.change, placings).1))
+  placed = placed_changes(message, version, reading)
+  placed.filter(it => it.late > 0).map(it => Text(it.halves().1))
 }
 
 test "an addition is found in the version after splits, joins and words that were left out" {
@@ -20,6 +25,7 @@ test "an emoji that the original reading takes for a word doesn't shift it" {
 }
 
 test "changes that the first release found in such an emoji are left where they are" {
-  saved = [Change { first: 2, last: 2, words: "1\u{20e3} 2\u{20e3}" }]
-  expect in_version("dé. Ṣé", "dé. 1️⃣ 2️⃣ Ṣé", :original, saved).is_empty()
+  saved = at(2, "1\u{20e3} 2\u{20e3}")
+  expect in_version("dé. Ṣé", "dé. 1️⃣ 2️⃣ Ṣé", :original, [saved])
+    == [Placed { change: saved, late: 0 }]
 }

@@ -1,7 +1,6 @@
 // Puts corrections into the learner's message, so that he can say the whole of it aloud.
 import ./changes { Change, Spot, is_gap, spot_of_word, word_at }
-import ./placing
-import ./placing { Placing }
+import ./placing { Placed }
 import ./punctuation
 import ./wording { capitalized_like }
 import ./words
@@ -15,13 +14,8 @@ pub data Phrase { first: Spot, last: Spot, before: Text, text: Text, is_new: Boo
 pub data Sentence { phrases: List<Phrase>, ending: Text }
 
 // The changes may be in any order, but no two may share a spot.
-pub fn Sentence.new(
-  message: Str,
-  reading: Reading,
-  changes: [Change],
-  placings: [Placing] = [],
-) -> Sentence {
-  claim result.is_made_from(message, reading, changes, placings)
+pub fn Sentence.new(message: Str, reading: Reading, changes: [Placed]) -> Sentence {
+  claim result.is_made_from(message, reading, changes)
 
   his = words.split(message, reading)
   if his.is_empty() { panic("only a message that has words can be retyped") }
@@ -30,17 +24,17 @@ pub fn Sentence.new(
   var phrases = List<Phrase>(), left_over: Text? = none
   for turn in 0..=4 * his.size {
     invariant every done in phrases {
-      done.turn() < turn and is_true_phrase(done, message, his, changes, placings)
+      done.turn() < turn and is_true_phrase(done, message, his, changes)
     }
 
     invariant are_parted(phrases, message, his)
     invariant every passed in 0..turn {
-      if needs_phrase(passed, changes, placings) {
+      if needs_phrase(passed, changes) {
         any done in phrases { done.turn() == passed }
       }
     }
 
-    var phrase = phrase_at(turn / 2, turn % 2 == 1, message, his, changes, placings) else continue
+    var phrase = phrase_at(turn / 2, turn % 2 == 1, message, his, changes) else continue
 
     // What he had before this word has gone before the late words.
     if phrases.last() is some(last) and last.is_late and last.first + 1 == phrase.first {
@@ -79,14 +73,7 @@ pub fn Sentence.new(
 }
 
 // The phrase that begins in this spot. A word that's left out has no text.
-fn phrase_at(
-  spot: Spot,
-  is_late: Bool,
-  message: Str,
-  his: [Word],
-  changes: [Change],
-  placings: [Placing],
-) -> Phrase? {
+fn phrase_at(spot: Spot, is_late: Bool, message: Str, his: [Word], changes: [Placed]) -> Phrase? {
   if is_late and not is_gap(spot) { return none }
 
   // Words that are added straight after another follow one space, and so does his first word if any
@@ -95,13 +82,13 @@ fn phrase_at(
   is_early = is_gap(spot) and not is_late
   before = if is_early or index == 0 { " " } else { message[his[index - 1].end..his[index].start] }
 
-  change = changes.first_where(change => change.covers(spot)) else {
+  placed = changes.first_where(it => it.change.covers(spot)) else {
     if is_gap(spot) { return none }
     own = his[index].text_in(message)
     return Phrase { first: spot, last: spot, before, text: own, is_new: false, is_late }
   }
 
-  (early, late) = placing.halves(change, placings)
+  (change, (early, late)) = (placed.change, placed.halves())
   given = if is_late { late } else { early }
   if change.first < spot or (is_gap(spot) and given.is_empty()) { return none }
   text = if is_early and index > 0 {
@@ -125,18 +112,12 @@ fn parts_words(between: Str) -> Bool { words.split("a" + between + "a").size > 1
 
 // ## What it means for a sentence to be right
 
-pub spec fn Sentence.is_made_from(
-  self,
-  message: Str,
-  reading: Reading,
-  changes: [Change],
-  placings: [Placing],
-) -> Bool {
+pub spec fn Sentence.is_made_from(self, message: Str, reading: Reading, changes: [Placed]) -> Bool {
   his = words.split(message, reading)
-  (every phrase in @phrases { is_true_phrase(phrase, message, his, changes, placings) })
+  (every phrase in @phrases { is_true_phrase(phrase, message, his, changes) })
     and are_parted(@phrases, message, his)
     and every turn in 0..=4 * his.size {
-      if needs_phrase(turn, changes, placings) {
+      if needs_phrase(turn, changes) {
         any phrase in @phrases { phrase.turn() == turn }
       }
     }
@@ -149,30 +130,22 @@ spec fn Phrase.turn(self) -> Int {
 
 // What's highlighted is the early or the late words of one of the changes, perhaps with a capital.
 // Anything else is a word that none of them touches, exactly as he typed it.
-spec fn is_true_phrase(
-  phrase: Phrase,
-  message: Str,
-  his: [Word],
-  changes: [Change],
-  placings: [Placing],
-) -> Bool {
+spec fn is_true_phrase(phrase: Phrase, message: Str, his: [Word], changes: [Placed]) -> Bool {
   index = phrase.first / 2
   if phrase.is_new {
-    any change in changes {
-      phrase.gives(change, words_in(change, placings, phrase.is_late))
-    }
+    any placed in changes { phrase.gives(placed.change, half(placed, phrase.is_late)) }
   } else {
     phrase.first == spot_of_word(index)
       and phrase.last == phrase.first
       and not phrase.is_late
       and index < his.size
       and phrase.text == message[his[index].start..his[index].end]
-      and every change in changes { not change.covers(phrase.first) }
+      and every placed in changes { not placed.change.covers(phrase.first) }
   }
 }
 
-spec fn words_in(change: Change, placings: [Placing], is_late: Bool) -> Str {
-  if is_late { placing.halves(change, placings).1 } else { placing.halves(change, placings).0 }
+spec fn half(placed: Placed, is_late: Bool) -> Str {
+  if is_late { placed.halves().1 } else { placed.halves().0 }
 }
 
 spec fn Phrase.gives(self, change: Change, given: Str) -> Bool {
@@ -182,16 +155,16 @@ spec fn Phrase.gives(self, change: Change, given: Str) -> Bool {
 }
 
 // This turn is for a word that no change touches, or for some of a change's new words.
-spec fn needs_phrase(turn: Size, changes: [Change], placings: [Placing]) -> Bool {
+spec fn needs_phrase(turn: Size, changes: [Placed]) -> Bool {
   (spot, is_late) = (turn / 2, turn % 2 == 1)
   (if is_gap(spot) {
-    any change in changes { change.covers(spot) }
+    any placed in changes { placed.change.covers(spot) }
   } else {
     not is_late
   })
-    and every change in changes {
-      if change.covers(spot) {
-        change.first == spot and not words_in(change, placings, is_late).is_empty()
+    and every placed in changes {
+      if placed.change.covers(spot) {
+        placed.change.first == spot and not half(placed, is_late).is_empty()
       }
     }
 }

@@ -1,5 +1,7 @@
 import unicode
+import ./changes { across, at }
 import ./compare
+import ./placing { placed_changes }
 
 // Square brackets show what's highlighted.
 pub fn bracketed(sentence: Sentence) -> Text {
@@ -7,10 +9,13 @@ pub fn bracketed(sentence: Sentence) -> Text {
   phrases.join("") + sentence.ending
 }
 
+// It has no late words.
+fn early(change: Change) -> Placed { Placed { change, late: 0 } }
+
 // Each version is from another relative, and all their changes stand.
 fn said(message: Str, versions: [Str], reading: Reading = :revised) -> Text {
   found = versions.flat_map(version => compare.changes(message, version, reading))
-  bracketed(Sentence(message, reading, found))
+  bracketed(Sentence(message, reading, found.map(early)))
 }
 
 test "a changed word reads as its card does, and the rest is as he typed it" {
@@ -136,25 +141,25 @@ data Place { word: HisWord, fate: Fate, gets_addition: Bool, gap: Gap, next_gets
 type Places = List<Place> where 1 <= it.size <= 6
 
 // `edited` is the message with its changes made, and has "#" for a word to leave out.
-data Written { message: Text, made: List<Change>, placings: List<Placing>, edited: Text }
+data Written { message: Text, made: List<Placed>, edited: Text }
 
 fn written_out(places: [Place], opening: Str, adds_first: Bool) -> Written {
-  var made = List<Change>(), placings = List<Placing>(), edited = Text(opening), from = 0
+  var made = List<Placed>(), edited = Text(opening), from = 0
   if adds_first {
-    made.push(Change { first: 0, last: 0, words: "ẹ o" })
+    made.push(early(at(0, "ẹ o")))
     edited.add(if places[0].word.is_capital { "[Ẹ o] " } else { "[ẹ o] " })
   }
 
-  for at, place in places {
-    if place.fate is :joined_to_next and at + 1 < places.size { continue }
-    (first, last) = (2 * from + 1, 2 * at + 1)
-    if from == at and place.fate is :kept {
+  for index, place in places {
+    if place.fate is :joined_to_next and index + 1 < places.size { continue }
+    (first, last) = (2 * from + 1, 2 * index + 1)
+    if from == index and place.fate is :kept {
       edited.add(place.word.text)
-    } else if from == at and place.fate is :left_out {
-      made.push(Change { first, last, words: "" })
+    } else if from == index and place.fate is :left_out {
+      made.push(early(across(first, last, "")))
       edited.add("#")
     } else {
-      made.push(Change { first, last, words: "ọ̀rọ̀" })
+      made.push(early(across(first, last, "ọ̀rọ̀")))
       edited.add(if places[from].word.is_capital { "[Ọ̀rọ̀]" } else { "[ọ̀rọ̀]" })
     }
 
@@ -165,20 +170,23 @@ fn written_out(places: [Place], opening: Str, adds_first: Bool) -> Written {
     }
 
     edited.add(place.gap.text)
-    from = at + 1
+    from = index + 1
     has_late = place.next_gets_addition and from < places.size
     if has_late {
       added.push("ẹ ti")
       edited.add(if places[from].word.is_capital { "[Ẹ ti] " } else { "[ẹ ti] " })
     }
 
-    addition = Change { first: last + 1, last: last + 1, words: added.join(" ") }
-    if not added.is_empty() { made.push(addition) }
-    if has_late { placings.push(Placing { change: addition, late: 2 }) }
+    if not added.is_empty() {
+      made.push(Placed {
+        change: at(last + 1, added.join(" ")),
+        late: if has_late { 2 } else { 0 },
+      })
+    }
   }
 
   message = opening + places.map(place => place.word.text + place.gap.text).join("")
-  Written { message, made, placings, edited }
+  Written { message, made, edited }
 }
 
 fn starts_a_word(sign: Char) -> Bool { unicode.is_letter(sign) or sign is '[' | '#' }
@@ -231,10 +239,9 @@ test "it agrees with a plain model, whatever order he opened them in" (
   adds_first: Bool,
   turn: u8,
 ) {
-  Written { message, made, placings, edited } =
-    written_out(places, opening?.text else "", adds_first)
+  Written { message, made, edited } = written_out(places, opening?.text else "", adds_first)
   cut = Int(turn) % (made.size + 1)
-  sentence = Sentence(message, :revised, made[cut..].reversed() + made[..cut], placings)
+  sentence = Sentence(message, :revised, made[cut..].reversed() + made[..cut])
   expect bracketed(sentence) == leaving_out(edited)
 
   // No two words have run together.
@@ -264,12 +271,12 @@ table Ending | text: Str {
 }
 
 test "whichever words are left out, a well punctuated message stays so" (clauses: Clauses) {
-  var message = "Mo ", made = List<Change>(), spot = 1
+  var message = "Mo ", made = List<Placed>(), spot = 1
   for Clause { left_out, wrapping, ending } in clauses {
     message.add(wrapping.open + left_out.map(_ => "oja").join(" ") + wrapping.close + ending.text)
     for is_left_out in left_out {
       spot += 2
-      if is_left_out { made.push(Change { first: spot, last: spot, words: "" }) }
+      if is_left_out { made.push(early(at(spot, ""))) }
     }
   }
 
@@ -325,12 +332,11 @@ test "in any text, a changed word reads as its card does, and no words run toget
 
   expect bracketed(Sentence(message, reading, [])) == message
 
-  found = compare.changes(message, version, reading)
-  placings = placing.in_version(message, version, reading, found)
-  Sentence { phrases, ending } = Sentence(message, reading, found, placings)
-  for change in found.filter(it => not is_gap(it.first) and not it.words.is_empty()) {
-    on_card = wording.describe(message, reading, change).now
-    expect phrases.any(phrase => phrase.first == change.first and phrase.text == on_card)
+  found = placed_changes(message, version, reading)
+  Sentence { phrases, ending } = Sentence(message, reading, found)
+  for placed in found.filter(it => not is_gap(it.change.first) and not it.change.words.is_empty()) {
+    on_card = wording.describe(message, reading, placed).now
+    expect phrases.any(phrase => phrase.first == placed.change.first and phrase.text == on_card)
   }
 
   plain = phrases.map(phrase => phrase.before + phrase.text).join("") + ending

@@ -1,10 +1,9 @@
 // Puts a change into words that a person can read.
 import unicode
-import ./changes { Change, spot_before_word, spot_of_word, word_at }
+import ./changes { Spot, spot_before_word, spot_of_word, word_at, words_in }
 import ./marks
 import ./marks { Mark }
-import ./placing
-import ./placing { Placing }
+import ./placing { Placed }
 import ./words
 import ./words { Reading, Word }
 
@@ -23,22 +22,21 @@ pub table Kind        | label: Str {
 // `was` is empty for a word that's added, and `place` then says where it goes.
 pub data Wording { was: Text, now: Text, kind: Kind, place: Text = "" }
 
-pub fn describe(
-  message: Str,
-  reading: Reading,
-  change: Change,
-  placings: [Placing] = [],
-) -> Wording {
-  all_words = words.split(message, reading)
+pub fn describe(message: Str, reading: Reading, placed: Placed) -> Wording {
+  (change, all_words) = (placed.change, words.split(message, reading))
   changed = change.replaced(all_words)
-  [first, ..] = changed else {
-    place =
-      place_of_gap(message, all_words, word_at(change.first), placing.is_all_late(change, placings))
+  if changed.is_empty() {
+    place = place_of_gap(message, all_words, word_at(change.first), placed.is_all_late())
     return Wording { was: "", now: change.words, kind: :added, place }
   }
 
-  was = message[first.start..changed[changed.size - 1].end]
+  was = text_of(changed, message)
   Wording { was, now: capitalized_like(was, change.words), kind: kind_of(changed, change.words) }
+}
+
+// All that he typed from the first of these words to the last.
+fn text_of(run: [Word], message: Str) -> Text {
+  if run.is_empty() { "" } else { message[run[0].start..run[run.size - 1].end] }
 }
 
 fn place_of_gap(message: Str, all_words: [Word], index: Size, is_late: Bool) -> Text {
@@ -84,21 +82,29 @@ fn without(word: Str, is_dropped: fn(Char) -> Bool) -> List<Char> {
   unicode.nfd(word).chars.list().filter(sign => not is_dropped(sign))
 }
 
+// The spots from `first` to `last`, to point out in a message. A gap gets a caret, which goes after
+// his punctuation if it `is_late`.
+pub data Highlight { first: Spot, last: Spot, is_late: Bool }
+
+pub fn Highlight.of(placed: Placed) -> Highlight {
+  Highlight { first: placed.change.first, last: placed.change.last, is_late: placed.is_all_late() }
+}
+
+// It's empty for a gap.
+pub fn Highlight.text_in(self, message: Str, reading: Reading) -> Text {
+  text_of(words_in(words.split(message, reading), @first, @last), message)
+}
+
 // A stretch of a message. One that's marked and empty is a gap where a word is added.
 pub data Piece { text: Text, is_marked: Bool }
 
-// Cuts a message up, so that the spots which the changes cover can be highlighted.
-pub fn pieces(
-  message: Str,
-  reading: Reading,
-  changes: [Change],
-  placings: [Placing] = [],
-) -> List<Piece> {
+// Cuts a message up, so that each highlighted word or gap is a piece of its own.
+pub fn pieces(message: Str, reading: Reading, highlights: [Highlight]) -> List<Piece> {
   var cut = List<Piece>(), done = 0
   all_words = words.split(message, reading)
   for index in 0..=all_words.size {
-    if changes.first_where(change => change.first == spot_before_word(index)) is some(added) {
-      gap = if placing.is_all_late(added, placings) {
+    if highlights.first_where(it => it.first == spot_before_word(index)) is some(caret) {
+      gap = if caret.is_late {
         all_words[index].start
       } else if index == 0 {
         0
@@ -114,7 +120,7 @@ pub fn pieces(
     }
 
     word = all_words.get(index) else break
-    if changes.any(change => change.covers(spot_of_word(index))) {
+    if highlights.any(it => it.first <= spot_of_word(index) <= it.last) {
       cut.push(Piece { text: message[done..word.start], is_marked: false })
       cut.push(Piece { text: word.text_in(message), is_marked: true })
       done = word.end

@@ -1,8 +1,8 @@
-import ./compare
+import ./placing { placed_changes }
 
 fn only_change(message: Str, version: Str) -> Wording {
-  [change] = compare.changes(message, version) else panic("there isn't just one change")
-  describe(message, :revised, change, placing.in_version(message, version, :revised, [change]))
+  [placed] = placed_changes(message, version) else panic("there isn't just one change")
+  describe(message, :revised, placed)
 }
 
 test "a change says what kind it is" {
@@ -31,8 +31,7 @@ test "an added word says where it goes" {
 }
 
 fn highlighted(message: Str, version: Str) -> Text {
-  found = compare.changes(message, version)
-  cut = pieces(message, :revised, found, placing.in_version(message, version, :revised, found))
+  cut = pieces(message, :revised, placed_changes(message, version).map(it => Highlight.of(it)))
   cut.map(piece => if piece.is_marked { "[{piece.text}]" } else { piece.text }).join("")
 }
 
@@ -45,11 +44,12 @@ test "any change can be described, and highlighting loses no text" (
   version: Text,
   reading: Reading,
 ) {
-  found = compare.changes(message, version, reading)
-  placings = placing.in_version(message, version, reading, found)
-  for change in found {
-    expect message.contains(describe(message, reading, change, placings).was)
+  found = placed_changes(message, version, reading)
+  for placed in found {
+    was = describe(message, reading, placed).was
+    expect message.contains(was) and Highlight.of(placed).text_in(message, reading) == was
   }
 
-  expect pieces(message, reading, found, placings).map(piece => piece.text).join("") == message
+  cut = pieces(message, reading, found.map(it => Highlight.of(it)))
+  expect cut.map(piece => piece.text).join("") == message
 }

@@ -133,7 +133,8 @@ fn review_of(db: State, message_id: Str) -> Review {
 
   Message { text, reading, .. } = found_message(db, message_id)
   versions = counted_versions(db, message_id)
-  placings = versions.flat_map(it => placing.in_version(text, it.text, reading, it.changes))
+  late_additions =
+    versions.flat_map(it => placing.late_additions(text, it.text, reading, it.changes))
   rulings = rulings_on(db, message_id)
   superseded: List<Change> = if rulings.is_empty() {
     []
@@ -141,7 +142,7 @@ fn review_of(db: State, message_id: Str) -> Review {
     alike.superseded(saved_versions(db, message_id), versions)
   }
 
-  Review(versions, rulings, placings, superseded)
+  Review(versions, rulings, late_additions, superseded)
 }
 
 // For other files' claims. Code can't call a spec function.
@@ -273,14 +274,15 @@ pub fn feedback(db: State, viewer: Viewer, message_id: Str) -> Feedback {
   Feedback(review_of(db, message_id), his_lesson, db.usual_of(viewer.id))
 }
 
-// It has just what he may see, each with how many relatives made it and whether it still stands.
+// It has just what he may see, each with how many relatives made it, where its words go and whether
+// it still stands.
 pub spec fn is_true_feedback(told: Feedback, db: State, learner_id: Str, message_id: Str) -> Bool {
   review = saved_review(db, message_id)
   told.allowance == number_on(db, learner_id, message_id)
-    and told.placings.map(placed => placed.change) == within_number(db, learner_id, message_id)
     and told.corrections.map(shown => shown.change) == within_number(db, learner_id, message_id)
     and every shown in told.corrections {
       shown.votes == review.makers(counted_versions(db, message_id), shown.change)
+        and shown.late == review.placed(shown.change).late
         and shown.standing.stands() == review.stands(shown.change)
     }
 }

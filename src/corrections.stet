@@ -36,7 +36,11 @@ export query of_message(user: User, db: State, id: Text) -> Practice {
     db.messages.row(id) is some(written) and match result.to_say {
       none => standing.is_empty()
       some(sentence) => not standing.is_empty()
-        and sentence.is_made_from(written.text, written.reading, standing, result.feedback.placings)
+        and sentence.is_made_from(
+          written.text,
+          written.reading,
+          standing.map(change => review.placed(change)),
+        )
     }
   }
 
@@ -57,14 +61,20 @@ export query of_message(user: User, db: State, id: Text) -> Practice {
 fn sentence_for(message: Message, told: Feedback) -> Sentence? {
   standing = told.corrections.filter(shown => shown.standing.stands())
   if standing.is_empty() { return none }
-  Sentence(message.text, message.reading, standing.map(shown => shown.change), told.placings)
+  Sentence(message.text, message.reading, standing.map(shown => shown.placed()))
 }
 
 proof fn cards_show_what_stands(cards: [Correction], review: Review) {
-  require every card in cards { card.standing.stands() == review.stands(card.change) }
+  require every card in cards {
+    card.standing.stands() == review.stands(card.change)
+      and card.late == review.placed(card.change).late
+  }
 
-  claim cards.filter(card => card.standing.stands()).map(card => card.change)
-    == cards.map(card => card.change).filter(change => review.stands(change))
+  claim cards.filter(card => card.standing.stands()).map(card => card.placed())
+    == cards
+      .map(card => card.change)
+      .filter(change => review.stands(change))
+      .map(change => review.placed(change))
 }
 
 // He asks to see up to `count` corrections on this message. That's the number in all, so sending

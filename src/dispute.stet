@@ -1,10 +1,9 @@
 // The words in one message that relatives changed differently or left unmarked, as an elder sees
 // them.
+import ../share/cards { Offer }
 import ../share/changes { Change, Spot, is_gap }
-import ../share/placing { Placing }
 import ./marking
 import ./review { Review }
-import ./tally { Tally }
 
 pub type Decision = undecided | keep_his | choose(Change)
 
@@ -25,8 +24,7 @@ pub fn Dispute.is_settled_at(self, spot: Spot) -> Bool { @first == @last or not 
 // A dispute with its votes.
 pub data Hearing {
   dispute: Dispute,
-  options: List<Tally>,     // with the most agreed first
-  placings: List<Placing>,  // one for each option
+  options: List<Offer>,  // with the most agreed first
   version_count: Size,
   relatives_differed: Bool,
   // the options that an unmarked change became, by a ruling on these words
@@ -63,8 +61,11 @@ pub fn hearings(review: Review) -> List<Hearing> {
 
   all_in(review).map(dispute => Hearing {
     dispute,
-    options: review.options_at(dispute.first),
-    placings: dispute.options.map(option => review.placing_of(option)),
+    options: review.options_at(dispute.first).map(option => Offer {
+      change: option.change,
+      late: review.placed(option.change).late,
+      votes: option.votes,
+    }),
     version_count: review.version_count,
     relatives_differed: review.relatives_differed_at(dispute.first),
     marked_here: dispute.options.filter(option => is_marked_in(dispute, option, review)),

@@ -147,7 +147,13 @@ test "he isn't told that they differed because an earlier release put that to th
   db.rulings.put(("1", 3), Private("mama", ruling))
 
   expect all_opened(edit db).feedback.corrections == [
-    Correction { change: at(3, "rí i"), votes: 2, standing: :chosen, relatives_differed: false },
+    Correction {
+      change: at(3, "rí i"),
+      late: 0,
+      votes: 2,
+      standing: :chosen,
+      relatives_differed: false,
+    },
   ]
   expect settling.cases(fake_user("mama"), db, 9).settled.map(it => it.hearing.relatives_differed)
     == [false]

@@ -1,12 +1,10 @@
 // All that the learner is told about one of his messages.
 import ../share/cards { Correction }
-import ../share/placing { Placing }
 import ./lesson { Lesson }
 import ./review { Review }
 
 pub data Feedback {
   corrections: List<Correction>,
-  placings: List<Placing>,  // one for each correction
   usual: Size,
   allowance: Size,
   version_count: Size,
@@ -23,9 +21,9 @@ pub fn Feedback.new(review: Review, lesson: Lesson, usual: Size) -> Feedback {
   claim result.corrections.size <= max(usual, lesson.asked)
   claim every correction in result.corrections { lesson.opened.has(correction.change) }
   claim result.corrections.map(shown => shown.change) == lesson.visible(usual)
-  claim result.placings.map(placed => placed.change) == lesson.visible(usual)
   claim every shown in result.corrections {
     shown.votes == review.votes_for(shown.change)
+      and shown.late == review.placed(shown.change).late
       and shown.standing.stands() == review.stands(shown.change)
   }
 
@@ -43,13 +41,13 @@ pub fn Feedback.new(review: Review, lesson: Lesson, usual: Size) -> Feedback {
   corrections = lesson.visible(usual).map(change => {
     standing = review.standing_of(change)
     relatives_differed = standing is :chosen | :disputed and review.relatives_differed_on(change)
-    Correction { change, votes: review.votes_for(change), standing, relatives_differed }
+    (late, votes) = (review.placed(change).late, review.votes_for(change))
+    Correction { change, late, votes, standing, relatives_differed }
   })
 
   waiting = review.tallies.filter(tally => review.standing_of(tally.change) is :disputed)
   unopened = review.corrections().filter(tally => not lesson.opened.has(tally.change))
   Feedback {
-    placings: lesson.visible(usual).map(change => review.placing_of(change)),
     usual,
     allowance: lesson.allowance(usual),
     version_count: review.version_count,

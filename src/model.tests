@@ -213,6 +213,7 @@ fn Model.open(edit self, usual: Size, count: Size) {
 fn Model.shown(self, usual: Size) -> List<Correction> {
   @opened[..min(@opened.size, max(usual, @asked))].map(change => Correction {
     change,
+    late: 0,  // His message has no punctuation.
     votes: @votes(change),
     standing: @standing(change),
     relatives_differed: @standing(change) is :chosen | :disputed and @differed_on(change),

@@ -1,7 +1,7 @@
 // The corrections that the learner has opened, gathered from all his messages.
 import fields
 import server/backend { User }
-import ../share/changes { Change }
+import ../share/placing { Placed }
 import ../share/wording
 import ../share/words
 import ./access
@@ -34,7 +34,7 @@ export query entries(user: User, db: State) -> List<Entry> {
       invariant every _, entry in by_id { is_his_to_see(entry, db, user.id) }
 
       if not correction.standing.stands() { continue }
-      entry = Entry(message_id, message, correction.change)
+      entry = Entry(message_id, message, correction.placed())
       by_id.get_or_insert(entry.id, entry).times += 1
     }
   }
@@ -50,22 +50,23 @@ spec fn is_his_to_see(entry: Entry, db: State, learner_id: Str) -> Bool {
     and db.messages.row(id) is some(written)
     and written.text == entry.message
     and any change in access.within_number(db, learner_id, id) {
-      access.saved_review(db, id).stands(change)
-        and entry == Entry { ..Entry(id, written, change), times: entry.times }
+      review = access.saved_review(db, id)
+      review.stands(change)
+        and entry == Entry { ..Entry(id, written, review.placed(change)), times: entry.times }
     }
 }
 
-fn Entry.new(message_id: Str, message: Message, change: Change) -> Entry {
-  claim result.now == change.words
+fn Entry.new(message_id: Str, message: Message, placed: Placed) -> Entry {
+  claim result.now == placed.change.words
     and result.message_id == message_id
     and result.message == message.text
 
-  described = wording.describe(message.text, message.reading, change)
+  described = wording.describe(message.text, message.reading, placed)
   was = words.keys(described.was, message.reading).join(" ")
   Entry {
-    id: "{was}/{change.words}",
+    id: "{was}/{placed.change.words}",
     was,
-    now: change.words,
+    now: placed.change.words,
     kind: described.kind.label,
     times: 0,
     message_id,

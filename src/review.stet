@@ -3,7 +3,7 @@
 import ../share/cards { Standing }
 import ../share/changes { Change, Spot, are_matching, is_gap }
 import ../share/placing
-import ../share/placing { Placing }
+import ../share/placing { Placed }
 import ./marking
 import ./state { Version }
 import ./tally
@@ -62,7 +62,7 @@ pub type Review {
   pub readonly version_count: Size,
   pub readonly unchanged_count: Size,  // how many relatives would say it just as he did
   pub readonly unchecked_count: Size,  // how many found his words right, and left the marks
-  placings: List<Placing>,  // from all the versions, under the changes that they count toward
+  late_additions: List<Placed>,  // from all the versions, under the changes that they count toward
   superseded: List<Change>,  // saved changes that have given way to some that were found afresh
 }
   claim tally.is_ranked(@tallies)
@@ -84,7 +84,7 @@ pub spec fn has_one_for_each_spot(rulings: [Ruling]) -> Bool {
 pub fn Review.new(
   versions: [Version],
   take rulings: List<Ruling>,
-  placings: [Placing] = [],
+  late_additions: [Placed] = [],
   take superseded: List<Change> = [],
 ) -> Review {
   proved require has_one_for_each_spot(rulings)
@@ -115,11 +115,11 @@ pub fn Review.new(
   }
 
   placed =
-    placings.map(it => Placing { ..it, change: marking.marked(it.change, rulings, suggested) })
+    late_additions.map(it => Placed { ..it, change: marking.marked(it.change, rulings, suggested) })
   Review {
     suggested,
     tallies: tally.ranked(counted),
-    placings: placed,
+    late_additions: placed,
     superseded,
     rulings,
     version_count: versions.size,
@@ -138,7 +138,7 @@ pub spec fn Review.makers(self, versions: [Version], change: Change) -> Int {
   marking.makers(versions, change, @rulings, @suggested)
 }
 
-pub fn Review.placing_of(self, change: Change) -> Placing { placing.of(change, @placings) }
+pub fn Review.placed(self, change: Change) -> Placed { placing.among(change, @late_additions) }
 
 // The different changes that relatives have made in this spot.
 pub fn Review.options_at(self, spot: Spot) -> List<Tally> {

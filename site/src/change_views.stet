@@ -1,16 +1,14 @@
 // How a change is drawn, for the relative who makes it, the elder and the learner.
 import icons { Icon }
-import ../../share/changes { Change }
-import ../../share/placing { Placing }
 import ../../share/sentence { Sentence }
 import ../../share/wording
-import ../../share/wording { Wording }
+import ../../share/wording { Highlight, Wording }
 import ../../share/words { Reading }
 
-// A message as it was written, with the spots that these changes cover highlighted.
-pub view Quoted(message: Str, reading: Reading, changes: List<Change>, placings: List<Placing>) {
+// A message as it was written, with some of its words and gaps highlighted.
+pub view Quoted(message: Str, reading: Reading, highlights: List<Highlight>) {
   <blockquote lang="yo">
-    for i, piece in wording.pieces(message, reading, changes, placings) key i {
+    for i, piece in wording.pieces(message, reading, highlights) key i {
       if not piece.is_marked {
         {piece.text}
       } else if piece.text.is_empty() {

@@ -2,7 +2,7 @@
 import icons { Icon }
 import ../../share/cards { Correction, Standing }
 import ../../share/wording
-import ../../share/wording { Wording }
+import ../../share/wording { Highlight, Wording }
 import ../../src/corrections
 import ../../src/feedback { Feedback }
 import ./change_views { Corrected, Quoted, Rewording, Votes }
@@ -22,8 +22,7 @@ view CorrectionsPane(id: Text) at "/messages/{id}/corrections" in ChatRoom {
       <Quoted
         message={@practice.message}
         reading={@practice.reading}
-        changes={@standing.map(shown => shown.change)}
-        placings={@feedback.placings}
+        highlights={@standing.map(shown => Highlight.of(shown.placed()))}
       />
       <p class="muted note answers">{answers_so_far(@feedback)}</p>
     </section>
@@ -31,9 +30,7 @@ view CorrectionsPane(id: Text) at "/messages/{id}/corrections" in ChatRoom {
       <ol class="corrections">
         for i, correction in @feedback.corrections key i {
           <CorrectionCard
-            change={wording.describe(
-              @practice.message, @practice.reading, correction.change, @feedback.placings,
-            )}
+            change={wording.describe(@practice.message, @practice.reading, correction.placed())}
             correction={correction}
             version_count={@feedback.version_count}
           />

@@ -5,10 +5,9 @@ import widgets/relative_time { RelativeTime }
 import widgets/tabs
 import widgets/toasts
 import ../../share/changes { Change, is_gap }
-import ../../share/placing
-import ../../share/placing { Placing }
 import ../../share/wording
-import ../../src/dispute { Decision, Dispute }
+import ../../share/wording { Highlight }
+import ../../src/dispute { Decision, Dispute, Hearing }
 import ../../src/settling { Case }
 import ./change_views { NeedsMarks, Quoted, Rewording, Votes }
 import ./shell { Shell }
@@ -83,8 +82,8 @@ view EmptyPile(pile: Pile) {
 view CaseCard(case: Case) {
   live dispute = case.hearing.dispute
   live decision = calls.deciding_on(@dispute)
-  live spots = spots_to_show(@dispute, case.hearing.placings)
-  live his_words = wording.describe(case.message, case.reading, @spots).was
+  live highlight = highlight_for(case.hearing)
+  live his_words = @highlight.text_in(case.message, case.reading)
   live chosen = if @dispute.decision is :choose(change) { some(change) } else { none }
   live markable = @dispute.options.filter(option => {
     option.needs_marks or (option == @chosen and case.hearing.marked_here.has(option))
@@ -110,12 +109,7 @@ view CaseCard(case: Case) {
 
   <article class="card stack">
     <p class="muted note">"{case.learner} · " <RelativeTime at={case.sent_at} is_past={true}/></p>
-    <Quoted
-      message={case.message}
-      reading={case.reading}
-      changes={[@spots]}
-      placings={case.hearing.placings}
-    />
+    <Quoted message={case.message} reading={case.reading} highlights={[@highlight]}/>
     <div class="options" role="group" aria-label="Which is right?">
       for option in case.hearing.options
           key (
@@ -125,11 +119,7 @@ view CaseCard(case: Case) {
             option.change.needs_marks,
           ) {
         <Option is_chosen={option.change == @chosen} on.choose={await choose(option.change)}>
-          <Rewording
-            change={wording.describe(
-              case.message, case.reading, option.change, case.hearing.placings,
-            )}
-          />
+          <Rewording change={wording.describe(case.message, case.reading, option.placed())}/>
           if option.change.needs_marks { <NeedsMarks/> }
           <Votes votes={option.votes} out_of={case.hearing.version_count}/>
         </Option>
@@ -173,17 +163,15 @@ view MarksForm(case_id: Str, words: Str, on.give: Text, on.cancel) {
   </form>
 }
 
-// At a gap where nobody adds a word, the question is really about the words on either side.
-fn spots_to_show(dispute: Dispute, placings: [Placing]) -> Change {
-  Dispute { first, last, options, .. } = dispute
+fn highlight_for(hearing: Hearing) -> Highlight {
+  Dispute { first, last, options, .. } = hearing.dispute
+
+  // At a gap where nobody adds a word, the question is really about the words on either side.
   if first == last and is_gap(first) and options.all(option => option.first < first) {
-    return Change { first: first - 1, last: last + 1, words: "" }
+    return Highlight { first: first - 1, last: last + 1, is_late: false }
   }
 
-  // If every option goes after his punctuation, so does the highlight.
-  if options.all(option => placing.is_all_late(option, placings)) { return options[0] }
-
-  Change { first, last, words: "" }
+  Highlight { first, last, is_late: hearing.options.all(option => option.placed().is_all_late()) }
 }
 
 view Option(is_chosen: Bool, on.choose, children: view()) {

@@ -3,11 +3,11 @@ import calls
 import editing { Draft }
 import router
 import widgets/toasts
-import ../../share/changes { Change }
 import ../../share/placing
-import ../../share/placing { Placing }
+import ../../share/placing { Placed }
 import ../../share/unmarked
 import ../../share/wording
+import ../../share/wording { Highlight }
 import ../../share/words { Reading }
 import ../../src/versions { Answer, Retyping }
 import ./change_views { NeedsMarks, Quoted, Rewording }
@@ -29,10 +29,9 @@ view VersionForm(retyping: Retyping) {
     })
 
   live leaves_marks = @draft.leaves_marks.value() == true
-  live changes =
+  live found =
     unmarked.changes_in(retyping.message, @draft.text.text(), retyping.reading, @leaves_marks)
-  live placings =
-    placing.in_version(retyping.message, @draft.text.text(), retyping.reading, @changes)
+  live changes = placing.in_version(retyping.message, @draft.text.text(), retyping.reading, @found)
   live decision = calls.deciding_on(retyping.my_version)
 
   fn finish(notice: Str) {
@@ -45,8 +44,7 @@ view VersionForm(retyping: Retyping) {
     <Quoted
       message={retyping.message}
       reading={retyping.reading}
-      changes={@changes}
-      placings={@placings}
+      highlights={@changes.map(placed => Highlight.of(placed))}
     />
   </section>
   <form
@@ -64,12 +62,7 @@ view VersionForm(retyping: Retyping) {
       "Leave the marks to others"
     </label>
     if not @changes.is_empty() {
-      <ChangeList
-        message={retyping.message}
-        reading={retyping.reading}
-        changes={@changes}
-        placings={@placings}
-      />
+      <ChangeList message={retyping.message} reading={retyping.reading} changes={@changes}/>
     } else if @leaves_marks {
       <p class="muted note">"No words changed yet. Marks, capitals and punctuation don't count."</p>
     } else {
@@ -98,12 +91,12 @@ view VersionForm(retyping: Retyping) {
   </p>
 }
 
-view ChangeList(message: Str, reading: Reading, changes: List<Change>, placings: List<Placing>) {
+view ChangeList(message: Str, reading: Reading, changes: List<Placed>) {
   <ul class="changes" aria-label="Your changes">
-    for change in changes key change.first {
+    for placed in changes key placed.change.first {
       <li>
-        <Rewording change={wording.describe(message, reading, change, placings)}/>
-        if change.needs_marks { " " <NeedsMarks/> }
+        <Rewording change={wording.describe(message, reading, placed)}/>
+        if placed.change.needs_marks { " " <NeedsMarks/> }
       </li>
     }
   </ul>
