@@ -1,5 +1,5 @@
 // Puts corrections into the learner's message, so that he can say the whole of it aloud.
-import ./changes { Change, Spot, is_gap, spot_of_word, word_at }
+import ./changes { Change, Spot, is_gap, spot_before_word, spot_of_word, word_at }
 import ./placing { Placed }
 import ./punctuation
 import ./wording { capitalized_like }
@@ -20,21 +20,22 @@ pub fn Sentence.new(message: Str, reading: Reading, changes: [Placed]) -> Senten
   his = words.split(message, reading)
   if his.is_empty() { panic("only a message that has words can be retyped") }
 
+  drafts = drafted(message, his, changes)
+
   // If words have been left out since the last phrase, `left_over` is all that's before the last.
   var phrases = List<Phrase>(), left_over: Text? = none
-  for turn in 0..=4 * his.size {
+  for at, draft in drafts {
     invariant every done in phrases {
-      done.turn() < turn and is_true_phrase(done, message, his, changes)
+      is_true_phrase(done, message, his, changes)
+        and every later in drafts[at..] { done.precedes(later) }
     }
 
     invariant are_parted(phrases, message, his)
-    invariant every passed in 0..turn {
-      if needs_phrase(passed, changes) {
-        any done in phrases { done.turn() == passed }
-      }
+    invariant every passed in drafts[..at] {
+      passed.text.is_empty() or has_phrase(phrases, passed.first, passed.is_late)
     }
 
-    var phrase = phrase_at(turn / 2, turn % 2 == 1, message, his, changes) else continue
+    var phrase = draft
 
     // What he had before this word has gone before the late words.
     if phrases.last() is some(last) and last.is_late and last.first + 1 == phrase.first {
@@ -69,13 +70,36 @@ pub fn Sentence.new(message: Str, reading: Reading, changes: [Placed]) -> Senten
     ending = " " + ending
   }
 
+  proof unfold Sentence { phrases, ending }.is_made_from(message, reading, changes)
   Sentence { phrases, ending }
 }
 
-// The phrase that begins in this spot. A word that's left out has no text.
-fn phrase_at(spot: Spot, is_late: Bool, message: Str, his: [Word], changes: [Placed]) -> Phrase? {
-  if is_late and not is_gap(spot) { return none }
+// The sentence's phrases, before their punctuation is mended. A word that's left out is still
+// there, with no text.
+fn drafted(message: Str, his: [Word], changes: [Placed]) -> List<Phrase> {
+  proved require words.are_spaced_out(his), every word in his { words.is_whole_word(word, message) }
 
+  claim are_true_drafts(result, message, his, changes)
+  claim are_complete(result, 2 * his.size + 1, his, changes)
+
+  var drafts = List<Phrase>()
+  for spot in 0..=spot_before_word(his.size) {
+    invariant are_true_drafts(drafts, message, his, changes)
+      and every done in drafts { done.first < spot }
+    invariant are_complete(drafts, spot, his, changes)
+
+    if phrase_at(spot, false, message, his, changes) is some(phrase) { drafts.push(phrase) }
+
+    // A gap before one of his words may have late words too.
+    if not is_gap(spot) or word_at(spot) == his.size { continue }
+    if phrase_at(spot, true, message, his, changes) is some(late) { drafts.push(late) }
+  }
+
+  drafts
+}
+
+// The phrase that begins in this spot, or the late words there.
+fn phrase_at(spot: Spot, is_late: Bool, message: Str, his: [Word], changes: [Placed]) -> Phrase? {
   // Words that are added straight after another follow one space, and so does his first word if any
   // are added before it.
   index = word_at(spot)
@@ -113,19 +137,33 @@ fn parts_words(between: Str) -> Bool { words.split("a" + between + "a").size > 1
 // ## What it means for a sentence to be right
 
 pub spec fn Sentence.is_made_from(self, message: Str, reading: Reading, changes: [Placed]) -> Bool {
+  opaque
+
   his = words.split(message, reading)
   (every phrase in @phrases { is_true_phrase(phrase, message, his, changes) })
     and are_parted(@phrases, message, his)
-    and every turn in 0..=4 * his.size {
-      if needs_phrase(turn, changes) {
-        any phrase in @phrases { phrase.turn() == turn }
-      }
-    }
+    and are_complete(@phrases, 2 * his.size + 1, his, changes)
 }
 
-// Each spot has two turns, and the second is for late words.
-spec fn Phrase.turn(self) -> Int {
-  2 * @first + if @is_late { 1 } else { 0 }
+// No words are missing from the spots before `end`. There are no late ones after his last word.
+spec fn are_complete(phrases: [Phrase], end: Int, his: [Word], changes: [Placed]) -> Bool {
+  every spot in 0..end {
+    (if needs_phrase(spot, false, changes) { has_phrase(phrases, spot, false) })
+      and if spot < 2 * his.size and needs_phrase(spot, true, changes) {
+        has_phrase(phrases, spot, true)
+      }
+  }
+}
+
+spec fn has_phrase(phrases: [Phrase], spot: Spot, is_late: Bool) -> Bool {
+  any phrase in phrases {
+    phrase.first == spot and phrase.is_late == is_late and not phrase.text.is_empty()
+  }
+}
+
+// It's earlier in the message. In one gap, the late words come second.
+spec fn Phrase.precedes(self, other: Phrase) -> Bool {
+  @first < other.first or (@first == other.first and not @is_late and other.is_late)
 }
 
 // What's highlighted is the early or the late words of one of the changes, perhaps with a capital.
@@ -154,9 +192,8 @@ spec fn Phrase.gives(self, change: Change, given: Str) -> Bool {
     and (@text == given or @text == wording.capitalized(given))
 }
 
-// This turn is for a word that no change touches, or for some of a change's new words.
-spec fn needs_phrase(turn: Size, changes: [Placed]) -> Bool {
-  (spot, is_late) = (turn / 2, turn % 2 == 1)
+// This spot has a word that no change touches, or some of a change's new words.
+spec fn needs_phrase(spot: Spot, is_late: Bool, changes: [Placed]) -> Bool {
   (if is_gap(spot) {
     any placed in changes { placed.change.covers(spot) }
   } else {
@@ -177,11 +214,25 @@ spec fn are_parted(phrases: [Phrase], message: Str, his: [Word]) -> Bool {
 // Between them is a space, something else that parts two words, or all that he typed there.
 spec fn is_parted_from(previous: Phrase, next: Phrase, message: Str, his: [Word]) -> Bool {
   index = next.first / 2
-  previous.turn() < next.turn()
+  previous.precedes(next)
     and (next.before.starts_with(" ")
       or parts_words(next.before)
       or (0 < index < his.size
         and previous.last == spot_of_word(index - 1)
         and his[index - 1].end < his[index].start
         and next.before.ends_with(message[his[index - 1].end..his[index].start])))
+}
+
+// The drafts are in order, and each in a word's spot has what he typed before that word.
+spec fn are_true_drafts(drafts: [Phrase], message: Str, his: [Word], changes: [Placed]) -> Bool {
+  (every j in 0..drafts.size {
+    every i in 0..j { drafts[i].precedes(drafts[j]) }
+  })
+    and every draft in drafts {
+      index = draft.first / 2
+      is_true_phrase(draft, message, his, changes)
+        and if draft.first % 2 == 1 and index > 0 {
+          index < his.size and draft.before == message[his[index - 1].end..his[index].start]
+        }
+    }
 }

@@ -92,7 +92,7 @@ fn role_of(sign: Char, following: Str, reading: Reading) -> Role {
 }
 
 // Its key is made from its own stretch of the text, and no mark is cut off the end of that.
-spec fn is_whole_word(word: Word, text: Str) -> Bool {
+pub spec fn is_whole_word(word: Word, text: Str) -> Bool {
   word.start <= word.end <= text.size
     and text.is_boundary(word.start)
     and text.is_boundary(word.end)
@@ -101,7 +101,7 @@ spec fn is_whole_word(word: Word, text: Str) -> Bool {
 }
 
 // No word is empty, and there's something between each and the next.
-spec fn are_spaced_out(words: [Word]) -> Bool {
+pub spec fn are_spaced_out(words: [Word]) -> Bool {
   every at, word in words {
     word.start < word.end and (at == 0 or words[at - 1].end < word.start)
   }
