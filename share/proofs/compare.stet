@@ -126,18 +126,3 @@ proof fn placed_alike(keys: [Text], places: [Size], found: [Change], placed: [Ch
 
   rewritten_alike(keys, keys.size, found, placed)
 }
-
-// ## What the table of ways holds
-
-spec fn is_table(ways: [List<Way>], his: [Token], theirs: [Token]) -> Bool {
-  ways.size == his.size + 1 and every row in ways { row.size == theirs.size + 1 }
-}
-
-spec fn fits(step: Step, his: [Token], theirs: [Token], i: Int, j: Int) -> Bool {
-  require 0 <= i <= his.size, 0 <= j <= theirs.size
-
-  (i == his.size and j == theirs.size)
-    or (step.taken <= min(3, his.size - i)
-      and j + step.given <= theirs.size
-      and (step.taken > 0 or step.given == 1))
-}

@@ -1,13 +1,12 @@
 // The route through the two texts, and which word is paired with which where there's a choice.
-part of compare
+import ../punctuation
+import ../punctuation { Break }
+import ./costs { pairing_cost }
+import ./search { Breaks, cheapest_links }
+import ./steps { Route, adding, pairing, removing }
+import ./tokens { Token, shared_at_ends }
 
-// A step that has words on both sides, and where it begins in each text. The words between two
-// links are added or left out.
-data Link { i: Size, j: Size, step: Step }
-
-fn Link.end(self) -> (Size, Size) { (@i + @step.taken, @j + @step.given) }
-
-fn best_route(his: [Token], theirs: [Token], breaks: Breaks) -> Route {
+pub fn best_route(his: [Token], theirs: [Token], breaks: Breaks) -> Route {
   var links = cheapest_links(his, theirs, breaks)
   for at in 1..links.size - 1 {
     if links[at].step != pairing { continue }
@@ -32,25 +31,6 @@ fn best_route(his: [Token], theirs: [Token], breaks: Breaks) -> Route {
   }
 
   route
-}
-
-// The first and the last have no words, and stand for the ends of the texts.
-fn cheapest_links(his: [Token], theirs: [Token], breaks: Breaks) -> List<Link> {
-  ways = cheapest_ways(his, theirs, breaks)
-  var links: List<Link> = [Link { i: 0, j: 0, step: ended.step }], i: Size = 0, j: Size = 0
-  while i < his.size or j < theirs.size {
-    step = ways[i][j].step
-    if step.taken == 2 and step.given == 2 and not is_swap(his[i..i + 2], theirs[j..j + 2]) {
-      links.extend([Link { i, j, step: pairing }, Link { i: i + 1, j: j + 1, step: pairing }])
-    } else if step != adding and step != removing {
-      links.push(Link { i, j, step })
-    }
-
-    (i, j) = (i + step.taken, j + step.given)
-  }
-
-  links.push(Link { i, j, step: ended.step })
-  links
 }
 
 // Some words in a row, and the breaks around and between them.

@@ -1,0 +1,71 @@
+// What each step costs. The likelier it is that a relative meant it, the less that is.
+import ./specs { is_respacing }
+import ./tokens { Token, has_same_letters, shared_at_ends }
+
+pub const respelling_cost = 2
+const respacing_cost = 4
+const swapping_cost = 5
+const adding_cost = 6      // Removing a word costs the same.
+const replacing_cost = 11  // This is just under the cost of removing one word and adding another.
+
+// Returns none if the two runs of words can't be one step. Words that are split, joined or
+// swapped are one change, since half of that change would teach something wrong.
+pub fn cost_of(his: [Token], theirs: [Token]) -> Int? {
+  claim if is_respacing(his, theirs) or his.size + theirs.size == 1 { result is not none }
+
+  match (his, theirs) {
+    ([was], [now]) => pairing_cost(was, now)
+    ([_], []) | ([], [_]) => adding_cost
+    ([one], run) | (run, [one]) => splitting_cost(one, run)
+    _ if is_swap(his, theirs) => swapping_cost
+    _ if passes_for_elision(his, theirs) => 2 * respelling_cost
+    else => none
+  }
+}
+
+pub fn is_swap(his: [Token], theirs: [Token]) -> Bool {
+  ([a, b], [c, d]) = (his, theirs) else return false
+  a.outline == d.outline and b.outline == c.outline and a.outline != b.outline
+}
+
+// Two neighbors each differ by at most a letter, and could be misread as a split or a join that
+// loses a vowel. In "mo kò" as "mi ò", that would leave out the "kò". So they cost as little as
+// respellings.
+fn passes_for_elision(his: [Token], theirs: [Token]) -> Bool {
+  ([a, b], [c, d]) = (his, theirs) else return false
+  (elides_to(c, a) or elides_to(c, b) or elides_to(a, c) or elides_to(a, d))
+    and are_within_a_letter(a, c)
+    and are_within_a_letter(b, d)
+}
+
+// `first` and the word after it give `one` if they lose a vowel.
+fn elides_to(first: Token, one: Token) -> Bool {
+  first.with_next.any(joining => joining.loses_vowel and joining.gives(one.outline, one.ends))
+}
+
+fn are_within_a_letter(was: Token, now: Token) -> Bool {
+  (a, b) = (was.letters.chars.list(), now.letters.chars.list())
+  max(a.size, b.size) - shared_at_ends(a, b) <= 1
+}
+
+// The cost of splitting `one` into the two or three words of `run`, or of joining them into it.
+fn splitting_cost(one: Token, run: [Token]) -> Int? {
+  // A split that keeps every letter has to cost less than anything that half of it could pass for.
+  // The "rí" of "rí i" looks like a respelling of "rii", and its "i" could go to the next word.
+  if has_same_letters(one, run) {
+    looks_respelled = run.any(part => part.outline == one.outline)
+    return if looks_respelled { respelling_cost - 1 } else { respacing_cost - 1 }
+  }
+
+  joinings = if run.size == 2 { run[0].with_next } else { run[0].with_next_two }
+  if joinings.any(joining => joining.gives(one.outline, one.ends)) { respacing_cost } else { none }
+}
+
+pub fn pairing_cost(was: Token, now: Token) -> Int {
+  if was.key == now.key { return 0 }
+  if was.outline == now.outline { return respelling_cost }
+
+  // Words that begin or end alike are likelier to be a pair.
+  (a, b) = (was.outline.bytes, now.outline.bytes)
+  replacing_cost - 6 * shared_at_ends(a, b) / max(a.size, b.size)
+}

@@ -1,0 +1,104 @@
+// Finds the cheapest way to turn his words into the relative's.
+import ../punctuation
+import ../punctuation { Break }
+import ./costs { cost_of, is_swap, respelling_cost }
+import ./steps { Step, adding, fits, pairing, removing, step_sizes }
+import ./tokens { Token }
+
+// What each text has before each of its words, and at its end.
+pub data Breaks { his: List<Break>, theirs: List<Break> }
+
+// A step that has words on both sides, and where it begins in each text. The words between two
+// links are added or left out.
+pub data Link { i: Size, j: Size, step: Step }
+
+pub fn Link.end(self) -> (Size, Size) { (@i + @step.taken, @j + @step.given) }
+
+// The first and the last have no words, and stand for the ends of the texts.
+pub fn cheapest_links(his: [Token], theirs: [Token], breaks: Breaks) -> List<Link> {
+  ways = cheapest_ways(his, theirs, breaks)
+  var links: List<Link> = [Link { i: 0, j: 0, step: ended.step }], i: Size = 0, j: Size = 0
+  while i < his.size or j < theirs.size {
+    step = ways[i][j].step
+    if step.taken == 2 and step.given == 2 and not is_swap(his[i..i + 2], theirs[j..j + 2]) {
+      links.extend([Link { i, j, step: pairing }, Link { i: i + 1, j: j + 1, step: pairing }])
+    } else if step != adding and step != removing {
+      links.push(Link { i, j, step })
+    }
+
+    (i, j) = (i + step.taken, j + step.given)
+  }
+
+  links.push(Link { i, j, step: ended.step })
+  links
+}
+
+// The first step of a way to the end of both texts, and the cost of all its steps. `credit` is what
+// it has had for punctuation before it next takes a word from both.
+data Way { step: Step, cost: Int, credit: Int }
+
+// `ways[i][j]` is the cheapest way from `his[i..]` to `theirs[j..]`.
+fn cheapest_ways(his: [Token], theirs: [Token], breaks: Breaks) -> List<List<Way>> {
+  claim is_table(result, his, theirs)
+  claim every i in 0..=his.size {
+    every j in 0..=theirs.size { fits(result[i][j].step, his, theirs, i, j) }
+  }
+
+  var ways = List.filled(his.size + 1, List.filled(theirs.size + 1, ended))
+  for i in reverse 0..his.size + 1 {
+    for j in reverse 0..theirs.size + 1 {
+      ways[i][j] = cheapest_way(ways, his, theirs, breaks, i, j)
+    }
+  }
+
+  ways
+}
+
+const ended = Way { step: Step { taken: 0, given: 0 }, cost: 0, credit: 0 }
+
+// `ways` has to be filled in for all that comes after `his[i]` and `theirs[j]`.
+inline fn cheapest_way(
+  ways: [List<Way>],
+  his: [Token],
+  theirs: [Token],
+  breaks: Breaks,
+  i: Size,
+  j: Size,
+) -> Way {
+  proved require is_table(ways, his, theirs), i <= his.size, j <= theirs.size
+
+  claim fits(result.step, his, theirs, i, j)
+
+  credit = breaks.credit_at(i, j)
+  var best: Way? = none
+  for (taken, given) in step_sizes {
+    if i + taken > his.size or j + given > theirs.size { continue }
+    own_cost = cost_of(his[i..i + taken], theirs[j..j + given]) else continue
+    (step, rest) = (Step { taken, given }, ways[i + taken][j + given])
+
+    // Punctuation doesn't turn one replacement into two changes, or count twice in one place.
+    is_replacement =
+      (step == adding and rest.step == removing) or (step == removing and rest.step == adding)
+    if is_replacement and best is not none { continue }
+
+    had = if step == adding or step == removing { rest.credit } else { 0 }
+    inside = if taken == 2 and given == 2 { breaks.credit_at(i + 1, j + 1) } else { 0 }
+    cost = own_cost + rest.cost - max(credit - had, 0) - inside
+    if best is none or (best is some(rival) and cost < rival.cost) {
+      best = Way { step, cost, credit: max(credit, had) }
+    }
+  }
+
+  best else ended
+}
+
+// What a way gains by bringing both texts to punctuation at once. That outweighs a word's marks,
+// but never pays for adding a word or leaving one out.
+fn Breaks.credit_at(self, i: Size, j: Size) -> Int {
+  agreement = punctuation.agreement(@his[i], @theirs[j])
+  if agreement == 0 { 0 } else { respelling_cost + agreement }
+}
+
+spec fn is_table(ways: [List<Way>], his: [Token], theirs: [Token]) -> Bool {
+  ways.size == his.size + 1 and every row in ways { row.size == theirs.size + 1 }
+}
