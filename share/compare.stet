@@ -126,7 +126,7 @@ fn between(his_keys: [Text], their_keys: [Text], breaks: Breaks) -> List<Change>
 
     (was, now) = (his_keys[i..i + step.taken], their_keys[j..j + step.given])
     spec earlier = found
-    if step.taken == 0 {
+    if step is :add {
       add_in_gap(edit found, spot_before_word(i), now[0])
       proof added_in_gap(his_keys[..i], earlier, found, now[0])
     } else if was != now {

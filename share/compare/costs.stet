@@ -1,5 +1,6 @@
 // What each step costs. The likelier it is that a relative meant it, the less that is.
 import ./specs { is_respacing }
+import ./steps { Step }
 import ./tokens { Token, has_same_letters, shared_at_ends }
 
 pub const respelling_cost = 2
@@ -8,22 +9,26 @@ const swapping_cost = 5
 const adding_cost = 6      // Removing a word costs the same.
 const replacing_cost = 11  // This is just under the cost of removing one word and adding another.
 
-// Returns none if the two runs of words can't be one step. Words that are split, joined or
-// swapped are one change, since half of that change would teach something wrong.
-pub fn cost_of(his: [Token], theirs: [Token]) -> Int? {
+// Returns none if this step can't turn the one run of words into the other. Words that are split,
+// joined or swapped are one change, since half of that change would teach something wrong.
+pub fn cost_of(step: Step, his: [Token], theirs: [Token]) -> Int? {
+  proved require his.size == step.taken, theirs.size == step.given
+
   claim if is_respacing(his, theirs) or his.size + theirs.size == 1 { result is not none }
 
-  match (his, theirs) {
-    ([was], [now]) => pairing_cost(was, now)
-    ([_], []) | ([], [_]) => adding_cost
-    ([one], run) | (run, [one]) => splitting_cost(one, run)
-    _ if is_swap(his, theirs) => swapping_cost
-    _ if passes_for_elision(his, theirs) => 2 * respelling_cost
-    else => none
+  match step {
+    :pair => pairing_cost(his[0], theirs[0])
+    :leave_out | :add => adding_cost
+    :split_in_two | :split_in_three => splitting_cost(his[0], theirs)
+    :join_two | :join_three => splitting_cost(theirs[0], his)
+    :swap if is_swap(his, theirs) => swapping_cost
+    :two_pairs if passes_for_elision(his, theirs) and not is_swap(his, theirs) =>
+      2 * respelling_cost
+    :swap | :two_pairs => none
   }
 }
 
-pub fn is_swap(his: [Token], theirs: [Token]) -> Bool {
+fn is_swap(his: [Token], theirs: [Token]) -> Bool {
   ([a, b], [c, d]) = (his, theirs) else return false
   a.outline == d.outline and b.outline == c.outline and a.outline != b.outline
 }

@@ -3,16 +3,18 @@ import ../punctuation
 import ../punctuation { Break }
 import ./costs { pairing_cost }
 import ./search { Breaks, cheapest_links }
-import ./steps { Route, adding, pairing, removing }
+import ./steps { Route }
 import ./tokens { Token, shared_at_ends }
 
 pub fn best_route(his: [Token], theirs: [Token], breaks: Breaks) -> Route {
+  (start, end): ((Size, Size), (Size, Size)) = ((0, 0), (his.size, theirs.size))
   var links = cheapest_links(his, theirs, breaks)
-  for at in 1..links.size - 1 {
-    if links[at].step != pairing { continue }
+  for at in 0..links.size {
+    if links[at].step is not :pair { continue }
 
     // These are the two words, with any that are added or left out on either side of them.
-    ((i, j), (to_i, to_j)) = (links[at - 1].end(), (links[at + 1].i, links[at + 1].j))
+    (i, j) = if at == 0 { start } else { links[at - 1].end() }
+    (to_i, to_j) = if at + 1 == links.size { end } else { links[at + 1].start() }
     ours = Stretch { words: his[i..to_i], breaks: breaks.his[i..to_i + 1] }
     others = Stretch { words: theirs[j..to_j], breaks: breaks.theirs[j..to_j + 1] }
     if ours.words.size == 1 {
@@ -22,15 +24,21 @@ pub fn best_route(his: [Token], theirs: [Token], breaks: Breaks) -> Route {
     }
   }
 
-  var route = Route()
-  for at in 1..links.size {
-    (link, (from_i, from_j)) = (links[at], links[at - 1].end())
-    for i in from_i..link.i { route[(i, from_j)] = removing }
-    for j in from_j..link.j { route[(link.i, j)] = adding }
-    route[(link.i, link.j)] = link.step
+  var route = Route(), reached = start
+  for link in links {
+    bridge(edit route, reached, link.start())
+    route[link.start()] = link.step
+    reached = link.end()
   }
 
+  bridge(edit route, reached, end)
   route
+}
+
+// Leaves out his words between these two positions, and then adds the relative's.
+fn bridge(edit route: Route, from: (Size, Size), to: (Size, Size)) {
+  for i in from.0..to.0 { route[(i, from.1)] = :leave_out }
+  for j in from.1..to.1 { route[(to.0, j)] = :add }
 }
 
 // Some words in a row, and the breaks around and between them.

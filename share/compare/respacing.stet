@@ -1,6 +1,6 @@
 // Finds where two texts differ only in their marks and in where their words divide.
 import ./specs { can_begin, can_respace, is_respacing }
-import ./steps { Route, Step, fits, step_sizes }
+import ./steps { Route, Step, fits }
 import ./tokens { Token, has_same_letters }
 
 // Marks, splits and joins alone lead from `his[i]` and `theirs[j]` to a later point on the route,
@@ -33,11 +33,9 @@ pub fn respacing_step(his: [Token], theirs: [Token], i: Size, j: Size) -> Step? 
     result is some(step) and can_begin(his, theirs, i, j, step.taken, step.given)
   }
 
-  for (taken, given) in step_sizes {
-    if i + taken > his.size or j + given > theirs.size { continue }
-    if only_marks_or_respaces(his[i..i + taken], theirs[j..j + given]) {
-      return Step { taken, given }
-    }
+  for step in Step.all {
+    if i + step.taken > his.size or j + step.given > theirs.size { continue }
+    if only_marks_or_respaces(his[i..i + step.taken], theirs[j..j + step.given]) { return step }
   }
 
   none

@@ -1,47 +1,46 @@
 // Finds the cheapest way to turn his words into the relative's.
 import ../punctuation
 import ../punctuation { Break }
-import ./costs { cost_of, is_swap, respelling_cost }
-import ./steps { Step, adding, fits, pairing, removing, step_sizes }
+import ./costs { cost_of, respelling_cost }
+import ./steps { Step, fits }
 import ./tokens { Token }
 
 // What each text has before each of its words, and at its end.
 pub data Breaks { his: List<Break>, theirs: List<Break> }
 
-// A step that has words on both sides, and where it begins in each text. The words between two
-// links are added or left out.
+// A step that has words on both sides, and where it begins in each text.
 pub data Link { i: Size, j: Size, step: Step }
 
+pub fn Link.start(self) -> (Size, Size) { (@i, @j) }
 pub fn Link.end(self) -> (Size, Size) { (@i + @step.taken, @j + @step.given) }
 
-// The first and the last have no words, and stand for the ends of the texts.
+// The links of the cheapest way. The words between them are added or left out.
 pub fn cheapest_links(his: [Token], theirs: [Token], breaks: Breaks) -> List<Link> {
   ways = cheapest_ways(his, theirs, breaks)
-  var links: List<Link> = [Link { i: 0, j: 0, step: ended.step }], i: Size = 0, j: Size = 0
-  while i < his.size or j < theirs.size {
-    step = ways[i][j].step
-    if step.taken == 2 and step.given == 2 and not is_swap(his[i..i + 2], theirs[j..j + 2]) {
-      links.extend([Link { i, j, step: pairing }, Link { i: i + 1, j: j + 1, step: pairing }])
-    } else if step != adding and step != removing {
-      links.push(Link { i, j, step })
+  var links = List<Link>(), i: Size = 0, j: Size = 0
+  while ways[i][j].step is some(step) {
+    match step {
+      :add | :leave_out => {}
+      :two_pairs =>
+        links.extend([Link { i, j, step: :pair }, Link { i: i + 1, j: j + 1, step: :pair }])
+      else => links.push(Link { i, j, step })
     }
 
     (i, j) = (i + step.taken, j + step.given)
   }
 
-  links.push(Link { i, j, step: ended.step })
   links
 }
 
 // The first step of a way to the end of both texts, and the cost of all its steps. `credit` is what
 // it has had for punctuation before it next takes a word from both.
-data Way { step: Step, cost: Int, credit: Int }
+data Way { step: Step?, cost: Int, credit: Int }
 
 // `ways[i][j]` is the cheapest way from `his[i..]` to `theirs[j..]`.
 fn cheapest_ways(his: [Token], theirs: [Token], breaks: Breaks) -> List<List<Way>> {
   claim is_table(result, his, theirs)
   claim every i in 0..=his.size {
-    every j in 0..=theirs.size { fits(result[i][j].step, his, theirs, i, j) }
+    every j in 0..=theirs.size { is_way(result[i][j], his, theirs, i, j) }
   }
 
   var ways = List.filled(his.size + 1, List.filled(theirs.size + 1, ended))
@@ -54,7 +53,7 @@ fn cheapest_ways(his: [Token], theirs: [Token], breaks: Breaks) -> List<List<Way
   ways
 }
 
-const ended = Way { step: Step { taken: 0, given: 0 }, cost: 0, credit: 0 }
+const ended = Way { step: none, cost: 0, credit: 0 }
 
 // `ways` has to be filled in for all that comes after `his[i]` and `theirs[j]`.
 inline fn cheapest_way(
@@ -67,22 +66,22 @@ inline fn cheapest_way(
 ) -> Way {
   proved require is_table(ways, his, theirs), i <= his.size, j <= theirs.size
 
-  claim fits(result.step, his, theirs, i, j)
+  claim is_way(result, his, theirs, i, j)
 
   credit = breaks.credit_at(i, j)
   var best: Way? = none
-  for (taken, given) in step_sizes {
-    if i + taken > his.size or j + given > theirs.size { continue }
-    own_cost = cost_of(his[i..i + taken], theirs[j..j + given]) else continue
-    (step, rest) = (Step { taken, given }, ways[i + taken][j + given])
+  for step in Step.all {
+    (to_i, to_j) = (i + step.taken, j + step.given)
+    if to_i > his.size or to_j > theirs.size { continue }
+    own_cost = cost_of(step, his[i..to_i], theirs[j..to_j]) else continue
+    rest = ways[to_i][to_j]
 
     // Punctuation doesn't turn one replacement into two changes, or count twice in one place.
-    is_replacement =
-      (step == adding and rest.step == removing) or (step == removing and rest.step == adding)
+    is_replacement = (step, rest.step) is (:add, some(:leave_out)) | (:leave_out, some(:add))
     if is_replacement and best is not none { continue }
 
-    had = if step == adding or step == removing { rest.credit } else { 0 }
-    inside = if taken == 2 and given == 2 { breaks.credit_at(i + 1, j + 1) } else { 0 }
+    had = if step.is_link() { 0 } else { rest.credit }
+    inside = if step is :swap | :two_pairs { breaks.credit_at(i + 1, j + 1) } else { 0 }
     cost = own_cost + rest.cost - max(credit - had, 0) - inside
     if best is none or (best is some(rival) and cost < rival.cost) {
       best = Way { step, cost, credit: max(credit, had) }
@@ -101,4 +100,12 @@ fn Breaks.credit_at(self, i: Size, j: Size) -> Int {
 
 spec fn is_table(ways: [List<Way>], his: [Token], theirs: [Token]) -> Bool {
   ways.size == his.size + 1 and every row in ways { row.size == theirs.size + 1 }
+}
+
+// It has a step that fits, unless both texts have ended.
+spec fn is_way(way: Way, his: [Token], theirs: [Token], i: Int, j: Int) -> Bool {
+  match way.step {
+    some(step) => fits(step, his, theirs, i, j)
+    none => i == his.size and j == theirs.size
+  }
 }
