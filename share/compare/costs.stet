@@ -1,13 +1,19 @@
 // What each step costs. The likelier it is that a relative meant it, the less that is.
+import ../punctuation
+import ../punctuation { Break }
 import ./specs { is_respacing }
 import ./steps { Step }
 import ./tokens { Token, has_same_letters, shared_at_ends }
 
-pub const respelling_cost = 2
+const respelling_cost = 2
 const respacing_cost = 4
 const swapping_cost = 5
 const adding_cost = 6      // Removing a word costs the same.
 const replacing_cost = 11  // This is just under the cost of removing one word and adding another.
+
+// Two words that are spelled differently have this much off, times the share of their letters that
+// they have in common. That share is under 1, so pairing them always costs more than a swap.
+const likeness_discount = replacing_cost - swapping_cost
 
 // Returns none if this step can't turn the one run of words into the other. Words that are split,
 // joined or swapped are one change, since half of that change would teach something wrong.
@@ -72,5 +78,12 @@ pub fn pairing_cost(was: Token, now: Token) -> Int {
 
   // Words that begin or end alike are likelier to be a pair.
   (a, b) = (was.outline.bytes, now.outline.bytes)
-  replacing_cost - 6 * shared_at_ends(a, b) / max(a.size, b.size)
+  replacing_cost - likeness_discount * shared_at_ends(a, b) / max(a.size, b.size)
+}
+
+// What a way has off its cost for bringing both texts to punctuation at once. That outweighs a
+// word's marks, but never pays for adding a word or leaving one out.
+pub fn punctuation_bonus(his: Break, theirs: Break) -> Int {
+  agreement = punctuation.agreement(his, theirs)
+  if agreement == 0 { 0 } else { respelling_cost + agreement }
 }

@@ -1,12 +1,13 @@
 // Finds the cheapest way to turn his words into the relative's.
-import ../punctuation
 import ../punctuation { Break }
-import ./costs { cost_of, respelling_cost }
+import ./costs { cost_of, punctuation_bonus }
 import ./steps { Step, fits }
 import ./tokens { Token }
 
 // What each text has before each of its words, and at its end.
 pub data Breaks { his: List<Break>, theirs: List<Break> }
+
+fn Breaks.bonus_at(self, i: Size, j: Size) -> Int { punctuation_bonus(@his[i], @theirs[j]) }
 
 // A step that has words on both sides, and where it begins in each text.
 pub data Link { i: Size, j: Size, step: Step }
@@ -32,9 +33,14 @@ pub fn cheapest_links(his: [Token], theirs: [Token], breaks: Breaks) -> List<Lin
   links
 }
 
-// The first step of a way to the end of both texts, and the cost of all its steps. `credit` is what
-// it has had for punctuation before it next takes a word from both.
-data Way { step: Step?, cost: Int, credit: Int }
+// A way to the end of both texts, and its first step. Between one link and the next, a way gets
+// just the best bonus that it passes, or else one comma could earn several. So the bonus before its
+// first link is kept apart from `cost`, since an earlier step may still find a better one.
+data Way { step: Step?, cost: Int, bonus_before_link: Int }
+
+fn Way.total(self) -> Int { @cost - @bonus_before_link }
+
+const ended = Way { step: none, cost: 0, bonus_before_link: 0 }
 
 // `ways[i][j]` is the cheapest way from `his[i..]` to `theirs[j..]`.
 fn cheapest_ways(his: [Token], theirs: [Token], breaks: Breaks) -> List<List<Way>> {
@@ -53,8 +59,6 @@ fn cheapest_ways(his: [Token], theirs: [Token], breaks: Breaks) -> List<List<Way
   ways
 }
 
-const ended = Way { step: none, cost: 0, credit: 0 }
-
 // `ways` has to be filled in for all that comes after `his[i]` and `theirs[j]`.
 inline fn cheapest_way(
   ways: [List<Way>],
@@ -68,7 +72,7 @@ inline fn cheapest_way(
 
   claim is_way(result, his, theirs, i, j)
 
-  credit = breaks.credit_at(i, j)
+  bonus = breaks.bonus_at(i, j)
   var best: Way? = none
   for step in Step.all {
     (to_i, to_j) = (i + step.taken, j + step.given)
@@ -76,26 +80,26 @@ inline fn cheapest_way(
     own_cost = cost_of(step, his[i..to_i], theirs[j..to_j]) else continue
     rest = ways[to_i][to_j]
 
-    // Punctuation doesn't turn one replacement into two changes, or count twice in one place.
+    // Punctuation doesn't turn one replacement into two changes.
     is_replacement = (step, rest.step) is (:add, some(:leave_out)) | (:leave_out, some(:add))
     if is_replacement and best is not none { continue }
 
-    had = if step.is_link() { 0 } else { rest.credit }
-    inside = if step is :swap | :two_pairs { breaks.credit_at(i + 1, j + 1) } else { 0 }
-    cost = own_cost + rest.cost - max(credit - had, 0) - inside
-    if best is none or (best is some(rival) and cost < rival.cost) {
-      best = Way { step, cost, credit: max(credit, had) }
+    way = if step.is_link() {
+      // Two words for two also pass the place between them.
+      bonus_within = if step is :swap | :two_pairs { breaks.bonus_at(i + 1, j + 1) } else { 0 }
+      Way { step, cost: own_cost - bonus_within + rest.total(), bonus_before_link: bonus }
+    } else {
+      Way {
+        step,
+        cost: own_cost + rest.cost,
+        bonus_before_link: max(bonus, rest.bonus_before_link),
+      }
     }
+
+    if best is none or (best is some(rival) and way.total() < rival.total()) { best = way }
   }
 
   best else ended
-}
-
-// What a way gains by bringing both texts to punctuation at once. That outweighs a word's marks,
-// but never pays for adding a word or leaving one out.
-fn Breaks.credit_at(self, i: Size, j: Size) -> Int {
-  agreement = punctuation.agreement(@his[i], @theirs[j])
-  if agreement == 0 { 0 } else { respelling_cost + agreement }
 }
 
 spec fn is_table(ways: [List<Way>], his: [Token], theirs: [Token]) -> Bool {
