@@ -5,7 +5,6 @@ import server/backend { User }
 import server/private_rows { Private }
 import ../share/changes { Change, Spot }
 import ../share/parts { Part }
-import ../share/placing
 import ./alike
 import ./dispute
 import ./dispute { Hearing }
@@ -131,18 +130,7 @@ fn review_of(db: State, message_id: Str) -> Review {
   claim db.messages.row(message_id) is some(written)
     and alike.are_alike(counted_versions(db, message_id), written)
 
-  Message { text, reading, .. } = found_message(db, message_id)
-  versions = counted_versions(db, message_id)
-  late_additions =
-    versions.flat_map(it => placing.late_additions(text, it.text, reading, it.changes))
-  rulings = rulings_on(db, message_id)
-  superseded: List<Change> = if rulings.is_empty() {
-    []
-  } else {
-    alike.superseded(saved_versions(db, message_id), versions)
-  }
-
-  Review(versions, rulings, late_additions, superseded)
+  Review(found_message(db, message_id), saved_versions(db, message_id), rulings_on(db, message_id))
 }
 
 // For other files' claims. Code can't call a spec function.
@@ -171,8 +159,9 @@ fn found_message(db: State, id: Str) -> Message {
   db.messages.get(id) else panic("only a message that was found is reviewed")
 }
 
-fn counted_versions(db: State, message_id: Str) -> List<Version> {
-  alike.lined_up(found_message(db, message_id), saved_versions(db, message_id))
+// The saved versions, as a review counts them.
+spec fn counted_versions(db: State, message_id: Str) -> [Version] {
+  alike.lined_up(found_message(db, message_id), saved_versions(db, message_id)).versions
 }
 
 fn saved_versions(db: State, message_id: Str) -> List<Version> {

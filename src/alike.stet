@@ -12,24 +12,27 @@ import ./state { Message, Version }
 
 part proofs/alike
 
-pub fn lined_up(written: Message, take versions: List<Version>) -> List<Version> {
-  claim result.size == versions.size
-  claim every at, version in versions { is_true_to(result[at], version, written) }
-  claim are_alike(result, written)
+// `superseded` has the saved changes that have given way to some that were found afresh.
+pub data LinedUp { versions: List<Version>, superseded: List<Change> }
+
+pub fn lined_up(written: Message, take versions: List<Version>) -> LinedUp {
+  claim result.versions.size == versions.size
+  claim every at, version in versions { is_true_to(result.versions[at], version, written) }
+  claim are_alike(result.versions, written)
 
   // A version keeps its saved changes unless another has its words, marks aside.
   claim every at, version in versions {
-    result[at].changes == version.changes
+    result.versions[at].changes == version.changes
       or any n, other in versions { n != at and bare(other, written) == bare(version, written) }
   }
 
-  if versions.size < 2 { return versions }
+  if versions.size < 2 { return LinedUp { versions, superseded: [] } }
 
   leaders = leaders_of(versions, written)
   fresh = List.filled_by(versions.size, leader => afresh(leader, leaders, versions, written))
   if fresh.all(found => found is none) {
     proof alike_if_led(versions, versions, leaders, written)
-    return versions
+    return LinedUp { versions, superseded: [] }
   }
 
   lined = List.filled_by(versions.size, at => match fresh[leaders[at]] {
@@ -38,11 +41,10 @@ pub fn lined_up(written: Message, take versions: List<Version>) -> List<Version>
   })
 
   proof alike_if_led(versions, lined, leaders, written)
-  lined
+  LinedUp { superseded: superseded(versions, lined), versions: lined }
 }
 
-// The saved changes that versions no longer have once they're `lined` up.
-pub fn superseded(saved: [Version], lined: [Version]) -> List<Change> {
+fn superseded(saved: [Version], lined: [Version]) -> List<Change> {
   var gone = List<Change>()
   for at, version in saved {
     if version.changes == lined[at].changes { continue }

@@ -1,8 +1,9 @@
 import ../share/cards { Standing }
 import ./review { Ruling, review_of }
-import ./state { Version, version_of }
+import ./state { Version, practice_message, version_of }
 
 const message = "oko mi de"
+const written = practice_message(message)
 
 fn opened_on(review: Review) -> Lesson {
   var lesson = Lesson {}
@@ -42,7 +43,7 @@ test "he's told when more relatives have agreed on something else, but not for a
 test "one that an unmarked change still gives the words of says what has become of its marks" {
   ticked = version_of(message, "oko mi ti de", leaves_marks: true)
   (agreeing, differing) = (version_of(message, "oko mi ti de"), version_of(message, "oko mi tí de"))
-  lesson = opened_on(Review([ticked, agreeing], []))
+  lesson = opened_on(Review(written, [ticked, agreeing], []))
   (bare, other) = (ticked.changes[0], differing.changes[0])
   (kept, remarked) = (
     Ruling { spot: 4, options: [bare], choice: none },
@@ -50,12 +51,15 @@ test "one that an unmarked change still gives the words of says what has become 
   )
 
   for (review, standing) in [
-    (Review([ticked], []), Standing.unmarked),
-    (Review([ticked], [kept]), Standing.overruled),
-    (Review([ticked], [remarked]), Standing.overruled),
-    (Review([ticked, version_of(message, "oko mi ní de")], [remarked]), Standing.overruled),
-    (Review([ticked, differing], []), Standing.withdrawn),
-    (Review([], [remarked]), Standing.withdrawn),
+    (Review(written, [ticked], []), Standing.unmarked),
+    (Review(written, [ticked], [kept]), Standing.overruled),
+    (Review(written, [ticked], [remarked]), Standing.overruled),
+    (
+      Review(written, [ticked, version_of(message, "oko mi ní de")], [remarked]),
+      Standing.overruled,
+    ),
+    (Review(written, [ticked, differing], []), Standing.withdrawn),
+    (Review(written, [], [remarked]), Standing.withdrawn),
   ] {
     expect Feedback(review, lesson, 1).corrections.map(shown => shown.standing) == [standing]
   }
@@ -74,6 +78,6 @@ test "he's praised only if nobody changed a word, and someone checked the marks"
   ]
 
   for (versions, is_praised) in cases {
-    expect Feedback(Review(versions, []), Lesson {}, 2).is_praised == is_praised
+    expect Feedback(Review(written, versions, []), Lesson {}, 2).is_praised == is_praised
   }
 }

@@ -1,11 +1,16 @@
 import ../share/changes { across, at, needing_marks }
 import ./dispute
 import ./review { Review, what_stands }
-import ./state { saved_with }
+import ./state { VersionText, practice_message, saved_with }
 
-// Each relative has made one change, and has ticked the box if that's unmarked.
+// Each relative has made one change, and has ticked the box if that's unmarked. No two have the
+// same text, so none is lined up afresh.
 fn one_each(changes: [Change], rulings: List<Ruling> = []) -> Review {
-  Review(changes.map(change => saved_with("…", [change], change.needs_marks)), rulings)
+  versions = List.filled_by(changes.size, n => {
+    saved_with(VersionText.of("{n}") else panic("it's short"), [changes[n]], changes[n].needs_marks)
+  })
+
+  Review(practice_message("si oja"), versions, rulings)
 }
 
 fn waiting(review: Review) -> List<List<Change>> {

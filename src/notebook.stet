@@ -34,6 +34,7 @@ export query entries(user: User, db: State) -> List<Entry> {
       invariant every _, entry in by_id { is_his_to_see(entry, db, user.id) }
 
       if not correction.standing.stands() { continue }
+      prove correction.placed() == access.saved_review(db, message_id).placed(correction.change)
       entry = Entry(message_id, message, correction.placed())
       by_id.get_or_insert(entry.id, entry).times += 1
     }

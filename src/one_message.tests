@@ -6,7 +6,7 @@ import server/private_rows { Private }
 import ../share/words { Reading }
 import ./corrections
 import ./corrections { Practice }
-import ./state { Message, MessageText, Person, State, Version, VersionText, empty_state }
+import ./state { Person, State, Version, VersionText, empty_state, practice_message }
 import ./versions
 import ./versions { Answer }
 
@@ -15,15 +15,7 @@ pub fn with_message(message: Str, reading: Reading = :revised) -> State {
   var db = empty_state()
   db.people.put("dan", Person { name: "Dan", part: :learner })
   db.people.put("mama", Person { name: "Mama", part: :elder })
-  text = MessageText.of(message) else panic("it has words")
-  db.messages.put("1", Message {
-    author_id: "dan",
-    text,
-    sent_at: Moment.epoch(),
-    is_practice: true,
-    reading,
-  })
-
+  db.messages.put("1", practice_message(message, reading))
   db
 }
 

@@ -4,8 +4,10 @@ import ../share/cards { Standing }
 import ../share/changes { Change, Spot, are_matching, is_gap }
 import ../share/placing
 import ../share/placing { Placed }
+import ./alike
+import ./alike { LinedUp }
 import ./marking
-import ./state { Version }
+import ./state { Message, Version }
 import ./tally
 import ./tally { Tally }
 
@@ -81,30 +83,29 @@ pub spec fn has_one_for_each_spot(rulings: [Ruling]) -> Bool {
   }
 }
 
+// Lines the saved versions up, gives their unmarked changes marks, and counts them.
 pub fn Review.new(
-  versions: [Version],
+  written: Message,
+  take saved: List<Version>,
   take rulings: List<Ruling>,
-  late_additions: [Placed] = [],
-  take superseded: List<Change> = [],
 ) -> Review {
   proved require has_one_for_each_spot(rulings)
 
-  claim result.tallies == tally.ranked(marking.all_marked(versions, rulings, result.suggested))
+  spec lined = alike.lined_up(written, old saved).versions
+  claim result.tallies == tally.ranked(marking.all_marked(lined, rulings, result.suggested))
   claim result.rulings == rulings
   claim every change: Change {
-    result.suggested.has(change) == any version in versions { version.changes.has(change) }
+    result.suggested.has(change) == any version in lined { version.changes.has(change) }
   }
 
-  claim every tally in result.tallies { tally.votes == result.makers(versions, tally.change) }
-  claim every change: Change {
-    result.offers(change) == (result.makers(versions, change) > 0)
-  }
+  claim every tally in result.tallies { tally.votes == result.makers(lined, tally.change) }
+  claim every change: Change { result.offers(change) == (result.makers(lined, change) > 0) }
 
-  claim result.version_count == versions.size
-  claim result.unchanged_count
-    == versions.count(it => it.changes.is_empty() and not it.leaves_marks)
-  claim result.unchecked_count == versions.count(it => it.changes.is_empty() and it.leaves_marks)
+  claim result.version_count == lined.size
+  claim result.unchanged_count == lined.count(it => it.changes.is_empty() and not it.leaves_marks)
+  claim result.unchecked_count == lined.count(it => it.changes.is_empty() and it.leaves_marks)
 
+  LinedUp { versions, superseded } = take alike.lined_up(written, saved)
   suggested = versions.flat_map(version => version.changes)
   counted = marking.all_marked(versions, rulings, suggested)
   prove every change: Change {
@@ -114,12 +115,14 @@ pub fn Review.new(
     marking.counted_alike(versions, counted, change, rulings, suggested)
   }
 
-  placed =
-    late_additions.map(it => Placed { ..it, change: marking.marked(it.change, rulings, suggested) })
+  late_additions = versions
+    .flat_map(it => placing.late_additions(written.text, it.text, written.reading, it.changes))
+    .map(it => Placed { ..it, change: marking.marked(it.change, rulings, suggested) })
+
   Review {
     suggested,
     tallies: tally.ranked(counted),
-    late_additions: placed,
+    late_additions,
     superseded,
     rulings,
     version_count: versions.size,

@@ -1,8 +1,8 @@
-import ./state { version_of }
+import ./state { practice_message, version_of }
 
 // Each text is another relative's unticked version.
 pub fn review_of(message: Str, texts: [Str], rulings: List<Ruling> = []) -> Review {
-  Review(texts.map(text => version_of(message, text)), rulings)
+  Review(practice_message(message), texts.map(text => version_of(message, text)), rulings)
 }
 
 // The words and the votes of each change that stands.

@@ -1,6 +1,17 @@
 // Other files can't build a State, since one of its tables is private.
 pub fn empty_state() -> State { State {} }
 
+// A message that Dan, the learner, has written.
+pub fn practice_message(text: Str, reading: Reading = :revised) -> Message {
+  Message {
+    author_id: "dan",
+    text: MessageText.of(text) else panic("it has words"),
+    sent_at: Moment.epoch(),
+    is_practice: true,
+    reading,
+  }
+}
+
 // A version as this release would save it.
 pub fn version_of(message: Str, text: Str, leaves_marks: Bool = false) -> Version {
   Version(message, VersionText.of(text) else panic("it has words"), leaves_marks: leaves_marks)
