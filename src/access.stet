@@ -11,7 +11,8 @@ import ./dispute { Hearing }
 import ./feedback { Feedback }
 import ./lesson
 import ./lesson { Lesson }
-import ./review { Review, Ruling, is_turned_down_by }
+import ./review { Review }
+import ./ruling { Ruling, is_turned_down_by }
 import ./state { Message, Person, State, Version }
 
 // A caller who has been let in to the family. Only this module can make one.

@@ -14,7 +14,7 @@ import ../share/words { Reading }
 import ./helpers { Family, gather, opened, retype }
 import ./main
 import ./one_message { all_opened, keep_from_earlier_release, send, with_message }
-import ./review { Ruling }
+import ./ruling { Ruling }
 import ./routes
 import ./state
 import ./state { Message, VersionText, database, saved_with }

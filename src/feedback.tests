@@ -1,5 +1,6 @@
 import ../share/cards { Standing }
-import ./review { Ruling, review_of }
+import ./review { review_of }
+import ./ruling { Ruling }
 import ./state { Version, practice_message, version_of }
 
 const message = "oko mi de"

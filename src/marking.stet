@@ -1,7 +1,7 @@
 // Where an unmarked change gets its marks. That's worked out from today's versions and rulings each
 // time, and is never saved.
 import ../share/changes { Change, Spot, are_matching }
-import ./review { Ruling, has_matching_choice, has_one_for_each_spot }
+import ./ruling { Ruling, has_matching_choice, has_one_for_each_spot }
 import ./state { Version }
 
 part proofs/marking

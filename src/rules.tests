@@ -4,7 +4,7 @@ import server/private_rows { Private }
 import server/saved_state
 import ../share/changes { Change }
 import ../share/parts { Part }
-import ./review { Ruling }
+import ./ruling { Ruling }
 import ./roles { Role }
 import ./state { Message, Person, Request, Usual, Version, empty_state }
 

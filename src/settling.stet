@@ -9,7 +9,8 @@ import ./access
 import ./access { Viewer }
 import ./dispute { Decision, Dispute, Hearing, are_options_at, has_marks_from, is_complete }
 import ./marking
-import ./review { Review, Ruling, is_known_to }
+import ./review { Review }
+import ./ruling { Ruling, is_known_to }
 import ./state { State }
 
 part proofs/settling

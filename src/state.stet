@@ -9,7 +9,7 @@ import ../share/parts { Part }
 import ../share/unmarked
 import ../share/words { Reading }
 import ./lesson { Lesson }
-import ./review { Ruling }
+import ./ruling { Ruling }
 import ./roles { Role }
 import ./rules
 
