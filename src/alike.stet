@@ -3,8 +3,10 @@
 // A version is lined up by itself when it's sent, so its changes depend on its punctuation, its
 // marks and the release. So where two with the same words disagree, theirs are found afresh, from
 // all their punctuation together. That's worked out each time, and is never saved.
-import ../share/changes { Change, are_apart, rewritten, spaced }
+import ../share/changes { Change, are_apart, are_in_order, rewritten, spaced }
 import ../share/compare
+import ../share/compare/specs { among_words, come_whole, words_replaced }
+import ../share/compare/tokens { tokens_of }
 import ../share/marks
 import ../share/unmarked
 import ../share/words
@@ -105,7 +107,7 @@ fn leader_among(same: [VersionWords]) -> VersionWords {
 fn afresh(leader: Int, leaders: [Int], versions: [Version], written: Message) -> List<Change>? {
   claim match result {
     some(found) => are_apart(found)
-      and gives_words(found, versions[leader], written)
+      and is_sound(found, versions[leader], written)
       and any at in 0..versions.size { at != leader and leaders[at] == leader }
     none => every at in 0..versions.size {
       leaders[at] != leader or has_changes_of(versions[at], versions[leader], written)
@@ -127,18 +129,28 @@ fn follows(version: Version, leader: Version, written: Message) -> Bool {
 
 // ## What it means for versions to be lined up alike
 
-// It's the same text and box. If it's unticked and has other changes, they still give its words.
+// It's the same text and box. If it's unticked and has other changes, those are sound.
 pub spec fn is_true_to(counted: Version, saved: Version, written: Message) -> Bool {
   counted.text == saved.text
     and counted.leaves_marks == saved.leaves_marks
     and (counted.changes == saved.changes
       or saved.leaves_marks
-      or gives_words(counted.changes, saved, written))
+      or is_sound(counted.changes, saved, written))
 }
 
-spec fn gives_words(found: [Change], version: Version, written: Message) -> Bool {
-  rewritten(words.keys_by_place(written.text, written.reading), found)
-    == spaced(keys_of(version, written))
+// They give the version's words, no two touch the same word, none replaces more than three, and its
+// splits and joins come whole. That's what is claimed of a version's changes when it's sent.
+spec fn is_sound(found: [Change], version: Version, written: Message) -> Bool {
+  his = words.keys_by_place(written.text, written.reading)
+  among_his = found.map(change => among_words(change, his))
+  rewritten(his, found) == spaced(keys_of(version, written))
+    and are_in_order(found, his.size)
+    and (every change in among_his { words_replaced(change) <= 3 })
+    and come_whole(
+      among_his,
+      tokens_of(words.keys(written.text, written.reading)),
+      tokens_of(words.keys(version.text, written.reading)),
+    )
 }
 
 pub spec fn are_alike(versions: [Version], written: Message) -> Bool {
