@@ -248,15 +248,6 @@ pub fn messages_with_lessons(db: State, viewer: Viewer) -> List<(Text, Message)>
 }
 
 pub fn feedback(db: State, viewer: Viewer, message_id: Str) -> Feedback {
-  // He's only shown corrections that the saved lesson says he has opened, up to his number.
-  claim if succeeds {
-    db.messages.row(message_id)?.author_id == viewer.id and match db.lessons.row(message_id) {
-      none => result.corrections.is_empty()
-      some(stored) => result.corrections.size <= max(db.usual_of(viewer.id), unlocked(stored).asked)
-        and every shown in result.corrections { unlocked(stored).opened.has(shown.change) }
-    }
-  }
-
   claim succeeds == is_his_practice(db, viewer.id, message_id)
   claim if succeeds { is_true_feedback(result, db, viewer.id, message_id) }
 

@@ -21,11 +21,6 @@ pub data Practice {
 }
 
 export query of_message(user: User, db: State, id: Text) -> Practice {
-  claim if succeeds {
-    db.messages.row(id)?.author_id == user.id
-      and result.feedback.corrections.size <= result.feedback.allowance
-  }
-
   claim succeeds == (db.part_of(user.id) != :waiting and access.is_his_practice(db, user.id, id))
   claim if succeeds { access.is_true_feedback(result.feedback, db, user.id, id) }
 

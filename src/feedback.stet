@@ -18,9 +18,10 @@ pub data Feedback {
 }
 
 pub fn Feedback.new(review: Review, lesson: Lesson, usual: Size) -> Feedback {
-  claim result.corrections.size <= max(usual, lesson.asked)
-  claim every correction in result.corrections { lesson.opened.has(correction.change) }
-  claim result.corrections.map(shown => shown.change) == lesson.visible(usual)
+  // He's shown just the corrections that he has opened, up to his number.
+  claim result.corrections.map(shown => shown.change)
+    == lesson.opened[..min(lesson.opened.size, max(usual, lesson.asked))]
+
   claim every shown in result.corrections {
     shown.votes == review.votes_for(shown.change)
       and shown.late == review.placed(shown.change).late

@@ -13,7 +13,6 @@ pub fn Lesson.allowance(self, usual: Size) -> Size { max(usual, @asked) }
 
 // If he has lowered his number, this leaves out those that he opened last.
 pub fn Lesson.visible(self, usual: Size) -> [Change] {
-  claim result.size <= usual or result.size <= @asked
   claim result == @opened[..min(@opened.size, max(usual, @asked))]
 
   @opened[..min(@opened.size, @allowance(usual))]

@@ -50,16 +50,8 @@ pub fn Review.corrections(self) -> List<Tally> {
     }
   }
 
-  // He's never given a change that an elder saw and didn't choose, even if that ruling has lapsed.
-  claim every ruling in @rulings {
-    every correction in result {
-      if correction.change.covers(ruling.spot) and ruling.options.has(correction.change) {
-        ruling.choice == correction.change
-      }
-    }
-  }
-
-  // Nor is he given any marking of an unmarked change that she turned down.
+  // He's never given a change that an elder saw and didn't choose, or any marking of an unmarked
+  // one that she turned down, even if that ruling has lapsed.
   claim every ruling in @rulings {
     every correction in result {
       if correction.change.covers(ruling.spot) { not is_turned_down_by(ruling, correction.change) }
