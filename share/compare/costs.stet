@@ -17,7 +17,7 @@ const likeness_discount = replacing_cost - swapping_cost
 
 // Returns none if this step can't turn the one run of words into the other. Words that are split,
 // joined or swapped are one change, since half of that change would teach something wrong.
-pub fn cost_of(step: Step, his: [Token], theirs: [Token]) -> Int? {
+pub inline fn cost_of(step: Step, his: [Token], theirs: [Token]) -> Int? {
   proved require his.size == step.taken, theirs.size == step.given
 
   claim if is_respacing(his, theirs) or his.size + theirs.size == 1 { result is not none }
@@ -61,9 +61,11 @@ fn are_within_a_letter(was: Token, now: Token) -> Bool {
 
 // The cost of splitting `one` into the two or three words of `run`, or of joining them into it.
 fn splitting_cost(one: Token, run: [Token]) -> Int? {
+  is_long_enough = one.letters.size > run[0].letters.size  // This only saves time.
+
   // A split that keeps every letter has to cost less than anything that half of it could pass for.
   // The "rí" of "rí i" looks like a respelling of "rii", and its "i" could go to the next word.
-  if has_same_letters(one, run) {
+  if is_long_enough and has_same_letters(one, run) {
     looks_respelled = run.any(part => part.outline == one.outline)
     return if looks_respelled { respelling_cost - 1 } else { respacing_cost - 1 }
   }

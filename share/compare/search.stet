@@ -73,7 +73,7 @@ inline fn cheapest_way(
   claim is_way(result, his, theirs, i, j)
 
   bonus = breaks.bonus_at(i, j)
-  var best: Way? = none
+  var best = ended
   for step in Step.all {
     (to_i, to_j) = (i + step.taken, j + step.given)
     if to_i > his.size or to_j > theirs.size { continue }
@@ -81,8 +81,9 @@ inline fn cheapest_way(
     rest = ways[to_i][to_j]
 
     // Punctuation doesn't turn one replacement into two changes.
-    is_replacement = (step, rest.step) is (:add, some(:leave_out)) | (:leave_out, some(:add))
-    if is_replacement and best is not none { continue }
+    is_replacement =
+      (step is :add and rest.step == :leave_out) or (step is :leave_out and rest.step == :add)
+    if is_replacement and best.step is not none { continue }
 
     way = if step.is_link() {
       // Two words for two also pass the place between them.
@@ -96,10 +97,10 @@ inline fn cheapest_way(
       }
     }
 
-    if best is none or (best is some(rival) and way.total() < rival.total()) { best = way }
+    if best.step is none or way.total() < best.total() { best = way }
   }
 
-  best else ended
+  best
 }
 
 spec fn is_table(ways: [List<Way>], his: [Token], theirs: [Token]) -> Bool {
