@@ -221,7 +221,7 @@ table Aside | his: Str     | theirs: Str {
 
 fn moved(found: [Change], past: Str) -> List<Change> {
   shift = 2 * words.split(past).size
-  found.map(it => Change { first: it.first + shift, last: it.last + shift, words: it.words })
+  found.map(it => across(it.first + shift, it.last + shift, it.words))
 }
 
 // Readings are hardest to tell apart where every syllable is made of one letter.
@@ -411,13 +411,13 @@ test "one that looks much like his is paired with it, whatever the others' lengt
 
 // ## Like words on either side of punctuation
 
-table Sign  | text: Str {
-  full_stop | ". "
-  question  | "? "
-  comma     | ", "
-  line      | "\n"
-  dash      | " — "
-  quote     | " “"
+table Parting | text: Str {
+  full_stop   | ". "
+  question    | "? "
+  comma       | ", "
+  line        | "\n"
+  dash        | " — "
+  quote       | " “"
 }
 
 // These are all like each other, and so are those of each list that follows.
@@ -431,7 +431,7 @@ const like_words: List<List<Text>> = [
 // Both texts have one of these words on one side of the sign, and the relative has a second on the
 // other side. The same goes with the two texts swapped.
 test "a word is paired with the like word on its own side of the punctuation" {
-  (ours, others, is_after) = (each(Sign.all).text, each(Sign.all).text, each(false, true))
+  (ours, others, is_after) = (each(Parting.all).text, each(Parting.all).text, each(false, true))
   for like in like_words {
     for own in like {
       for partner in like {
@@ -465,7 +465,7 @@ test "a word that's replaced isn't paired with one in the next sentence for its 
 }
 
 // A text of these words, with any sign or just a space before each.
-fn punctuated(texts: [Text], signs: [Sign?]) -> Text {
+fn punctuated(texts: [Text], signs: [Parting?]) -> Text {
   var text = ""
   for at, word in texts {
     sign = if at < signs.size { signs[at]?.text else " " } else { " " }
@@ -477,8 +477,8 @@ fn punctuated(texts: [Text], signs: [Sign?]) -> Text {
 
 test "punctuation never makes a change, or breaks up a split or a join" (
   phrases: Phrases,
-  ours: List<Sign?>,
-  others: List<Sign?>,
+  ours: List<Parting?>,
+  others: List<Parting?>,
   is_one_vowel: Bool,
 ) {
   Retyping { message, version, expected } =
@@ -489,8 +489,8 @@ test "punctuation never makes a change, or breaks up a split or a join" (
 }
 
 test "nor does it alter a change where no two words are alike" (
-  ours: List<Sign?>,
-  others: List<Sign?>,
+  ours: List<Parting?>,
+  others: List<Parting?>,
 ) {
   his: List<Text> = ["mo", "ra", "pupa", "aṣọ", "lánàá"]
   theirs = words.keys(

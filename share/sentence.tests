@@ -13,98 +13,98 @@ pub fn bracketed(sentence: Sentence) -> Text {
 fn early(change: Change) -> Placed { Placed { change, late: 0 } }
 
 // Each version is from another relative, and all their changes stand.
-fn said(message: Str, versions: [Str], reading: Reading = :revised) -> Text {
+fn put_in(message: Str, versions: [Str], reading: Reading = :revised) -> Text {
   found = versions.flat_map(version => compare.changes(message, version, reading))
   bracketed(Sentence(message, reading, found.map(early)))
 }
 
 test "a changed word reads as its card does, and the rest is as he typed it" {
-  expect said("EKO dùn, Mama!! 🎉", ["èkó dùn mama"]) == "[Èkó] dùn, Mama!! 🎉"
-  expect said(" Mo rii.\n\nO  dára ", ["mo rí i o dára"]) == " Mo [rí i].\n\nO  dára "
-  expect said("Mo ma,\na lo", ["Mo máa lo"]) == "Mo [máa] lo"
-  expect said("Mo ra pupa 🎉 aso.", ["Mo ra aṣọ pupa"]) == "Mo ra [aṣọ pupa]."
-  expect said("E\u{329} n’ILE de", ["ẹ n'ile dé"]) == "E\u{329} n’ILE [dé]"
+  expect put_in("EKO dùn, Mama!! 🎉", ["èkó dùn mama"]) == "[Èkó] dùn, Mama!! 🎉"
+  expect put_in(" Mo rii.\n\nO  dára ", ["mo rí i o dára"]) == " Mo [rí i].\n\nO  dára "
+  expect put_in("Mo ma,\na lo", ["Mo máa lo"]) == "Mo [máa] lo"
+  expect put_in("Mo ra pupa 🎉 aso.", ["Mo ra aṣọ pupa"]) == "Mo ra [aṣọ pupa]."
+  expect put_in("E\u{329} n’ILE de", ["ẹ n'ile dé"]) == "E\u{329} n’ILE [dé]"
 }
 
 test "added words follow the word before them, or go just before his first" {
-  expect said("Mo lọ,\nọjà.", ["Mo lọ sí ọjà ńlá o"]) == "Mo lọ [sí],\nọjà [ńlá o]."
-  expect said("🎉 “Ṣé gan”", ["ẹ ti ṣé gan"]) == "🎉 “[Ẹ ti] Ṣé gan”"
-  expect said("ṣé gan", ["Ẹ ṣé gan"]) == "[ẹ] ṣé gan"
-  expect said("Se gan", ["ẹ ṣé gan"]) == "[Ẹ] [Ṣé] gan"
+  expect put_in("Mo lọ,\nọjà.", ["Mo lọ sí ọjà ńlá o"]) == "Mo lọ [sí],\nọjà [ńlá o]."
+  expect put_in("🎉 “Ṣé gan”", ["ẹ ti ṣé gan"]) == "🎉 “[Ẹ ti] Ṣé gan”"
+  expect put_in("ṣé gan", ["Ẹ ṣé gan"]) == "[ẹ] ṣé gan"
+  expect put_in("Se gan", ["ẹ ṣé gan"]) == "[Ẹ] [Ṣé] gan"
 }
 
 test "a word that's left out takes the spaces before it, but no line break" {
-  expect said("Mo \t\u{a0}ti, dé", ["Mo dé"]) == "Mo, dé"
-  expect said("Mo, ti ń dé o!", ["Mo dé"]) == "Mo, dé!"
-  expect said("Mo dé \n o dára", ["Mo dé dára"]) == "Mo dé \n dára"
-  expect said("Mo dé o\ndára", ["Mo dé dára"]) == "Mo dé\ndára"
-  expect said("Mo,ti dé", ["Mo dé"]) == "Mo, dé"
-  expect said("Mo ti--dé", ["Mo dé"]) == "Mo--dé"
+  expect put_in("Mo \t\u{a0}ti, dé", ["Mo dé"]) == "Mo, dé"
+  expect put_in("Mo, ti ń dé o!", ["Mo dé"]) == "Mo, dé!"
+  expect put_in("Mo dé \n o dára", ["Mo dé dára"]) == "Mo dé \n dára"
+  expect put_in("Mo dé o\ndára", ["Mo dé dára"]) == "Mo dé\ndára"
+  expect put_in("Mo,ti dé", ["Mo dé"]) == "Mo, dé"
+  expect put_in("Mo ti--dé", ["Mo dé"]) == "Mo--dé"
 }
 
 test "one that begins a sentence, a line, a quotation or a bracket takes what follows it" {
-  expect said("Mo dé. Hello, mo lọ", ["Mo dé mo lọ"]) == "Mo dé. mo lọ"
-  expect said("Báwo?  Hello! Well: mo lọ", ["Báwo mo lọ"]) == "Báwo?  mo lọ"
-  expect said("Mo dé\n  Hello,\nmo lọ", ["Mo dé mo lọ"]) == "Mo dé\n  \nmo lọ"
-  expect said(`Ó ní "hello, mo dé"`, ["Ó ní mo dé"]) == `Ó ní "mo dé"`
-  expect said(`Ó (hello "mo" dé)`, ["Ó mo dé"]) == `Ó ("mo" dé)`
+  expect put_in("Mo dé. Hello, mo lọ", ["Mo dé mo lọ"]) == "Mo dé. mo lọ"
+  expect put_in("Báwo?  Hello! Well: mo lọ", ["Báwo mo lọ"]) == "Báwo?  mo lọ"
+  expect put_in("Mo dé\n  Hello,\nmo lọ", ["Mo dé mo lọ"]) == "Mo dé\n  \nmo lọ"
+  expect put_in(`Ó ní "hello, mo dé"`, ["Ó ní mo dé"]) == `Ó ní "mo dé"`
+  expect put_in(`Ó (hello "mo" dé)`, ["Ó mo dé"]) == `Ó ("mo" dé)`
 
   // These quotes don't open anything, and nor does an apostrophe.
-  expect said(`"Mo" hello "dé"`, ["Mo dé"]) == `"Mo" "dé"`
-  expect said("n‘ile mi", ["n mi"], reading: :original) == "n‘ mi"
+  expect put_in(`"Mo" hello "dé"`, ["Mo dé"]) == `"Mo" "dé"`
+  expect put_in("n‘ile mi", ["n mi"], reading: :original) == "n‘ mi"
 }
 
 test "brackets or quotes that would hold nothing go too" {
-  expect said("Ọjà (the market), lánàá", ["Ọjà lánàá"]) == "Ọjà, lánàá"
-  expect said("Ọjà, (“market!”), lánàá", ["Ọjà lánàá"]) == "Ọjà, lánàá"
-  expect said("(Hello) mo dé 'well'.", ["mo dé"]) == "mo dé."
-  expect said("Mo dé. “Hello”. Ó dára. (Bye)", ["Mo dé ó dára"]) == "Mo dé. Ó dára."
-  expect said("Mo dé\n(hello) ó dára", ["Mo dé ó dára"]) == "Mo dé\nó dára"
-  expect said("Ọjà(market)lánàá", ["Ọjà lánàá"]) == "Ọjà lánàá"
-  expect said("Ọjà (\nmarket\n) lánàá", ["Ọjà lánàá"]) == "Ọjà lánàá"
-  expect said("Ọjà (market 🎉)", ["Ọjà"]) == "Ọjà (🎉)"
-  expect said("Ọjà (market)", ["Ọjà", "Ọjà market ńlá"]) == "Ọjà ([ńlá])"
+  expect put_in("Ọjà (the market), lánàá", ["Ọjà lánàá"]) == "Ọjà, lánàá"
+  expect put_in("Ọjà, (“market!”), lánàá", ["Ọjà lánàá"]) == "Ọjà, lánàá"
+  expect put_in("(Hello) mo dé 'well'.", ["mo dé"]) == "mo dé."
+  expect put_in("Mo dé. “Hello”. Ó dára. (Bye)", ["Mo dé ó dára"]) == "Mo dé. Ó dára."
+  expect put_in("Mo dé\n(hello) ó dára", ["Mo dé ó dára"]) == "Mo dé\nó dára"
+  expect put_in("Ọjà(market)lánàá", ["Ọjà lánàá"]) == "Ọjà lánàá"
+  expect put_in("Ọjà (\nmarket\n) lánàá", ["Ọjà lánàá"]) == "Ọjà lánàá"
+  expect put_in("Ọjà (market 🎉)", ["Ọjà"]) == "Ọjà (🎉)"
+  expect put_in("Ọjà (market)", ["Ọjà", "Ọjà market ńlá"]) == "Ọjà ([ńlá])"
 
   // If these went, the stray mark would land on his word.
-  expect said("Ọja (market)\u{300} mi", ["Ọja mi"]) == "Ọja ()\u{300} mi"
+  expect put_in("Ọja (market)\u{300} mi", ["Ọja mi"]) == "Ọja ()\u{300} mi"
 }
 
 test "so does a comma that would be left against another, or a stop" {
-  expect said("Mo lọ , well , um , sí", ["Mo lọ sí"]) == "Mo lọ , sí"
-  expect said("Ṣé o dé, Mama?", ["Ṣé o dé"]) == "Ṣé o dé?"
-  expect said("Mo dé; well, ó dára", ["Mo dé ó dára"]) == "Mo dé; ó dára"
-  expect said("Mo lọ,, sí well ọjà", ["Mo lọ sí ọjà"]) == "Mo lọ,, sí ọjà"
+  expect put_in("Mo lọ , well , um , sí", ["Mo lọ sí"]) == "Mo lọ , sí"
+  expect put_in("Ṣé o dé, Mama?", ["Ṣé o dé"]) == "Ṣé o dé?"
+  expect put_in("Mo dé; well, ó dára", ["Mo dé ó dára"]) == "Mo dé; ó dára"
+  expect put_in("Mo lọ,, sí well ọjà", ["Mo lọ sí ọjà"]) == "Mo lọ,, sí ọjà"
 }
 
 test "with no word left before it, it takes everything up to the next" {
-  expect said("“Hello, 🎉 there!\nmo dé”", ["mo dé"]) == "“mo dé”"
-  expect said(" Hello, mo dé", ["mọ dé"]) == " [mọ] dé"
+  expect put_in("“Hello, 🎉 there!\nmo dé”", ["mo dé"]) == "“mo dé”"
+  expect put_in(" Hello, mo dé", ["mọ dé"]) == " [mọ] dé"
 
   // Two relatives can leave out all his words between them.
-  expect said("“Hello, there!” 🎉", ["Hello", "there"]) == " 🎉"
-  expect said("Hello, there! 🎉", ["Hello", "there"]) == "! 🎉"
+  expect put_in("“Hello, there!” 🎉", ["Hello", "there"]) == " 🎉"
+  expect put_in("Hello, there! 🎉", ["Hello", "there"]) == "! 🎉"
 }
 
 test "a word can be added beside one that's left out" {
-  expect said("Mo ti dé", ["Mo dé", "Mo ti ń dé"]) == "Mo [ń] dé"
-  expect said("Mo ti dé", ["Mo dé", "Mo ń ti dé"]) == "Mo [ń] dé"
-  expect said("Hello, mo dé", ["mo dé", "ẹ hello mo dé"]) == "[Ẹ], mo dé"
-  expect said("Hello, mo dé", ["mo dé", "hello ẹ mo dé"]) == "[ẹ], mo dé"
+  expect put_in("Mo ti dé", ["Mo dé", "Mo ti ń dé"]) == "Mo [ń] dé"
+  expect put_in("Mo ti dé", ["Mo dé", "Mo ń ti dé"]) == "Mo [ń] dé"
+  expect put_in("Hello, mo dé", ["mo dé", "ẹ hello mo dé"]) == "[Ẹ], mo dé"
+  expect put_in("Hello, mo dé", ["mo dé", "hello ẹ mo dé"]) == "[ẹ], mo dé"
 }
 
 test "a message with the original reading keeps its emoji, and gets no new joins" {
-  expect said("ile\u{2011}iwe mi", ["ilé\u{2011}iwe mi"], reading: :original)
+  expect put_in("ile\u{2011}iwe mi", ["ilé\u{2011}iwe mi"], reading: :original)
     == "[ilé]\u{2011}iwe mi"
-  expect said("Mo lọ ile\u{2011}iwe", ["Mo lọ iwe"], reading: :original) == "Mo lọ \u{2011}iwe"
-  expect said("n‘ile", ["n wa ile"], reading: :original) == "n [wa] ‘ile"
-  expect said("1️⃣ Lọ 2️⃣ ọjà", ["mo lọ sí ọjà"], reading: :original) == "1️⃣ [mo] Lọ 2️⃣ [sí] ọjà"
-  expect said("Hello 1️⃣ mo dé 2️⃣", ["mo dé"], reading: :original) == "1️⃣ mo dé 2️⃣"
+  expect put_in("Mo lọ ile\u{2011}iwe", ["Mo lọ iwe"], reading: :original) == "Mo lọ \u{2011}iwe"
+  expect put_in("n‘ile", ["n wa ile"], reading: :original) == "n [wa] ‘ile"
+  expect put_in("1️⃣ Lọ 2️⃣ ọjà", ["mo lọ sí ọjà"], reading: :original) == "1️⃣ [mo] Lọ 2️⃣ [sí] ọjà"
+  expect put_in("Hello 1️⃣ mo dé 2️⃣", ["mo dé"], reading: :original) == "1️⃣ mo dé 2️⃣"
 }
 
 test "a stray keycap doesn't turn a number into an emoji" {
-  expect said("a\u{20e3}", ["8"]) == "[8] \u{20e3}"
-  expect said("1 b\u{20e3} c", ["1 c"]) == "1 \u{20e3} c"
-  expect said("1a\u{20e3} 2️⃣ de", ["1a dé"]) == "1a\u{20e3} 2️⃣ [dé]"
+  expect put_in("a\u{20e3}", ["8"]) == "[8] \u{20e3}"
+  expect put_in("1 b\u{20e3} c", ["1 c"]) == "1 \u{20e3} c"
+  expect put_in("1a\u{20e3} 2️⃣ de", ["1a dé"]) == "1a\u{20e3} 2️⃣ [dé]"
 }
 
 // ## A plain model, which edits the text one rule at a time
@@ -344,6 +344,6 @@ test "in any text, a changed word reads as its card does, and no words run toget
 }
 
 test "a word reads as its card does even if that isn't how the relative spelled it" {
-  expect said("Z", ["ß"]) == "[SS]"
-  expect said("a", ["a\u{20e3}-a"], reading: :original) == "[-a]"
+  expect put_in("Z", ["ß"]) == "[SS]"
+  expect put_in("a", ["a\u{20e3}-a"], reading: :original) == "[-a]"
 }

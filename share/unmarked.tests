@@ -32,11 +32,11 @@ test "a change stays on its word under the original reading" {
 }
 
 // Each pair is one word, marked in two ways. They're alike enough to be lined up wrongly.
-const markings: List<(Text, Text)> = [
+const marked_two_ways: List<(Text, Text)> = [
   ("o", "ó"), ("ọ̀", "o"), ("òó", "oo"), ("ọkọ̀", "oko"), ("ko", "kọ́"), ("ń", "n"), ("ni", "ni"),
 ]
 
 test "a version that has his words has no changes, however they're marked" (picks: List<u8>) {
-  pairs = picks.map(pick => markings[Int(pick) % markings.size])
+  pairs = picks.map(pick => marked_two_ways[Int(pick) % marked_two_ways.size])
   expect ticked(pairs.map(it => it.0).join(" "), pairs.map(it => it.1).join(" ")).is_empty()
 }

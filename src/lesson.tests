@@ -1,9 +1,8 @@
+import ../share/changes { at }
+
 // Each word stands for a change, and they're in order of their votes.
 fn ranking(words: [Str]) -> List<Tally> {
-  List.filled_by(words.size, at => Tally {
-    change: Change { first: 1, last: 1, words: words[at] },
-    votes: words.size - at,
-  })
+  List.filled_by(words.size, n => Tally { change: at(1, words[n]), votes: words.size - n })
 }
 
 fn seen(lesson: Lesson, usual: Size) -> List<Text> {

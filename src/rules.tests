@@ -2,7 +2,7 @@
 // one were weakened.
 import server/private_rows { Private }
 import server/saved_state
-import ../share/changes { Change }
+import ../share/changes { at }
 import ../share/parts { Part }
 import ./ruling { Ruling }
 import ./roles { Role }
@@ -43,7 +43,7 @@ fn put_ruling(edit db: State, spot: Size) {
 // He asks for just what this saves.
 fn put_lesson(edit db: State, opened: [Str], asked: Size = 0, owner: Str = "dan") {
   db.note_request(owner, :on_message("1", max(opened.size, asked)))
-  changes = opened.map(words => Change { first: 1, last: 1, words })
+  changes = opened.map(words => at(1, words))
   db.lessons.put("1", Private(owner, Lesson { asked, opened: changes }))
 }
 

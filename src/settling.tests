@@ -2,6 +2,7 @@ import sim
 import tasks
 import test_tabs { css }
 import server/scenarios { TestClient, becomes_true, wait }
+import ../share/changes { across, at }
 import ./account { signed_in }
 import ./helpers {
   Family, car_or_husband, gather, mark, opened, retype, settle, stagger, unmarked_si, withdraw,
@@ -91,7 +92,7 @@ test "an elder can't choose what no relative wrote" with scenarios {
   play(() => {
     family = gather()
     id = car_or_husband(family)
-    invented = Decision.choose(Change { first: 1, last: 1, words: "ọkọ́" })
+    invented = Decision.choose(at(1, "ọkọ́"))
     expect family.mama.send(
       Server.settling.decide(id, first_dispute(family.mama), invented)
     ) fails e and e.message.contains("Choose one of")
@@ -529,7 +530,7 @@ test "a join that was chosen on two cards has its marks changed on the earlier" 
     settle(mama, "sójà")
     [earlier, later] = mama.send(Server.settling.cases(9)).settled.map(case => case.hearing)
       else panic("each word has a card")
-    join = Change { first: 1, last: 3, words: "sójà" }
+    join = across(1, 3, "sójà")
     expect earlier.marked_here == [join] and later.marked_here.is_empty()
     expect mama.send(Server.settling.give_marks(id, Seen.of(later.dispute), join, "sọ́jà")) fails _
 

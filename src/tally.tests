@@ -1,3 +1,4 @@
+import ../share/changes { at }
 import ../share/compare
 
 fn rank(message: Str, versions: [Str]) -> List<(Text, Int)> {
@@ -19,7 +20,7 @@ test "changes that differ by one mark are counted apart" {
 }
 
 test "a relative who repeats a change counts once toward it" {
-  change = Change { first: 1, last: 1, words: "ọjà" }
+  change = at(1, "ọjà")
   expect ranked([[change, change]]) == [Tally { change, votes: 1 }]
   expect rank("oja oja", ["ọjà ọjà"]) == [("ọjà", 1), ("ọjà", 1)]
 }
