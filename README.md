@@ -1,19 +1,58 @@
 # Correct Me a Little
 
-A family chat for someone who is learning Yoruba. His relatives answer him as they always would, and can also retype one of his messages in private. He sees only the few changes that the most of them made, and no more than he asked for. An elder settles the words that they changed differently.
+This is a family chat for someone who is learning Yoruba. His relatives answer him as they always would, and can also retype one of his messages in private. He sees only the few changes that the most of them made, and no more than he asked for. An elder settles the words that they changed differently.
 
-A relative who doesn't type tone marks or underdots can tick "Leave the marks to others". Their words then take their marks from another relative's version, or wait for an elder to give them.
+A relative who doesn't type tone marks or underdots can tick "Leave the marks to others". Their words then take their marks from another relative, or wait for an elder to give them. The app also has keys for the marks, draws each correction's tones as do, re and mi, and keeps a notebook of the corrections that he has opened.
 
-There are keys for tone marks and underdots, each correction is drawn as do, re and mi, "Now say it" puts his corrections into his message, and a notebook gathers the ones that keep coming up. NOTES.md has the rules.
-
-## Starting it
+## Trying it
+In this example you play both Dan, who is learning, and his relative Bisi. Build the server and start it from this folder:
 
     stet build
-    ADMIN_EMAIL=you@example.com ADMIN_PASSWORD=… SMTP=log tmp/main
+    ADMIN_EMAIL=dan@example.com ADMIN_PASSWORD=learning-yoruba SMTP=log tmp/main
 
-Open http://127.0.0.1:8080, sign in with that address, and say what your own part is. You're the organizer, so invite the others from People, or let them in there once they've joined. `SMTP=log` prints each mail in place of sending it. With no settings the server starts, but nobody can get in.
+It saves in the folder data/, and `SMTP=log` prints each mail in place of sending it.
 
-`stet run --watch` serves it at http://127.0.0.1:8081 while you work on it. That and `stet test` need Node 22.15 or later, the page tests need Chromium, and `stet test --scripts` needs Python 3 too.
+1. Open http://127.0.0.1:8080, and sign in with that address and password. Give your name as Dan, choose **Learner**, and press **Continue**. You're also the organizer, who looks after the accounts.
+2. Go to **People**, and invite Bisi, at bisi@example.com, as a relative. The server prints her invitation, which has a link.
+3. Open that link in a private window, which will be Bisi's. Choose a password, and sign in with it as bisi@example.com.
+4. As Dan, go to **Chat**, and send "Mo lo oja".
+5. As Bisi, press **Say it your way** under his message. Change it to "Mo lọ sí ọjà", and press **Send my version**.
+6. As Dan, press **Corrections are ready**, and then **Show me up to 2 corrections**.
+
+Dan now has two cards, and under them his message with those corrections put in:
+
+> lo → **lọ** (1 of 1 relative)
+>
+> Add **sí** after “lo” (1 of 1 relative)
+>
+> Now say it: Mo **lọ** **sí** oja
+
+Bisi changed "oja" too, but he only asked for two. **One more on this message** gives him "ọjà". The chat still just says "Mo lo oja".
+
+For a real family, put the app online as the last section says, and invite an elder too. Until there is one, a word that relatives differ on stays waiting.
+
+## What's proved, and what's only tested
+A *version* is a relative's retyping of a message, and it's *ticked* if it leaves the marks to others. A change *stands* if the learner may be given it.
+
+These things are proved of the server, for any call that returns. The proofs take Stet's store and its Unicode tables on trust.
+- **Corrections stay out of the chat.** The chat's messages are the same whatever versions and corrections there are, and correcting never posts one. What a relative is sent to retype a message doesn't depend on anyone else's version.
+- **Each person keeps to their part.** Only a relative or an elder retypes a learner's message, only an elder settles a word, and only an organizer gives out parts. Nobody writes from another's account, or edits a message.
+- **He gets no more than he asked for.** Only he sets his number and opens his corrections. His cards and his notebook have only those that he has opened, up to that number.
+- **He gets the most agreed first.** Each relative counts once toward a change. He gets as many as he asked for if enough stand, and a change that has its marks stands if no other change or elder's decision is in its way.
+- **Marks matter.** Two words in Yoruba's letters are the same just when they have the same letters, tone marks and underdots, capitals aside. No new word stands unless an unticked version or an elder gave it just those marks.
+- **A version's changes are true to it.** Together, an unticked version's changes give the relative's words, and none replaces more than three of his. If it only marks, splits and joins his words, no change is half of a split or a join. This covers the changes that today's release finds, whether as a version is sent or when it's lined up afresh with others.
+- **The same words count together.** Unticked versions with the same words get the same changes, whatever their punctuation, and so do ticked ones.
+- **An elder decides disputes.** Where relatives changed a word differently, that's one of the message's disputes, and a change to it stands only if an elder chose it. Nothing stands that her latest decision on that word turned down.
+- **"Now say it" has just his corrections.** It highlights the new words of his cards that stand, and nothing else. His other words are as he typed them, and no two run together.
+
+The rules on saved data (src/rules.stet) are also checked at every change. Two facts that the proofs rest on are only checked on each call: a decision is saved under its own word, and someone whose invitation is withdrawn has never chosen a number.
+
+These things are only tested:
+- Tests check where a word begins and ends, how its marks are taken off, which of his words a new one is paired with, and which changes a ticked version has.
+- They check which side of his punctuation an added word goes on, and the capitals, spaces and all else between the words of "Now say it".
+- They check that no screen falsely says that relatives differed, that the notebook and the elder's lists leave nothing out, and that calls which arrive together don't upset each other. src/model.tests compares the server with a plain model for these.
+- They check that no other reply shows a version, an unopened correction or who made a change, and that only the family can read the chat.
+- They cover accounts, data from earlier releases, and everything on the page, including the example above.
 
 ## Limits
 The app compares words, and doesn't understand Yoruba. Square brackets here show what "Now say it" highlights.
@@ -47,76 +86,13 @@ The app compares words, and doesn't understand Yoruba. Square brackets here show
 
 A message has up to 1,000 characters, and a version up to 2,000. No Yoruba speaker has checked the examples here, or the few Yoruba phrases on the page.
 
-## What's proved
-The proofs are about the server, and not about how the page draws its replies. They cover calls that return, and take Stet's store and its Unicode tables on trust.
-
-A *version* is a relative's retyping of a message. It's *ticked* if it leaves the marks to others, and a change whose marks it leaves is *unmarked*. Two changes *match* if they differ only in their marks. A *ruling* is an elder's decision on a word, and a change *stands* if he may be given it.
-
-**Who can change what,** whichever route they use (src/rules.stet):
-- Only the learner opens corrections on his message. The record of those that he has opened never loses one while the message exists.
-- Only he changes his usual number, and only to the one that he sent. Corrections are opened on a message only if his last request was for that message, and never beyond the number that he asked for.
-- Only a relative or an elder retypes a message, and it has to be a learner's and not their own. Each has at most one version of it, which nobody else can write.
-- Only an elder settles a word, and not in their own message. Saving or taking back a version never changes a ruling.
-- Only the family writes in the chat, each from their own account. Two accounts may have the same name.
-- A message is never edited, only its author deletes it, and its versions and corrections go with it.
-- Saving a version, settling a word or opening a correction never posts a message.
-- Only an organizer gives out parts.
-
-**Finding a version's changes** (share/words.stet, share/compare.stet, share/unmarked.stet, src/versions.stet, src/alike.stet):
-- Two words in Yoruba's letters are the same just when they have the same letters, tone marks and underdots. Capitals make no difference, and nor does which hyphen or apostrophe was typed.
-- A mark is never cut off the end of a word. Where a word otherwise begins and ends is only tested, and older messages are still cut at some hyphens and apostrophes (NOTES.md).
-- Making all of an unticked version's changes to his message gives the words that the relative typed. No change replaces more than three of his words, and no two touch the same word.
-- If an unticked version does nothing but add or change marks, split words in two or three and join two or three, no change is half of a split or a join. The proof goes by the words' letters, and taking the marks off to compare those is only tested.
-- A version is saved with its box as it was sent, and that's remembered for the relative. Each change in a ticked one is unmarked or leaves a word out, and no two touch the same word. Which changes it has, and their words, are only tested.
-- Unticked versions with the same words are counted with the same changes, whatever their punctuation or the release that saved them. So are ticked ones with the same words, marks aside. A ticked one that has an unticked one's words gets that one's changes without their marks, unless another unticked one marks those words differently. Taking the marks off a change is only tested.
-- A version is counted with the changes that it was saved with, unless another has its words, marks aside. If an unticked one's are found afresh, they still give its words.
-
-It isn't proved that a new word is otherwise paired with the right word of his, or that two relatives who make the same repair in otherwise different versions get the same change. Both can fail, as the limits show. All that follows takes each version's changes as they're lined up.
-
-**Counting and settling** (src/access.stet, src/marking.stet, src/tally.stet, src/review.stet, src/dispute.stet, src/settling.stet, src/lesson.stet):
-- No word stands unless an unticked version has it, or an elder chose it, with just those marks. A change that's still unmarked never stands.
-- An unmarked change takes the marks of a match that an elder chose, going by the earliest word if she chose several. Failing that, it takes those of the unticked versions' match, if there's just one. A relative who ticks the box counts toward just one change at any word.
-- A change's count is the number of relatives whose version has it, or has an unmarked change that has taken its marks. The highest count is ranked first, and a tie goes to the earlier word. The ranking doesn't depend on who wrote which version.
-- A change that has its marks and that nobody opposes stands, unless a ruling holds it back.
-- Where relatives changed a word differently, a change stands only if an elder chose it over all the others. The one that she chose does stand, but a change to several words has to win at each of them, and at any gap between them that has an added word or a ruling. If she kept his own word, no change to it stands, even when only one is left.
-- A ruling is in force just while the elder has seen every change to that word, and someone still makes the one that she chose. So one that has lapsed can come back. She has seen an unmarked change if she saw a match.
-- No change stands that the latest ruling on any of its words turned down, even if that ruling has lapsed. Turning down an unmarked change turns down every marking of it.
-- A word that no ruling in force covers waits for an elder if its change was turned down or is still unmarked.
-- A message's disputes include every word that relatives changed differently, with all its changes. A word waits only for that, or for a change that was turned down or is unmarked.
-- A decision that's accepted is saved for just the words that the elder was shown, and takes effect at each. The exception is where an unmarked change to several words then takes marks from another word's ruling, which she wasn't shown.
-- The marks that an elder gives are only accepted if her words match a change that she was shown. They're then her decision, and no version changes.
-- While he's in the family, he can always ask for corrections on a message of his that can be retyped. He gets as many as he asked for if enough changes stand, each the best of those that he doesn't have.
-
-**What the server sends:**
-- The chat's messages come back the same, whatever versions and corrections there are. What a relative is sent to retype a message is the same, whatever versions the others have (src/privacy.stet).
-- A message's corrections are given only to its author. He gets just those that he has opened, up to his number, each with its count and whether it still stands. Disputes are given only to an elder who didn't write the message (src/access.stet).
-- "Now say it" is sent just when one of his cards stands. It highlights the new words of each card that stands, in the message's order, and nothing else. So no highlight was taken back, was turned down or is waiting (src/corrections.stet).
-- Each word of his that those cards don't touch is in that sentence exactly as he typed it, and no two words run together, going by how the app reads words (share/sentence.stet). What comes between its words and at its ends is otherwise only tested, and that includes having no stray or left-out word there. So is that a new word keeps its letters and marks when it gets a capital.
-- The elder's two lists are no longer than her page asked for (src/settling.stet). Their order and their counts are only tested.
-- Each entry in his notebook is a correction that he has opened, that's within his number and that still stands (src/notebook.stet).
-- The button under a message carries no words but that message's. It says that corrections are ready only if he has room for one, and that he has opened some only if they're within his number (src/prompts.stet).
-
-## What's checked as it runs
-- The rules on saved data are checked again at every change. A start also checks that nothing has outlived its message.
-- A ruling is saved under its own word, and someone whose invitation is withdrawn has never chosen a number. The proofs above rest on these two, and a call that finds either false is refused.
-
-## What's only tested
-- That two versions are lined up as a person would line them up, and that a version with his own words has no changes. That includes a split or a join that changes a letter, or is in a version with some other kind of change. If that change is right beside it there may be two readings. share/compare.tests tries short neighbors that each change by a letter, several words in the place of one, and like words beside each kind of punctuation. It also checks that punctuation alone is never a change.
-- That relatives who typed the same words are never said to differ, and that the order in which they sent them doesn't matter (src/lining_up.tests).
-- Which side of his punctuation added words go on, and what the card says about that.
-- That no screen says that relatives differed when they didn't, when he's praised, which chosen changes can have their marks changed, and how a new version's box starts.
-- That the notebook leaves nothing out and counts rightly, that the button under a message appears when it should, and that the elder's screen lists each dispute and accepts a decision. src/model.tests compares these with a plain model.
-- Which spaces and punctuation "Now say it" keeps, and when its new words get a capital. share/sentence.tests compares those with a plain model, and reads the sentence back to check that no words have run together and no punctuation is stranded.
-- That a message from before the reading of words was revised keeps its corrections on the same words, on each screen (src/earlier_messages.tests).
-- Races. The model tries all 720 orders of six calls, for two devices that ask at once and for two elders who settle at once. Under `--thorough`, each race also runs through the server with 128 different timings, and so does one between two elders who give marks.
-- That no other query shows a version, an unopened correction or who made a change. Those tables are private, and tests compare the replies with and without each secret.
-- That what's saved as a message is what was sent, that the chat lists it, and that only the family can read the chat.
-- Accounts, how a change is put into words, and everything on the page.
-
-## The code
-- share/ has the Yoruba: words, marks, punctuation, comparing two versions, and putting corrections into a message. The server and the page both use it, and its lemmas are in share/proofs/.
-- src/ is the server. Start with state.stet, rules.stet and access.stet. alike, marking, tally, review, dispute, lesson and feedback are plain functions on one message's changes, and routes.stet lists the files that the page calls. The longer lemmas are in src/proofs/.
+## Working on it
+NOTES.md has the rules, and AGENTS.md says where to begin.
+- share/ has the Yoruba: words, marks, punctuation, comparing two texts, and putting corrections into a message. The server and the page both use it.
+- src/ is the server, and routes.stet lists the files that the page calls. access.stet fetches a message's rows, and review.stet works out from them which changes stand. feedback.stet makes the learner's cards from that, and dispute.stet makes the elder's.
 - site/ is the page, which starts in site/src/app.stet.
+
+`stet run --watch` serves the app at http://127.0.0.1:8081 while you work. A change has to pass `stet prove --thorough`, and then `stet test --thorough --scripts`. You'll need Node 22.15 or later, Chromium and Python 3.
 
 The page uses Stet's look, data table, dialogs, menus, tabs and toasts. It leaves out extra/diff_view, which draws every difference between two whole texts, since the learner must only get a few. The `diff` library pairs only equal words, and he may have none, so share/compare.stet lines them up instead.
 
